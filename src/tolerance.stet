@@ -1,0 +1,102 @@
+// Values that are only known to within a tolerance. Resistances are whole micro-ohms and voltages
+// are whole microvolts. A range is always rounded outward, so it holds the exact answer.
+
+// Parts per million, up to 50%.
+pub type Tolerance = Int where 0 <= it <= 500_000
+
+// A marked value, and how far the real one may be from it.
+pub data Rated { nominal: Size, tolerance: Tolerance = 0 }
+
+pub data Range { low: Int, high: Int } where 0 <= low <= high
+
+const million = 1_000_000
+
+pub spec fn Range.holds(self, value: Int) -> Bool { @low <= value <= @high }
+
+pub fn Rated.range(self) -> Range {
+  claim result.low * 1_000_000 <= @nominal * (1_000_000 - @tolerance)
+  claim result.high * 1_000_000 >= @nominal * (1_000_000 + @tolerance)
+
+  Range {
+    low: times_down(@nominal, million - @tolerance, million),
+    high: times_up(@nominal, million + @tolerance, million),
+  }
+}
+
+pub fn in_series(a: Range, b: Range) -> Range {
+  claim result.low == a.low + b.low and result.high == a.high + b.high
+
+  Range { low: a.low + b.low, high: a.high + b.high }
+}
+
+pub fn in_parallel(a: Range, b: Range) -> Range {
+  require a.low > 0 and b.low > 0
+
+  // Any two values from the ranges have a product over sum that's in the result.
+  claim every x: Int, y: Int {
+    if a.holds(x) and b.holds(y) { result.low * (x + y) <= x * y <= result.high * (x + y) }
+  } by {
+    if a.holds(x) and b.holds(y) {
+      parallel_stays_above(result.low, a.low, x, b.low)
+      parallel_stays_above(result.low, b.low, y, x)
+      parallel_stays_below(result.high, a.high, x, b.high)
+      parallel_stays_below(result.high, b.high, y, x)
+    }
+  }
+
+  Range {
+    low: times_down(a.low, b.low, a.low + b.low),
+    high: times_up(a.high, b.high, a.high + b.high),
+  }
+}
+
+// Raising one of two parallel resistances never lowers the pair.
+proof fn parallel_stays_above(bound: Int, from: Int, to: Int, other: Int) {
+  require 0 < from <= to, 0 < other, bound * (from + other) <= from * other
+  claim bound * (to + other) <= to * other
+}
+
+// Lowering one never raises it.
+proof fn parallel_stays_below(bound: Int, from: Int, to: Int, other: Int) {
+  require 0 < to <= from, 0 < other, bound * (from + other) >= from * other
+  claim bound * (to + other) >= to * other
+}
+
+// Multiplies by a factor that's itself a range, and divides by an exact number.
+pub fn Range.times(self, factor: Range, over: Int) -> Range {
+  require over > 0
+  claim result.low * over <= @low * factor.low and result.high * over >= @high * factor.high
+
+  Range { low: times_down(@low, factor.low, over), high: times_up(@high, factor.high, over) }
+}
+
+pub fn exactly(value: Int) -> Range {
+  require value >= 0
+
+  Range { low: value, high: value }
+}
+
+fn times_down(value: Int, factor: Int, over: Int) -> Int {
+  value.mul_div(factor, over, :floor) else panic("the limits on input keep a result in an Int")
+}
+
+fn times_up(value: Int, factor: Int, over: Int) -> Int {
+  value.mul_div(factor, over, :ceiling) else panic("the limits on input keep a result in an Int")
+}
+
+test "a tolerance spreads a value both ways, rounding outward" {
+  expect Rated { nominal: 1000, tolerance: 10_000 }.range() == Range { low: 990, high: 1010 }
+  expect Rated { nominal: 1001, tolerance: 10_000 }.range() == Range { low: 990, high: 1012 }
+  expect Rated { nominal: 1001 }.range() == exactly(1001)
+}
+
+test "resistances combine in series and in parallel" {
+  a = Range { low: 90, high: 110 }
+  expect in_series(a, exactly(5)) == Range { low: 95, high: 115 }
+  expect in_parallel(a, a) == Range { low: 45, high: 55 }
+  expect in_parallel(exactly(100), exactly(200)) == Range { low: 66, high: 67 }
+}
+
+test "a product takes the extremes of both ranges" {
+  expect Range { low: 9, high: 11 }.times(Range { low: 2, high: 4 }, 5) == Range { low: 3, high: 9 }
+}
