@@ -1,0 +1,48 @@
+// The parts that a stage is built from.
+import ./tolerance { Range, Rated, in_parallel, in_series }
+
+// From 1 ohm to 100 megohms, in micro-ohms. With the limit on gains, this keeps every resistance
+// that a stage could need within an Int.
+pub type Resistor = Rated where 1_000_000 <= it.nominal <= 100_000_000_000_000
+
+// How far a trimmer's screw goes from one end to the other, from a tenth of a turn to 1,000 turns.
+pub type Degrees = Int where 36 <= it <= 360_000
+
+pub data Trimmer { track: Resistor, travel: Degrees }
+
+pub type Part = resistor(Resistor) | trimmer(Trimmer)
+
+// Fixed resistors that act as one.
+pub type Network = single(Resistor) | series(Resistor, Resistor) | parallel(Resistor, Resistor)
+
+// A network in series with a trimmer that's wired as a variable resistor.
+pub data Arm { fixed: Network, trimmer: Trimmer }
+
+pub fn Network.range(self) -> Range {
+  match self {
+    :single(a) => a.range()
+    :series(a, b) => in_series(a.range(), b.range())
+    :parallel(a, b) => in_parallel(a.range(), b.range())
+  }
+}
+
+pub fn Network.parts(self) -> List<Part> {
+  match self {
+    :single(a) => [:resistor(a)]
+    :series(a, b) | :parallel(a, b) => [:resistor(a), :resistor(b)]
+  }
+}
+
+pub fn Arm.parts(self) -> List<Part> { @fixed.parts() + [:trimmer(@trimmer)] }
+
+test "a network's range and parts" {
+  a = Rated { nominal: 100_000_000, tolerance: 10_000 }
+  b = Rated { nominal: 300_000_000, tolerance: 10_000 }
+  expect Network.single(a).range() == Range { low: 99_000_000, high: 101_000_000 }
+  expect Network.series(a, b).range() == Range { low: 396_000_000, high: 404_000_000 }
+  expect Network.parallel(a, b).range() == Range { low: 74_250_000, high: 75_750_000 }
+
+  trimmer = Trimmer { track: b, travel: 360 }
+  expect Arm { fixed: :parallel(a, a), trimmer }.parts()
+    == [:resistor(a), :resistor(a), :trimmer(trimmer)]
+}
