@@ -1,0 +1,63 @@
+// Whether an arm's trimmer can give a stage the resistance that it needs, and how exactly.
+import ./parts { Arm, Trimmer }
+import ./tolerance { Range, exactly }
+
+// How many degrees from the right place the builder may leave a trimmer's screw.
+pub type Precision = Int where 0 <= it <= 360
+
+// What a stage needs of an arm, over all tolerances. The current flows through the source, the arm
+// and then the leg, and the stage is on target when the first two add up to `feed`.
+pub data Need { feed: Range, source: Range = exactly(0), leg: Range = exactly(0) }
+
+// How a trimmer ends up on calibrated boards.
+pub data Trim {
+  // Its positions at the tolerance extremes, as fractions of its travel.
+  lowest: F64,
+  highest: F64,
+  // The gain or offset that it sets is the target times something between these.
+  least_factor: F64,
+  most_factor: F64,
+  // The resistance that the arm and the leg present to whatever drives them.
+  input: Range,
+}
+
+// The least and the most resistance that the arm has to be set to. They're negative if the source
+// is too much by itself.
+pub fn Need.low(self) -> Int { @feed.low - @source.high }
+pub fn Need.high(self) -> Int { @feed.high - @source.low }
+
+// The least resistance of the whole path, which is where a slip matters most.
+pub fn Need.path(self) -> Int { @feed.low + @leg.low }
+
+pub fn Need.least_input(self) -> Int { @low() + @leg.low }
+pub fn Need.most_input(self) -> Int { @high() + @leg.high }
+
+pub fn Need.is_reached(self, fixed: Range, track: Range) -> Bool {
+  fixed.high <= @low() and fixed.low + track.low >= @high()
+}
+
+// The most resistance by which a trimmer may be left off its setting.
+pub fn slip(trimmer: Trimmer, precision: Precision) -> Int {
+  trimmer.track.range().times(exactly(precision), trimmer.travel).high
+}
+
+// A trimmer so coarse that a slip could short the whole input can't be set to anything.
+pub fn Need.can_bear(self, slip: Int) -> Bool { slip < @least_input() }
+
+// Returns none if the arm can't be set to what's needed on every board.
+pub fn Need.trim(self, arm: Arm, precision: Precision) -> Trim? {
+  claim if result is not none { @is_reached(arm.fixed.range(), arm.trimmer.track.range()) }
+
+  fixed = arm.fixed.range()
+  track = arm.trimmer.track.range()
+  off_by = slip(arm.trimmer, precision)
+  if not @is_reached(fixed, track) or not @can_bear(off_by) { return none }
+
+  Trim {
+    lowest: F64(@low() - fixed.high) / F64(track.high),
+    highest: F64(@high() - fixed.low) / F64(track.low),
+    least_factor: F64(@path()) / F64(@path() + off_by),
+    most_factor: F64(@path()) / F64(@path() - off_by),
+    input: Range { low: @least_input() - off_by, high: @most_input() + off_by },
+  }
+}
