@@ -19,6 +19,17 @@ pub type Network = single(Resistor) | series(Resistor, Resistor) | parallel(Resi
 pub data Arm { fixed: Network, trimmer: Trimmer }
 
 pub fn Network.range(self) -> Range {
+  // Whatever its resistors really are, the network's resistance is in the range.
+  claim every x: Int, y: Int {
+    match self {
+      :single(a) => if a.range().holds(x) { result.holds(x) }
+      :series(a, b) => if a.range().holds(x) and b.range().holds(y) { result.holds(x + y) }
+      :parallel(a, b) => if a.range().holds(x) and b.range().holds(y) {
+        result.low * (x + y) <= x * y <= result.high * (x + y)
+      }
+    }
+  }
+
   match self {
     :single(a) => a.range()
     :series(a, b) => in_series(a.range(), b.range())

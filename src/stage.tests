@@ -1,0 +1,46 @@
+import ./samples { arm, ohm, single }
+
+const ideal = Surroundings { source: exactly(0), load: none }
+const half = Stage { name: "half", kind: :divider, gain: Gain { top: 1, bottom: 2 } }
+const inverter = Stage { name: "flip", kind: :amplifier(none), gain: Gain { top: 1, bottom: 1 } }
+
+test "an inverter needs its input arm to match its feedback" {
+  build = Build { anchor: single(100_000), gain: arm(97_600, 5000) }
+  calibration = inverter.calibrate(build, ideal, 0) else panic("it's in reach")
+  expect calibration.gain.input == Range { low: 99_000 * ohm, high: 101_000 * ohm }
+
+  // This one is right with nominal parts, but falls short with a high anchor and a low arm.
+  expect inverter.calibrate(Build { ..build, gain: arm(97_600, 4700) }, ideal, 0) is none
+}
+
+test "a load pulls a divider out of reach, and a smaller arm makes up for it" {
+  build = Build { anchor: single(10_000), gain: arm(9530, 1000) }
+  loaded = Surroundings { ..ideal, load: exactly(100_000 * ohm) }
+  expect half.calibrate(build, ideal, 5) is not none
+  expect half.calibrate(build, loaded, 5) is none
+  expect half.calibrate(Build { ..build, gain: arm(8660, 1000) }, loaded, 5) is not none
+}
+
+test "an offset needs an arm of its own, which allows for the reference's tolerance" {
+  build = Build { anchor: single(100_000), gain: arm(97_600, 5000), offset: arm(240_000, 20_000) }
+  for (tolerance, is_reached) in [(10_000, true), (30_000, false)] {
+    offset = Offset { shift: 2_000_000, reference: Rated { nominal: 5_000_000, tolerance } }
+    shifter = Stage { ..inverter, kind: :amplifier(offset) }
+    expect (shifter.calibrate(build, ideal, 5) is not none) == is_reached
+    expect shifter.calibrate(Build { ..build, offset: none }, ideal, 5) is none
+  }
+
+  expect inverter.calibrate(build, ideal, 5) is none
+}
+
+test "the input resistance has to stay in the wanted range on every board" {
+  build = Build { anchor: single(100_000), gain: arm(97_600, 5000) }
+  for (low, high, fits) in [(99, 101, true), (100, 200, false), (50, 100, false)] {
+    stage = Stage {
+      ..inverter,
+      impedance: Range { low: low * 1000 * ohm, high: high * 1000 * ohm },
+    }
+
+    expect (stage.calibrate(build, ideal, 5) is not none) == fits
+  }
+}
