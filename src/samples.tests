@@ -1,5 +1,7 @@
-// Short ways for tests to write parts.
+// Short ways for tests to write parts and stages.
+import ./chain { Chain, Volts }
 import ./parts { Arm, Network, Resistor, Trimmer }
+import ./stage { Gain, Offset, Stage }
 import ./tolerance { Rated }
 
 pub const ohm = 1_000_000
@@ -16,3 +18,24 @@ pub fn single(value: Int, percent: Int = 1) -> Network { :single(ohms(value, per
 
 // A 1% resistor and a 10% trimmer of 25 turns.
 pub fn arm(fixed: Int, track: Int) -> Arm { Arm { fixed: single(fixed), trimmer: trimmer(track) } }
+
+pub fn divider(top: Int, bottom: Int) -> Stage {
+  Stage { name: "divider", kind: :divider, gain: Gain { top, bottom } }
+}
+
+// An offset is made from a 5 V reference of 0.5%.
+pub fn amplifier(top: Int, bottom: Int, millivolts: Int = 0) -> Stage {
+  reference = Rated { nominal: 5_000_000, tolerance: 5000 }
+  offset: Offset? = if millivolts == 0 {
+    none
+  } else {
+    Offset { shift: millivolts * 1000, reference }
+  }
+
+  Stage { name: "amplifier", kind: :amplifier(offset), gain: Gain { top, bottom } }
+}
+
+// Takes 0 to 5 V, and clips at 10 V either way.
+pub fn chain_of(stages: [Stage]) -> Chain {
+  Chain { stages, input: Volts { low: 0.0, high: 5.0 }, limits: Volts { low: -10.0, high: 10.0 } }
+}

@@ -53,6 +53,13 @@ pub fn Stage.offset(self) -> Offset? {
   }
 }
 
+pub fn Stage.signed_gain(self) -> F64 {
+  size = F64(@gain.top) / F64(@gain.bottom)
+  if @kind is :divider { size } else { -size }
+}
+
+pub fn Stage.shift_volts(self) -> F64 { F64(@offset()?.shift else 0) / 1e6 }
+
 pub fn Stage.gain_need(self, anchor: Range, around: Surroundings) -> Need {
   claim result.source == around.source
   claim every board: Board {
