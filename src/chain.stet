@@ -29,14 +29,47 @@ pub fn Chain.surroundings(self, index: Int, next_input: Range?) -> Surroundings 
 // Calibrates the last stage first, since its setting changes the load on the one before.
 pub fn Chain.calibrate(self, builds: [Build]) -> List<Calibration>? {
   require builds.size == @stages.size
+  claim if result is some(calibrations) { @is_calibrated(builds, calibrations) }
 
   var calibrations = List<Calibration>()
-  for index, stage in reverse @stages {
+  for index in reverse 0..@stages.size {
+    invariant calibrations.size == @stages.size - index
+    invariant every done in 0..calibrations.size {
+      @calibrates_to(
+        index + done,
+        builds[index + done],
+        calibrations[done],
+        calibrations.get(done + 1),
+      )
+    }
+
     around = @surroundings(index, calibrations.first()?.gain.input)
-    calibrations.insert(0, try stage.calibrate(builds[index], around, @precision))
+    calibrations.insert(0, try @stages[index].calibrate(builds[index], around, @precision))
   }
 
   calibrations
+}
+
+// Every stage calibrates under the load of the one after it.
+pub spec fn Chain.is_calibrated(self, builds: [Build], calibrations: [Calibration]) -> Bool {
+  builds.size == @stages.size
+    and calibrations.size == @stages.size
+    and every index in 0..@stages.size {
+      @calibrates_to(index, builds[index], calibrations[index], calibrations.get(index + 1))
+    }
+}
+
+spec fn Chain.calibrates_to(
+  self,
+  index: Int,
+  build: Build,
+  own: Calibration,
+  next: Calibration?,
+) -> Bool {
+  0 <= index < @stages.size
+    and @stages[index].calibrate(build, @surroundings(index, next?.gain.input), @precision)
+      is some(found)
+    and identical(found, own)
 }
 
 // Each stage's output for one input, if every gain and offset is exactly on target.
@@ -80,6 +113,12 @@ pub fn Chain.ideal_swings(self) -> List<Volts> {
 
 // Returns the first amplifier that reaches a supply limit.
 pub fn Chain.first_clipped(self, swings: [Volts]) -> Int? {
+  require swings.size == @stages.size
+  claim (result is none) == every index, stage in @stages {
+    stage.kind is :divider
+      or (@limits.low < swings[index].low and swings[index].high < @limits.high)
+  }
+
   for index, stage in @stages {
     is_clear = @limits.low < swings[index].low and swings[index].high < @limits.high
     if stage.kind is :amplifier(_) and not is_clear { return index }

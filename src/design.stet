@@ -1,0 +1,39 @@
+// The verdict on a choice of parts. Only `judge` can make a Design, so whatever the search
+// proposes, one that's printed has passed.
+import ./chain { Chain, Volts }
+import ./drawer { Boards, Drawer, Line }
+import ./parts { Part }
+import ./stage { Build, Calibration }
+
+// All that the builder describes.
+pub data Project { chain: Chain, drawer: Drawer, boards: Boards = 1 }
+
+pub type Design {
+  pub readonly builds: List<Build>,
+  pub readonly calibrations: List<Calibration>,
+  pub readonly swings: List<Volts>,
+  pub readonly worst_cents: F64,
+  pub readonly parts_list: List<Line>,
+}
+
+// Returns none unless the drawer covers the run, every trimmer reaches its target and no amplifier
+// clips.
+pub fn judge(project: Project, builds: [Build]) -> Design? {
+  require builds.size == project.chain.stages.size
+  claim if result is some(design) {
+    design.builds == builds
+      and project.drawer.parts_list(parts_of(builds), project.boards) == design.parts_list
+      and project.chain.is_calibrated(builds, design.calibrations)
+      and project.chain.first_clipped(project.chain.swings(design.calibrations)) is none
+  }
+
+  chain = project.chain
+  parts_list = try project.drawer.parts_list(parts_of(builds), project.boards)
+  calibrations = try chain.calibrate(builds)
+  swings = chain.swings(calibrations)
+  if chain.first_clipped(swings) is not none { return none }
+
+  Design { builds, calibrations, swings, worst_cents: chain.worst_cents(calibrations), parts_list }
+}
+
+fn parts_of(builds: [Build]) -> List<Part> { builds.flat_map(build => build.parts()) }

@@ -1,0 +1,33 @@
+import ./samples { amplifier, arm, chain_of, ohms, single, trimmer }
+
+const inverter = Build { anchor: single(100_000), gain: arm(97_600, 5000) }
+
+// Two inverters, with just enough parts for three boards.
+fn two_inverters() -> Project {
+  parts: List<Part> = [:resistor(ohms(100_000)), :resistor(ohms(97_600)), :trimmer(trimmer(5000))]
+  Project {
+    chain: chain_of([amplifier(1, 1), amplifier(1, 1)]),
+    drawer: Drawer { counts: Map.of(parts, part => (part, Size(6))) },
+    boards: 3,
+  }
+}
+
+test "stock is counted over all stages and all boards" {
+  design = judge(two_inverters(), [inverter, inverter]) else panic("it passes")
+  expect design.parts_list.map(line => (line.per_board, line.for_run)) == [(2, 6), (2, 6), (2, 6)]
+  expect judge(Project { ..two_inverters(), boards: 4 }, [inverter, inverter]) is none
+}
+
+test "one stage that's out of reach fails the design" {
+  swapped = Build { anchor: single(97_600), gain: arm(100_000, 5000) }
+  expect judge(two_inverters(), [swapped, inverter]) is none
+  expect judge(two_inverters(), [inverter, swapped]) is none
+}
+
+test "a design fails if a slipped trimmer would make it clip" {
+  var project = two_inverters()
+  project.chain.limits.high = 5.0004
+  expect judge(project, [inverter, inverter]) is not none
+  project.chain.limits.high = 5.0002
+  expect judge(project, [inverter, inverter]) is none
+}
