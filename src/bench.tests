@@ -1,0 +1,186 @@
+// A slow model of the builder's bench. It solders one board with each part at an end of its
+// tolerance, calibrates it by measuring, and plays it. It uses the program's types, but none of its
+// functions.
+import ./chain { Chain }
+import ./parts { Arm, Network }
+import ./stage { Build }
+import ./tolerance { Rated }
+
+// Each bit puts one value at its low or its high end.
+data Corner { bits: Int, used: Int = 0 }
+
+pub data Measured { cents: F64, clips: Bool }
+
+// Resistances are in micro-ohms, and a position is a fraction of the travel.
+data RealArm { fixed: F64, track: F64, slip: F64, position: F64 = 0.0 }
+data RealStage { is_divider: Bool, anchor: F64, gain: RealArm, offset: RealArm?, reference: F64 }
+data RealBoard { stages: List<RealStage>, source: F64, load: F64 }
+
+fn Corner.sign(edit self) -> F64 {
+  @used += 1
+  if ((@bits >> (@used - 1)) & 1) == 0 { -1.0 } else { 1.0 }
+}
+
+fn Corner.value(edit self, rated: Rated) -> F64 {
+  if rated.tolerance == 0 { return F64(rated.nominal) }
+  F64(rated.nominal) * (1.0 + @sign() * F64(rated.tolerance) / 1e6)
+}
+
+fn Corner.network(edit self, network: Network) -> F64 {
+  match network {
+    :single(a) => @value(a)
+    :series(a, b) => @value(a) + @value(b)
+    :parallel(a, b) => 1.0 / (1.0 / @value(a) + 1.0 / @value(b))
+  }
+}
+
+fn Corner.arm(edit self, arm: Arm, precision: Int) -> RealArm {
+  RealArm {
+    fixed: @network(arm.fixed),
+    track: @value(arm.trimmer.track),
+    slip: @sign() * F64(precision) / F64(arm.trimmer.travel),
+  }
+}
+
+fn Corner.solder(edit self, chain: Chain, builds: [Build]) -> RealBoard {
+  var board = RealBoard { stages: [], source: @value(chain.source), load: F64.infinity() }
+  if chain.load is some(load) { board.load = @value(load) }
+  for index, build in builds {
+    var real = RealStage {
+      is_divider: chain.stages[index].kind is :divider,
+      anchor: @network(build.anchor),
+      gain: @arm(build.gain, chain.precision),
+      offset: none,
+      reference: 0.0,
+    }
+
+    if chain.stages[index].kind is :amplifier(some(offset)) {
+      real.offset = @arm(build.offset else panic("an offset has an arm"), chain.precision)
+      real.reference = @value(offset.reference) / if offset.shift > 0 { -1e6 } else { 1e6 }
+    }
+
+    board.stages.push(real)
+  }
+
+  board
+}
+
+fn RealArm.ohms(self) -> F64 { @fixed + @track * @position }
+
+// What an ohmmeter reads at a stage's input. An amplifier's summing point is at ground.
+fn RealBoard.resistance_into(self, index: Int) -> F64 {
+  stage = @stages.get(index) else return @load
+  if not stage.is_divider { return stage.gain.ohms() }
+  stage.gain.ohms() + 1.0 / (1.0 / stage.anchor + 1.0 / @resistance_into(index + 1))
+}
+
+// Drives a stage, and measures its output with the rest of the board connected. This carries a
+// Thevenin equivalent, in place of the program's formulas.
+fn RealBoard.probe(self, index: Int, volts: F64) -> F64 {
+  stage = @stages[index]
+  upper = stage.gain.ohms() + if index == 0 { @source } else { 0.0 }
+  if not stage.is_divider {
+    offset_current = if stage.offset is some(arm) { stage.reference / arm.ohms() } else { 0.0 }
+    return -stage.anchor * (volts / upper + offset_current)
+  }
+
+  open_volts = volts * stage.anchor / (upper + stage.anchor)
+  inner = upper * stage.anchor / (upper + stage.anchor)
+  open_volts / (1.0 + inner / @resistance_into(index + 1))
+}
+
+// Turns a trimmer until a reading is on target. The inverse of a reading is
+// linear in the position, so the two ends tell where that is.
+fn RealBoard.adjust(
+  edit self,
+  target: F64,
+  reading: fn(RealBoard) -> F64,
+  turn_to: fn(edit RealBoard, F64),
+) -> Bool {
+  turn_to(edit self, 0.0)
+  at_start = 1.0 / reading(self)
+  turn_to(edit self, 1.0)
+  position = (1.0 / target - at_start) / (1.0 / reading(self) - at_start)
+  turn_to(edit self, position)
+  -1e-9 <= position <= 1.0 + 1e-9
+}
+
+fn RealArm.let_slip(edit self) { @position = (@position + @slip).clamp(0.0, 1.0) }
+
+fn targets(chain: Chain, index: Int) -> (F64, F64) {
+  stage = chain.stages[index]
+  size = F64(stage.gain.top) / F64(stage.gain.bottom)
+  match stage.kind {
+    :divider => (size, 0.0)
+    :amplifier(none) => (-size, 0.0)
+    :amplifier(some(offset)) => (-size, F64(offset.shift) / 1e6)
+  }
+}
+
+fn RealBoard.calibrate(edit self, chain: Chain) -> Bool {
+  for index in reverse 0..@stages.size {
+    (gain, shift) = targets(chain, index)
+    is_gain_set = @adjust(
+      gain,
+      board => board.probe(index, 1.0) - board.probe(index, 0.0),
+      (board, position) => board.stages[index].gain.position = position,
+    )
+    is_offset_set = shift == 0.0
+      or @adjust(
+        shift,
+        board => board.probe(index, 0.0),
+        (board, position) => if edit board.stages[index].offset is some(arm) {
+          arm.position = position
+        },
+      )
+    if not (is_gain_set and is_offset_set) { return false }
+    @stages[index].gain.let_slip()
+    if edit @stages[index].offset is some(arm) { arm.let_slip() }
+  }
+
+  true
+}
+
+// Returns none if a trimmer hits its end stop before its target.
+pub fn measure(chain: Chain, builds: [Build], bits: Int) -> Measured? {
+  var corner = Corner { bits }, board = corner.solder(chain, builds)
+  if not board.calibrate(chain) { return none }
+
+  var measured = Measured { cents: 0.0, clips: false }
+  for input in [chain.input.low, (chain.input.low + chain.input.high) / 2.0, chain.input.high] {
+    var volts = input, ideal = input, octave = chain.volts_per_octave
+    for index, stage in board.stages {
+      (gain, shift) = targets(chain, index)
+      volts = board.probe(index, volts)
+      ideal = ideal * gain + shift
+      octave *= gain
+      if not stage.is_divider and not (chain.limits.low < volts < chain.limits.high) {
+        measured.clips = true
+      }
+    }
+
+    measured.cents = max(measured.cents, ((volts - ideal) / octave).abs() * 12.0 * 100.0)
+  }
+
+  measured
+}
+
+pub fn corner_count(chain: Chain, builds: [Build]) -> Int {
+  var corner = Corner { bits: 0 }
+  _ = corner.solder(chain, builds)
+  1 << corner.used
+}
+
+// The worst of all corners, or none if any can't be calibrated.
+pub fn measure_all(chain: Chain, builds: [Build]) -> Measured? {
+  var worst = Measured { cents: 0.0, clips: false }
+  for bits in 0..corner_count(chain, builds) {
+    measured = try measure(chain, builds, bits)
+    worst = Measured {
+      cents: max(worst.cents, measured.cents),
+      clips: worst.clips or measured.clips,
+    }
+  }
+
+  worst
+}
