@@ -1,5 +1,6 @@
 // Short ways for tests to write parts and stages.
 import ./chain { Chain, Volts }
+import ./drawer { Drawer }
 import ./parts { Arm, Network, Resistor, Trimmer }
 import ./stage { Gain, Offset, Stage }
 import ./tolerance { Rated }
@@ -38,4 +39,12 @@ pub fn amplifier(top: Int, bottom: Int, millivolts: Int = 0) -> Stage {
 // Takes 0 to 5 V, and clips at 10 V either way.
 pub fn chain_of(stages: [Stage]) -> Chain {
   Chain { stages, input: Volts { low: 0.0, high: 5.0 }, limits: Volts { low: -10.0, high: 10.0 } }
+}
+
+// Holds `count` of each 1% resistor and each trimmer.
+pub fn drawer_of(resistors: [Int], trimmers: [Int], count: Size) -> Drawer {
+  var drawer = Drawer {}
+  for value in resistors { drawer.counts[:resistor(ohms(value))] = count }
+  for value in trimmers { drawer.counts[:trimmer(trimmer(value))] = count }
+  drawer
 }
