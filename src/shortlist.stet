@@ -1,0 +1,198 @@
+// The most promising builds for one stage.
+//
+// A build's score is in cents, and lower is better. It's the pitch error that each of its trimmers
+// can cause alone, plus a charge for each pair of resistors, so that pairs are used only where they
+// help. The error depends on the anchor and the trimmers, and not on the arms' fixed networks.
+import ./catalog { Allowance, Catalog }
+import ./chain { Chain, cents_per_octave }
+import ./parts { Arm, Network, Trimmer }
+import ./stage { Build, Surroundings }
+import ./tolerance { Range }
+import ./trim { Need, slip }
+
+// Work is counted in steps, and not timed, so that the same file always gives the same design.
+// These are rough costs, where weighing one trimmer for one anchor is a step.
+const lookup_steps = 20
+const build_steps = 40
+
+pub data Candidate { build: Build, score: F64 }
+
+// What stays the same throughout a search.
+pub data Workshop { chain: Chain, catalog: Catalog, pair_cost: F64 }
+
+pub data Request {
+  index: Int,
+  around: Surroundings,
+  allowance: Allowance,
+  // Only builds that score below this are wanted, and only `count` for each choice of trimmers.
+  ceiling: F64,
+  count: Int,
+}
+
+data Adjuster { trimmer: Trimmer, track: Range, slip: Int }
+
+// A trimmer that may suit an arm, by its position in the catalog, and the error that it causes.
+data Choice { at: Int, cents: F64 }
+
+// An anchor and the trimmers to go with it, which still need their arms' networks.
+data Outline { anchor: Network, gain: (Need, Adjuster), offset: (Need, Adjuster)?, score: F64 }
+
+// The best builds so far that use the same trimmers, best first.
+data Group { best: List<Candidate> = [], ceiling: F64, count: Int }
+
+// Lists the best build for each choice of trimmers, then each one's second best, and so on. That
+// puts real alternatives early, for when another stage needs a trimmer more. Adds its work to
+// `steps`.
+pub fn Workshop.shortlist(self, request: Request, edit steps: Int) -> List<Candidate> {
+  stage = @chain.stages[request.index]
+  (gain_weight, offset_weight) = @weights(request.index)
+  adjusters = @catalog.trimmers
+    .filter(trimmer => request.allowance.covers([:trimmer(trimmer)]))
+    .map(trimmer => Adjuster {
+      trimmer,
+      track: trimmer.track.range(),
+      slip: slip(trimmer, @chain.precision),
+    })
+
+  var groups = Map<(Int, Int), Group>(), for_gain = List<Choice>(), for_offset = List<Choice>()
+
+  // Larger anchors are more accurate, so they fill the groups soonest.
+  for shelf in @catalog.shelves {
+    for _, anchor in reverse shelf {
+      steps += 1 + adjusters.size
+      gain_need = stage.gain_need(anchor.range, request.around)
+      if not stage.suits_impedance(gain_need) { continue }
+      @choose(adjusters, gain_need, gain_weight, request.ceiling, edit for_gain)
+      if for_gain.is_empty() { continue }
+
+      offset_need = stage.offset().map(offset => offset.need(anchor.range))
+      if offset_need is some(need) {
+        @choose(adjusters, need, offset_weight, request.ceiling, edit for_offset)
+      } else {
+        for_offset.clear()
+        for_offset.push(Choice { at: 0, cents: 0.0 })
+      }
+
+      for gain in for_gain {
+        for offset in for_offset {
+          steps += 1
+          score = @charge(anchor.network) + gain.cents + offset.cents
+          if score >= request.ceiling { continue }
+          edit group = groups.get_or_insert((gain.at, offset.at), Group {
+            ceiling: request.ceiling,
+            count: request.count,
+          })
+
+          if score >= group.ceiling { continue }
+          outline = Outline {
+            anchor: anchor.network,
+            gain: (gain_need, adjusters[gain.at]),
+            offset: offset_need.map(need => (need, adjusters[offset.at])),
+            score,
+          }
+
+          steps += @fill_in(outline, request.allowance, edit group)
+        }
+      }
+    }
+  }
+
+  var ranked = List<(Int, Candidate)>()
+  for _, group in groups {
+    for rank, candidate in group.best { ranked.push((rank, candidate)) }
+  }
+
+  ranked.sort_by(((rank, candidate)) => (rank, candidate.score))
+  ranked.map(((_, candidate)) => candidate)
+}
+
+// The cents of pitch error if a stage's gain, or its offset, were off by its own size.
+fn Workshop.weights(self, index: Int) -> (F64, F64) {
+  swing = if index == 0 { @chain.input } else { @chain.ideal_swings()[index - 1] }
+  (
+    max(swing.low.abs(), swing.high.abs()) / @chain.volts_per_octave_after(index)
+      * cents_per_octave,
+    @chain.stages[index].shift_volts().abs() / @chain.volts_per_octave_after(index + 1)
+      * cents_per_octave,
+  )
+}
+
+// Refills `choices`, which saves making a list for each anchor.
+fn Workshop.choose(
+  self,
+  adjusters: [Adjuster],
+  need: Need,
+  weight: F64,
+  ceiling: F64,
+  edit choices: List<Choice>,
+) {
+  choices.clear()
+  for at, adjuster in adjusters {
+    if not need.can_bear(adjuster.slip) { continue }
+    cents = weight * F64(adjuster.slip) / F64(need.path() - adjuster.slip)
+    if cents < ceiling and @catalog.window(need, adjuster.track) is not none {
+      choices.push(Choice { at, cents })
+    }
+  }
+}
+
+fn Workshop.charge(self, network: Network) -> F64 {
+  if network is :single(_) { 0.0 } else { @pair_cost }
+}
+
+// Adds the builds with this outline that are good enough for the group. Returns the work it took.
+// Networks are offered cheapest first, so each loop can end at the first that costs too much.
+fn Workshop.fill_in(self, outline: Outline, allowance: Allowance, edit group: Group) -> Int {
+  (need, adjuster) = outline.gain
+  var steps = build_steps, taken = outline.anchor.parts() + [:trimmer(adjuster.trimmer)]
+  if outline.offset is some((_, other)) { taken.push(:trimmer(other.trimmer)) }
+  if not allowance.covers(taken) { return steps }
+
+  looked_at = @catalog.each_fit(need, adjuster.track, fixed => {
+    score = outline.score + @charge(fixed)
+    if score >= group.ceiling { return false }
+    build = Build { anchor: outline.anchor, gain: Arm { fixed, trimmer: adjuster.trimmer } }
+    steps += build_steps
+    if not allowance.covers(build.parts()) { return true }
+    if outline.offset is some(offset) {
+      return @add_offsets(Candidate { build, score }, offset, allowance, edit group, edit steps)
+    }
+
+    group.add(Candidate { build, score })
+    true
+  })
+
+  steps + looked_at + lookup_steps
+}
+
+// Completes a build with each offset arm that's good enough. Returns false if none that
+// reaches is cheap enough, since no later gain arm can change that.
+fn Workshop.add_offsets(
+  self,
+  partial: Candidate,
+  offset: (Need, Adjuster),
+  allowance: Allowance,
+  edit group: Group,
+  edit steps: Int,
+) -> Bool {
+  (need, adjuster) = offset
+  var is_promising = false
+  looked_at = @catalog.each_fit(need, adjuster.track, fixed => {
+    score = partial.score + @charge(fixed)
+    if score >= group.ceiling { return false }
+    is_promising = true
+    build = Build { ..partial.build, offset: Arm { fixed, trimmer: adjuster.trimmer } }
+    steps += build_steps
+    if allowance.covers(build.parts()) { group.add(Candidate { build, score }) }
+    true
+  })
+
+  steps += looked_at + lookup_steps
+  is_promising
+}
+
+fn Group.add(edit self, take candidate: Candidate) {
+  @best.insert(@best.partition_point(other => other.score <= candidate.score), candidate)
+  @best.truncate(@count)
+  if @best.size == @count { @ceiling = @best[@count - 1].score }
+}

@@ -1,0 +1,48 @@
+import ./samples { amplifier, chain_of, divider, drawer_of }
+import ./drawer { Drawer }
+import ./stage { Stage }
+
+const values = [1000, 10_000, 22_000, 47_000, 91_000, 100_000]
+
+fn shortlist_of(stage: Stage, drawer: Drawer, count: Int, ceiling: F64 = 1e9) -> List<Candidate> {
+  chain = chain_of([stage])
+  allowance = Allowance(drawer, 1)
+  request = Request { index: 0, around: chain.surroundings(0, none), allowance, ceiling, count }
+  var steps = 0
+  Workshop { chain, catalog: Catalog(allowance), pair_cost: 0.05 }.shortlist(request, edit steps)
+}
+
+test "each trimmer's best build comes before any second best" {
+  found = shortlist_of(amplifier(1, 1), drawer_of(values, [5000, 20_000], 2), 2)
+  tracks = found.map(candidate => candidate.build.gain.trimmer.track.nominal / 1_000_000)
+  expect tracks == [5000, 20_000, 5000, 20_000]
+  expect found[0].score <= found[2].score and found[1].score <= found[3].score
+}
+
+test "a score is the pitch error plus the charge for pairs" {
+  for stage in [divider(1, 3), amplifier(1, 2), amplifier(1, 1, -2000)] {
+    chain = chain_of([stage])
+    found = shortlist_of(stage, drawer_of(values, [5000, 20_000], 2), 5)
+    expect found.size >= 5
+    for candidate in found {
+      calibrations = chain.calibrate([candidate.build]) else panic("a candidate calibrates")
+      pairs = candidate.build.parts().size - if stage.offset() is none { 3 } else { 5 }
+      expect candidate.score.is_near(chain.worst_cents(calibrations) + 0.05 * F64(pairs), 1e-6)
+    }
+  }
+}
+
+test "a short list is the start of a long one, and a ceiling cuts it" {
+  stage = amplifier(1, 1, 2500)
+  drawer = drawer_of(values, [20_000], 2)
+  scores = shortlist_of(stage, drawer, 100_000).map(candidate => candidate.score)
+  expect scores.size > 20 and scores.is_sorted()
+  expect shortlist_of(stage, drawer, 7).map(candidate => candidate.score) == scores[..7]
+  expect shortlist_of(stage, drawer, 100_000, scores[20]).size == scores.count(s => s < scores[20])
+}
+
+test "the two arms don't share one trimmer" {
+  stage = amplifier(1, 1, 5000)
+  expect shortlist_of(stage, drawer_of(values, [20_000], 1), 1).is_empty()
+  expect shortlist_of(stage, drawer_of(values, [20_000], 2), 1).size == 1
+}
