@@ -1,0 +1,156 @@
+// Finds the design with the lowest total score, choosing the last stage first since it loads the
+// one before.
+//
+// Stages compete for parts, so each one's best build may not be best for the chain. The search
+// makes passes that allow more and more detours, where taking a stage's second candidate is one
+// detour and its third is two. It ends when a pass has left out nothing that could win, or when it
+// has used up its steps.
+import ./catalog { Allowance, Catalog }
+import ./chain { Volts }
+import ./design { Design, Project, judge }
+import ./shortlist { Candidate, Request, Workshop }
+import ./stage { Build }
+import ./tolerance { Range }
+
+// A design only replaces another if it's better by this many cents.
+const least_improvement = 0.001
+
+pub data Tuning { pair_cost: F64, max_steps: Int }
+
+pub type Outcome = found(design: Design, is_best: Bool) | impossible(Obstacle) | gave_up
+
+// Why no design exists. A stage is given by its index.
+pub type Obstacle =
+  | clips(stage: Int, swing: Volts)
+  | too_few_trimmers(needed: Int)
+  | too_few_resistors(needed: Int)
+  | out_of_reach(stage: Int)
+  | no_combination(stage: Int)
+  | clips_when_slipped
+
+// The stages from `index` on are built, and those before it are still to be chosen.
+data Partial { index: Int, builds: List<Build>, input: Range?, allowance: Allowance, score: F64 }
+
+data Search {
+  project: read Project,
+  workshop: read Workshop,
+  max_steps: Int,
+  // For each stage, a score that none of its builds is below.
+  floors: List<F64> = [],
+  best: Design? = none,
+  ceiling: F64 = F64.infinity(),
+  steps: Int = 0,
+  has_left_out: Bool = false,
+  // The lowest index of any Partial so far.
+  furthest: Int,
+}
+
+pub fn pick(project: Project, tuning: Tuning) -> Outcome {
+  allowance = Allowance(project.drawer, project.boards)
+  if plain_obstacle(project, allowance) is some(obstacle) { return :impossible(obstacle) }
+
+  chain = project.chain
+  workshop = Workshop { chain, catalog: Catalog(allowance), pair_cost: tuning.pair_cost }
+  start = Partial { index: chain.stages.size, builds: [], input: none, allowance, score: 0.0 }
+  var search = Search { project, workshop, max_steps: tuning.max_steps, furthest: start.index }
+  for index in 0..chain.stages.size {
+    floor = search.floor_of(index, allowance) else return :impossible(:out_of_reach(index))
+    search.floors.push(floor)
+  }
+
+  var detours = 0
+  loop {
+    search.has_left_out = false
+    search.extend(start, detours)
+    if not search.has_left_out or search.steps >= tuning.max_steps { return search.outcome() }
+    detours += 1 + detours / 2
+  }
+}
+
+// Looks for a reason that needs no search.
+fn plain_obstacle(project: Project, allowance: Allowance) -> Obstacle? {
+  stages = project.chain.stages
+  swings = project.chain.ideal_swings()
+  if project.chain.first_clipped(swings) is some(index) { return :clips(index, swings[index]) }
+
+  arms = stages.size + stages.count(stage => stage.offset() is not none)
+  if allowance.total(part => part is :trimmer(_)) < arms { return :too_few_trimmers(arms) }
+  networks = arms + stages.size
+  if allowance.total(part => part is :resistor(_)) < networks {
+    return :too_few_resistors(networks)
+  }
+
+  none
+}
+
+// An amplifier doesn't feel its load, so it can be tried alone, with the whole drawer. Returns none
+// if even that fails.
+fn Search.floor_of(edit self, index: Int, allowance: Allowance) -> F64? {
+  if @project.chain.stages[index].kind is :divider { return 0.0 }
+  around = @project.chain.surroundings(index, none)
+  request = Request { index, around, allowance, ceiling: F64.infinity(), count: 1 }
+  @workshop.shortlist(request, edit @steps).first()?.score
+}
+
+fn Search.extend(edit self, partial: Partial, detours: Int) {
+  @furthest = min(@furthest, partial.index)
+  if partial.index == 0 { return @consider(partial) }
+
+  // Asking for one more than can be tried shows whether any were left out.
+  index = partial.index - 1
+  request = Request {
+    index,
+    around: @project.chain.surroundings(index, partial.input),
+    allowance: partial.allowance,
+    ceiling: @room(partial),
+    count: detours + 2,
+  }
+
+  var tried = 0
+  candidates = @workshop.shortlist(request, edit @steps)
+  for candidate in candidates {
+    if candidate.score >= @room(partial) { continue }
+    if tried > detours or (tried > 0 and @steps >= @max_steps) {
+      @has_left_out = true
+      return
+    }
+
+    @extend(@after(partial, request, candidate), detours - tried)
+    tried += 1
+  }
+}
+
+// What the next stage has to score below, for the whole design to beat the best so far.
+fn Search.room(self, partial: Partial) -> F64 {
+  @ceiling - partial.score - @floors[..partial.index - 1].sum()
+}
+
+fn Search.after(self, partial: Partial, request: Request, candidate: Candidate) -> Partial {
+  chain = @project.chain
+  calibration = chain.stages[request.index].calibrate(
+    candidate.build, request.around, chain.precision,
+  ) else panic("a shortlisted build calibrates")
+  Partial {
+    index: request.index,
+    builds: [candidate.build] + partial.builds,
+    input: calibration.gain.input,
+    allowance: partial.allowance.without(candidate.build.parts()),
+    score: partial.score + candidate.score,
+  }
+}
+
+// The search has allowed for stock and reach, but a design may still clip when its trimmers slip.
+fn Search.consider(edit self, whole: Partial) {
+  @best = judge(@project, whole.builds) else return
+  @ceiling = whole.score - least_improvement
+}
+
+fn Search.outcome(self) -> Outcome {
+  if @best is some(design) { return :found(design, not @has_left_out) }
+  if @has_left_out { return :gave_up }
+  if @furthest == 0 { return :impossible(:clips_when_slipped) }
+
+  index = @furthest - 1
+  is_alone = @furthest == @project.chain.stages.size
+  :impossible(if is_alone { :out_of_reach(index) } else { :no_combination(index) })
+}

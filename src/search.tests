@@ -1,0 +1,173 @@
+import random
+import ./bench
+import ./drawer { Drawer }
+import ./parts { Arm, Network, Part, Resistor, Trimmer }
+import ./samples { amplifier, chain_of, divider, drawer_of, ohms, trimmer }
+import ./stage { Stage }
+
+const thorough = Tuning { pair_cost: 0.05, max_steps: 1_000_000_000 }
+const hasty = Tuning { pair_cost: 0.05, max_steps: 0 }
+
+fn project_of(stages: [Stage], drawer: Drawer) -> Project {
+  Project { chain: chain_of(stages), drawer }
+}
+
+fn obstacle(project: Project) -> Obstacle? {
+  if pick(project, thorough) is :impossible(found) { found } else { none }
+}
+
+test "each reason that no design exists" {
+  plenty = drawer_of([10_000, 91_000, 100_000], [20_000], 9)
+  expect obstacle(project_of([amplifier(1, 1), amplifier(2, 1)], plenty))
+    == :clips(1, Volts { low: 0.0, high: 10.0 })
+  expect obstacle(Project { ..project_of([amplifier(1, 1, 5000)], plenty), boards: 5 })
+    == :too_few_trimmers(2)
+  expect obstacle(project_of([divider(1, 2)], drawer_of([1000], [100], 1))) == :too_few_resistors(2)
+  expect obstacle(project_of([amplifier(1, 900), amplifier(1, 1)], plenty)) == :out_of_reach(0)
+  expect obstacle(project_of([amplifier(1, 1), divider(1, 900)], plenty)) == :out_of_reach(1)
+
+  scarce = drawer_of([91_000, 100_000], [10, 20_000], 1)
+  var twice = project_of([amplifier(1, 1), amplifier(1, 1)], scarce)
+  twice.drawer.counts[:resistor(ohms(91_000))] = 3
+  expect obstacle(twice) == :no_combination(0)
+
+  var tight = project_of([amplifier(1, 1)], scarce)
+  tight.chain.limits.low = -5.000_001
+  expect obstacle(tight) == :clips_when_slipped
+}
+
+// The last stage is most accurate with the fine trimmer, but the first would clip with the other.
+fn contested() -> Project {
+  var project = project_of([amplifier(1, 1), amplifier(1, 1)], drawer_of([91_000, 100_000], [], 2))
+  project.drawer.counts[:trimmer(trimmer(15_000))] = 1
+  project.drawer.counts[:trimmer(trimmer(200_000, turns: 1))] = 1
+  project.chain.limits = Volts { low: -5.01, high: 10.0 }
+  project
+}
+
+test "a stage gives up its best trimmer to one that needs it more" {
+  :found(design, true) = pick(contested(), thorough) else panic("a design exists")
+  expect design.builds[0].gain.trimmer == trimmer(15_000)
+}
+
+test "a search that runs out of steps doesn't say that no design exists" {
+  expect pick(contested(), hasty) is :gave_up
+}
+
+// Every way to build one stage from these parts, whether or not it works.
+fn all_builds(stage: Stage, resistors: [Resistor], trimmers: [Trimmer]) -> List<Build> {
+  var networks = List<Network>(), builds = List<Build>()
+  for index, a in resistors {
+    networks.push(:single(a))
+    for b in resistors[index..] { networks += [:series(a, b), :parallel(a, b)] }
+  }
+
+  arms = networks.flat_map(fixed => trimmers.map(trimmer => Arm { fixed, trimmer }))
+  for anchor in networks {
+    for gain in arms {
+      if stage.offset() is none {
+        builds.push(Build { anchor, gain })
+      } else {
+        for offset in arms { builds.push(Build { anchor, gain, offset }) }
+      }
+    }
+  }
+
+  builds
+}
+
+// The lowest pitch error of any design that passes, by trying them all.
+fn best_by_brute_force(project: Project, resistors: [Resistor], trimmers: [Trimmer]) -> F64? {
+  stages = project.chain.stages
+  var chains: List<List<Build>> = [[]]
+  for index in reverse 0..stages.size {
+    // Drop the endings that can't be calibrated, or there would be too many.
+    ending = chain_of(stages[index..])
+    builds = all_builds(stages[index], resistors, trimmers)
+    chains = chains.flat_map(
+      later => builds
+        .map(build => [build] + later)
+        .filter(each_build => ending.calibrate(each_build) is not none)
+    )
+  }
+
+  chains.filter_map(builds => judge(project, builds)?.worst_cents).min_by(cents => cents)
+}
+
+test "on small drawers, it finds the best design exactly when there is one" {
+  set_time_limit(120s)
+  var rng = random.new(2), possible = 0, impossible = 0
+  shapes: List<List<Stage>> = [
+    [amplifier(1, 1, -2500)],
+    [amplifier(1, 2), amplifier(3, 2)],
+    [divider(1, 2), amplifier(1, 1)],
+    [divider(2, 5), divider(1, 2)],
+  ]
+
+  for round in 0..48 {
+    resistors = rng.sample([10, 15, 22, 33, 47, 68, 100], 3).map(value => ohms(value * 1000))
+    trimmers = rng.sample([2000, 5000, 10_000, 20_000], 2).map(value => trimmer(value))
+    var project = Project { ..project_of(shapes[round % 4], Drawer {}), boards: 3 }
+    for resistor in resistors {
+      project.drawer.counts[:resistor(resistor)] = rng.between(3, 9)
+    }
+
+    for each_trimmer in trimmers {
+      project.drawer.counts[:trimmer(each_trimmer)] = rng.between(2, 7)
+    }
+
+    expected = best_by_brute_force(project, resistors, trimmers)
+    match pick(project, Tuning { ..thorough, pair_cost: 0.0 }) {
+      :found(design, is_best) => {
+        possible += 1
+        expect is_best and expected is some(cents) and design.worst_cents.is_near(cents, 0.002)
+      }
+      :impossible(_) => {
+        impossible += 1
+        expect expected is none
+      }
+      :gave_up => panic("there were steps enough")
+    }
+  }
+
+  expect possible >= 12 and impossible >= 12
+}
+
+type Sketch = halve | third | invert | stretch | raise | lower
+type Sketches = List<Sketch> where 1 <= it.size <= 4
+
+fn Sketch.stage(self) -> Stage {
+  match self {
+    :halve => divider(1, 2)
+    :third => divider(1, 3)
+    :invert => amplifier(1, 1)
+    :stretch => amplifier(6, 5)
+    :raise => amplifier(1, 1, 1000)
+    :lower => amplifier(1, 2, -3000)
+  }
+}
+
+test "a design that's found works on the bench, and fits the drawer" (
+  sketches: Sketches,
+  seed: u64,
+) {
+  var rng = random.new(seed)
+  values = [1000, 2200, 4700, 10_000, 15_000, 22_000, 33_000, 47_000, 68_000, 100_000, 220_000]
+  var project = project_of(sketches.map(sketch => sketch.stage()), drawer_of(values, [], 11))
+  for value in [1000, 5000, 20_000] { project.drawer.counts[:trimmer(trimmer(value))] = 17 }
+  project.boards = 5
+  project.chain.source = ohms(1000, 5)
+  project.chain.load = ohms(100_000)
+  project.chain.limits = Volts { low: -20.0, high: 20.0 }
+  :found(design, _) =
+    pick(project, Tuning { ..thorough, max_steps: 300_000 }) else panic("the drawer has enough")
+
+  for _ in 0..100 {
+    measured = bench.measure(project.chain, design.builds, rng.below(1 << 62))
+      else panic("a trimmer fell short")
+    expect not measured.clips and measured.cents <= design.worst_cents + 1e-9
+  }
+
+  used: List<Part> = design.builds.flat_map(build => build.parts())
+  expect used.all(part => used.count(other => other == part) * 5 <= project.drawer.counts[part])
+}
