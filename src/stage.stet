@@ -17,8 +17,11 @@ import ./trim { Need, Precision, Trim }
 pub const max_ratio = 10_000
 
 // The size of a gain, as an exact fraction. An amplifier also inverts.
-pub data Gain { top: Size, bottom: Size }
-  where top > 0 and bottom > 0 and top / max_ratio <= bottom and bottom / max_ratio <= top
+pub data Gain { top: Size, bottom: Size } where is_within_ratio(top, bottom)
+
+pub fn is_within_ratio(a: Size, b: Size) -> Bool {
+  a > 0 and b > 0 and a.ceil_div(max_ratio) <= b and b.ceil_div(max_ratio) <= a
+}
 
 // What an amplifier adds to its output, and the size of the reference that it's made from, which
 // has the other sign. Both are in microvolts.
