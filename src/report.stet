@@ -1,0 +1,156 @@
+// What the builder reads: a design, or the reason that there's none.
+import unicode
+import ./chain { Chain, Volts }
+import ./design { Design, Project }
+import ./nominal
+import ./notation { number_text, ohms_text, tolerance_text }
+import ./parts { Arm, Network, Part, Trimmer }
+import ./search { Obstacle }
+import ./stage { Stage }
+import ./tolerance { Rated }
+import ./trim { Trim }
+
+pub fn design_text(project: Project, design: Design) -> Text {
+  var sections = List<Text>()
+  for index in 0..design.builds.size { sections.push(stage_section(project.chain, design, index)) }
+  sections.push(parts_section(project, design))
+  sections.push(trimmers_section(project.chain, design))
+
+  // Rounding up keeps this a bound.
+  cents = (design.worst_cents * 100.0).ceil() / 100.0
+  sections.push("Worst pitch error after calibration: {cents.to_fixed(2)} cents\n")
+  sections.join("\n")
+}
+
+pub fn obstacle_text(project: Project, obstacle: Obstacle) -> Text {
+  chain = project.chain
+  run = project.boards.with_noun("board", "boards")
+  match obstacle {
+    :clips(index, swing) => "{chain.stages[index].name} has to swing from {span_text(swing)}, "
+      + "but it clips at {volts_text(chain.limits.low)} and {volts_text(chain.limits.high)}"
+    :too_few_trimmers(needed) => "a board needs {needed.with_noun("trimmer", "trimmers")}, "
+      + "and the drawer can't supply that for {run}"
+    :too_few_resistors(needed) =>
+      "a board needs at least {needed} resistors, " + "and the drawer can't supply that for {run}"
+    :out_of_reach(index) => "no parts that are stocked for {run} let {chain.stages[index].name} "
+      + "reach its targets at every tolerance extreme"
+    :no_combination(index) => "however the later stages are built, no parts that are left let "
+      + "{chain.stages[index].name} reach its targets at every tolerance extreme"
+    :clips_when_slipped => "every design that reaches its targets could clip, "
+      + "with its trimmers left {chain.precision.with_noun("degree", "degrees")} off"
+  }
+}
+
+fn stage_section(chain: Chain, design: Design, index: Int) -> Text {
+  stage = chain.stages[index]
+  build = design.builds[index]
+  (kind, arm_name, anchor_name) = if stage.kind is :divider {
+    ("divider", "top", "bottom")
+  } else {
+    ("amplifier", "input", "feedback")
+  }
+
+  var rows: List<List<Text>> = [
+    [arm_name, arm_text(build.gain)],
+    [anchor_name, network_text(build.anchor)],
+  ]
+  if (stage.offset(), build.offset) is (some(offset), some(arm)) {
+    reference = -F64(offset.shift.sign() * offset.reference.nominal) / 1e6
+    rows.push(["offset", "{arm_text(arm)}, from {number_text(reference, 6)}V"])
+  }
+
+  input = design.calibrations[index].gain.input
+  rows.push(["impedance", "{rough_ohms_text(input.low)} to {rough_ohms_text(input.high)}"])
+  rows.push(["output", span_text(design.swings[index])])
+  section("Stage {index + 1}, {stage.name} ({kind})", rows, [])
+}
+
+fn parts_section(project: Project, design: Design) -> Text {
+  var rows: List<List<Text>> = [["part", "per board", "for the run", "in the drawer"]]
+  for line in design.parts_list.sorted_by(line => listing_order(line.part)) {
+    rows.push([part_text(line.part), "{line.per_board}", "{line.for_run}", "{line.held}"])
+  }
+
+  section("Parts for {project.boards.with_noun("board", "boards")}", rows, [
+    :left,
+    :right,
+    :right,
+    :right,
+  ])
+}
+
+fn listing_order(part: Part) -> (Bool, Int) {
+  match part {
+    :resistor(resistor) => (false, resistor.nominal)
+    :trimmer(trimmer) => (true, trimmer.track.nominal)
+  }
+}
+
+fn trimmers_section(chain: Chain, design: Design) -> Text {
+  starts = nominal.calibrations(chain, design)
+  var rows: List<List<Text>> = [["stage", "set for", "start at", "any board ends at"]]
+  for index, stage in reverse chain.stages {
+    build = design.builds[index]
+    real = design.calibrations[index]
+    gain = "gain {number_text(stage.signed_gain(), 9)}"
+    rows.push(trimmer_row(stage, gain, build.gain, starts[index].gain, real.gain))
+    if (build.offset, starts[index].offset, real.offset) is (some(arm), some(start), some(trim)) {
+      rows.push(
+        trimmer_row(stage, "offset {number_text(stage.shift_volts(), 6)}V", arm, start, trim)
+      )
+    }
+  }
+
+  section("Trimmers, in the order to set them, measured from the end with no resistance", rows, [])
+}
+
+fn trimmer_row(stage: Stage, target: Str, arm: Arm, start: Trim, real: Trim) -> List<Text> {
+  turns = (start.lowest * F64(arm.trimmer.travel) / 360.0).to_fixed(2)
+  [
+    stage.name,
+    target,
+    "{percent_text(start.lowest)} ({turns} turns)",
+    "{percent_text(real.lowest)} to {percent_text(real.highest)}",
+  ]
+}
+
+fn section(title: Str, rows: [List<Text>], alignments: [unicode.Align]) -> Text {
+  "{title}\n" + unicode.format_table(rows, alignments).lines().map(line => "  {line}\n").join("")
+}
+
+fn part_text(part: Part) -> Text {
+  match part {
+    :resistor(resistor) => "{rated_text(resistor)} resistor"
+    :trimmer(trimmer) => trimmer_text(trimmer)
+  }
+}
+
+fn arm_text(arm: Arm) -> Text { "{network_text(arm.fixed)} + {trimmer_text(arm.trimmer)}" }
+
+fn network_text(network: Network) -> Text {
+  match network {
+    :single(a) => rated_text(a)
+    :series(a, b) => "{rated_text(a)} + {rated_text(b)}"
+    :parallel(a, b) => "({rated_text(a)} || {rated_text(b)})"
+  }
+}
+
+fn trimmer_text(trimmer: Trimmer) -> Text {
+  "{rated_text(trimmer.track)} {number_text(F64(trimmer.travel) / 360.0, 2)}-turn trimmer"
+}
+
+fn rated_text(rated: Rated) -> Text {
+  "{ohms_text(rated.nominal)} {tolerance_text(rated.tolerance)}"
+}
+
+fn rough_ohms_text(micro_ohms: Int) -> Text {
+  ohms = F64(micro_ohms) / 1e6
+  if ohms >= 1e6 { return "{number_text(ohms / 1e6, 2)}M" }
+  if ohms >= 1e3 { "{number_text(ohms / 1e3, 2)}k" } else { "{number_text(ohms, 2)}R" }
+}
+
+fn percent_text(fraction: F64) -> Text { "{(fraction * 100.0).to_fixed(1)}%" }
+
+fn volts_text(volts: F64) -> Text { "{number_text(volts, 3)}V" }
+
+fn span_text(span: Volts) -> Text { "{volts_text(span.low)} to {volts_text(span.high)}" }
