@@ -5,7 +5,7 @@
 // help. The error depends on the anchor and the trimmers, and not on the arms' fixed networks.
 import ./catalog { Allowance, Catalog }
 import ./chain { Chain, cents_per_octave }
-import ./parts { Arm, Network, Trimmer }
+import ./parts { Arm, Network, Part, Trimmer }
 import ./stage { Build, Surroundings }
 import ./tolerance { Range }
 import ./trim { Need, slip }
@@ -54,7 +54,9 @@ pub fn Workshop.shortlist(self, request: Request, edit steps: Int) -> List<Candi
       slip: slip(trimmer, @chain.precision),
     })
 
-  var groups = Map<(Int, Int), Group>(), for_gain = List<Choice>(), for_offset = List<Choice>()
+  empty = Group { ceiling: request.ceiling, count: request.count }
+  var groups = List.filled(adjusters.size, List.filled(adjusters.size, empty))
+  var for_gain = List<Choice>(), for_offset = List<Choice>()
 
   // Larger anchors are more accurate, so they fill the groups soonest.
   for shelf in @catalog.shelves {
@@ -77,11 +79,7 @@ pub fn Workshop.shortlist(self, request: Request, edit steps: Int) -> List<Candi
         for offset in for_offset {
           steps += 1
           score = @charge(anchor.network) + gain.cents + offset.cents
-          if score >= request.ceiling { continue }
-          edit group = groups.get_or_insert((gain.at, offset.at), Group {
-            ceiling: request.ceiling,
-            count: request.count,
-          })
+          edit group = groups[gain.at][offset.at]
 
           if score >= group.ceiling { continue }
           outline = Outline {
@@ -98,8 +96,10 @@ pub fn Workshop.shortlist(self, request: Request, edit steps: Int) -> List<Candi
   }
 
   var ranked = List<(Int, Candidate)>()
-  for _, group in groups {
-    for rank, candidate in group.best { ranked.push((rank, candidate)) }
+  for row in groups {
+    for group in row {
+      for rank, candidate in group.best { ranked.push((rank, candidate)) }
+    }
   }
 
   ranked.sort_by(((rank, candidate)) => (rank, candidate.score))
@@ -140,22 +140,27 @@ fn Workshop.charge(self, network: Network) -> F64 {
   if network is :single(_) { 0.0 } else { @pair_cost }
 }
 
+fn Outline.parts(self) -> List<Part> {
+  var parts = @anchor.parts() + [:trimmer(@gain.1.trimmer)]
+  if @offset is some((_, adjuster)) { parts.push(:trimmer(adjuster.trimmer)) }
+  parts
+}
+
 // Adds the builds with this outline that are good enough for the group. Returns the work it took.
 // Networks are offered cheapest first, so each loop can end at the first that costs too much.
 fn Workshop.fill_in(self, outline: Outline, allowance: Allowance, edit group: Group) -> Int {
-  (need, adjuster) = outline.gain
-  var steps = build_steps, taken = outline.anchor.parts() + [:trimmer(adjuster.trimmer)]
-  if outline.offset is some((_, other)) { taken.push(:trimmer(other.trimmer)) }
-  if not allowance.covers(taken) { return steps }
+  if not allowance.covers(outline.parts()) { return build_steps }
 
+  (need, adjuster) = outline.gain
+  var steps = build_steps
   looked_at = @catalog.each_fit(need, adjuster.track, fixed => {
     score = outline.score + @charge(fixed)
     if score >= group.ceiling { return false }
     build = Build { anchor: outline.anchor, gain: Arm { fixed, trimmer: adjuster.trimmer } }
     steps += build_steps
     if not allowance.covers(build.parts()) { return true }
-    if outline.offset is some(offset) {
-      return @add_offsets(Candidate { build, score }, offset, allowance, edit group, edit steps)
+    if outline.offset is not none {
+      return @add_offsets(Candidate { build, score }, outline, allowance, edit group, edit steps)
     }
 
     group.add(Candidate { build, score })
@@ -165,24 +170,26 @@ fn Workshop.fill_in(self, outline: Outline, allowance: Allowance, edit group: Gr
   steps + looked_at + lookup_steps
 }
 
-// Completes a build with each offset arm that's good enough. Returns false if none that
-// reaches is cheap enough, since no later gain arm can change that.
+// Completes a build with each offset arm that's good enough. Returns false if no later gain arm can
+// do any better, because each offset arm costs too much or is out of stock even without this one.
+// Otherwise a scarce drawer would have every gain arm tried with every offset arm.
 fn Workshop.add_offsets(
   self,
   partial: Candidate,
-  offset: (Need, Adjuster),
+  outline: Outline,
   allowance: Allowance,
   edit group: Group,
   edit steps: Int,
 ) -> Bool {
-  (need, adjuster) = offset
+  (need, adjuster) = outline.offset else panic("the stage has an offset")
   var is_promising = false
   looked_at = @catalog.each_fit(need, adjuster.track, fixed => {
     score = partial.score + @charge(fixed)
     if score >= group.ceiling { return false }
+    steps += build_steps
+    if not allowance.covers(outline.parts() + fixed.parts()) { return true }
     is_promising = true
     build = Build { ..partial.build, offset: Arm { fixed, trimmer: adjuster.trimmer } }
-    steps += build_steps
     if allowance.covers(build.parts()) { group.add(Candidate { build, score }) }
     true
   })
