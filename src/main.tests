@@ -1,4 +1,5 @@
 // These tests run the real main on a simulated machine.
+import random
 import server/scenarios { CommandResult, run_command, start_command, write_file }
 
 const example: [u8] = embed "../examples/oscillator.txt"
@@ -107,4 +108,60 @@ test "output that's lost is reported" with scenarios {
     process.close_output()
     expect process.wait_for_exit(1m) == 3
   })
+}
+
+fn extreme_project(edit rng: random.Rng) -> Text {
+  ohms = ["1R", "1.000001", "10k", "50M", "100M"]
+  percents = ["0%", "0.0001%", "1%", "50%"]
+  var lines: List<Text> = [
+    "supply -1000V 1000V",
+    "input {one_of(edit rng, ["0 0.001mV", "-1000 1000"])}",
+    "octave {one_of(edit rng, ["0.001mV", "1000"])}",
+    "precision {one_of(edit rng, ["1", "360"])}",
+    "reference -{one_of(edit rng, ["1000", "1"])} {one_of(edit rng, percents)}",
+  ]
+  for word in ["source", "load"] {
+    if rng.chance(0.3) {
+      lines.push("{word} {one_of(edit rng, ohms)} {one_of(edit rng, percents)}")
+    }
+  }
+
+  for index in 0..rng.between(1, 3) {
+    lines.push(
+      if rng.chance(0.5) {
+        "divider s{index} gain={one_of(edit rng, ["0.0001", "0.5", "0.999999999"])}"
+      } else {
+        gain = one_of(edit rng, ["0.0001", "1", "10000"])
+        "amplifier s{index} gain=-{gain} offset={one_of(edit rng, ["0", "0.1", "900"])}"
+      }
+    )
+  }
+
+  for value in ohms {
+    part = "{value} {one_of(edit rng, percents)} x{one_of(edit rng, ["2", "72057594037927936"])}"
+    lines.push("resistor {part}")
+    lines.push("trimmer {part} turns={one_of(edit rng, ["0.1", "1000"])}")
+  }
+
+  lines.join("\n")
+}
+
+fn one_of(edit rng: random.Rng, words: [Str]) -> Text { words[rng.below(words.size)] }
+
+test "the ends of every range get an answer, and nothing overflows" {
+  var rng = random.new(3), designs = 0
+  for _ in 0..400 {
+    project = project_file.parse(extreme_project(edit rng))
+    match search.pick(project, Tuning { pair_cost: 0.05, max_steps: 10_000 }) {
+      :found(design, _) => {
+        designs += 1
+        expect design.worst_cents.is_finite()
+        expect report.design_text(project, design).contains("Worst pitch error")
+      }
+      :impossible(obstacle) => expect not report.obstacle_text(project, obstacle).is_empty()
+      :gave_up => {}
+    }
+  }
+
+  expect designs >= 40
 }
