@@ -15,3 +15,21 @@
    input range.
 4. No calibrated board is further out of tune than the worst pitch error that's printed.
 5. I'm told that no design exists only if none does. A search that gave up says so.
+
+## Other rules
+- Every stage has its own gain trimmer, and every offset has another. No stage is left untrimmed, and
+  no trimmer is used without a fixed resistor.
+- A trimmer is taken to go right down to zero ohms, and a design may use all of its travel.
+- A trimmer isn't used where a slip would be as large as its stage's whole input resistance, or its
+  offset arm's.
+- Two lines for the same part add up. A value with another tolerance, or a trimmer with other turns,
+  is another part.
+- Any other setting that's given twice is a mistake, as is an unknown option.
+- The printed pitch error is rounded up to a hundredth of a cent.
+- Designs within 0.001 cents of each other count as equal. The same file and options always give the
+  same design.
+- To keep the arithmetic in range, the file is limited to resistances from 1R to 100M, tolerances up
+  to 50%, voltages within 1000V, 0.1 to 1000 turns and 64 stages. The size of a gain, and of an offset
+  over its reference, is from 0.0001 to 10000.
+- A number is refused, and not rounded, if it's finer than a micro-ohm, a microvolt, 0.0001%, a
+  thousandth of a turn or nine places of gain.
