@@ -76,11 +76,11 @@ of the number of values.
 ## How sure it is
 The search only proposes. Each design goes through one check before it can be printed, and these are
 proved of any design that passes it:
-- The parts list has every part that the design uses, with the right total for the run, and no total
-  is more than the drawer holds.
+- The parts list totals each part over all stages and all boards, and no total is more than the
+  drawer holds. Listing the parts of one stage is only tested.
 - Each trimmer has its target between its two ends, for any resistances, load and reference within
   their ranges, and not just at the extremes. The ranges of single, series and parallel resistors
-  cover their tolerances. That the range for a load covers what the next stage really draws is only
+  cover their tolerances. Giving each stage the right ranges for its source and its load is only
   tested.
 - Each amplifier's calculated swing is strictly inside its limits. Calculating the swing is only
   tested.

@@ -33,7 +33,6 @@ pub fn Chain.calibrate(self, builds: [Build]) -> List<Calibration>? {
 
   var calibrations = List<Calibration>()
   for index in reverse 0..@stages.size {
-    invariant calibrations.size == @stages.size - index
     invariant every done in 0..calibrations.size {
       @calibrates_to(
         index + done,

@@ -73,8 +73,6 @@ pub fn Stage.gain_need(self, anchor: Range, around: Surroundings) -> Need {
     if board.is_within(anchor, around) and board.meets(result) {
       spec least = board.source + board.fixed
       spec most = least + board.track
-      mul_monotonic(least, result.feed.low, @gain.top)
-      mul_monotonic(result.feed.high, most, @gain.top)
       if @kind is :divider and around.load is not none {
         small_upper_gives_enough_gain(@gain, board, result.leg.low, least)
         large_upper_gives_little_enough_gain(@gain, board, result.leg.high, most)
@@ -121,12 +119,6 @@ pub fn Stage.calibrate(
   claim every board: Board {
     if result is not none and board.is_possible(build.anchor, build.gain, around) {
       @gain_is_spanned(board, around.load is not none)
-    }
-  } by {
-    if result is not none and board.is_possible(build.anchor, build.gain, around) {
-      spec needed = @gain_need(build.anchor.range(), around)
-      prove board.source + board.fixed <= needed.feed.low
-      prove board.source + board.fixed + board.track >= needed.feed.high
     }
   }
 

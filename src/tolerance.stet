@@ -36,6 +36,7 @@ pub fn in_parallel(a: Range, b: Range) -> Range {
   claim every x: Int, y: Int {
     if a.holds(x) and b.holds(y) { result.low * (x + y) <= x * y <= result.high * (x + y) }
   } by {
+    // Move from each corner to (x, y) by changing one resistance, and then the other.
     if a.holds(x) and b.holds(y) {
       parallel_stays_above(result.low, a.low, x, b.low)
       parallel_stays_above(result.low, b.low, y, x)

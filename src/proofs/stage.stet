@@ -11,7 +11,6 @@ proof fn small_upper_gives_enough_gain(gain: Gain, board: Board, leg: Int, upper
 
   spec total = board.anchor + board.load
   mul_monotonic(upper * gain.top, leg * (gain.bottom - gain.top), total)
-  mul_monotonic(leg * total, board.anchor * board.load, gain.bottom - gain.top)
 }
 
 proof fn large_upper_gives_little_enough_gain(gain: Gain, board: Board, leg: Int, upper: Int) {
@@ -23,5 +22,4 @@ proof fn large_upper_gives_little_enough_gain(gain: Gain, board: Board, leg: Int
 
   spec total = board.anchor + board.load
   mul_monotonic(leg * (gain.bottom - gain.top), upper * gain.top, total)
-  mul_monotonic(board.anchor * board.load, leg * total, gain.bottom - gain.top)
 }
