@@ -147,10 +147,20 @@ fn Sketch.stage(self) -> Stage {
   }
 }
 
-test "a design that's found works on the bench, and fits the drawer" (
-  sketches: Sketches,
-  seed: u64,
-) {
+// Most chains need few steps, so this saves time by starting far below the command's default.
+fn first_design(project: Project) -> Design {
+  for max_steps in [300_000, 3_000_000, 100_000_000] {
+    match pick(project, Tuning { ..thorough, max_steps }) {
+      :found(design, _) => return design
+      :impossible(_) => panic("the drawer has enough")
+      :gave_up => {}
+    }
+  }
+
+  panic("the default effort finds a design")
+}
+
+fn check_on_bench(sketches: [Sketch], seed: u64) {
   var rng = random.new(seed)
   values = [1000, 2200, 4700, 10_000, 15_000, 22_000, 33_000, 47_000, 68_000, 100_000, 220_000]
   var project = project_of(sketches.map(sketch => sketch.stage()), drawer_of(values, [], 11))
@@ -159,8 +169,7 @@ test "a design that's found works on the bench, and fits the drawer" (
   project.chain.source = ohms(1000, 5)
   project.chain.load = ohms(100_000)
   project.chain.limits = Volts { low: -20.0, high: 20.0 }
-  :found(design, _) =
-    pick(project, Tuning { ..thorough, max_steps: 300_000 }) else panic("the drawer has enough")
+  design = first_design(project)
 
   for _ in 0..100 {
     measured = bench.measure(project.chain, design.builds, rng.below(1 << 62))
@@ -170,4 +179,16 @@ test "a design that's found works on the bench, and fits the drawer" (
 
   used: List<Part> = design.builds.flat_map(build => build.parts())
   expect used.all(part => used.count(other => other == part) * 5 <= project.drawer.counts[part])
+}
+
+test "a design that's found works on the bench, and fits the drawer" (
+  sketches: Sketches,
+  seed: u64,
+) {
+  set_time_limit(120s)
+  check_on_bench(sketches, seed)
+}
+
+test "a chain that takes most of the drawer" {
+  check_on_bench([:lower, :stretch, :raise, :raise], 0)
 }
