@@ -89,6 +89,9 @@ test "a mistake is reported with its line" {
       "reference 5V 1%\namplifier a gain=-1 offset=-0.4mV",
       "4: an offset's size has to be from 0.0001 to 10000 times its reference",
     ),
+    ("reference 1001V 1%", "3: expected a voltage from -1000V to 1000V, but found '1001V'"),
+    ("resistor 1k 1% x72057594037927936\nresistor 1k 1% x1", "4: that's too many to count"),
+    ("divider \u{1b} gain=0.5", "3: expected the stage's name, but found '\u{1b}'"),
     ("headroom 12V", "0: the headroom leaves nothing of the supply"),
     ("", "0: the file needs a line such as 'amplifier scale gain=-1'"),
   ] {
@@ -96,6 +99,7 @@ test "a mistake is reported with its line" {
   }
 
   expect mistake_in("supply 12V -12V") == "1: the first voltage has to be below the second"
+  expect mistake_in("supply -1V 1V") == "0: the file needs a line such as 'input 0V 5V'"
   expect mistake_in("") == "0: the file needs a line such as 'supply -12V 12V'"
   expect mistake_in("\ncapacitor 1u").starts_with("2: expected one of boards, supply, ")
   expect mistake_in("divider a gain=0.5\n".repeat(65)) == "65: a chain has at most 64 stages"
