@@ -27,6 +27,11 @@ pub fn judge(project: Project, builds: [Build]) -> Design? {
       and project.chain.first_clipped(project.chain.swings(design.calibrations)) is none
   }
 
+  // Rule 1.
+  claim if result is some(design) {
+    project.affords(builds) and project.is_listed_by(builds, design.parts_list)
+  }
+
   chain = project.chain
   parts_list = try project.drawer.parts_list(parts_of(builds), project.boards)
   calibrations = try chain.calibrate(builds)
@@ -36,4 +41,33 @@ pub fn judge(project: Project, builds: [Build]) -> Design? {
   Design { builds, calibrations, swings, worst_cents: chain.worst_cents(calibrations), parts_list }
 }
 
-fn parts_of(builds: [Build]) -> List<Part> { builds.flat_map(build => build.parts()) }
+fn parts_of(builds: [Build]) -> List<Part> {
+  claim every part: Part {
+    result.count(used => used == part) == board_uses(builds, part)
+  }
+
+  builds.flat_map(build => build.parts())
+}
+
+pub spec fn board_uses(builds: [Build], part: Part) -> Int { builds.sum(build => build.uses(part)) }
+
+// The drawer has a part for every place on every board.
+pub spec fn Project.affords(self, builds: [Build]) -> Bool {
+  every part: Part {
+    board_uses(builds, part) * @boards <= (@drawer.counts.get(part) else 0)
+  }
+}
+
+// Each part that's used has a line, and each line has the true numbers.
+spec fn Project.is_listed_by(self, builds: [Build], lines: [Line]) -> Bool {
+  (every part: Part {
+    if board_uses(builds, part) > 0 {
+      any line in lines { line.part == part }
+    }
+  })
+    and every line in lines {
+      line.per_board == board_uses(builds, line.part)
+        and line.for_run == line.per_board * @boards
+        and line.held == (@drawer.counts.get(line.part) else 0)
+    }
+}

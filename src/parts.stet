@@ -38,13 +38,32 @@ pub fn Network.range(self) -> Range {
 }
 
 pub fn Network.parts(self) -> List<Part> {
+  claim every part: Part { result.count(used => used == part) == @uses(part) }
+
   match self {
     :single(a) => [:resistor(a)]
     :series(a, b) | :parallel(a, b) => [:resistor(a), :resistor(b)]
   }
 }
 
-pub fn Arm.parts(self) -> List<Part> { @fixed.parts() + [:trimmer(@trimmer)] }
+pub fn Arm.parts(self) -> List<Part> {
+  claim every part: Part { result.count(used => used == part) == @uses(part) }
+
+  @fixed.parts() + [:trimmer(@trimmer)]
+}
+
+// How many places in the circuit hold this part.
+pub spec fn Network.uses(self, part: Part) -> Int {
+  :resistor(wanted) = part else return 0
+  match self {
+    :single(a) => Int(a == wanted)
+    :series(a, b) | :parallel(a, b) => Int(a == wanted) + Int(b == wanted)
+  }
+}
+
+pub spec fn Arm.uses(self, part: Part) -> Int {
+  if part is :trimmer(wanted) { Int(@trimmer == wanted) } else { @fixed.uses(part) }
+}
 
 test "a network's range and parts" {
   a = Rated { nominal: 100_000_000, tolerance: 10_000 }

@@ -43,7 +43,14 @@ pub data Build { anchor: Network, gain: Arm, offset: Arm? = none }
 
 pub data Calibration { gain: Trim, offset: Trim? }
 
+// How many places in the stage hold this part.
+pub spec fn Build.uses(self, part: Part) -> Int {
+  @anchor.uses(part) + @gain.uses(part) + if @offset is some(arm) { arm.uses(part) } else { 0 }
+}
+
 pub fn Build.parts(self) -> List<Part> {
+  claim every part: Part { result.count(used => used == part) == @uses(part) }
+
   var parts = @anchor.parts() + @gain.parts()
   if @offset is some(arm) { parts += arm.parts() }
   parts
