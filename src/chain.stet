@@ -1,5 +1,9 @@
 // The stages in order, each loaded by the next, and the voltages that pass through them.
-import ./stage { Build, Calibration, Stage, Surroundings }
+part proofs/chain
+
+import ./circuit { RealBoard }
+import ./parts { Resistor }
+import ./stage { Build, Calibration, Stage, Surroundings, part_is_in_range, stage_works }
 import ./tolerance { Range, Rated, exactly }
 import ./trim { Precision, Trim }
 
@@ -11,7 +15,7 @@ pub data Chain {
   limits: Volts,  // The outputs at which an amplifier clips.
   volts_per_octave: F64 = 1.0,
   source: Rated = Rated { nominal: 0 },
-  load: Rated? = none,
+  load: Resistor? = none,
   precision: Precision = 5,
 }
 

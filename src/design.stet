@@ -1,6 +1,7 @@
 // The verdict on a choice of parts. Only `judge` can make a Design, so whatever the search
 // proposes, one that's printed has passed.
-import ./chain { Chain, Volts }
+import ./chain { Chain, Volts, board_calibrates }
+import ./circuit { RealBoard }
 import ./drawer { Boards, Drawer, Line }
 import ./parts { Part }
 import ./stage { Build, Calibration }
@@ -30,6 +31,15 @@ pub fn judge(project: Project, builds: [Build]) -> Design? {
   // Rule 1.
   claim if result is some(design) {
     project.affords(builds) and project.is_listed_by(builds, design.parts_list)
+  }
+
+  // Rule 2.
+  claim if result is not none {
+    every board: RealBoard { board.can_be_calibrated(project.chain, builds) }
+  } by {
+    if result is some(design) {
+      board_calibrates(project.chain, builds, design.calibrations, board)
+    }
   }
 
   chain = project.chain

@@ -3,7 +3,7 @@ import ./chain { Chain, Volts }
 import ./design { Project }
 import ./drawer { Boards, Drawer }
 import ./notation
-import ./parts { Part, Trimmer }
+import ./parts { Part, Resistor, Trimmer }
 import ./stage { Gain, Kind, Offset, Stage, is_within_ratio }
 import ./statement { Mistake, Statement, a_voltage, parse_voltage, split }
 import ./tolerance { Range, Rated }
@@ -37,7 +37,7 @@ data Draft {
   input: (Int, Int)? = none,
   octave: Size? = none,
   source: Rated? = none,
-  load: Rated? = none,
+  load: Resistor? = none,
   precision: Degrees? = none,
   positive_reference: Rated? = none,
   negative_reference: Rated? = none,

@@ -9,9 +9,10 @@
 // The anchor has no trimmer, so an amplifier's gain and offset can be set independently.
 part proofs/stage
 
+import ./circuit { RealArm, RealNetwork, RealStage, Socket, is_in_tolerance }
 import ./parts { Arm, Network, Part }
-import ./tolerance { Range, Rated, exactly, in_parallel }
-import ./trim { Need, Precision, Trim }
+import ./tolerance { Range, Rated, exactly, in_parallel, parallel_is_in_range }
+import ./trim { Need, Precision, Trim, slip }
 
 // No stage scales a signal or a reference by more than this, or by less than its inverse.
 pub const max_ratio = 10_000
@@ -71,22 +72,6 @@ pub fn Stage.signed_gain(self) -> F64 {
 pub fn Stage.shift_volts(self) -> F64 { F64(@offset()?.shift else 0) / 1e6 }
 
 pub fn Stage.gain_need(self, anchor: Range, around: Surroundings) -> Need {
-  claim result.source == around.source
-  claim every board: Board {
-    if board.is_within(anchor, around) and board.meets(result) {
-      @gain_is_spanned(board, around.load is not none)
-    }
-  } by {
-    if board.is_within(anchor, around) and board.meets(result) {
-      spec least = board.source + board.fixed
-      spec most = least + board.track
-      if @kind is :divider and around.load is not none {
-        small_upper_gives_enough_gain(@gain, board, result.leg.low, least)
-        large_upper_gives_little_enough_gain(@gain, board, result.leg.high, most)
-      }
-    }
-  }
-
   source = around.source
   match @kind {
     :amplifier(_) => Need { feed: anchor.times(exactly(@gain.bottom), @gain.top), source }
@@ -98,16 +83,6 @@ pub fn Stage.gain_need(self, anchor: Range, around: Surroundings) -> Need {
 }
 
 pub fn Offset.need(self, anchor: Range) -> Need {
-  claim result.source == exactly(0)
-  claim every board: Board, reference: Int {
-    if anchor.holds(board.anchor)
-        and @reference.range().holds(reference)
-        and board.fixed <= result.feed.low
-        and board.fixed + board.track >= result.feed.high {
-      @is_spanned(board, reference)
-    }
-  }
-
   Need { feed: anchor.times(@reference.range(), @shift.abs()) }
 }
 
@@ -123,21 +98,6 @@ pub fn Stage.calibrate(
   around: Surroundings,
   precision: Precision,
 ) -> Calibration? {
-  claim every board: Board {
-    if result is not none and board.is_possible(build.anchor, build.gain, around) {
-      @gain_is_spanned(board, around.load is not none)
-    }
-  }
-
-  claim if result is not none and @offset() is some(offset) {
-    build.offset is some(arm) and every board: Board, reference: Int {
-      if board.is_possible(build.anchor, arm, around)
-          and offset.reference.range().holds(reference) {
-        offset.is_spanned(board, reference)
-      }
-    }
-  }
-
   anchor = build.anchor.range()
   need = @gain_need(anchor, around)
   if not @suits_impedance(need) { return none }
@@ -152,46 +112,12 @@ pub fn Stage.calibrate(
   }
 }
 
-// The real resistances around one arm, on one board.
-pub spec data Board { anchor: Int, fixed: Int, track: Int, source: Int, load: Int }
-
-pub spec fn Board.is_possible(self, anchor: Network, arm: Arm, around: Surroundings) -> Bool {
-  @is_within(anchor.range(), around)
-    and arm.fixed.range().holds(@fixed)
-    and arm.trimmer.track.range().holds(@track)
-}
-
-pub spec fn Board.is_within(self, anchor: Range, around: Surroundings) -> Bool {
-  anchor.holds(@anchor)
-    and around.source.holds(@source)
-    and if around.load is some(load) { load.holds(@load) }
-}
-
-pub spec fn Board.meets(self, need: Need) -> Bool {
-  @source + @fixed <= need.feed.low and @source + @fixed + @track >= need.feed.high
-}
-
-// The gain is at least the target at one end of the trimmer, and at most the target at the other.
-pub spec fn Stage.gain_is_spanned(self, board: Board, is_loaded: Bool) -> Bool {
-  @gain_surplus(board, is_loaded, 0) >= 0 and @gain_surplus(board, is_loaded, board.track) <= 0
-}
-
-// Has the sign of the gain less its target, with the trimmer set to `wiper`. These are the textbook
-// formulas, with the divisions multiplied out.
-pub spec fn Stage.gain_surplus(self, board: Board, is_loaded: Bool, wiper: Int) -> Int {
-  upper = board.source + board.fixed + wiper
-  if @kind is not :divider { return board.anchor * @gain.bottom - upper * @gain.top }
-  if not is_loaded {
-    return board.anchor * @gain.bottom - (upper + board.anchor) * @gain.top
-  }
-
-  product = board.anchor * board.load
-  product * @gain.bottom - (upper * (board.anchor + board.load) + product) * @gain.top
-}
-
-// Likewise for the offset, which is the reference times the anchor over the arm.
-pub spec fn Offset.is_spanned(self, board: Board, reference: Int) -> Bool {
-  board.fixed * @shift.abs()
-    <= board.anchor * reference
-    <= (board.fixed + board.track) * @shift.abs()
+pub spec fn Surroundings.holds(self, socket: Socket) -> Bool {
+  socket.scale > 0
+    and @source.holds_scaled(socket.source, socket.scale)
+    and match (@load, socket.load) {
+      (none, none) => true
+      (some(range), some(load)) => range.low > 0 and range.holds_scaled(load, socket.scale)
+      _ => false
+    }
 }

@@ -13,6 +13,11 @@ const million = 1_000_000
 
 pub spec fn Range.holds(self, value: Int) -> Bool { @low <= value <= @high }
 
+// The same, for a value that's counted in units of 1/scale.
+pub spec fn Range.holds_scaled(self, value: Int, scale: Int) -> Bool {
+  @low * scale <= value <= @high * scale
+}
+
 pub fn Rated.range(self) -> Range {
   claim result.low * 1_000_000 <= @nominal * (1_000_000 - @tolerance)
   claim result.high * 1_000_000 >= @nominal * (1_000_000 + @tolerance)
@@ -49,6 +54,21 @@ pub fn in_parallel(a: Range, b: Range) -> Range {
     low: times_down(a.low, b.low, a.low + b.low),
     high: times_up(a.high, b.high, a.high + b.high),
   }
+}
+
+// The same for fractions: `together` is `x` and `y` in parallel, all in units of 1/scale.
+pub proof fn parallel_is_in_range(a: Range, b: Range, x: Int, y: Int, together: Int, scale: Int) {
+  require a.low > 0, b.low > 0, scale > 0, a.holds_scaled(x, scale), b.holds_scaled(y, scale)
+  require together * (x + y) == x * y
+  claim in_parallel(a, b).holds_scaled(together, scale)
+
+  spec pair = in_parallel(a, b)
+  mul_monotonic(pair.low * (a.low + b.low), a.low * b.low, scale * scale)
+  mul_monotonic(a.high * b.high, pair.high * (a.high + b.high), scale * scale)
+  parallel_stays_above(pair.low * scale, a.low * scale, x, b.low * scale)
+  parallel_stays_above(pair.low * scale, b.low * scale, y, x)
+  parallel_stays_below(pair.high * scale, a.high * scale, x, b.high * scale)
+  parallel_stays_below(pair.high * scale, b.high * scale, y, x)
 }
 
 // Raising one of two parallel resistances never lowers the pair.

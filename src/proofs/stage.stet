@@ -1,25 +1,196 @@
-// Why an arm that reaches the ends of a need's range serves every board in between.
+// Why a stage that calibrates at the ends of its ranges does so on every real board.
 part of stage
 
-// `leg` is a bound on the anchor and the load in parallel, and `upper` is what's above them.
-proof fn small_upper_gives_enough_gain(gain: Gain, board: Board, leg: Int, upper: Int) {
-  require board.anchor > 0, board.load > 0, gain.top < gain.bottom
-  require leg * (board.anchor + board.load) <= board.anchor * board.load
-  require upper * gain.top <= leg * (gain.bottom - gain.top)
-  claim upper * gain.top * (board.anchor + board.load)
-    <= board.anchor * board.load * (gain.bottom - gain.top)
+pub proof fn part_is_in_range(value: Int, rated: Rated, scale: Int) {
+  require scale > 0, is_in_tolerance(value, rated, scale)
+  claim rated.range().holds_scaled(value, scale)
 
-  spec total = board.anchor + board.load
-  mul_monotonic(upper * gain.top, leg * (gain.bottom - gain.top), total)
+  spec range = rated.range()
+  mul_monotonic(range.low * 1_000_000, rated.nominal * (1_000_000 - rated.tolerance), scale)
+  mul_monotonic(rated.nominal * (1_000_000 + rated.tolerance), range.high * 1_000_000, scale)
 }
 
-proof fn large_upper_gives_little_enough_gain(gain: Gain, board: Board, leg: Int, upper: Int) {
-  require board.anchor > 0, board.load > 0, gain.top < gain.bottom
-  require leg * (board.anchor + board.load) >= board.anchor * board.load
-  require upper * gain.top >= leg * (gain.bottom - gain.top)
-  claim upper * gain.top * (board.anchor + board.load)
-    >= board.anchor * board.load * (gain.bottom - gain.top)
+proof fn network_is_in_range(real: RealNetwork, network: Network, scale: Int) {
+  require scale > 0, real.is_soldered(network, scale)
+  claim network.range().low > 0 and network.range().holds_scaled(real.ohms, scale)
 
-  spec total = board.anchor + board.load
-  mul_monotonic(leg * (gain.bottom - gain.top), upper * gain.top, total)
+  match network {
+    :single(a) => part_is_in_range(real.a, a, scale)
+    :series(a, b) => {
+      part_is_in_range(real.a, a, scale)
+      part_is_in_range(real.b, b, scale)
+    }
+    :parallel(a, b) => {
+      part_is_in_range(real.a, a, scale)
+      part_is_in_range(real.b, b, scale)
+      parallel_is_in_range(a.range(), b.range(), real.a, real.b, real.ohms, scale)
+    }
+  }
+}
+
+// A real arm's circuit. It's on target when the source and the arm add up to `feed` / `over`.
+spec data RealNeed { feed: Int, over: Int, source: Int, leg: Int }
+
+spec fn RealNeed.is_within(self, need: Need, scale: Int) -> Bool {
+  @over > 0
+    and need.feed.low * scale * @over <= @feed <= need.feed.high * scale * @over
+    and need.source.holds_scaled(@source, scale)
+    and need.leg.holds_scaled(@leg, scale)
+}
+
+spec fn RealNeed.surplus(self, real: RealArm, wiper: Int) -> Int {
+  @feed - (@source + real.fixed.ohms + wiper) * @over
+}
+
+spec fn gain_circuit(stage: Stage, real: RealStage, socket: Socket) -> RealNeed {
+  RealNeed {
+    feed: real.across_output(stage) * stage.gain.bottom - real.leg * stage.gain.top,
+    over: stage.gain.top,
+    source: socket.source,
+    leg: real.leg,
+  }
+}
+
+spec fn offset_circuit(offset: Offset, real: RealStage, scale: Int) -> RealNeed {
+  RealNeed {
+    feed: real.anchor.ohms * real.reference,
+    over: offset.shift.abs() * scale,
+    source: 0,
+    leg: 0,
+  }
+}
+
+proof fn gain_need_holds(
+  stage: Stage,
+  anchor: Range,
+  around: Surroundings,
+  need: Need,
+  real: RealStage,
+  socket: Socket,
+) {
+  require stage.gain_need(anchor, around) returns _, stage.gain_need(anchor, around) == need
+  require around.holds(socket), real.has_leg(stage, socket)
+  require anchor.low > 0, anchor.holds_scaled(real.anchor.ohms, socket.scale)
+  claim gain_circuit(stage, real, socket).is_within(need, socket.scale)
+
+  spec gain = stage.gain
+  if stage.kind is :divider {
+    if (around.load, socket.load) is (some(range), some(load)) {
+      parallel_is_in_range(anchor, range, real.anchor.ohms, load, real.leg, socket.scale)
+    }
+
+    ratio_is_in_range(need.feed, need.leg, real.leg, gain.bottom - gain.top, gain.top, socket.scale)
+  } else {
+    ratio_is_in_range(need.feed, anchor, real.anchor.ohms, gain.bottom, gain.top, socket.scale)
+  }
+}
+
+proof fn ratio_is_in_range(to: Range, from: Range, value: Int, top: Int, over: Int, scale: Int) {
+  require top > 0, over > 0, scale > 0, from.holds_scaled(value, scale)
+  require to.low * over <= from.low * top, to.high * over >= from.high * top
+  claim to.low * scale * over <= value * top <= to.high * scale * over
+
+  mul_monotonic(to.low * over, from.low * top, scale)
+  mul_monotonic(from.high * top, to.high * over, scale)
+  mul_monotonic(from.low * scale, value, top)
+  mul_monotonic(value, from.high * scale, top)
+}
+
+proof fn offset_need_holds(offset: Offset, anchor: Range, need: Need, real: RealStage, scale: Int) {
+  require offset.need(anchor) returns _, offset.need(anchor) == need
+  require scale > 0, anchor.holds_scaled(real.anchor.ohms, scale)
+  require is_in_tolerance(real.reference, offset.reference, scale)
+  claim offset_circuit(offset, real, scale).is_within(need, scale)
+
+  spec feed = need.feed
+  spec reference = offset.reference.range()
+  part_is_in_range(real.reference, offset.reference, scale)
+  mul_monotonic(feed.low * offset.shift.abs(), anchor.low * reference.low, scale * scale)
+  mul_monotonic(anchor.high * reference.high, feed.high * offset.shift.abs(), scale * scale)
+  product_grows(anchor.low * scale, real.anchor.ohms, reference.low * scale, real.reference)
+  product_grows(real.anchor.ohms, anchor.high * scale, real.reference, reference.high * scale)
+}
+
+proof fn product_grows(a: Int, larger_a: Int, b: Int, larger_b: Int) {
+  require 0 <= a <= larger_a, 0 <= b <= larger_b
+  claim a * b <= larger_a * larger_b
+}
+
+proof fn arm_reaches(need: Need, arm: Arm, circuit: RealNeed, real: RealArm, scale: Int) {
+  require scale > 0, circuit.is_within(need, scale), real.is_soldered(arm, scale)
+  require need.is_reached(arm.fixed.range(), arm.trimmer.track.range())
+  claim circuit.surplus(real, 0) >= 0 and circuit.surplus(real, real.track) <= 0
+
+  spec fixed = arm.fixed.range()
+  spec least = circuit.source + real.fixed.ohms
+  network_is_in_range(real.fixed, arm.fixed, scale)
+  part_is_in_range(real.track, arm.trimmer.track, scale)
+  mul_monotonic(fixed.high, need.low(), scale)
+  mul_monotonic(need.high(), fixed.low + arm.trimmer.track.range().low, scale)
+  mul_monotonic(least, need.feed.low * scale, circuit.over)
+  mul_monotonic(need.feed.high * scale, least + real.track, circuit.over)
+}
+
+proof fn slip_is_bounded(arm: Arm, precision: Precision, real: RealArm, scale: Int) {
+  require scale > 0, real.is_soldered(arm, scale), real.is_near_aim(arm, precision)
+  claim (real.wiper - real.aim).abs() <= slip(arm.trimmer, precision) * scale
+
+  spec track = arm.trimmer.track.range()
+  part_is_in_range(real.track, arm.trimmer.track, scale)
+  mul_monotonic(real.track, track.high * scale, precision)
+  mul_monotonic(track.high * precision, slip(arm.trimmer, precision) * arm.trimmer.travel, scale)
+}
+
+proof fn trim_holds(
+  need: Need,
+  arm: Arm,
+  precision: Precision,
+  trim: Trim,
+  circuit: RealNeed,
+  real: RealArm,
+  scale: Int,
+) {
+  require need.trim(arm, precision) is some(found) and identical(found, trim)
+  require scale > 0, circuit.is_within(need, scale), real.is_soldered(arm, scale)
+  require circuit.surplus(real, real.aim) == 0, real.is_near_aim(arm, precision)
+  claim trim.input.low > 0 and trim.input.holds_scaled(real.ohms() + circuit.leg, scale)
+
+  slip_is_bounded(arm, precision, real, scale)
+  prove need.feed.holds_scaled(circuit.source + real.fixed.ohms + real.aim, scale)
+}
+
+// A stage that calibrates can be set on any real board, and then has an input resistance in the
+// range that's handed to the stage before.
+pub proof fn stage_works(
+  stage: Stage,
+  build: Build,
+  around: Surroundings,
+  precision: Precision,
+  calibration: Calibration,
+  real: RealStage,
+  socket: Socket,
+) {
+  require stage.calibrate(build, around, precision) is some(found) and identical(found, calibration)
+  require around.holds(socket), real.is_soldered(stage, build, socket)
+  claim real.can_be_set(stage, build, socket)
+  claim if real.is_set(stage, build, socket, precision) {
+    calibration.gain.input.low > 0
+      and calibration.gain.input.holds_scaled(real.input_ohms(), socket.scale)
+  }
+
+  spec scale = socket.scale
+  spec anchor = build.anchor.range()
+  spec need = stage.gain_need(anchor, around)
+  spec circuit = gain_circuit(stage, real, socket)
+  network_is_in_range(real.anchor, build.anchor, scale)
+  gain_need_holds(stage, anchor, around, need, real, socket)
+  arm_reaches(need, build.gain, circuit, real.gain, scale)
+  if real.is_set(stage, build, socket, precision) {
+    trim_holds(need, build.gain, precision, calibration.gain, circuit, real.gain, scale)
+  }
+
+  if (stage.kind, build.offset) is (:amplifier(some(offset)), some(arm)) {
+    offset_need_holds(offset, anchor, offset.need(anchor), real, scale)
+    arm_reaches(offset.need(anchor), arm, offset_circuit(offset, real, scale), real.offset, scale)
+  }
 }

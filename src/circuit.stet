@@ -1,0 +1,173 @@
+// A real board, as the claims see it. This is Ohm's law with the divisions multiplied out. It uses
+// the program's types but none of its functions, and none of it is ever run.
+//
+// A real value needn't be a whole micro-ohm or microvolt. So each board has a `scale`, and counts
+// in units of 1/scale of one. Any fractions have a common denominator, and the claims hold for
+// every scale, so they cover a board with any fractional values.
+import ./chain { Chain }
+import ./parts { Arm, Network }
+import ./stage { Build, Offset, Stage }
+import ./tolerance { Rated }
+
+// One or two resistors, and the resistance that they make together.
+pub spec data RealNetwork { a: Int, b: Int, ohms: Int }
+
+// `aim` is how much of the track would be exactly on target, and `wiper` is how much the builder
+// left in the circuit.
+pub spec data RealArm { fixed: RealNetwork, track: Int, aim: Int, wiper: Int }
+
+// `leg` is the resistance from the end of the gain arm to ground. `offset` and `reference` mean
+// nothing in a stage that has no offset.
+pub spec data RealStage {
+  anchor: RealNetwork,
+  gain: RealArm,
+  leg: Int,
+  offset: RealArm,
+  reference: Int,
+}
+
+pub spec data RealBoard { scale: Int, source: Int, stages: List<RealStage>, load: Int }
+
+// What the rest of the board is to one stage.
+pub spec data Socket { scale: Int, source: Int, load: Int? }
+
+pub spec fn is_in_tolerance(value: Int, rated: Rated, scale: Int) -> Bool {
+  rated.nominal * (1_000_000 - rated.tolerance) * scale
+    <= value * 1_000_000
+    <= rated.nominal * (1_000_000 + rated.tolerance) * scale
+}
+
+pub spec fn is_parallel(together: Int, a: Int, b: Int) -> Bool { together * (a + b) == a * b }
+
+pub spec fn RealNetwork.is_soldered(self, network: Network, scale: Int) -> Bool {
+  match network {
+    :single(a) => is_in_tolerance(@a, a, scale) and @ohms == @a
+    :series(a, b) =>
+      is_in_tolerance(@a, a, scale) and is_in_tolerance(@b, b, scale) and @ohms == @a + @b
+    :parallel(a, b) =>
+      is_in_tolerance(@a, a, scale) and is_in_tolerance(@b, b, scale) and is_parallel(@ohms, @a, @b)
+  }
+}
+
+pub spec fn RealArm.is_soldered(self, arm: Arm, scale: Int) -> Bool {
+  @fixed.is_soldered(arm.fixed, scale) and is_in_tolerance(@track, arm.trimmer.track, scale)
+}
+
+pub spec fn RealArm.ohms(self) -> Int { @fixed.ohms + @wiper }
+
+// The screw is no more than `precision` degrees from its aim.
+pub spec fn RealArm.is_near_aim(self, arm: Arm, precision: Int) -> Bool {
+  (@wiper - @aim).abs() * arm.trimmer.travel <= @track * precision
+}
+
+// An amplifier holds its inverting input at ground. A divider's anchor has the load across it.
+pub spec fn RealStage.has_leg(self, stage: Stage, socket: Socket) -> Bool {
+  if stage.kind is not :divider { return @leg == 0 }
+  if socket.load is some(load) {
+    is_parallel(@leg, @anchor.ohms, load)
+  } else {
+    @leg == @anchor.ohms
+  }
+}
+
+pub spec fn RealStage.is_soldered(self, stage: Stage, build: Build, socket: Socket) -> Bool {
+  @anchor.is_soldered(build.anchor, socket.scale)
+    and @gain.is_soldered(build.gain, socket.scale)
+    and @has_leg(stage, socket)
+    and if (stage.kind, build.offset) is (:amplifier(some(offset)), some(arm)) {
+      @offset.is_soldered(arm, socket.scale)
+        and is_in_tolerance(@reference, offset.reference, socket.scale)
+    }
+}
+
+pub spec fn RealStage.input_ohms(self) -> Int { @gain.ohms() + @leg }
+
+// The size of the gain is `across_output` over `path`, which are the resistances that the input's
+// current makes the output across, and flows through.
+pub spec fn RealStage.across_output(self, stage: Stage) -> Int {
+  if stage.kind is :divider { @leg } else { @anchor.ohms }
+}
+
+pub spec fn RealStage.path(self, socket: Socket, wiper: Int) -> Int {
+  socket.source + @gain.fixed.ohms + wiper + @leg
+}
+
+// Has the sign of the gain's size less its target, with the trimmer set to `wiper`.
+pub spec fn RealStage.gain_surplus(self, stage: Stage, socket: Socket, wiper: Int) -> Int {
+  @across_output(stage) * stage.gain.bottom - @path(socket, wiper) * stage.gain.top
+}
+
+// Likewise for the offset, which is the reference times the anchor over the arm.
+pub spec fn RealStage.offset_surplus(self, offset: Offset, socket: Socket, wiper: Int) -> Int {
+  @anchor.ohms * @reference - (@offset.fixed.ohms + wiper) * offset.shift.abs() * socket.scale
+}
+
+// Each trimmer gives at least its target at one end of its track, and at most that at the other.
+pub spec fn RealStage.can_be_set(self, stage: Stage, build: Build, socket: Socket) -> Bool {
+  @gain_surplus(stage, socket, 0) >= 0
+    and @gain_surplus(stage, socket, @gain.track) <= 0
+    and if stage.kind is :amplifier(some(offset)) {
+      build.offset is not none
+        and @offset_surplus(offset, socket, 0) >= 0
+        and @offset_surplus(offset, socket, @offset.track) <= 0
+    }
+}
+
+// Each trimmer was aimed at its target, and left near there.
+pub spec fn RealStage.is_set(
+  self,
+  stage: Stage,
+  build: Build,
+  socket: Socket,
+  precision: Int,
+) -> Bool {
+  @gain_surplus(stage, socket, @gain.aim) == 0
+    and @gain.is_near_aim(build.gain, precision)
+    and if (stage.kind, build.offset) is (:amplifier(some(offset)), some(arm)) {
+      @offset_surplus(offset, socket, @offset.aim) == 0 and @offset.is_near_aim(arm, precision)
+    }
+}
+
+// Each stage drives the next one's input, and the last drives the chain's load. Only the first has
+// a source, since a later one's gain is measured from its own input.
+pub spec fn RealBoard.socket(self, chain: Chain, index: Int) -> Socket {
+  load: Int? = if @stages.get(index + 1) is some(next) {
+    next.input_ohms()
+  } else if chain.load is not none {
+    @load
+  } else {
+    none
+  }
+
+  Socket { scale: @scale, source: if index == 0 { @source } else { 0 }, load }
+}
+
+// The board has these builds, with each part anywhere in its tolerance.
+pub spec fn RealBoard.is_soldered(self, chain: Chain, builds: [Build]) -> Bool {
+  @scale > 0
+    and @stages.size == chain.stages.size
+    and builds.size == chain.stages.size
+    and is_in_tolerance(@source, chain.source, @scale)
+    and (if chain.load is some(load) { is_in_tolerance(@load, load, @scale) })
+    and every index, real in @stages {
+      real.is_soldered(chain.stages[index], builds[index], @socket(chain, index))
+    }
+}
+
+// The builder works backward, and has set the stages from `first` on.
+pub spec fn RealBoard.is_set_from(self, chain: Chain, builds: [Build], first: Int) -> Bool {
+  @is_soldered(chain, builds) and every index, real in @stages {
+    if index >= first {
+      real.is_set(chain.stages[index], builds[index], @socket(chain, index), chain.precision)
+    }
+  }
+}
+
+// Rule 2: once the stages after it have been set, each stage can be.
+pub spec fn RealBoard.can_be_calibrated(self, chain: Chain, builds: [Build]) -> Bool {
+  every index, real in @stages {
+    if @is_set_from(chain, builds, index + 1) {
+      real.can_be_set(chain.stages[index], builds[index], @socket(chain, index))
+    }
+  }
+}
