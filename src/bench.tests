@@ -147,14 +147,16 @@ pub fn measure(chain: Chain, builds: [Build], bits: Int) -> Measured? {
   if not board.calibrate(chain) { return none }
 
   var measured = Measured { cents: 0.0, clips: false }
-  for input in [chain.input.low, (chain.input.low + chain.input.high) / 2.0, chain.input.high] {
-    var volts = input, ideal = input, octave = chain.volts_per_octave
+  (lowest, highest) = (F64(chain.input.low) / 1e6, F64(chain.input.high) / 1e6)
+  for input in [lowest, (lowest + highest) / 2.0, highest] {
+    var volts = input, ideal = input, octave = F64(chain.octave) / 1e6
     for index, stage in board.stages {
       (gain, shift) = targets(chain, index)
       volts = board.probe(index, volts)
       ideal = ideal * gain + shift
       octave *= gain
-      if not stage.is_divider and not (chain.limits.low < volts < chain.limits.high) {
+      if not stage.is_divider
+          and not (F64(chain.limits.low) < volts * 1e6 < F64(chain.limits.high)) {
         measured.clips = true
       }
     }

@@ -1,25 +1,31 @@
 // The stages in order, each loaded by the next, and the voltages that pass through them.
 part proofs/chain
 
+import big { Integer }
+import ./band { Band, Swing }
 import ./circuit { RealBoard }
+import ./fraction { Fraction }
 import ./parts { Resistor }
-import ./stage { Build, Calibration, Stage, Surroundings, part_is_in_range, stage_works }
+import ./stage { Build, Calibration, Gain, Stage, Surroundings, part_is_in_range, stage_works }
 import ./tolerance { Range, Rated, exactly }
-import ./trim { Precision, Trim }
+import ./trim { Precision, Slip, no_slip }
 
-pub data Volts { low: F64, high: F64 }
+pub data Microvolts { low: Int, high: Int } where low < high
+
+// The size of an octave, in microvolts.
+pub type Octave = Int where it > 0
 
 pub data Chain {
   stages: List<Stage>,
-  input: Volts,
-  limits: Volts,  // The outputs at which an amplifier clips.
-  volts_per_octave: F64 = 1.0,
+  input: Microvolts,
+  limits: Microvolts,  // The outputs at which an amplifier clips.
+  octave: Octave = 1_000_000,
   source: Rated = Rated { nominal: 0 },
   load: Resistor? = none,
   precision: Precision = 5,
 }
 
-pub const cents_per_octave = 1200.0
+pub const cents_per_octave = 1200
 
 // `next_input` is the input resistance of the next stage, which the last one doesn't have. Only the
 // first stage has a source, since a later one's gain is measured from its own input.
@@ -75,88 +81,86 @@ spec fn Chain.calibrates_to(
     and identical(found, own)
 }
 
-// Each stage's output for one input, if every gain and offset is exactly on target.
-pub fn Chain.ideal_outputs(self, input: F64) -> List<F64> {
-  var outputs = List<F64>()
-  for stage in @stages {
-    outputs.push((outputs.last() else input) * stage.signed_gain() + stage.shift_volts())
+// How far a stage's trimmers may be from their targets.
+data Slips { gain: Slip = no_slip, offset: Slip = no_slip }
+
+fn slips_of(calibration: Calibration) -> Slips {
+  Slips { gain: calibration.gain.slip, offset: calibration.offset?.slip else no_slip }
+}
+
+const unity = Gain { top: 1, bottom: 1 }
+
+fn output_of(stage: Stage, input: Band, slips: Slips) -> Band {
+  signal = input.times(stage.gain, slips.gain)
+  match stage.kind {
+    :divider => signal
+    :amplifier(none) => signal.negated()
+    :amplifier(some(offset)) =>
+      signal.negated().plus(Band(offset.shift, offset.shift).times(unity, slips.offset))
   }
-
-  outputs
 }
 
-// Each stage's lowest and highest output for one input, over all calibrated boards.
-fn Chain.real_outputs(self, calibrations: [Calibration], input: F64) -> List<Volts> {
-  var outputs = List<Volts>(), signal = Volts { low: input, high: input }
-  for index, stage in @stages {
-    signal = signal.times(stage.signed_gain()).slipped(calibrations[index].gain)
-    if calibrations[index].offset is some(trim) {
-      shift = Volts { low: stage.shift_volts(), high: stage.shift_volts() }.slipped(trim)
-      signal = Volts { low: signal.low + shift.low, high: signal.high + shift.high }
-    }
+// The chain's input, and then each stage's output.
+fn Chain.voltages(self, slips: [Slips]) -> List<Band> {
+  require slips.size == @stages.size
 
-    outputs.push(signal)
-  }
-
-  outputs
+  var bands: List<Band> = [Band(@input.low, @input.high)]
+  for index, stage in @stages { bands.push(output_of(stage, bands[index], slips[index])) }
+  bands
 }
 
-// How far each stage's output goes. The stages are linear, so the input's ends are the worst cases.
-pub fn Chain.swings(self, calibrations: [Calibration]) -> List<Volts> {
-  at_low = @real_outputs(calibrations, @input.low)
-  at_high = @real_outputs(calibrations, @input.high)
-  List.filled_by(@stages.size, index => at_low[index].joined(at_high[index]))
+fn Chain.real_voltages(self, calibrations: [Calibration]) -> List<Band> {
+  @voltages(calibrations.map(calibration => slips_of(calibration)))
 }
 
-pub fn Chain.ideal_swings(self) -> List<Volts> {
-  at_low = @ideal_outputs(@input.low)
-  at_high = @ideal_outputs(@input.high)
-  List.filled_by(@stages.size, index => between(at_low[index], at_high[index]))
+fn Chain.ideal_voltages(self) -> List<Band> { @voltages(List.filled(@stages.size, Slips {})) }
+
+// How far each stage's output goes, over all calibrated boards.
+pub fn Chain.swings(self, calibrations: [Calibration]) -> List<Swing> {
+  @real_voltages(calibrations)[1..].map(band => band.swing())
 }
+
+// The same, if every gain and offset is exactly on target.
+pub fn Chain.ideal_swings(self) -> List<Swing> { @ideal_voltages()[1..].map(band => band.swing()) }
 
 // Returns the first amplifier that reaches a supply limit.
-pub fn Chain.first_clipped(self, swings: [Volts]) -> Int? {
+pub fn Chain.first_clipped(self, swings: [Swing]) -> Int? {
   require swings.size == @stages.size
-  claim (result is none) == every index, stage in @stages {
-    stage.kind is :divider
-      or (@limits.low < swings[index].low and swings[index].high < @limits.high)
-  }
+  claim (result is none)
+    == every index, stage in @stages { stage.kind is :divider or @limits.surround(swings[index]) }
 
   for index, stage in @stages {
-    is_clear = @limits.low < swings[index].low and swings[index].high < @limits.high
+    swing = swings[index]
+    is_clear = swing.low.compare(@limits.low) > 0 and swing.high.compare(@limits.high) < 0
     if stage.kind is :amplifier(_) and not is_clear { return index }
   }
 
   none
 }
 
-// The size of an octave after the first `count` stages.
-pub fn Chain.volts_per_octave_after(self, count: Int) -> F64 {
-  var volts = @volts_per_octave
-  for stage in @stages[..count] { volts *= stage.signed_gain().abs() }
-  volts
+pub spec fn Microvolts.surround(self, swing: Swing) -> Bool {
+  @low * swing.low.bottom.value() < swing.low.top.value()
+    and swing.high.top.value() < @high * swing.high.bottom.value()
+}
+
+// The size of an octave after the first `count` stages, in microvolts.
+pub fn Chain.octave_after(self, count: Int) -> Fraction {
+  var top = Integer.from_int(@octave), bottom = Integer.from_int(1)
+  for stage in @stages[..count] {
+    top = top.mul_int(stage.gain.top)
+    bottom = bottom.mul_int(stage.gain.bottom)
+  }
+
+  Fraction { top, bottom }
 }
 
 // The furthest that the output is from its target, for any input on any calibrated board.
-pub fn Chain.worst_cents(self, calibrations: [Calibration]) -> F64 {
-  var worst = 0.0
-  for input in [@input.low, @input.high] {
-    ideal = @ideal_outputs(input).last() else input
-    real = @real_outputs(calibrations, input).last() else between(input, input)
-    worst = max(worst, max(real.high - ideal, ideal - real.low))
+pub fn Chain.worst_cents(self, calibrations: [Calibration]) -> Fraction {
+  last = @stages.size
+  error = @real_voltages(calibrations)[last].plus(@ideal_voltages()[last].negated()).reach()
+  octave = @octave_after(last)
+  Fraction {
+    top: error.top.mul(octave.bottom).mul_int(cents_per_octave),
+    bottom: error.bottom.mul(octave.top),
   }
-
-  worst / @volts_per_octave_after(@stages.size) * cents_per_octave
-}
-
-fn between(a: F64, b: F64) -> Volts { Volts { low: min(a, b), high: max(a, b) } }
-
-fn Volts.times(self, factor: F64) -> Volts { between(@low * factor, @high * factor) }
-
-fn Volts.joined(self, other: Volts) -> Volts {
-  Volts { low: min(@low, other.low), high: max(@high, other.high) }
-}
-
-fn Volts.slipped(self, trim: Trim) -> Volts {
-  @times(trim.least_factor).joined(@times(trim.most_factor))
 }

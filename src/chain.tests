@@ -1,7 +1,8 @@
 import random
+import ./band { Volts }
 import ./bench
 import ./parts { Arm, Network }
-import ./samples { amplifier, arm, chain_of, divider, ohms, single, trimmer }
+import ./samples { amplifier, arm, chain_of, divider, millivolts, ohms, single, trimmer, volt }
 import ./stage { Stage }
 
 const inverter = Build { anchor: single(100_000), gain: arm(97_600, 5000) }
@@ -31,27 +32,27 @@ test "the pitch error of an inverter, worked by hand" {
   calibrations = chain.calibrate([inverter]) else panic("it's in reach")
 
   // 5 degrees of 25 turns is 3.0556 ohms of 5,500. That's 30.865 ppm of 99k, over 6,000 cents.
-  expect chain.worst_cents(calibrations).is_near(0.18519, 0.00001)
+  expect chain.worst_cents(calibrations).to_float().is_near(0.18519, 0.00001)
 }
 
 test "an amplifier clips if it touches a limit, and a divider never does" {
   chain = chain_of([amplifier(1, 1, 2000), divider(1, 2), amplifier(8, 1)])
-  expect chain.ideal_swings() == [
+  expect chain.ideal_swings().map(swing => swing.volts()) == [
     Volts { low: -3.0, high: 2.0 },
     Volts { low: -1.5, high: 1.0 },
     Volts { low: -8.0, high: 12.0 },
   ]
   for (low, high, clipped) in [
-    (-8.1, 12.1, -1),
-    (-8.1, 12.0, 2),
-    (-8.0, 12.1, 2),
-    (-3.0, 13.0, 0),
+    (-8100, 12_100, -1),
+    (-8100, 12_000, 2),
+    (-8000, 12_100, 2),
+    (-3000, 13_000, 0),
   ] {
-    limited = Chain { ..chain, limits: Volts { low, high } }
+    limited = Chain { ..chain, limits: millivolts(low, high) }
     expect (limited.first_clipped(chain.ideal_swings()) else -1) == clipped
   }
 
-  passive = Chain { ..chain_of([divider(1, 2)]), limits: Volts { low: -1.0, high: 1.0 } }
+  passive = Chain { ..chain_of([divider(1, 2)]), limits: millivolts(-1000, 1000) }
   expect passive.first_clipped(passive.ideal_swings()) is none
 }
 
@@ -106,8 +107,8 @@ test "reach, clipping and pitch error agree with a bench that tries every corner
   var rng = random.new(1), passed = 0, refused = 0, clipped = 0
   for stages in small_chains() {
     for round in 0..12 {
-      var chain = Chain { ..chain_of(stages), volts_per_octave: 1.2 }
-      chain.input.low = -2.0
+      var chain = Chain { ..chain_of(stages), octave: 1_200_000 }
+      chain.input.low = -2 * volt
       if round % 2 == 0 { chain.source = ohms(1000, 5) }
       if round % 3 == 0 { chain.load = ohms(100_000, 5) }
       builds = builds_near(edit rng, chain)
@@ -122,7 +123,8 @@ test "reach, clipping and pitch error agree with a bench that tries every corner
       passed += 1
       if worst.clips { clipped += 1 }
       expect (chain.first_clipped(chain.swings(found)) is not none) == worst.clips
-      expect chain.worst_cents(found) * 0.999 <= worst.cents <= chain.worst_cents(found) + 1e-9
+      cents = chain.worst_cents(found).to_float()
+      expect cents * 0.999 <= worst.cents <= cents + 1e-9
     }
   }
 

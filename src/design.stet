@@ -1,8 +1,10 @@
 // The verdict on a choice of parts. Only `judge` can make a Design, so whatever the search
 // proposes, one that's printed has passed.
-import ./chain { Chain, Volts, board_calibrates }
+import ./band { Swing }
+import ./chain { Chain, board_calibrates }
 import ./circuit { RealBoard }
 import ./drawer { Boards, Drawer, Line }
+import ./fraction { Fraction }
 import ./parts { Part }
 import ./stage { Build, Calibration }
 
@@ -12,8 +14,8 @@ pub data Project { chain: Chain, drawer: Drawer, boards: Boards = 1 }
 pub type Design {
   pub readonly builds: List<Build>,
   pub readonly calibrations: List<Calibration>,
-  pub readonly swings: List<Volts>,
-  pub readonly worst_cents: F64,
+  pub readonly swings: List<Swing>,
+  pub readonly worst_cents: Fraction,
   pub readonly parts_list: List<Line>,
 }
 

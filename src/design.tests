@@ -26,8 +26,8 @@ test "one stage that's out of reach fails the design" {
 
 test "a design fails if a slipped trimmer would make it clip" {
   var project = two_inverters()
-  project.chain.limits.high = 5.0004
+  project.chain.limits.high = 5_000_400
   expect judge(project, [inverter, inverter]) is not none
-  project.chain.limits.high = 5.0002
+  project.chain.limits.high = 5_000_200
   expect judge(project, [inverter, inverter]) is none
 }

@@ -91,6 +91,27 @@ test "the example, with pairs cheap, dear, and in a hurry" with scenarios {
   })
 }
 
+// Worked in floats, this printed 71.76. The offset and the last gain can each slip by 3e-14 of
+// 999 V, and an octave is a nanovolt at the output. That alone is 71.928 cents.
+test "a small slip in a large offset isn't lost to rounding" with scenarios {
+  project = """
+    supply -1000V 1000V
+    input 0V 1V
+    octave 0.001mV
+    precision 1
+    reference -999V 0%
+    divider d gain=0.001
+    amplifier a gain=-1 offset=999V
+    amplifier b gain=-1
+    resistor 100M 0% x2
+    resistor 99999999.5 0% x3
+    resistor 100k 0% x1
+    resistor 99800199.3 0% x1
+    trimmer 1.08 0% x4 turns=1000
+    """
+  with_tool(() => expect run_command("-", input: project).stdout.ends_with(": 71.93 cents\n"))
+}
+
 test "input that can't be used" with scenarios {
   with_tool(() => {
     expect run_command("x") == refusal(2, "\"x\": no such file or folder")
@@ -155,7 +176,7 @@ test "the ends of every range get an answer, and nothing overflows" {
     match search.pick(project, Tuning { pair_cost: 0.05, max_steps: 10_000 }) {
       :found(design, _) => {
         designs += 1
-        expect design.worst_cents.is_finite()
+        expect design.worst_cents.to_float().is_finite()
         expect report.design_text(project, design).contains("Worst pitch error")
       }
       :impossible(obstacle) => expect not report.obstacle_text(project, obstacle).is_empty()

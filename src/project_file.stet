@@ -1,5 +1,5 @@
 // Reads a project file. README.md describes the format.
-import ./chain { Chain, Volts }
+import ./chain { Chain, Microvolts }
 import ./design { Project }
 import ./drawer { Boards, Drawer }
 import ./notation
@@ -61,9 +61,9 @@ pub fn parse(text: Str) -> Project {
 
   chain = Chain {
     stages: draft.read_stages(),
-    input: volts(first, last),
-    limits: volts(lowest + headroom, highest - headroom),
-    volts_per_octave: F64(draft.octave else 1_000_000) / 1e6,
+    input: Microvolts { low: first, high: last },
+    limits: Microvolts { low: lowest + headroom, high: highest - headroom },
+    octave: draft.octave else 1_000_000,
     source: draft.source else Rated { nominal: 0 },
     load: draft.load,
     precision: draft.precision else 5,
@@ -75,8 +75,6 @@ pub fn parse(text: Str) -> Project {
 fn missing(example: Str) -> Mistake {
   Mistake { line: none, message: "the file needs a line such as '{example}'" }
 }
-
-fn volts(low: Int, high: Int) -> Volts { Volts { low: F64(low) / 1e6, high: F64(high) / 1e6 } }
 
 fn Draft.add(edit self, take line: Statement) {
   keyword = Keyword.from_name(line.keyword) else fail line.unexpected(

@@ -36,9 +36,9 @@ test "every kind of line" {
       Stage { ..divider(1_000_000_000, 2_000_000_000), name: "half", impedance },
       Stage { ..amplifier(1_500_000_000, 1_000_000_000, 2000), name: "shift" },
     ],
-    input: Volts { low: -1.0, high: 5.0 },
-    limits: Volts { low: -10.5, high: 10.5 },
-    volts_per_octave: 1.2,
+    input: Microvolts { low: -1_000_000, high: 5_000_000 },
+    limits: Microvolts { low: -10_500_000, high: 10_500_000 },
+    octave: 1_200_000,
     source: ohms(1000, 5),
     load: ohms(100_000),
     precision: 10,
@@ -53,8 +53,8 @@ test "every kind of line" {
 test "the defaults" {
   project = parse(start + "amplifier a gain=-1 offset=0V")
   expect project.boards == 1 and project.chain.stages[0].offset() is none
-  expect project.chain.limits == Volts { low: -12.0, high: 12.0 }
-  expect project.chain.volts_per_octave == 1.0 and project.chain.precision == 5
+  expect project.chain.limits == Microvolts { low: -12_000_000, high: 12_000_000 }
+  expect project.chain.octave == 1_000_000 and project.chain.precision == 5
   expect project.chain.source.nominal == 0 and project.chain.load is none
 }
 

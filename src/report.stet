@@ -1,6 +1,7 @@
 // What the builder reads: a design, or the reason that there's none.
 import unicode
-import ./chain { Chain, Volts }
+import ./band { Volts }
+import ./chain { Chain }
 import ./design { Design, Project }
 import ./nominal
 import ./notation { number_text, ohms_text, tolerance_text }
@@ -15,10 +16,9 @@ pub fn design_text(project: Project, design: Design) -> Text {
   for index in 0..design.builds.size { sections.push(stage_section(project.chain, design, index)) }
   sections.push(parts_section(project, design))
   sections.push(trimmers_section(project.chain, design))
-
-  // Rounding up keeps this a bound.
-  cents = (design.worst_cents * 100.0).ceil() / 100.0
-  sections.push("Worst pitch error after calibration: {cents.to_fixed(2)} cents\n")
+  sections.push(
+    "Worst pitch error after calibration: {design.worst_cents.text_rounded_up()} cents\n"
+  )
   sections.join("\n")
 }
 
@@ -27,7 +27,7 @@ pub fn obstacle_text(project: Project, obstacle: Obstacle) -> Text {
   run = project.boards.with_noun("board", "boards")
   match obstacle {
     :clips(index, swing) => "{chain.stages[index].name} has to swing from {span_text(swing)}, "
-      + "but it clips at {volts_text(chain.limits.low)} and {volts_text(chain.limits.high)}"
+      + "but it clips at {limit_text(chain.limits.low)} and {limit_text(chain.limits.high)}"
     :too_few_trimmers(needed) => "a board needs {needed.with_noun("trimmer", "trimmers")}, "
       + "and the drawer can't supply that for {run}"
     :too_few_resistors(needed) =>
@@ -61,7 +61,7 @@ fn stage_section(chain: Chain, design: Design, index: Int) -> Text {
 
   input = design.calibrations[index].gain.input
   rows.push(["impedance", "{rough_ohms_text(input.low)} to {rough_ohms_text(input.high)}"])
-  rows.push(["output", span_text(design.swings[index])])
+  rows.push(["output", span_text(design.swings[index].volts())])
   section("Stage {index + 1}, {stage.name} ({kind})", rows, [])
 }
 
@@ -152,5 +152,7 @@ fn rough_ohms_text(micro_ohms: Int) -> Text {
 fn percent_text(fraction: F64) -> Text { "{(fraction * 100.0).to_fixed(1)}%" }
 
 fn volts_text(volts: F64) -> Text { "{number_text(volts, 3)}V" }
+
+fn limit_text(microvolts: Int) -> Text { volts_text(F64(microvolts) / 1e6) }
 
 fn span_text(span: Volts) -> Text { "{volts_text(span.low)} to {volts_text(span.high)}" }

@@ -1,11 +1,16 @@
 // Short ways for tests to write parts and stages.
-import ./chain { Chain, Volts }
+import ./chain { Chain, Microvolts }
 import ./drawer { Drawer }
 import ./parts { Arm, Network, Resistor, Trimmer }
 import ./stage { Gain, Offset, Stage }
 import ./tolerance { Rated }
 
 pub const ohm = 1_000_000
+pub const volt = 1_000_000
+
+pub fn millivolts(low: Int, high: Int) -> Microvolts {
+  Microvolts { low: low * 1000, high: high * 1000 }
+}
 
 pub fn ohms(value: Int, percent: Int = 1) -> Resistor {
   Rated { nominal: value * ohm, tolerance: percent * 10_000 }
@@ -25,20 +30,16 @@ pub fn divider(top: Int, bottom: Int) -> Stage {
 }
 
 // An offset is made from a 5 V reference of 0.5%.
-pub fn amplifier(top: Int, bottom: Int, millivolts: Int = 0) -> Stage {
+pub fn amplifier(top: Int, bottom: Int, shift_mv: Int = 0) -> Stage {
   reference = Rated { nominal: 5_000_000, tolerance: 5000 }
-  offset: Offset? = if millivolts == 0 {
-    none
-  } else {
-    Offset { shift: millivolts * 1000, reference }
-  }
+  offset: Offset? = if shift_mv == 0 { none } else { Offset { shift: shift_mv * 1000, reference } }
 
   Stage { name: "amplifier", kind: :amplifier(offset), gain: Gain { top, bottom } }
 }
 
 // Takes 0 to 5 V, and clips at 10 V either way.
 pub fn chain_of(stages: [Stage]) -> Chain {
-  Chain { stages, input: Volts { low: 0.0, high: 5.0 }, limits: Volts { low: -10.0, high: 10.0 } }
+  Chain { stages, input: millivolts(0, 5000), limits: millivolts(-10_000, 10_000) }
 }
 
 // Holds `count` of each 1% resistor and each trimmer.

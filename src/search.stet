@@ -5,12 +5,11 @@
 // makes passes that allow more and more detours, where taking a stage's second candidate is one
 // detour and its third is two. It ends when a pass has left out nothing that could win, or when it
 // has used up its steps.
+import ./band { Volts }
 import ./catalog { Allowance, Catalog }
-import ./chain { Volts }
 import ./design { Design, Project, judge }
 import ./shortlist { Candidate, Request, Workshop }
-import ./stage { Build }
-import ./tolerance { Range }
+import ./stage { Build, Calibration }
 
 // A design only replaces another if it's better by this many cents.
 const least_improvement = 0.001
@@ -29,7 +28,13 @@ pub type Obstacle =
   | clips_when_slipped
 
 // The stages from `index` on are built, and those before it are still to be chosen.
-data Partial { index: Int, builds: List<Build>, input: Range?, allowance: Allowance, score: F64 }
+data Partial {
+  index: Int,
+  builds: List<Build>,
+  calibrations: List<Calibration>,
+  allowance: Allowance,
+  score: F64,
+}
 
 data Search {
   project: read Project,
@@ -50,8 +55,8 @@ pub fn pick(project: Project, tuning: Tuning) -> Outcome {
   if plain_obstacle(project, allowance) is some(obstacle) { return :impossible(obstacle) }
 
   chain = project.chain
-  workshop = Workshop { chain, catalog: Catalog(allowance), pair_cost: tuning.pair_cost }
-  start = Partial { index: chain.stages.size, builds: [], input: none, allowance, score: 0.0 }
+  workshop = Workshop(chain, Catalog(allowance), tuning.pair_cost)
+  start = Partial { index: chain.stages.size, builds: [], calibrations: [], allowance, score: 0.0 }
   var search = Search { project, workshop, max_steps: tuning.max_steps, furthest: start.index }
   for index in 0..chain.stages.size {
     floor = search.floor_of(index, allowance) else return :impossible(:out_of_reach(index))
@@ -71,7 +76,9 @@ pub fn pick(project: Project, tuning: Tuning) -> Outcome {
 fn plain_obstacle(project: Project, allowance: Allowance) -> Obstacle? {
   stages = project.chain.stages
   swings = project.chain.ideal_swings()
-  if project.chain.first_clipped(swings) is some(index) { return :clips(index, swings[index]) }
+  if project.chain.first_clipped(swings) is some(index) {
+    return :clips(index, swings[index].volts())
+  }
 
   arms = stages.size + stages.count(stage => stage.offset() is not none)
   if allowance.total(part => part is :trimmer(_)) < arms { return :too_few_trimmers(arms) }
@@ -100,7 +107,7 @@ fn Search.extend(edit self, partial: Partial, detours: Int) {
   index = partial.index - 1
   request = Request {
     index,
-    around: @project.chain.surroundings(index, partial.input),
+    around: @project.chain.surroundings(index, partial.calibrations.first()?.gain.input),
     allowance: partial.allowance,
     ceiling: @room(partial),
     count: detours + 2,
@@ -133,15 +140,19 @@ fn Search.after(self, partial: Partial, request: Request, candidate: Candidate) 
   Partial {
     index: request.index,
     builds: [candidate.build] + partial.builds,
-    input: calibration.gain.input,
+    calibrations: [calibration] + partial.calibrations,
     allowance: partial.allowance.without(candidate.build.parts()),
     score: partial.score + candidate.score,
   }
 }
 
 // The search has allowed for stock and reach, but a design may still clip when its trimmers slip.
+// Millions may, so that's looked at before the rest is checked again.
 fn Search.consider(edit self, whole: Partial) {
-  @best = judge(@project, whole.builds) else return
+  chain = @project.chain
+  if chain.first_clipped(chain.swings(whole.calibrations)) is not none { return }
+  @best =
+    judge(@project, whole.builds) else panic("it's in stock, in reach and clear of the supply")
   @ceiling = whole.score - least_improvement
 }
 

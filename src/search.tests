@@ -2,7 +2,7 @@ import random
 import ./bench
 import ./drawer { Drawer }
 import ./parts { Arm, Network, Part, Resistor, Trimmer }
-import ./samples { amplifier, chain_of, divider, drawer_of, ohms, trimmer }
+import ./samples { amplifier, chain_of, divider, drawer_of, millivolts, ohms, trimmer }
 import ./stage { Stage }
 
 const thorough = Tuning { pair_cost: 0.05, max_steps: 1_000_000_000 }
@@ -32,7 +32,7 @@ test "each reason that no design exists" {
   expect obstacle(twice) == :no_combination(0)
 
   var tight = project_of([amplifier(1, 1)], scarce)
-  tight.chain.limits.low = -5.000_001
+  tight.chain.limits.low = -5_000_001
   expect obstacle(tight) == :clips_when_slipped
 }
 
@@ -41,7 +41,7 @@ fn contested() -> Project {
   var project = project_of([amplifier(1, 1), amplifier(1, 1)], drawer_of([91_000, 100_000], [], 2))
   project.drawer.counts[:trimmer(trimmer(15_000))] = 1
   project.drawer.counts[:trimmer(trimmer(200_000, turns: 1))] = 1
-  project.chain.limits = Volts { low: -5.01, high: 10.0 }
+  project.chain.limits = millivolts(-5010, 10_000)
   project
 }
 
@@ -91,7 +91,7 @@ fn best_by_brute_force(project: Project, resistors: [Resistor], trimmers: [Trimm
     )
   }
 
-  chains.filter_map(builds => judge(project, builds)?.worst_cents).min_by(cents => cents)
+  chains.filter_map(builds => judge(project, builds)?.worst_cents.to_float()).min_by(cents => cents)
 }
 
 test "on small drawers, it finds the best design exactly when there is one" {
@@ -120,7 +120,9 @@ test "on small drawers, it finds the best design exactly when there is one" {
     match pick(project, Tuning { ..thorough, pair_cost: 0.0 }) {
       :found(design, is_best) => {
         possible += 1
-        expect is_best and expected is some(cents) and design.worst_cents.is_near(cents, 0.002)
+        expect is_best
+          and expected is some(cents)
+          and design.worst_cents.to_float().is_near(cents, 0.002)
       }
       :impossible(_) => {
         impossible += 1
@@ -168,13 +170,13 @@ fn check_on_bench(sketches: [Sketch], seed: u64) {
   project.boards = 5
   project.chain.source = ohms(1000, 5)
   project.chain.load = ohms(100_000)
-  project.chain.limits = Volts { low: -20.0, high: 20.0 }
+  project.chain.limits = millivolts(-20_000, 20_000)
   design = first_design(project)
 
   for _ in 0..100 {
     measured = bench.measure(project.chain, design.builds, rng.below(1 << 62))
       else panic("a trimmer fell short")
-    expect not measured.clips and measured.cents <= design.worst_cents + 1e-9
+    expect not measured.clips and measured.cents <= design.worst_cents.to_float() + 1e-9
   }
 
   used: List<Part> = design.builds.flat_map(build => build.parts())

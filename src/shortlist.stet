@@ -18,7 +18,10 @@ const build_steps = 40
 pub data Candidate { build: Build, score: F64 }
 
 // What stays the same throughout a search.
-pub data Workshop { chain: Chain, catalog: Catalog, pair_cost: F64 }
+pub type Workshop { chain: Chain, catalog: Catalog, pair_cost: F64, weights: List<Weights> }
+
+// The cents of pitch error if a stage's gain, or its offset, were off by its own size.
+data Weights { gain: F64, offset: F64 }
 
 pub data Request {
   index: Int,
@@ -40,12 +43,31 @@ data Outline { anchor: Network, gain: (Need, Adjuster), offset: (Need, Adjuster)
 // The best builds so far that use the same trimmers, best first.
 data Group { best: List<Candidate> = [], ceiling: F64, count: Int }
 
+pub fn Workshop.new(chain: Chain, take catalog: Catalog, pair_cost: F64) -> Workshop {
+  Workshop { chain, catalog, pair_cost, weights: weights_of(chain) }
+}
+
+fn weights_of(chain: Chain) -> List<Weights> {
+  var weights = List<Weights>(), peak = F64(max(chain.input.low.abs(), chain.input.high.abs()))
+  for index, swing in chain.ideal_swings() {
+    shift = F64(chain.stages[index].offset()?.shift else 0).abs()
+    weights.push(Weights {
+      gain: peak / chain.octave_after(index).to_float() * F64(cents_per_octave),
+      offset: shift / chain.octave_after(index + 1).to_float() * F64(cents_per_octave),
+    })
+
+    peak = max(swing.low.to_float().abs(), swing.high.to_float().abs())
+  }
+
+  weights
+}
+
 // Lists the best build for each choice of trimmers, then each one's second best, and so on. That
 // puts real alternatives early, for when another stage needs a trimmer more. Adds its work to
 // `steps`.
 pub fn Workshop.shortlist(self, request: Request, edit steps: Int) -> List<Candidate> {
   stage = @chain.stages[request.index]
-  (gain_weight, offset_weight) = @weights(request.index)
+  weights = @weights[request.index]
   adjusters = @catalog.trimmers
     .filter(trimmer => request.allowance.covers([:trimmer(trimmer)]))
     .map(trimmer => Adjuster {
@@ -64,12 +86,12 @@ pub fn Workshop.shortlist(self, request: Request, edit steps: Int) -> List<Candi
       steps += 1 + adjusters.size
       gain_need = stage.gain_need(anchor.range, request.around)
       if not stage.suits_impedance(gain_need) { continue }
-      @choose(adjusters, gain_need, gain_weight, request.ceiling, edit for_gain)
+      @choose(adjusters, gain_need, weights.gain, request.ceiling, edit for_gain)
       if for_gain.is_empty() { continue }
 
       offset_need = stage.offset().map(offset => offset.need(anchor.range))
       if offset_need is some(need) {
-        @choose(adjusters, need, offset_weight, request.ceiling, edit for_offset)
+        @choose(adjusters, need, weights.offset, request.ceiling, edit for_offset)
       } else {
         for_offset.clear()
         for_offset.push(Choice { at: 0, cents: 0.0 })
@@ -104,17 +126,6 @@ pub fn Workshop.shortlist(self, request: Request, edit steps: Int) -> List<Candi
 
   ranked.sort_by(((rank, candidate)) => (rank, candidate.score))
   ranked.map(((_, candidate)) => candidate)
-}
-
-// The cents of pitch error if a stage's gain, or its offset, were off by its own size.
-fn Workshop.weights(self, index: Int) -> (F64, F64) {
-  swing = if index == 0 { @chain.input } else { @chain.ideal_swings()[index - 1] }
-  (
-    max(swing.low.abs(), swing.high.abs()) / @chain.volts_per_octave_after(index)
-      * cents_per_octave,
-    @chain.stages[index].shift_volts().abs() / @chain.volts_per_octave_after(index + 1)
-      * cents_per_octave,
-  )
 }
 
 // Refills `choices`, which saves making a list for each anchor.

@@ -9,7 +9,7 @@ fn shortlist_of(stage: Stage, drawer: Drawer, count: Int, ceiling: F64 = 1e9) ->
   allowance = Allowance(drawer, 1)
   request = Request { index: 0, around: chain.surroundings(0, none), allowance, ceiling, count }
   var steps = 0
-  Workshop { chain, catalog: Catalog(allowance), pair_cost: 0.05 }.shortlist(request, edit steps)
+  Workshop(chain, Catalog(allowance), 0.05).shortlist(request, edit steps)
 }
 
 test "each trimmer's best build comes before any second best" {
@@ -27,7 +27,10 @@ test "a score is the pitch error plus the charge for pairs" {
     for candidate in found {
       calibrations = chain.calibrate([candidate.build]) else panic("a candidate calibrates")
       pairs = candidate.build.parts().size - if stage.offset() is none { 3 } else { 5 }
-      expect candidate.score.is_near(chain.worst_cents(calibrations) + 0.05 * F64(pairs), 1e-6)
+      expect candidate.score.is_near(
+        chain.worst_cents(calibrations).to_float() + 0.05 * F64(pairs),
+        1e-6,
+      )
     }
   }
 }

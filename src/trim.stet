@@ -9,14 +9,21 @@ pub type Precision = Int where 0 <= it <= 360
 // and then the leg, and the stage is on target when the first two add up to `feed`.
 pub data Need { feed: Range, source: Range = exactly(0), leg: Range = exactly(0) }
 
+// A gain or an offset is inversely proportional to a resistance, which is at least `path` when it's
+// on target, and may be left `off_by` from there.
+pub data Slip { path: Int, off_by: Int } where 0 <= off_by < path
+
+pub const no_slip = Slip { path: 1, off_by: 0 }
+
+pub fn Slip.shortest(self) -> Int { @path - @off_by }
+pub fn Slip.longest(self) -> Int { @path + @off_by }
+
 // How a trimmer ends up on calibrated boards.
 pub data Trim {
   // Its positions at the tolerance extremes, as fractions of its travel.
   lowest: F64,
   highest: F64,
-  // The gain or offset that it sets is the target times something between these.
-  least_factor: F64,
-  most_factor: F64,
+  slip: Slip,
   // The resistance that the arm and the leg present to whatever drives them.
   input: Range,
 }
@@ -56,8 +63,7 @@ pub fn Need.trim(self, arm: Arm, precision: Precision) -> Trim? {
   Trim {
     lowest: F64(@low() - fixed.high) / F64(track.high),
     highest: F64(@high() - fixed.low) / F64(track.low),
-    least_factor: F64(@path()) / F64(@path() + off_by),
-    most_factor: F64(@path()) / F64(@path() - off_by),
+    slip: Slip { path: @path(), off_by },
     input: Range { low: @least_input() - off_by, high: @most_input() + off_by },
   }
 }

@@ -15,8 +15,7 @@ test "positions and slip" {
 
   // 9 degrees is a thousandth of 25 turns, which is 1.1 ohms of the largest track.
   expect trim.input == Range { low: 10_208_900_000, high: 10_351_100_000 }
-  expect trim.least_factor.is_near(10_210.0 / 10_211.1, 1e-12)
-  expect trim.most_factor.is_near(10_210.0 / 10_208.9, 1e-12)
+  expect trim.slip == Slip { path: 10_210 * ohm, off_by: 1_100_000 }
 }
 
 test "the source takes its share of the feed" {

@@ -1,0 +1,107 @@
+// Bounds on a voltage over all boards, as the input goes from its lowest to its highest. They're
+// exact fractions of a microvolt, because a float can lose a small slip in a large voltage.
+import big { Integer }
+import ./fraction { Fraction }
+import ./stage { Gain }
+import ./trim { Slip }
+
+// A straight line, from `first / over` at the lowest input to `last / over` at the highest.
+data Line { first: Integer, last: Integer, over: Integer } where over.sign() > 0
+
+// The voltage is never below `floor`, and its negative is never below `mirror`. So both sides are
+// worked out in the same way.
+pub type Band { floor: Line, mirror: Line }
+
+// A multiplier from `least / over` to `most / over`.
+data Factor { least: Integer, most: Integer, over: Integer } where over.sign() > 0
+
+pub data Swing { low: Fraction, high: Fraction }
+
+// A swing in volts, for estimates and for showing.
+pub data Volts { low: F64, high: F64 }
+
+pub fn Swing.volts(self) -> Volts {
+  Volts { low: @low.to_float() / 1e6, high: @high.to_float() / 1e6 }
+}
+
+// A voltage that's the same on every board.
+pub fn Band.new(first: Int, last: Int) -> Band {
+  over = Integer.from_int(1)
+  floor = Line { first: Integer.from_int(first), last: Integer.from_int(last), over }
+  Band { floor, mirror: Line { first: floor.first.neg(), last: floor.last.neg(), over } }
+}
+
+pub fn Band.negated(take self) -> Band {
+  Band { floor, mirror } = take self
+  Band { floor: mirror, mirror: floor }
+}
+
+pub fn Band.plus(self, other: Band) -> Band {
+  Band { floor: @floor.plus(other.floor), mirror: @mirror.plus(other.mirror) }
+}
+
+// Multiplies by a gain that's set by a trimmer, which may have slipped either way.
+pub fn Band.times(self, gain: Gain, slip: Slip) -> Band {
+  aim = i128(gain.top) * slip.path
+  factor = Factor {
+    least: Integer.from_i128(aim).mul_int(slip.shortest()),
+    most: Integer.from_i128(aim).mul_int(slip.longest()),
+    over: Integer.from_i128(i128(gain.bottom) * slip.shortest()).mul_int(slip.longest()),
+  }
+
+  Band { floor: @floor.times(factor), mirror: @mirror.times(factor) }
+}
+
+// The lines are straight, so their ends are the worst cases.
+pub fn Band.swing(self) -> Swing {
+  Swing {
+    low: Fraction { top: @floor.least(), bottom: @floor.over },
+    high: Fraction { top: @mirror.least().neg(), bottom: @mirror.over },
+  }
+}
+
+// How far the voltage gets from zero.
+pub fn Band.reach(self) -> Fraction {
+  below = @floor.least().mul(@mirror.over).abs()
+  above = @mirror.least().mul(@floor.over).abs()
+  Fraction {
+    top: if below.compare(above) >= 0 { below } else { above },
+    bottom: @floor.over.mul(@mirror.over),
+  }
+}
+
+fn Line.least(self) -> Integer {
+  if @first.compare(@last) <= 0 { @first } else { @last }
+}
+
+fn Line.plus(self, other: Line) -> Line {
+  Line {
+    first: @first.mul(other.over).add(other.first.mul(@over)),
+    last: @last.mul(other.over).add(other.last.mul(@over)),
+    over: @over.mul(other.over),
+  }
+}
+
+// A longer path shrinks a positive voltage, and a shorter one grows a negative voltage.
+fn Line.times(self, factor: Factor) -> Line {
+  Line {
+    first: @first.mul(if @first.negative { factor.most } else { factor.least }),
+    last: @last.mul(if @last.negative { factor.most } else { factor.least }),
+    over: @over.mul(factor.over),
+  }
+}
+
+fn ends(band: Band) -> (F64, F64) { (band.swing().low.to_float(), band.swing().high.to_float()) }
+
+test "a slip widens a band away from its target, on either side of zero" {
+  double = Gain { top: 2, bottom: 1 }
+  slip = Slip { path: 4, off_by: 1 }
+  expect ends(Band(15, 30).times(double, slip)) == (24.0, 80.0)
+  expect ends(Band(15, 30).times(double, slip).negated()) == (-80.0, -24.0)
+  expect ends(Band(-15, 30).times(double, slip)) == (-40.0, 80.0)
+}
+
+test "bands are added at the same input" {
+  expect ends(Band(0, 5).plus(Band(1, -5))) == (0.0, 1.0)
+  expect [Band(-7, 5), Band(7, -5)].all(band => band.reach().compare(7) == 0)
+}

@@ -1,0 +1,36 @@
+// Exact numbers of any size.
+import big { Integer }
+
+pub data Fraction { top: Integer, bottom: Integer } where bottom.sign() > 0
+
+// Returns -1, 0 or 1, as this is less than, equal to or greater than `whole`.
+pub fn Fraction.compare(self, whole: Int) -> Int {
+  claim result == (@top.value() - whole * @bottom.value()).sign()
+
+  @top.compare(@bottom.mul_int(whole))
+}
+
+pub fn Fraction.to_float(self) -> F64 {
+  @top.divide_to_float(@bottom) else panic("the limits on input keep a result in a float")
+}
+
+// Writes two places, and rounds up, so that a bound is still a bound.
+pub fn Fraction.text_rounded_up(self) -> Text {
+  require not @top.negative
+
+  hundredths = @top.mul_int(100).div_rounded(@bottom, :ceiling) else panic("the bottom isn't 0")
+  digits = hundredths.decimal().pad_start(3, '0')
+  "{digits[..digits.size - 2]}.{digits[digits.size - 2..]}"
+}
+
+fn over(top: Int, bottom: Int) -> Fraction {
+  Fraction { top: Integer.from_int(top), bottom: Integer.from_int(bottom) }
+}
+
+test "a fraction is compared and rounded exactly" {
+  expect [-4, -3, -2].map(whole => over(-9, 3).compare(whole)) == [1, 0, -1]
+  expect over(0, 7).text_rounded_up() == "0.00"
+  expect over(7, 100).text_rounded_up() == "0.07"
+  expect over(700_000_000_000_000_001, 100_000_000_000_000_000).text_rounded_up() == "7.01"
+  expect over(99_999, 1000).text_rounded_up() == "100.00"
+}
