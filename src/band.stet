@@ -1,5 +1,7 @@
 // Bounds on a voltage over all boards, as the input goes from its lowest to its highest. They're
 // exact fractions of a microvolt, because a float can lose a small slip in a large voltage.
+part proofs/band
+
 import big { Integer }
 import ./fraction { Fraction }
 import ./stage { Gain }
@@ -17,6 +19,12 @@ data Factor { least: Integer, most: Integer, over: Integer } where over.sign() >
 
 pub data Swing { low: Fraction, high: Fraction }
 
+// `volts` is in units of 1/scale of a microvolt.
+pub spec fn Swing.holds(self, volts: Int, scale: Int) -> Bool {
+  @low.top.value() * scale <= volts * @low.bottom.value()
+    and volts * @high.bottom.value() <= @high.top.value() * scale
+}
+
 // A swing in volts, for estimates and for showing.
 pub data Volts { low: F64, high: F64 }
 
@@ -26,22 +34,30 @@ pub fn Swing.volts(self) -> Volts {
 
 // A voltage that's the same on every board.
 pub fn Band.new(first: Int, last: Int) -> Band {
+  claim result.exact() == straight(first, last)
+
   over = Integer.from_int(1)
   floor = Line { first: Integer.from_int(first), last: Integer.from_int(last), over }
   Band { floor, mirror: Line { first: floor.first.neg(), last: floor.last.neg(), over } }
 }
 
 pub fn Band.negated(take self) -> Band {
+  claim result.exact() == (old self).exact().negated()
+
   Band { floor, mirror } = take self
   Band { floor: mirror, mirror: floor }
 }
 
 pub fn Band.plus(self, other: Band) -> Band {
+  claim result.exact() == @exact().plus(other.exact())
+
   Band { floor: @floor.plus(other.floor), mirror: @mirror.plus(other.mirror) }
 }
 
 // Multiplies by a gain that's set by a trimmer, which may have slipped either way.
 pub fn Band.times(self, gain: Gain, slip: Slip) -> Band {
+  claim result.exact() == @exact().times(gain, slip)
+
   aim = i128(gain.top) * slip.path
   factor = Factor {
     least: Integer.from_i128(aim).mul_int(slip.shortest()),
@@ -49,11 +65,14 @@ pub fn Band.times(self, gain: Gain, slip: Slip) -> Band {
     over: Integer.from_i128(i128(gain.bottom) * slip.shortest()).mul_int(slip.longest()),
   }
 
+  prove factor.is_for(gain, slip)
   Band { floor: @floor.times(factor), mirror: @mirror.times(factor) }
 }
 
 // The lines are straight, so their ends are the worst cases.
 pub fn Band.swing(self) -> Swing {
+  claim @exact().has_swing(result)
+
   Swing {
     low: Fraction { top: @floor.least(), bottom: @floor.over },
     high: Fraction { top: @mirror.least().neg(), bottom: @mirror.over },
@@ -84,6 +103,10 @@ fn Line.plus(self, other: Line) -> Line {
 
 // A longer path shrinks a positive voltage, and a shorter one grows a negative voltage.
 fn Line.times(self, factor: Factor) -> Line {
+  claim every gain: Gain, slip: Slip {
+    if factor.is_for(gain, slip) { result.exact() == @exact().times(gain, slip) }
+  }
+
   Line {
     first: @first.mul(if @first.negative { factor.most } else { factor.least }),
     last: @last.mul(if @last.negative { factor.most } else { factor.least }),

@@ -2,13 +2,18 @@
 part proofs/chain
 
 import big { Integer }
-import ./band { Band, Swing }
-import ./circuit { RealBoard }
+import ./band {
+  Band, ExactBand, Place, Swing, level_holds, product_holds, straight, sum_holds, swing_holds,
+}
+import ./circuit { Note, RealBoard, Voltage, polarity }
 import ./fraction { Fraction }
 import ./parts { Resistor }
-import ./stage { Build, Calibration, Gain, Stage, Surroundings, part_is_in_range, stage_works }
+import ./stage {
+  Build, Calibration, Gain, Slips, Stage, Surroundings, part_is_in_range, stage_follows,
+  stage_works,
+}
 import ./tolerance { Range, Rated, exactly }
-import ./trim { Precision, Slip, no_slip }
+import ./trim { Precision }
 
 pub data Microvolts { low: Int, high: Int } where low < high
 
@@ -81,16 +86,11 @@ spec fn Chain.calibrates_to(
     and identical(found, own)
 }
 
-// How far a stage's trimmers may be from their targets.
-data Slips { gain: Slip = no_slip, offset: Slip = no_slip }
-
-fn slips_of(calibration: Calibration) -> Slips {
-  Slips { gain: calibration.gain.slip, offset: calibration.offset?.slip else no_slip }
-}
-
 const unity = Gain { top: 1, bottom: 1 }
 
 fn output_of(stage: Stage, input: Band, slips: Slips) -> Band {
+  claim result.exact() == exact_output(stage, input.exact(), slips)
+
   signal = input.times(stage.gain, slips.gain)
   match stage.kind {
     :divider => signal
@@ -103,25 +103,39 @@ fn output_of(stage: Stage, input: Band, slips: Slips) -> Band {
 // The chain's input, and then each stage's output.
 fn Chain.voltages(self, slips: [Slips]) -> List<Band> {
   require slips.size == @stages.size
+  claim result.size == @stages.size + 1
+  claim every count, band in result { band.exact() == @band_after(slips, count) }
 
   var bands: List<Band> = [Band(@input.low, @input.high)]
   for index, stage in @stages { bands.push(output_of(stage, bands[index], slips[index])) }
   bands
 }
 
-fn Chain.real_voltages(self, calibrations: [Calibration]) -> List<Band> {
-  @voltages(calibrations.map(calibration => slips_of(calibration)))
+fn slips_of(calibrations: [Calibration]) -> List<Slips> {
+  calibrations.map(calibration => calibration.slips())
 }
 
-fn Chain.ideal_voltages(self) -> List<Band> { @voltages(List.filled(@stages.size, Slips {})) }
+fn Chain.no_slips(self) -> List<Slips> { List.filled(@stages.size, Slips {}) }
+
+fn Chain.swings_with(self, slips: [Slips]) -> List<Swing> {
+  require slips.size == @stages.size
+  claim @has_swings(slips, result)
+
+  bands = @voltages(slips)
+  var swings = List<Swing>()
+  for index in 0..@stages.size { swings.push(bands[index + 1].swing()) }
+  swings
+}
 
 // How far each stage's output goes, over all calibrated boards.
 pub fn Chain.swings(self, calibrations: [Calibration]) -> List<Swing> {
-  @real_voltages(calibrations)[1..].map(band => band.swing())
+  claim @has_swings(slips_of(calibrations), result)
+
+  @swings_with(slips_of(calibrations))
 }
 
 // The same, if every gain and offset is exactly on target.
-pub fn Chain.ideal_swings(self) -> List<Swing> { @ideal_voltages()[1..].map(band => band.swing()) }
+pub fn Chain.ideal_swings(self) -> List<Swing> { @swings_with(@no_slips()) }
 
 // Returns the first amplifier that reaches a supply limit.
 pub fn Chain.first_clipped(self, swings: [Swing]) -> Int? {
@@ -157,7 +171,8 @@ pub fn Chain.octave_after(self, count: Int) -> Fraction {
 // The furthest that the output is from its target, for any input on any calibrated board.
 pub fn Chain.worst_cents(self, calibrations: [Calibration]) -> Fraction {
   last = @stages.size
-  error = @real_voltages(calibrations)[last].plus(@ideal_voltages()[last].negated()).reach()
+  error =
+    @voltages(slips_of(calibrations))[last].plus(@voltages(@no_slips())[last].negated()).reach()
   octave = @octave_after(last)
   Fraction {
     top: error.top.mul(octave.bottom).mul_int(cents_per_octave),

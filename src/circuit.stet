@@ -171,3 +171,66 @@ pub spec fn RealBoard.can_be_calibrated(self, chain: Chain, builds: [Build]) -> 
     }
   }
 }
+
+// A stage's output, as the part that's due to its input and the part that's due to its reference.
+pub spec data Voltage { signal: Int, shift: Int }
+
+pub spec fn Voltage.total(self) -> Int { @signal + @shift }
+
+// One input that's played on a board. Each list has the chain's input and then each stage's output:
+// what it is, what it should be, and how large an octave is there.
+pub spec data Note { real: List<Voltage>, target: List<Voltage>, octave: List<Int> }
+
+pub spec fn polarity(stage: Stage) -> Int {
+  if stage.kind is :divider { 1 } else { -1 }
+}
+
+pub spec fn RealStage.turns(
+  self,
+  stage: Stage,
+  socket: Socket,
+  input: Int,
+  output: Voltage,
+) -> Bool {
+  output.signal * @path(socket, @gain.wiper) == polarity(stage) * input * @across_output(stage)
+    and if stage.kind is :amplifier(some(offset)) {
+      output.shift * @offset.ohms() == offset.shift.sign() * @reference * @anchor.ohms
+    } else {
+      output.shift == 0
+    }
+}
+
+pub spec fn should_turn(stage: Stage, scale: Int, input: Int, output: Voltage) -> Bool {
+  output.signal * stage.gain.bottom == polarity(stage) * input * stage.gain.top
+    and output.shift
+      == if stage.kind is :amplifier(some(offset)) { offset.shift * scale } else { 0 }
+}
+
+// The board is calibrated, and the note is what it does with some input in the chain's range.
+pub spec fn RealBoard.plays(self, chain: Chain, builds: [Build], note: Note) -> Bool {
+  @is_set_from(chain, builds, 0)
+    and note.real.size == @stages.size + 1
+    and note.target.size == @stages.size + 1
+    and note.octave.size == @stages.size + 1
+    and chain.input.low * @scale <= note.real[0].total() <= chain.input.high * @scale
+    and note.target[0] == note.real[0]
+    and note.octave[0] == chain.octave * @scale
+    and every index, stage in chain.stages {
+      @stages[index].turns(
+        stage,
+        @socket(chain, index),
+        note.real[index].total(),
+        note.real[index + 1],
+      )
+        and should_turn(stage, @scale, note.target[index].total(), note.target[index + 1])
+        and note.octave[index + 1] * stage.gain.bottom == note.octave[index] * stage.gain.top
+    }
+}
+
+// Rule 3: no amplifier touches a limit.
+pub spec fn Note.is_unclipped(self, chain: Chain, scale: Int) -> Bool {
+  @real.size == chain.stages.size + 1 and every index, stage in chain.stages {
+    stage.kind is :divider
+      or chain.limits.low * scale < @real[index + 1].total() < chain.limits.high * scale
+  }
+}

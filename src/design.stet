@@ -1,8 +1,8 @@
 // The verdict on a choice of parts. Only `judge` can make a Design, so whatever the search
 // proposes, one that's printed has passed.
 import ./band { Swing }
-import ./chain { Chain, board_calibrates }
-import ./circuit { RealBoard }
+import ./chain { Chain, board_calibrates, note_is_in_swings }
+import ./circuit { Note, RealBoard }
 import ./drawer { Boards, Drawer, Line }
 import ./fraction { Fraction }
 import ./parts { Part }
@@ -41,6 +41,21 @@ pub fn judge(project: Project, builds: [Build]) -> Design? {
   } by {
     if result is some(design) {
       board_calibrates(project.chain, builds, design.calibrations, board)
+    }
+  }
+
+  // Rule 3, and each real output is inside the swing that's printed for it.
+  claim every board: RealBoard, note: Note {
+    if result is some(design) and board.plays(project.chain, builds, note) {
+      note.is_unclipped(project.chain, board.scale)
+        and design.swings.size == builds.size
+        and every index, swing in design.swings {
+          swing.holds(note.real[index + 1].total(), board.scale)
+        }
+    }
+  } by {
+    if result is some(design) and board.plays(project.chain, builds, note) {
+      note_is_in_swings(project.chain, builds, design.calibrations, design.swings, board, note)
     }
   }
 

@@ -9,10 +9,10 @@
 // The anchor has no trimmer, so an amplifier's gain and offset can be set independently.
 part proofs/stage
 
-import ./circuit { RealArm, RealNetwork, RealStage, Socket, is_in_tolerance }
+import ./circuit { RealArm, RealNetwork, RealStage, Socket, Voltage, is_in_tolerance, polarity }
 import ./parts { Arm, Network, Part }
 import ./tolerance { Range, Rated, exactly, in_parallel, parallel_is_in_range }
-import ./trim { Need, Precision, Trim, slip }
+import ./trim { Need, Precision, Slip, Trim, no_slip, slip }
 
 // No stage scales a signal or a reference by more than this, or by less than its inverse.
 pub const max_ratio = 10_000
@@ -43,6 +43,13 @@ pub data Surroundings { source: Range, load: Range? }
 pub data Build { anchor: Network, gain: Arm, offset: Arm? = none }
 
 pub data Calibration { gain: Trim, offset: Trim? }
+
+// How far a stage's trimmers may be from their targets.
+pub data Slips { gain: Slip = no_slip, offset: Slip = no_slip }
+
+pub fn Calibration.slips(self) -> Slips {
+  Slips { gain: @gain.slip, offset: @offset?.slip else no_slip }
+}
 
 // How many places in the stage hold this part.
 pub spec fn Build.uses(self, part: Part) -> Int {
@@ -119,5 +126,15 @@ pub spec fn Surroundings.holds(self, socket: Socket) -> Bool {
       (none, none) => true
       (some(range), some(load)) => range.low > 0 and range.holds_scaled(load, socket.scale)
       _ => false
+    }
+}
+
+// Whether the stage could make `output` of `input`, with its trimmers slipped no more than this.
+pub spec fn Stage.allows(self, slips: Slips, input: Int, output: Voltage, scale: Int) -> Bool {
+  slips.gain.allows(polarity(self) * output.signal * @gain.bottom, input * @gain.top)
+    and if @kind is :amplifier(some(offset)) {
+      slips.offset.allows(output.shift, offset.shift * scale)
+    } else {
+      output.shift == 0
     }
 }

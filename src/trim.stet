@@ -18,6 +18,15 @@ pub const no_slip = Slip { path: 1, off_by: 0 }
 pub fn Slip.shortest(self) -> Int { @path - @off_by }
 pub fn Slip.longest(self) -> Int { @path + @off_by }
 
+// Whether this slip could make `actual` of what should have been `target`.
+pub spec fn Slip.allows(self, actual: Int, target: Int) -> Bool {
+  @keeps_above(actual, target) and @keeps_above(-actual, -target)
+}
+
+pub spec fn Slip.keeps_above(self, actual: Int, target: Int) -> Bool {
+  target * @path <= actual * if target < 0 { @path - @off_by } else { @path + @off_by }
+}
+
 // How a trimmer ends up on calibrated boards.
 pub data Trim {
   // Its positions at the tolerance extremes, as fractions of its travel.

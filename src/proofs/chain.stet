@@ -59,3 +59,167 @@ pub proof fn board_calibrates(
     )
   }
 }
+
+spec fn exact_output(stage: Stage, input: ExactBand, slips: Slips) -> ExactBand {
+  signal = input.times(stage.gain, slips.gain)
+  match stage.kind {
+    :divider => signal
+    :amplifier(none) => signal.negated()
+    :amplifier(some(offset)) =>
+      signal.negated().plus(straight(offset.shift, offset.shift).times(unity, slips.offset))
+  }
+}
+
+spec fn Chain.band_after(self, slips: [Slips], count: Int) -> ExactBand {
+  if not 0 < count <= min(@stages.size, slips.size) { return straight(@input.low, @input.high) }
+  exact_output(@stages[count - 1], @band_after(slips, count - 1), slips[count - 1])
+}
+
+spec fn Chain.has_swings(self, slips: [Slips], swings: [Swing]) -> Bool {
+  swings.size == @stages.size
+    and every index, swing in swings { @band_after(slips, index + 1).has_swing(swing) }
+}
+
+spec fn Chain.place_of(self, input: Int, scale: Int) -> Place {
+  Place {
+    from_first: input - @input.low * scale,
+    to_last: @input.high * scale - input,
+    width: @input.high - @input.low,
+    scale,
+  }
+}
+
+// Whether the chain could make these voltages of an input in its range, with these slips.
+spec fn Chain.allows(self, slips: [Slips], voltages: [Voltage], scale: Int) -> Bool {
+  slips.size == @stages.size
+    and voltages.size == @stages.size + 1
+    and @place_of(voltages[0].total(), scale).is_inside()
+    and every index, stage in @stages {
+      stage.allows(slips[index], voltages[index].total(), voltages[index + 1], scale)
+    }
+}
+
+proof fn output_holds(
+  stage: Stage,
+  slips: Slips,
+  band: ExactBand,
+  input: Int,
+  output: Voltage,
+  place: Place,
+) {
+  require place.is_inside(),
+    band.holds(input, place),
+    stage.allows(slips, input, output, place.scale)
+  claim exact_output(stage, band, slips).holds(output.total(), place)
+
+  product_holds(band, stage.gain, slips.gain, input, polarity(stage) * output.signal, place)
+  if stage.kind is :amplifier(some(offset)) {
+    spec level = straight(offset.shift, offset.shift)
+    level_holds(offset.shift, place)
+    product_holds(level, unity, slips.offset, offset.shift * place.scale, output.shift, place)
+    sum_holds(
+      band.times(stage.gain, slips.gain).negated(),
+      level.times(unity, slips.offset),
+      output.signal,
+      output.shift,
+      place,
+    )
+  }
+}
+
+proof fn bands_hold(chain: Chain, slips: [Slips], voltages: [Voltage], scale: Int, count: Int) {
+  require chain.allows(slips, voltages, scale), 0 <= count <= chain.stages.size
+  claim chain.band_after(slips, count)
+    .holds(voltages[count].total(), chain.place_of(voltages[0].total(), scale))
+  decreases count
+
+  if count > 0 {
+    spec index = count - 1
+    bands_hold(chain, slips, voltages, scale, index)
+    output_holds(
+      chain.stages[index],
+      slips[index],
+      chain.band_after(slips, index),
+      voltages[index].total(),
+      voltages[count],
+      chain.place_of(voltages[0].total(), scale),
+    )
+  }
+}
+
+proof fn board_follows(
+  chain: Chain,
+  builds: [Build],
+  calibrations: [Calibration],
+  board: RealBoard,
+  note: Note,
+) {
+  require chain.is_calibrated(builds, calibrations), board.plays(chain, builds, note)
+  claim chain.allows(slips_of(calibrations), note.real, board.scale)
+
+  prove every index, stage in chain.stages {
+    stage.allows(
+      calibrations[index].slips(),
+      note.real[index].total(),
+      note.real[index + 1],
+      board.scale,
+    )
+  } by {
+    surroundings_hold(chain, builds, calibrations, board, index)
+    stage_follows(
+      stage,
+      builds[index],
+      chain.surroundings(index, calibrations.get(index + 1)?.gain.input),
+      chain.precision,
+      calibrations[index],
+      board.stages[index],
+      board.socket(chain, index),
+      note.real[index].total(),
+      note.real[index + 1],
+    )
+  }
+}
+
+proof fn clear_swing_is_unclipped(limits: Microvolts, swing: Swing, volts: Int, scale: Int) {
+  require scale > 0, limits.surround(swing), swing.holds(volts, scale)
+  claim limits.low * scale < volts < limits.high * scale
+
+  spec below = swing.low.bottom.value()
+  spec above = swing.high.bottom.value()
+  mul_monotonic(limits.low * below + 1, swing.low.top.value(), scale)
+  mul_monotonic(swing.high.top.value() + 1, limits.high * above, scale)
+  if volts <= limits.low * scale { mul_monotonic(volts, limits.low * scale, below) }
+  if volts >= limits.high * scale { mul_monotonic(limits.high * scale, volts, above) }
+}
+
+pub proof fn note_is_in_swings(
+  chain: Chain,
+  builds: [Build],
+  calibrations: [Calibration],
+  swings: [Swing],
+  board: RealBoard,
+  note: Note,
+) {
+  require chain.is_calibrated(builds, calibrations), board.plays(chain, builds, note)
+  require chain.has_swings(slips_of(calibrations), swings), chain.first_clipped(swings) is none
+  claim every index, swing in swings { swing.holds(note.real[index + 1].total(), board.scale) }
+  claim note.is_unclipped(chain, board.scale)
+
+  spec slips = slips_of(calibrations)
+  spec place = chain.place_of(note.real[0].total(), board.scale)
+  board_follows(chain, builds, calibrations, board, note)
+  prove every index, swing in swings { swing.holds(note.real[index + 1].total(), board.scale) } by {
+    bands_hold(chain, slips, note.real, board.scale, index + 1)
+    swing_holds(chain.band_after(slips, index + 1), swing, note.real[index + 1].total(), place)
+  }
+
+  prove every index, swing in swings {
+    if chain.limits.surround(swing) {
+      chain.limits.low * board.scale
+        < note.real[index + 1].total()
+        < chain.limits.high * board.scale
+    }
+  } by {
+    clear_swing_is_unclipped(chain.limits, swing, note.real[index + 1].total(), board.scale)
+  }
+}

@@ -42,6 +42,10 @@ spec fn RealNeed.surplus(self, real: RealArm, wiper: Int) -> Int {
   @feed - (@source + real.fixed.ohms + wiper) * @over
 }
 
+spec fn RealNeed.path(self, real: RealArm, wiper: Int) -> Int {
+  @source + real.fixed.ohms + wiper + @leg
+}
+
 spec fn gain_circuit(stage: Stage, real: RealStage, socket: Socket) -> RealNeed {
   RealNeed {
     feed: real.across_output(stage) * stage.gain.bottom - real.leg * stage.gain.top,
@@ -145,15 +149,17 @@ proof fn trim_holds(
   need: Need,
   arm: Arm,
   precision: Precision,
-  trim: Trim,
+  setting: Trim,
   circuit: RealNeed,
   real: RealArm,
   scale: Int,
 ) {
-  require need.trim(arm, precision) is some(found) and identical(found, trim)
+  require need.trim(arm, precision) is some(found) and identical(found, setting)
   require scale > 0, circuit.is_within(need, scale), real.is_soldered(arm, scale)
   require circuit.surplus(real, real.aim) == 0, real.is_near_aim(arm, precision)
-  claim trim.input.low > 0 and trim.input.holds_scaled(real.ohms() + circuit.leg, scale)
+  claim setting.input.low > 0 and setting.input.holds_scaled(real.ohms() + circuit.leg, scale)
+  claim circuit.path(real, real.aim) >= setting.slip.path * scale
+  claim (real.wiper - real.aim).abs() <= setting.slip.off_by * scale
 
   slip_is_bounded(arm, precision, real, scale)
   prove need.feed.holds_scaled(circuit.source + real.fixed.ohms + real.aim, scale)
@@ -193,4 +199,110 @@ pub proof fn stage_works(
     offset_need_holds(offset, anchor, offset.need(anchor), real, scale)
     arm_reaches(offset.need(anchor), arm, offset_circuit(offset, real, scale), real.offset, scale)
   }
+}
+
+// `aimed` and `left` are a path's resistance on target and as it was left.
+proof fn slip_allows(limit: Slip, aimed: Int, left: Int, actual: Int, target: Int, scale: Int) {
+  require scale > 0, aimed >= limit.path * scale, (left - aimed).abs() <= limit.off_by * scale
+  require actual * left == target * aimed
+  claim limit.allows(actual, target)
+
+  mul_monotonic(limit.off_by + 1, limit.path, scale)
+  mul_monotonic(limit.path * scale, aimed, limit.off_by)
+  mul_monotonic(left, aimed + limit.off_by * scale, limit.path)
+  mul_monotonic(aimed - limit.off_by * scale, left, limit.path)
+  slip_keeps_above(limit, aimed, left, actual, target)
+  slip_keeps_above(limit, aimed, left, -actual, -target)
+}
+
+proof fn slip_keeps_above(limit: Slip, aimed: Int, left: Int, actual: Int, target: Int) {
+  require left > 0, actual * left == target * aimed
+  require aimed * (limit.path - limit.off_by)
+    <= left * limit.path
+    <= aimed * (limit.path + limit.off_by)
+  claim limit.keeps_above(actual, target)
+
+  if target < 0 {
+    mul_monotonic(aimed * (limit.path - limit.off_by), left * limit.path, -target)
+    prove target * limit.path * left <= actual * (limit.path - limit.off_by) * left
+  } else {
+    mul_monotonic(left * limit.path, aimed * (limit.path + limit.off_by), target)
+    prove target * limit.path * left <= actual * (limit.path + limit.off_by) * left
+  }
+}
+
+// A real stage that has been set is no further from its targets than its calibration says.
+pub proof fn stage_follows(
+  stage: Stage,
+  build: Build,
+  around: Surroundings,
+  precision: Precision,
+  calibration: Calibration,
+  real: RealStage,
+  socket: Socket,
+  input: Int,
+  output: Voltage,
+) {
+  require stage.calibrate(build, around, precision) is some(found) and identical(found, calibration)
+  require around.holds(socket), real.is_soldered(stage, build, socket)
+  require real.is_set(stage, build, socket, precision), real.turns(stage, socket, input, output)
+  claim stage.allows(calibration.slips(), input, output, socket.scale)
+
+  spec scale = socket.scale
+  spec anchor = build.anchor.range()
+  spec need = stage.gain_need(anchor, around)
+  spec circuit = gain_circuit(stage, real, socket)
+  network_is_in_range(real.anchor, build.anchor, scale)
+  gain_need_holds(stage, anchor, around, need, real, socket)
+  trim_holds(need, build.gain, precision, calibration.gain, circuit, real.gain, scale)
+  gain_follows(stage, calibration.gain.slip, real, socket, input, output)
+  if (stage.kind, build.offset, calibration.offset)
+      is (:amplifier(some(offset)), some(arm), some(setting)) {
+    offset_need_holds(offset, anchor, offset.need(anchor), real, scale)
+    trim_holds(
+      offset.need(anchor),
+      arm,
+      precision,
+      setting,
+      offset_circuit(offset, real, scale),
+      real.offset,
+      scale,
+    )
+    offset_follows(offset, setting.slip, real, socket, output.shift)
+  }
+}
+
+proof fn gain_follows(
+  stage: Stage,
+  limit: Slip,
+  real: RealStage,
+  socket: Socket,
+  input: Int,
+  output: Voltage,
+) {
+  require socket.scale > 0, real.gain_surplus(stage, socket, real.gain.aim) == 0
+  require real.turns(stage, socket, input, output)
+  require real.path(socket, real.gain.aim) >= limit.path * socket.scale
+  require (real.gain.wiper - real.gain.aim).abs() <= limit.off_by * socket.scale
+  claim limit.allows(polarity(stage) * output.signal * stage.gain.bottom, input * stage.gain.top)
+
+  slip_allows(
+    limit,
+    real.path(socket, real.gain.aim),
+    real.path(socket, real.gain.wiper),
+    polarity(stage) * output.signal * stage.gain.bottom,
+    input * stage.gain.top,
+    socket.scale,
+  )
+}
+
+proof fn offset_follows(offset: Offset, limit: Slip, real: RealStage, socket: Socket, shift: Int) {
+  require socket.scale > 0, real.offset_surplus(offset, socket, real.offset.aim) == 0
+  require shift * real.offset.ohms() == offset.shift.sign() * real.reference * real.anchor.ohms
+  require real.offset.fixed.ohms + real.offset.aim >= limit.path * socket.scale
+  require (real.offset.wiper - real.offset.aim).abs() <= limit.off_by * socket.scale
+  claim limit.allows(shift, offset.shift * socket.scale)
+
+  spec aimed = real.offset.fixed.ohms + real.offset.aim
+  slip_allows(limit, aimed, real.offset.ohms(), shift, offset.shift * socket.scale, socket.scale)
 }

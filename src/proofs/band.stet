@@ -1,0 +1,192 @@
+// Why a band still holds a real voltage after each thing that's done to both.
+part of band
+
+// The numbers in a Line and a Band, which proofs can work with at any size.
+pub spec data ExactLine { first: Int, last: Int, over: Int }
+pub spec data ExactBand { floor: ExactLine, mirror: ExactLine }
+
+spec fn Line.exact(self) -> ExactLine {
+  ExactLine { first: @first.value(), last: @last.value(), over: @over.value() }
+}
+
+pub spec fn Band.exact(self) -> ExactBand {
+  ExactBand { floor: @floor.exact(), mirror: @mirror.exact() }
+}
+
+pub spec fn straight(first: Int, last: Int) -> ExactBand {
+  ExactBand {
+    floor: ExactLine { first, last, over: 1 },
+    mirror: ExactLine { first: -first, last: -last, over: 1 },
+  }
+}
+
+spec fn ExactLine.plus(self, other: ExactLine) -> ExactLine {
+  ExactLine {
+    first: @first * other.over + other.first * @over,
+    last: @last * other.over + other.last * @over,
+    over: @over * other.over,
+  }
+}
+
+spec fn Factor.is_for(self, gain: Gain, slip: Slip) -> Bool {
+  @least.value() == gain.top * slip.path * (slip.path - slip.off_by)
+    and @most.value() == gain.top * slip.path * (slip.path + slip.off_by)
+    and @over.value() == gain.bottom * (slip.path - slip.off_by) * (slip.path + slip.off_by)
+}
+
+spec fn lowered(end: Int, gain: Gain, slip: Slip) -> Int {
+  end * (
+    gain.top * slip.path * if end < 0 { slip.path + slip.off_by } else { slip.path - slip.off_by }
+  )
+}
+
+spec fn ExactLine.times(self, gain: Gain, slip: Slip) -> ExactLine {
+  ExactLine {
+    first: lowered(@first, gain, slip),
+    last: lowered(@last, gain, slip),
+    over: @over * (gain.bottom * (slip.path - slip.off_by) * (slip.path + slip.off_by)),
+  }
+}
+
+pub spec fn ExactBand.negated(self) -> ExactBand { ExactBand { floor: @mirror, mirror: @floor } }
+
+pub spec fn ExactBand.plus(self, other: ExactBand) -> ExactBand {
+  ExactBand { floor: @floor.plus(other.floor), mirror: @mirror.plus(other.mirror) }
+}
+
+pub spec fn ExactBand.times(self, gain: Gain, slip: Slip) -> ExactBand {
+  ExactBand { floor: @floor.times(gain, slip), mirror: @mirror.times(gain, slip) }
+}
+
+spec fn ExactLine.least(self) -> Int { min(@first, @last) }
+
+pub spec fn ExactBand.has_swing(self, swing: Swing) -> Bool {
+  swing.low.top.value() == @floor.least()
+    and swing.low.bottom.value() == @floor.over
+    and swing.high.top.value() == -@mirror.least()
+    and swing.high.bottom.value() == @mirror.over
+}
+
+// An input, by how far it is from each end of a range that's `width` microvolts wide. The distances
+// are in units of 1/scale, as are the voltages that it makes.
+pub spec data Place { from_first: Int, to_last: Int, width: Int, scale: Int }
+
+pub spec fn Place.is_inside(self) -> Bool {
+  @from_first >= 0
+    and @to_last >= 0
+    and @width > 0
+    and @scale > 0
+    and @from_first + @to_last == @width * @scale
+}
+
+spec fn ExactLine.at(self, place: Place) -> Int {
+  @first * place.to_last + @last * place.from_first
+}
+
+spec fn ExactLine.is_under(self, volts: Int, place: Place) -> Bool {
+  @over > 0 and @at(place) <= volts * place.width * @over
+}
+
+pub spec fn ExactBand.holds(self, volts: Int, place: Place) -> Bool {
+  @floor.is_under(volts, place) and @mirror.is_under(-volts, place)
+}
+
+pub proof fn level_holds(microvolts: Int, place: Place) {
+  require place.is_inside()
+  claim straight(microvolts, microvolts).holds(microvolts * place.scale, place)
+}
+
+proof fn sum_is_under(a: ExactLine, b: ExactLine, x: Int, y: Int, place: Place) {
+  require a.is_under(x, place), b.is_under(y, place)
+  claim a.plus(b).is_under(x + y, place)
+
+  mul_monotonic(a.at(place), x * place.width * a.over, b.over)
+  mul_monotonic(b.at(place), y * place.width * b.over, a.over)
+}
+
+pub proof fn sum_holds(a: ExactBand, b: ExactBand, x: Int, y: Int, place: Place) {
+  require a.holds(x, place), b.holds(y, place)
+  claim a.plus(b).holds(x + y, place)
+
+  sum_is_under(a.floor, b.floor, x, y, place)
+  sum_is_under(a.mirror, b.mirror, -x, -y, place)
+}
+
+// Each end is lowered by whichever slip is worse for it, so it's no higher than either would make
+// it.
+proof fn lowered_is_least(end: Int, gain: Gain, slip: Slip, other_path: Int, weight: Int) {
+  require weight >= 0, slip.path - slip.off_by <= other_path <= slip.path + slip.off_by
+  claim lowered(end, gain, slip) * weight <= end * weight * (gain.top * slip.path * other_path)
+
+  spec aim = gain.top * slip.path
+  prove aim > 0
+  if end < 0 {
+    mul_monotonic(other_path, slip.path + slip.off_by, -end * aim)
+  } else {
+    mul_monotonic(slip.path - slip.off_by, other_path, end * aim)
+  }
+
+  mul_monotonic(lowered(end, gain, slip), end * (aim * other_path), weight)
+}
+
+proof fn product_is_under(
+  line: ExactLine,
+  gain: Gain,
+  slip: Slip,
+  input: Int,
+  output: Int,
+  place: Place,
+) {
+  require place.is_inside(), line.is_under(input, place)
+  require slip.keeps_above(output * gain.bottom, input * gain.top)
+  claim line.times(gain, slip).is_under(output, place)
+
+  spec shortest = slip.path - slip.off_by
+  spec longest = slip.path + slip.off_by
+  spec worst = if input * gain.top < 0 { shortest } else { longest }
+  spec other = if input * gain.top < 0 { longest } else { shortest }
+  lowered_is_least(line.first, gain, slip, other, place.to_last)
+  lowered_is_least(line.last, gain, slip, other, place.from_first)
+  prove gain.top * slip.path * other > 0
+  prove place.width * line.over * other > 0
+  prove gain.bottom * shortest * longest > 0
+  mul_monotonic(line.at(place), input * place.width * line.over, gain.top * slip.path * other)
+  mul_monotonic(
+    input * gain.top * slip.path,
+    output * gain.bottom * worst,
+    place.width * line.over * other,
+  )
+}
+
+pub proof fn product_holds(
+  band: ExactBand,
+  gain: Gain,
+  slip: Slip,
+  input: Int,
+  output: Int,
+  place: Place,
+) {
+  require place.is_inside(), band.holds(input, place)
+  require slip.allows(output * gain.bottom, input * gain.top)
+  claim band.times(gain, slip).holds(output, place)
+
+  product_is_under(band.floor, gain, slip, input, output, place)
+  product_is_under(band.mirror, gain, slip, -input, -output, place)
+}
+
+proof fn least_is_under(line: ExactLine, volts: Int, place: Place) {
+  require place.is_inside(), line.is_under(volts, place)
+  claim line.least() * place.scale <= volts * line.over
+
+  mul_monotonic(line.least(), line.first, place.to_last)
+  mul_monotonic(line.least(), line.last, place.from_first)
+  prove line.least() * place.scale * place.width <= volts * line.over * place.width
+}
+
+pub proof fn swing_holds(band: ExactBand, swing: Swing, volts: Int, place: Place) {
+  require place.is_inside(), band.holds(volts, place), band.has_swing(swing)
+  claim swing.holds(volts, place.scale)
+
+  least_is_under(band.floor, volts, place)
+  least_is_under(band.mirror, -volts, place)
+}
