@@ -81,6 +81,9 @@ pub fn Band.swing(self) -> Swing {
 
 // How far the voltage gets from zero.
 pub fn Band.reach(self) -> Fraction {
+  claim result.top.value() == @exact().reach_top()
+  claim result.bottom.value() == @exact().reach_bottom()
+
   below = @floor.least().mul(@mirror.over).abs()
   above = @mirror.least().mul(@floor.over).abs()
   Fraction {

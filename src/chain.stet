@@ -3,9 +3,10 @@ part proofs/chain
 
 import big { Integer }
 import ./band {
-  Band, ExactBand, Place, Swing, level_holds, product_holds, straight, sum_holds, swing_holds,
+  Band, ExactBand, Place, Swing, level_holds, product_holds, reach_holds, straight, sum_holds,
+  swing_holds,
 }
-import ./circuit { Note, RealBoard, Voltage, polarity }
+import ./circuit { Note, RealBoard, Voltage, polarity, should_turn }
 import ./fraction { Fraction }
 import ./parts { Resistor }
 import ./stage {
@@ -159,8 +160,12 @@ pub spec fn Microvolts.surround(self, swing: Swing) -> Bool {
 
 // The size of an octave after the first `count` stages, in microvolts.
 pub fn Chain.octave_after(self, count: Int) -> Fraction {
+  claim result.top.value() == @octave_top(count) and result.bottom.value() == @octave_bottom(count)
+
   var top = Integer.from_int(@octave), bottom = Integer.from_int(1)
-  for stage in @stages[..count] {
+  for index, stage in @stages[..count] {
+    invariant top.value() == @octave_top(index) and bottom.value() == @octave_bottom(index)
+
     top = top.mul_int(stage.gain.top)
     bottom = bottom.mul_int(stage.gain.bottom)
   }
@@ -170,6 +175,8 @@ pub fn Chain.octave_after(self, count: Int) -> Fraction {
 
 // The furthest that the output is from its target, for any input on any calibrated board.
 pub fn Chain.worst_cents(self, calibrations: [Calibration]) -> Fraction {
+  claim @has_error(slips_of(calibrations), result)
+
   last = @stages.size
   error =
     @voltages(slips_of(calibrations))[last].plus(@voltages(@no_slips())[last].negated()).reach()

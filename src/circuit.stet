@@ -5,6 +5,7 @@
 // in units of 1/scale of one. Any fractions have a common denominator, and the claims hold for
 // every scale, so they cover a board with any fractional values.
 import ./chain { Chain }
+import ./fraction { Fraction }
 import ./parts { Arm, Network }
 import ./stage { Build, Offset, Stage }
 import ./tolerance { Rated }
@@ -233,4 +234,13 @@ pub spec fn Note.is_unclipped(self, chain: Chain, scale: Int) -> Bool {
     stage.kind is :divider
       or chain.limits.low * scale < @real[index + 1].total() < chain.limits.high * scale
   }
+}
+
+// Rule 4: the last output is within `cents` of its target, and an octave is 1,200 cents.
+pub spec fn Note.is_in_tune(self, cents: Fraction) -> Bool {
+  (some(real), some(target), some(octave)) =
+    (@real.last(), @target.last(), @octave.last()) else return false
+  octave > 0
+    and (real.total() - target.total()).abs() * 1200 * cents.bottom.value()
+      <= cents.top.value() * octave
 }

@@ -1,7 +1,7 @@
 // The verdict on a choice of parts. Only `judge` can make a Design, so whatever the search
 // proposes, one that's printed has passed.
 import ./band { Swing }
-import ./chain { Chain, board_calibrates, note_is_in_swings }
+import ./chain { Chain, board_calibrates, note_is_in_swings, note_is_in_tune }
 import ./circuit { Note, RealBoard }
 import ./drawer { Boards, Drawer, Line }
 import ./fraction { Fraction }
@@ -56,6 +56,17 @@ pub fn judge(project: Project, builds: [Build]) -> Design? {
   } by {
     if result is some(design) and board.plays(project.chain, builds, note) {
       note_is_in_swings(project.chain, builds, design.calibrations, design.swings, board, note)
+    }
+  }
+
+  // Rule 4.
+  claim every board: RealBoard, note: Note {
+    if result is some(design) and board.plays(project.chain, builds, note) {
+      note.is_in_tune(design.worst_cents)
+    }
+  } by {
+    if result is some(design) and board.plays(project.chain, builds, note) {
+      note_is_in_tune(project.chain, builds, design.calibrations, design.worst_cents, board, note)
     }
   }
 

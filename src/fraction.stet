@@ -17,10 +17,27 @@ pub fn Fraction.to_float(self) -> F64 {
 // Writes two places, and rounds up, so that a bound is still a bound.
 pub fn Fraction.text_rounded_up(self) -> Text {
   require not @top.negative
+  claim result.bytes == two_places(@hundredths_up())
 
   hundredths = @top.mul_int(100).div_rounded(@bottom, :ceiling) else panic("the bottom isn't 0")
-  digits = hundredths.decimal().pad_start(3, '0')
-  "{digits[..digits.size - 2]}.{digits[digits.size - 2..]}"
+  prove hundredths.value() == @hundredths_up()
+  split = hundredths.div_rem_floor(Integer.from_int(100)) else panic("100 isn't 0")
+  places = split.remainder.to_int() else panic("it's under 100")
+  "{split.quotient.decimal()}.{places / 10}{places % 10}"
+}
+
+// The fewest hundredths that are at least this number.
+pub spec fn Fraction.hundredths_up(self) -> Int {
+  claim (result - 1) * @bottom.value() < @top.value() * 100 <= result * @bottom.value()
+
+  (@top.value() * 100 + @bottom.value() - 1).floor_div(@bottom.value())
+}
+
+pub spec fn two_places(hundredths: Int) -> [u8] {
+  signed_decimal(hundredths / 100)
+    + ".".bytes
+    + signed_decimal(hundredths % 100 / 10)
+    + signed_decimal(hundredths % 10)
 }
 
 fn over(top: Int, bottom: Int) -> Fraction {

@@ -3,6 +3,7 @@ import unicode
 import ./band { Volts }
 import ./chain { Chain }
 import ./design { Design, Project }
+import ./fraction { two_places }
 import ./nominal
 import ./notation { number_text, ohms_text, tolerance_text }
 import ./parts { Arm, Network, Part, Trimmer }
@@ -12,6 +13,12 @@ import ./tolerance { Rated }
 import ./trim { Trim }
 
 pub fn design_text(project: Project, design: Design) -> Text {
+  claim result.bytes.ends_with(
+    "Worst pitch error after calibration: ".bytes
+      + two_places(design.worst_cents.hundredths_up())
+      + " cents\n".bytes
+  )
+
   var sections = List<Text>()
   for index in 0..design.builds.size { sections.push(stage_section(project.chain, design, index)) }
   sections.push(parts_section(project, design))

@@ -190,3 +190,22 @@ pub proof fn swing_holds(band: ExactBand, swing: Swing, volts: Int, place: Place
   least_is_under(band.floor, volts, place)
   least_is_under(band.mirror, -volts, place)
 }
+
+pub spec fn ExactBand.reach_top(self) -> Int {
+  max((@floor.least() * @mirror.over).abs(), (@mirror.least() * @floor.over).abs())
+}
+
+pub spec fn ExactBand.reach_bottom(self) -> Int { @floor.over * @mirror.over }
+
+pub proof fn reach_holds(band: ExactBand, volts: Int, place: Place) {
+  require place.is_inside(), band.holds(volts, place)
+  claim band.reach_bottom() > 0
+  claim volts.abs() * band.reach_bottom() <= band.reach_top() * place.scale
+
+  least_is_under(band.floor, volts, place)
+  least_is_under(band.mirror, -volts, place)
+  mul_monotonic(band.floor.least() * place.scale, volts * band.floor.over, band.mirror.over)
+  mul_monotonic(band.mirror.least() * place.scale, -volts * band.mirror.over, band.floor.over)
+  mul_monotonic(-band.floor.least() * band.mirror.over, band.reach_top(), place.scale)
+  mul_monotonic(-band.mirror.least() * band.floor.over, band.reach_top(), place.scale)
+}

@@ -223,3 +223,113 @@ pub proof fn note_is_in_swings(
     clear_swing_is_unclipped(chain.limits, swing, note.real[index + 1].total(), board.scale)
   }
 }
+
+spec fn Chain.octave_top(self, count: Int) -> Int {
+  claim result > 0
+
+  if 0 < count <= @stages.size {
+    @octave_top(count - 1) * @stages[count - 1].gain.top
+  } else {
+    @octave
+  }
+}
+
+spec fn Chain.octave_bottom(self, count: Int) -> Int {
+  claim result > 0
+
+  if 0 < count <= @stages.size {
+    @octave_bottom(count - 1) * @stages[count - 1].gain.bottom
+  } else {
+    1
+  }
+}
+
+spec fn Chain.error_band(self, slips: [Slips]) -> ExactBand {
+  @band_after(slips, @stages.size).plus(@band_after(@no_slips(), @stages.size).negated())
+}
+
+spec fn Chain.has_error(self, slips: [Slips], cents: Fraction) -> Bool {
+  cents.top.value() == @error_band(slips).reach_top() * @octave_bottom(@stages.size) * 1200
+    and cents.bottom.value() == @error_band(slips).reach_bottom() * @octave_top(@stages.size)
+}
+
+proof fn octave_follows(chain: Chain, builds: [Build], board: RealBoard, note: Note, count: Int) {
+  require board.plays(chain, builds, note), 0 <= count <= chain.stages.size
+  claim note.octave[count] * chain.octave_bottom(count) == chain.octave_top(count) * board.scale
+  decreases count
+
+  if count > 0 {
+    octave_follows(chain, builds, board, note, count - 1)
+    spec gain = chain.stages[count - 1].gain
+    prove note.octave[count] * gain.bottom == note.octave[count - 1] * gain.top
+  }
+}
+
+proof fn target_is_allowed(stage: Stage, scale: Int, input: Int, output: Voltage) {
+  require should_turn(stage, scale, input, output)
+  claim stage.allows(Slips {}, input, output, scale)
+}
+
+// Turns an error of at most `top / bottom` microvolts into cents.
+proof fn error_in_cents(
+  error: Int,
+  top: Int,
+  bottom: Int,
+  octave: Int,
+  octave_top: Int,
+  octave_bottom: Int,
+  scale: Int,
+) {
+  require scale > 0, octave_top > 0, octave_bottom > 0
+  require error * bottom <= top * scale, octave * octave_bottom == octave_top * scale
+  claim octave > 0 and error * 1200 * (bottom * octave_top) <= top * octave_bottom * 1200 * octave
+
+  mul_monotonic(error * bottom, top * scale, octave_top)
+}
+
+pub proof fn note_is_in_tune(
+  chain: Chain,
+  builds: [Build],
+  calibrations: [Calibration],
+  cents: Fraction,
+  board: RealBoard,
+  note: Note,
+) {
+  require chain.is_calibrated(builds, calibrations), board.plays(chain, builds, note)
+  require chain.has_error(slips_of(calibrations), cents)
+  claim note.is_in_tune(cents)
+
+  spec last = chain.stages.size
+  spec slips = slips_of(calibrations)
+  spec place = chain.place_of(note.real[0].total(), board.scale)
+  spec real = note.real[last].total()
+  spec target = note.target[last].total()
+  spec band = chain.error_band(slips)
+  board_follows(chain, builds, calibrations, board, note)
+  bands_hold(chain, slips, note.real, board.scale, last)
+  prove every index, stage in chain.stages {
+    stage.allows(Slips {}, note.target[index].total(), note.target[index + 1], board.scale)
+  } by {
+    target_is_allowed(stage, board.scale, note.target[index].total(), note.target[index + 1])
+  }
+
+  bands_hold(chain, chain.no_slips(), note.target, board.scale, last)
+  sum_holds(
+    chain.band_after(slips, last),
+    chain.band_after(chain.no_slips(), last).negated(),
+    real,
+    -target,
+    place,
+  )
+  reach_holds(band, real - target, place)
+  octave_follows(chain, builds, board, note, last)
+  error_in_cents(
+    (real - target).abs(),
+    band.reach_top(),
+    band.reach_bottom(),
+    note.octave[last],
+    chain.octave_top(last),
+    chain.octave_bottom(last),
+    board.scale,
+  )
+}
