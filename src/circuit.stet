@@ -244,3 +244,12 @@ pub spec fn Note.is_in_tune(self, cents: Fraction) -> Bool {
     and (real.total() - target.total()).abs() * 1200 * cents.bottom.value()
       <= cents.top.value() * octave
 }
+
+// Each stage's input resistance is in the range that was asked for.
+pub spec fn RealBoard.keeps_impedances(self, chain: Chain) -> Bool {
+  @stages.size == chain.stages.size and every index, stage in chain.stages {
+    if stage.impedance is some(wanted) {
+      wanted.low * @scale <= @stages[index].input_ohms() <= wanted.high * @scale
+    }
+  }
+}

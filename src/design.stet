@@ -35,9 +35,12 @@ pub fn judge(project: Project, builds: [Build]) -> Design? {
     project.affords(builds) and project.is_listed_by(builds, design.parts_list)
   }
 
-  // Rule 2.
+  // Rule 2, and the impedances that were asked for.
   claim if result is not none {
-    every board: RealBoard { board.can_be_calibrated(project.chain, builds) }
+    every board: RealBoard {
+      board.can_be_calibrated(project.chain, builds)
+        and if board.is_set_from(project.chain, builds, 0) { board.keeps_impedances(project.chain) }
+    }
   } by {
     if result is some(design) {
       board_calibrates(project.chain, builds, design.calibrations, board)

@@ -85,7 +85,7 @@ pub fn Workshop.shortlist(self, request: Request, edit steps: Int) -> List<Candi
     for _, anchor in reverse shelf {
       steps += 1 + adjusters.size
       gain_need = stage.gain_need(anchor.range, request.around)
-      if not stage.suits_impedance(gain_need) { continue }
+      if not gain_need.can_bear(0) { continue }
       @choose(adjusters, gain_need, weights.gain, request.ceiling, edit for_gain)
       if for_gain.is_empty() { continue }
 

@@ -79,23 +79,22 @@ pub fn Stage.signed_gain(self) -> F64 {
 pub fn Stage.shift_volts(self) -> F64 { F64(@offset()?.shift else 0) / 1e6 }
 
 pub fn Stage.gain_need(self, anchor: Range, around: Surroundings) -> Need {
-  source = around.source
+  (source, impedance) = (around.source, @impedance)
   match @kind {
-    :amplifier(_) => Need { feed: anchor.times(exactly(@gain.bottom), @gain.top), source }
+    :amplifier(_) => Need {
+      feed: anchor.times(exactly(@gain.bottom), @gain.top),
+      source,
+      impedance,
+    }
     :divider => {
       leg = if around.load is some(load) { in_parallel(anchor, load) } else { anchor }
-      Need { feed: leg.times(exactly(@gain.bottom - @gain.top), @gain.top), source, leg }
+      Need { feed: leg.times(exactly(@gain.bottom - @gain.top), @gain.top), source, leg, impedance }
     }
   }
 }
 
 pub fn Offset.need(self, anchor: Range) -> Need {
   Need { feed: anchor.times(@reference.range(), @shift.abs()) }
-}
-
-pub fn Stage.suits_impedance(self, need: Need) -> Bool {
-  wanted = @impedance else return true
-  wanted.low <= need.least_input() and need.most_input() <= wanted.high
 }
 
 // Returns none unless each trimmer reaches its target on every board.
@@ -106,9 +105,7 @@ pub fn Stage.calibrate(
   precision: Precision,
 ) -> Calibration? {
   anchor = build.anchor.range()
-  need = @gain_need(anchor, around)
-  if not @suits_impedance(need) { return none }
-  gain = try need.trim(build.gain, precision)
+  gain = try @gain_need(anchor, around).trim(build.gain, precision)
   match (@offset(), build.offset) {
     (none, none) => Calibration { gain, offset: none }
     (some(offset), some(arm)) => Calibration {

@@ -35,12 +35,17 @@ test "an offset needs an arm of its own, which allows for the reference's tolera
 
 test "the input resistance has to stay in the wanted range on every board" {
   build = Build { anchor: single(100_000), gain: arm(97_600, 5000) }
-  for (low, high, fits) in [(99, 101, true), (100, 200, false), (50, 100, false)] {
-    stage = Stage {
-      ..inverter,
-      impedance: Range { low: low * 1000 * ohm, high: high * 1000 * ohm },
-    }
 
-    expect (stage.calibrate(build, ideal, 5) is not none) == fits
+  // It's 99k to 101k on target, and 5 degrees is another 3.06 ohms either way.
+  for (low, high, precision, fits) in [
+    (99_000, 101_000, 0, true),
+    (100_000, 200_000, 5, false),
+    (50_000, 100_000, 5, false),
+    (98_996, 101_004, 5, true),
+    (98_997, 101_004, 5, false),
+    (98_996, 101_003, 5, false),
+  ] {
+    stage = Stage { ..inverter, impedance: Range { low: low * ohm, high: high * ohm } }
+    expect (stage.calibrate(build, ideal, precision) is not none) == fits
   }
 }

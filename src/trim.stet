@@ -7,7 +7,13 @@ pub type Precision = Int where 0 <= it <= 360
 
 // What a stage needs of an arm, over all tolerances. The current flows through the source, the arm
 // and then the leg, and the stage is on target when the first two add up to `feed`.
-pub data Need { feed: Range, source: Range = exactly(0), leg: Range = exactly(0) }
+// The arm and the leg together have to stay within `impedance`.
+pub data Need {
+  feed: Range,
+  source: Range = exactly(0),
+  leg: Range = exactly(0),
+  impedance: Range? = none,
+}
 
 // A gain or an offset is inversely proportional to a resistance, which is at least `path` when it's
 // on target, and may be left `off_by` from there.
@@ -57,8 +63,13 @@ pub fn slip(trimmer: Trimmer, precision: Precision) -> Int {
   trimmer.track.range().times(exactly(precision), trimmer.travel).high
 }
 
-// A trimmer so coarse that a slip could short the whole input can't be set to anything.
-pub fn Need.can_bear(self, slip: Int) -> Bool { slip < @least_input() }
+// A trimmer so coarse that a slip could short the whole input can't be set to anything. Nor may a
+// slip take the input out of its wanted range.
+pub fn Need.can_bear(self, slip: Int) -> Bool {
+  if slip >= @least_input() { return false }
+  wanted = @impedance else return true
+  wanted.low <= @least_input() - slip and @most_input() + slip <= wanted.high
+}
 
 // Returns none if the arm can't be set to what's needed on every board.
 pub fn Need.trim(self, arm: Arm, precision: Precision) -> Trim? {

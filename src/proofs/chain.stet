@@ -41,10 +41,15 @@ pub proof fn board_calibrates(
 ) {
   require chain.is_calibrated(builds, calibrations)
   claim board.can_be_calibrated(chain, builds)
+  claim if board.is_set_from(chain, builds, 0) { board.keeps_impedances(chain) }
 
   prove every index, real in board.stages {
     if board.is_set_from(chain, builds, index + 1) {
       real.can_be_set(chain.stages[index], builds[index], board.socket(chain, index))
+        and if board.is_set_from(chain, builds, 0)
+            and chain.stages[index].impedance is some(wanted) {
+              wanted.holds_scaled(real.input_ohms(), board.scale)
+            }
     }
   } by {
     surroundings_hold(chain, builds, calibrations, board, index)

@@ -182,6 +182,9 @@ pub proof fn stage_works(
   claim if real.is_set(stage, build, socket, precision) {
     calibration.gain.input.low > 0
       and calibration.gain.input.holds_scaled(real.input_ohms(), socket.scale)
+      and if stage.impedance is some(wanted) {
+        wanted.holds_scaled(real.input_ohms(), socket.scale)
+      }
   }
 
   spec scale = socket.scale
@@ -193,6 +196,10 @@ pub proof fn stage_works(
   arm_reaches(need, build.gain, circuit, real.gain, scale)
   if real.is_set(stage, build, socket, precision) {
     trim_holds(need, build.gain, precision, calibration.gain, circuit, real.gain, scale)
+    if stage.impedance is some(wanted) {
+      mul_monotonic(wanted.low, calibration.gain.input.low, scale)
+      mul_monotonic(calibration.gain.input.high, wanted.high, scale)
+    }
   }
 
   if (stage.kind, build.offset) is (:amplifier(some(offset)), some(arm)) {
