@@ -46,6 +46,9 @@ pub fn Chain.surroundings(self, index: Int, next_input: Range?) -> Surroundings 
 pub fn Chain.calibrate(self, builds: [Build]) -> List<Calibration>? {
   require builds.size == @stages.size
   claim if result is some(calibrations) { @is_calibrated(builds, calibrations) }
+  claim every known: List<Calibration> {
+    if @is_calibrated(builds, known) { result is some(found) and identical(found, known) }
+  }
 
   var calibrations = List<Calibration>()
   for index in reverse 0..@stages.size {
@@ -56,6 +59,10 @@ pub fn Chain.calibrate(self, builds: [Build]) -> List<Calibration>? {
         calibrations[done],
         calibrations.get(done + 1),
       )
+    }
+
+    invariant every known: List<Calibration> {
+      if @is_calibrated(builds, known) { identical(calibrations[..], known[index..]) }
     }
 
     around = @surroundings(index, calibrations.first()?.gain.input)
@@ -151,6 +158,20 @@ pub fn Chain.first_clipped(self, swings: [Swing]) -> Int? {
   }
 
   none
+}
+
+// No amplifier's bounds touch a limit, with the trimmers slipped.
+pub spec fn Chain.is_clear(self, calibrations: [Calibration]) -> Bool {
+  every index, stage in @stages {
+    stage.kind is :divider
+      or @band_after(slips_of(calibrations), index + 1).is_between(@limits.low, @limits.high)
+  }
+}
+
+pub fn Chain.clips(self, calibrations: [Calibration]) -> Bool {
+  claim result == not @is_clear(calibrations)
+
+  @first_clipped(@swings(calibrations)) is not none
 }
 
 pub spec fn Microvolts.surround(self, swing: Swing) -> Bool {

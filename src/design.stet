@@ -30,6 +30,12 @@ pub fn judge(project: Project, builds: [Build]) -> Design? {
       and project.chain.first_clipped(project.chain.swings(design.calibrations)) is none
   }
 
+  // It accepts all that passes, and nothing else.
+  claim if result is some(design) { project.passes(builds, design.calibrations) }
+  claim every calibrations: List<Calibration> {
+    if project.passes(builds, calibrations) { result is not none }
+  }
+
   // Rule 1.
   claim if result is some(design) {
     project.affords(builds) and project.is_listed_by(builds, design.parts_list)
@@ -91,6 +97,11 @@ fn parts_of(builds: [Build]) -> List<Part> {
 }
 
 pub spec fn board_uses(builds: [Build], part: Part) -> Int { builds.sum(build => build.uses(part)) }
+
+// What it means for a design to pass.
+pub spec fn Project.passes(self, builds: [Build], calibrations: [Calibration]) -> Bool {
+  @affords(builds) and @chain.is_calibrated(builds, calibrations) and @chain.is_clear(calibrations)
+}
 
 // The drawer has a part for every place on every board.
 pub spec fn Project.affords(self, builds: [Build]) -> Bool {

@@ -149,8 +149,7 @@ fn Search.after(self, partial: Partial, request: Request, candidate: Candidate) 
 // The search has allowed for stock and reach, but a design may still clip when its trimmers slip.
 // Millions may, so that's looked at before the rest is checked again.
 fn Search.consider(edit self, whole: Partial) {
-  chain = @project.chain
-  if chain.first_clipped(chain.swings(whole.calibrations)) is not none { return }
+  if @project.chain.clips(whole.calibrations) { return }
   @best =
     judge(@project, whole.builds) else panic("it's in stock, in reach and clear of the supply")
   @ceiling = whole.score - least_improvement

@@ -67,6 +67,10 @@ pub spec fn ExactBand.has_swing(self, swing: Swing) -> Bool {
     and swing.high.bottom.value() == @mirror.over
 }
 
+pub spec fn ExactBand.is_between(self, low: Int, high: Int) -> Bool {
+  low * @floor.over < @floor.least() and -@mirror.least() < high * @mirror.over
+}
+
 // An input, by how far it is from each end of a range that's `width` microvolts wide. The distances
 // are in units of 1/scale, as are the voltages that it makes.
 pub spec data Place { from_first: Int, to_last: Int, width: Int, scale: Int }
