@@ -1,14 +1,30 @@
 // What one board may take from the drawer, and every network that can be made from that.
+part proofs/catalog
+
 import ./drawer { Boards, Drawer }
-import ./parts { Network, Part, Resistor, Trimmer }
+import ./parts { Kind, Network, Part, Resistor, Trimmer }
 import ./tolerance { Range }
 import ./trim { Need }
 
 // How many of each part are left for one board.
-pub type Allowance { left: Map<Part, Int> }
+pub type Allowance { left: Map<Part, Size> }
+
+pub spec fn Allowance.spare(self, part: Part) -> Int { @left.get(part) else 0 }
+
+pub spec fn Allowance.has_all(self, parts: [Part]) -> Bool {
+  every part: Part { parts.count(used => used == part) <= @spare(part) }
+}
+
+pub spec fn Allowance.is_share_of(self, drawer: Drawer, boards: Boards) -> Bool {
+  every part: Part { @spare(part) == drawer.held(part) / boards }
+}
+
+pub spec fn Allowance.total_of(self, kind: Kind) -> Int { stock_of_kind(@left.entry_list(), kind) }
 
 pub fn Allowance.new(drawer: Drawer, boards: Boards) -> Allowance {
-  var left = Map<Part, Int>()
+  claim result.is_share_of(drawer, boards)
+
+  var left = Map<Part, Size>()
   for part, held in drawer.counts { left[part] = held / boards }
   Allowance { left }
 }
@@ -23,10 +39,12 @@ pub fn Allowance.without(self, parts: [Part]) -> Allowance {
   Allowance { left }
 }
 
-pub fn Allowance.total(self, is_counted: fn(Part) -> Bool) -> i128 {
+pub fn Allowance.total(self, kind: Kind) -> i128 {
+  claim result == @total_of(kind)
+
   var total: i128 = 0
   for part, left in @left {
-    if is_counted(part) { total += left }
+    if part.kind() == kind { total += left }
   }
 
   total

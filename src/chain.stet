@@ -3,8 +3,8 @@ part proofs/chain
 
 import big { Integer }
 import ./band {
-  Band, ExactBand, Place, Swing, level_holds, product_holds, reach_holds, straight, sum_holds,
-  swing_holds,
+  Band, ExactBand, Place, Swing, level_holds, product_holds, reach_holds, rescaled_holds,
+  between_holds, sloped, straight, sum_holds, swing_holds,
 }
 import ./circuit { Note, RealBoard, Voltage, polarity, should_turn }
 import ./fraction { Fraction }
@@ -14,7 +14,7 @@ import ./stage {
   stage_works,
 }
 import ./tolerance { Range, Rated, exactly }
-import ./trim { Precision }
+import ./trim { Precision, Slip }
 
 pub data Microvolts { low: Int, high: Int } where low < high
 
@@ -143,7 +143,11 @@ pub fn Chain.swings(self, calibrations: [Calibration]) -> List<Swing> {
 }
 
 // The same, if every gain and offset is exactly on target.
-pub fn Chain.ideal_swings(self) -> List<Swing> { @swings_with(@no_slips()) }
+pub fn Chain.ideal_swings(self) -> List<Swing> {
+  claim @has_swings(@no_slips(), result)
+
+  @swings_with(@no_slips())
+}
 
 // Returns the first amplifier that reaches a supply limit.
 pub fn Chain.first_clipped(self, swings: [Swing]) -> Int? {
@@ -162,9 +166,12 @@ pub fn Chain.first_clipped(self, swings: [Swing]) -> Int? {
 
 // No amplifier's bounds touch a limit, with the trimmers slipped.
 pub spec fn Chain.is_clear(self, calibrations: [Calibration]) -> Bool {
+  @is_clear_with(slips_of(calibrations))
+}
+
+spec fn Chain.is_clear_with(self, slips: [Slips]) -> Bool {
   every index, stage in @stages {
-    stage.kind is :divider
-      or @band_after(slips_of(calibrations), index + 1).is_between(@limits.low, @limits.high)
+    stage.kind is :divider or @band_after(slips, index + 1).is_between(@limits.low, @limits.high)
   }
 }
 

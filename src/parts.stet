@@ -12,6 +12,12 @@ pub data Trimmer { track: Resistor, travel: Degrees }
 
 pub type Part = resistor(Resistor) | trimmer(Trimmer)
 
+pub type Kind = resistor | trimmer
+
+pub fn Part.kind(self) -> Kind {
+  if self is :resistor(_) { :resistor } else { :trimmer }
+}
+
 // Fixed resistors that act as one.
 pub type Network = single(Resistor) | series(Resistor, Resistor) | parallel(Resistor, Resistor)
 

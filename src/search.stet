@@ -5,11 +5,15 @@
 // makes passes that allow more and more detours, where taking a stage's second candidate is one
 // detour and its third is two. It ends when a pass has left out nothing that could win, or when it
 // has used up its steps.
+part proofs/search
+
 import ./band { Volts }
-import ./catalog { Allowance, Catalog }
-import ./design { Design, Project, judge }
+import ./catalog { Allowance, Catalog, covered_parts_are_counted }
+import ./chain { slips_only_widen }
+import ./design { Design, Project, board_uses, judge }
+import ./parts { Part }
 import ./shortlist { Candidate, Request, Workshop }
-import ./stage { Build, Calibration }
+import ./stage { Build, Calibration, Stage }
 
 // A design only replaces another if it's better by this many cents.
 const least_improvement = 0.001
@@ -74,6 +78,16 @@ pub fn pick(project: Project, tuning: Tuning) -> Outcome {
 
 // Looks for a reason that needs no search.
 fn plain_obstacle(project: Project, allowance: Allowance) -> Obstacle? {
+  proved require allowance.is_share_of(project.drawer, project.boards)
+  claim every builds: List<Build>, calibrations: List<Calibration> {
+    if project.passes(builds, calibrations) { result is none }
+  } by {
+    if project.passes(builds, calibrations) {
+      slips_only_widen(project.chain, calibrations)
+      passing_takes_parts(project, allowance, builds, calibrations)
+    }
+  }
+
   stages = project.chain.stages
   swings = project.chain.ideal_swings()
   if project.chain.first_clipped(swings) is some(index) {
@@ -81,11 +95,9 @@ fn plain_obstacle(project: Project, allowance: Allowance) -> Obstacle? {
   }
 
   arms = stages.size + stages.count(stage => stage.offset() is not none)
-  if allowance.total(part => part is :trimmer(_)) < arms { return :too_few_trimmers(arms) }
+  if allowance.total(:trimmer) < arms { return :too_few_trimmers(arms) }
   networks = arms + stages.size
-  if allowance.total(part => part is :resistor(_)) < networks {
-    return :too_few_resistors(networks)
-  }
+  if allowance.total(:resistor) < networks { return :too_few_resistors(networks) }
 
   none
 }

@@ -13,10 +13,12 @@ pub spec fn Band.exact(self) -> ExactBand {
   ExactBand { floor: @floor.exact(), mirror: @mirror.exact() }
 }
 
-pub spec fn straight(first: Int, last: Int) -> ExactBand {
+pub spec fn straight(first: Int, last: Int) -> ExactBand { sloped(first, last, 1) }
+
+pub spec fn sloped(first: Int, last: Int, over: Int) -> ExactBand {
   ExactBand {
-    floor: ExactLine { first, last, over: 1 },
-    mirror: ExactLine { first: -first, last: -last, over: 1 },
+    floor: ExactLine { first, last, over },
+    mirror: ExactLine { first: -first, last: -last, over },
   }
 }
 
@@ -212,4 +214,25 @@ pub proof fn reach_holds(band: ExactBand, volts: Int, place: Place) {
   mul_monotonic(band.mirror.least() * place.scale, -volts * band.mirror.over, band.floor.over)
   mul_monotonic(-band.floor.least() * band.mirror.over, band.reach_top(), place.scale)
   mul_monotonic(-band.mirror.least() * band.floor.over, band.reach_top(), place.scale)
+}
+
+pub proof fn rescaled_holds(band: ExactBand, volts: Int, place: Place, finer: Place, factor: Int) {
+  require band.holds(volts, place), factor > 0, finer.width == place.width
+  require finer.from_first == place.from_first * factor, finer.to_last == place.to_last * factor
+  claim band.holds(volts * factor, finer)
+
+  mul_monotonic(band.floor.at(place), volts * place.width * band.floor.over, factor)
+  mul_monotonic(band.mirror.at(place), -volts * place.width * band.mirror.over, factor)
+}
+
+pub proof fn between_holds(band: ExactBand, low: Int, high: Int, volts: Int, place: Place) {
+  require place.is_inside(), band.holds(volts, place), band.is_between(low, high)
+  claim low * place.scale < volts < high * place.scale
+
+  least_is_under(band.floor, volts, place)
+  least_is_under(band.mirror, -volts, place)
+  mul_monotonic(low * band.floor.over + 1, band.floor.least(), place.scale)
+  mul_monotonic(1 - high * band.mirror.over, band.mirror.least(), place.scale)
+  prove low * place.scale * band.floor.over < volts * band.floor.over
+  prove volts * band.mirror.over < high * place.scale * band.mirror.over
 }

@@ -338,3 +338,139 @@ pub proof fn note_is_in_tune(
     board.scale,
   )
 }
+
+// What `count` stages should make of an input, times `octave_bottom(count)`.
+spec fn Chain.target_after(self, input: Int, count: Int) -> Int {
+  if not 0 < count <= @stages.size { return input }
+  target_of(@stages[count - 1], @target_after(input, count - 1), @octave_bottom(count - 1)).total()
+}
+
+spec fn target_of(stage: Stage, input: Int, over: Int) -> Voltage {
+  shift = if stage.kind is :amplifier(some(offset)) { offset.shift } else { 0 }
+  Voltage {
+    signal: polarity(stage) * input * stage.gain.top,
+    shift: shift * over * stage.gain.bottom,
+  }
+}
+
+proof fn unslipped_output_is_target(stage: Stage, first: Int, last: Int, over: Int) {
+  claim exact_output(stage, sloped(first, last, over), Slips {}) == sloped(
+    target_of(stage, first, over).total(),
+    target_of(stage, last, over).total(),
+    over * stage.gain.bottom,
+  )
+}
+
+proof fn unslipped_band_is_target(chain: Chain, count: Int) {
+  require 0 <= count <= chain.stages.size
+  claim chain.band_after(chain.no_slips(), count) == sloped(
+    chain.target_after(chain.input.low, count),
+    chain.target_after(chain.input.high, count),
+    chain.octave_bottom(count),
+  )
+  decreases count
+
+  if count > 0 {
+    spec index = count - 1
+    unslipped_band_is_target(chain, index)
+    unslipped_output_is_target(
+      chain.stages[index],
+      chain.target_after(chain.input.low, index),
+      chain.target_after(chain.input.high, index),
+      chain.octave_bottom(index),
+    )
+  }
+}
+
+proof fn no_error_is_allowed(slip: Slip, target: Int) { claim slip.allows(target, target) }
+
+proof fn output_holds_target(
+  chain: Chain,
+  stage: Stage,
+  slips: Slips,
+  band: ExactBand,
+  start: Int,
+  input: Int,
+  over: Int,
+) {
+  require chain.input.low <= start <= chain.input.high, over > 0
+  require band.holds(input, chain.place_of(start * over, over))
+  claim exact_output(stage, band, slips).holds(
+    target_of(stage, input, over).total(),
+    chain.place_of(start * (over * stage.gain.bottom), over * stage.gain.bottom),
+  )
+
+  spec scale = over * stage.gain.bottom
+  spec place = chain.place_of(start * scale, scale)
+  spec output = target_of(stage, input, over)
+  start_is_inside(chain, start, scale)
+  rescaled_holds(band, input, chain.place_of(start * over, over), place, stage.gain.bottom)
+  no_error_is_allowed(slips.gain, input * stage.gain.bottom * stage.gain.top)
+  no_error_is_allowed(slips.offset, output.shift)
+  output_holds(stage, slips, band, input * stage.gain.bottom, output, place)
+}
+
+proof fn start_is_inside(chain: Chain, start: Int, scale: Int) {
+  require chain.input.low <= start <= chain.input.high, scale > 0
+  claim chain.place_of(start * scale, scale).is_inside()
+}
+
+proof fn bands_hold_target(chain: Chain, slips: [Slips], start: Int, count: Int) {
+  require chain.input.low <= start <= chain.input.high, 0 <= count <= chain.stages.size
+  require slips.size == chain.stages.size
+  claim chain.band_after(slips, count).holds(
+    chain.target_after(start, count),
+    chain.place_of(start * chain.octave_bottom(count), chain.octave_bottom(count)),
+  )
+  decreases count
+
+  if count > 0 {
+    spec index = count - 1
+    bands_hold_target(chain, slips, start, index)
+    output_holds_target(
+      chain,
+      chain.stages[index],
+      slips[index],
+      chain.band_after(slips, index),
+      start,
+      chain.target_after(start, index),
+      chain.octave_bottom(index),
+    )
+  }
+}
+
+proof fn target_is_between(chain: Chain, slips: [Slips], start: Int, count: Int) {
+  require chain.input.low <= start <= chain.input.high, 0 <= count <= chain.stages.size
+  require slips.size == chain.stages.size
+  require chain.band_after(slips, count).is_between(chain.limits.low, chain.limits.high)
+  claim chain.limits.low * chain.octave_bottom(count)
+    < chain.target_after(start, count)
+    < chain.limits.high * chain.octave_bottom(count)
+
+  spec over = chain.octave_bottom(count)
+  bands_hold_target(chain, slips, start, count)
+  start_is_inside(chain, start, over)
+  between_holds(
+    chain.band_after(slips, count),
+    chain.limits.low,
+    chain.limits.high,
+    chain.target_after(start, count),
+    chain.place_of(start * over, over),
+  )
+}
+
+// A chain that's clear of its limits with some slips is clear of them with none.
+pub proof fn slips_only_widen(chain: Chain, calibrations: [Calibration]) {
+  require calibrations.size == chain.stages.size, chain.is_clear(calibrations)
+  claim chain.is_clear_with(chain.no_slips())
+
+  prove every index, stage in chain.stages {
+    if stage.kind is not :divider {
+      chain.band_after(chain.no_slips(), index + 1).is_between(chain.limits.low, chain.limits.high)
+    }
+  } by {
+    unslipped_band_is_target(chain, index + 1)
+    target_is_between(chain, slips_of(calibrations), chain.input.low, index + 1)
+    target_is_between(chain, slips_of(calibrations), chain.input.high, index + 1)
+  }
+}

@@ -1,0 +1,71 @@
+// Why the catalog leaves out nothing that a board could use.
+part of catalog
+
+spec fn stock_of_kind(stock: [MapEntry<Part, Size>], kind: Kind) -> Int {
+  stock.sum(entry => if entry.key.kind() == kind { entry.value } else { 0 })
+}
+
+// Parts that are each in stock don't outnumber all of the stock.
+proof fn stock_bounds_count(parts: [Part], stock: [MapEntry<Part, Size>], kind: Kind) {
+  require every part in parts {
+    parts.count(used => used == part) <= stock_of_part(stock, part)
+  }
+
+  claim parts.count(part => part.kind() == kind) <= stock_of_kind(stock, kind)
+  decreases stock.size
+
+  if stock.last() is some(last) {
+    spec others = parts.filter(part => part != last.key)
+    spec rest = stock[..stock.size - 1]
+    prove every part in others {
+      others.count(used => used == part) <= stock_of_part(rest, part)
+    } by {
+      prove parts.has(part)
+      filter_keeps_others(parts, last.key, part)
+    }
+
+    stock_bounds_count(others, rest, kind)
+    filter_splits_kind(parts, last.key, kind)
+  }
+}
+
+spec fn stock_of_part(stock: [MapEntry<Part, Size>], part: Part) -> Int {
+  last = stock.last() else return 0
+  if last.key == part { last.value } else { stock_of_part(stock[..stock.size - 1], part) }
+}
+
+proof fn filter_keeps_others(parts: [Part], dropped: Part, part: Part) {
+  require part != dropped
+  claim parts.filter(other => other != dropped).count(used => used == part)
+    == parts.count(used => used == part)
+}
+
+proof fn filter_splits_kind(parts: [Part], dropped: Part, kind: Kind) {
+  claim parts.count(part => part.kind() == kind)
+    == parts.filter(other => other != dropped).count(part => part.kind() == kind)
+      + if dropped.kind() == kind { parts.count(used => used == dropped) } else { 0 }
+}
+
+proof fn stock_is_listed(stock: [MapEntry<Part, Size>], part: Part, count: Int) {
+  require any entry in stock { entry.key == part }
+  require every entry in stock {
+    if entry.key == part { entry.value == count }
+  }
+
+  claim stock_of_part(stock, part) == count
+}
+
+pub proof fn covered_parts_are_counted(allowance: Allowance, parts: [Part], kind: Kind) {
+  require allowance.has_all(parts)
+  claim parts.count(part => part.kind() == kind) <= allowance.total_of(kind)
+
+  spec stock = allowance.left.entry_list()
+  prove every part in parts {
+    parts.count(used => used == part) <= stock_of_part(stock, part)
+  } by {
+    prove allowance.left.has(part)
+    stock_is_listed(stock, part, allowance.spare(part))
+  }
+
+  stock_bounds_count(parts, stock, kind)
+}
