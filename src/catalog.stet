@@ -3,7 +3,7 @@ part proofs/catalog
 
 import ./drawer { Boards, Drawer }
 import ./parts { Kind, Network, Part, Resistor, Trimmer }
-import ./tolerance { Range }
+import ./tolerance { Range, Tolerance, million }
 import ./trim { Need }
 
 // How many of each part are left for one board.
@@ -30,6 +30,8 @@ pub fn Allowance.new(drawer: Drawer, boards: Boards) -> Allowance {
 }
 
 pub fn Allowance.covers(self, parts: [Part]) -> Bool {
+  claim result == @has_all(parts)
+
   parts.all(part => parts.count(other => other == part) <= (@left.get(part) else 0))
 }
 
@@ -50,19 +52,28 @@ pub fn Allowance.total(self, kind: Kind) -> i128 {
   total
 }
 
-pub data Entry { network: Network, range: Range }
+// The resistors, largest first, and the trimmers.
+fn Allowance.in_stock(self) -> (List<Resistor>, List<Trimmer>) {
+  claim every resistor: Resistor {
+    if @spare(:resistor(resistor)) > 0 { result.0.has(resistor) }
+  }
 
-pub type Catalog {
-  // Single resistors and then pairs, each in rising order.
-  pub readonly shelves: List<List<Entry>>,
-  pub readonly trimmers: List<Trimmer>,
-  // A little under the tightest tolerance of any network, as a fraction.
-  tightest: F64,
-}
+  claim every trimmer: Trimmer {
+    if @spare(:trimmer(trimmer)) > 0 { result.1.has(trimmer) }
+  }
 
-pub fn Catalog.new(allowance: Allowance) -> Catalog {
   var resistors = List<Resistor>(), trimmers = List<Trimmer>()
-  for part, left in allowance.left {
+  for part, left in @left {
+    invariant every resistor: Resistor {
+      if @spare(:resistor(resistor)) > 0 {
+        _rest.has(:resistor(resistor)) or resistors.has(resistor)
+      }
+    }
+
+    invariant every trimmer: Trimmer {
+      if @spare(:trimmer(trimmer)) > 0 { _rest.has(:trimmer(trimmer)) or trimmers.has(trimmer) }
+    }
+
     if left == 0 { continue }
     match part {
       :resistor(resistor) => resistors.push(resistor)
@@ -71,53 +82,237 @@ pub fn Catalog.new(allowance: Allowance) -> Catalog {
   }
 
   resistors.sort_by(resistor => (-resistor.nominal, resistor.tolerance))
-  var singles = resistors.map(resistor => Entry(:single(resistor))), pairs = List<Entry>()
-  for index, a in resistors {
-    for b in resistors[index..] {
+  (resistors, trimmers)
+}
+
+pub type Entry { pub readonly network: Network, pub readonly range: Range }
+  claim @range == @network.range()
+
+pub type Catalog {
+  // Single resistors and then pairs, each in rising order.
+  pub readonly shelves: List<List<Entry>>,
+  pub readonly trimmers: List<Trimmer>,
+  // The tightest tolerance of any network.
+  tightest: Tolerance,
+}
+  claim every shelf in @shelves { is_shelved(shelf, @tightest) }
+
+pub spec fn Catalog.has(self, network: Network) -> Bool {
+  any shelf in @shelves { holds(shelf, network) }
+}
+
+pub fn Catalog.new(allowance: Allowance) -> Catalog {
+  claim result.lists_all(allowance)
+
+  (resistors, trimmers) = allowance.in_stock()
+  singles = shelved(singles_of(resistors))
+  pairs = shelved(pairs_of(resistors, allowance))
+  tightest = min(tightest_of(singles), tightest_of(pairs))
+  prove every network: Network {
+    if allowance.stocks(network) {
+      holds(singles, network) or holds(pairs, network) or holds(pairs, network.swapped())
+    }
+  }
+
+  Catalog { shelves: [singles, pairs], trimmers, tightest }
+}
+
+// It has each trimmer and each network that's in stock, though a pair may be the other way round.
+pub spec fn Catalog.lists_all(self, allowance: Allowance) -> Bool {
+  (every trimmer: Trimmer {
+    if allowance.spare(:trimmer(trimmer)) > 0 { @trimmers.has(trimmer) }
+  })
+    and every network: Network {
+      if allowance.stocks(network) { @has(network) or @has(network.swapped()) }
+    }
+}
+
+pub spec fn Allowance.stocks(self, network: Network) -> Bool {
+  match network {
+    :single(a) => @spare(:resistor(a)) > 0
+    :series(a, b) | :parallel(a, b) =>
+      @spare(:resistor(a)) > Int(a == b) and @spare(:resistor(b)) > 0
+  }
+}
+
+fn singles_of(resistors: [Resistor]) -> List<Entry> {
+  claim every resistor in resistors { holds(result, :single(resistor)) }
+
+  resistors.map(resistor => Entry(:single(resistor)))
+}
+
+fn pairs_of(resistors: [Resistor], allowance: Allowance) -> List<Entry> {
+  claim every a in resistors, b in resistors {
+    is_paired(result, allowance, a, b) or is_paired(result, allowance, b, a)
+  }
+
+  var pairs = List<Entry>()
+  for first, a in resistors {
+    invariant every i in 0..first, j in i..resistors.size {
+      is_paired(pairs, allowance, resistors[i], resistors[j])
+    }
+
+    for second in first..resistors.size {
+      invariant every i in 0..first, j in i..resistors.size {
+        is_paired(pairs, allowance, resistors[i], resistors[j])
+      }
+
+      invariant every j in first..second { is_paired(pairs, allowance, a, resistors[j]) }
+
+      b = resistors[second]
       if a == b and not allowance.covers([:resistor(a), :resistor(b)]) { continue }
       pairs.push(Entry(:series(a, b)))
       pairs.push(Entry(:parallel(a, b)))
     }
   }
 
-  singles.sort_by_int(entry => entry.range.low + entry.range.high)
-  pairs.sort_by_int(entry => entry.range.low + entry.range.high)
-  tightest = resistors.map(resistor => resistor.tolerance).min() else 0
-  Catalog { shelves: [singles, pairs], trimmers, tightest: F64(tightest) / 1e6 * 0.999 }
+  pairs
+}
+
+fn shelved(take entries: List<Entry>) -> List<Entry> {
+  claim is_rising(result)
+  claim every network: Network {
+    if holds(old entries, network) { holds(result, network) }
+  }
+
+  var shelf = entries
+  shelf.sort_by_int(entry => entry.twice_middle())
+  shelf
+}
+
+fn tightest_of(entries: [Entry]) -> Tolerance {
+  claim every entry in entries { is_as_wide_as(entry.range, result) }
+
+  var tightest: Tolerance = 500_000
+  for entry in entries { tightest = min(tightest, entry.tolerance()) }
+  tightest
 }
 
 fn Entry.new(network: Network) -> Entry { Entry { network, range: network.range() } }
 
-fn Entry.middle(self) -> F64 { F64(@range.low + @range.high) / 2.0 }
+fn Entry.twice_middle(self) -> Int { @range.low + @range.high }
 
-// Where the middle of a network's range has to be, for it to reach a need with this track. Returns
-// none if the track is too short for the tolerances.
-pub fn Catalog.window(self, need: Need, track: Range) -> (F64, F64)? {
-  low = F64(need.high() - track.low) / (1.0 - @tightest)
-  high = F64(need.low()) / (1.0 + @tightest)
-  if low <= high { (low, high) } else { none }
+// How far the range's ends are from its middle, in parts per million, rounded down.
+fn Entry.tolerance(self) -> Int {
+  Int(i128(@range.high - @range.low) * million / @twice_middle())
 }
 
-// Offers each network that reaches a need with this track, until `wants_more` returns false. Single
-// resistors come first, and then those that leave the trimmer nearest its middle. Returns how many
-// networks it looked at.
-pub fn Catalog.each_fit(self, need: Need, track: Range, wants_more: fn(Network) -> Bool) -> Int {
-  (low, high) = @window(need, track) else return 0
-  center = (low + high) / 2.0
-  var looked_at = 0
-  for shelf in @shelves {
-    first = shelf.partition_point(entry => entry.middle() < low)
-    end = shelf.partition_point(entry => entry.middle() <= high)
-    var below = shelf.partition_point(entry => entry.middle() < center), above = below
-    while below > first or above < end {
-      goes_down = above == end
-        or (below > first and center - shelf[below - 1].middle() < shelf[above].middle() - center)
-      entry = shelf[if goes_down { below - 1 } else { above }]
-      if goes_down { below -= 1 } else { above += 1 }
-      looked_at += 1
-      if need.is_reached(entry.range, track) and not wants_more(entry.network) { return looked_at }
+// Returns false if the track is too short for the tolerances, so that no network reaches the need.
+pub fn Catalog.may_fit(self, need: Need, track: Range) -> Bool {
+  claim every network: Network {
+    if @has(network) and need.is_reached(network.range(), track) { result }
+  } by {
+    if @has(network) { short_track_fits_none(self, need, track, network) }
+  }
+
+  i128(need.high() - track.low) * (million + @tightest) <= i128(need.low()) * (million - @tightest)
+}
+
+// The networks that reach a need with one track. Single resistors come first, and then those that
+// leave the trimmer nearest its middle.
+pub type Fits {
+  need: Need,
+  track: Range,
+  // What's left of one shelf, on each side of the best value, and the shelves after it.
+  below: [Entry],
+  above: [Entry],
+  shelves: [List<Entry>],
+  // Twice the middle of a network that fits is between these.
+  least: i128,
+  most: i128,
+  pub readonly looked_at: Int = 0,
+}
+  claim every shelf in @shelves { is_rising(shelf) }
+  claim every shelf in @shelves {
+    every entry in shelf {
+      if @need.is_reached(entry.range, @track) { @least <= entry.twice_middle() <= @most }
     }
   }
 
-  looked_at
+// Whether the network is still to come.
+pub spec fn Fits.has(self, network: Network) -> Bool {
+  @need.is_reached(network.range(), @track)
+    and (holds(@below, network)
+      or holds(@above, network)
+      or any shelf in @shelves { holds(shelf, network) })
+}
+
+pub fn Catalog.fits(self, need: Need, track: Range) -> Fits {
+  claim every network: Network {
+    if @has(network) and need.is_reached(network.range(), track) { result.has(network) }
+  }
+
+  least = (i128(need.high() - track.low) * 2 * million).floor_div(million - @tightest)
+  most = (i128(need.low()) * 2 * million).floor_div(million + @tightest)
+  prove every shelf in @shelves {
+    every entry in shelf {
+      if need.is_reached(entry.range, track) { least <= entry.twice_middle() <= most }
+    }
+  } by {
+    middle_is_in_window(entry.range, @tightest, need.high() - track.low, need.low())
+  }
+
+  Fits { need, track, below: [], above: [], shelves: @shelves, least, most }
+}
+
+pub fn Fits.next(edit self) -> Network? {
+  claim every network: Network {
+    if (old self).has(network) {
+      result is some(found) and (found == network or @has(network))
+    }
+  }
+
+  loop {
+    invariant every network: Network {
+      if (old self).has(network) { @has(network) }
+    }
+
+    if @below.is_empty() and @above.is_empty() {
+      if @shelves.is_empty() { return none }
+      @open_shelf()
+      continue
+    }
+
+    entry = @take_nearest()
+    if @need.is_reached(entry.range, @track) { return entry.network }
+  }
+}
+
+fn Fits.open_shelf(edit self) {
+  require @below.is_empty(), @above.is_empty(), not @shelves.is_empty()
+  claim every network: Network {
+    if (old self).has(network) { @has(network) }
+  }
+
+  window = between(@shelves[0], @least, @most)
+  split = window.partition_point(entry => i128(entry.twice_middle()) * 2 < @least + @most)
+  @below = window[..split]
+  @above = window[split..]
+  @shelves = @shelves[1..]
+}
+
+fn between(shelf: [Entry], least: i128, most: i128) -> [Entry] {
+  proved require is_rising(shelf)
+  claim every entry in shelf {
+    if least <= entry.twice_middle() <= most { holds(result, entry.network) }
+  }
+
+  rest = shelf[shelf.partition_point(entry => entry.twice_middle() < least)..]
+  rest[..rest.partition_point(entry => entry.twice_middle() <= most)]
+}
+
+fn Fits.take_nearest(edit self) -> Entry {
+  require not (@below.is_empty() and @above.is_empty())
+  claim @need == old @need and @track == old @track
+  claim every network: Network {
+    if (old self).has(network) { network == result.network or @has(network) }
+  }
+
+  @looked_at += 1
+  last = @below.size - 1
+  goes_down = @above.is_empty()
+    or (last >= 0 and @below[last].twice_middle() + @above[0].twice_middle() > @least + @most)
+  entry = if goes_down { @below[last] } else { @above[0] }
+  if goes_down { @below = @below[..last] } else { @above = @above[1..] }
+  entry
 }

@@ -2,12 +2,8 @@ import random
 import ./samples { drawer_of, ohm, ohms, single, trimmer }
 
 fn fits(catalog: Catalog, need: Need, track: Range) -> List<Network> {
-  var found = List<Network>()
-  _ = catalog.each_fit(need, track, network => {
-    found.push(network)
-    true
-  })
-
+  var found = List<Network>(), rest = catalog.fits(need, track)
+  while rest.next() is some(network) { found.push(network) }
   found
 }
 

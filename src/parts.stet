@@ -24,7 +24,19 @@ pub type Network = single(Resistor) | series(Resistor, Resistor) | parallel(Resi
 // A network in series with a trimmer that's wired as a variable resistor.
 pub data Arm { fixed: Network, trimmer: Trimmer }
 
+// The same circuit, with its two resistors the other way round.
+pub spec fn Network.swapped(self) -> Network {
+  match self {
+    :single(_) => self
+    :series(a, b) => :series(b, a)
+    :parallel(a, b) => :parallel(b, a)
+  }
+}
+
 pub fn Network.range(self) -> Range {
+  claim never panics
+  claim result.low > 0 and result.high <= 300_000_000_000_000
+
   // Whatever its resistors really are, the network's resistance is in the range.
   claim every x: Int, y: Int {
     match self {

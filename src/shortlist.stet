@@ -141,7 +141,7 @@ fn Workshop.choose(
   for at, adjuster in adjusters {
     if not need.can_bear(adjuster.slip) { continue }
     cents = weight * F64(adjuster.slip) / F64(need.path() - adjuster.slip)
-    if cents < ceiling and @catalog.window(need, adjuster.track) is not none {
+    if cents < ceiling and @catalog.may_fit(need, adjuster.track) {
       choices.push(Choice { at, cents })
     }
   }
@@ -163,22 +163,22 @@ fn Workshop.fill_in(self, outline: Outline, allowance: Allowance, edit group: Gr
   if not allowance.covers(outline.parts()) { return build_steps }
 
   (need, adjuster) = outline.gain
-  var steps = build_steps
-  looked_at = @catalog.each_fit(need, adjuster.track, fixed => {
+  var steps = build_steps, fits = @catalog.fits(need, adjuster.track)
+  while fits.next() is some(fixed) {
     score = outline.score + @charge(fixed)
-    if score >= group.ceiling { return false }
+    if score >= group.ceiling { break }
     build = Build { anchor: outline.anchor, gain: Arm { fixed, trimmer: adjuster.trimmer } }
     steps += build_steps
-    if not allowance.covers(build.parts()) { return true }
-    if outline.offset is not none {
-      return @add_offsets(Candidate { build, score }, outline, allowance, edit group, edit steps)
+    if not allowance.covers(build.parts()) { continue }
+    candidate = Candidate { build, score }
+    if outline.offset is none {
+      group.add(candidate)
+    } else if not @add_offsets(candidate, outline, allowance, edit group, edit steps) {
+      break
     }
+  }
 
-    group.add(Candidate { build, score })
-    true
-  })
-
-  steps + looked_at + lookup_steps
+  steps + fits.looked_at + lookup_steps
 }
 
 // Completes a build with each offset arm that's good enough. Returns false if no later gain arm can
@@ -193,19 +193,18 @@ fn Workshop.add_offsets(
   edit steps: Int,
 ) -> Bool {
   (need, adjuster) = outline.offset else panic("the stage has an offset")
-  var is_promising = false
-  looked_at = @catalog.each_fit(need, adjuster.track, fixed => {
+  var is_promising = false, fits = @catalog.fits(need, adjuster.track)
+  while fits.next() is some(fixed) {
     score = partial.score + @charge(fixed)
-    if score >= group.ceiling { return false }
+    if score >= group.ceiling { break }
     steps += build_steps
-    if not allowance.covers(outline.parts() + fixed.parts()) { return true }
+    if not allowance.covers(outline.parts() + fixed.parts()) { continue }
     is_promising = true
     build = Build { ..partial.build, offset: Arm { fixed, trimmer: adjuster.trimmer } }
     if allowance.covers(build.parts()) { group.add(Candidate { build, score }) }
-    true
-  })
+  }
 
-  steps += looked_at + lookup_steps
+  steps += fits.looked_at + lookup_steps
   is_promising
 }
 

@@ -9,7 +9,7 @@ pub data Rated { nominal: Size, tolerance: Tolerance = 0 }
 
 pub data Range { low: Int, high: Int } where 0 <= low <= high
 
-const million = 1_000_000
+pub const million = 1_000_000
 
 pub spec fn Range.holds(self, value: Int) -> Bool { @low <= value <= @high }
 

@@ -55,7 +55,7 @@ pub fn Need.least_input(self) -> Int { @low() + @leg.low }
 pub fn Need.most_input(self) -> Int { @high() + @leg.high }
 
 pub fn Need.is_reached(self, fixed: Range, track: Range) -> Bool {
-  fixed.high <= @low() and fixed.low + track.low >= @high()
+  fixed.high <= @low() and i128(fixed.low) + track.low >= @high()
 }
 
 // The most resistance by which a trimmer may be left off its setting.

@@ -69,3 +69,44 @@ pub proof fn covered_parts_are_counted(allowance: Allowance, parts: [Part], kind
 
   stock_bounds_count(parts, stock, kind)
 }
+
+spec fn holds(entries: [Entry], network: Network) -> Bool {
+  any entry in entries { entry.network == network }
+}
+
+spec fn is_paired(pairs: [Entry], allowance: Allowance, a: Resistor, b: Resistor) -> Bool {
+  if a != b or allowance.spare(:resistor(a)) > 1 {
+    holds(pairs, :series(a, b)) and holds(pairs, :parallel(a, b))
+  }
+}
+
+spec fn is_rising(shelf: [Entry]) -> Bool {
+  every j in 0..shelf.size, i in 0..j { shelf[i].twice_middle() <= shelf[j].twice_middle() }
+}
+
+spec fn is_as_wide_as(range: Range, tolerance: Int) -> Bool {
+  tolerance * (range.high + range.low) <= (range.high - range.low) * million
+}
+
+spec fn is_shelved(shelf: [Entry], tightest: Int) -> Bool {
+  is_rising(shelf) and every entry in shelf { is_as_wide_as(entry.range, tightest) }
+}
+
+proof fn middle_is_in_window(range: Range, tightest: Tolerance, lowest: Int, highest: Int) {
+  require is_as_wide_as(range, tightest)
+  claim if lowest <= range.low and range.high <= highest {
+    (lowest * 2 * million).floor_div(million - tightest)
+      <= range.low + range.high
+      <= (highest * 2 * million).floor_div(million + tightest)
+  }
+}
+
+proof fn short_track_fits_none(catalog: Catalog, need: Need, track: Range, network: Network) {
+  require catalog.has(network)
+  claim if need.is_reached(network.range(), track) {
+    (need.high() - track.low) * (million + catalog.tightest)
+      <= need.low() * (million - catalog.tightest)
+  }
+
+  prove is_as_wide_as(network.range(), catalog.tightest)
+}
