@@ -3,6 +3,7 @@ part proofs/catalog
 
 import ./drawer { Boards, Drawer }
 import ./parts { Kind, Network, Part, Resistor, Trimmer }
+import ./stage { Build }
 import ./tolerance { Range, Tolerance, million }
 import ./trim { Need }
 
@@ -13,6 +14,10 @@ pub spec fn Allowance.spare(self, part: Part) -> Int { @left.get(part) else 0 }
 
 pub spec fn Allowance.has_all(self, parts: [Part]) -> Bool {
   every part: Part { parts.count(used => used == part) <= @spare(part) }
+}
+
+pub spec fn Allowance.can_spare(self, build: Build) -> Bool {
+  every part: Part { build.uses(part) <= @spare(part) }
 }
 
 pub spec fn Allowance.is_share_of(self, drawer: Drawer, boards: Boards) -> Bool {
@@ -99,6 +104,13 @@ pub type Catalog {
 
 pub spec fn Catalog.has(self, network: Network) -> Bool {
   any shelf in @shelves { holds(shelf, network) }
+}
+
+pub spec fn Catalog.can_make(self, build: Build) -> Bool {
+  @has(build.anchor)
+    and @has(build.gain.fixed)
+    and @trimmers.has(build.gain.trimmer)
+    and if build.offset is some(arm) { @has(arm.fixed) and @trimmers.has(arm.trimmer) }
 }
 
 pub fn Catalog.new(allowance: Allowance) -> Catalog {

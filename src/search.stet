@@ -12,7 +12,7 @@ import ./catalog { Allowance, Catalog, covered_parts_are_counted }
 import ./chain { slips_only_widen }
 import ./design { Design, Project, board_uses, judge }
 import ./parts { Part }
-import ./shortlist { Candidate, Request, Workshop }
+import ./shortlist { Candidate, Request, Workshop, misses }
 import ./stage { Build, Calibration, Stage }
 
 // A design only replaces another if it's better by this many cents.
@@ -47,7 +47,7 @@ data Search {
   // For each stage, a score that none of its builds is below.
   floors: List<F64> = [],
   best: Design? = none,
-  ceiling: F64 = F64.infinity(),
+  ceiling: F64? = none,
   steps: Int = 0,
   has_left_out: Bool = false,
   // The lowest index of any Partial so far.
@@ -107,7 +107,7 @@ fn plain_obstacle(project: Project, allowance: Allowance) -> Obstacle? {
 fn Search.floor_of(edit self, index: Int, allowance: Allowance) -> F64? {
   if @project.chain.stages[index].kind is :divider { return 0.0 }
   around = @project.chain.surroundings(index, none)
-  request = Request { index, around, allowance, ceiling: F64.infinity(), count: 1 }
+  request = Request { index, around, allowance, ceiling: none, count: 1 }
   @workshop.shortlist(request, edit @steps).first()?.score
 }
 
@@ -128,7 +128,7 @@ fn Search.extend(edit self, partial: Partial, detours: Int) {
   var tried = 0
   candidates = @workshop.shortlist(request, edit @steps)
   for candidate in candidates {
-    if candidate.score >= @room(partial) { continue }
+    if misses(candidate.score, @room(partial)) { continue }
     if tried > detours or (tried > 0 and @steps >= @max_steps) {
       @has_left_out = true
       return
@@ -140,8 +140,8 @@ fn Search.extend(edit self, partial: Partial, detours: Int) {
 }
 
 // What the next stage has to score below, for the whole design to beat the best so far.
-fn Search.room(self, partial: Partial) -> F64 {
-  @ceiling - partial.score - @floors[..partial.index - 1].sum()
+fn Search.room(self, partial: Partial) -> F64? {
+  (try @ceiling) - partial.score - @floors[..partial.index - 1].sum()
 }
 
 fn Search.after(self, partial: Partial, request: Request, candidate: Candidate) -> Partial {

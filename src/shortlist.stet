@@ -3,12 +3,14 @@
 // A build's score is in cents, and lower is better. It's the pitch error that each of its trimmers
 // can cause alone, plus a charge for each pair of resistors, so that pairs are used only where they
 // help. The error depends on the anchor and the trimmers, and not on the arms' fixed networks.
-import ./catalog { Allowance, Catalog }
+part proofs/shortlist
+
+import ./catalog { Allowance, Catalog, Entry, holds }
 import ./chain { Chain, cents_per_octave }
 import ./parts { Arm, Network, Part, Trimmer }
 import ./stage { Build, Surroundings }
 import ./tolerance { Range }
-import ./trim { Need, slip }
+import ./trim { Need, Precision, slip }
 
 // Work is counted in steps, and not timed, so that the same file always gives the same design.
 // These are rough costs, where weighing one trimmer for one anchor is a step.
@@ -18,7 +20,12 @@ const build_steps = 40
 pub data Candidate { build: Build, score: F64 }
 
 // What stays the same throughout a search.
-pub type Workshop { chain: Chain, catalog: Catalog, pair_cost: F64, weights: List<Weights> }
+pub type Workshop {
+  pub readonly chain: Chain,
+  pub readonly catalog: Catalog,
+  pair_cost: F64,
+  weights: List<Weights>,
+}
 
 // The cents of pitch error if a stage's gain, or its offset, were off by its own size.
 data Weights { gain: F64, offset: F64 }
@@ -28,7 +35,7 @@ pub data Request {
   around: Surroundings,
   allowance: Allowance,
   // Only builds that score below this are wanted, and only `count` for each choice of trimmers.
-  ceiling: F64,
+  ceiling: F64?,
   count: Int,
 }
 
@@ -37,11 +44,17 @@ data Adjuster { trimmer: Trimmer, track: Range, slip: Int }
 // A trimmer that may suit an arm, by its position in the catalog, and the error that it causes.
 data Choice { at: Int, cents: F64 }
 
-// An anchor and the trimmers to go with it, which still need their arms' networks.
-data Outline { anchor: Network, gain: (Need, Adjuster), offset: (Need, Adjuster)?, score: F64 }
+data Choices { gain: List<Choice> = [], offset: List<Choice> = [] }
+
+// An anchor, and what it needs of the arms.
+data Site { anchor: Network, gain: Need, offset: Need? }
+
+// An anchor and the trimmers to go with it, which still need their arms' networks. `offset` means
+// nothing if the site has none.
+data Outline { site: Site, gain: Adjuster, offset: Adjuster, score: F64 }
 
 // The best builds so far that use the same trimmers, best first.
-data Group { best: List<Candidate> = [], ceiling: F64, count: Int }
+data Group { best: List<Candidate> = [], ceiling: F64?, count: Int }
 
 pub fn Workshop.new(chain: Chain, take catalog: Catalog, pair_cost: F64) -> Workshop {
   Workshop { chain, catalog, pair_cost, weights: weights_of(chain) }
@@ -66,67 +79,208 @@ fn weights_of(chain: Chain) -> List<Weights> {
 // puts real alternatives early, for when another stage needs a trimmer more. Adds its work to
 // `steps`.
 pub fn Workshop.shortlist(self, request: Request, edit steps: Int) -> List<Candidate> {
-  stage = @chain.stages[request.index]
-  weights = @weights[request.index]
-  adjusters = @catalog.trimmers
-    .filter(trimmer => request.allowance.covers([:trimmer(trimmer)]))
-    .map(trimmer => Adjuster {
+  // With no ceiling, a list that's shorter than `count` leaves nothing out.
+  claim every build: Build {
+    if request.ceiling is none and @can_offer(request, build) {
+      result.size >= request.count or lists(result, build)
+    }
+  }
+
+  adjusters = @adjusters(request.allowance)
+  empty = Group { ceiling: request.ceiling, count: request.count }
+  var groups = List.filled(adjusters.size * adjusters.size, empty), choices = Choices {}
+
+  // Larger anchors are more accurate, so they fill the groups soonest.
+  for done, shelf in @catalog.shelves {
+    invariant if request.ceiling is none { are_sound(groups, request.count) }
+    invariant every earlier in @catalog.shelves[..done], build: Build {
+      if request.ceiling is none and @can_offer(request, build) and holds(earlier, build.anchor) {
+        account_for(groups, build)
+      }
+    }
+
+    spec before = groups
+    for at, anchor in reverse shelf {
+      invariant if request.ceiling is none { are_sound(groups, request.count) }
+      invariant every build: Build {
+        if account_for(before, build) { account_for(groups, build) }
+      }
+
+      invariant every build: Build {
+        if request.ceiling is none
+            and @can_offer(request, build)
+            and holds(shelf[at..], build.anchor) {
+          account_for(groups, build)
+        }
+      }
+
+      steps += 1 + adjusters.size
+      steps += @try_anchor(request, anchor, adjusters, edit choices, edit groups)
+    }
+  }
+
+  ranked(groups)
+}
+
+// The catalog has the build's parts, they're in the allowance, and the stage calibrates with them.
+pub spec fn Workshop.can_offer(self, request: Request, build: Build) -> Bool {
+  @catalog.can_make(build)
+    and request.allowance.can_spare(build)
+    and 0 <= request.index < @chain.stages.size
+    and @chain.stages[request.index].calibrate(build, request.around, @chain.precision) is not none
+}
+
+pub spec fn lists(candidates: [Candidate], build: Build) -> Bool {
+  any candidate in candidates { candidate.build == build }
+}
+
+fn Workshop.adjusters(self, allowance: Allowance) -> List<Adjuster> {
+  claim @has_adjusters(allowance, result)
+
+  var adjusters = List<Adjuster>()
+  for at, trimmer in @catalog.trimmers {
+    invariant every earlier in @catalog.trimmers[..at] {
+      if allowance.spare(:trimmer(earlier)) > 0 {
+        any adjuster in adjusters { adjuster.is_for(earlier, @chain.precision) }
+      }
+    }
+
+    if not allowance.covers([:trimmer(trimmer)]) { continue }
+    adjusters.push(Adjuster {
       trimmer,
       track: trimmer.track.range(),
       slip: slip(trimmer, @chain.precision),
     })
+  }
 
-  empty = Group { ceiling: request.ceiling, count: request.count }
-  var groups = List.filled(adjusters.size, List.filled(adjusters.size, empty))
-  var for_gain = List<Choice>(), for_offset = List<Choice>()
+  adjusters
+}
 
-  // Larger anchors are more accurate, so they fill the groups soonest.
-  for shelf in @catalog.shelves {
-    for _, anchor in reverse shelf {
-      steps += 1 + adjusters.size
-      gain_need = stage.gain_need(anchor.range, request.around)
-      if not gain_need.can_bear(0) { continue }
-      @choose(adjusters, gain_need, weights.gain, request.ceiling, edit for_gain)
-      if for_gain.is_empty() { continue }
+// Adds the builds with this anchor that are good enough for their groups. Returns the work it took.
+fn Workshop.try_anchor(
+  self,
+  request: Request,
+  anchor: Entry,
+  adjusters: [Adjuster],
+  edit choices: Choices,
+  edit groups: [Group],
+) -> Int {
+  proved require @has_adjusters(request.allowance, adjusters)
+  claim have_grown(old groups, groups)
+  claim every build: Build {
+    if request.ceiling is none and @can_offer(request, build) and build.anchor == anchor.network {
+      account_for(groups, build)
+    }
+  }
 
-      offset_need = stage.offset().map(offset => offset.need(anchor.range))
-      if offset_need is some(need) {
-        @choose(adjusters, need, weights.offset, request.ceiling, edit for_offset)
-      } else {
-        for_offset.clear()
-        for_offset.push(Choice { at: 0, cents: 0.0 })
+  stage = @chain.stages[request.index]
+  weights = @weights[request.index]
+  gain_need = stage.gain_need(anchor.range, request.around)
+  if not gain_need.can_bear(0) { return 0 }
+  @choose(adjusters, gain_need, weights.gain, request.ceiling, edit choices.gain)
+  if choices.gain.is_empty() { return 0 }
+
+  offset_need = stage.offset().map(offset => offset.need(anchor.range))
+  if offset_need is some(need) {
+    @choose(adjusters, need, weights.offset, request.ceiling, edit choices.offset)
+  } else {
+    choices.offset.clear()
+    choices.offset.push(Choice { at: 0, cents: 0.0 })
+  }
+
+  site = Site { anchor: anchor.network, gain: gain_need, offset: offset_need }
+  prove every build: Build {
+    if request.ceiling is none and @can_offer(request, build) and build.anchor == anchor.network {
+      @completes(site, request.allowance, build) and choices.include(adjusters, build)
+    }
+  }
+
+  @try_trimmers(site, request.allowance, adjusters, choices, edit groups)
+}
+
+fn Workshop.try_trimmers(
+  self,
+  site: Site,
+  allowance: Allowance,
+  adjusters: [Adjuster],
+  choices: Choices,
+  edit groups: [Group],
+) -> Int {
+  claim have_grown(old groups, groups)
+  claim every build: Build {
+    if @completes(site, allowance, build) and choices.include(adjusters, build) {
+      account_for(groups, build)
+    }
+  }
+
+  var steps = 0
+  for i, gain in choices.gain {
+    invariant have_grown(old groups, groups)
+    invariant every build: Build {
+      if @completes(site, allowance, build)
+          and offers(choices.gain[..i], adjusters, build.gain)
+          and choices.include(adjusters, build) {
+        account_for(groups, build)
       }
+    }
 
-      for gain in for_gain {
-        for offset in for_offset {
-          steps += 1
-          score = @charge(anchor.network) + gain.cents + offset.cents
-          edit group = groups[gain.at][offset.at]
-
-          if score >= group.ceiling { continue }
-          outline = Outline {
-            anchor: anchor.network,
-            gain: (gain_need, adjusters[gain.at]),
-            offset: offset_need.map(need => (need, adjusters[offset.at])),
-            score,
-          }
-
-          steps += @fill_in(outline, request.allowance, edit group)
+    spec before = groups
+    for j, offset in choices.offset {
+      invariant have_grown(before, groups)
+      invariant every build: Build {
+        if @completes(site, allowance, build)
+            and gain.suits(adjusters, build.gain)
+            and offers_offset(choices.offset[..j], adjusters, build) {
+          account_for(groups, build)
         }
       }
+
+      steps += 1
+      score = @charge(site.anchor) + gain.cents + offset.cents
+      edit group = groups[gain.at * adjusters.size + offset.at]
+      if misses(score, group.ceiling) { continue }
+      outline = Outline { site, gain: adjusters[gain.at], offset: adjusters[offset.at], score }
+      steps += @fill_in(outline, allowance, edit group)
     }
   }
 
-  var ranked = List<(Int, Candidate)>()
-  for row in groups {
-    for group in row {
-      for rank, candidate in group.best { ranked.push((rank, candidate)) }
-    }
-  }
-
-  ranked.sort_by(((rank, candidate)) => (rank, candidate.score))
-  ranked.map(((_, candidate)) => candidate)
+  steps
 }
+
+fn ranked(groups: [Group]) -> List<Candidate> {
+  claim every group in groups { result.size >= group.best.size }
+  claim every group in groups, build: Build {
+    if lists(group.best, build) { lists(result, build) }
+  }
+
+  var ranks = List<(Int, Candidate)>()
+  for at, group in groups {
+    invariant every earlier in groups[..at] { ranks.size >= earlier.best.size }
+    invariant every earlier in groups[..at], build: Build {
+      if lists(earlier.best, build) {
+        any pair in ranks { pair.1.build == build }
+      }
+    }
+
+    spec before = ranks
+    for rank, candidate in group.best {
+      invariant ranks.size == before.size + rank
+      invariant every build: Build {
+        if lists(group.best[..rank], build) or (any pair in before { pair.1.build == build }) {
+          any pair in ranks { pair.1.build == build }
+        }
+      }
+
+      ranks.push((rank, candidate))
+    }
+  }
+
+  ranks.sort_by(((rank, candidate)) => (rank, candidate.score))
+  ranks.map(((_, candidate)) => candidate)
+}
+
+// With no ceiling, any score will do.
+pub fn misses(score: F64, ceiling: F64?) -> Bool { ceiling is some(limit) and score >= limit }
 
 // Refills `choices`, which saves making a list for each anchor.
 fn Workshop.choose(
@@ -134,14 +288,26 @@ fn Workshop.choose(
   adjusters: [Adjuster],
   need: Need,
   weight: F64,
-  ceiling: F64,
+  ceiling: F64?,
   edit choices: List<Choice>,
 ) {
+  claim every at in 0..adjusters.size, fixed: Network {
+    if ceiling is none and @suits(need, adjusters[at], fixed) {
+      any choice in choices { choice.at == at }
+    }
+  }
+
   choices.clear()
   for at, adjuster in adjusters {
+    invariant every earlier in 0..at, fixed: Network {
+      if ceiling is none and @suits(need, adjusters[earlier], fixed) {
+        any choice in choices { choice.at == earlier }
+      }
+    }
+
     if not need.can_bear(adjuster.slip) { continue }
     cents = weight * F64(adjuster.slip) / F64(need.path() - adjuster.slip)
-    if cents < ceiling and @catalog.may_fit(need, adjuster.track) {
+    if not misses(cents, ceiling) and @catalog.may_fit(need, adjuster.track) {
       choices.push(Choice { at, cents })
     }
   }
@@ -152,26 +318,43 @@ fn Workshop.charge(self, network: Network) -> F64 {
 }
 
 fn Outline.parts(self) -> List<Part> {
-  var parts = @anchor.parts() + [:trimmer(@gain.1.trimmer)]
-  if @offset is some((_, adjuster)) { parts.push(:trimmer(adjuster.trimmer)) }
+  claim every part: Part { result.count(used => used == part) == @uses(part) }
+
+  var parts = @site.anchor.parts() + [:trimmer(@gain.trimmer)]
+  if @site.offset is not none { parts.push(:trimmer(@offset.trimmer)) }
   parts
 }
 
 // Adds the builds with this outline that are good enough for the group. Returns the work it took.
 // Networks are offered cheapest first, so each loop can end at the first that costs too much.
 fn Workshop.fill_in(self, outline: Outline, allowance: Allowance, edit group: Group) -> Int {
+  claim group.has_grown_from(old group)
+  claim every build: Build {
+    if @fills(outline, allowance, build) { group.accounts_for(build) }
+  }
+
   if not allowance.covers(outline.parts()) { return build_steps }
 
-  (need, adjuster) = outline.gain
-  var steps = build_steps, fits = @catalog.fits(need, adjuster.track)
+  var steps = build_steps, fits = @catalog.fits(outline.site.gain, outline.gain.track)
   while fits.next() is some(fixed) {
+    invariant group.has_grown_from(old group)
+    invariant every build: Build {
+      if @fills(outline, allowance, build) {
+        group.accounts_for(build) or fits.has(build.gain.fixed)
+      }
+    }
+
     score = outline.score + @charge(fixed)
-    if score >= group.ceiling { break }
-    build = Build { anchor: outline.anchor, gain: Arm { fixed, trimmer: adjuster.trimmer } }
+    if misses(score, group.ceiling) { break }
+    build = Build {
+      anchor: outline.site.anchor,
+      gain: Arm { fixed, trimmer: outline.gain.trimmer },
+    }
+
     steps += build_steps
     if not allowance.covers(build.parts()) { continue }
     candidate = Candidate { build, score }
-    if outline.offset is none {
+    if outline.site.offset is none {
       group.add(candidate)
     } else if not @add_offsets(candidate, outline, allowance, edit group, edit steps) {
       break
@@ -192,15 +375,29 @@ fn Workshop.add_offsets(
   edit group: Group,
   edit steps: Int,
 ) -> Bool {
-  (need, adjuster) = outline.offset else panic("the stage has an offset")
-  var is_promising = false, fits = @catalog.fits(need, adjuster.track)
+  claim group.has_grown_from(old group)
+  claim every build: Build {
+    if @fills(outline, allowance, build) and (extends(build, partial.build) or not result) {
+      group.accounts_for(build)
+    }
+  }
+
+  need = outline.site.offset else panic("the stage has an offset")
+  var is_promising = false, fits = @catalog.fits(need, outline.offset.track)
   while fits.next() is some(fixed) {
+    invariant group.has_grown_from(old group)
+    invariant every build: Build {
+      if @fills(outline, allowance, build) and (extends(build, partial.build) or not is_promising) {
+        group.accounts_for(build) or (build.offset is some(arm) and fits.has(arm.fixed))
+      }
+    }
+
     score = partial.score + @charge(fixed)
-    if score >= group.ceiling { break }
+    if misses(score, group.ceiling) { break }
     steps += build_steps
     if not allowance.covers(outline.parts() + fixed.parts()) { continue }
     is_promising = true
-    build = Build { ..partial.build, offset: Arm { fixed, trimmer: adjuster.trimmer } }
+    build = Build { ..partial.build, offset: Arm { fixed, trimmer: outline.offset.trimmer } }
     if allowance.covers(build.parts()) { group.add(Candidate { build, score }) }
   }
 
@@ -209,7 +406,10 @@ fn Workshop.add_offsets(
 }
 
 fn Group.add(edit self, take candidate: Candidate) {
+  claim @has_grown_from(old self) and @accounts_for((old candidate).build)
+
   @best.insert(@best.partition_point(other => other.score <= candidate.score), candidate)
+  if @best.size < @count { return }
   @best.truncate(@count)
-  if @best.size == @count { @ceiling = @best[@count - 1].score }
+  @ceiling = @best[@count - 1].score
 }

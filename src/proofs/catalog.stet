@@ -70,7 +70,7 @@ pub proof fn covered_parts_are_counted(allowance: Allowance, parts: [Part], kind
   stock_bounds_count(parts, stock, kind)
 }
 
-spec fn holds(entries: [Entry], network: Network) -> Bool {
+pub spec fn holds(entries: [Entry], network: Network) -> Bool {
   any entry in entries { entry.network == network }
 }
 
