@@ -41,6 +41,10 @@ pub fn Allowance.covers(self, parts: [Part]) -> Bool {
 }
 
 pub fn Allowance.without(self, parts: [Part]) -> Allowance {
+  claim every part: Part {
+    result.spare(part) == @spare(part) - parts.count(used => used == part)
+  }
+
   var left = @left
   for part in parts { left[part] -= 1 }
   Allowance { left }

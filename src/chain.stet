@@ -81,7 +81,7 @@ pub spec fn Chain.is_calibrated(self, builds: [Build], calibrations: [Calibratio
     }
 }
 
-spec fn Chain.calibrates_to(
+pub spec fn Chain.calibrates_to(
   self,
   index: Int,
   build: Build,

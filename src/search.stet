@@ -11,9 +11,10 @@ import ./band { Volts }
 import ./catalog { Allowance, Catalog, covered_parts_are_counted }
 import ./chain { slips_only_widen }
 import ./design { Design, Project, board_uses, judge }
-import ./parts { Part }
-import ./shortlist { Candidate, Request, Workshop, misses }
-import ./stage { Build, Calibration, Stage }
+import ./parts { Arm, Network, Part }
+import ./shortlist { Candidate, Request, Workshop, lists, misses }
+import ./stage { Build, Calibration, Stage, Surroundings }
+import ./trim { Precision }
 
 // A design only replaces another if it's better by this many cents.
 const least_improvement = 0.001
@@ -40,7 +41,7 @@ data Partial {
   score: F64,
 }
 
-data Search {
+type Search {
   project: read Project,
   workshop: read Workshop,
   max_steps: Int,
@@ -53,8 +54,15 @@ data Search {
   // The lowest index of any Partial so far.
   furthest: Int,
 }
+  claim identical(@workshop.chain, @project.chain)
+  claim (@ceiling is none) == (@best is none)
 
 pub fn pick(project: Project, tuning: Tuning) -> Outcome {
+  // Rule 5.
+  claim every builds: List<Build>, calibrations: List<Calibration> {
+    if project.passes(builds, calibrations) { result is not :impossible(_) }
+  }
+
   allowance = Allowance(project.drawer, project.boards)
   if plain_obstacle(project, allowance) is some(obstacle) { return :impossible(obstacle) }
 
@@ -62,13 +70,23 @@ pub fn pick(project: Project, tuning: Tuning) -> Outcome {
   workshop = Workshop(chain, Catalog(allowance), tuning.pair_cost)
   start = Partial { index: chain.stages.size, builds: [], calibrations: [], allowance, score: 0.0 }
   var search = Search { project, workshop, max_steps: tuning.max_steps, furthest: start.index }
+  prove every builds: List<Build>, calibrations: List<Calibration> {
+    if project.passes(builds, calibrations) { search.can_finish(start) }
+  } by {
+    passing_design_is_in_catalog(search, start, builds, calibrations)
+  }
+
   for index in 0..chain.stages.size {
+    invariant identical(search.project, project) and identical(search.workshop, workshop)
+
     floor = search.floor_of(index, allowance) else return :impossible(:out_of_reach(index))
     search.floors.push(floor)
   }
 
   var detours = 0
   loop {
+    invariant identical(search.project, project) and identical(search.workshop, workshop)
+
     search.has_left_out = false
     search.extend(start, detours)
     if not search.has_left_out or search.steps >= tuning.max_steps { return search.outcome() }
@@ -105,13 +123,32 @@ fn plain_obstacle(project: Project, allowance: Allowance) -> Obstacle? {
 // An amplifier doesn't feel its load, so it can be tried alone, with the whole drawer. Returns none
 // if even that fails.
 fn Search.floor_of(edit self, index: Int, allowance: Allowance) -> F64? {
+  claim @has_same_task(old self)
+  claim every plan: Plan {
+    if (old self).can_follow(plan) and can_spare_all(allowance, plan.builds) { result is not none }
+  }
+
   if @project.chain.stages[index].kind is :divider { return 0.0 }
   around = @project.chain.surroundings(index, none)
   request = Request { index, around, allowance, ceiling: none, count: 1 }
+  prove every plan: Plan {
+    if @can_follow(plan) and can_spare_all(allowance, plan.builds) {
+      @workshop.can_offer(request, plan.builds[index])
+    }
+  } by {
+    amplifier_stands_alone(self, request, plan)
+  }
+
   @workshop.shortlist(request, edit @steps).first()?.score
 }
 
 fn Search.extend(edit self, partial: Partial, detours: Int) {
+  require detours >= 0
+  claim @has_same_task(old self)
+  claim if @has_ruled_out_all() {
+    (old self).has_ruled_out_all() and not (old self).can_finish(partial)
+  }
+
   @furthest = min(@furthest, partial.index)
   if partial.index == 0 { return @consider(partial) }
 
@@ -127,7 +164,26 @@ fn Search.extend(edit self, partial: Partial, detours: Int) {
 
   var tried = 0
   candidates = @workshop.shortlist(request, edit @steps)
-  for candidate in candidates {
+  prove every plan: Plan {
+    if @can_follow(plan) and partial.leads_to(plan) {
+      @workshop.can_offer(request, plan.builds[index])
+    }
+  } by {
+    next_build_is_offered(self, partial, request, plan)
+  }
+
+  for at, candidate in candidates {
+    invariant @has_same_task(old self)
+    invariant if @has_ruled_out_all() {
+      (old self).has_ruled_out_all() and tried == at and tried <= detours + 1
+    }
+
+    invariant every plan: Plan {
+      if @has_ruled_out_all() and (old self).can_follow(plan) and partial.leads_to(plan) {
+        not lists(candidates[..at], plan.builds[index])
+      }
+    }
+
     if misses(candidate.score, @room(partial)) { continue }
     if tried > detours or (tried > 0 and @steps >= @max_steps) {
       @has_left_out = true
@@ -145,6 +201,15 @@ fn Search.room(self, partial: Partial) -> F64? {
 }
 
 fn Search.after(self, partial: Partial, request: Request, candidate: Candidate) -> Partial {
+  proved require @asks_next(partial, request)
+  claim every plan: Plan {
+    if @can_follow(plan)
+        and partial.leads_to(plan)
+        and plan.builds[request.index] == candidate.build {
+      result.leads_to(plan)
+    }
+  }
+
   chain = @project.chain
   calibration = chain.stages[request.index].calibrate(
     candidate.build, request.around, chain.precision,
@@ -161,6 +226,12 @@ fn Search.after(self, partial: Partial, request: Request, candidate: Candidate) 
 // The search has allowed for stock and reach, but a design may still clip when its trimmers slip.
 // Millions may, so that's looked at before the rest is checked again.
 fn Search.consider(edit self, whole: Partial) {
+  require whole.index == 0
+  claim @has_same_task(old self)
+  claim if @has_ruled_out_all() {
+    (old self).has_ruled_out_all() and not (old self).can_finish(whole)
+  }
+
   if @project.chain.clips(whole.calibrations) { return }
   @best =
     judge(@project, whole.builds) else panic("it's in stock, in reach and clear of the supply")

@@ -57,6 +57,8 @@ data Outline { site: Site, gain: Adjuster, offset: Adjuster, score: F64 }
 data Group { best: List<Candidate> = [], ceiling: F64?, count: Int }
 
 pub fn Workshop.new(chain: Chain, take catalog: Catalog, pair_cost: F64) -> Workshop {
+  claim identical(result.chain, chain) and identical(result.catalog, old catalog)
+
   Workshop { chain, catalog, pair_cost, weights: weights_of(chain) }
 }
 

@@ -45,3 +45,180 @@ proof fn passing_takes_parts(
   covered_parts_are_counted(allowance, all_parts(builds), :trimmer)
   covered_parts_are_counted(allowance, all_parts(builds), :resistor)
 }
+
+// A whole design, and how it calibrates.
+spec data Plan { builds: List<Build>, calibrations: List<Calibration> }
+
+// The plan passes, and is spelled as the catalog spells it.
+spec fn Search.can_follow(self, plan: Plan) -> Bool {
+  @project.passes(plan.builds, plan.calibrations)
+    and every build in plan.builds { @workshop.catalog.can_make(build) }
+}
+
+spec fn can_spare_all(allowance: Allowance, builds: [Build]) -> Bool {
+  every part: Part { board_uses(builds, part) <= allowance.spare(part) }
+}
+
+// The stages that are built calibrate as the plan's do, and leave enough parts for its others.
+spec fn Partial.leads_to(self, plan: Plan) -> Bool {
+  0 <= @index <= plan.builds.size
+    and plan.calibrations.size == plan.builds.size
+    and identical(@calibrations[..], plan.calibrations[@index..])
+    and can_spare_all(@allowance, plan.builds[..@index])
+}
+
+spec fn Search.can_finish(self, partial: Partial) -> Bool {
+  any plan: Plan { @can_follow(plan) and partial.leads_to(plan) }
+}
+
+// Whatever the search has been through has no design that passes.
+spec fn Search.has_ruled_out_all(self) -> Bool { @best is none and not @has_left_out }
+
+spec fn Search.has_same_task(self, before: Search) -> Bool {
+  identical(@project, before.project) and identical(@workshop, before.workshop)
+}
+
+spec fn Search.asks_next(self, partial: Partial, request: Request) -> Bool {
+  request.index == partial.index - 1
+    and identical(request.allowance, partial.allowance)
+    and request.around
+      == @project.chain.surroundings(request.index, partial.calibrations.first()?.gain.input)
+}
+
+proof fn one_build_uses_less(builds: [Build], index: Int, part: Part) {
+  require 0 <= index < builds.size
+  claim builds[index].uses(part) <= board_uses(builds, part)
+}
+
+proof fn one_build_is_spared(allowance: Allowance, builds: [Build], index: Int) {
+  require 0 <= index < builds.size, can_spare_all(allowance, builds)
+  claim allowance.can_spare(builds[index])
+
+  prove every part: Part { builds[index].uses(part) <= allowance.spare(part) } by {
+    one_build_uses_less(builds, index, part)
+  }
+}
+
+proof fn next_build_is_offered(search: Search, partial: Partial, request: Request, plan: Plan) {
+  require search.asks_next(partial, request), partial.index > 0
+  require search.can_follow(plan), partial.leads_to(plan)
+  claim search.workshop.can_offer(request, plan.builds[request.index])
+
+  one_build_is_spared(partial.allowance, plan.builds[..partial.index], request.index)
+}
+
+proof fn amplifier_stands_alone(search: Search, request: Request, plan: Plan) {
+  require 0 <= request.index < search.project.chain.stages.size
+  require search.project.chain.stages[request.index].kind is not :divider
+  require request.around == search.project.chain.surroundings(request.index, none)
+  require search.can_follow(plan), can_spare_all(request.allowance, plan.builds)
+  claim search.workshop.can_offer(request, plan.builds[request.index])
+
+  one_build_is_spared(request.allowance, plan.builds, request.index)
+}
+
+// The catalog has each pair only one way round, which makes no difference to a design.
+spec fn listed_network(catalog: Catalog, network: Network) -> Network {
+  if catalog.has(network) { network } else { network.swapped() }
+}
+
+spec fn listed_arm(catalog: Catalog, arm: Arm) -> Arm {
+  Arm { ..arm, fixed: listed_network(catalog, arm.fixed) }
+}
+
+spec fn listed_build(catalog: Catalog, build: Build) -> Build {
+  offset: Arm? = if build.offset is some(arm) { listed_arm(catalog, arm) } else { none }
+  Build {
+    anchor: listed_network(catalog, build.anchor),
+    gain: listed_arm(catalog, build.gain),
+    offset,
+  }
+}
+
+proof fn listed_network_is_alike(catalog: Catalog, network: Network) {
+  claim listed_network(catalog, network).range() == network.range()
+}
+
+proof fn listed_build_calibrates(
+  catalog: Catalog,
+  stage: Stage,
+  build: Build,
+  around: Surroundings,
+  precision: Precision,
+  calibration: Calibration,
+) {
+  require stage.calibrate(build, around, precision) is some(found) and identical(found, calibration)
+  claim stage.calibrate(listed_build(catalog, build), around, precision) is some(same)
+    and identical(same, calibration)
+
+  listed_network_is_alike(catalog, build.anchor)
+  listed_network_is_alike(catalog, build.gain.fixed)
+  if build.offset is some(arm) { listed_network_is_alike(catalog, arm.fixed) }
+}
+
+proof fn listed_builds_use_the_same(catalog: Catalog, builds: [Build], part: Part) {
+  claim board_uses(builds.map(build => listed_build(catalog, build)), part)
+    == board_uses(builds, part)
+}
+
+proof fn spared_network_is_listed(catalog: Catalog, allowance: Allowance, network: Network) {
+  require catalog.lists_all(allowance),
+    every part: Part { network.uses(part) <= allowance.spare(part) }
+  claim catalog.has(listed_network(catalog, network))
+
+  prove allowance.stocks(network)
+}
+
+proof fn spared_build_is_listed(catalog: Catalog, allowance: Allowance, build: Build) {
+  require catalog.lists_all(allowance), allowance.can_spare(build)
+  claim catalog.can_make(listed_build(catalog, build))
+
+  spared_network_is_listed(catalog, allowance, build.anchor)
+  spared_network_is_listed(catalog, allowance, build.gain.fixed)
+  prove build.uses(:trimmer(build.gain.trimmer)) > 0
+  if build.offset is some(arm) {
+    spared_network_is_listed(catalog, allowance, arm.fixed)
+    prove build.uses(:trimmer(arm.trimmer)) > 0
+  }
+}
+
+proof fn passing_design_is_in_catalog(
+  search: Search,
+  start: Partial,
+  builds: [Build],
+  calibrations: [Calibration],
+) {
+  require search.project.passes(builds, calibrations)
+  require start.index == builds.size, start.calibrations.is_empty()
+  require start.allowance.is_share_of(search.project.drawer, search.project.boards)
+  require search.workshop.catalog.lists_all(start.allowance)
+  claim search.can_finish(start)
+
+  spec catalog = search.workshop.catalog
+  spec chain = search.project.chain
+  spec plan = Plan { builds: builds.map(build => listed_build(catalog, build)), calibrations }
+  prove every part: Part { board_uses(plan.builds, part) == board_uses(builds, part) } by {
+    listed_builds_use_the_same(catalog, builds, part)
+  }
+
+  prove can_spare_all(start.allowance, builds)
+  prove every index, build in plan.builds { catalog.can_make(build) } by {
+    one_build_is_spared(start.allowance, builds, index)
+    spared_build_is_listed(catalog, start.allowance, builds[index])
+  }
+
+  prove every index, build in plan.builds {
+    chain.calibrates_to(index, build, calibrations[index], calibrations.get(index + 1))
+  } by {
+    listed_build_calibrates(
+      catalog,
+      chain.stages[index],
+      builds[index],
+      chain.surroundings(index, calibrations.get(index + 1)?.gain.input),
+      chain.precision,
+      calibrations[index],
+    )
+  }
+
+  prove search.can_follow(plan) and start.leads_to(plan)
+}
