@@ -47,6 +47,10 @@ fn read_project(file: cli.FileOrDash) -> Project {
 }
 
 fn run(options: Options) {
+  // Only the search's verdict gives "no design passes", so giving up can't be mistaken for it.
+  claim if fails Failure { exit: :impossible, .. } { search.pick returned :impossible(_) }
+  claim if succeeds { search.pick returned :found(_, _) }
+
   project = read_project(options.file)
   tuning = Tuning { pair_cost: options.pair_cost, max_steps: options.effort * steps_per_effort }
   match search.pick(project, tuning) {
