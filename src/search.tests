@@ -1,9 +1,11 @@
 import random
 import ./bench
+import ./chain { Chain }
 import ./drawer { Drawer }
 import ./parts { Arm, Network, Part, Resistor, Trimmer }
-import ./samples { amplifier, chain_of, divider, drawer_of, millivolts, ohms, trimmer }
+import ./samples { amplifier, chain_of, divider, drawer_of, millivolts, ohm, ohms, trimmer }
 import ./stage { Stage }
+import ./tolerance { Range, Rated }
 
 const thorough = Tuning { pair_cost: 0.05, max_steps: 1_000_000_000 }
 const hasty = Tuning { pair_cost: 0.05, max_steps: 0 }
@@ -82,7 +84,8 @@ fn best_by_brute_force(project: Project, resistors: [Resistor], trimmers: [Trimm
   var chains: List<List<Build>> = [[]]
   for index in reverse 0..stages.size {
     // Drop the endings that can't be calibrated, or there would be too many.
-    ending = chain_of(stages[index..])
+    var ending = Chain { ..project.chain, stages: stages[index..] }
+    if index > 0 { ending.source = Rated { nominal: 0 } }
     builds = all_builds(stages[index], resistors, trimmers)
     chains = chains.flat_map(
       later => builds
@@ -133,6 +136,63 @@ test "on small drawers, it finds the best design exactly when there is one" {
   }
 
   expect possible >= 12 and impossible >= 12
+}
+
+// That the design is the best one is only tested, as is that the search can build on each
+// candidate.
+test "it finds the best design with a source, a load, impedances and a close supply" {
+  set_time_limit(120s)
+  var rng = random.new(4), possible = 0, clipped = 0, unreached = 0
+  shapes: List<List<Stage>> = [
+    [divider(1, 2)],
+    [amplifier(1, 1, -1000)],
+    [amplifier(1, 1), divider(1, 2)],
+    [divider(1, 2), amplifier(2, 1)],
+  ]
+
+  for round in 0..64 {
+    resistors = rng.sample([15, 22, 33, 47, 68], 3).map(value => ohms(value * 1000, rng.below(3)))
+    trimmers = [
+      trimmer(rng.between(3, 8) * 1000, turns: 1),
+      trimmer(20_000, turns: rng.between(1, 25)),
+    ]
+    var project = project_of(shapes[round % 4], Drawer {})
+    for resistor in resistors {
+      project.drawer.counts[:resistor(resistor)] = rng.between(1, 3)
+    }
+
+    for each_trimmer in trimmers {
+      project.drawer.counts[:trimmer(each_trimmer)] = rng.between(1, 2)
+    }
+
+    project.chain.source = ohms(1000, 5)
+    project.chain.load = ohms(220_000, 5)
+    project.chain.limits.low =
+      (if round % 4 == 1 { -6_000_000 } else { -5_000_000 }) - rng.between(1, 12_000)
+    if rng.chance(0.5) {
+      project.chain.stages[0].impedance = Range {
+        low: 20_000 * ohm,
+        high: rng.between(45_000, 90_000) * ohm,
+      }
+    }
+
+    expected = best_by_brute_force(project, resistors, trimmers)
+    match pick(project, Tuning { ..thorough, pair_cost: 0.0 }) {
+      :found(design, is_best) => {
+        possible += 1
+        expect is_best
+          and expected is some(cents)
+          and design.worst_cents.to_float().is_near(cents, 0.002)
+      }
+      :impossible(found) => {
+        if found is :clips_when_slipped { clipped += 1 } else { unreached += 1 }
+        expect expected is none
+      }
+      :gave_up => panic("there were steps enough")
+    }
+  }
+
+  expect possible >= 12 and clipped >= 3 and unreached >= 3
 }
 
 type Sketch = halve | third | invert | stretch | raise | lower
