@@ -6,6 +6,9 @@
 - Does "without an amplifier hitting its supply limit" cover a board that isn't calibrated yet? Here
   it doesn't: an amplifier may clip while a trimmer is far from its setting.
 - SPEC.md sets no largest pitch error, so none fails a design. It's printed for the builder to judge.
+- Should a design that would only just work count as existing, for rule 5? Here it may not: the check
+  takes each range's worst end, even where no one board has them all, and lets a trimmer slip past
+  its end stop.
 
 ## Rules that must always hold
 1. The parts list never uses more of a value than my drawer holds, for the whole production run.
@@ -15,6 +18,8 @@
    input range.
 4. No calibrated board is further out of tune than the worst pitch error that's printed.
 5. I'm told that no design exists only if none does. A search that gave up says so.
+6. If I give a stage an impedance range, every calibrated board is in it, even with its trimmers
+   left `precision` off.
 
 ## Other rules
 - Every stage has its own gain trimmer, and every offset has another. No stage is left untrimmed, and
@@ -23,7 +28,7 @@
 - A trimmer isn't used where a slip would be as large as its stage's whole input resistance, or its
   offset arm's.
 - Two lines for the same part add up. A value with another tolerance, or a trimmer with other turns,
-  is another part.
+  is another part. Turns are first rounded down to a whole degree.
 - Any other setting that's given twice is a mistake, as is an unknown option.
 - The printed pitch error is rounded up to a hundredth of a cent.
 - Designs within 0.001 cents of each other count as equal. The same file and options always give the

@@ -45,8 +45,8 @@ Name a file, or `-` for standard input. This is a whole one:
 | `precision 5` | How many degrees off you may leave a trimmer's screw | 5 |
 
 The signal goes through the stages in the order that they're written. A stage may also have
-`impedance=50k..200k`, which keeps its input resistance in that range on every board. Without it the
-search doesn't care how low or high that is.
+`impedance=50k..200k`, which keeps its input resistance in that range on every calibrated board.
+Without it the search doesn't care how low or high that is.
 
 ## The circuits
 
@@ -74,19 +74,38 @@ takes about 4 seconds for six stages and a drawer of 576 values. Time and memory
 of the number of values.
 
 ## How sure it is
-The search only proposes. Each design goes through one check before it can be printed, and these are
-proved of any design that passes it:
-- The parts list totals each part over all stages and all boards, and no total is more than the
-  drawer holds. Listing the parts of one stage is only tested.
-- Each trimmer has its target between its two ends, for any resistances, load and reference within
-  their ranges, and not just at the extremes. The ranges of single, series and parallel resistors
-  cover their tolerances. Giving each stage the right ranges for its source and its load is only
-  tested.
-- Each amplifier's calculated swing is strictly inside its limits. Calculating the swing is only
-  tested.
+The proofs are about a real board, which src/circuit.stet describes by Ohm's law. Each part, the
+source, the load and the reference may be anywhere in its tolerance, and not just at the extremes.
+The stages are set last first, and each trimmer may be left up to `precision` off. Nothing models
+temperature, drift, a trimmer's end resistance or a real amplifier's offset and bias current.
 
-The loads, the swings and the pitch error are tested against a model of a bench, which calibrates
-and plays a board at every tolerance corner. The search is tested against trying every design, on
-small drawers: it finds the best one, and says that none exists only when that's so. Reading the file
-and writing the report are tested by examples. Nothing models temperature, drift or a real
-amplifier's offset and bias current.
+**Proved** of every design that's found:
+- The parts list counts every resistor and trimmer in every stage, for all the boards, and no total
+  is more than the drawer holds.
+- On every board, once the later stages are set, each trimmer has its target between its two ends.
+  That's under the real input resistance of the next stage.
+- On every calibrated board, each stage's input resistance is in any `impedance` range that it has.
+- On every calibrated board, at any input in the range, each stage's output is inside the design's
+  swing for it, and no amplifier touches a limit.
+- No calibrated board, at any such input, is further out of tune than the error on the report's
+  "Worst pitch error" line.
+
+**Proved** of the search: it says that no design passes only if no choice of single, series and
+parallel resistors and trimmers from the drawer passes. A search that gave up is never reported that
+way.
+
+**Where the proofs stop:**
+- They start from the project as it was read. Reading the file is only tested.
+- They end at the design's figures, apart from the pitch error's line. Writing the rest of the report
+  is only tested, and it rounds swings and impedances to the nearest place shown.
+- "Passes" means the program's own check, which takes the worst end of each range and rounds
+  resistances outward. So it may refuse a design that would only just work. That it's no stricter
+  than it needs to be, and that the pitch error isn't overstated, are only tested. Those tests use a
+  model of a bench, which calibrates and plays one or two stages at every tolerance corner.
+- They're about runs that end with an answer. That the program doesn't crash is only tested, at the
+  ends of every input range.
+
+**Only tested,** besides those: that the design is the best one (against trying every design, on
+small drawers), the reason that's given when none passes, and the trimmer positions.
+
+**Checked on every run:** the search's design goes through the full check again before it's printed.

@@ -245,7 +245,7 @@ pub spec fn Note.is_in_tune(self, cents: Fraction) -> Bool {
       <= cents.top.value() * octave
 }
 
-// Each stage's input resistance is in the range that was asked for.
+// Rule 6: each stage's input resistance is in the range that was asked for.
 pub spec fn RealBoard.keeps_impedances(self, chain: Chain) -> Bool {
   @stages.size == chain.stages.size and every index, stage in chain.stages {
     if stage.impedance is some(wanted) {

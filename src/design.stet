@@ -41,7 +41,7 @@ pub fn judge(project: Project, builds: [Build]) -> Design? {
     project.affords(builds) and project.is_listed_by(builds, design.parts_list)
   }
 
-  // Rule 2, and the impedances that were asked for.
+  // Rules 2 and 6.
   claim if result is not none {
     every board: RealBoard {
       board.can_be_calibrated(project.chain, builds)

@@ -1,4 +1,4 @@
-// Why each obstacle rules out every design.
+// Why an obstacle, or a search that left nothing out, rules out every design.
 part of search
 
 spec fn all_parts(builds: [Build]) -> [Part] {
