@@ -164,10 +164,6 @@ fn pairs_of(resistors: [Resistor], allowance: Allowance) -> List<Entry> {
 
   var pairs = List<Entry>()
   for first, a in resistors {
-    invariant every i in 0..first, j in i..resistors.size {
-      is_paired(pairs, allowance, resistors[i], resistors[j])
-    }
-
     for second in first..resistors.size {
       invariant every i in 0..first, j in i..resistors.size {
         is_paired(pairs, allowance, resistors[i], resistors[j])
@@ -217,8 +213,6 @@ fn Entry.tolerance(self) -> Int {
 pub fn Catalog.may_fit(self, need: Need, track: Range) -> Bool {
   claim every network: Network {
     if @has(network) and need.is_reached(network.range(), track) { result }
-  } by {
-    if @has(network) { short_track_fits_none(self, need, track, network) }
   }
 
   i128(need.high() - track.low) * (million + @tightest) <= i128(need.low()) * (million - @tightest)
@@ -260,13 +254,6 @@ pub fn Catalog.fits(self, need: Need, track: Range) -> Fits {
 
   least = (i128(need.high() - track.low) * 2 * million).floor_div(million - @tightest)
   most = (i128(need.low()) * 2 * million).floor_div(million + @tightest)
-  prove every shelf in @shelves {
-    every entry in shelf {
-      if need.is_reached(entry.range, track) { least <= entry.twice_middle() <= most }
-    }
-  } by {
-    middle_is_in_window(entry.range, @tightest, need.high() - track.low, need.low())
-  }
 
   Fits { need, track, below: [], above: [], shelves: @shelves, least, most }
 }

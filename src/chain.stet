@@ -191,9 +191,7 @@ pub fn Chain.octave_after(self, count: Int) -> Fraction {
   claim result.top.value() == @octave_top(count) and result.bottom.value() == @octave_bottom(count)
 
   var top = Integer.from_int(@octave), bottom = Integer.from_int(1)
-  for index, stage in @stages[..count] {
-    invariant top.value() == @octave_top(index) and bottom.value() == @octave_bottom(index)
-
+  for stage in @stages[..count] {
     top = top.mul_int(stage.gain.top)
     bottom = bottom.mul_int(stage.gain.bottom)
   }

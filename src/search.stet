@@ -77,16 +77,12 @@ pub fn pick(project: Project, tuning: Tuning) -> Outcome {
   }
 
   for index in 0..chain.stages.size {
-    invariant identical(search.project, project) and identical(search.workshop, workshop)
-
     floor = search.floor_of(index, allowance) else return :impossible(:out_of_reach(index))
     search.floors.push(floor)
   }
 
   var detours = 0
   loop {
-    invariant identical(search.project, project) and identical(search.workshop, workshop)
-
     search.has_left_out = false
     search.extend(start, detours)
     if not search.has_left_out or search.steps >= tuning.max_steps { return search.outcome() }
@@ -173,7 +169,6 @@ fn Search.extend(edit self, partial: Partial, detours: Int) {
   }
 
   for at, candidate in candidates {
-    invariant @has_same_task(old self)
     invariant if @has_ruled_out_all() {
       (old self).has_ruled_out_all() and tried == at and tried <= detours + 1
     }

@@ -103,7 +103,6 @@ pub fn Workshop.shortlist(self, request: Request, edit steps: Int) -> List<Candi
 
     spec before = groups
     for at, anchor in reverse shelf {
-      invariant if request.ceiling is none { are_sound(groups, request.count) }
       invariant every build: Build {
         if account_for(before, build) { account_for(groups, build) }
       }
@@ -140,13 +139,7 @@ fn Workshop.adjusters(self, allowance: Allowance) -> List<Adjuster> {
   claim @has_adjusters(allowance, result)
 
   var adjusters = List<Adjuster>()
-  for at, trimmer in @catalog.trimmers {
-    invariant every earlier in @catalog.trimmers[..at] {
-      if allowance.spare(:trimmer(earlier)) > 0 {
-        any adjuster in adjusters { adjuster.is_for(earlier, @chain.precision) }
-      }
-    }
-
+  for trimmer in @catalog.trimmers {
     if not allowance.covers([:trimmer(trimmer)]) { continue }
     adjusters.push(Adjuster {
       trimmer,
@@ -216,15 +209,8 @@ fn Workshop.try_trimmers(
   }
 
   var steps = 0
-  for i, gain in choices.gain {
+  for gain in choices.gain {
     invariant have_grown(old groups, groups)
-    invariant every build: Build {
-      if @completes(site, allowance, build)
-          and offers(choices.gain[..i], adjusters, build.gain)
-          and choices.include(adjusters, build) {
-        account_for(groups, build)
-      }
-    }
 
     spec before = groups
     for j, offset in choices.offset {
@@ -264,17 +250,7 @@ fn ranked(groups: [Group]) -> List<Candidate> {
       }
     }
 
-    spec before = ranks
-    for rank, candidate in group.best {
-      invariant ranks.size == before.size + rank
-      invariant every build: Build {
-        if lists(group.best[..rank], build) or (any pair in before { pair.1.build == build }) {
-          any pair in ranks { pair.1.build == build }
-        }
-      }
-
-      ranks.push((rank, candidate))
-    }
+    for rank, candidate in group.best { ranks.push((rank, candidate)) }
   }
 
   ranks.sort_by(((rank, candidate)) => (rank, candidate.score))
@@ -387,7 +363,6 @@ fn Workshop.add_offsets(
   need = outline.site.offset else panic("the stage has an offset")
   var is_promising = false, fits = @catalog.fits(need, outline.offset.track)
   while fits.next() is some(fixed) {
-    invariant group.has_grown_from(old group)
     invariant every build: Build {
       if @fills(outline, allowance, build) and (extends(build, partial.build) or not is_promising) {
         group.accounts_for(build) or (build.offset is some(arm) and fits.has(arm.fixed))

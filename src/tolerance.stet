@@ -65,6 +65,8 @@ pub proof fn parallel_is_in_range(a: Range, b: Range, x: Int, y: Int, together: 
   spec pair = in_parallel(a, b)
   mul_monotonic(pair.low * (a.low + b.low), a.low * b.low, scale * scale)
   mul_monotonic(a.high * b.high, pair.high * (a.high + b.high), scale * scale)
+
+  // As in `in_parallel`, move from each corner to (x, y) one resistance at a time.
   parallel_stays_above(pair.low * scale, a.low * scale, x, b.low * scale)
   parallel_stays_above(pair.low * scale, b.low * scale, y, x)
   parallel_stays_below(pair.high * scale, a.high * scale, x, b.high * scale)

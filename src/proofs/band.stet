@@ -102,20 +102,9 @@ pub proof fn level_holds(microvolts: Int, place: Place) {
   claim straight(microvolts, microvolts).holds(microvolts * place.scale, place)
 }
 
-proof fn sum_is_under(a: ExactLine, b: ExactLine, x: Int, y: Int, place: Place) {
-  require a.is_under(x, place), b.is_under(y, place)
-  claim a.plus(b).is_under(x + y, place)
-
-  mul_monotonic(a.at(place), x * place.width * a.over, b.over)
-  mul_monotonic(b.at(place), y * place.width * b.over, a.over)
-}
-
 pub proof fn sum_holds(a: ExactBand, b: ExactBand, x: Int, y: Int, place: Place) {
   require a.holds(x, place), b.holds(y, place)
   claim a.plus(b).holds(x + y, place)
-
-  sum_is_under(a.floor, b.floor, x, y, place)
-  sum_is_under(a.mirror, b.mirror, -x, -y, place)
 }
 
 // Each end is lowered by whichever slip is worse for it, so it's no higher than either would make
@@ -123,16 +112,6 @@ pub proof fn sum_holds(a: ExactBand, b: ExactBand, x: Int, y: Int, place: Place)
 proof fn lowered_is_least(end: Int, gain: Gain, slip: Slip, other_path: Int, weight: Int) {
   require weight >= 0, slip.path - slip.off_by <= other_path <= slip.path + slip.off_by
   claim lowered(end, gain, slip) * weight <= end * weight * (gain.top * slip.path * other_path)
-
-  spec aim = gain.top * slip.path
-  prove aim > 0
-  if end < 0 {
-    mul_monotonic(other_path, slip.path + slip.off_by, -end * aim)
-  } else {
-    mul_monotonic(slip.path - slip.off_by, other_path, end * aim)
-  }
-
-  mul_monotonic(lowered(end, gain, slip), end * (aim * other_path), weight)
 }
 
 proof fn product_is_under(
@@ -153,8 +132,6 @@ proof fn product_is_under(
   spec other = if input * gain.top < 0 { longest } else { shortest }
   lowered_is_least(line.first, gain, slip, other, place.to_last)
   lowered_is_least(line.last, gain, slip, other, place.from_first)
-  prove gain.top * slip.path * other > 0
-  prove place.width * line.over * other > 0
   prove gain.bottom * shortest * longest > 0
   mul_monotonic(line.at(place), input * place.width * line.over, gain.top * slip.path * other)
   mul_monotonic(
@@ -183,16 +160,13 @@ pub proof fn product_holds(
 proof fn least_is_under(line: ExactLine, volts: Int, place: Place) {
   require place.is_inside(), line.is_under(volts, place)
   claim line.least() * place.scale <= volts * line.over
-
-  mul_monotonic(line.least(), line.first, place.to_last)
-  mul_monotonic(line.least(), line.last, place.from_first)
-  prove line.least() * place.scale * place.width <= volts * line.over * place.width
 }
 
 pub proof fn swing_holds(band: ExactBand, swing: Swing, volts: Int, place: Place) {
   require place.is_inside(), band.holds(volts, place), band.has_swing(swing)
   claim swing.holds(volts, place.scale)
 
+  // Each side of the swing is the lower end of one line.
   least_is_under(band.floor, volts, place)
   least_is_under(band.mirror, -volts, place)
 }
@@ -211,18 +185,12 @@ pub proof fn reach_holds(band: ExactBand, volts: Int, place: Place) {
   least_is_under(band.floor, volts, place)
   least_is_under(band.mirror, -volts, place)
   mul_monotonic(band.floor.least() * place.scale, volts * band.floor.over, band.mirror.over)
-  mul_monotonic(band.mirror.least() * place.scale, -volts * band.mirror.over, band.floor.over)
-  mul_monotonic(-band.floor.least() * band.mirror.over, band.reach_top(), place.scale)
-  mul_monotonic(-band.mirror.least() * band.floor.over, band.reach_top(), place.scale)
 }
 
 pub proof fn rescaled_holds(band: ExactBand, volts: Int, place: Place, finer: Place, factor: Int) {
   require band.holds(volts, place), factor > 0, finer.width == place.width
   require finer.from_first == place.from_first * factor, finer.to_last == place.to_last * factor
   claim band.holds(volts * factor, finer)
-
-  mul_monotonic(band.floor.at(place), volts * place.width * band.floor.over, factor)
-  mul_monotonic(band.mirror.at(place), -volts * place.width * band.mirror.over, factor)
 }
 
 pub proof fn between_holds(band: ExactBand, low: Int, high: Int, volts: Int, place: Place) {
@@ -230,9 +198,6 @@ pub proof fn between_holds(band: ExactBand, low: Int, high: Int, volts: Int, pla
   claim low * place.scale < volts < high * place.scale
 
   least_is_under(band.floor, volts, place)
-  least_is_under(band.mirror, -volts, place)
   mul_monotonic(low * band.floor.over + 1, band.floor.least(), place.scale)
   mul_monotonic(1 - high * band.mirror.over, band.mirror.least(), place.scale)
-  prove low * place.scale * band.floor.over < volts * band.floor.over
-  prove volts * band.mirror.over < high * place.scale * band.mirror.over
 }

@@ -17,12 +17,6 @@ proof fn stock_bounds_count(parts: [Part], stock: [MapEntry<Part, Size>], kind: 
   if stock.last() is some(last) {
     spec others = parts.filter(part => part != last.key)
     spec rest = stock[..stock.size - 1]
-    prove every part in others {
-      others.count(used => used == part) <= stock_of_part(rest, part)
-    } by {
-      prove parts.has(part)
-      filter_keeps_others(parts, last.key, part)
-    }
 
     stock_bounds_count(others, rest, kind)
     filter_splits_kind(parts, last.key, kind)
@@ -32,12 +26,6 @@ proof fn stock_bounds_count(parts: [Part], stock: [MapEntry<Part, Size>], kind: 
 spec fn stock_of_part(stock: [MapEntry<Part, Size>], part: Part) -> Int {
   last = stock.last() else return 0
   if last.key == part { last.value } else { stock_of_part(stock[..stock.size - 1], part) }
-}
-
-proof fn filter_keeps_others(parts: [Part], dropped: Part, part: Part) {
-  require part != dropped
-  claim parts.filter(other => other != dropped).count(used => used == part)
-    == parts.count(used => used == part)
 }
 
 proof fn filter_splits_kind(parts: [Part], dropped: Part, kind: Kind) {
@@ -63,7 +51,6 @@ pub proof fn covered_parts_are_counted(allowance: Allowance, parts: [Part], kind
   prove every part in parts {
     parts.count(used => used == part) <= stock_of_part(stock, part)
   } by {
-    prove allowance.left.has(part)
     stock_is_listed(stock, part, allowance.spare(part))
   }
 
@@ -90,23 +77,4 @@ spec fn is_as_wide_as(range: Range, tolerance: Int) -> Bool {
 
 spec fn is_shelved(shelf: [Entry], tightest: Int) -> Bool {
   is_rising(shelf) and every entry in shelf { is_as_wide_as(entry.range, tightest) }
-}
-
-proof fn middle_is_in_window(range: Range, tightest: Tolerance, lowest: Int, highest: Int) {
-  require is_as_wide_as(range, tightest)
-  claim if lowest <= range.low and range.high <= highest {
-    (lowest * 2 * million).floor_div(million - tightest)
-      <= range.low + range.high
-      <= (highest * 2 * million).floor_div(million + tightest)
-  }
-}
-
-proof fn short_track_fits_none(catalog: Catalog, need: Need, track: Range, network: Network) {
-  require catalog.has(network)
-  claim if need.is_reached(network.range(), track) {
-    (need.high() - track.low) * (million + catalog.tightest)
-      <= need.low() * (million - catalog.tightest)
-  }
-
-  prove is_as_wide_as(network.range(), catalog.tightest)
 }

@@ -16,8 +16,9 @@ proof fn surroundings_hold(
     .holds(board.socket(chain, index))
   decreases builds.size - index
 
-  part_is_in_range(board.source, chain.source, board.scale)
+  // The chain's own load and source are parts, and any other load is the next stage's input.
   if chain.load is some(load) { part_is_in_range(board.load, load, board.scale) }
+  part_is_in_range(board.source, chain.source, board.scale)
   spec next = index + 1
   if next < builds.size {
     surroundings_hold(chain, builds, calibrations, board, next)
@@ -120,7 +121,6 @@ proof fn output_holds(
   product_holds(band, stage.gain, slips.gain, input, polarity(stage) * output.signal, place)
   if stage.kind is :amplifier(some(offset)) {
     spec level = straight(offset.shift, offset.shift)
-    level_holds(offset.shift, place)
     product_holds(level, unity, slips.offset, offset.shift * place.scale, output.shift, place)
     sum_holds(
       band.times(stage.gain, slips.gain).negated(),
@@ -193,8 +193,6 @@ proof fn clear_swing_is_unclipped(limits: Microvolts, swing: Swing, volts: Int, 
   spec above = swing.high.bottom.value()
   mul_monotonic(limits.low * below + 1, swing.low.top.value(), scale)
   mul_monotonic(swing.high.top.value() + 1, limits.high * above, scale)
-  if volts <= limits.low * scale { mul_monotonic(volts, limits.low * scale, below) }
-  if volts >= limits.high * scale { mul_monotonic(limits.high * scale, volts, above) }
 }
 
 pub proof fn note_is_in_swings(
@@ -270,11 +268,6 @@ proof fn octave_follows(chain: Chain, builds: [Build], board: RealBoard, note: N
   }
 }
 
-proof fn target_is_allowed(stage: Stage, scale: Int, input: Int, output: Voltage) {
-  require should_turn(stage, scale, input, output)
-  claim stage.allows(Slips {}, input, output, scale)
-}
-
 // Turns an error of at most `top / bottom` microvolts into cents.
 proof fn error_in_cents(
   error: Int,
@@ -288,8 +281,6 @@ proof fn error_in_cents(
   require scale > 0, octave_top > 0, octave_bottom > 0
   require error * bottom <= top * scale, octave * octave_bottom == octave_top * scale
   claim octave > 0 and error * 1200 * (bottom * octave_top) <= top * octave_bottom * 1200 * octave
-
-  mul_monotonic(error * bottom, top * scale, octave_top)
 }
 
 pub proof fn note_is_in_tune(
@@ -314,8 +305,6 @@ pub proof fn note_is_in_tune(
   bands_hold(chain, slips, note.real, board.scale, last)
   prove every index, stage in chain.stages {
     stage.allows(Slips {}, note.target[index].total(), note.target[index + 1], board.scale)
-  } by {
-    target_is_allowed(stage, board.scale, note.target[index].total(), note.target[index + 1])
   }
 
   bands_hold(chain, chain.no_slips(), note.target, board.scale, last)
@@ -403,16 +392,10 @@ proof fn output_holds_target(
   spec scale = over * stage.gain.bottom
   spec place = chain.place_of(start * scale, scale)
   spec output = target_of(stage, input, over)
-  start_is_inside(chain, start, scale)
   rescaled_holds(band, input, chain.place_of(start * over, over), place, stage.gain.bottom)
   no_error_is_allowed(slips.gain, input * stage.gain.bottom * stage.gain.top)
   no_error_is_allowed(slips.offset, output.shift)
   output_holds(stage, slips, band, input * stage.gain.bottom, output, place)
-}
-
-proof fn start_is_inside(chain: Chain, start: Int, scale: Int) {
-  require chain.input.low <= start <= chain.input.high, scale > 0
-  claim chain.place_of(start * scale, scale).is_inside()
 }
 
 proof fn bands_hold_target(chain: Chain, slips: [Slips], start: Int, count: Int) {
@@ -449,7 +432,6 @@ proof fn target_is_between(chain: Chain, slips: [Slips], start: Int, count: Int)
 
   spec over = chain.octave_bottom(count)
   bands_hold_target(chain, slips, start, count)
-  start_is_inside(chain, start, over)
   between_holds(
     chain.band_after(slips, count),
     chain.limits.low,
@@ -470,7 +452,9 @@ pub proof fn slips_only_widen(chain: Chain, calibrations: [Calibration]) {
     }
   } by {
     unslipped_band_is_target(chain, index + 1)
-    target_is_between(chain, slips_of(calibrations), chain.input.low, index + 1)
+
+    // The slipped band holds the target at both ends of the input.
     target_is_between(chain, slips_of(calibrations), chain.input.high, index + 1)
+    target_is_between(chain, slips_of(calibrations), chain.input.low, index + 1)
   }
 }

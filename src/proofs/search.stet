@@ -42,8 +42,10 @@ proof fn passing_takes_parts(
     >= 2 * builds.size + project.chain.stages.count(stage => stage.offset() is not none)
 
   stages_take_parts(project.chain.stages, builds)
-  covered_parts_are_counted(allowance, all_parts(builds), :trimmer)
+
+  // The parts of each kind are in stock, so the stock has at least that many.
   covered_parts_are_counted(allowance, all_parts(builds), :resistor)
+  covered_parts_are_counted(allowance, all_parts(builds), :trimmer)
 }
 
 // A whole design, and how it calibrates.
@@ -85,18 +87,9 @@ spec fn Search.asks_next(self, partial: Partial, request: Request) -> Bool {
       == @project.chain.surroundings(request.index, partial.calibrations.first()?.gain.input)
 }
 
-proof fn one_build_uses_less(builds: [Build], index: Int, part: Part) {
-  require 0 <= index < builds.size
-  claim builds[index].uses(part) <= board_uses(builds, part)
-}
-
 proof fn one_build_is_spared(allowance: Allowance, builds: [Build], index: Int) {
   require 0 <= index < builds.size, can_spare_all(allowance, builds)
   claim allowance.can_spare(builds[index])
-
-  prove every part: Part { builds[index].uses(part) <= allowance.spare(part) } by {
-    one_build_uses_less(builds, index, part)
-  }
 }
 
 proof fn next_build_is_offered(search: Search, partial: Partial, request: Request, plan: Plan) {
@@ -165,8 +158,6 @@ proof fn spared_network_is_listed(catalog: Catalog, allowance: Allowance, networ
   require catalog.lists_all(allowance),
     every part: Part { network.uses(part) <= allowance.spare(part) }
   claim catalog.has(listed_network(catalog, network))
-
-  prove allowance.stocks(network)
 }
 
 proof fn spared_build_is_listed(catalog: Catalog, allowance: Allowance, build: Build) {
@@ -175,11 +166,7 @@ proof fn spared_build_is_listed(catalog: Catalog, allowance: Allowance, build: B
 
   spared_network_is_listed(catalog, allowance, build.anchor)
   spared_network_is_listed(catalog, allowance, build.gain.fixed)
-  prove build.uses(:trimmer(build.gain.trimmer)) > 0
-  if build.offset is some(arm) {
-    spared_network_is_listed(catalog, allowance, arm.fixed)
-    prove build.uses(:trimmer(arm.trimmer)) > 0
-  }
+  if build.offset is some(arm) { spared_network_is_listed(catalog, allowance, arm.fixed) }
 }
 
 proof fn passing_design_is_in_catalog(

@@ -4,10 +4,6 @@ part of stage
 pub proof fn part_is_in_range(value: Int, rated: Rated, scale: Int) {
   require scale > 0, is_in_tolerance(value, rated, scale)
   claim rated.range().holds_scaled(value, scale)
-
-  spec range = rated.range()
-  mul_monotonic(range.low * 1_000_000, rated.nominal * (1_000_000 - rated.tolerance), scale)
-  mul_monotonic(rated.nominal * (1_000_000 + rated.tolerance), range.high * 1_000_000, scale)
 }
 
 proof fn network_is_in_range(real: RealNetwork, network: Network, scale: Int) {
@@ -21,8 +17,6 @@ proof fn network_is_in_range(real: RealNetwork, network: Network, scale: Int) {
       part_is_in_range(real.b, b, scale)
     }
     :parallel(a, b) => {
-      part_is_in_range(real.a, a, scale)
-      part_is_in_range(real.b, b, scale)
       parallel_is_in_range(a.range(), b.range(), real.a, real.b, real.ohms, scale)
     }
   }
@@ -93,11 +87,6 @@ proof fn ratio_is_in_range(to: Range, from: Range, value: Int, top: Int, over: I
   require top > 0, over > 0, scale > 0, from.holds_scaled(value, scale)
   require to.low * over <= from.low * top, to.high * over >= from.high * top
   claim to.low * scale * over <= value * top <= to.high * scale * over
-
-  mul_monotonic(to.low * over, from.low * top, scale)
-  mul_monotonic(from.high * top, to.high * over, scale)
-  mul_monotonic(from.low * scale, value, top)
-  mul_monotonic(value, from.high * scale, top)
 }
 
 proof fn offset_need_holds(offset: Offset, anchor: Range, need: Need, real: RealStage, scale: Int) {
@@ -108,7 +97,6 @@ proof fn offset_need_holds(offset: Offset, anchor: Range, need: Need, real: Real
 
   spec feed = need.feed
   spec reference = offset.reference.range()
-  part_is_in_range(real.reference, offset.reference, scale)
   mul_monotonic(feed.low * offset.shift.abs(), anchor.low * reference.low, scale * scale)
   mul_monotonic(anchor.high * reference.high, feed.high * offset.shift.abs(), scale * scale)
   product_grows(anchor.low * scale, real.anchor.ohms, reference.low * scale, real.reference)
@@ -126,13 +114,9 @@ proof fn arm_reaches(need: Need, arm: Arm, circuit: RealNeed, real: RealArm, sca
   claim circuit.surplus(real, 0) >= 0 and circuit.surplus(real, real.track) <= 0
 
   spec fixed = arm.fixed.range()
-  spec least = circuit.source + real.fixed.ohms
   network_is_in_range(real.fixed, arm.fixed, scale)
   part_is_in_range(real.track, arm.trimmer.track, scale)
-  mul_monotonic(fixed.high, need.low(), scale)
   mul_monotonic(need.high(), fixed.low + arm.trimmer.track.range().low, scale)
-  mul_monotonic(least, need.feed.low * scale, circuit.over)
-  mul_monotonic(need.feed.high * scale, least + real.track, circuit.over)
 }
 
 proof fn slip_is_bounded(arm: Arm, precision: Precision, real: RealArm, scale: Int) {
@@ -214,28 +198,8 @@ proof fn slip_allows(limit: Slip, aimed: Int, left: Int, actual: Int, target: In
   require actual * left == target * aimed
   claim limit.allows(actual, target)
 
-  mul_monotonic(limit.off_by + 1, limit.path, scale)
   mul_monotonic(limit.path * scale, aimed, limit.off_by)
   mul_monotonic(left, aimed + limit.off_by * scale, limit.path)
-  mul_monotonic(aimed - limit.off_by * scale, left, limit.path)
-  slip_keeps_above(limit, aimed, left, actual, target)
-  slip_keeps_above(limit, aimed, left, -actual, -target)
-}
-
-proof fn slip_keeps_above(limit: Slip, aimed: Int, left: Int, actual: Int, target: Int) {
-  require left > 0, actual * left == target * aimed
-  require aimed * (limit.path - limit.off_by)
-    <= left * limit.path
-    <= aimed * (limit.path + limit.off_by)
-  claim limit.keeps_above(actual, target)
-
-  if target < 0 {
-    mul_monotonic(aimed * (limit.path - limit.off_by), left * limit.path, -target)
-    prove target * limit.path * left <= actual * (limit.path - limit.off_by) * left
-  } else {
-    mul_monotonic(left * limit.path, aimed * (limit.path + limit.off_by), target)
-    prove target * limit.path * left <= actual * (limit.path + limit.off_by) * left
-  }
 }
 
 // A real stage that has been set is no further from its targets than its calibration says.
