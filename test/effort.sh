@@ -25,9 +25,19 @@ ends_with() {
   exit 1
 }
 
-# Every design clips when its trimmer slips, so the search may say that, or give up.
-{
-  printf 'supply -5.0001V 12V\ninput 0V 5V\namplifier flip gain=-1\n'
-  resistors 12 4 1% 50
-  trimmers 20 25
-} | ends_with "1 4" "one stage that always clips"
+# Every design clips when its first trimmer slips. Nothing then narrows the search, so its lists
+# grow until it says that, or gives up.
+for stages in 1 2 16; do
+  for offset in 0 1; do
+    for values in 12 48; do
+      {
+        printf 'supply -5.0001V 12V\nreference -5V 0.1%%\n'
+        echo "input $offset $((offset + 5))"
+        echo "amplifier first gain=-1 offset=$offset"
+        for stage in $(seq 2 "$stages"); do echo "amplifier flip$stage gain=-1"; done
+        resistors "$values" 4 1% 200
+        trimmers 99 25
+      } | ends_with "1 4" "$stages clipping stages, offset $offset, E$values"
+    done
+  done
+done
