@@ -19,6 +19,9 @@ import ./trim { Precision }
 // A design only replaces another if it's better by this many cents.
 const least_improvement = 0.001
 
+// The work of finding whether one stage of a design clips, which takes exact fractions.
+const swing_steps = 500
+
 pub data Tuning { pair_cost: F64, max_steps: Int }
 
 pub type Outcome = found(design: Design, is_best: Bool) | impossible(Obstacle) | gave_up
@@ -227,6 +230,7 @@ fn Search.consider(edit self, whole: Partial) {
     (old self).has_ruled_out_all() and not (old self).can_finish(whole)
   }
 
+  @steps += whole.builds.size * swing_steps
   if @project.chain.clips(whole.calibrations) { return }
   @best =
     judge(@project, whole.builds) else panic("it's in stock, in reach and clear of the supply")

@@ -13,7 +13,7 @@ import ./tolerance { Range }
 import ./trim { Need, Precision, slip }
 
 // Work is counted in steps, and not timed, so that the same file always gives the same design.
-// These are rough costs, where weighing one trimmer for one anchor is a step.
+// These are rough costs, where weighing a trimmer for an anchor, or moving a build, is a step.
 const lookup_steps = 20
 const build_steps = 40
 
@@ -333,7 +333,7 @@ fn Workshop.fill_in(self, outline: Outline, allowance: Allowance, edit group: Gr
     if not allowance.covers(build.parts()) { continue }
     candidate = Candidate { build, score }
     if outline.site.offset is none {
-      group.add(candidate)
+      steps += group.add(candidate)
     } else if not @add_offsets(candidate, outline, allowance, edit group, edit steps) {
       break
     }
@@ -375,18 +375,24 @@ fn Workshop.add_offsets(
     if not allowance.covers(outline.parts() + fixed.parts()) { continue }
     is_promising = true
     build = Build { ..partial.build, offset: Arm { fixed, trimmer: outline.offset.trimmer } }
-    if allowance.covers(build.parts()) { group.add(Candidate { build, score }) }
+    if allowance.covers(build.parts()) { steps += group.add(Candidate { build, score }) }
   }
 
   steps += fits.looked_at + lookup_steps
   is_promising
 }
 
-fn Group.add(edit self, take candidate: Candidate) {
+// Returns the work it took, which in a long group is mostly moving the worse builds along.
+fn Group.add(edit self, take candidate: Candidate) -> Int {
   claim @has_grown_from(old self) and @accounts_for((old candidate).build)
 
-  @best.insert(@best.partition_point(other => other.score <= candidate.score), candidate)
-  if @best.size < @count { return }
-  @best.truncate(@count)
-  @ceiling = @best[@count - 1].score
+  at = @best.partition_point(other => other.score <= candidate.score)
+  steps = @best.size - at
+  @best.insert(at, candidate)
+  if @best.size >= @count {
+    @best.truncate(@count)
+    @ceiling = @best[@count - 1].score
+  }
+
+  steps
 }
