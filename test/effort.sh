@@ -41,3 +41,13 @@ for stages in 1 2 16; do
     done
   done
 done
+
+# A drawer of 5% parts, with a few precise ones that several arms would like.
+{
+  printf 'supply -15V 15V\ninput -2V 3V\nreference 5V 1%%\n'
+  printf 'amplifier shift gain=-1 offset=-5V\ndivider pad gain=0.9\n'
+  resistors 96 5 5% 1
+  for ohms in 1k 10k 20k 49k9 100k 200k; do echo "resistor $ohms 0.01% x2"; done
+  trimmers 20 25
+  trimmers 3 0.75
+} | ends_with 0 "a few precise resistors"
