@@ -42,12 +42,28 @@ for stages in 1 2 16; do
   done
 done
 
-# A drawer of 5% parts, with a few precise ones that several arms would like.
+# A large drawer, with a few precise resistors that several arms would like. A fine trimmer only
+# reaches with those, so the search looks in vain once they're taken.
+for tolerance in 1% 5%; do
+  for precise in "100k" "1k 10k 20k 49k9 100k 200k"; do
+    for copies in 1 2; do
+      {
+        printf 'supply -15V 15V\ninput -2V 3V\nreference 5V 1%%\n'
+        for copy in $(seq "$copies"); do
+          printf 'amplifier shift%s gain=-1 offset=-5V\ndivider pad%s gain=0.9\n' "$copy" "$copy"
+        done
+        resistors 96 5 "$tolerance" 1
+        for ohms in $precise; do echo "resistor $ohms 0.01% x2"; done
+        trimmers 20 25
+        trimmers 3 0.75
+      } | ends_with 0 "$copies copies, $tolerance parts, precise $precise"
+    done
+  done
+done
+
+# Many kinds of trimmer, any two of which might go with each anchor.
 {
-  printf 'supply -15V 15V\ninput -2V 3V\nreference 5V 1%%\n'
-  printf 'amplifier shift gain=-1 offset=-5V\ndivider pad gain=0.9\n'
-  resistors 96 5 5% 1
-  for ohms in 1k 10k 20k 49k9 100k 200k; do echo "resistor $ohms 0.01% x2"; done
-  trimmers 20 25
-  trimmers 3 0.75
-} | ends_with 0 "a few precise resistors"
+  printf 'supply -15V 15V\ninput -2V 3V\nreference 5V 1%%\namplifier shift gain=-1 offset=-5V\n'
+  resistors 96 5 1% 9
+  for turns in $(seq 25); do trimmers 9 "$turns"; done
+} | ends_with 0 "250 kinds of trimmer"
