@@ -70,8 +70,8 @@ direction, on the worst board, at the worst input.
 It looks for the least pitch error, but uses a second resistor only where that saves 0.05 cents,
 which `--pair-cost CENTS` changes. It stops after about a second, and says so if a better design may
 exist. `--effort 10` searches ten times as long. It always tries once to build the whole chain, which
-takes about 4 seconds for six stages and a drawer of 576 values. Time and memory grow with the square
-of the number of values.
+can add up to about a second for each stage. The time and memory that it takes to list every pair
+grow with the square of the number of values.
 
 ## How sure it is
 The proofs are about a real board, which src/circuit.stet describes by Ohm's law. Each part, the

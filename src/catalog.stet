@@ -101,10 +101,17 @@ pub type Catalog {
   // Single resistors and then pairs, each in rising order.
   pub readonly shelves: List<List<Entry>>,
   pub readonly trimmers: List<Trimmer>,
+  // The ranges that have no other network's inside them, in rising order. Wherever a network
+  // reaches a need, one of these does.
+  narrowest: List<Range>,
   // The tightest tolerance of any network.
   tightest: Tolerance,
 }
   claim every shelf in @shelves { is_shelved(shelf, @tightest) }
+  claim is_climbing(@narrowest)
+  claim every shelf in @shelves {
+    every entry in shelf { has_inside(@narrowest, entry.range) }
+  }
 
 pub spec fn Catalog.has(self, network: Network) -> Bool {
   any shelf in @shelves { holds(shelf, network) }
@@ -130,7 +137,8 @@ pub fn Catalog.new(allowance: Allowance) -> Catalog {
     }
   }
 
-  Catalog { shelves: [singles, pairs], trimmers, tightest }
+  narrowest = narrowest_of(singles + pairs)
+  Catalog { shelves: [singles, pairs], trimmers, narrowest, tightest }
 }
 
 // It has each trimmer and each network that's in stock, though a pair may be the other way round.
@@ -192,6 +200,24 @@ fn shelved(take entries: List<Entry>) -> List<Entry> {
   shelf
 }
 
+fn narrowest_of(entries: [Entry]) -> List<Range> {
+  claim is_climbing(result)
+  claim every entry in entries { has_inside(result, entry.range) }
+
+  var ranges = entries.map(entry => entry.range), kept = List<Range>()
+  ranges.sort_by_int(range => range.high)
+  for at, range in ranges {
+    invariant is_climbing(kept)
+    invariant every earlier in kept, later in ranges[at..] { earlier.high <= later.high }
+    invariant every earlier in ranges[..at] { has_inside(kept, earlier) }
+
+    if kept.last() is some(last) and last.low >= range.low { continue }
+    kept.push(range)
+  }
+
+  kept
+}
+
 fn tightest_of(entries: [Entry]) -> Tolerance {
   claim every entry in entries { is_as_wide_as(entry.range, result) }
 
@@ -209,13 +235,17 @@ fn Entry.tolerance(self) -> Int {
   Int(i128(@range.high - @range.low) * million / @twice_middle())
 }
 
-// Returns false if the track is too short for the tolerances, so that no network reaches the need.
-pub fn Catalog.may_fit(self, need: Need, track: Range) -> Bool {
-  claim every network: Network {
-    if @has(network) and need.is_reached(network.range(), track) { result }
+// The shortest track with which some network reaches the need. Returns none if they're all too
+// large.
+pub fn Catalog.least_track(self, need: Need) -> Int? {
+  claim every network: Network, track: Range {
+    if @has(network) and need.is_reached(network.range(), track) {
+      result is some(least) and least <= track.low
+    }
   }
 
-  i128(need.high() - track.low) * (million + @tightest) <= i128(need.low()) * (million - @tightest)
+  under = @narrowest[..@narrowest.partition_point(range => range.high <= need.low())]
+  need.high() - (try under.last()).low
 }
 
 // The networks that reach a need with one track. Single resistors come first, and then those that

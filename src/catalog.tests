@@ -30,7 +30,7 @@ test "single resistors come first, and then the best centered" {
     == [single(910), single(820), single(960), :series(ohms(820), ohms(100))]
 }
 
-test "the window loses no network that reaches" (seed: u64) {
+test "the window loses no network that reaches, and the least track is exact" (seed: u64) {
   var rng = random.new(seed), drawer = Drawer {}
   for _ in 0..12 {
     drawer.counts[:resistor(ohms(rng.between(100, 2000), rng.between(Int(seed % 3), 5)))] = 2
@@ -44,4 +44,5 @@ test "the window loses no network that reaches" (seed: u64) {
   expected =
     catalog.shelves.flat_map(shelf => shelf.filter(entry => need.is_reached(entry.range, track)))
   expect found.size == expected.size and expected.all(entry => found.has(entry.network))
+  expect (catalog.least_track(need) is some(least) and least <= track.low) == (expected.size > 0)
 }

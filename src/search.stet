@@ -12,7 +12,7 @@ import ./catalog { Allowance, Catalog, covered_parts_are_counted }
 import ./chain { slips_only_widen }
 import ./design { Design, Project, board_uses, judge }
 import ./parts { Arm, Network, Part }
-import ./shortlist { Candidate, Request, Workshop, lists, misses }
+import ./shortlist { Candidate, Request, Shortlist, Workshop, lists, misses }
 import ./stage { Build, Calibration, Stage, Surroundings }
 import ./trim { Precision }
 
@@ -21,6 +21,10 @@ const least_improvement = 0.001
 
 // The work of finding whether one stage of a design clips, which takes exact fractions.
 const swing_steps = 500
+
+// A shortlist may take this many steps even if the search has none left, so that the whole chain is
+// always tried once.
+const shortlist_steps = 50_000_000
 
 pub data Tuning { pair_cost: F64, max_steps: Int }
 
@@ -129,7 +133,8 @@ fn Search.floor_of(edit self, index: Int, allowance: Allowance) -> F64? {
 
   if @project.chain.stages[index].kind is :divider { return 0.0 }
   around = @project.chain.surroundings(index, none)
-  request = Request { index, around, allowance, ceiling: none, count: 1 }
+  last_step = @last_step(@max_steps / 2)  // The rest is kept for building the chain.
+  request = Request { index, around, allowance, ceiling: none, count: 1, last_step }
   prove every plan: Plan {
     if @can_follow(plan) and can_spare_all(allowance, plan.builds) {
       @workshop.can_offer(request, plan.builds[index])
@@ -138,8 +143,11 @@ fn Search.floor_of(edit self, index: Int, allowance: Allowance) -> F64? {
     amplifier_stands_alone(self, request, plan)
   }
 
-  @workshop.shortlist(request, edit @steps).first()?.score
+  shortlist = @workshop.shortlist(request, edit @steps)
+  if shortlist.is_cut { 0.0 } else { shortlist.candidates.first()?.score }
 }
+
+fn Search.last_step(self, limit: Int) -> Int { max(limit, @steps + shortlist_steps) }
 
 fn Search.extend(edit self, partial: Partial, detours: Int) {
   require detours >= 0
@@ -159,10 +167,11 @@ fn Search.extend(edit self, partial: Partial, detours: Int) {
     allowance: partial.allowance,
     ceiling: @room(partial),
     count: detours + 2,
+    last_step: @last_step(@max_steps),
   }
 
   var tried = 0
-  candidates = @workshop.shortlist(request, edit @steps)
+  Shortlist { candidates, is_cut } = @workshop.shortlist(request, edit @steps)
   prove every plan: Plan {
     if @can_follow(plan) and partial.leads_to(plan) {
       @workshop.can_offer(request, plan.builds[index])
@@ -191,6 +200,8 @@ fn Search.extend(edit self, partial: Partial, detours: Int) {
     @extend(@after(partial, request, candidate), detours - tried)
     tried += 1
   }
+
+  if is_cut { @has_left_out = true }
 }
 
 // What the next stage has to score below, for the whole design to beat the best so far.

@@ -19,6 +19,9 @@ const build_steps = 40
 
 pub data Candidate { build: Build, score: F64 }
 
+// It's cut if the steps ran out before every anchor was tried.
+pub data Shortlist { candidates: List<Candidate>, is_cut: Bool }
+
 // What stays the same throughout a search.
 pub type Workshop {
   pub readonly chain: Chain,
@@ -37,6 +40,8 @@ pub data Request {
   // Only builds that score below this are wanted, and only `count` for each choice of trimmers.
   ceiling: F64?,
   count: Int,
+  // No anchor is tried once the count of steps has passed this.
+  last_step: Int,
 }
 
 data Adjuster { trimmer: Trimmer, track: Range, slip: Int }
@@ -80,11 +85,11 @@ fn weights_of(chain: Chain) -> List<Weights> {
 // Lists the best build for each choice of trimmers, then each one's second best, and so on. That
 // puts real alternatives early, for when another stage needs a trimmer more. Adds its work to
 // `steps`.
-pub fn Workshop.shortlist(self, request: Request, edit steps: Int) -> List<Candidate> {
-  // With no ceiling, a list that's shorter than `count` leaves nothing out.
+pub fn Workshop.shortlist(self, request: Request, edit steps: Int) -> Shortlist {
+  // With no ceiling, a list that's shorter than `count` leaves nothing out, unless it's cut.
   claim every build: Build {
     if request.ceiling is none and @can_offer(request, build) {
-      result.size >= request.count or lists(result, build)
+      result.is_cut or result.candidates.size >= request.count or lists(result.candidates, build)
     }
   }
 
@@ -115,12 +120,16 @@ pub fn Workshop.shortlist(self, request: Request, edit steps: Int) -> List<Candi
         }
       }
 
+      if steps > request.last_step {
+        return Shortlist { candidates: ranked(groups), is_cut: true }
+      }
+
       steps += 1 + adjusters.size
       steps += @try_anchor(request, anchor, adjusters, edit choices, edit groups)
     }
   }
 
-  ranked(groups)
+  Shortlist { candidates: ranked(groups), is_cut: false }
 }
 
 // The catalog has the build's parts, they're in the allowance, and the stage calibrates with them.
@@ -276,6 +285,7 @@ fn Workshop.choose(
   }
 
   choices.clear()
+  least_track = @catalog.least_track(need) else return
   for at, adjuster in adjusters {
     invariant every earlier in 0..at, fixed: Network {
       if ceiling is none and @suits(need, adjusters[earlier], fixed) {
@@ -283,11 +293,9 @@ fn Workshop.choose(
       }
     }
 
-    if not need.can_bear(adjuster.slip) { continue }
+    if adjuster.track.low < least_track or not need.can_bear(adjuster.slip) { continue }
     cents = weight * F64(adjuster.slip) / F64(need.path() - adjuster.slip)
-    if not misses(cents, ceiling) and @catalog.may_fit(need, adjuster.track) {
-      choices.push(Choice { at, cents })
-    }
+    if not misses(cents, ceiling) { choices.push(Choice { at, cents }) }
   }
 }
 

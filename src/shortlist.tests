@@ -4,12 +4,17 @@ import ./stage { Stage }
 
 const values = [1000, 10_000, 22_000, 47_000, 91_000, 100_000]
 
-fn shortlist_of(stage: Stage, drawer: Drawer, count: Int, ceiling: F64 = 1e9) -> List<Candidate> {
+fn listed(stage: Stage, drawer: Drawer, count: Int, ceiling: F64, last_step: Int) -> Shortlist {
   chain = chain_of([stage])
   allowance = Allowance(drawer, 1)
-  request = Request { index: 0, around: chain.surroundings(0, none), allowance, ceiling, count }
+  around = chain.surroundings(0, none)
+  request = Request { index: 0, around, allowance, ceiling, count, last_step }
   var steps = 0
   Workshop(chain, Catalog(allowance), 0.05).shortlist(request, edit steps)
+}
+
+fn shortlist_of(stage: Stage, drawer: Drawer, count: Int, ceiling: F64 = 1e9) -> List<Candidate> {
+  listed(stage, drawer, count, ceiling, Int.max_value()).candidates
 }
 
 test "each trimmer's best build comes before any second best" {
@@ -48,4 +53,13 @@ test "the two arms don't share one trimmer" {
   stage = amplifier(1, 1, 5000)
   expect shortlist_of(stage, drawer_of(values, [20_000], 1), 1).is_empty()
   expect shortlist_of(stage, drawer_of(values, [20_000], 2), 1).size == 1
+}
+
+test "a list that runs out of steps keeps what it has, and says that it's cut" {
+  drawer = drawer_of(values, [20_000], 2)
+  whole = listed(amplifier(1, 1), drawer, 100_000, 1e9, Int.max_value())
+  short = listed(amplifier(1, 1), drawer, 100_000, 1e9, 0)
+  expect short.is_cut and not whole.is_cut
+  expect 0 < short.candidates.size < whole.candidates.size
+  expect short.candidates.all(candidate => whole.candidates.has(candidate))
 }

@@ -71,6 +71,16 @@ spec fn is_rising(shelf: [Entry]) -> Bool {
   every j in 0..shelf.size, i in 0..j { shelf[i].twice_middle() <= shelf[j].twice_middle() }
 }
 
+spec fn is_climbing(ranges: [Range]) -> Bool {
+  every j in 0..ranges.size, i in 0..j {
+    ranges[i].low <= ranges[j].low and ranges[i].high <= ranges[j].high
+  }
+}
+
+spec fn has_inside(ranges: [Range], outer: Range) -> Bool {
+  any range in ranges { outer.low <= range.low and range.high <= outer.high }
+}
+
 spec fn is_as_wide_as(range: Range, tolerance: Int) -> Bool {
   tolerance * (range.high + range.low) <= (range.high - range.low) * million
 }
