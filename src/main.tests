@@ -112,6 +112,26 @@ test "a small slip in a large offset isn't lost to rounding" with scenarios {
   with_tool(() => expect run_command("-", input: project).stdout.ends_with(": 71.93 cents\n"))
 }
 
+// The amplifier's gain matters most at 5V, where the divider has no signal, and the divider's at
+// 0V.
+test "errors at opposite ends of the input aren't added up" with scenarios {
+  project = """
+    supply -15V 15V
+    input 0V 5V
+    reference -5V 0.1%
+    amplifier flip gain=-0.5 offset=2.5V
+    divider pad gain=0.5
+    resistor 68k 1% x4
+    resistor 91k 1% x4
+    resistor 100k 1% x1
+    trimmer 20k 10% x1 turns=25
+    trimmer 10k 10% x2 turns=0.75
+    """
+  with_tool(() => {
+    expect run_command("- --pair-cost 0", input: project).stdout.ends_with(": 16.69 cents\n")
+  })
+}
+
 test "input that can't be used" with scenarios {
   with_tool(() => {
     expect run_command("x") == refusal(2, "\"x\": no such file or folder")
