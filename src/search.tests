@@ -78,8 +78,21 @@ fn all_builds(stage: Stage, resistors: [Resistor], trimmers: [Trimmer]) -> List<
   builds
 }
 
-// The lowest pitch error of any design that passes, by trying them all.
-fn best_by_brute_force(project: Project, resistors: [Resistor], trimmers: [Trimmer]) -> F64? {
+// What the search is to make least: the printed error, and a charge for each second resistor.
+fn cost_of(design: Design, pair_cost: F64) -> F64 {
+  parts = design.builds.flat_map(build => build.parts())
+  networks = design.builds.size + parts.count(part => part is :trimmer(_))
+  pairs = parts.count(part => part is :resistor(_)) - networks
+  design.worst_cents.to_float() + pair_cost * F64(pairs)
+}
+
+// The lowest cost of any design that passes, by trying them all.
+fn best_by_brute_force(
+  project: Project,
+  resistors: [Resistor],
+  trimmers: [Trimmer],
+  pair_cost: F64 = 0.0,
+) -> F64? {
   stages = project.chain.stages
   var chains: List<List<Build>> = [[]]
   for index in reverse 0..stages.size {
@@ -94,7 +107,9 @@ fn best_by_brute_force(project: Project, resistors: [Resistor], trimmers: [Trimm
     )
   }
 
-  chains.filter_map(builds => judge(project, builds)?.worst_cents.to_float()).min_by(cents => cents)
+  chains
+    .filter_map(builds => judge(project, builds).map(design => cost_of(design, pair_cost)))
+    .min_by(cents => cents)
 }
 
 test "on small drawers, it finds the best design exactly when there is one" {
@@ -193,6 +208,41 @@ test "it finds the best design with a source, a load, impedances and a close sup
   }
 
   expect possible >= 12 and clipped >= 3 and unreached >= 3
+}
+
+test "it finds the best design wherever the signal peaks, and whatever a pair costs" {
+  set_time_limit(120s)
+  var rng = random.new(5), possible = 0
+  for _ in 0..60 {
+    first = amplifier(1, rng.between(1, 2), rng.between(-2, 5) * 1000)
+    second = if rng.chance(0.5) { divider(1, 2) } else { amplifier(1, rng.between(1, 2)) }
+    resistors = rng.sample([15, 22, 33, 47, 68, 100], 3).map(value => ohms(value * 1000))
+    trimmers = rng.sample([5000, 10_000, 20_000], 2).map(value => trimmer(value))
+    var project = project_of([first, second], Drawer {})
+    project.chain.input = millivolts(rng.between(-3, 0) * 1000, rng.between(2, 5) * 1000)
+    for resistor in resistors {
+      project.drawer.counts[:resistor(resistor)] = rng.between(2, 3)
+    }
+
+    for each_trimmer in trimmers {
+      project.drawer.counts[:trimmer(each_trimmer)] = rng.between(1, 2)
+    }
+
+    pair_cost = F64(rng.below(3)) * 0.05
+    expected = best_by_brute_force(project, resistors, trimmers, pair_cost)
+    match pick(project, Tuning { ..thorough, pair_cost }) {
+      :found(design, is_best) => {
+        possible += 1
+        expect is_best
+          and expected is some(cents)
+          and cost_of(design, pair_cost).is_near(cents, 0.002)
+      }
+      :impossible(_) => expect expected is none
+      :gave_up => panic("there were steps enough")
+    }
+  }
+
+  expect possible >= 20
 }
 
 type Sketch = halve | third | invert | stretch | raise | lower
