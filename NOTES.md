@@ -31,8 +31,8 @@
   is another part. Turns are first rounded down to a whole degree.
 - Any other setting that's given twice is a mistake, as is an unknown option.
 - The printed pitch error is rounded up to a hundredth of a cent.
-- Designs within 0.001 cents of each other count as equal. The same file and options always give the
-  same design.
+- Designs within 0.001 cents of each other, by the search's estimate, count as equal. The same file
+  and options always give the same design.
 - To keep the arithmetic in range, the file is limited to resistances from 1R to 100M, tolerances up
   to 50%, voltages within 1000V, 0.1 to 1000 turns and 64 stages. The size of a gain, and of an offset
   over its reference, is from 0.0001 to 10000.

@@ -73,6 +73,11 @@ exist. `--effort 10` searches ten times as long. It always tries once to build t
 can add up to about a second for each stage. The time and memory that it takes to list every pair
 grow with the square of the number of values.
 
+It compares designs by adding up what each trimmer's slip can do alone, at each end of the input.
+That leaves out what one slip does to another, so with coarse trimmers, a design that's tens of cents
+out may be a little worse than the best: under 1% in the projects tried. The printed error leaves
+nothing out.
+
 ## How sure it is
 The proofs are about a real board, which src/circuit.stet describes by Ohm's law. Each part, the
 source, the load and the reference may be anywhere in its tolerance, and not just at the extremes.

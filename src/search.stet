@@ -1,5 +1,5 @@
-// Finds the design with the lowest total score, choosing the last stage first since it loads the
-// one before.
+// Finds the design with the lowest cost at the worse end of the input, choosing the last stage
+// first since it loads the one before.
 //
 // Stages compete for parts, so each one's best build may not be best for the chain. The search
 // makes passes that allow more and more detours, where taking a stage's second candidate is one
@@ -11,6 +11,7 @@ import ./band { Volts }
 import ./catalog { Allowance, Catalog, covered_parts_are_counted }
 import ./chain { slips_only_widen }
 import ./design { Design, Project, board_uses, judge }
+import ./ends { Ends }
 import ./parts { Arm, Network, Part }
 import ./shortlist { Candidate, Request, Shortlist, Workshop, lists, misses }
 import ./stage { Build, Calibration, Stage, Surroundings }
@@ -45,15 +46,15 @@ data Partial {
   builds: List<Build>,
   calibrations: List<Calibration>,
   allowance: Allowance,
-  score: F64,
+  cost: Ends,
 }
 
 type Search {
   project: read Project,
   workshop: read Workshop,
   max_steps: Int,
-  // For each stage, a score that none of its builds is below.
-  floors: List<F64> = [],
+  // For each stage, a cost at each end that none of its builds is below.
+  floors: List<Ends> = [],
   best: Design? = none,
   ceiling: F64? = none,
   steps: Int = 0,
@@ -75,7 +76,14 @@ pub fn pick(project: Project, tuning: Tuning) -> Outcome {
 
   chain = project.chain
   workshop = Workshop(chain, Catalog(allowance), tuning.pair_cost)
-  start = Partial { index: chain.stages.size, builds: [], calibrations: [], allowance, score: 0.0 }
+  start = Partial {
+    index: chain.stages.size,
+    builds: [],
+    calibrations: [],
+    allowance,
+    cost: Ends {},
+  }
+
   var search = Search { project, workshop, max_steps: tuning.max_steps, furthest: start.index }
   prove every builds: List<Build>, calibrations: List<Calibration> {
     if project.passes(builds, calibrations) { search.can_finish(start) }
@@ -125,7 +133,15 @@ fn plain_obstacle(project: Project, allowance: Allowance) -> Obstacle? {
 
 // An amplifier doesn't feel its load, so it can be tried alone, with the whole drawer. Returns none
 // if even that fails.
-fn Search.floor_of(edit self, index: Int, allowance: Allowance) -> F64? {
+fn Search.floor_of(edit self, index: Int, allowance: Allowance) -> Ends? {
+  Ends {
+    low: try @least_score(index, allowance, Ends { high: -F64.infinity() }),
+    high: try @least_score(index, allowance, Ends { low: -F64.infinity() }),
+  }
+}
+
+// With one of the ends of `others` infinitely good, a score is just the cost at the other.
+fn Search.least_score(edit self, index: Int, allowance: Allowance, others: Ends) -> F64? {
   claim @has_same_task(old self)
   claim every plan: Plan {
     if (old self).can_follow(plan) and can_spare_all(allowance, plan.builds) { result is not none }
@@ -134,7 +150,7 @@ fn Search.floor_of(edit self, index: Int, allowance: Allowance) -> F64? {
   if @project.chain.stages[index].kind is :divider { return 0.0 }
   around = @project.chain.surroundings(index, none)
   last_step = @last_step(@max_steps / 2)  // The rest is kept for building the chain.
-  request = Request { index, around, allowance, ceiling: none, count: 1, last_step }
+  request = Request { index, around, allowance, others, ceiling: none, count: 1, last_step }
   prove every plan: Plan {
     if @can_follow(plan) and can_spare_all(allowance, plan.builds) {
       @workshop.can_offer(request, plan.builds[index])
@@ -161,11 +177,13 @@ fn Search.extend(edit self, partial: Partial, detours: Int) {
 
   // Asking for one more than can be tried shows whether any were left out.
   index = partial.index - 1
+  others = @others(partial)
   request = Request {
     index,
     around: @project.chain.surroundings(index, partial.calibrations.first()?.gain.input),
     allowance: partial.allowance,
-    ceiling: @room(partial),
+    others,
+    ceiling: @room(others),
     count: detours + 2,
     last_step: @last_step(@max_steps),
   }
@@ -191,7 +209,7 @@ fn Search.extend(edit self, partial: Partial, detours: Int) {
       }
     }
 
-    if misses(candidate.score, @room(partial)) { continue }
+    if misses(candidate.score, @room(others)) { continue }
     if tried > detours or (tried > 0 and @steps >= @max_steps) {
       @has_left_out = true
       return
@@ -204,10 +222,15 @@ fn Search.extend(edit self, partial: Partial, detours: Int) {
   if is_cut { @has_left_out = true }
 }
 
-// What the next stage has to score below, for the whole design to beat the best so far.
-fn Search.room(self, partial: Partial) -> F64? {
-  (try @ceiling) - partial.score - @floors[..partial.index - 1].sum()
+// The least that all but the next stage will cost.
+fn Search.others(self, partial: Partial) -> Ends {
+  var cost = partial.cost
+  for floor in @floors[..partial.index - 1] { cost = cost.plus(floor) }
+  cost
 }
+
+// What the next stage has to score below, for the whole design to beat the best so far.
+fn Search.room(self, others: Ends) -> F64? { (try @ceiling) - others.worst() }
 
 fn Search.after(self, partial: Partial, request: Request, candidate: Candidate) -> Partial {
   proved require @asks_next(partial, request)
@@ -228,7 +251,7 @@ fn Search.after(self, partial: Partial, request: Request, candidate: Candidate) 
     builds: [candidate.build] + partial.builds,
     calibrations: [calibration] + partial.calibrations,
     allowance: partial.allowance.without(candidate.build.parts()),
-    score: partial.score + candidate.score,
+    cost: partial.cost.plus(@workshop.cost(request.index, candidate.build, calibration)),
   }
 }
 
@@ -245,7 +268,7 @@ fn Search.consider(edit self, whole: Partial) {
   if @project.chain.clips(whole.calibrations) { return }
   @best =
     judge(@project, whole.builds) else panic("it's in stock, in reach and clear of the supply")
-  @ceiling = whole.score - least_improvement
+  @ceiling = whole.cost.worst() - least_improvement
 }
 
 fn Search.outcome(self) -> Outcome {

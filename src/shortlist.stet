@@ -1,16 +1,18 @@
 // The most promising builds for one stage.
 //
-// A build's score is in cents, and lower is better. It's the pitch error that each of its trimmers
-// can cause alone, plus a charge for each pair of resistors, so that pairs are used only where they
-// help. The error depends on the anchor and the trimmers, and not on the arms' fixed networks.
+// A build's cost is in cents. It's the pitch error that each of its trimmers can cause alone, plus
+// a charge for each pair of resistors, so that pairs are used only where they help. The error
+// depends on the anchor and the trimmers, and not on the arms' fixed networks. A build's score is
+// how much it adds to the chain's cost at the worse end of the input, and lower is better.
 part proofs/shortlist
 
 import ./catalog { Allowance, Catalog, Entry, holds }
 import ./chain { Chain, cents_per_octave }
+import ./ends { Ends, both }
 import ./parts { Arm, Network, Part, Trimmer }
-import ./stage { Build, Surroundings }
+import ./stage { Build, Calibration, Surroundings }
 import ./tolerance { Range }
-import ./trim { Need, Precision, slip }
+import ./trim { Need, Precision, Slip, slip }
 
 // Work is counted in steps, and not timed, so that the same file always gives the same design.
 // These are rough costs, where weighing a trimmer for an anchor, or moving a build, is a step.
@@ -31,12 +33,14 @@ pub type Workshop {
 }
 
 // The cents of pitch error if a stage's gain, or its offset, were off by its own size.
-data Weights { gain: F64, offset: F64 }
+data Weights { gain: Ends, offset: Ends }
 
 pub data Request {
   index: Int,
   around: Surroundings,
   allowance: Allowance,
+  // What the other stages cost.
+  others: Ends,
   // Only builds that score below this are wanted, and only `count` for each choice of trimmers.
   ceiling: F64?,
   count: Int,
@@ -46,7 +50,7 @@ pub data Request {
 
 data Adjuster { trimmer: Trimmer, track: Range, slip: Int }
 
-// A trimmer that may suit an arm, by its position in the catalog, and the error that it causes.
+// A trimmer that may suit an arm, by its position in the catalog, and what it adds to the score.
 data Choice { at: Int, cents: F64 }
 
 data Choices { gain: List<Choice> = [], offset: List<Choice> = [] }
@@ -68,18 +72,34 @@ pub fn Workshop.new(chain: Chain, take catalog: Catalog, pair_cost: F64) -> Work
 }
 
 fn weights_of(chain: Chain) -> List<Weights> {
-  var weights = List<Weights>(), peak = F64(max(chain.input.low.abs(), chain.input.high.abs()))
+  var weights = List<Weights>(), is_inverted = false
+  var signal = Ends { low: F64(chain.input.low).abs(), high: F64(chain.input.high).abs() }
   for index, swing in chain.ideal_swings() {
-    shift = F64(chain.stages[index].offset()?.shift else 0).abs()
+    stage = chain.stages[index]
+    shift = both(F64(stage.offset()?.shift else 0).abs())
     weights.push(Weights {
-      gain: peak / chain.octave_after(index).to_float() * F64(cents_per_octave),
-      offset: shift / chain.octave_after(index + 1).to_float() * F64(cents_per_octave),
+      gain: signal.times(F64(cents_per_octave) / chain.octave_after(index).to_float()),
+      offset: shift.times(F64(cents_per_octave) / chain.octave_after(index + 1).to_float()),
     })
 
-    peak = max(swing.low.to_float().abs(), swing.high.to_float().abs())
+    if stage.kind is :amplifier(_) { is_inverted = not is_inverted }
+    (low, high) = if is_inverted { (swing.high, swing.low) } else { (swing.low, swing.high) }
+    signal = Ends { low: low.to_float().abs(), high: high.to_float().abs() }
   }
 
   weights
+}
+
+pub fn Workshop.cost(self, index: Int, build: Build, calibration: Calibration) -> Ends {
+  (weights, slips) = (@weights[index], calibration.slips())
+  offset_charge = if build.offset is some(arm) { @charge(arm.fixed) } else { 0.0 }
+  both(@charge(build.anchor) + @charge(build.gain.fixed) + offset_charge)
+    .plus(error_of(slips.gain, weights.gain))
+    .plus(error_of(slips.offset, weights.offset))
+}
+
+fn error_of(slipped: Slip, weight: Ends) -> Ends {
+  weight.times(F64(slipped.off_by) / F64(slipped.shortest()))
 }
 
 // Lists the best build for each choice of trimmers, then each one's second best, and so on. That
@@ -181,12 +201,12 @@ fn Workshop.try_anchor(
   weights = @weights[request.index]
   gain_need = stage.gain_need(anchor.range, request.around)
   if not gain_need.can_bear(0) { return 0 }
-  @choose(adjusters, gain_need, weights.gain, request.ceiling, edit choices.gain)
+  @choose(adjusters, gain_need, weights.gain, request, edit choices.gain)
   if choices.gain.is_empty() { return 0 }
 
   offset_need = stage.offset().map(offset => offset.need(anchor.range))
   if offset_need is some(need) {
-    @choose(adjusters, need, weights.offset, request.ceiling, edit choices.offset)
+    @choose(adjusters, need, weights.offset, request, edit choices.offset)
   } else {
     choices.offset.clear()
     choices.offset.push(Choice { at: 0, cents: 0.0 })
@@ -274,12 +294,12 @@ fn Workshop.choose(
   self,
   adjusters: [Adjuster],
   need: Need,
-  weight: F64,
-  ceiling: F64?,
+  weight: Ends,
+  request: Request,
   edit choices: List<Choice>,
 ) {
   claim every at in 0..adjusters.size, fixed: Network {
-    if ceiling is none and @suits(need, adjusters[at], fixed) {
+    if request.ceiling is none and @suits(need, adjusters[at], fixed) {
       any choice in choices { choice.at == at }
     }
   }
@@ -288,14 +308,14 @@ fn Workshop.choose(
   least_track = @catalog.least_track(need) else return
   for at, adjuster in adjusters {
     invariant every earlier in 0..at, fixed: Network {
-      if ceiling is none and @suits(need, adjusters[earlier], fixed) {
+      if request.ceiling is none and @suits(need, adjusters[earlier], fixed) {
         any choice in choices { choice.at == earlier }
       }
     }
 
     if adjuster.track.low < least_track or not need.can_bear(adjuster.slip) { continue }
-    cents = weight * F64(adjuster.slip) / F64(need.path() - adjuster.slip)
-    if not misses(cents, ceiling) { choices.push(Choice { at, cents }) }
+    cents = request.others.rise(error_of(Slip { path: need.path(), off_by: adjuster.slip }, weight))
+    if not misses(cents, request.ceiling) { choices.push(Choice { at, cents }) }
   }
 }
 

@@ -8,7 +8,7 @@ fn listed(stage: Stage, drawer: Drawer, count: Int, ceiling: F64, last_step: Int
   chain = chain_of([stage])
   allowance = Allowance(drawer, 1)
   around = chain.surroundings(0, none)
-  request = Request { index: 0, around, allowance, ceiling, count, last_step }
+  request = Request { index: 0, around, allowance, others: Ends {}, ceiling, count, last_step }
   var steps = 0
   Workshop(chain, Catalog(allowance), 0.05).shortlist(request, edit steps)
 }
