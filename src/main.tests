@@ -72,6 +72,17 @@ test "one board more, or a lower supply, and no design passes" with scenarios {
   })
 }
 
+test "an impedance that can't be met is given as the reason" with scenarios {
+  project = inverter.replace("gain=-1", "gain=-1 impedance=1k..2k")
+  with_tool(
+    () => expect run_command("-", input: project) == refusal(
+      1,
+      "no design passes: no parts that are stocked for 1 board let flip reach its targets at every "
+        + "tolerance extreme, with trimmers fine enough to set and each impedance in its range",
+    )
+  )
+}
+
 test "giving up isn't reported as impossible" with scenarios {
   with_tool(() => {
     expect run_command("- --effort 0", input: contested)
