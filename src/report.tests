@@ -1,6 +1,9 @@
+import random
 import ./design { judge }
-import ./samples { amplifier, arm, chain_of, divider, drawer_of, ohms, single, trimmer }
+import ./samples { amplifier, arm, chain_of, divider, drawer_of, ohm, ohms, single, trimmer }
+import ./search { Tuning, pick }
 import ./stage { Build }
+import ./tolerance { Range }
 
 // The positions and the error were worked by hand. The divider's leg is 10k with 100k across it, or
 // 9,091 ohms.
@@ -66,4 +69,48 @@ test "each obstacle is explained" {
   expect obstacle_text(project, :out_of_reach(0)).contains("for 2 boards let amplifier reach")
   expect obstacle_text(project, :no_combination(0)).contains("that are left let amplifier reach")
   expect obstacle_text(project, :clips_when_slipped).contains("5 degrees off")
+}
+
+const thorough = Tuning { pair_cost: 0.05, max_steps: 1_000_000_000 }
+
+fn has_design(project: Project) -> Bool { pick(project, thorough) is :found(_, _) }
+
+test "if dropping a condition would let a design pass, the reason names it" {
+  var rng = random.new(6), by_impedance = 0, by_slip = 0
+  for _ in 0..200 {
+    stages = List.filled_by(rng.between(1, 2), _ => if rng.chance(0.5) {
+      divider(1, 2)
+    } else {
+      amplifier(1, 1)
+    })
+
+    var free = Project {
+      chain: chain_of(stages),
+      drawer: drawer_of([9100, 10_000, 100_000], [], 2),
+    }
+
+    free.drawer.counts[:trimmer(trimmer(2000 * 10.pow(rng.below(4)), turns: 1))] = 2
+    free.chain.limits.low = -5_000_000 - rng.between(1, 100_000)
+
+    var project = copy free
+    for edit stage in project.chain.stages {
+      low = rng.between(1, 100) * 1000 * ohm
+      if rng.chance(0.5) { stage.impedance = Range { low, high: 2 * low } }
+    }
+
+    :impossible(obstacle) = pick(project, thorough) else continue
+    reason = obstacle_text(project, obstacle)
+    if has_design(free) {
+      by_impedance += 1
+      expect reason.contains("impedance")
+    }
+
+    project.chain.precision = 0
+    if has_design(project) {
+      by_slip += 1
+      expect reason.contains("fine enough") or reason.contains("degrees off")
+    }
+  }
+
+  expect by_impedance >= 10 and by_slip >= 10
 }
