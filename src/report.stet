@@ -40,13 +40,22 @@ pub fn obstacle_text(project: Project, obstacle: Obstacle) -> Text {
     :too_few_resistors(needed) =>
       "a board needs at least {needed} resistors, " + "and the drawer can't supply that for {run}"
     :out_of_reach(index) => "no parts that are stocked for {run} let {chain.stages[index].name} "
-      + "reach its targets at every tolerance extreme"
+      + reach_text(chain.stages[index..=index])
     :no_combination(index) => "however the later stages are built, no parts that are left let "
-      + "{chain.stages[index].name} reach its targets at every tolerance extreme"
-    :clips_when_slipped => "every design that reaches its targets could clip, "
-      + "with its trimmers left {chain.precision.with_noun("degree", "degrees")} off"
+      + "{chain.stages[index].name} {reach_text(chain.stages[index..])}"
+    :clips_when_slipped => "every design that reaches its targets"
+      + (if has_impedance(chain.stages) { " and keeps each impedance in its range" } else { "" })
+      + " could clip, with its trimmers left {chain.precision.with_noun("degree", "degrees")} off"
   }
 }
+
+// The search doesn't say which condition these stages couldn't meet, so this names them all.
+fn reach_text(stages: [Stage]) -> Text {
+  "reach its targets at every tolerance extreme, with trimmers fine enough to set"
+    + if has_impedance(stages) { " and each impedance in its range" } else { "" }
+}
+
+fn has_impedance(stages: [Stage]) -> Bool { stages.any(stage => stage.impedance is not none) }
 
 fn stage_section(chain: Chain, design: Design, index: Int) -> Text {
   stage = chain.stages[index]
