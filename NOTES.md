@@ -4,11 +4,22 @@
 - SPEC.md doesn't say how finely a trimmer can be set, and with a perfect hand the pitch error would
   always be zero. Here the error comes from leaving each trimmer a few degrees off.
 - Does "without an amplifier hitting its supply limit" cover a board that isn't calibrated yet? Here
-  it doesn't: an amplifier may clip while a trimmer is far from its setting.
-- SPEC.md sets no largest pitch error, so none fails a design. It's printed for the builder to judge.
+  it doesn't, even at the printed start positions. An inverter of 82k and 100k at 5%, with a 50k
+  trimmer, passes for 0V to 10V and limits of 10.5V, but may start at 11.2V. It has to be set with a
+  smaller input. Refusing such designs would be safer, but would refuse boards that work.
+- SPEC.md sets no largest pitch error, so none fails a design, even at thousands of cents. It's
+  printed for the builder to judge.
 - Should a design that would only just work count as existing, for rule 5? Here it may not: the check
   takes each range's worst end, even where no one board has them all, and lets a trimmer slip past
-  its end stop.
+  its end stop. An inverter of 99k7 and 100k at 0.1%, with a 100k trimmer of 0.75 turns, can't make
+  more than 5.03V of 5V, yet it's refused for a limit of 5.05V. This takes a trimmer that's set
+  within `precision` of its end.
+- Should a stage have a least impedance by default? Here it hasn't, so a large drawer can give an
+  amplifier a 200R input, or a divider one of 90R, which a real amplifier couldn't drive.
+- Should a supply that leaves out ground, such as `supply 2V 12V`, be refused? Here only outputs are
+  checked against it, though each amplifier's inputs are at ground.
+- Should the search go on past its effort while it has no design? Here it gives up and says so. With
+  hundreds of values, that can be after one try at a chain for which `--effort 30` finds a design.
 
 ## Rules that must always hold
 1. The parts list never uses more of a value than my drawer holds, for the whole production run.

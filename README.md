@@ -63,8 +63,9 @@ offset also have a trimmer in series, wired as a variable resistor.
 
 Calibrate with the whole chain connected, and the last stage first. Set a gain by the change in that
 stage's output over the change in its input, where the first stage's input is the source's unloaded
-voltage. The pitch error is what's left when every trimmer is off by `precision` in the worst
-direction, on the worst board, at the worst input.
+voltage. Set an offset by that stage's output while its input is at 0V. An amplifier may clip until
+it and the stages before it are set, so keep the signal small. The pitch error is what's left when
+every trimmer is off by `precision` in the worst direction, on the worst board, at the worst input.
 
 ## The search
 It looks for the least pitch error, but uses a second resistor only where that saves 0.05 cents,
@@ -104,13 +105,15 @@ way.
 - They end at the design's figures, apart from the pitch error's line. Writing the rest of the report
   is only tested, and it rounds swings and impedances to the nearest place shown.
 - "Passes" means the program's own check, which takes the worst end of each range and rounds
-  resistances outward. So it may refuse a design that would only just work. That it's no stricter
-  than it needs to be, and that the pitch error isn't overstated, are only tested. Those tests use a
-  model of a bench, which calibrates and plays one or two stages at every tolerance corner.
+  resistances outward. It also lets a trimmer slip past its end stop. So it may refuse a design that
+  would only just work. That it's no stricter than it needs to be, and that the pitch error isn't
+  overstated, are only tested. Those tests use a model of a bench, which calibrates and plays one or
+  two stages at every tolerance corner.
 - They're about runs that end with an answer. That the program doesn't crash is only tested, at the
   ends of every input range.
 
 **Only tested,** besides those: that the design is the best one (against trying every design, on
-small drawers), the reason that's given when none passes, and the trimmer positions.
+small drawers with multi-turn trimmers), the time that the search takes, the reason that's given when
+none passes, and the trimmer positions.
 
 **Checked on every run:** the search's design goes through the full check again before it's printed.
