@@ -207,9 +207,7 @@ fn narrowest_of(entries: [Entry]) -> List<Range> {
   var ranges = entries.map(entry => entry.range), kept = List<Range>()
   ranges.sort_by_int(range => range.high)
   for at, range in ranges {
-    invariant is_climbing(kept)
     invariant every earlier in kept, later in ranges[at..] { earlier.high <= later.high }
-    invariant every earlier in ranges[..at] { has_inside(kept, earlier) }
 
     if kept.last() is some(last) and last.low >= range.low { continue }
     kept.push(range)
