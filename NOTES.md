@@ -1,25 +1,7 @@
 # Notes
 
 ## Open questions
-- SPEC.md doesn't say how finely a trimmer can be set, and with a perfect hand the pitch error would
-  always be zero. Here the error comes from leaving each trimmer a few degrees off.
-- Does "without an amplifier hitting its supply limit" cover a board that isn't calibrated yet? Here
-  it doesn't, even at the printed start positions. An inverter of 82k and 100k at 5%, with a 50k
-  trimmer, passes for 0V to 10V and limits of 10.5V, but may start at 11.2V. It has to be set with a
-  smaller input. Refusing such designs would be safer, but would refuse boards that work.
-- SPEC.md sets no largest pitch error, so none fails a design, even at thousands of cents. It's
-  printed for the builder to judge.
-- Should a design that would only just work count as existing, for rule 5? Here it may not: the check
-  takes each range's worst end, even where no one board has them all, and lets a trimmer slip past
-  its end stop. An inverter of 99k7 and 100k at 0.1%, with a 100k trimmer of 0.75 turns, can't make
-  more than 5.03V of 5V, yet it's refused for a limit of 5.05V. This takes a trimmer that's set
-  within `precision` of its end.
-- Should a stage have a least impedance by default? Here it hasn't, so a large drawer can give an
-  amplifier a 200R input, or a divider one of 90R, which a real amplifier couldn't drive.
-- Should a supply that leaves out ground, such as `supply 2V 12V`, be refused? Here only outputs are
-  checked against it, though each amplifier's inputs are at ground.
-- Should the search go on past its effort while it has no design? Here it gives up and says so. With
-  hundreds of values, that can be after one try at a chain for which `--effort 30` finds a design.
+None.
 
 ## Rules that must always hold
 1. The parts list never uses more of a value than my drawer holds, for the whole production run.
@@ -30,11 +12,32 @@
 4. No calibrated board is further out of tune than the worst pitch error that's printed.
 5. I'm told that no design exists only if none does. A search that gave up says so.
 6. If I give a stage an impedance range, every calibrated board is in it, even with its trimmers
-   left `precision` off.
+   left `precision` off. A fixed stage that I give none has 10k to 1M.
+7. If a design passes, every fixed stage is within its allowance on every calibrated board, even with
+   the trimmers left `precision` off.
 
 ## Other rules
-- Every stage has its own gain trimmer, and every offset has another. No stage is left untrimmed, and
-  no trimmer is used without a fixed resistor.
+- A stage that isn't fixed has its own gain trimmer, and another for any offset. No trimmer is used
+  without a fixed resistor.
+- A trimmer is set for its whole group: its stage, the fixed stages up to the next trimmed one, and
+  for the first group, those at the start of the chain. It has to reach wherever the fixed parts
+  really fall, and needn't cover unused allowance.
+- An offset trimmer can't change its offset's sign. If the fixed stages' errors could call for that,
+  it doesn't reach.
+- A group's gain has the same limits as a stage's, and the mistake is reported on its trimmed stage's
+  line. A chain with no trimmed stage has no group, so its whole gain has no limit.
+- A trimmer's share of the pitch error comes from leaving it a few degrees off, since a perfect hand
+  would leave none.
+- No pitch error is too large to pass. It's printed for the builder to judge.
+- Clipping is judged on calibrated boards only. A board may clip at the printed start positions, and
+  then has to be set with a smaller input.
+- Rule 5 is about the program's own check, so a design that would only just work may not count. The
+  check takes each range's worst end, even where no one board has them all, and lets a trimmer slip
+  past its end stop. But a tolerance that a trimmer cancels doesn't count in the pitch error, or in
+  its group's output.
+- A trimmed stage has no impedance range by default, so a large drawer may give it a 90R input.
+- A supply may leave out ground, as `supply 2V 12V` does. Only outputs are checked against it.
+- The search stops at its effort even if it has no design yet, and says that it gave up.
 - A trimmer is taken to go right down to zero ohms, and a design may use all of its travel.
 - A trimmer isn't used where a slip would be as large as its stage's whole input resistance, or its
   offset arm's.
