@@ -63,7 +63,7 @@ data Site { anchor: Network, gain: Need, offset: Need? }
 data Outline { site: Site, gain: Adjuster, offset: Adjuster, score: F64 }
 
 // The best builds so far that use the same trimmers, best first.
-data Group { best: List<Candidate> = [], ceiling: F64?, count: Int }
+data Ranking { best: List<Candidate> = [], ceiling: F64?, count: Int }
 
 pub fn Workshop.new(chain: Chain, take catalog: Catalog, pair_cost: F64) -> Workshop {
   claim identical(result.chain, chain) and identical(result.catalog, old catalog)
@@ -114,42 +114,42 @@ pub fn Workshop.shortlist(self, request: Request, edit steps: Int) -> Shortlist 
   }
 
   adjusters = @adjusters(request.allowance)
-  empty = Group { ceiling: request.ceiling, count: request.count }
-  var groups = List.filled(adjusters.size * adjusters.size, empty), choices = Choices {}
+  empty = Ranking { ceiling: request.ceiling, count: request.count }
+  var rankings = List.filled(adjusters.size * adjusters.size, empty), choices = Choices {}
 
-  // Larger anchors are more accurate, so they fill the groups soonest.
+  // Larger anchors are more accurate, so they fill the rankings soonest.
   for done, shelf in @catalog.shelves {
-    invariant if request.ceiling is none { are_sound(groups, request.count) }
+    invariant if request.ceiling is none { are_sound(rankings, request.count) }
     invariant every earlier in @catalog.shelves[..done], build: Build {
       if request.ceiling is none and @can_offer(request, build) and holds(earlier, build.anchor) {
-        account_for(groups, build)
+        account_for(rankings, build)
       }
     }
 
-    spec before = groups
+    spec before = rankings
     for at, anchor in reverse shelf {
       invariant every build: Build {
-        if account_for(before, build) { account_for(groups, build) }
+        if account_for(before, build) { account_for(rankings, build) }
       }
 
       invariant every build: Build {
         if request.ceiling is none
             and @can_offer(request, build)
             and holds(shelf[at..], build.anchor) {
-          account_for(groups, build)
+          account_for(rankings, build)
         }
       }
 
       if steps > request.last_step {
-        return Shortlist { candidates: ranked(groups), is_cut: true }
+        return Shortlist { candidates: ranked(rankings), is_cut: true }
       }
 
       steps += 1 + adjusters.size
-      steps += @try_anchor(request, anchor, adjusters, edit choices, edit groups)
+      steps += @try_anchor(request, anchor, adjusters, edit choices, edit rankings)
     }
   }
 
-  Shortlist { candidates: ranked(groups), is_cut: false }
+  Shortlist { candidates: ranked(rankings), is_cut: false }
 }
 
 // The catalog has the build's parts, they're in the allowance, and the stage calibrates with them.
@@ -180,20 +180,21 @@ fn Workshop.adjusters(self, allowance: Allowance) -> List<Adjuster> {
   adjusters
 }
 
-// Adds the builds with this anchor that are good enough for their groups. Returns the work it took.
+// Adds the builds with this anchor that are good enough for their rankings. Returns the work it
+// took.
 fn Workshop.try_anchor(
   self,
   request: Request,
   anchor: Entry,
   adjusters: [Adjuster],
   edit choices: Choices,
-  edit groups: [Group],
+  edit rankings: [Ranking],
 ) -> Int {
   proved require @has_adjusters(request.allowance, adjusters)
-  claim have_grown(old groups, groups)
+  claim have_grown(old rankings, rankings)
   claim every build: Build {
     if request.ceiling is none and @can_offer(request, build) and build.anchor == anchor.network {
-      account_for(groups, build)
+      account_for(rankings, build)
     }
   }
 
@@ -219,7 +220,7 @@ fn Workshop.try_anchor(
     }
   }
 
-  @try_trimmers(site, request.allowance, adjusters, choices, edit groups)
+  @try_trimmers(site, request.allowance, adjusters, choices, edit rankings)
 }
 
 fn Workshop.try_trimmers(
@@ -228,58 +229,58 @@ fn Workshop.try_trimmers(
   allowance: Allowance,
   adjusters: [Adjuster],
   choices: Choices,
-  edit groups: [Group],
+  edit rankings: [Ranking],
 ) -> Int {
-  claim have_grown(old groups, groups)
+  claim have_grown(old rankings, rankings)
   claim every build: Build {
     if @completes(site, allowance, build) and choices.include(adjusters, build) {
-      account_for(groups, build)
+      account_for(rankings, build)
     }
   }
 
   var steps = 0
   for gain in choices.gain {
-    invariant have_grown(old groups, groups)
+    invariant have_grown(old rankings, rankings)
 
-    spec before = groups
+    spec before = rankings
     for j, offset in choices.offset {
-      invariant have_grown(before, groups)
+      invariant have_grown(before, rankings)
       invariant every build: Build {
         if @completes(site, allowance, build)
             and gain.suits(adjusters, build.gain)
             and offers_offset(choices.offset[..j], adjusters, build) {
-          account_for(groups, build)
+          account_for(rankings, build)
         }
       }
 
       steps += 1
       score = @charge(site.anchor) + gain.cents + offset.cents
-      edit group = groups[gain.at * adjusters.size + offset.at]
-      if misses(score, group.ceiling) { continue }
+      edit ranking = rankings[gain.at * adjusters.size + offset.at]
+      if misses(score, ranking.ceiling) { continue }
       outline = Outline { site, gain: adjusters[gain.at], offset: adjusters[offset.at], score }
-      steps += @fill_in(outline, allowance, edit group)
+      steps += @fill_in(outline, allowance, edit ranking)
     }
   }
 
   steps
 }
 
-fn ranked(groups: [Group]) -> List<Candidate> {
-  claim every group in groups { result.size >= group.best.size }
-  claim every group in groups, build: Build {
-    if lists(group.best, build) { lists(result, build) }
+fn ranked(rankings: [Ranking]) -> List<Candidate> {
+  claim every ranking in rankings { result.size >= ranking.best.size }
+  claim every ranking in rankings, build: Build {
+    if lists(ranking.best, build) { lists(result, build) }
   }
 
   var ranks = List<(Int, Candidate)>()
-  for at, group in groups {
-    invariant every earlier in groups[..at] { ranks.size >= earlier.best.size }
-    invariant every earlier in groups[..at], build: Build {
+  for at, ranking in rankings {
+    invariant every earlier in rankings[..at] { ranks.size >= earlier.best.size }
+    invariant every earlier in rankings[..at], build: Build {
       if lists(earlier.best, build) {
         any pair in ranks { pair.1.build == build }
       }
     }
 
-    for rank, candidate in group.best { ranks.push((rank, candidate)) }
+    for rank, candidate in ranking.best { ranks.push((rank, candidate)) }
   }
 
   ranks.sort_by(((rank, candidate)) => (rank, candidate.score))
@@ -331,27 +332,27 @@ fn Outline.parts(self) -> List<Part> {
   parts
 }
 
-// Adds the builds with this outline that are good enough for the group. Returns the work it took.
+// Adds the builds with this outline that are good enough for the ranking. Returns the work it took.
 // Networks are offered cheapest first, so each loop can end at the first that costs too much.
-fn Workshop.fill_in(self, outline: Outline, allowance: Allowance, edit group: Group) -> Int {
-  claim group.has_grown_from(old group)
+fn Workshop.fill_in(self, outline: Outline, allowance: Allowance, edit ranking: Ranking) -> Int {
+  claim ranking.has_grown_from(old ranking)
   claim every build: Build {
-    if @fills(outline, allowance, build) { group.accounts_for(build) }
+    if @fills(outline, allowance, build) { ranking.accounts_for(build) }
   }
 
   if not allowance.covers(outline.parts()) { return build_steps }
 
   var steps = build_steps, fits = @catalog.fits(outline.site.gain, outline.gain.track)
   while fits.next() is some(fixed) {
-    invariant group.has_grown_from(old group)
+    invariant ranking.has_grown_from(old ranking)
     invariant every build: Build {
       if @fills(outline, allowance, build) {
-        group.accounts_for(build) or fits.has(build.gain.fixed)
+        ranking.accounts_for(build) or fits.has(build.gain.fixed)
       }
     }
 
     score = outline.score + @charge(fixed)
-    if misses(score, group.ceiling) { break }
+    if misses(score, ranking.ceiling) { break }
     build = Build {
       anchor: outline.site.anchor,
       gain: Arm { fixed, trimmer: outline.gain.trimmer },
@@ -361,8 +362,8 @@ fn Workshop.fill_in(self, outline: Outline, allowance: Allowance, edit group: Gr
     if not allowance.covers(build.parts()) { continue }
     candidate = Candidate { build, score }
     if outline.site.offset is none {
-      steps += group.add(candidate)
-    } else if not @add_offsets(candidate, outline, allowance, edit group, edit steps) {
+      steps += ranking.add(candidate)
+    } else if not @add_offsets(candidate, outline, allowance, edit ranking, edit steps) {
       break
     }
   }
@@ -378,13 +379,13 @@ fn Workshop.add_offsets(
   partial: Candidate,
   outline: Outline,
   allowance: Allowance,
-  edit group: Group,
+  edit ranking: Ranking,
   edit steps: Int,
 ) -> Bool {
-  claim group.has_grown_from(old group)
+  claim ranking.has_grown_from(old ranking)
   claim every build: Build {
     if @fills(outline, allowance, build) and (extends(build, partial.build) or not result) {
-      group.accounts_for(build)
+      ranking.accounts_for(build)
     }
   }
 
@@ -393,25 +394,25 @@ fn Workshop.add_offsets(
   while fits.next() is some(fixed) {
     invariant every build: Build {
       if @fills(outline, allowance, build) and (extends(build, partial.build) or not is_promising) {
-        group.accounts_for(build) or (build.offset is some(arm) and fits.has(arm.fixed))
+        ranking.accounts_for(build) or (build.offset is some(arm) and fits.has(arm.fixed))
       }
     }
 
     score = partial.score + @charge(fixed)
-    if misses(score, group.ceiling) { break }
+    if misses(score, ranking.ceiling) { break }
     steps += build_steps
     if not allowance.covers(outline.parts() + fixed.parts()) { continue }
     is_promising = true
     build = Build { ..partial.build, offset: Arm { fixed, trimmer: outline.offset.trimmer } }
-    if allowance.covers(build.parts()) { steps += group.add(Candidate { build, score }) }
+    if allowance.covers(build.parts()) { steps += ranking.add(Candidate { build, score }) }
   }
 
   steps += fits.looked_at + lookup_steps
   is_promising
 }
 
-// Returns the work it took, which in a long group is mostly moving the worse builds along.
-fn Group.add(edit self, take candidate: Candidate) -> Int {
+// Returns the work it took, which in a long ranking is mostly moving the worse builds along.
+fn Ranking.add(edit self, take candidate: Candidate) -> Int {
   claim @has_grown_from(old self) and @accounts_for((old candidate).build)
 
   at = @best.partition_point(other => other.score <= candidate.score)

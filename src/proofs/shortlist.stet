@@ -71,15 +71,15 @@ spec fn Choices.include(self, adjusters: [Adjuster], build: Build) -> Bool {
   offers(@gain, adjusters, build.gain) and offers_offset(@offset, adjusters, build)
 }
 
-// A group may leave a build out only once it has a ceiling.
-spec fn Group.accounts_for(self, build: Build) -> Bool {
+// A ranking may leave a build out only once it has a ceiling.
+spec fn Ranking.accounts_for(self, build: Build) -> Bool {
   @ceiling is not none or lists(@best, build)
 }
 
-// A group that starts with no ceiling gets one only when it's full.
-spec fn Group.is_sound(self) -> Bool { @ceiling is none or @best.size >= @count }
+// A ranking that starts with no ceiling gets one only when it's full.
+spec fn Ranking.is_sound(self) -> Bool { @ceiling is none or @best.size >= @count }
 
-spec fn Group.has_grown_from(self, before: Group) -> Bool {
+spec fn Ranking.has_grown_from(self, before: Ranking) -> Bool {
   @count == before.count
     and (if before.is_sound() { @is_sound() })
     and (if before.ceiling is not none { @ceiling is not none })
@@ -88,14 +88,15 @@ spec fn Group.has_grown_from(self, before: Group) -> Bool {
     }
 }
 
-spec fn account_for(groups: [Group], build: Build) -> Bool {
-  any group in groups { group.accounts_for(build) }
+spec fn account_for(rankings: [Ranking], build: Build) -> Bool {
+  any ranking in rankings { ranking.accounts_for(build) }
 }
 
-spec fn are_sound(groups: [Group], count: Int) -> Bool {
-  every group in groups { group.count == count and group.is_sound() }
+spec fn are_sound(rankings: [Ranking], count: Int) -> Bool {
+  every ranking in rankings { ranking.count == count and ranking.is_sound() }
 }
 
-spec fn have_grown(before: [Group], groups: [Group]) -> Bool {
-  groups.size == before.size and every at, group in groups { group.has_grown_from(before[at]) }
+spec fn have_grown(before: [Ranking], rankings: [Ranking]) -> Bool {
+  rankings.size == before.size
+    and every at, ranking in rankings { ranking.has_grown_from(before[at]) }
 }
