@@ -1,0 +1,107 @@
+// A gain or a voltage that differs from board to board, between two exact fractions. A chain of
+// gains can be too large or too small for an Int, and rounding could add to a printed error.
+import big { Integer }
+import ./fraction { Fraction }
+import ./tolerance { Range }
+
+// From `low / over` to `high / over`.
+pub data Span { low: Integer, high: Integer, over: Integer } where over.sign() > 0
+
+pub fn Span.new(low: Int, high: Int, over: Int = 1) -> Span {
+  Span { low: Integer.from_int(low), high: Integer.from_int(high), over: Integer.from_int(over) }
+}
+
+pub fn exact(top: Int, over: Int = 1) -> Span { Span(top, top, over) }
+
+pub fn span_of(range: Range) -> Span { Span(range.low, range.high) }
+
+// From `low_top / low_over` to `high_top / high_over`.
+pub fn between(low_top: Int, low_over: Int, high_top: Int, high_over: Int) -> Span {
+  require low_over > 0 and high_over > 0
+
+  Span {
+    low: Integer.from_int(low_top).mul_int(high_over),
+    high: Integer.from_int(high_top).mul_int(low_over),
+    over: Integer.from_int(low_over).mul_int(high_over),
+  }
+}
+
+pub fn quotient(top: Range, bottom: Range) -> Span {
+  between(top.low, bottom.high, top.high, bottom.low)
+}
+
+pub fn Span.lowest(self) -> Fraction { Fraction { top: @low, bottom: @over } }
+pub fn Span.highest(self) -> Fraction { Fraction { top: @high, bottom: @over } }
+
+// How far it gets from zero, for estimates.
+pub fn Span.reach(self) -> F64 { max(-@lowest().to_float(), @highest().to_float()) }
+
+pub fn Span.is_zero(self) -> Bool { @low.is_zero() and @high.is_zero() }
+
+pub fn Span.negated(self) -> Span { Span { low: @high.neg(), high: @low.neg(), over: @over } }
+
+// Most offsets are zero, and skipping them keeps the numbers short.
+pub fn Span.plus(self, other: Span) -> Span {
+  if other.is_zero() { return self }
+  if @is_zero() { return other }
+
+  Span {
+    low: @low.mul(other.over).add(other.low.mul(@over)),
+    high: @high.mul(other.over).add(other.high.mul(@over)),
+    over: @over.mul(other.over),
+  }
+}
+
+pub fn Span.minus(self, other: Span) -> Span { @plus(other.negated()) }
+
+// A gain is never zero, so it has the same sign on every board.
+pub fn Span.times(self, gain: Span) -> Span {
+  if gain.low.negative { @scaled(gain.negated()).negated() } else { @scaled(gain) }
+}
+
+fn Span.scaled(self, size: Span) -> Span {
+  require not size.low.negative
+
+  Span {
+    low: @low.mul(if @low.negative { size.high } else { size.low }),
+    high: @high.mul(if @high.negative { size.low } else { size.high }),
+    over: @over.mul(size.over),
+  }
+}
+
+pub fn Span.inverse(self) -> Span {
+  require @low.sign() > 0 or @high.sign() < 0
+
+  Span { low: @over.mul(@low), high: @over.mul(@high), over: @low.mul(@high) }
+}
+
+// What some stages do to a voltage: they multiply it by `gain`, and add `shift` microvolts.
+pub data Transfer { gain: Span, shift: Span }
+
+pub fn unchanged() -> Transfer { Transfer { gain: exact(1), shift: exact(0) } }
+
+pub fn Transfer.then(self, next: Transfer) -> Transfer {
+  Transfer { gain: @gain.times(next.gain), shift: @shift.times(next.gain).plus(next.shift) }
+}
+
+fn ends(span: Span) -> (F64, F64) { (span.lowest().to_float(), span.highest().to_float()) }
+
+test "a result has the worst ends of both spans, whatever their signs" {
+  (low, high, gain) = each((1, 3, 1), (-3, -1, 1), (-1, 3, 1), (0, 0, 1), (1, 3, -1), (-1, 3, -1))
+  span = Span(low, high, 4)
+  factor = Span(2, 8).times(exact(gain))
+  corners = [low * 2, low * 8, high * 2, high * 8].map(corner => corner * gain).sorted()
+  expect ends(span.times(factor)) == (F64(corners[0]) / 4.0, F64(corners[3]) / 4.0)
+  expect ends(span.minus(Span(1, 3, 2))) == (F64(low - 6) / 4.0, F64(high - 2) / 4.0)
+  expect ends(factor.inverse()) == if gain > 0 { (0.125, 0.5) } else { (-0.5, -0.125) }
+}
+
+test "a later gain also multiplies an earlier offset" {
+  first = Transfer { gain: Span(-3, -2), shift: Span(10, 11) }
+  both = first.then(Transfer {
+    gain: quotient(Range { low: 2, high: 4 }, Range { low: 2, high: 4 }),
+    shift: exact(-1),
+  })
+
+  expect ends(both.gain) == (-6.0, -1.0) and ends(both.shift) == (4.0, 21.0)
+}
