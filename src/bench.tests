@@ -35,10 +35,12 @@ fn Corner.network(edit self, network: Network) -> F64 {
 }
 
 fn Corner.arm(edit self, arm: Arm, precision: Int) -> RealArm {
+  fixed = @network(arm.fixed)
+  trimmer = arm.trimmer else return RealArm { fixed, track: 0.0, slip: 0.0 }
   RealArm {
-    fixed: @network(arm.fixed),
-    track: @value(arm.trimmer.track),
-    slip: @sign() * F64(precision) / F64(arm.trimmer.travel),
+    fixed,
+    track: @value(trimmer.track),
+    slip: @sign() * F64(precision) / F64(trimmer.travel),
   }
 }
 

@@ -2,7 +2,7 @@
 part proofs/catalog
 
 import ./drawer { Boards, Drawer }
-import ./parts { Kind, Network, Part, Resistor, Trimmer }
+import ./parts { Arm, Kind, Network, Part, Resistor, Trimmer }
 import ./stage { Build }
 import ./tolerance { Range, Tolerance, million }
 import ./trim { Need }
@@ -118,10 +118,11 @@ pub spec fn Catalog.has(self, network: Network) -> Bool {
 }
 
 pub spec fn Catalog.can_make(self, build: Build) -> Bool {
-  @has(build.anchor)
-    and @has(build.gain.fixed)
-    and @trimmers.has(build.gain.trimmer)
-    and if build.offset is some(arm) { @has(arm.fixed) and @trimmers.has(arm.trimmer) }
+  @has(build.anchor) and @has_arm(build.gain) and if build.offset is some(arm) { @has_arm(arm) }
+}
+
+pub spec fn Catalog.has_arm(self, arm: Arm) -> Bool {
+  @has(arm.fixed) and if arm.trimmer is some(trimmer) { @trimmers.has(trimmer) }
 }
 
 pub fn Catalog.new(allowance: Allowance) -> Catalog {

@@ -51,14 +51,19 @@ pub spec fn RealNetwork.is_soldered(self, network: Network, scale: Int) -> Bool 
 }
 
 pub spec fn RealArm.is_soldered(self, arm: Arm, scale: Int) -> Bool {
-  @fixed.is_soldered(arm.fixed, scale) and is_in_tolerance(@track, arm.trimmer.track, scale)
+  @fixed.is_soldered(arm.fixed, scale)
+    and if arm.trimmer is some(trimmer) {
+      is_in_tolerance(@track, trimmer.track, scale)
+    } else {
+      @wiper == 0
+    }
 }
 
 pub spec fn RealArm.ohms(self) -> Int { @fixed.ohms + @wiper }
 
 // The screw is no more than `precision` degrees from its aim.
 pub spec fn RealArm.is_near_aim(self, arm: Arm, precision: Int) -> Bool {
-  (@wiper - @aim).abs() * arm.trimmer.travel <= @track * precision
+  arm.trimmer is some(trimmer) and (@wiper - @aim).abs() * trimmer.travel <= @track * precision
 }
 
 // An amplifier holds its inverting input at ground. A divider's anchor has the load across it.

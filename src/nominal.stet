@@ -37,7 +37,7 @@ fn exact_network(network: Network) -> Network {
 fn exact_arm(arm: Arm) -> Arm {
   Arm {
     fixed: exact_network(arm.fixed),
-    trimmer: Trimmer { ..arm.trimmer, track: exact(arm.trimmer.track) },
+    trimmer: arm.trimmer.map(trimmer => Trimmer { ..trimmer, track: exact(trimmer.track) }),
   }
 }
 

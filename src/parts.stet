@@ -21,8 +21,9 @@ pub fn Part.kind(self) -> Kind {
 // Fixed resistors that act as one.
 pub type Network = single(Resistor) | series(Resistor, Resistor) | parallel(Resistor, Resistor)
 
-// A network in series with a trimmer that's wired as a variable resistor.
-pub data Arm { fixed: Network, trimmer: Trimmer }
+// A network in series with a trimmer that's wired as a variable resistor. A fixed stage's arms have
+// no trimmer.
+pub data Arm { fixed: Network, trimmer: Trimmer? = none }
 
 // The same circuit, with its two resistors the other way round.
 pub spec fn Network.swapped(self) -> Network {
@@ -67,7 +68,7 @@ pub fn Network.parts(self) -> List<Part> {
 pub fn Arm.parts(self) -> List<Part> {
   claim every part: Part { result.count(used => used == part) == @uses(part) }
 
-  @fixed.parts() + [:trimmer(@trimmer)]
+  if @trimmer is some(trimmer) { @fixed.parts() + [:trimmer(trimmer)] } else { @fixed.parts() }
 }
 
 // How many places in the circuit hold this part.

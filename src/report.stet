@@ -121,7 +121,8 @@ fn trimmers_section(chain: Chain, design: Design) -> Text {
 }
 
 fn trimmer_row(stage: Stage, target: Str, arm: Arm, start: Trim, real: Trim) -> List<Text> {
-  turns = (start.lowest * F64(arm.trimmer.travel) / 360.0).to_fixed(2)
+  trimmer = arm.trimmer else panic("an arm that's trimmed has a trimmer")
+  turns = (start.lowest * F64(trimmer.travel) / 360.0).to_fixed(2)
   [
     stage.name,
     target,
@@ -141,7 +142,10 @@ fn part_text(part: Part) -> Text {
   }
 }
 
-fn arm_text(arm: Arm) -> Text { "{network_text(arm.fixed)} + {trimmer_text(arm.trimmer)}" }
+fn arm_text(arm: Arm) -> Text {
+  trimmer = arm.trimmer else return network_text(arm.fixed)
+  "{network_text(arm.fixed)} + {trimmer_text(trimmer)}"
+}
 
 fn network_text(network: Network) -> Text {
   match network {

@@ -25,6 +25,11 @@ pub fn single(value: Int, percent: Int = 1) -> Network { :single(ohms(value, per
 // A 1% resistor and a 10% trimmer of 25 turns.
 pub fn arm(fixed: Int, track: Int) -> Arm { Arm { fixed: single(fixed), trimmer: trimmer(track) } }
 
+// An arm of a fixed stage.
+pub fn plain(value: Int, percent: Int = 1) -> Arm { Arm { fixed: single(value, percent) } }
+
+pub fn fixed(stage: Stage, percent: Int) -> Stage { Stage { ..stage, fixed: percent * 10_000 } }
+
 pub fn divider(top: Int, bottom: Int) -> Stage {
   Stage { name: "divider", kind: :divider, gain: Gain { top, bottom } }
 }

@@ -1,4 +1,4 @@
-import ./samples { amplifier, chain_of, divider, drawer_of }
+import ./samples { amplifier, chain_of, divider, drawer_of, ohm }
 import ./drawer { Drawer }
 import ./stage { Stage }
 
@@ -19,8 +19,8 @@ fn shortlist_of(stage: Stage, drawer: Drawer, count: Int, ceiling: F64 = 1e9) ->
 
 test "each trimmer's best build comes before any second best" {
   found = shortlist_of(amplifier(1, 1), drawer_of(values, [5000, 20_000], 2), 2)
-  tracks = found.map(candidate => candidate.build.gain.trimmer.track.nominal / 1_000_000)
-  expect tracks == [5000, 20_000, 5000, 20_000]
+  tracks = found.filter_map(candidate => candidate.build.gain.trimmer?.track.nominal)
+  expect tracks == [5000, 20_000, 5000, 20_000].map(value => value * ohm)
   expect found[0].score <= found[2].score and found[1].score <= found[3].score
 }
 

@@ -11,7 +11,7 @@ part proofs/stage
 
 import ./circuit { RealArm, RealNetwork, RealStage, Socket, Voltage, is_in_tolerance, polarity }
 import ./parts { Arm, Network, Part }
-import ./tolerance { Range, Rated, exactly, in_parallel, parallel_is_in_range }
+import ./tolerance { Range, Rated, Tolerance, exactly, in_parallel, parallel_is_in_range }
 import ./trim { Need, Precision, Slip, Trim, no_slip, slip }
 
 // No stage scales a signal or a reference by more than this, or by less than its inverse.
@@ -35,6 +35,7 @@ pub data Stage {
   kind: Kind,
   gain: Gain,
   impedance: Range? = none,  // What its input resistance has to stay within.
+  fixed: Tolerance? = none,  // A stage with no trimmers may be this far from its targets.
 } where kind is not :divider or gain.top < gain.bottom
 
 // The resistance that's in series with a stage's input, and the one from its output to ground.
@@ -78,6 +79,16 @@ pub fn Stage.signed_gain(self) -> F64 {
 
 pub fn Stage.shift_volts(self) -> F64 { F64(@offset()?.shift else 0) / 1e6 }
 
+// The resistance from the end of the gain arm to ground.
+pub fn Stage.leg(self, anchor: Range, load: Range?) -> Range {
+  if @kind is not :divider { return exactly(0) }
+  if load is some(ohms) { in_parallel(anchor, ohms) } else { anchor }
+}
+
+pub fn Stage.polarity(self) -> Int {
+  if @kind is :divider { 1 } else { -1 }
+}
+
 pub fn Stage.gain_need(self, anchor: Range, around: Surroundings) -> Need {
   (source, impedance) = (around.source, @impedance)
   match @kind {
@@ -87,7 +98,7 @@ pub fn Stage.gain_need(self, anchor: Range, around: Surroundings) -> Need {
       impedance,
     }
     :divider => {
-      leg = if around.load is some(load) { in_parallel(anchor, load) } else { anchor }
+      leg = @leg(anchor, around.load)
       Need { feed: leg.times(exactly(@gain.bottom - @gain.top), @gain.top), source, leg, impedance }
     }
   }

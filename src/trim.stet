@@ -73,11 +73,14 @@ pub fn Need.can_bear(self, slip: Int) -> Bool {
 
 // Returns none if the arm can't be set to what's needed on every board.
 pub fn Need.trim(self, arm: Arm, precision: Precision) -> Trim? {
-  claim if result is not none { @is_reached(arm.fixed.range(), arm.trimmer.track.range()) }
+  claim if result is not none {
+    arm.trimmer is some(trimmer) and @is_reached(arm.fixed.range(), trimmer.track.range())
+  }
 
+  trimmer = try arm.trimmer
   fixed = arm.fixed.range()
-  track = arm.trimmer.track.range()
-  off_by = slip(arm.trimmer, precision)
+  track = trimmer.track.range()
+  off_by = slip(trimmer, precision)
   if not @is_reached(fixed, track) or not @can_bear(off_by) { return none }
 
   Trim {

@@ -20,7 +20,9 @@ spec fn Workshop.suits(self, need: Need, adjuster: Adjuster, fixed: Network) -> 
 }
 
 spec fn Workshop.reaches(self, need: Need, arm: Arm) -> Bool {
-  @catalog.has(arm.fixed) and need.is_reached(arm.fixed.range(), arm.trimmer.track.range())
+  @catalog.has(arm.fixed)
+    and arm.trimmer is some(trimmer)
+    and need.is_reached(arm.fixed.range(), trimmer.track.range())
 }
 
 // The build has the site's anchor, and arms that are in stock and reach its needs.
@@ -36,7 +38,7 @@ spec fn Workshop.completes(self, site: Site, allowance: Allowance, build: Build)
 }
 
 spec fn Adjuster.is_in(self, arm: Arm) -> Bool {
-  @trimmer == arm.trimmer and @track == arm.trimmer.track.range()
+  arm.trimmer == @trimmer and @track == @trimmer.track.range()
 }
 
 // It also has the outline's trimmers.

@@ -110,23 +110,28 @@ proof fn product_grows(a: Int, larger_a: Int, b: Int, larger_b: Int) {
 
 proof fn arm_reaches(need: Need, arm: Arm, circuit: RealNeed, real: RealArm, scale: Int) {
   require scale > 0, circuit.is_within(need, scale), real.is_soldered(arm, scale)
-  require need.is_reached(arm.fixed.range(), arm.trimmer.track.range())
+  require arm.trimmer is some(trimmer) and need.is_reached(arm.fixed.range(), trimmer.track.range())
   claim circuit.surplus(real, 0) >= 0 and circuit.surplus(real, real.track) <= 0
 
   spec fixed = arm.fixed.range()
   network_is_in_range(real.fixed, arm.fixed, scale)
-  part_is_in_range(real.track, arm.trimmer.track, scale)
-  mul_monotonic(need.high(), fixed.low + arm.trimmer.track.range().low, scale)
+  if arm.trimmer is some(trimmer) {
+    part_is_in_range(real.track, trimmer.track, scale)
+    mul_monotonic(need.high(), fixed.low + trimmer.track.range().low, scale)
+  }
 }
 
 proof fn slip_is_bounded(arm: Arm, precision: Precision, real: RealArm, scale: Int) {
   require scale > 0, real.is_soldered(arm, scale), real.is_near_aim(arm, precision)
-  claim (real.wiper - real.aim).abs() <= slip(arm.trimmer, precision) * scale
+  claim arm.trimmer is some(trimmer)
+    and (real.wiper - real.aim).abs() <= slip(trimmer, precision) * scale
 
-  spec track = arm.trimmer.track.range()
-  part_is_in_range(real.track, arm.trimmer.track, scale)
-  mul_monotonic(real.track, track.high * scale, precision)
-  mul_monotonic(track.high * precision, slip(arm.trimmer, precision) * arm.trimmer.travel, scale)
+  if arm.trimmer is some(trimmer) {
+    spec track = trimmer.track.range()
+    part_is_in_range(real.track, trimmer.track, scale)
+    mul_monotonic(real.track, track.high * scale, precision)
+    mul_monotonic(track.high * precision, slip(trimmer, precision) * trimmer.travel, scale)
+  }
 }
 
 proof fn trim_holds(

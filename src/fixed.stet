@@ -1,0 +1,106 @@
+// A stage with no trimmers: which arms keep it within its allowance, and what it then does.
+import ./parts { Arm }
+import ./span { Span, Transfer, between, exact, quotient, span_of }
+import ./stage { Build, Offset, Stage, Surroundings }
+import ./tolerance { Range, Tolerance, in_series, million }
+
+// The resistances that an arm's whole range has to be between. It may be empty.
+pub data Window { low: Int, high: Int }
+
+pub data Windows { gain: Window, offset: Window? }
+
+pub fn Window.admits(self, arm: Arm) -> Bool {
+  ohms = arm.fixed.range()
+  arm.trimmer is none and @low <= ohms.low and ohms.high <= @high
+}
+
+pub fn Windows.admit(self, build: Build) -> Bool {
+  @gain.admits(build.gain) and match (@offset, build.offset) {
+    (none, none) => true
+    (some(window), some(arm)) => window.admits(arm)
+    _ => false
+  }
+}
+
+// The resistances that bring all from `least` to `most`, when divided by them, near `target`.
+fn divisors(least: i128, most: i128, target: Int, allowance: Tolerance) -> Window {
+  Window {
+    low: -Int((-most * million).floor_div(i128(target) * (million + allowance))),
+    high: Int((least * million).floor_div(i128(target) * (million - allowance))),
+  }
+}
+
+// The least and the most that a stage's leg is taken to be.
+pub data Leg { least: Size, most: Size }
+
+pub fn leg_in(stage: Stage, anchor: Range, around: Surroundings) -> Leg {
+  ohms = stage.leg(anchor, around.load)
+  Leg { least: ohms.low, most: ohms.high }
+}
+
+pub fn gain_window(
+  stage: Stage,
+  allowance: Tolerance,
+  anchor: Range,
+  source: Range,
+  leg: Leg,
+) -> Window {
+  (least, most) = if stage.kind is :divider {
+    (leg.least, leg.most)
+  } else {
+    (anchor.low, anchor.high)
+  }
+
+  gain = stage.gain
+  path = divisors(i128(least) * gain.bottom, i128(most) * gain.bottom, gain.top, allowance)
+  Window { low: path.low - leg.most - source.low, high: path.high - leg.least - source.high }
+}
+
+pub fn offset_window(offset: Offset, allowance: Tolerance, anchor: Range) -> Window {
+  reference = offset.reference.range()
+  (least, most) = (i128(anchor.low) * reference.low, i128(anchor.high) * reference.high)
+  divisors(least, most, offset.shift.abs(), allowance)
+}
+
+// The arms that keep a fixed stage within its allowance and its impedance range.
+pub fn windows(stage: Stage, anchor: Range, source: Range, leg: Leg) -> Windows {
+  allowance = stage.fixed else panic("the stage is fixed")
+  var gain = gain_window(stage, allowance, anchor, source, leg)
+  if stage.impedance is some(wanted) {
+    gain.low = max(gain.low, wanted.low - leg.least)
+    gain.high = min(gain.high, wanted.high - leg.most)
+  }
+
+  Windows { gain, offset: stage.offset().map(offset => offset_window(offset, allowance, anchor)) }
+}
+
+// Returns a fixed stage's input resistance, or none if it may leave its allowance or its impedance
+// range.
+pub fn checked_input(stage: Stage, build: Build, around: Surroundings) -> Range? {
+  anchor = build.anchor.range()
+  if not windows(stage, anchor, around.source, leg_in(stage, anchor, around)).admit(build) {
+    return none
+  }
+
+  in_series(build.gain.fixed.range(), stage.leg(anchor, around.load))
+}
+
+// What a fixed stage really does, under its load.
+pub fn transfer(stage: Stage, build: Build, around: Surroundings) -> Transfer {
+  anchor = build.anchor.range()
+  feed = in_series(around.source, build.gain.fixed.range())
+  if stage.kind is :divider {
+    leg = stage.leg(anchor, around.load)
+    gain = between(leg.low, feed.high + leg.low, leg.high, feed.low + leg.high)
+    return Transfer { gain, shift: exact(0) }
+  }
+
+  Transfer { gain: quotient(anchor, feed).negated(), shift: shift_across(stage, build, anchor) }
+}
+
+// The voltage that the offset arm's current makes across `ohms`, with the offset's sign.
+pub fn shift_across(stage: Stage, build: Build, ohms: Range) -> Span {
+  (some(offset), some(arm)) = (stage.offset(), build.offset) else return exact(0)
+  size = span_of(offset.reference.range()).times(quotient(ohms, arm.fixed.range()))
+  if offset.shift > 0 { size } else { size.negated() }
+}
