@@ -4,6 +4,7 @@ part proofs/band
 
 import big { Integer }
 import ./fraction { Fraction }
+import ./span { Span }
 import ./stage { Gain }
 import ./trim { Slip }
 
@@ -13,9 +14,6 @@ data Line { first: Integer, last: Integer, over: Integer } where over.sign() > 0
 // The voltage is never below `floor`, and its negative is never below `mirror`. So both sides are
 // worked out in the same way.
 pub type Band { floor: Line, mirror: Line }
-
-// A multiplier from `least / over` to `most / over`.
-data Factor { least: Integer, most: Integer, over: Integer } where over.sign() > 0
 
 pub data Swing { low: Fraction, high: Fraction }
 
@@ -59,14 +57,35 @@ pub fn Band.times(self, gain: Gain, slip: Slip) -> Band {
   claim result.exact() == @exact().times(gain, slip)
 
   aim = i128(gain.top) * slip.path
-  factor = Factor {
-    least: Integer.from_i128(aim).mul_int(slip.shortest()),
-    most: Integer.from_i128(aim).mul_int(slip.longest()),
+  factor = Span {
+    low: Integer.from_i128(aim).mul_int(slip.shortest()),
+    high: Integer.from_i128(aim).mul_int(slip.longest()),
     over: Integer.from_i128(i128(gain.bottom) * slip.shortest()).mul_int(slip.longest()),
   }
 
-  prove factor.is_for(gain, slip)
+  prove is_for(factor, gain, slip)
+  @sized(factor)
+}
+
+// Multiplies by a gain, which has the same sign on every board.
+pub fn Band.scaled(self, gain: Span) -> Band {
+  if gain.low.negative { @sized(gain.negated()).negated() } else { @sized(gain) }
+}
+
+fn Band.sized(self, factor: Span) -> Band {
+  require not factor.low.negative
+
   Band { floor: @floor.times(factor), mirror: @mirror.times(factor) }
+}
+
+// Adds a voltage that doesn't depend on the input.
+pub fn Band.shifted(self, shift: Span) -> Band {
+  if shift.is_zero() { return self }
+
+  @plus(Band {
+    floor: Line { first: shift.low, last: shift.low, over: shift.over },
+    mirror: Line { first: shift.high.neg(), last: shift.high.neg(), over: shift.over },
+  })
 }
 
 // The lines are straight, so their ends are the worst cases.
@@ -105,14 +124,14 @@ fn Line.plus(self, other: Line) -> Line {
 }
 
 // A longer path shrinks a positive voltage, and a shorter one grows a negative voltage.
-fn Line.times(self, factor: Factor) -> Line {
+fn Line.times(self, factor: Span) -> Line {
   claim every gain: Gain, slip: Slip {
-    if factor.is_for(gain, slip) { result.exact() == @exact().times(gain, slip) }
+    if is_for(factor, gain, slip) { result.exact() == @exact().times(gain, slip) }
   }
 
   Line {
-    first: @first.mul(if @first.negative { factor.most } else { factor.least }),
-    last: @last.mul(if @last.negative { factor.most } else { factor.least }),
+    first: @first.mul(if @first.negative { factor.high } else { factor.low }),
+    last: @last.mul(if @last.negative { factor.high } else { factor.low }),
     over: @over.mul(factor.over),
   }
 }

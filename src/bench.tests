@@ -9,7 +9,32 @@ import ./tolerance { Rated }
 // Each bit puts one value at its low or its high end.
 data Corner { bits: Int, used: Int = 0 }
 
-pub data Measured { cents: F64, clips: Bool }
+// `strays` is whether a fixed stage left its allowance, or any stage its impedance range. `stages`
+// is empty until a board has been measured.
+pub data Measured {
+  cents: F64 = 0.0,
+  clips: Bool = false,
+  strays: Bool = false,
+  stages: List<Readings> = [],
+}
+
+pub data Readings { volts: Extent, ohms: Extent }
+pub data Extent { low: F64, high: F64 }
+
+fn Extent.and_also(self, other: Extent) -> Extent {
+  Extent { low: min(@low, other.low), high: max(@high, other.high) }
+}
+
+fn Measured.add(edit self, other: Measured) {
+  @cents = max(@cents, other.cents)
+  @clips = @clips or other.clips
+  @strays = @strays or other.strays
+  if @stages.is_empty() { @stages = other.stages }
+  for index, edit stage in @stages {
+    stage.volts = stage.volts.and_also(other.stages[index].volts)
+    stage.ohms = stage.ohms.and_also(other.stages[index].ohms)
+  }
+}
 
 // Resistances are in micro-ohms, and a position is a fraction of the travel.
 data RealArm { fixed: F64, track: F64, slip: F64, position: F64 = 0.0 }
@@ -119,28 +144,91 @@ fn targets(chain: Chain, index: Int) -> (F64, F64) {
   }
 }
 
+// Drives one stage, and measures at a later one.
+fn RealBoard.probe_across(self, first: Int, last: Int, input: F64) -> F64 {
+  var volts = input
+  for index in first..=last { volts = @probe(index, volts) }
+  volts
+}
+
+// Sets the trimmers of the stage at `index`, by measuring from `first` to `last`.
+fn RealBoard.set_group(edit self, chain: Chain, first: Int, index: Int, last: Int) -> Bool {
+  var gain = 1.0, shift = 0.0
+  for member in first..=last {
+    (own_gain, own_shift) = targets(chain, member)
+    gain *= own_gain
+    shift = shift * own_gain + own_shift
+  }
+
+  is_gain_set = @adjust(
+    gain,
+    board => board.probe_across(first, last, 1.0) - board.probe_across(first, last, 0.0),
+    (board, position) => board.stages[index].gain.position = position,
+  )
+  @stages[index].gain.let_slip()
+  if @stages[index].offset is none { return is_gain_set }
+
+  // With the reference unplugged, what's left at the output is the other stages' offsets.
+  reference = replace(edit @stages[index].reference, 0.0)
+  others = @probe_across(first, last, 0.0)
+  @stages[index].reference = reference
+  is_offset_set = @adjust(
+    shift - others,
+    board => board.probe_across(first, last, 0.0) - others,
+    (board, position) => if edit board.stages[index].offset is some(arm) {
+      arm.position = position
+    },
+  )
+  if edit @stages[index].offset is some(arm) { arm.let_slip() }
+  is_gain_set and is_offset_set
+}
+
 fn RealBoard.calibrate(edit self, chain: Chain) -> Bool {
-  for index in reverse 0..@stages.size {
-    (gain, shift) = targets(chain, index)
-    is_gain_set = @adjust(
-      gain,
-      board => board.probe(index, 1.0) - board.probe(index, 0.0),
-      (board, position) => board.stages[index].gain.position = position,
-    )
-    is_offset_set = shift == 0.0
-      or @adjust(
-        shift,
-        board => board.probe(index, 0.0),
-        (board, position) => if edit board.stages[index].offset is some(arm) {
-          arm.position = position
-        },
-      )
-    if not (is_gain_set and is_offset_set) { return false }
-    @stages[index].gain.let_slip()
-    if edit @stages[index].offset is some(arm) { arm.let_slip() }
+  var last = @stages.size - 1
+  for index, stage in reverse chain.stages {
+    if stage.fixed is not none { continue }
+    first = if chain.stages[..index].all(earlier => earlier.fixed is not none) { 0 } else { index }
+    if not @set_group(chain, first, index, last) { return false }
+    last = index - 1
   }
 
   true
+}
+
+fn RealBoard.strays(self, chain: Chain, index: Int) -> Bool {
+  stage = chain.stages[index]
+  ohms = @resistance_into(index)
+  if stage.impedance is some(wanted) and not (F64(wanted.low) <= ohms <= F64(wanted.high)) {
+    return true
+  }
+
+  share = F64(stage.fixed else return false) / 1e6 + 1e-12
+  (gain, shift) = targets(chain, index)
+  at_zero = @probe(index, 0.0)
+  (@probe(index, 1.0) - at_zero - gain).abs() > gain.abs() * share
+    or (at_zero - shift).abs() > shift.abs() * share
+}
+
+fn RealBoard.play(self, chain: Chain, input: F64) -> Measured {
+  var measured = Measured {}, volts = input, ideal = input, octave = F64(chain.octave) / 1e6
+  for index, stage in @stages {
+    (gain, shift) = targets(chain, index)
+    volts = @probe(index, volts)
+    ideal = ideal * gain + shift
+    octave *= gain
+    if not stage.is_divider and not (F64(chain.limits.low) < volts * 1e6 < F64(chain.limits.high)) {
+      measured.clips = true
+    }
+
+    ohms = @resistance_into(index)
+    measured.stages.push(Readings {
+      volts: Extent { low: volts, high: volts },
+      ohms: Extent { low: ohms, high: ohms },
+    })
+  }
+
+  measured.cents = ((volts - ideal) / octave).abs() * 12.0 * 100.0
+  measured
 }
 
 // Returns none if a trimmer hits its end stop before its target.
@@ -148,22 +236,14 @@ pub fn measure(chain: Chain, builds: [Build], bits: Int) -> Measured? {
   var corner = Corner { bits }, board = corner.solder(chain, builds)
   if not board.calibrate(chain) { return none }
 
-  var measured = Measured { cents: 0.0, clips: false }
+  var measured = Measured {}
+  for index in 0..builds.size {
+    measured.strays = measured.strays or board.strays(chain, index)
+  }
+
   (lowest, highest) = (F64(chain.input.low) / 1e6, F64(chain.input.high) / 1e6)
   for input in [lowest, (lowest + highest) / 2.0, highest] {
-    var volts = input, ideal = input, octave = F64(chain.octave) / 1e6
-    for index, stage in board.stages {
-      (gain, shift) = targets(chain, index)
-      volts = board.probe(index, volts)
-      ideal = ideal * gain + shift
-      octave *= gain
-      if not stage.is_divider
-          and not (F64(chain.limits.low) < volts * 1e6 < F64(chain.limits.high)) {
-        measured.clips = true
-      }
-    }
-
-    measured.cents = max(measured.cents, ((volts - ideal) / octave).abs() * 12.0 * 100.0)
+    measured.add(board.play(chain, input))
   }
 
   measured
@@ -177,14 +257,7 @@ pub fn corner_count(chain: Chain, builds: [Build]) -> Int {
 
 // The worst of all corners, or none if any can't be calibrated.
 pub fn measure_all(chain: Chain, builds: [Build]) -> Measured? {
-  var worst = Measured { cents: 0.0, clips: false }
-  for bits in 0..corner_count(chain, builds) {
-    measured = try measure(chain, builds, bits)
-    worst = Measured {
-      cents: max(worst.cents, measured.cents),
-      clips: worst.clips or measured.clips,
-    }
-  }
-
+  var worst = Measured {}
+  for bits in 0..corner_count(chain, builds) { worst.add(try measure(chain, builds, bits)) }
   worst
 }

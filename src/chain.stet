@@ -7,11 +7,13 @@ import ./band {
   between_holds, sloped, straight, sum_holds, swing_holds,
 }
 import ./circuit { Note, RealBoard, Voltage, polarity, should_turn }
+import ./fixed
 import ./fraction { Fraction }
+import ./group { Drive, Group, Outflow }
 import ./parts { Resistor }
+import ./span { Transfer, unchanged }
 import ./stage {
-  Build, Calibration, Gain, Slips, Stage, Surroundings, part_is_in_range, stage_follows,
-  stage_works,
+  Build, Gain, Slips, Stage, Surroundings, Trims, part_is_in_range, stage_follows, stage_works,
 }
 import ./tolerance { Range, Rated, exactly }
 import ./trim { Precision, Slip }
@@ -42,6 +44,99 @@ pub fn Chain.surroundings(self, index: Int, next_input: Range?) -> Surroundings 
   }
 }
 
+// How many fixed stages come before the first trimmed one. They're in its group, and are called its
+// lead. A chain with no trimmed stage has none.
+pub fn Chain.lead_size(self) -> Size { @stages.find_where(stage => stage.fixed is none) else 0 }
+
+pub fn Chain.has_fixed(self) -> Bool { @stages.any(stage => stage.fixed is not none) }
+
+// Whether there's a stage at `index` that's in the same group as the one before it.
+fn Chain.joins(self, index: Int) -> Bool {
+  stage = @stages.get(index) else return false
+  index > 0 and (stage.fixed is not none or index == @lead_size())
+}
+
+// The first and the last stage of a trimmed stage's group.
+pub fn Chain.first_with(self, index: Int) -> Int {
+  if index == @lead_size() { 0 } else { index }
+}
+
+pub fn Chain.last_with(self, index: Int) -> Int {
+  var last = index
+  while @joins(last + 1) { last += 1 }
+  last
+}
+
+// Whether a trimmed stage is a group by itself.
+pub fn Chain.is_alone(self, index: Int) -> Bool { not @joins(index) and not @joins(index + 1) }
+
+// What the targets give together, from a stage's input to its group's output.
+pub fn Chain.goal_from(self, index: Int) -> Transfer {
+  @stages[index].target().then(if @joins(index + 1) { @goal_from(index + 1) } else { unchanged() })
+}
+
+// How a stage ends up on calibrated boards. `input` is its input resistance.
+pub data Calibration { input: Range, trims: Trims?, passage: Passage }
+
+// What's known of how the signal gets through a stage.
+pub type Passage = alone(Slips) | grouped(Slips, Frozen<Group>) | fixed(Frozen<Spread>)
+
+// What a fixed stage does, and what the fixed stages straight after it do.
+pub data Spread { own: Transfer, rest: Transfer }
+
+fn rest_from(next: Passage?) -> Transfer {
+  if next is some(:fixed(spread)) { spread.own.then(spread.rest) } else { unchanged() }
+}
+
+// What the lead makes of the source.
+fn Chain.drive(self, lead: [Build]) -> Drive {
+  var drive = Drive(@source.range())
+  for index, build in lead { drive = drive.through(@stages[index], build) }
+  drive
+}
+
+// A stage's surroundings, with what a trimmed one has to make up for. `lead` has the builds of the
+// chain's lead, which only the first trimmed stage looks at.
+pub fn Chain.setting_of(self, index: Int, lead: [Build], next: Calibration?) -> Surroundings {
+  stage = @stages[index]
+  around = @surroundings(index, next?.input)
+  if stage.fixed is not none or @is_alone(index) { return around }
+
+  drive = if index == @lead_size() { @drive(lead) } else { Drive(around.source) }
+  group = Group {
+    goal: @goal_from(@first_with(index)),
+    lead: drive,
+    rest: rest_from(next?.passage),
+  }
+
+  Surroundings { source: drive.ohms, load: around.load, aims: stage.aims_in(group) }
+}
+
+// Returns none unless a trimmed stage reaches its aims, or a fixed one is within its allowance.
+pub fn Chain.calibrate_stage(
+  self,
+  index: Int,
+  build: Build,
+  around: Surroundings,
+  next: Calibration?,
+) -> Calibration? {
+  stage = @stages[index]
+  if stage.fixed is not none {
+    input = try fixed.checked_input(stage, build, around)
+    spread = Spread { own: fixed.transfer(stage, build, around), rest: rest_from(next?.passage) }
+    return Calibration { input, trims: none, passage: :fixed(Frozen.of(spread)) }
+  }
+
+  trims = try stage.calibrate(build, around, @precision)
+  passage: Passage = if around.aims is some(aims) {
+    :grouped(trims.slips(), aims.group)
+  } else {
+    :alone(trims.slips())
+  }
+
+  Calibration { input: trims.gain.input, trims, passage }
+}
+
 // Calibrates the last stage first, since its setting changes the load on the one before.
 pub fn Chain.calibrate(self, builds: [Build]) -> List<Calibration>? {
   require builds.size == @stages.size
@@ -53,20 +148,16 @@ pub fn Chain.calibrate(self, builds: [Build]) -> List<Calibration>? {
   var calibrations = List<Calibration>()
   for index in reverse 0..@stages.size {
     invariant every done in 0..calibrations.size {
-      @calibrates_to(
-        index + done,
-        builds[index + done],
-        calibrations[done],
-        calibrations.get(done + 1),
-      )
+      @calibrates_to(index + done, builds, calibrations[done], calibrations.get(done + 1))
     }
 
     invariant every known: List<Calibration> {
       if @is_calibrated(builds, known) { identical(calibrations[..], known[index..]) }
     }
 
-    around = @surroundings(index, calibrations.first()?.gain.input)
-    calibrations.insert(0, try @stages[index].calibrate(builds[index], around, @precision))
+    next = calibrations.first()
+    around = @setting_of(index, builds[..@lead_size()], next)
+    calibrations.insert(0, try @calibrate_stage(index, builds[index], around, next))
   }
 
   calibrations
@@ -77,20 +168,24 @@ pub spec fn Chain.is_calibrated(self, builds: [Build], calibrations: [Calibratio
   builds.size == @stages.size
     and calibrations.size == @stages.size
     and every index in 0..@stages.size {
-      @calibrates_to(index, builds[index], calibrations[index], calibrations.get(index + 1))
+      @calibrates_to(index, builds, calibrations[index], calibrations.get(index + 1))
     }
 }
 
 pub spec fn Chain.calibrates_to(
   self,
   index: Int,
-  build: Build,
+  builds: [Build],
   own: Calibration,
   next: Calibration?,
 ) -> Bool {
-  0 <= index < @stages.size
-    and @stages[index].calibrate(build, @surroundings(index, next?.gain.input), @precision)
-      is some(found)
+  0 <= index < @stages.size == builds.size
+    and @calibrate_stage(
+      index,
+      builds[index],
+      @setting_of(index, builds[..@lead_size()], next),
+      next,
+    ) is some(found)
     and identical(found, own)
 }
 
@@ -108,52 +203,66 @@ fn output_of(stage: Stage, input: Band, slips: Slips) -> Band {
   }
 }
 
+// A stage's output, and its group's if it has a trimmed stage and fixed ones.
+data Flow { output: Band, group: Outflow? = none }
+
+// `flows` has the chain's input, and then the stages before this one.
+fn Chain.flow_through(self, index: Int, passage: Passage, flows: [Flow]) -> Flow {
+  stage = @stages[index]
+  match passage {
+    :alone(slips) => Flow { output: output_of(stage, flows[index].output, slips) }
+    :grouped(slips, group) => {
+      outflow = group.outflow(stage, flows[@first_with(index)].output, slips)
+      Flow { output: outflow.before(group.rest), group: outflow }
+    }
+    :fixed(spread) => {
+      earlier = flows[index].group else return Flow {
+        output: flows[index].output.scaled(spread.own.gain).shifted(spread.own.shift),
+      }
+
+      outflow = earlier.past(spread.own, spread.rest)
+      Flow { output: outflow.before(spread.rest), group: outflow }
+    }
+  }
+}
+
 // The chain's input, and then each stage's output.
-fn Chain.voltages(self, slips: [Slips]) -> List<Band> {
-  require slips.size == @stages.size
+fn Chain.voltages(self, passages: [Passage]) -> List<Flow> {
+  require passages.size == @stages.size
   claim result.size == @stages.size + 1
-  claim every count, band in result { band.exact() == @band_after(slips, count) }
 
-  var bands: List<Band> = [Band(@input.low, @input.high)]
-  for index, stage in @stages { bands.push(output_of(stage, bands[index], slips[index])) }
-  bands
+  var flows: List<Flow> = [Flow { output: Band(@input.low, @input.high) }]
+  for index, passage in passages { flows.push(@flow_through(index, passage, flows)) }
+  flows
 }
 
-fn slips_of(calibrations: [Calibration]) -> List<Slips> {
-  calibrations.map(calibration => calibration.slips())
+fn passages_of(calibrations: [Calibration]) -> List<Passage> {
+  calibrations.map(calibration => calibration.passage)
 }
 
-fn Chain.no_slips(self) -> List<Slips> { List.filled(@stages.size, Slips {}) }
+fn Chain.on_target(self) -> List<Passage> { List.filled(@stages.size, Passage.alone(Slips {})) }
 
-fn Chain.swings_with(self, slips: [Slips]) -> List<Swing> {
-  require slips.size == @stages.size
-  claim @has_swings(slips, result)
+fn Chain.swings_with(self, passages: [Passage]) -> List<Swing> {
+  require passages.size == @stages.size
 
-  bands = @voltages(slips)
+  flows = @voltages(passages)
   var swings = List<Swing>()
-  for index in 0..@stages.size { swings.push(bands[index + 1].swing()) }
+  for index in 0..@stages.size { swings.push(flows[index + 1].output.swing()) }
   swings
 }
 
 // How far each stage's output goes, over all calibrated boards.
 pub fn Chain.swings(self, calibrations: [Calibration]) -> List<Swing> {
-  claim @has_swings(slips_of(calibrations), result)
-
-  @swings_with(slips_of(calibrations))
+  @swings_with(passages_of(calibrations))
 }
 
 // The same, if every gain and offset is exactly on target.
-pub fn Chain.ideal_swings(self) -> List<Swing> {
-  claim @has_swings(@no_slips(), result)
-
-  @swings_with(@no_slips())
-}
+pub fn Chain.ideal_swings(self) -> List<Swing> { @swings_with(@on_target()) }
 
 // Returns the first amplifier that reaches a supply limit.
 pub fn Chain.first_clipped(self, swings: [Swing]) -> Int? {
   require swings.size == @stages.size
-  claim (result is none)
-    == every index, stage in @stages { stage.kind is :divider or @limits.surround(swings[index]) }
+  claim (result is none) == @surrounds(swings)
 
   for index, stage in @stages {
     swing = swings[index]
@@ -166,13 +275,12 @@ pub fn Chain.first_clipped(self, swings: [Swing]) -> Int? {
 
 // No amplifier's bounds touch a limit, with the trimmers slipped.
 pub spec fn Chain.is_clear(self, calibrations: [Calibration]) -> Bool {
-  @is_clear_with(slips_of(calibrations))
+  @surrounds(@swings(calibrations))
 }
 
-spec fn Chain.is_clear_with(self, slips: [Slips]) -> Bool {
-  every index, stage in @stages {
-    stage.kind is :divider or @band_after(slips, index + 1).is_between(@limits.low, @limits.high)
-  }
+pub spec fn Chain.surrounds(self, swings: [Swing]) -> Bool {
+  swings.size == @stages.size
+    and every index, stage in @stages { stage.kind is :divider or @limits.surround(swings[index]) }
 }
 
 pub fn Chain.clips(self, calibrations: [Calibration]) -> Bool {
@@ -201,11 +309,9 @@ pub fn Chain.octave_after(self, count: Int) -> Fraction {
 
 // The furthest that the output is from its target, for any input on any calibrated board.
 pub fn Chain.worst_cents(self, calibrations: [Calibration]) -> Fraction {
-  claim @has_error(slips_of(calibrations), result)
-
   last = @stages.size
-  error =
-    @voltages(slips_of(calibrations))[last].plus(@voltages(@no_slips())[last].negated()).reach()
+  target = @voltages(@on_target())[last].output
+  error = @voltages(passages_of(calibrations))[last].output.plus(target.negated()).reach()
   octave = @octave_after(last)
   Fraction {
     top: error.top.mul(octave.bottom).mul_int(cents_per_octave),

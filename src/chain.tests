@@ -2,7 +2,9 @@ import random
 import ./band { Volts }
 import ./bench
 import ./parts { Arm, Network }
-import ./samples { amplifier, arm, chain_of, divider, millivolts, ohms, single, trimmer, volt }
+import ./samples {
+  amplifier, arm, chain_of, divider, fixed, ohm, plain, millivolts, ohms, single, trimmer, volt,
+}
 import ./stage { Stage }
 
 const inverter = Build { anchor: single(100_000), gain: arm(97_600, 5000) }
@@ -129,4 +131,123 @@ test "reach, clipping and pitch error agree with a bench that tries every corner
   }
 
   expect passed >= 15 and refused >= 15 and clipped >= 3
+}
+
+const buffer = Build { anchor: single(100_000), gain: plain(100_000) }
+
+test "a trimmer has to reach where the fixed parts fall, and needn't cover their allowance" {
+  chain = chain_of([amplifier(1, 1), fixed(amplifier(1, 1), 50)])
+  expect chain.calibrate([inverter, buffer]) is none
+
+  // The buffer's gain is from 99/101 to 101/99, so the arm has to cover 97,040 to 103,040 ohms.
+  wider = Build { ..inverter, gain: arm(95_300, 10_000) }
+  calibrations = chain.calibrate([wider, buffer]) else panic("it's in reach")
+  expect calibrations[0].input.low / ohm == 97_033 and calibrations[0].input.high / ohm == 103_046
+}
+
+test "a fixed divider before a trimmer has to keep its allowance when that slips" {
+  pad = Build { anchor: single(10_000, 0), gain: plain(10_000, 0) }
+  scale = Build { anchor: single(100_000, 0), gain: arm(90_000, 10_000) }
+
+  // On target the load is 95k, which takes exactly 5% off the pad's gain.
+  var chain = Chain { ..chain_of([fixed(divider(1, 2), 5), amplifier(1, 1)]), precision: 0 }
+  chain.stages[0].fixed = 50_001
+  expect chain.calibrate([pad, scale]) is not none
+  chain.precision = 5
+  expect chain.calibrate([pad, scale]) is none
+}
+
+test "the feedback of a fixed stage doesn't count in an offset that the gain trimmer scales" {
+  chain = chain_of([fixed(amplifier(1, 1, 2000), 10), amplifier(1, 1)])
+  scale = Build { anchor: single(100_000), gain: arm(82_000, 50_000) }
+  errors = [0, 5].map(percent => {
+    shift = Build {
+      anchor: single(100_000, percent),
+      gain: plain(100_000, 0),
+      offset: plain(250_000, 0),
+    }
+
+    calibrations =
+      Chain { ..chain, precision: 0 }.calibrate([shift, scale]) else panic("it's in reach")
+    chain.worst_cents(calibrations).text_rounded_up()
+  })
+
+  // That leaves the reference's 0.5% of 2 V.
+  expect errors == ["12.00", "12.00"]
+}
+
+// Any of the stages may be fixed. Few parts have a tolerance, which keeps the corners few.
+fn mixed_chain(edit rng: random.Rng) -> (Chain, List<Build>) {
+  shapes = [
+    divider(1, 2),
+    divider(2, 3),
+    amplifier(1, 1),
+    amplifier(3, 2, 1500),
+    amplifier(1, 2, -1000),
+  ]
+  var chain = chain_of(List.filled_by(rng.between(2, 4), _ => shapes[rng.below(shapes.size)]))
+  chain.input.low = -2 * volt
+  chain.limits = millivolts(-7000, 7000)
+  if rng.chance(0.5) { chain.source = ohms(1000, 5 * rng.below(2)) }
+  if rng.chance(0.5) { chain.load = ohms(100_000, 0) }
+
+  var builds = List<Build>(), load = F64(chain.load?.nominal else (1 << 55)) / 1e6
+  for index, edit stage in reverse chain.stages {
+    if rng.chance(0.65) { stage.fixed = rng.between(2, 8) * 10_000 }
+    anchor = F64(rng.between(20_000, 90_000))
+    leg = if stage.kind is :divider { 1.0 / (1.0 / anchor + 1.0 / load) } else { anchor }
+    load = leg / stage.signed_gain().abs()
+    upper = load - if stage.kind is :divider { leg } else { 0.0 }
+    var build = Build { anchor: roughly(edit rng, anchor), gain: rough_arm(edit rng, stage, upper) }
+    if stage.offset() is not none {
+      build.offset = rough_arm(edit rng, stage, anchor * 5.0 / stage.shift_volts().abs())
+    }
+
+    builds.insert(0, build)
+  }
+
+  (chain, builds)
+}
+
+fn roughly(edit rng: random.Rng, value: F64) -> Network {
+  single((value * (0.99 + 0.02 * rng.float())).to_int() else panic("it's modest"), rng.below(4) / 3)
+}
+
+fn rough_arm(edit rng: random.Rng, stage: Stage, value: F64) -> Arm {
+  if stage.fixed is not none { return Arm { fixed: roughly(edit rng, value) } }
+  track = (value * (0.1 + 0.3 * rng.float())).to_int() else panic("it's modest")
+  Arm { fixed: roughly(edit rng, value - F64(track) / 2.0), trimmer: trimmer(track, 0, turns: 3) }
+}
+
+test "with fixed stages, every figure holds on the bench, and the pitch error isn't far over" {
+  set_time_limit(120s)
+  var rng = random.new(7), passed = 0, refused = 0, too_strict = 0, overstated = 0
+  for _ in 0..400 {
+    (chain, builds) = mixed_chain(edit rng)
+    if bench.corner_count(chain, builds) > 256 { continue }
+    measured = bench.measure_all(chain, builds)
+    calibrations = chain.calibrate(builds) else {
+      refused += 1
+      if measured is some(worst) and not worst.strays { too_strict += 1 }
+      continue
+    }
+
+    passed += 1
+    worst = measured else panic("a trimmer fell short")
+    expect not worst.strays and (chain.clips(calibrations) or not worst.clips)
+    for index, swing in chain.swings(calibrations) {
+      (volts, ohms) = (worst.stages[index].volts, worst.stages[index].ohms)
+      expect swing.volts().low - 1e-9 <= volts.low and volts.high <= swing.volts().high + 1e-9
+      input = calibrations[index].input
+      expect F64(input.low) - 0.1 <= ohms.low and ohms.high <= F64(input.high) + 0.1
+    }
+
+    cents = chain.worst_cents(calibrations).to_float()
+    expect worst.cents <= cents + 1e-6
+    if worst.cents < cents * 0.98 { overstated += 1 }
+  }
+
+  // Taking each range's worst end costs something where one resistor is in two ranges.
+  expect passed >= 100 and refused >= 40
+  expect too_strict * 10 <= refused and overstated * 10 <= passed
 }

@@ -1,12 +1,12 @@
 // The verdict on a choice of parts. Only `judge` can make a Design, so whatever the search
 // proposes, one that's printed has passed.
 import ./band { Swing }
-import ./chain { Chain, board_calibrates, note_is_in_swings, note_is_in_tune }
+import ./chain { Calibration, Chain, board_calibrates, note_is_in_swings, note_is_in_tune }
 import ./circuit { Note, RealBoard }
 import ./drawer { Boards, Drawer, Line }
 import ./fraction { Fraction }
 import ./parts { Part }
-import ./stage { Build, Calibration }
+import ./stage { Build }
 
 // All that the builder describes.
 pub data Project { chain: Chain, drawer: Drawer, boards: Boards = 1 }

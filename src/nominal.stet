@@ -1,9 +1,9 @@
 // The board on which every part has exactly its marked value. Its trimmer positions are the ones to
 // start from.
-import ./chain { Chain }
+import ./chain { Calibration, Chain }
 import ./design { Design }
 import ./parts { Arm, Network, Trimmer }
-import ./stage { Build, Calibration, Offset }
+import ./stage { Build, Offset }
 import ./tolerance { Rated }
 
 // Each trimmer's lowest and highest positions are the same, apart from rounding.

@@ -75,7 +75,7 @@ fn stage_section(chain: Chain, design: Design, index: Int) -> Text {
     rows.push(["offset", "{arm_text(arm)}, from {number_text(reference, 6)}V"])
   }
 
-  input = design.calibrations[index].gain.input
+  input = design.calibrations[index].input
   rows.push(["impedance", "{rough_ohms_text(input.low)} to {rough_ohms_text(input.high)}"])
   rows.push(["output", span_text(design.swings[index].volts())])
   section("Stage {index + 1}, {stage.name} ({kind})", rows, [])
@@ -107,10 +107,11 @@ fn trimmers_section(chain: Chain, design: Design) -> Text {
   var rows: List<List<Text>> = [["stage", "set for", "start at", "any board ends at"]]
   for index, stage in reverse chain.stages {
     build = design.builds[index]
-    real = design.calibrations[index]
+    (some(first), some(real)) =
+      (starts[index].trims, design.calibrations[index].trims) else continue
     gain = "gain {number_text(stage.signed_gain(), 9)}"
-    rows.push(trimmer_row(stage, gain, build.gain, starts[index].gain, real.gain))
-    if (build.offset, starts[index].offset, real.offset) is (some(arm), some(start), some(trim)) {
+    rows.push(trimmer_row(stage, gain, build.gain, first.gain, real.gain))
+    if (build.offset, first.offset, real.offset) is (some(arm), some(start), some(trim)) {
       rows.push(
         trimmer_row(stage, "offset {number_text(stage.shift_volts(), 6)}V", arm, start, trim)
       )

@@ -9,12 +9,12 @@ part proofs/search
 
 import ./band { Volts }
 import ./catalog { Allowance, Catalog, covered_parts_are_counted }
-import ./chain { slips_only_widen }
+import ./chain { Calibration, slips_only_widen }
 import ./design { Design, Project, board_uses, judge }
 import ./ends { Ends }
 import ./parts { Arm, Network, Part }
 import ./shortlist { Candidate, Request, Shortlist, Workshop, lists, misses }
-import ./stage { Build, Calibration, Stage, Surroundings }
+import ./stage { Build, Stage, Surroundings, Trims }
 import ./trim { Precision }
 
 // A design only replaces another if it's better by this many cents.
@@ -180,7 +180,7 @@ fn Search.extend(edit self, partial: Partial, detours: Int) {
   others = @others(partial)
   request = Request {
     index,
-    around: @project.chain.surroundings(index, partial.calibrations.first()?.gain.input),
+    around: @project.chain.setting_of(index, [], partial.calibrations.first()),
     allowance: partial.allowance,
     others,
     ceiling: @room(others),
@@ -243,8 +243,11 @@ fn Search.after(self, partial: Partial, request: Request, candidate: Candidate) 
   }
 
   chain = @project.chain
-  calibration = chain.stages[request.index].calibrate(
-    candidate.build, request.around, chain.precision,
+  calibration = chain.calibrate_stage(
+    request.index,
+    candidate.build,
+    request.around,
+    partial.calibrations.first(),
   ) else panic("a shortlisted build calibrates")
   Partial {
     index: request.index,

@@ -7,10 +7,10 @@
 part proofs/shortlist
 
 import ./catalog { Allowance, Catalog, Entry, holds }
-import ./chain { Chain, cents_per_octave }
+import ./chain { Calibration, Chain, cents_per_octave }
 import ./ends { Ends, both }
 import ./parts { Arm, Network, Part, Trimmer }
-import ./stage { Build, Calibration, Surroundings }
+import ./stage { Build, Slips, Surroundings }
 import ./tolerance { Range }
 import ./trim { Need, Precision, Slip, slip }
 
@@ -91,7 +91,7 @@ fn weights_of(chain: Chain) -> List<Weights> {
 }
 
 pub fn Workshop.cost(self, index: Int, build: Build, calibration: Calibration) -> Ends {
-  (weights, slips) = (@weights[index], calibration.slips())
+  (weights, slips) = (@weights[index], calibration.trims?.slips() else Slips {})
   offset_charge = if build.offset is some(arm) { @charge(arm.fixed) } else { 0.0 }
   both(@charge(build.anchor) + @charge(build.gain.fixed) + offset_charge)
     .plus(error_of(slips.gain, weights.gain))
@@ -200,13 +200,15 @@ fn Workshop.try_anchor(
 
   stage = @chain.stages[request.index]
   weights = @weights[request.index]
-  gain_need = stage.gain_need(anchor.range, request.around)
+  gain_need = stage.gain_need(anchor.range, request.around) else return 0
   if not gain_need.can_bear(0) { return 0 }
   @choose(adjusters, gain_need, weights.gain, request, edit choices.gain)
   if choices.gain.is_empty() { return 0 }
 
-  offset_need = stage.offset().map(offset => offset.need(anchor.range))
-  if offset_need is some(need) {
+  var offset_need: Need? = none
+  if stage.offset() is some(offset) {
+    need = offset.need(anchor.range, request.around) else return 0
+    offset_need = need
     @choose(adjusters, need, weights.offset, request, edit choices.offset)
   } else {
     choices.offset.clear()

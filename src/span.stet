@@ -56,6 +56,7 @@ pub fn Span.minus(self, other: Span) -> Span { @plus(other.negated()) }
 
 // A gain is never zero, so it has the same sign on every board.
 pub fn Span.times(self, gain: Span) -> Span {
+  if @is_zero() { return self }
   if gain.low.negative { @scaled(gain.negated()).negated() } else { @scaled(gain) }
 }
 

@@ -10,8 +10,10 @@
 part proofs/stage
 
 import ./circuit { RealArm, RealNetwork, RealStage, Socket, Voltage, is_in_tolerance, polarity }
+import ./group { Group }
 import ./parts { Arm, Network, Part }
-import ./tolerance { Range, Rated, Tolerance, exactly, in_parallel, parallel_is_in_range }
+import ./span { Transfer, exact }
+import ./tolerance { Range, Rated, Ratio, Tolerance, exactly, in_parallel, parallel_is_in_range }
 import ./trim { Need, Precision, Slip, Trim, no_slip, slip }
 
 // No stage scales a signal or a reference by more than this, or by less than its inverse.
@@ -39,16 +41,26 @@ pub data Stage {
 } where kind is not :divider or gain.top < gain.bottom
 
 // The resistance that's in series with a stage's input, and the one from its output to ground.
-pub data Surroundings { source: Range, load: Range? }
+pub data Surroundings { source: Range, load: Range?, aims: Aims? = none }
+
+// What a trimmed stage has to do in place of its own targets, when it has fixed stages to make up
+// for. Each is an arm's path over the anchor's, and is none if no arm could do it.
+pub data Aims { group: Frozen<Group>, gain: Ratio?, offset: Ratio? }
+
+pub fn Stage.aims_in(self, take group: Group) -> Aims {
+  gain = group.gain_ratio(self)
+  offset: Ratio? = if @offset() is some(own) { group.offset_ratio(own, no_slip) } else { none }
+  Aims { group: Frozen.of(group), gain, offset }
+}
 
 pub data Build { anchor: Network, gain: Arm, offset: Arm? = none }
 
-pub data Calibration { gain: Trim, offset: Trim? }
+pub data Trims { gain: Trim, offset: Trim? }
 
 // How far a stage's trimmers may be from their targets.
 pub data Slips { gain: Slip = no_slip, offset: Slip = no_slip }
 
-pub fn Calibration.slips(self) -> Slips {
+pub fn Trims.slips(self) -> Slips {
   Slips { gain: @gain.slip, offset: @offset?.slip else no_slip }
 }
 
@@ -89,39 +101,68 @@ pub fn Stage.polarity(self) -> Int {
   if @kind is :divider { 1 } else { -1 }
 }
 
-pub fn Stage.gain_need(self, anchor: Range, around: Surroundings) -> Need {
-  (source, impedance) = (around.source, @impedance)
-  match @kind {
-    :amplifier(_) => Need {
-      feed: anchor.times(exactly(@gain.bottom), @gain.top),
-      source,
-      impedance,
-    }
-    :divider => {
-      leg = @leg(anchor, around.load)
-      Need { feed: leg.times(exactly(@gain.bottom - @gain.top), @gain.top), source, leg, impedance }
-    }
+// What the stage does if it's exactly on target.
+pub fn Stage.target(self) -> Transfer {
+  Transfer {
+    gain: exact(@polarity() * @gain.top, @gain.bottom),
+    shift: exact(@offset()?.shift else 0),
   }
 }
 
-pub fn Offset.need(self, anchor: Range) -> Need {
-  Need { feed: anchor.times(@reference.range(), @shift.abs()) }
+fn Stage.gain_ratio(self, around: Surroundings) -> Ratio? {
+  if around.aims is some(aims) { return aims.gain }
+  Ratio { times: exactly(@gain.bottom), over: @gain.top }
+}
+
+fn Offset.ratio(self, around: Surroundings) -> Ratio? {
+  if around.aims is some(aims) { return aims.offset }
+  Ratio { times: @reference.range(), over: @shift.abs() }
+}
+
+pub fn Stage.gain_need(self, anchor: Range, around: Surroundings) -> Need? {
+  ratio = try @gain_ratio(around)
+  leg = @leg(anchor, around.load)
+  feed = if @kind is :divider {
+    (try ratio.less_one()).applied_to(leg)
+  } else {
+    ratio.applied_to(anchor)
+  }
+
+  Need { feed: try feed, source: around.source, leg, impedance: @impedance }
+}
+
+// This is with the gain exactly on target.
+pub fn Offset.need(self, anchor: Range, around: Surroundings) -> Need? {
+  Need { feed: try (try @ratio(around)).applied_to(anchor) }
+}
+
+// The offset is set with the gain wherever it was left, which matters if a fixed stage's offset
+// comes in with the signal.
+pub fn Offset.need_after(self, gain_slip: Slip, anchor: Range, around: Surroundings) -> Need? {
+  claim if result is some(wider) {
+    @need(anchor, around) is some(need)
+      and wider == Need { feed: wider.feed }
+      and wider.feed.low <= need.feed.low
+      and need.feed.high <= wider.feed.high
+  }
+
+  need = try @need(anchor, around)
+  aims = around.aims else return need
+  if aims.group.lead.shift.is_zero() { return need }
+
+  feed = try (try aims.group.offset_ratio(self, gain_slip)).applied_to(anchor)
+  Need { feed: Range { low: min(feed.low, need.feed.low), high: max(feed.high, need.feed.high) } }
 }
 
 // Returns none unless each trimmer reaches its target on every board.
-pub fn Stage.calibrate(
-  self,
-  build: Build,
-  around: Surroundings,
-  precision: Precision,
-) -> Calibration? {
+pub fn Stage.calibrate(self, build: Build, around: Surroundings, precision: Precision) -> Trims? {
   anchor = build.anchor.range()
-  gain = try @gain_need(anchor, around).trim(build.gain, precision)
+  gain = try (try @gain_need(anchor, around)).trim(build.gain, precision)
   match (@offset(), build.offset) {
-    (none, none) => Calibration { gain, offset: none }
-    (some(offset), some(arm)) => Calibration {
+    (none, none) => Trims { gain, offset: none }
+    (some(offset), some(arm)) => Trims {
       gain,
-      offset: try offset.need(anchor).trim(arm, precision),
+      offset: try (try offset.need_after(gain.slip, anchor, around)).trim(arm, precision),
     }
     _ => none
   }

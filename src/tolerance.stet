@@ -93,6 +93,28 @@ pub fn Range.times(self, factor: Range, over: Int) -> Range {
   Range { low: times_down(@low, factor.low, over), high: times_up(@high, factor.high, over) }
 }
 
+// A multiplier from `times.low / over` to `times.high / over`.
+pub data Ratio { times: Range, over: Int } where over > 0
+
+// Ten gigohms is far more than any arm and its source can add up to.
+const unreachable = 10_000_000_000_000_000
+
+// Returns none if the product is out of every arm's reach.
+pub fn Ratio.applied_to(self, ohms: Range) -> Range? {
+  claim if result is some(range) {
+    range.low * @over <= ohms.low * @times.low and range.high * @over >= ohms.high * @times.high
+  }
+
+  if i128(ohms.high) * @times.high > i128(unreachable) * @over { return none }
+  ohms.times(@times, @over)
+}
+
+// Returns none if that may be negative.
+pub fn Ratio.less_one(self) -> Ratio? {
+  if @times.low < @over { return none }
+  Ratio { times: Range { low: @times.low - @over, high: @times.high - @over }, over: @over }
+}
+
 pub fn exactly(value: Int) -> Range {
   require value >= 0
 

@@ -30,10 +30,10 @@ spec fn ExactLine.plus(self, other: ExactLine) -> ExactLine {
   }
 }
 
-spec fn Factor.is_for(self, gain: Gain, slip: Slip) -> Bool {
-  @least.value() == gain.top * slip.path * (slip.path - slip.off_by)
-    and @most.value() == gain.top * slip.path * (slip.path + slip.off_by)
-    and @over.value() == gain.bottom * (slip.path - slip.off_by) * (slip.path + slip.off_by)
+spec fn is_for(factor: Span, gain: Gain, slip: Slip) -> Bool {
+  factor.low.value() == gain.top * slip.path * (slip.path - slip.off_by)
+    and factor.high.value() == gain.top * slip.path * (slip.path + slip.off_by)
+    and factor.over.value() == gain.bottom * (slip.path - slip.off_by) * (slip.path + slip.off_by)
 }
 
 spec fn lowered(end: Int, gain: Gain, slip: Slip) -> Int {

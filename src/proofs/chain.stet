@@ -12,7 +12,7 @@ proof fn surroundings_hold(
 ) {
   require chain.is_calibrated(builds, calibrations), 0 <= index < builds.size
   require board.is_set_from(chain, builds, index + 1)
-  claim chain.surroundings(index, calibrations.get(index + 1)?.gain.input)
+  claim chain.surroundings(index, calibrations.get(index + 1)?.input)
     .holds(board.socket(chain, index))
   decreases builds.size - index
 
@@ -21,16 +21,18 @@ proof fn surroundings_hold(
   part_is_in_range(board.source, chain.source, board.scale)
   spec next = index + 1
   if next < builds.size {
-    surroundings_hold(chain, builds, calibrations, board, next)
-    stage_works(
-      chain.stages[next],
-      builds[next],
-      chain.surroundings(next, calibrations.get(next + 1)?.gain.input),
-      chain.precision,
-      calibrations[next],
-      board.stages[next],
-      board.socket(chain, next),
-    )
+    if calibrations[next].trims is some(trims) {
+      surroundings_hold(chain, builds, calibrations, board, next)
+      stage_works(
+        chain.stages[next],
+        builds[next],
+        chain.surroundings(next, calibrations.get(next + 1)?.input),
+        chain.precision,
+        trims,
+        board.stages[next],
+        board.socket(chain, next),
+      )
+    }
   }
 }
 
@@ -53,16 +55,18 @@ pub proof fn board_calibrates(
             }
     }
   } by {
-    surroundings_hold(chain, builds, calibrations, board, index)
-    stage_works(
-      chain.stages[index],
-      builds[index],
-      chain.surroundings(index, calibrations.get(index + 1)?.gain.input),
-      chain.precision,
-      calibrations[index],
-      real,
-      board.socket(chain, index),
-    )
+    if calibrations[index].trims is some(trims) {
+      surroundings_hold(chain, builds, calibrations, board, index)
+      stage_works(
+        chain.stages[index],
+        builds[index],
+        chain.surroundings(index, calibrations.get(index + 1)?.input),
+        chain.precision,
+        trims,
+        real,
+        board.socket(chain, index),
+      )
+    }
   }
 }
 
@@ -79,6 +83,22 @@ spec fn exact_output(stage: Stage, input: ExactBand, slips: Slips) -> ExactBand 
 spec fn Chain.band_after(self, slips: [Slips], count: Int) -> ExactBand {
   if not 0 < count <= min(@stages.size, slips.size) { return straight(@input.low, @input.high) }
   exact_output(@stages[count - 1], @band_after(slips, count - 1), slips[count - 1])
+}
+
+spec fn slips_of(calibrations: [Calibration]) -> [Slips] {
+  calibrations.map(calibration => if calibration.passage is :alone(slips) {
+    slips
+  } else {
+    Slips {}
+  })
+}
+
+spec fn Chain.no_slips(self) -> [Slips] { @stages.map(_ => Slips {}) }
+
+spec fn Chain.is_clear_with(self, slips: [Slips]) -> Bool {
+  every index, stage in @stages {
+    stage.kind is :divider or @band_after(slips, index + 1).is_between(@limits.low, @limits.high)
+  }
 }
 
 spec fn Chain.has_swings(self, slips: [Slips], swings: [Swing]) -> Bool {
@@ -164,24 +184,26 @@ proof fn board_follows(
 
   prove every index, stage in chain.stages {
     stage.allows(
-      calibrations[index].slips(),
+      slips_of(calibrations)[index],
       note.real[index].total(),
       note.real[index + 1],
       board.scale,
     )
   } by {
-    surroundings_hold(chain, builds, calibrations, board, index)
-    stage_follows(
-      stage,
-      builds[index],
-      chain.surroundings(index, calibrations.get(index + 1)?.gain.input),
-      chain.precision,
-      calibrations[index],
-      board.stages[index],
-      board.socket(chain, index),
-      note.real[index].total(),
-      note.real[index + 1],
-    )
+    if calibrations[index].trims is some(trims) {
+      surroundings_hold(chain, builds, calibrations, board, index)
+      stage_follows(
+        stage,
+        builds[index],
+        chain.surroundings(index, calibrations.get(index + 1)?.input),
+        chain.precision,
+        trims,
+        board.stages[index],
+        board.socket(chain, index),
+        note.real[index].total(),
+        note.real[index + 1],
+      )
+    }
   }
 }
 

@@ -83,8 +83,7 @@ spec fn Search.has_same_task(self, before: Search) -> Bool {
 spec fn Search.asks_next(self, partial: Partial, request: Request) -> Bool {
   request.index == partial.index - 1
     and identical(request.allowance, partial.allowance)
-    and request.around
-      == @project.chain.surroundings(request.index, partial.calibrations.first()?.gain.input)
+    and request.around == @project.chain.setting_of(request.index, [], partial.calibrations.first())
 }
 
 proof fn one_build_is_spared(allowance: Allowance, builds: [Build], index: Int) {
@@ -138,7 +137,7 @@ proof fn listed_build_calibrates(
   build: Build,
   around: Surroundings,
   precision: Precision,
-  calibration: Calibration,
+  calibration: Trims,
 ) {
   require stage.calibrate(build, around, precision) is some(found) and identical(found, calibration)
   claim stage.calibrate(listed_build(catalog, build), around, precision) is some(same)
@@ -194,17 +193,19 @@ proof fn passing_design_is_in_catalog(
     spared_build_is_listed(catalog, start.allowance, builds[index])
   }
 
-  prove every index, build in plan.builds {
-    chain.calibrates_to(index, build, calibrations[index], calibrations.get(index + 1))
+  prove every index in 0..builds.size {
+    chain.calibrates_to(index, plan.builds, calibrations[index], calibrations.get(index + 1))
   } by {
-    listed_build_calibrates(
-      catalog,
-      chain.stages[index],
-      builds[index],
-      chain.surroundings(index, calibrations.get(index + 1)?.gain.input),
-      chain.precision,
-      calibrations[index],
-    )
+    if calibrations[index].trims is some(trims) {
+      listed_build_calibrates(
+        catalog,
+        chain.stages[index],
+        builds[index],
+        chain.surroundings(index, calibrations.get(index + 1)?.input),
+        chain.precision,
+        trims,
+      )
+    }
   }
 
   prove search.can_follow(plan) and start.leads_to(plan)

@@ -89,8 +89,15 @@ proof fn ratio_is_in_range(to: Range, from: Range, value: Int, top: Int, over: I
   claim to.low * scale * over <= value * top <= to.high * scale * over
 }
 
-proof fn offset_need_holds(offset: Offset, anchor: Range, need: Need, real: RealStage, scale: Int) {
-  require offset.need(anchor) returns _, offset.need(anchor) == need
+proof fn offset_need_holds(
+  offset: Offset,
+  anchor: Range,
+  around: Surroundings,
+  need: Need,
+  real: RealStage,
+  scale: Int,
+) {
+  require offset.need(anchor, around) == need
   require scale > 0, anchor.holds_scaled(real.anchor.ohms, scale)
   require is_in_tolerance(real.reference, offset.reference, scale)
   claim offset_circuit(offset, real, scale).is_within(need, scale)
@@ -161,7 +168,7 @@ pub proof fn stage_works(
   build: Build,
   around: Surroundings,
   precision: Precision,
-  calibration: Calibration,
+  calibration: Trims,
   real: RealStage,
   socket: Socket,
 ) {
@@ -178,22 +185,25 @@ pub proof fn stage_works(
 
   spec scale = socket.scale
   spec anchor = build.anchor.range()
-  spec need = stage.gain_need(anchor, around)
-  spec circuit = gain_circuit(stage, real, socket)
-  network_is_in_range(real.anchor, build.anchor, scale)
-  gain_need_holds(stage, anchor, around, need, real, socket)
-  arm_reaches(need, build.gain, circuit, real.gain, scale)
-  if real.is_set(stage, build, socket, precision) {
-    trim_holds(need, build.gain, precision, calibration.gain, circuit, real.gain, scale)
-    if stage.impedance is some(wanted) {
-      mul_monotonic(wanted.low, calibration.gain.input.low, scale)
-      mul_monotonic(calibration.gain.input.high, wanted.high, scale)
+  if stage.gain_need(anchor, around) is some(need) {
+    spec circuit = gain_circuit(stage, real, socket)
+    network_is_in_range(real.anchor, build.anchor, scale)
+    gain_need_holds(stage, anchor, around, need, real, socket)
+    arm_reaches(need, build.gain, circuit, real.gain, scale)
+    if real.is_set(stage, build, socket, precision) {
+      trim_holds(need, build.gain, precision, calibration.gain, circuit, real.gain, scale)
+      if stage.impedance is some(wanted) {
+        mul_monotonic(wanted.low, calibration.gain.input.low, scale)
+        mul_monotonic(calibration.gain.input.high, wanted.high, scale)
+      }
     }
-  }
 
-  if (stage.kind, build.offset) is (:amplifier(some(offset)), some(arm)) {
-    offset_need_holds(offset, anchor, offset.need(anchor), real, scale)
-    arm_reaches(offset.need(anchor), arm, offset_circuit(offset, real, scale), real.offset, scale)
+    if (stage.kind, build.offset) is (:amplifier(some(offset)), some(arm)) {
+      if offset.need(anchor, around) is some(offset_need) {
+        offset_need_holds(offset, anchor, around, offset_need, real, scale)
+        arm_reaches(offset_need, arm, offset_circuit(offset, real, scale), real.offset, scale)
+      }
+    }
   }
 }
 
@@ -213,7 +223,7 @@ pub proof fn stage_follows(
   build: Build,
   around: Surroundings,
   precision: Precision,
-  calibration: Calibration,
+  calibration: Trims,
   real: RealStage,
   socket: Socket,
   input: Int,
@@ -226,25 +236,28 @@ pub proof fn stage_follows(
 
   spec scale = socket.scale
   spec anchor = build.anchor.range()
-  spec need = stage.gain_need(anchor, around)
-  spec circuit = gain_circuit(stage, real, socket)
-  network_is_in_range(real.anchor, build.anchor, scale)
-  gain_need_holds(stage, anchor, around, need, real, socket)
-  trim_holds(need, build.gain, precision, calibration.gain, circuit, real.gain, scale)
-  gain_follows(stage, calibration.gain.slip, real, socket, input, output)
-  if (stage.kind, build.offset, calibration.offset)
-      is (:amplifier(some(offset)), some(arm), some(setting)) {
-    offset_need_holds(offset, anchor, offset.need(anchor), real, scale)
-    trim_holds(
-      offset.need(anchor),
-      arm,
-      precision,
-      setting,
-      offset_circuit(offset, real, scale),
-      real.offset,
-      scale,
-    )
-    offset_follows(offset, setting.slip, real, socket, output.shift)
+  if stage.gain_need(anchor, around) is some(need) {
+    spec circuit = gain_circuit(stage, real, socket)
+    network_is_in_range(real.anchor, build.anchor, scale)
+    gain_need_holds(stage, anchor, around, need, real, socket)
+    trim_holds(need, build.gain, precision, calibration.gain, circuit, real.gain, scale)
+    gain_follows(stage, calibration.gain.slip, real, socket, input, output)
+    if (stage.kind, build.offset, calibration.offset)
+        is (:amplifier(some(offset)), some(arm), some(setting)) {
+      if offset.need(anchor, around) is some(offset_need) {
+        offset_need_holds(offset, anchor, around, offset_need, real, scale)
+        trim_holds(
+          offset_need,
+          arm,
+          precision,
+          setting,
+          offset_circuit(offset, real, scale),
+          real.offset,
+          scale,
+        )
+        offset_follows(offset, setting.slip, real, socket, output.shift)
+      }
+    }
   }
 }
 
