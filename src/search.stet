@@ -123,16 +123,16 @@ fn plain_obstacle(project: Project, allowance: Allowance) -> Obstacle? {
     return :clips(index, swings[index].volts())
   }
 
-  arms = stages.size + stages.count(stage => stage.offset() is not none)
-  if allowance.total(:trimmer) < arms { return :too_few_trimmers(arms) }
-  networks = arms + stages.size
+  trimmers = stages.sum(stage => stage.trimmers())
+  if allowance.total(:trimmer) < trimmers { return :too_few_trimmers(trimmers) }
+  networks = stages.sum(stage => stage.arms() + 1)
   if allowance.total(:resistor) < networks { return :too_few_resistors(networks) }
 
   none
 }
 
-// An amplifier doesn't feel its load, so it can be tried alone, with the whole drawer. Returns none
-// if even that fails.
+// An amplifier doesn't feel its load, so it can be tried alone, with the whole drawer, unless it
+// has fixed stages to make up for. Returns none if even that fails.
 fn Search.floor_of(edit self, index: Int, allowance: Allowance) -> Ends? {
   Ends {
     low: try @least_score(index, allowance, Ends { high: -F64.infinity() }),
@@ -147,10 +147,25 @@ fn Search.least_score(edit self, index: Int, allowance: Allowance, others: Ends)
     if (old self).can_follow(plan) and can_spare_all(allowance, plan.builds) { result is not none }
   }
 
-  if @project.chain.stages[index].kind is :divider { return 0.0 }
+  stage = @project.chain.stages[index]
+  if stage.kind is :divider or (stage.fixed is none and not @project.chain.is_alone(index)) {
+    return 0.0
+  }
+
   around = @project.chain.surroundings(index, none)
+  weights = @workshop.weights_in(index, around)
   last_step = @last_step(@max_steps / 2)  // The rest is kept for building the chain.
-  request = Request { index, around, allowance, others, ceiling: none, count: 1, last_step }
+  request = Request {
+    index,
+    around,
+    allowance,
+    weights,
+    others,
+    ceiling: none,
+    count: 1,
+    last_step,
+  }
+
   prove every plan: Plan {
     if @can_follow(plan) and can_spare_all(allowance, plan.builds) {
       @workshop.can_offer(request, plan.builds[index])
@@ -178,10 +193,12 @@ fn Search.extend(edit self, partial: Partial, detours: Int) {
   // Asking for one more than can be tried shows whether any were left out.
   index = partial.index - 1
   others = @others(partial)
+  around = @project.chain.setting_of(index, [], partial.calibrations.first())
   request = Request {
     index,
-    around: @project.chain.setting_of(index, [], partial.calibrations.first()),
+    around,
     allowance: partial.allowance,
+    weights: @workshop.weights_in(index, around),
     others,
     ceiling: @room(others),
     count: detours + 2,
@@ -209,7 +226,7 @@ fn Search.extend(edit self, partial: Partial, detours: Int) {
       }
     }
 
-    if misses(candidate.score, @room(others)) { continue }
+    if misses(@workshop.least_rise(candidate), @room(others)) { continue }
     if tried > detours or (tried > 0 and @steps >= @max_steps) {
       @has_left_out = true
       return
@@ -254,7 +271,7 @@ fn Search.after(self, partial: Partial, request: Request, candidate: Candidate) 
     builds: [candidate.build] + partial.builds,
     calibrations: [calibration] + partial.calibrations,
     allowance: partial.allowance.without(candidate.build.parts()),
-    cost: partial.cost.plus(@workshop.cost(request.index, candidate.build, calibration)),
+    cost: partial.cost.plus(@workshop.cost(request.weights, candidate.build, calibration)),
   }
 }
 
@@ -269,9 +286,18 @@ fn Search.consider(edit self, whole: Partial) {
 
   @steps += whole.builds.size * swing_steps
   if @project.chain.clips(whole.calibrations) { return }
+  cost = @cost_of(whole)
+  if @project.chain.has_fixed() and misses(cost, @ceiling) { return }
   @best =
     judge(@project, whole.builds) else panic("it's in stock, in reach and clear of the supply")
-  @ceiling = whole.cost.worst() - least_improvement
+  @ceiling = cost - least_improvement
+}
+
+// The running cost leaves out the fixed stages' errors, so a design with those is measured in full.
+fn Search.cost_of(self, whole: Partial) -> F64 {
+  if not @project.chain.has_fixed() { return whole.cost.worst() }
+  @project.chain.worst_cents(whole.calibrations).to_float()
+    + whole.builds.sum(build => @workshop.charges(build))
 }
 
 fn Search.outcome(self) -> Outcome {

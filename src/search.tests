@@ -3,7 +3,7 @@ import ./bench
 import ./chain { Chain }
 import ./drawer { Drawer }
 import ./parts { Arm, Network, Part, Resistor, Trimmer }
-import ./samples { amplifier, chain_of, divider, drawer_of, millivolts, ohm, ohms, trimmer }
+import ./samples { amplifier, chain_of, divider, drawer_of, fixed, millivolts, ohm, ohms, trimmer }
 import ./stage { Stage }
 import ./tolerance { Range, Rated }
 
@@ -64,7 +64,12 @@ fn all_builds(stage: Stage, resistors: [Resistor], trimmers: [Trimmer]) -> List<
     for b in resistors[index..] { networks += [:series(a, b), :parallel(a, b)] }
   }
 
-  arms = networks.flat_map(fixed => trimmers.map(trimmer => Arm { fixed, trimmer }))
+  arms = networks.flat_map(network => if stage.fixed is none {
+    trimmers.map(trimmer => Arm { fixed: network, trimmer })
+  } else {
+    [Arm { fixed: network }]
+  })
+
   for anchor in networks {
     for gain in arms {
       if stage.offset() is none {
@@ -81,7 +86,7 @@ fn all_builds(stage: Stage, resistors: [Resistor], trimmers: [Trimmer]) -> List<
 // What the search is to make least: the printed error, and a charge for each second resistor.
 fn cost_of(design: Design, pair_cost: F64) -> F64 {
   parts = design.builds.flat_map(build => build.parts())
-  networks = design.builds.size + parts.count(part => part is :trimmer(_))
+  networks = design.builds.sum(build => if build.offset is none { 2 } else { 3 })
   pairs = parts.count(part => part is :resistor(_)) - networks
   design.worst_cents.to_float() + pair_cost * F64(pairs)
 }
@@ -243,6 +248,89 @@ test "it finds the best design wherever the signal peaks, and whatever a pair co
   }
 
   expect possible >= 20
+}
+
+// Every choice of builds that the drawer can supply. Each fixed amplifier is within its allowance,
+// which its load has no part in.
+fn stocked_chains(
+  project: Project,
+  resistors: [Resistor],
+  trimmers: [Trimmer],
+) -> List<List<Build>> {
+  var chains: List<List<Build>> = [[]]
+  for index, stage in project.chain.stages {
+    var builds = all_builds(stage, resistors, trimmers)
+    if stage.fixed is not none and stage.kind is not :divider {
+      var alone = Chain { ..project.chain, stages: [stage] }
+      if index > 0 { alone.source = Rated { nominal: 0 } }
+      builds.retain(build => alone.calibrate([build]) is not none)
+    }
+
+    // Each later stage takes at least two resistors.
+    room = resistors.sum(resistor => project.drawer.held(:resistor(resistor)))
+      - 2 * (project.chain.stages.size - index - 1)
+    chains = chains.flat_map(earlier => {
+      used = earlier.flat_map(build => build.parts())
+      builds.filter_map(build => {
+        parts = used + build.parts()
+        fits = parts.count(part => part is :resistor(_)) <= room
+          and parts.all(part => parts.count(other => other == part) <= project.drawer.held(part))
+        if fits { earlier + [build] } else { none }
+      })
+    })
+  }
+
+  chains
+}
+
+// Compares the search with trying every design, on small drawers. Returns how many had a design.
+fn check_fixed_shapes(shapes: [List<Stage>], seed: u64) -> Int {
+  var rng = random.new(seed), possible = 0
+  for round in 0..shapes.size * 6 {
+    var project = project_of(shapes[round % shapes.size], Drawer {})
+    for edit stage in project.chain.stages {
+      stage.fixed = stage.fixed.map(widest => widest / rng.between(1, 8))
+    }
+
+    resistors = rng.sample([22, 33, 39, 47, 68], 3).map(value => ohms(value * 1000, rng.below(2)))
+    trimmers = [trimmer(10_000), trimmer(30_000, turns: rng.between(5, 25))]
+    for resistor in resistors { project.drawer.counts[:resistor(resistor)] = 2 }
+    project.drawer.counts[:resistor(resistors[0])] += project.chain.stages.size - 2 + rng.below(2)
+    for each_trimmer in trimmers { project.drawer.counts[:trimmer(each_trimmer)] = 1 }
+    if rng.chance(0.5) { project.chain.source = ohms(1000, 5) }
+    if rng.chance(0.3) { project.chain.load = ohms(470_000, 5) }
+    if rng.chance(0.3) { project.chain.limits.low = -rng.between(5000, 6000) * 1000 }
+
+    pair_cost = F64(rng.below(2)) * 0.05
+    expected = stocked_chains(project, resistors, trimmers)
+      .filter_map(builds => judge(project, builds).map(design => cost_of(design, pair_cost)))
+      .min_by(cents => cents)
+    match pick(project, Tuning { ..thorough, pair_cost }) {
+      :found(design, is_best) => {
+        possible += 1
+        expect is_best
+          and expected is some(cents)
+          and cost_of(design, pair_cost).is_near(cents, 0.002)
+      }
+      :impossible(_) => expect expected is none
+      :gave_up => panic("there were steps enough")
+    }
+  }
+
+  possible
+}
+
+test "it finds the best design with fixed stages after a trimmed one, or with none trimmed" {
+  set_time_limit(120s)
+  shapes: List<List<Stage>> = [
+    [amplifier(1, 1), fixed(amplifier(1, 1), 20)],
+    [divider(1, 2), fixed(divider(1, 2), 20)],
+    [amplifier(1, 1), fixed(amplifier(1, 1, 4000), 25)],
+    [amplifier(1, 1, 4000), fixed(divider(1, 2), 10)],
+    [fixed(amplifier(1, 1), 20), fixed(amplifier(2, 3), 20)],
+    [fixed(divider(1, 2), 20), fixed(amplifier(1, 1, 4000), 20)],
+  ]
+  expect 12 <= check_fixed_shapes(shapes, 8) <= 33
 }
 
 type Sketch = halve | third | invert | stretch | raise | lower

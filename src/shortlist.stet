@@ -4,15 +4,16 @@
 // a charge for each pair of resistors, so that pairs are used only where they help. The error
 // depends on the anchor and the trimmers, and not on the arms' fixed networks. A build's score is
 // how much it adds to the chain's cost at the worse end of the input, and lower is better.
-part proofs/shortlist
+part fixed_builds, proofs/shortlist
 
 import ./catalog { Allowance, Catalog, Entry, holds }
 import ./chain { Calibration, Chain, cents_per_octave }
 import ./ends { Ends, both }
+import ./fixed { Window, gain_window, leg_in, offset_window, windows }
 import ./parts { Arm, Network, Part, Trimmer }
 import ./stage { Build, Slips, Surroundings }
-import ./tolerance { Range }
-import ./trim { Need, Precision, Slip, slip }
+import ./tolerance { Range, exactly }
+import ./trim { Need, Precision, Slip, no_slip, slip }
 
 // Work is counted in steps, and not timed, so that the same file always gives the same design.
 // These are rough costs, where weighing a trimmer for an anchor, or moving a build, is a step.
@@ -30,15 +31,17 @@ pub type Workshop {
   pub readonly catalog: Catalog,
   pair_cost: F64,
   weights: List<Weights>,
+  stakes: List<Stakes>,
 }
 
 // The cents of pitch error if a stage's gain, or its offset, were off by its own size.
-data Weights { gain: Ends, offset: Ends }
+pub data Weights { gain: Ends, offset: Ends }
 
 pub data Request {
   index: Int,
   around: Surroundings,
   allowance: Allowance,
+  weights: Weights,
   // What the other stages cost.
   others: Ends,
   // Only builds that score below this are wanted, and only `count` for each choice of trimmers.
@@ -68,7 +71,9 @@ data Ranking { best: List<Candidate> = [], ceiling: F64?, count: Int }
 pub fn Workshop.new(chain: Chain, take catalog: Catalog, pair_cost: F64) -> Workshop {
   claim identical(result.chain, chain) and identical(result.catalog, old catalog)
 
-  Workshop { chain, catalog, pair_cost, weights: weights_of(chain) }
+  weights = weights_of(chain)
+  stakes = stakes_of(chain, weights, catalog.trimmers)
+  Workshop { chain, catalog, pair_cost, weights, stakes }
 }
 
 fn weights_of(chain: Chain) -> List<Weights> {
@@ -90,12 +95,35 @@ fn weights_of(chain: Chain) -> List<Weights> {
   weights
 }
 
-pub fn Workshop.cost(self, index: Int, build: Build, calibration: Calibration) -> Ends {
-  (weights, slips) = (@weights[index], calibration.trims?.slips() else Slips {})
+// In a group, the offset trimmer's slip scales just its own share of the offset. It also takes up
+// what the gain's slip does to the offsets before it.
+pub fn Workshop.weights_in(self, index: Int, around: Surroundings) -> Weights {
+  aims = around.aims else return @weights[index]
+  if @chain.stages[index].offset() is none { return @weights[index] }
+
+  octave = @chain.octave_after(@chain.last_with(index) + 1).to_float()
+  Weights {
+    gain: @weights[@chain.first_with(index)].gain,
+    offset: both(aims.group.share(no_slip).reach() * F64(cents_per_octave) / octave),
+  }
+}
+
+// What a build's pairs of resistors cost.
+pub fn Workshop.charges(self, build: Build) -> F64 {
   offset_charge = if build.offset is some(arm) { @charge(arm.fixed) } else { 0.0 }
-  both(@charge(build.anchor) + @charge(build.gain.fixed) + offset_charge)
+  @charge(build.anchor) + @charge(build.gain.fixed) + offset_charge
+}
+
+pub fn Workshop.cost(self, weights: Weights, build: Build, calibration: Calibration) -> Ends {
+  slips = calibration.trims?.slips() else Slips {}
+  both(@charges(build))
     .plus(error_of(slips.gain, weights.gain))
     .plus(error_of(slips.offset, weights.offset))
+}
+
+// The least that a candidate can add to the chain's cost.
+pub fn Workshop.least_rise(self, candidate: Candidate) -> F64 {
+  if candidate.build.gain.trimmer is none { @charges(candidate.build) } else { candidate.score }
 }
 
 fn error_of(slipped: Slip, weight: Ends) -> Ends {
@@ -112,6 +140,8 @@ pub fn Workshop.shortlist(self, request: Request, edit steps: Int) -> Shortlist 
       result.is_cut or result.candidates.size >= request.count or lists(result.candidates, build)
     }
   }
+
+  if @chain.stages[request.index].fixed is not none { return @list_fixed(request, edit steps) }
 
   adjusters = @adjusters(request.allowance)
   empty = Ranking { ceiling: request.ceiling, count: request.count }
@@ -199,7 +229,7 @@ fn Workshop.try_anchor(
   }
 
   stage = @chain.stages[request.index]
-  weights = @weights[request.index]
+  weights = request.weights
   gain_need = stage.gain_need(anchor.range, request.around) else return 0
   if not gain_need.can_bear(0) { return 0 }
   @choose(adjusters, gain_need, weights.gain, request, edit choices.gain)

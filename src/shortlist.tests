@@ -8,9 +8,21 @@ fn listed(stage: Stage, drawer: Drawer, count: Int, ceiling: F64, last_step: Int
   chain = chain_of([stage])
   allowance = Allowance(drawer, 1)
   around = chain.surroundings(0, none)
-  request = Request { index: 0, around, allowance, others: Ends {}, ceiling, count, last_step }
+  workshop = Workshop(chain, Catalog(allowance), 0.05)
+  weights = workshop.weights_in(0, around)
+  request = Request {
+    index: 0,
+    around,
+    allowance,
+    weights,
+    others: Ends {},
+    ceiling,
+    count,
+    last_step,
+  }
+
   var steps = 0
-  Workshop(chain, Catalog(allowance), 0.05).shortlist(request, edit steps)
+  workshop.shortlist(request, edit steps)
 }
 
 fn shortlist_of(stage: Stage, drawer: Drawer, count: Int, ceiling: F64 = 1e9) -> List<Candidate> {

@@ -84,6 +84,15 @@ pub fn Stage.offset(self) -> Offset? {
   }
 }
 
+// An arm for its gain, and one for any offset.
+pub fn Stage.arms(self) -> Int {
+  if @offset() is none { 1 } else { 2 }
+}
+
+pub fn Stage.trimmers(self) -> Int {
+  if @fixed is none { @arms() } else { 0 }
+}
+
 pub fn Stage.signed_gain(self) -> F64 {
   size = F64(@gain.top) / F64(@gain.bottom)
   if @kind is :divider { size } else { -size }

@@ -1,0 +1,154 @@
+// The most promising builds for a fixed stage.
+//
+// What such a build costs depends on the other stages, whose errors may cancel its own. So its
+// score only sets the order, and all that it's sure to cost is its pairs.
+part of shortlist
+
+// Once a list is full, it's given this many steps for each of its places to improve.
+const polish_steps = 100_000
+
+// What a fixed stage's gain or offset costs in cents, if it's off by its own size. `kept` stays in
+// the pitch. `covered` is the slip of the longer trimmer that it takes to cancel a spread.
+data Stake { kept: F64 = 0.0, covered: F64 = 0.0 }
+
+data Stakes { gain: Stake = Stake {}, offset: Stake = Stake {} }
+
+// An arm is on target if it's in `ideal`, and has `others` ohms in its path besides itself.
+data Target { ideal: Window, others: F64 = 0.0, stake: Stake }
+
+data Option { arm: Arm, score: F64 }
+
+fn stakes_of(chain: Chain, weights: [Weights], trimmers: [Trimmer]) -> List<Stakes> {
+  var stakes = weights.map(weight => Stakes {
+    gain: Stake { kept: weight.gain.worst() },
+    offset: Stake { kept: weight.offset.worst() },
+  })
+
+  travel = trimmers.map(trimmer => trimmer.travel).max() else return stakes
+  slip_share = 2.0 * F64(chain.precision) / F64(travel)
+  for index, stage in chain.stages {
+    if stage.fixed is not none { continue }
+    for member in chain.first_with(index)..=chain.last_with(index) {
+      // A gain scales the offsets that are between it and the trimmer.
+      between = if member < index { weights[member..index] } else { weights[index..member] }
+      offsets = between.sum(weight => weight.offset.worst())
+      own = weights[member].offset.worst()
+      covered = weights[index].gain.worst() * slip_share
+      stakes[member] = if stage.offset() is none {
+        Stakes { gain: Stake { kept: offsets, covered }, offset: Stake { kept: own } }
+      } else {
+        Stakes { gain: Stake { covered }, offset: Stake { covered: own * slip_share } }
+      }
+    }
+  }
+
+  stakes
+}
+
+// A trimmer cancels an arm that's off center for nothing, so that only breaks ties.
+fn Target.score(self, arm: Range) -> F64 {
+  above = F64(@ideal.low - arm.low) / (F64(arm.low) + @others)
+  below = F64(arm.high - @ideal.high) / (F64(arm.high) + @others)
+  (worst, spread) = (max(above, below), (above + below) / 2.0)
+  @stake.kept * worst + @stake.covered * (spread + (worst - spread) / 20.0)
+}
+
+// A full list counts as cut, since a build that it left out might be the one that suits the others.
+fn Workshop.list_fixed(self, request: Request, edit steps: Int) -> Shortlist {
+  var ranking = Ranking { ceiling: none, count: request.count }
+  is_done = @try_anchors(request, edit ranking, edit steps)
+  Shortlist { is_cut: not is_done or ranking.ceiling is not none, candidates: ranking.best }
+}
+
+// Returns false if it stopped early. Larger anchors come first, since they load the stage before
+// less.
+fn Workshop.try_anchors(self, request: Request, edit ranking: Ranking, edit steps: Int) -> Bool {
+  polished = steps + request.count * polish_steps
+  for shelf in @catalog.shelves {
+    for anchor in reverse shelf {
+      if steps > request.last_step or (ranking.ceiling is not none and steps > polished) {
+        return false
+      }
+
+      steps += 1
+      charge = @charge(anchor.network)
+      if misses(charge, request.ceiling) or misses(charge, ranking.ceiling) { break }
+      steps += @try_arms(request, anchor, edit ranking)
+    }
+  }
+
+  true
+}
+
+// Adds the builds with this anchor that are good enough for the ranking. Returns the work it took.
+fn Workshop.try_arms(self, request: Request, anchor: Entry, edit ranking: Ranking) -> Int {
+  stage = @chain.stages[request.index]
+  stakes = @stakes[request.index]
+  source = request.around.source
+  leg = leg_in(stage, anchor.range, request.around)
+  fitting = windows(stage, anchor.range, source, leg)
+  var steps = lookup_steps
+  if fitting.gain.low > fitting.gain.high { return steps }
+
+  gains = @options(
+    fitting.gain,
+    Target {
+      ideal: gain_window(stage, 0, anchor.range, source, leg),
+      others: F64(source.low + leg.least),
+      stake: stakes.gain,
+    },
+    edit steps,
+  )
+  if gains.is_empty() { return steps }
+
+  (some(offset), some(window)) = (stage.offset(), fitting.offset) else {
+    for gain in gains {
+      build = Build { anchor: anchor.network, gain: gain.arm }
+      steps += @offer(request, build, gain.score, edit ranking)
+    }
+
+    return steps
+  }
+
+  target = Target { ideal: offset_window(offset, 0, anchor.range), stake: stakes.offset }
+  offsets = @options(window, target, edit steps)
+  least = offsets.min_by(option => option.score) else return steps
+  for gain in gains {
+    if misses(@charge(anchor.network) + gain.score + least.score, ranking.ceiling) { continue }
+    for option in offsets {
+      build = Build { anchor: anchor.network, gain: gain.arm, offset: option.arm }
+      steps += @offer(request, build, gain.score + option.score, edit ranking)
+    }
+  }
+
+  steps
+}
+
+// Every arm that's in the window.
+fn Workshop.options(self, window: Window, target: Target, edit steps: Int) -> List<Option> {
+  var options = List<Option>()
+  if window.high < max(window.low, 0) { return options }
+
+  // An arm is in the window if a track as wide as that would take it to the top.
+  var fits = @catalog.fits(Need { feed: exactly(window.high) }, exactly(window.high - window.low))
+  while fits.next() is some(network) {
+    options.push(Option {
+      arm: Arm { fixed: network },
+      score: @charge(network) + target.score(network.range()),
+    })
+  }
+
+  steps += 3 * fits.looked_at + lookup_steps
+  options
+}
+
+// `score` is for the arms. Returns the work it took.
+fn Workshop.offer(self, request: Request, build: Build, score: F64, edit ranking: Ranking) -> Int {
+  candidate = Candidate { build, score: @charge(build.anchor) + score }
+  if misses(candidate.score, ranking.ceiling) or misses(@charges(build), request.ceiling) {
+    return 1
+  }
+
+  if not request.allowance.covers(build.parts()) { return build_steps }
+  build_steps + ranking.add(candidate)
+}
