@@ -137,6 +137,28 @@ pub fn Chain.calibrate_stage(
   Calibration { input: trims.gain.input, trims, passage }
 }
 
+// Whether the lead is within its allowances and impedances, if the trimmed stage has this input.
+pub fn Chain.lead_bears(self, lead: [Build], input: Range) -> Bool {
+  var load = input
+  for index, build in reverse lead {
+    load = fixed.checked_input(@stages[index], build, @surroundings(index, load)) else return false
+  }
+
+  true
+}
+
+// What the input of the stage after a lead stage is sure to be within, before the trimmed stage is
+// built. `next` is that stage's build, unless it's the trimmed one.
+pub fn Chain.load_bounds(self, index: Int, next: Build?) -> Range? {
+  stage = @stages[index + 1]
+  build = next else return stage.impedance.map(wanted => Range {
+    low: max(wanted.low, 1),
+    high: max(wanted.high, 1),
+  })
+
+  Range { low: build.gain.fixed.range().low, high: fixed.input_of(stage, build, none).high }
+}
+
 // Calibrates the last stage first, since its setting changes the load on the one before.
 pub fn Chain.calibrate(self, builds: [Build]) -> List<Calibration>? {
   require builds.size == @stages.size

@@ -82,7 +82,18 @@ pub fn checked_input(stage: Stage, build: Build, around: Surroundings) -> Range?
     return none
   }
 
-  in_series(build.gain.fixed.range(), stage.leg(anchor, around.load))
+  input_of(stage, build, around.load)
+}
+
+pub fn input_of(stage: Stage, build: Build, load: Range?) -> Range {
+  in_series(build.gain.fixed.range(), stage.leg(build.anchor.range(), load))
+}
+
+// A leg that's as lenient as any load within `bounds`, or any load at all, could make it. So its
+// least is above its most.
+pub fn lenient_leg(stage: Stage, anchor: Range, bounds: Range?) -> Leg {
+  ohms = stage.leg(anchor, bounds)
+  Leg { least: ohms.high, most: if bounds is none { 0 } else { ohms.low } }
 }
 
 // What a fixed stage really does, under its load.

@@ -53,16 +53,60 @@ fn Target.score(self, arm: Range) -> F64 {
   @stake.kept * worst + @stake.covered * (spread + (worst - spread) / 20.0)
 }
 
+// The loads that a build is tried under: the request's, or any that the stage might turn out to
+// have.
+type Loads = given | possible
+
+fn Workshop.has_unsure_load(self, index: Int) -> Bool {
+  index < @chain.lead_size() and @chain.stages[index].kind is :divider
+}
+
+fn Workshop.windows_under(self, request: Request, loads: Loads, anchor: Range) -> Windows {
+  stage = @chain.stages[request.index]
+  leg = match loads {
+    :given => leg_in(stage, anchor, request.around)
+    :possible => lenient_leg(stage, anchor, @chain.load_bounds(request.index, request.lead.first()))
+  }
+
+  windows(stage, anchor, request.around.source, leg)
+}
+
+// A divider is scored under loads to either side of a guess, which favors one that feels it less.
+fn Workshop.gain_target(self, request: Request, anchor: Range) -> Target {
+  stage = @chain.stages[request.index]
+  var around = Surroundings { source: request.around.source, load: request.around.load }
+  if @has_unsure_load(request.index) and edit around.load is some(load) {
+    load = Range { low: load.low - load.low / 5, high: load.high + load.high / 4 }
+  }
+
+  leg = leg_in(stage, anchor, around)
+  Target {
+    ideal: gain_window(stage, 0, anchor, around.source, leg),
+    others: F64(around.source.low + leg.least),
+    stake: @stakes[request.index].gain,
+  }
+}
+
 // A full list counts as cut, since a build that it left out might be the one that suits the others.
 fn Workshop.list_fixed(self, request: Request, edit steps: Int) -> Shortlist {
   var ranking = Ranking { ceiling: none, count: request.count }
-  is_done = @try_anchors(request, edit ranking, edit steps)
+  var is_done = @try_anchors(request, :given, edit ranking, edit steps)
+  if is_done and ranking.ceiling is none and @has_unsure_load(request.index) {
+    is_done = @try_anchors(request, :possible, edit ranking, edit steps)
+  }
+
   Shortlist { is_cut: not is_done or ranking.ceiling is not none, candidates: ranking.best }
 }
 
 // Returns false if it stopped early. Larger anchors come first, since they load the stage before
 // less.
-fn Workshop.try_anchors(self, request: Request, edit ranking: Ranking, edit steps: Int) -> Bool {
+fn Workshop.try_anchors(
+  self,
+  request: Request,
+  loads: Loads,
+  edit ranking: Ranking,
+  edit steps: Int,
+) -> Bool {
   polished = steps + request.count * polish_steps
   for shelf in @catalog.shelves {
     for anchor in reverse shelf {
@@ -73,7 +117,7 @@ fn Workshop.try_anchors(self, request: Request, edit ranking: Ranking, edit step
       steps += 1
       charge = @charge(anchor.network)
       if misses(charge, request.ceiling) or misses(charge, ranking.ceiling) { break }
-      steps += @try_arms(request, anchor, edit ranking)
+      steps += @try_arms(request, loads, anchor, edit ranking)
     }
   }
 
@@ -81,24 +125,19 @@ fn Workshop.try_anchors(self, request: Request, edit ranking: Ranking, edit step
 }
 
 // Adds the builds with this anchor that are good enough for the ranking. Returns the work it took.
-fn Workshop.try_arms(self, request: Request, anchor: Entry, edit ranking: Ranking) -> Int {
+fn Workshop.try_arms(
+  self,
+  request: Request,
+  loads: Loads,
+  anchor: Entry,
+  edit ranking: Ranking,
+) -> Int {
   stage = @chain.stages[request.index]
-  stakes = @stakes[request.index]
-  source = request.around.source
-  leg = leg_in(stage, anchor.range, request.around)
-  fitting = windows(stage, anchor.range, source, leg)
+  fitting = @windows_under(request, loads, anchor.range)
   var steps = lookup_steps
   if fitting.gain.low > fitting.gain.high { return steps }
 
-  gains = @options(
-    fitting.gain,
-    Target {
-      ideal: gain_window(stage, 0, anchor.range, source, leg),
-      others: F64(source.low + leg.least),
-      stake: stakes.gain,
-    },
-    edit steps,
-  )
+  gains = @options(fitting.gain, @gain_target(request, anchor.range), edit steps)
   if gains.is_empty() { return steps }
 
   (some(offset), some(window)) = (stage.offset(), fitting.offset) else {
@@ -110,7 +149,11 @@ fn Workshop.try_arms(self, request: Request, anchor: Entry, edit ranking: Rankin
     return steps
   }
 
-  target = Target { ideal: offset_window(offset, 0, anchor.range), stake: stakes.offset }
+  target = Target {
+    ideal: offset_window(offset, 0, anchor.range),
+    stake: @stakes[request.index].offset,
+  }
+
   offsets = @options(window, target, edit steps)
   least = offsets.min_by(option => option.score) else return steps
   for gain in gains {
@@ -150,5 +193,11 @@ fn Workshop.offer(self, request: Request, build: Build, score: F64, edit ranking
   }
 
   if not request.allowance.covers(build.parts()) { return build_steps }
+
+  // It may have been listed under the given load.
+  if @has_unsure_load(request.index) and ranking.best.any(other => other.build == build) {
+    return build_steps + ranking.best.size
+  }
+
   build_steps + ranking.add(candidate)
 }

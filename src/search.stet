@@ -1,5 +1,6 @@
 // Finds the design with the lowest cost at the worse end of the input, choosing the last stage
-// first since it loads the one before.
+// first since it loads the one before. The first trimmed stage waits until its lead is chosen,
+// since it has to make up for that.
 //
 // Stages compete for parts, so each one's best build may not be best for the chain. The search
 // makes passes that allow more and more detours, where taking a stage's second candidate is one
@@ -11,10 +12,12 @@ import ./band { Volts }
 import ./catalog { Allowance, Catalog, covered_parts_are_counted }
 import ./chain { Calibration, slips_only_widen }
 import ./design { Design, Project, board_uses, judge }
-import ./ends { Ends }
+import ./ends { Ends, both }
+import ./fixed
 import ./parts { Arm, Network, Part }
 import ./shortlist { Candidate, Request, Shortlist, Workshop, lists, misses }
 import ./stage { Build, Stage, Surroundings, Trims }
+import ./tolerance { Range, exactly }
 import ./trim { Precision }
 
 // A design only replaces another if it's better by this many cents.
@@ -22,6 +25,9 @@ const least_improvement = 0.001
 
 // The work of finding whether one stage of a design clips, which takes exact fractions.
 const swing_steps = 500
+
+// Until there's a better guess, a lead is chosen for this load.
+const light_load = 1_000_000_000_000
 
 // A shortlist may take this many steps even if the search has none left, so that the whole chain is
 // always tried once.
@@ -40,9 +46,11 @@ pub type Obstacle =
   | no_combination(stage: Int)
   | clips_when_slipped
 
-// The stages from `index` on are built, and those before it are still to be chosen.
+// The stages from `index` on are built, and those before it are still to be chosen, apart from the
+// last stages of the lead, which are in `lead`.
 data Partial {
   index: Int,
+  lead: List<Build> = [],
   builds: List<Build>,
   calibrations: List<Calibration>,
   allowance: Allowance,
@@ -59,8 +67,10 @@ type Search {
   ceiling: F64? = none,
   steps: Int = 0,
   has_left_out: Bool = false,
-  // The lowest index of any Partial so far.
+  // The fewest stages that any Partial so far had left to choose.
   furthest: Int,
+  // The input that the first trimmed stage would like, which its lead is first chosen to suit.
+  liked_input: Range? = none,
 }
   claim identical(@workshop.chain, @project.chain)
   claim (@ceiling is none) == (@best is none)
@@ -187,16 +197,17 @@ fn Search.extend(edit self, partial: Partial, detours: Int) {
     (old self).has_ruled_out_all() and not (old self).can_finish(partial)
   }
 
-  @furthest = min(@furthest, partial.index)
+  @furthest = min(@furthest, partial.unchosen())
   if partial.index == 0 { return @consider(partial) }
 
   // Asking for one more than can be tried shows whether any were left out.
-  index = partial.index - 1
+  index = @next_stage(partial.unchosen())
   others = @others(partial)
-  around = @project.chain.setting_of(index, [], partial.calibrations.first())
+  around = @setting_of(index, partial)
   request = Request {
     index,
     around,
+    lead: partial.lead,
     allowance: partial.allowance,
     weights: @workshop.weights_in(index, around),
     others,
@@ -204,6 +215,8 @@ fn Search.extend(edit self, partial: Partial, detours: Int) {
     count: detours + 2,
     last_step: @last_step(@max_steps),
   }
+
+  if @liked_input is none { @liked_input = @find_liked_input(request) }
 
   var tried = 0
   Shortlist { candidates, is_cut } = @workshop.shortlist(request, edit @steps)
@@ -239,6 +252,41 @@ fn Search.extend(edit self, partial: Partial, detours: Int) {
   if is_cut { @has_left_out = true }
 }
 
+fn Partial.unchosen(self) -> Int { @index - @lead.size }
+
+fn Search.next_stage(self, unchosen: Int) -> Int {
+  lead_size = @project.chain.lead_size()
+  if unchosen > lead_size + 1 { return unchosen - 1 }
+  if unchosen > 1 { unchosen - 2 } else { lead_size }
+}
+
+fn Search.setting_of(self, index: Int, partial: Partial) -> Surroundings {
+  chain = @project.chain
+  lead_size = chain.lead_size()
+  if index >= lead_size {
+    return chain.setting_of(index, partial.lead, partial.calibrations.first())
+  }
+
+  var load = @liked_input else exactly(light_load)
+  for at, build in reverse partial.lead {
+    load = fixed.input_of(chain.stages[index + 1 + at], build, load)
+  }
+
+  chain.surroundings(index, load)
+}
+
+// The input of the first trimmed stage's best build, whatever that does to the divider before it.
+// Returns none if the request is for any other stage.
+fn Search.find_liked_input(edit self, request: Request) -> Range? {
+  chain = @project.chain
+  if request.lead.is_empty() or request.index != chain.lead_size() { return none }
+  if chain.stages[request.index - 1].kind is not :divider { return none }
+
+  free = Request { ..request, lead: [], count: 1 }
+  best = try @workshop.shortlist(free, edit @steps).candidates.first()
+  (try chain.stages[request.index].gain_need(best.build.anchor.range(), request.around)).input(0)
+}
+
 // The least that all but the next stage will cost.
 fn Search.others(self, partial: Partial) -> Ends {
   var cost = partial.cost
@@ -260,17 +308,30 @@ fn Search.after(self, partial: Partial, request: Request, candidate: Candidate) 
   }
 
   chain = @project.chain
+  allowance = partial.allowance.without(candidate.build.parts())
+  if request.index < chain.lead_size() {
+    cost = partial.cost.plus(both(@workshop.charges(candidate.build)))
+    return Partial { ..partial, lead: [candidate.build] + partial.lead, allowance, cost }
+  }
+
   calibration = chain.calibrate_stage(
     request.index,
     candidate.build,
     request.around,
     partial.calibrations.first(),
   ) else panic("a shortlisted build calibrates")
+  builds = partial.lead + [candidate.build] + partial.builds
+  calibrations = if partial.lead.is_empty() {
+    [calibration] + partial.calibrations
+  } else {
+    chain.calibrate(builds) else panic("the lead bears a shortlisted build")
+  }
+
   Partial {
-    index: request.index,
-    builds: [candidate.build] + partial.builds,
-    calibrations: [calibration] + partial.calibrations,
-    allowance: partial.allowance.without(candidate.build.parts()),
+    index: request.index - partial.lead.size,
+    builds,
+    calibrations,
+    allowance,
     cost: partial.cost.plus(@workshop.cost(request.weights, candidate.build, calibration)),
   }
 }
@@ -305,7 +366,7 @@ fn Search.outcome(self) -> Outcome {
   if @has_left_out { return :gave_up }
   if @furthest == 0 { return :impossible(:clips_when_slipped) }
 
-  index = @furthest - 1
+  index = @next_stage(@furthest)
   is_alone = @furthest == @project.chain.stages.size
   :impossible(if is_alone { :out_of_reach(index) } else { :no_combination(index) })
 }

@@ -299,6 +299,10 @@ fn check_fixed_shapes(shapes: [List<Stage>], seed: u64) -> Int {
     for each_trimmer in trimmers { project.drawer.counts[:trimmer(each_trimmer)] = 1 }
     if rng.chance(0.5) { project.chain.source = ohms(1000, 5) }
     if rng.chance(0.3) { project.chain.load = ohms(470_000, 5) }
+    if rng.chance(0.3) {
+      project.chain.stages[1].impedance = Range { low: 30_000 * ohm, high: 90_000 * ohm }
+    }
+
     if rng.chance(0.3) { project.chain.limits.low = -rng.between(5000, 6000) * 1000 }
 
     pair_cost = F64(rng.below(2)) * 0.05
@@ -331,6 +335,21 @@ test "it finds the best design with fixed stages after a trimmed one, or with no
     [fixed(divider(1, 2), 20), fixed(amplifier(1, 1, 4000), 20)],
   ]
   expect 12 <= check_fixed_shapes(shapes, 8) <= 33
+}
+
+test "it finds the best design with fixed stages before the first trimmed one" {
+  set_time_limit(120s)
+  shapes: List<List<Stage>> = [
+    [fixed(amplifier(1, 1), 20), amplifier(1, 1)],
+    [fixed(divider(1, 2), 30), amplifier(1, 1)],
+    [fixed(divider(1, 2), 30), divider(1, 2)],
+    [fixed(amplifier(1, 1, 4000), 25), amplifier(1, 1)],
+    [fixed(amplifier(1, 1, 4000), 25), amplifier(1, 1, -4000)],
+    [fixed(divider(1, 2), 40), fixed(divider(1, 2), 40), amplifier(1, 1)],
+    [fixed(divider(1, 2), 40), fixed(amplifier(1, 1), 40), amplifier(1, 1)],
+    [fixed(amplifier(1, 1), 30), amplifier(1, 1), fixed(divider(1, 2), 30)],
+  ]
+  expect 16 <= check_fixed_shapes(shapes, 9) <= 42
 }
 
 type Sketch = halve | third | invert | stretch | raise | lower

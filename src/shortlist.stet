@@ -9,7 +9,7 @@ part fixed_builds, proofs/shortlist
 import ./catalog { Allowance, Catalog, Entry, holds }
 import ./chain { Calibration, Chain, cents_per_octave }
 import ./ends { Ends, both }
-import ./fixed { Window, gain_window, leg_in, offset_window, windows }
+import ./fixed { Window, Windows, gain_window, leg_in, lenient_leg, offset_window, windows }
 import ./parts { Arm, Network, Part, Trimmer }
 import ./stage { Build, Slips, Surroundings }
 import ./tolerance { Range, exactly }
@@ -19,6 +19,7 @@ import ./trim { Need, Precision, Slip, no_slip, slip }
 // These are rough costs, where weighing a trimmer for an anchor, or moving a build, is a step.
 const lookup_steps = 20
 const build_steps = 40
+const fraction_steps = 200
 
 pub data Candidate { build: Build, score: F64 }
 
@@ -39,7 +40,10 @@ pub data Weights { gain: Ends, offset: Ends }
 
 pub data Request {
   index: Int,
+  // The load on a stage of the lead is only a guess.
   around: Surroundings,
+  // The builds of the lead's last stages, as far as they're chosen.
+  lead: List<Build> = [],
   allowance: Allowance,
   weights: Weights,
   // What the other stages cost.
@@ -252,20 +256,20 @@ fn Workshop.try_anchor(
     }
   }
 
-  @try_trimmers(site, request.allowance, adjusters, choices, edit rankings)
+  @try_trimmers(request, site, adjusters, choices, edit rankings)
 }
 
 fn Workshop.try_trimmers(
   self,
+  request: Request,
   site: Site,
-  allowance: Allowance,
   adjusters: [Adjuster],
   choices: Choices,
   edit rankings: [Ranking],
 ) -> Int {
   claim have_grown(old rankings, rankings)
   claim every build: Build {
-    if @completes(site, allowance, build) and choices.include(adjusters, build) {
+    if @completes(site, request.allowance, build) and choices.include(adjusters, build) {
       account_for(rankings, build)
     }
   }
@@ -278,7 +282,7 @@ fn Workshop.try_trimmers(
     for j, offset in choices.offset {
       invariant have_grown(before, rankings)
       invariant every build: Build {
-        if @completes(site, allowance, build)
+        if @completes(site, request.allowance, build)
             and gain.suits(adjusters, build.gain)
             and offers_offset(choices.offset[..j], adjusters, build) {
           account_for(rankings, build)
@@ -289,12 +293,30 @@ fn Workshop.try_trimmers(
       score = @charge(site.anchor) + gain.cents + offset.cents
       edit ranking = rankings[gain.at * adjusters.size + offset.at]
       if misses(score, ranking.ceiling) { continue }
-      outline = Outline { site, gain: adjusters[gain.at], offset: adjusters[offset.at], score }
-      steps += @fill_in(outline, allowance, edit ranking)
+      var outline = Outline { site, gain: adjusters[gain.at], offset: adjusters[offset.at], score }
+      if not request.lead.is_empty() {
+        steps += request.lead.size * lookup_steps
+          + if site.offset is none { 0 } else { fraction_steps }
+        outline = @behind_lead(request, outline) else continue
+      }
+
+      steps += @fill_in(outline, request.allowance, edit ranking)
     }
   }
 
   steps
+}
+
+// The gain trimmer's slip changes the load on the lead, and what the lead's offsets leave to the
+// offset trimmer. Returns none if that's too much for either.
+fn Workshop.behind_lead(self, request: Request, outline: Outline) -> Outline? {
+  site = outline.site
+  if not @chain.lead_bears(request.lead, site.gain.input(outline.gain.slip)) { return none }
+  offset = @chain.stages[request.index].offset() else return outline
+  gain_slip = Slip { path: site.gain.path(), off_by: outline.gain.slip }
+  need = try offset.need_after(gain_slip, site.anchor.range(), request.around)
+  if not need.can_bear(outline.offset.slip) { return none }
+  Outline { ..outline, site: Site { ..site, offset: need } }
 }
 
 fn ranked(rankings: [Ranking]) -> List<Candidate> {

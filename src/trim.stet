@@ -54,6 +54,11 @@ pub fn Need.path(self) -> Int { @feed.low + @leg.low }
 pub fn Need.least_input(self) -> Int { @low() + @leg.low }
 pub fn Need.most_input(self) -> Int { @high() + @leg.high }
 
+// The input resistance, with the trimmer left up to `slip` off.
+pub fn Need.input(self, slip: Int) -> Range {
+  Range { low: @least_input() - slip, high: @most_input() + slip }
+}
+
 pub fn Need.is_reached(self, fixed: Range, track: Range) -> Bool {
   fixed.high <= @low() and i128(fixed.low) + track.low >= @high()
 }
@@ -87,6 +92,6 @@ pub fn Need.trim(self, arm: Arm, precision: Precision) -> Trim? {
     lowest: F64(@low() - fixed.high) / F64(track.high),
     highest: F64(@high() - fixed.low) / F64(track.low),
     slip: Slip { path: @path(), off_by },
-    input: Range { low: @least_input() - off_by, high: @most_input() + off_by },
+    input: @input(off_by),
   }
 }
