@@ -98,6 +98,14 @@ pub fn Band.swing(self) -> Swing {
   }
 }
 
+// How far the voltage goes on every board, and not just on some.
+pub fn Band.least_swing(self) -> Swing {
+  Swing {
+    low: Fraction { top: @mirror.most().neg(), bottom: @mirror.over },
+    high: Fraction { top: @floor.most(), bottom: @floor.over },
+  }
+}
+
 // How far the voltage gets from zero.
 pub fn Band.reach(self) -> Fraction {
   claim result.top.value() == @exact().reach_top()
@@ -113,6 +121,10 @@ pub fn Band.reach(self) -> Fraction {
 
 fn Line.least(self) -> Integer {
   if @first.compare(@last) <= 0 { @first } else { @last }
+}
+
+fn Line.most(self) -> Integer {
+  if @first.compare(@last) >= 0 { @first } else { @last }
 }
 
 fn Line.plus(self, other: Line) -> Line {

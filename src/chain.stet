@@ -281,6 +281,33 @@ pub fn Chain.swings(self, calibrations: [Calibration]) -> List<Swing> {
 // The same, if every gain and offset is exactly on target.
 pub fn Chain.ideal_swings(self) -> List<Swing> { @swings_with(@on_target()) }
 
+// What the allowances alone say of each stage, with every trimmer exactly on target.
+fn Chain.allowed_passages(self) -> List<Passage> {
+  var lead = unchanged(), passages = List<Passage>()
+  for stage in @stages[..@lead_size()] { lead = lead.then(fixed.allowed_transfer(stage)) }
+  for index, stage in reverse @stages {
+    rest = rest_from(passages.first())
+    if stage.fixed is not none {
+      passages.insert(0, :fixed(Frozen.of(Spread { own: fixed.allowed_transfer(stage), rest })))
+      continue
+    }
+
+    var drive = Drive(exactly(0))
+    if index == @lead_size() { drive.shift = lead.shift.times(lead.gain.inverse()) }
+    group = Group { goal: @goal_from(@first_with(index)), lead: drive, rest }
+    passages.insert(0, :grouped(Slips {}, Frozen.of(group)))
+  }
+
+  passages
+}
+
+// How far each stage's output has to go, whatever it's built from. Fixed stages may use their
+// allowances to keep an output short of its target.
+pub fn Chain.least_swings(self) -> List<Swing> {
+  if not @has_fixed() { return @ideal_swings() }
+  @voltages(@allowed_passages())[1..].map(flow => flow.output.least_swing())
+}
+
 // Returns the first amplifier that reaches a supply limit.
 pub fn Chain.first_clipped(self, swings: [Swing]) -> Int? {
   require swings.size == @stages.size

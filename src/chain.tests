@@ -242,6 +242,11 @@ test "with fixed stages, every figure holds on the bench, and the pitch error is
       expect F64(input.low) - 0.1 <= ohms.low and ohms.high <= F64(input.high) + 0.1
     }
 
+    for index, least in chain.least_swings() {
+      volts = worst.stages[index].volts
+      expect volts.low <= least.volts().low + 1e-9 and least.volts().high - 1e-9 <= volts.high
+    }
+
     cents = chain.worst_cents(calibrations).to_float()
     expect worst.cents <= cents + 1e-6
     if worst.cents < cents * 0.98 { overstated += 1 }

@@ -96,6 +96,14 @@ pub fn lenient_leg(stage: Stage, anchor: Range, bounds: Range?) -> Leg {
   Leg { least: ohms.high, most: if bounds is none { 0 } else { ohms.low } }
 }
 
+// All that a fixed stage's allowance lets it do.
+pub fn allowed_transfer(stage: Stage) -> Transfer {
+  allowance = stage.fixed else panic("the stage is fixed")
+  share = Span(million - allowance, million + allowance, million)
+  target = stage.target()
+  Transfer { gain: target.gain.times(share), shift: target.shift.times(share) }
+}
+
 // What a fixed stage really does, under its load.
 pub fn transfer(stage: Stage, build: Build, around: Surroundings) -> Transfer {
   anchor = build.anchor.range()

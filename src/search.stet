@@ -128,9 +128,8 @@ fn plain_obstacle(project: Project, allowance: Allowance) -> Obstacle? {
   }
 
   stages = project.chain.stages
-  swings = project.chain.ideal_swings()
-  if project.chain.first_clipped(swings) is some(index) {
-    return :clips(index, swings[index].volts())
+  if project.chain.first_clipped(project.chain.least_swings()) is some(index) {
+    return :clips(index, project.chain.ideal_swings()[index].volts())
   }
 
   trimmers = stages.sum(stage => stage.trimmers())

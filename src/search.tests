@@ -38,6 +38,22 @@ test "each reason that no design exists" {
   expect obstacle(tight) == :clips_when_slipped
 }
 
+test "a stage whose target would clip may use an allowance to stay clear" {
+  drawer = drawer_of([82_000, 91_000, 100_000], [50_000], 2)
+  shapes: List<List<Stage>> = [
+    [fixed(amplifier(1, 1), 12)],
+    [fixed(amplifier(1, 1), 12), amplifier(1, 1)],
+    [amplifier(1, 1), fixed(amplifier(1, 1), 13)],
+  ]
+  for stages in shapes {
+    var project = project_of(stages, drawer)
+    project.chain.limits.low = -4_900_000
+    expect pick(project, thorough) is :found(_, true)
+    project.chain.limits.low = -4_400_000
+    expect obstacle(project) == :clips(0, Volts { low: -5.0, high: 0.0 })
+  }
+}
+
 // The last stage is most accurate with the fine trimmer, but the first would clip with the other.
 fn contested() -> Project {
   var project = project_of([amplifier(1, 1), amplifier(1, 1)], drawer_of([91_000, 100_000], [], 2))
