@@ -4,12 +4,15 @@ import ./design { Project }
 import ./drawer { Boards, Drawer }
 import ./notation
 import ./parts { Part, Resistor, Trimmer }
-import ./stage { Gain, Kind, Offset, Stage, is_within_ratio }
+import ./stage { Gain, Kind, Offset, Stage, is_within_ratio, max_ratio }
 import ./statement { Mistake, Statement, a_voltage, parse_voltage, split }
 import ./tolerance { Range, Rated }
 
 // With the limit on each gain, this keeps the product of all the gains within a float.
 const max_stages = 64
+
+// What a fixed stage's impedance is kept within, unless the file says: 10k to 1M.
+const fixed_impedance = Range { low: 10_000_000_000, high: 1_000_000_000_000 }
 
 // A perfect hand would make every design's pitch error zero.
 type Degrees = Int where 1 <= it <= 360
@@ -69,7 +72,21 @@ pub fn parse(text: Str) -> Project {
     precision: draft.precision else 5,
   }
 
+  for index, line in draft.stages {
+    if chain.stages[index].fixed is none { check_group(chain, index, line) }
+  }
+
   Project { chain, drawer: draft.drawer, boards: draft.boards else 1 }
+}
+
+fn check_group(chain: Chain, index: Int, line: Statement) {
+  (first, last) = (chain.first_with(index), chain.last_with(index))
+  gain = chain.goal_from(first).gain
+  (top, bottom) = (gain.low.abs(), gain.over)
+  if top.compare(bottom.mul_int(max_ratio)) > 0 or bottom.compare(top.mul_int(max_ratio)) > 0 {
+    names = "{chain.stages[first].name} to {chain.stages[last].name}"
+    fail line.mistake("the size of a group's gain ({names}) has to be from 0.0001 to 10000")
+  }
 }
 
 fn missing(example: Str) -> Mistake {
@@ -192,9 +209,13 @@ fn Draft.read_stage(self, take line: Statement) -> Stage {
   }
 
   kind: Kind = if is_divider { :divider } else { :amplifier(@read_offset(edit line)) }
-  impedance = line.option("impedance", "a range such as 50k..200k", word => parse_impedance(word))
+  var impedance =
+    line.option("impedance", "a range such as 50k..200k", word => parse_impedance(word))
+  fixed =
+    line.option("fixed", "an allowance from 0% to 50%", word => notation.parse_tolerance(word))
   line.finish()
-  Stage { name, kind, gain: Gain { top: top.abs(), bottom }, impedance }
+  if fixed is not none and impedance is none { impedance = fixed_impedance }
+  Stage { name, kind, gain: Gain { top: top.abs(), bottom }, impedance, fixed }
 }
 
 fn Draft.read_offset(self, edit line: Statement) -> Offset? {

@@ -58,6 +58,31 @@ test "the defaults" {
   expect project.chain.source.nominal == 0 and project.chain.load is none
 }
 
+test "a fixed stage has an allowance, and an impedance range by default" {
+  lines = "divider a gain=0.5 fixed=2.5%\namplifier b gain=-1 fixed=0% impedance=1k..2k\namplifier c gain=-1"
+  stages = parse(start + lines).chain.stages
+  expect stages.map(stage => stage.fixed else -1) == [25_000, 0, -1]
+  expect stages[0].impedance == Range { low: 10_000 * ohm, high: 1_000_000 * ohm }
+  expect stages[1].impedance == Range { low: 1000 * ohm, high: 2000 * ohm }
+  expect stages[2].impedance is none
+}
+
+test "a group's gain has the limits of a stage's" {
+  too = "the size of a group's gain (a to c) has to be from 0.0001 to 10000"
+  for (a, b, c, expected) in [
+    ("-100 fixed=1%", "-10", "-10 fixed=1%", "none"),
+    ("-100 fixed=1%", "-10", "-10.000000001 fixed=1%", "4: {too}"),
+    ("-0.01", "-0.1 fixed=1%", "-0.1 fixed=1%", "none"),
+    ("-0.01", "-0.1 fixed=1%", "-0.099999999 fixed=1%", "3: {too}"),
+    ("-10000 fixed=1%", "-10000 fixed=1%", "-0.0001", "none"),
+    ("-10000", "-10000", "-1 fixed=1%", "none"),
+    ("-10000 fixed=1%", "-10000 fixed=1%", "-10000 fixed=1%", "none"),
+  ] {
+    lines = "amplifier a gain={a}\namplifier b gain={b}\namplifier c gain={c}"
+    expect mistake_in(start + lines) == expected
+  }
+}
+
 test "a mistake is reported with its line" {
   for (lines, expected) in [
     ("boards 0", "3: expected a number of boards from 1, but found '0'"),
@@ -72,6 +97,8 @@ test "a mistake is reported with its line" {
     ("trimmer 1k 10% x1", "3: expected turns= with a number from 0.1 to 1000"),
     ("divider a gain=1", "3: a divider's gain is between 0 and 1"),
     ("divider a gain=0.5 offset=1V", "3: divider has no option offset="),
+    ("divider a gain=0.5 fixed=3", "3: expected an allowance from 0% to 50%, but found '3'"),
+    ("divider a gain=0.5 fixed=51%", "3: expected an allowance from 0% to 50%, but found '51%'"),
     ("divider a gain=0.5 gain=0.4", "3: gain= is given twice"),
     ("divider a gain=0.5\ndivider a gain=0.5", "4: there's already a stage named a"),
     ("amplifier a gain=2", "3: a summing amplifier inverts, so its gain is negative"),

@@ -22,7 +22,7 @@ pub fn design_text(project: Project, design: Design) -> Text {
   var sections = List<Text>()
   for index in 0..design.builds.size { sections.push(stage_section(project.chain, design, index)) }
   sections.push(parts_section(project, design))
-  sections.push(trimmers_section(project.chain, design))
+  if has_trimmers(project.chain.stages) { sections.push(trimmers_section(project.chain, design)) }
   sections.push(
     "Worst pitch error after calibration: {design.worst_cents.text_rounded_up()} cents\n"
   )
@@ -35,25 +35,55 @@ pub fn obstacle_text(project: Project, obstacle: Obstacle) -> Text {
   match obstacle {
     :clips(index, swing) => "{chain.stages[index].name} has to swing from {span_text(swing)}, "
       + "but it clips at {limit_text(chain.limits.low)} and {limit_text(chain.limits.high)}"
+      + if chain.has_fixed() { ", and the allowances can't make up the difference" } else { "" }
     :too_few_trimmers(needed) => "a board needs {needed.with_noun("trimmer", "trimmers")}, "
       + "and the drawer can't supply that for {run}"
     :too_few_resistors(needed) =>
       "a board needs at least {needed} resistors, " + "and the drawer can't supply that for {run}"
     :out_of_reach(index) => "no parts that are stocked for {run} let {chain.stages[index].name} "
-      + reach_text(chain.stages[index..=index])
-    :no_combination(index) => "however the later stages are built, no parts that are left let "
-      + "{chain.stages[index].name} {reach_text(chain.stages[index..])}"
-    :clips_when_slipped => "every design that reaches its targets"
-      + (if has_impedance(chain.stages) { " and keeps each impedance in its range" } else { "" })
-      + " could clip, with its trimmers left {chain.precision.with_noun("degree", "degrees")} off"
+      + duty_text(chain, index, chain.stages[index..=index])
+    :no_combination(index) => {
+      // A lead is chosen between the stages that follow its trimmed stage and that stage itself.
+      first = if chain.stages[index].fixed is none { chain.first_with(index) } else { index }
+      others = if first < index { "other" } else { "later" }
+      "however the {others} stages are built, no parts that are left let "
+        + "{chain.stages[index].name} {duty_text(chain, index, chain.stages[first..])}"
+    }
+    :clips_when_slipped => {
+      slipped = ", with its trimmers left {chain.precision.with_noun("degree", "degrees")} off"
+      "every design that reaches its targets"
+        + (if chain.has_fixed() { " within its allowances" } else { "" })
+        + (if has_impedance(chain.stages) { " and keeps each impedance in its range" } else { "" })
+        + " could clip"
+        + if has_trimmers(chain.stages) { slipped } else { "" }
+    }
   }
 }
 
-// The search doesn't say which condition these stages couldn't meet, so this names them all.
-fn reach_text(stages: [Stage]) -> Text {
-  "reach its targets at every tolerance extreme, with trimmers fine enough to set"
-    + if has_impedance(stages) { " and each impedance in its range" } else { "" }
+// What the stage at `index` couldn't do. The search doesn't say which condition `stages` couldn't
+// meet, so this names them all.
+fn duty_text(chain: Chain, index: Int, stages: [Stage]) -> Text {
+  stage = chain.stages[index]
+  duty = if stage.fixed is some(allowance) {
+    "stay within its allowance of {tolerance_text(allowance)}"
+  } else {
+    "reach its targets"
+  }
+
+  var conditions = List<Text>()
+  if has_trimmers(stages) { conditions.push("trimmers fine enough to set") }
+  others = stages.filter(other => other.fixed is not none and other.name != stage.name)
+  if not others.is_empty() {
+    names = others.map(other => other.name).join(", ")
+    conditions.push("each fixed stage ({names}) within its allowance")
+  }
+
+  if has_impedance(stages) { conditions.push("each impedance in its range") }
+  "{duty} at every tolerance extreme"
+    + if conditions.is_empty() { "" } else { ", with {conditions.join(" and ")}" }
 }
+
+fn has_trimmers(stages: [Stage]) -> Bool { stages.any(stage => stage.fixed is none) }
 
 fn has_impedance(stages: [Stage]) -> Bool { stages.any(stage => stage.impedance is not none) }
 
@@ -78,7 +108,8 @@ fn stage_section(chain: Chain, design: Design, index: Int) -> Text {
   input = design.calibrations[index].input
   rows.push(["impedance", "{rough_ohms_text(input.low)} to {rough_ohms_text(input.high)}"])
   rows.push(["output", span_text(design.swings[index].volts())])
-  section("Stage {index + 1}, {stage.name} ({kind})", rows, [])
+  note = if stage.fixed is none { "" } else { ", fixed" }
+  section("Stage {index + 1}, {stage.name} ({kind}{note})", rows, [])
 }
 
 fn parts_section(project: Project, design: Design) -> Text {
@@ -109,16 +140,33 @@ fn trimmers_section(chain: Chain, design: Design) -> Text {
     build = design.builds[index]
     (some(first), some(real)) =
       (starts[index].trims, design.calibrations[index].trims) else continue
-    gain = "gain {number_text(stage.signed_gain(), 9)}"
+    (gain, offset) = targets_text(chain, index)
     rows.push(trimmer_row(stage, gain, build.gain, first.gain, real.gain))
     if (build.offset, first.offset, real.offset) is (some(arm), some(start), some(trim)) {
-      rows.push(
-        trimmer_row(stage, "offset {number_text(stage.shift_volts(), 6)}V", arm, start, trim)
-      )
+      rows.push(trimmer_row(stage, offset, arm, start, trim))
     }
   }
 
   section("Trimmers, in the order to set them, measured from the end with no resistance", rows, [])
+}
+
+// What a trimmed stage's gain and offset are set for.
+fn targets_text(chain: Chain, index: Int) -> (Text, Text) {
+  stage = chain.stages[index]
+  if chain.is_alone(index) {
+    return (
+      "gain {number_text(stage.signed_gain(), 9)}",
+      "offset {number_text(stage.shift_volts(), 6)}V",
+    )
+  }
+
+  (first, last) = (chain.first_with(index), chain.last_with(index))
+  goal = chain.goal_from(first)
+  names = "({chain.stages[first].name} to {chain.stages[last].name})"
+  (
+    "gain {number_text(goal.gain.lowest().to_float(), 9)} {names}",
+    "offset {number_text(goal.shift.lowest().to_float() / 1e6, 6)}V {names}",
+  )
 }
 
 fn trimmer_row(stage: Stage, target: Str, arm: Arm, start: Trim, real: Trim) -> List<Text> {
