@@ -5,7 +5,10 @@
 part of shortlist
 
 // Once a list is full, it's given this many steps for each of its places to improve.
-const polish_steps = 100_000
+const polish_steps = 50_000
+
+// The cents at stake in a gain that leans, which makes a pair worth using to get within 0.1%.
+const lean_stake = 50.0
 
 // What a fixed stage's gain or offset costs in cents, if it's off by its own size. `kept` stays in
 // the pitch. `covered` is the slip of the longer trimmer that it takes to cancel a spread.
@@ -72,7 +75,7 @@ fn Workshop.windows_under(self, request: Request, loads: Loads, anchor: Range) -
 }
 
 // A divider is scored under loads to either side of a guess, which favors one that feels it less.
-fn Workshop.gain_target(self, request: Request, anchor: Range) -> Target {
+fn Workshop.gain_target(self, request: Request, anchor: Range, fitting: Window) -> Target {
   stage = @chain.stages[request.index]
   var around = Surroundings { source: request.around.source, load: request.around.load }
   if @has_unsure_load(request.index) and edit around.load is some(load) {
@@ -80,11 +83,21 @@ fn Workshop.gain_target(self, request: Request, anchor: Range) -> Target {
   }
 
   leg = leg_in(stage, anchor, around)
-  Target {
+  var target = Target {
     ideal: gain_window(stage, 0, anchor, around.source, leg),
     others: F64(around.source.low + leg.least),
     stake: @stakes[request.index].gain,
   }
+
+  if request.lean == 0 { return target }
+
+  // More gain after a trimmer means less signal before it. Anywhere else, it takes less gain.
+  is_after = @chain.stages[..request.index].any(earlier => earlier.fixed is none)
+  room = if is_after { fitting.low - target.ideal.low } else { fitting.high - target.ideal.high }
+  shift = room / 3 * request.lean
+  target.ideal = Window { low: target.ideal.low + shift, high: target.ideal.high + shift }
+  target.stake.kept += lean_stake
+  target
 }
 
 // A full list counts as cut, since a build that it left out might be the one that suits the others.
@@ -137,7 +150,7 @@ fn Workshop.try_arms(
   var steps = lookup_steps
   if fitting.gain.low > fitting.gain.high { return steps }
 
-  gains = @options(fitting.gain, @gain_target(request, anchor.range), edit steps)
+  gains = @options(fitting.gain, @gain_target(request, anchor.range, fitting.gain), edit steps)
   if gains.is_empty() { return steps }
 
   (some(offset), some(window)) = (stage.offset(), fitting.offset) else {

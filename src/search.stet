@@ -15,7 +15,7 @@ import ./design { Design, Project, board_uses, judge }
 import ./ends { Ends, both }
 import ./fixed
 import ./parts { Arm, Network, Part }
-import ./shortlist { Candidate, Request, Shortlist, Workshop, lists, misses }
+import ./shortlist { Candidate, Lean, Request, Shortlist, Workshop, lists, misses }
 import ./stage { Build, Stage, Surroundings, Trims }
 import ./tolerance { Range, exactly }
 import ./trim { Precision }
@@ -71,6 +71,8 @@ type Search {
   furthest: Int,
   // The input that the first trimmed stage would like, which its lead is first chosen to suit.
   liked_input: Range? = none,
+  // This rises after each pass whose designs all clipped.
+  lean: Lean = 0,
 }
   claim identical(@workshop.chain, @project.chain)
   claim (@ceiling is none) == (@best is none)
@@ -112,6 +114,7 @@ pub fn pick(project: Project, tuning: Tuning) -> Outcome {
     search.extend(start, detours)
     if not search.has_left_out or search.steps >= tuning.max_steps { return search.outcome() }
     detours += 1 + detours / 2
+    if search.best is none and search.furthest == 0 and search.lean < 3 { search.lean += 1 }
   }
 }
 
@@ -209,6 +212,7 @@ fn Search.extend(edit self, partial: Partial, detours: Int) {
     lead: partial.lead,
     allowance: partial.allowance,
     weights: @workshop.weights_in(index, around),
+    lean: @lean,
     others,
     ceiling: @room(others),
     count: detours + 2,

@@ -54,6 +54,23 @@ test "a stage whose target would clip may use an allowance to stay clear" {
   }
 }
 
+test "in a large drawer, it turns to builds that use their allowances once the others clip" {
+  values = [10, 12, 15, 18, 22, 27, 33, 39, 47, 56, 68, 82].flat_map(value => [
+    value * 1000,
+    value * 10_000,
+  ])
+  buffer = fixed(amplifier(1, 1), 5)
+  drawer = drawer_of(values, [20_000], 9)
+  for stages in [
+    [amplifier(1, 1), buffer, buffer, buffer],
+    [buffer, buffer, buffer, amplifier(1, 1)],
+  ] {
+    var project = project_of(stages, drawer)
+    project.chain.limits.low = -5_050_000
+    expect pick(project, Tuning { ..thorough, max_steps: 5_000_000 }) is :found(_, _)
+  }
+}
+
 // The last stage is most accurate with the fine trimmer, but the first would clip with the other.
 fn contested() -> Project {
   var project = project_of([amplifier(1, 1), amplifier(1, 1)], drawer_of([91_000, 100_000], [], 2))

@@ -21,6 +21,9 @@ const lookup_steps = 20
 const build_steps = 40
 const fraction_steps = 200
 
+// In thirds of an allowance.
+pub type Lean = Int where 0 <= it <= 3
+
 pub data Candidate { build: Build, score: F64 }
 
 // It's cut if the steps ran out before every anchor was tried.
@@ -46,6 +49,8 @@ pub data Request {
   lead: List<Build> = [],
   allowance: Allowance,
   weights: Weights,
+  // How much of its allowance a fixed stage should use to keep the signal small.
+  lean: Lean = 0,
   // What the other stages cost.
   others: Ends,
   // Only builds that score below this are wanted, and only `count` for each choice of trimmers.
