@@ -15,7 +15,7 @@ import ./design { Design, Project, board_uses, judge }
 import ./ends { Ends, both }
 import ./fixed
 import ./parts { Arm, Network, Part }
-import ./shortlist { Candidate, Lean, Request, Shortlist, Workshop, lists, misses }
+import ./shortlist { Candidate, Drift, Lean, Request, Shortlist, Workshop, lists, misses }
 import ./stage { Build, Stage, Surroundings, Trims }
 import ./tolerance { Range, exactly }
 import ./trim { Precision }
@@ -55,6 +55,7 @@ data Partial {
   calibrations: List<Calibration>,
   allowance: Allowance,
   cost: Ends,
+  drift: Drift = Drift {},
 }
 
 type Search {
@@ -204,8 +205,9 @@ fn Search.extend(edit self, partial: Partial, detours: Int) {
 
   // Asking for one more than can be tried shows whether any were left out.
   index = @next_stage(partial.unchosen())
-  others = @others(partial)
   around = @setting_of(index, partial)
+  others = @others(partial).plus(both(@least_drift(partial, index, around)))
+  if around.aims is not none { @steps += @fraction_steps() }
   request = Request {
     index,
     around,
@@ -297,6 +299,25 @@ fn Search.others(self, partial: Partial) -> Ends {
   cost
 }
 
+// The drift counts once there's no fixed offset left that could cancel it.
+fn Search.least_drift(self, partial: Partial, index: Int, around: Surroundings) -> F64 {
+  chain = @project.chain
+  if chain.stages[index].fixed is not none { return 0.0 }
+  earlier = chain.stages[..chain.first_with(index)]
+  if earlier.any(stage => stage.fixed is not none and stage.offset() is not none) { return 0.0 }
+
+  drift = partial.drift.plus(@workshop.drift_in(index, around))
+  max(drift.flat, drift.sharp)
+}
+
+// The work of going through the chain once in exact fractions. With fixed stages, those grow with
+// each stage and faster with each offset.
+fn Search.fraction_steps(self) -> Int {
+  stages = @project.chain.stages
+  offsets = stages.count(stage => stage.fixed is not none and stage.offset() is not none)
+  stages.size * (swing_steps + (stages.size * offsets).pow(2) / 10)
+}
+
 // What the next stage has to score below, for the whole design to beat the best so far.
 fn Search.room(self, others: Ends) -> F64? { (try @ceiling) - others.worst() }
 
@@ -336,6 +357,7 @@ fn Search.after(self, partial: Partial, request: Request, candidate: Candidate) 
     calibrations,
     allowance,
     cost: partial.cost.plus(@workshop.cost(request.weights, candidate.build, calibration)),
+    drift: partial.drift.plus(@workshop.drift_in(request.index, request.around)),
   }
 }
 
@@ -348,10 +370,11 @@ fn Search.consider(edit self, whole: Partial) {
     (old self).has_ruled_out_all() and not (old self).can_finish(whole)
   }
 
-  @steps += whole.builds.size * swing_steps
+  has_fixed = @project.chain.has_fixed()
+  @steps += if has_fixed { 3 * @fraction_steps() } else { whole.builds.size * swing_steps }
   if @project.chain.clips(whole.calibrations) { return }
   cost = @cost_of(whole)
-  if @project.chain.has_fixed() and misses(cost, @ceiling) { return }
+  if has_fixed and misses(cost, @ceiling) { return }
   @best =
     judge(@project, whole.builds) else panic("it's in stock, in reach and clear of the supply")
   @ceiling = cost - least_improvement

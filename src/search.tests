@@ -378,11 +378,12 @@ test "it finds the best design with fixed stages before the first trimmed one" {
     [fixed(divider(1, 2), 30), divider(1, 2)],
     [fixed(amplifier(1, 1, 4000), 25), amplifier(1, 1)],
     [fixed(amplifier(1, 1, 4000), 25), amplifier(1, 1, -4000)],
+    [fixed(amplifier(1, 1, 4000), 25), amplifier(1, 1), amplifier(1, 1)],
     [fixed(divider(1, 2), 40), fixed(divider(1, 2), 40), amplifier(1, 1)],
     [fixed(divider(1, 2), 40), fixed(amplifier(1, 1), 40), amplifier(1, 1)],
     [fixed(amplifier(1, 1), 30), amplifier(1, 1), fixed(divider(1, 2), 30)],
   ]
-  expect 16 <= check_fixed_shapes(shapes, 9) <= 42
+  expect 16 <= check_fixed_shapes(shapes, 9) <= 48
 }
 
 type Sketch = halve | third | invert | stretch | raise | lower

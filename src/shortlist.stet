@@ -41,6 +41,13 @@ pub type Workshop {
 // The cents of pitch error if a stage's gain, or its offset, were off by its own size.
 pub data Weights { gain: Ends, offset: Ends }
 
+// How many cents flat and sharp a board may be. One group's drift may cancel another's.
+pub data Drift { flat: F64 = 0.0, sharp: F64 = 0.0 }
+
+pub fn Drift.plus(self, other: Drift) -> Drift {
+  Drift { flat: @flat + other.flat, sharp: @sharp + other.sharp }
+}
+
 pub data Request {
   index: Int,
   // The load on a stage of the lead is only a guess.
@@ -115,6 +122,19 @@ pub fn Workshop.weights_in(self, index: Int, around: Surroundings) -> Weights {
     gain: @weights[@chain.first_with(index)].gain,
     offset: both(aims.group.share(no_slip).reach() * F64(cents_per_octave) / octave),
   }
+}
+
+// What a group's fixed offsets add to the pitch, if it has no offset trimmer to cancel that.
+pub fn Workshop.drift_in(self, index: Int, around: Surroundings) -> Drift {
+  aims = around.aims else return Drift {}
+  if @chain.stages[index].offset() is not none { return Drift {} }
+
+  count = @chain.last_with(index) + 1
+  is_inverted = @chain.stages[..count].count(stage => stage.kind is not :divider) % 2 == 1
+  share = aims.group.share(no_slip)
+  error = if is_inverted { share } else { share.negated() }
+  cents = F64(cents_per_octave) / @chain.octave_after(count).to_float()
+  Drift { flat: -error.lowest().to_float() * cents, sharp: error.highest().to_float() * cents }
 }
 
 // What a build's pairs of resistors cost.
