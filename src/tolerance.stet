@@ -121,12 +121,13 @@ pub fn exactly(value: Int) -> Range {
   Range { low: value, high: value }
 }
 
+// The limits on input keep each result in an Int.
 fn times_down(value: Int, factor: Int, over: Int) -> Int {
-  value.mul_div(factor, over, :floor) else panic("the limits on input keep a result in an Int")
+  Int((i128(value) * factor).floor_div(over))
 }
 
 fn times_up(value: Int, factor: Int, over: Int) -> Int {
-  value.mul_div(factor, over, :ceiling) else panic("the limits on input keep a result in an Int")
+  Int((i128(value) * factor + over - 1).floor_div(over))
 }
 
 test "a tolerance spreads a value both ways, rounding outward" {
