@@ -5,7 +5,7 @@
 part of shortlist
 
 // Once a list is full, it's given this many steps for each of its places to improve.
-const polish_steps = 50_000
+const polish_steps = 100_000
 
 // The cents at stake in a gain that leans, which makes a pair worth using to get within 0.1%.
 const lean_stake = 50.0

@@ -71,6 +71,7 @@ type Search {
   // The fewest stages that any Partial so far had left to choose.
   furthest: Int,
   // The input that the first trimmed stage would like, which its lead is first chosen to suit.
+  // Each depends on the other, so this is revised until there's a design.
   liked_input: Range? = none,
   // This rises after each pass whose designs all clipped.
   lean: Lean = 0,
@@ -221,7 +222,7 @@ fn Search.extend(edit self, partial: Partial, detours: Int) {
     last_step: @last_step(@max_steps),
   }
 
-  if @liked_input is none { @liked_input = @find_liked_input(request) }
+  if @best is none and @find_liked_input(request) is some(input) { @liked_input = input }
 
   var tried = 0
   Shortlist { candidates, is_cut } = @workshop.shortlist(request, edit @steps)
