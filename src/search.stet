@@ -71,7 +71,6 @@ type Search {
   // The fewest stages that any Partial so far had left to choose.
   furthest: Int,
   // The input that the first trimmed stage would like, which its lead is first chosen to suit.
-  // Each depends on the other, so this is revised until there's a design.
   liked_input: Range? = none,
   // This rises after each pass whose designs all clipped.
   lean: Lean = 0,
@@ -222,10 +221,12 @@ fn Search.extend(edit self, partial: Partial, detours: Int) {
     last_step: @last_step(@max_steps),
   }
 
-  if @best is none and @find_liked_input(request) is some(input) { @liked_input = input }
-
   var tried = 0
   Shortlist { candidates, is_cut } = @workshop.shortlist(request, edit @steps)
+  if @liked_input is none or (@best is none and candidates.is_empty()) {
+    if @find_liked_input(request) is some(input) { @liked_input = input }
+  }
+
   prove every plan: Plan {
     if @can_follow(plan) and partial.leads_to(plan) {
       @workshop.can_offer(request, plan.builds[index])
@@ -282,15 +283,20 @@ fn Search.setting_of(self, index: Int, partial: Partial) -> Surroundings {
 }
 
 // The input of the first trimmed stage's best build, whatever that does to the divider before it.
-// Returns none if the request is for any other stage.
+// If that guess has failed, it's the largest that any choice of trimmers gives, which is easiest to
+// drive. Returns none if the request is for any other stage.
 fn Search.find_liked_input(edit self, request: Request) -> Range? {
   chain = @project.chain
   if request.lead.is_empty() or request.index != chain.lead_size() { return none }
   if chain.stages[request.index - 1].kind is not :divider { return none }
 
-  free = Request { ..request, lead: [], count: 1 }
-  best = try @workshop.shortlist(free, edit @steps).candidates.first()
-  (try chain.stages[request.index].gain_need(best.build.anchor.range(), request.around)).input(0)
+  free = Request { ..request, lead: [], ceiling: none, count: 1 }
+  inputs = @workshop.shortlist(free, edit @steps).candidates.filter_map(candidate => {
+    need = chain.stages[request.index].gain_need(candidate.build.anchor.range(), request.around)
+    need?.input(0)
+  })
+
+  if @liked_input is none { inputs.first() } else { inputs.max_by(input => input.low) }
 }
 
 // The least that all but the next stage will cost.

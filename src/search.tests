@@ -54,13 +54,26 @@ test "a stage whose target would clip may use an allowance to stay clear" {
   }
 }
 
+fn e12(multipliers: [Int]) -> List<Int> {
+  multipliers.flat_map(
+    by => [10, 12, 15, 18, 22, 27, 33, 39, 47, 56, 68, 82].map(value => value * by)
+  )
+}
+
+test "a fixed divider is chosen for a load that the trimmed stage after it can have" {
+  var project =
+    project_of([fixed(divider(1, 2), 3), amplifier(1, 1)], drawer_of(e12([10, 100, 1000]), [], 9))
+  project.chain.stages[0].impedance = Range { low: 10_000 * ohm, high: 1_000_000 * ohm }
+  project.drawer.counts[:trimmer(trimmer(1000, turns: 12))] = 1
+
+  // The finer trimmer would need an input of about 1k, which no such divider can drive.
+  project.drawer.counts[:trimmer(trimmer(100))] = 1
+  expect pick(project, Tuning { ..thorough, max_steps: 10_000_000 }) is :found(_, _)
+}
+
 test "in a large drawer, it turns to builds that use their allowances once the others clip" {
-  values = [10, 12, 15, 18, 22, 27, 33, 39, 47, 56, 68, 82].flat_map(value => [
-    value * 1000,
-    value * 10_000,
-  ])
   buffer = fixed(amplifier(1, 1), 5)
-  drawer = drawer_of(values, [20_000], 9)
+  drawer = drawer_of(e12([1000, 10_000]), [20_000], 9)
   for stages in [
     [amplifier(1, 1), buffer, buffer, buffer],
     [buffer, buffer, buffer, amplifier(1, 1)],
