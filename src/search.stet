@@ -296,7 +296,10 @@ fn Search.find_liked_input(edit self, request: Request) -> Range? {
     need?.input(0)
   })
 
-  if @liked_input is none { inputs.first() } else { inputs.max_by(input => input.low) }
+  liked = if @liked_input is none { inputs.first() } else { inputs.max_by(input => input.low) }
+
+  // No build works behind this divider, so it's no guide to the next.
+  liked else exactly(light_load)
 }
 
 // The least that all but the next stage will cost.
