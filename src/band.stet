@@ -4,7 +4,9 @@ part proofs/band
 
 import big { Integer }
 import ./fraction { Fraction }
-import ./span { Span }
+import ./span {
+  Exact, Span, equal_is_above, frac, is_at_most, sum_is_above, upright_ops, zero_holds_zero,
+}
 import ./stage { Gain }
 import ./trim { Slip }
 
@@ -41,6 +43,9 @@ pub fn Band.new(first: Int, last: Int) -> Band {
 
 pub fn Band.negated(take self) -> Band {
   claim result.exact() == (old self).exact().negated()
+  claim every x: Exact, place: Place {
+    if (old self).has(x, place) { result.has(x.negated(), place) }
+  }
 
   Band { floor, mirror } = take self
   Band { floor: mirror, mirror: floor }
@@ -69,17 +74,45 @@ pub fn Band.times(self, gain: Gain, slip: Slip) -> Band {
 
 // Multiplies by a gain, which has the same sign on every board.
 pub fn Band.scaled(self, gain: Span) -> Band {
+  claim every x: Exact, y: Exact, place: Place {
+    if @has(x, place) and gain.holds(y) { result.has(x.times(y), place) }
+  } by {
+    prove x.times(y.negated()).negated() == x.times(y)
+  }
+
   if gain.low.negative { @sized(gain.negated()).negated() } else { @sized(gain) }
 }
 
 fn Band.sized(self, factor: Span) -> Band {
   require not factor.low.negative
+  claim every gain: Gain, slip: Slip {
+    if is_for(factor, gain, slip) { result.exact() == @exact().times(gain, slip) }
+  }
+
+  claim every x: Exact, y: Exact, place: Place {
+    if @has(x, place) and factor.holds(y) { result.has(x.times(y), place) }
+  } by {
+    if @has(x, place) and factor.holds(y) { sized_has(self, factor, result, x, y, place) }
+  }
 
   Band { floor: @floor.times(factor), mirror: @mirror.times(factor) }
 }
 
 // Adds a voltage that doesn't depend on the input.
 pub fn Band.shifted(self, shift: Span) -> Band {
+  claim every x: Exact, y: Exact, place: Place {
+    if @has(x, place) and shift.holds(y) { result.has(x.plus(y), place) }
+  } by {
+    if @has(x, place) and shift.holds(y) {
+      if shift.is_zero() {
+        zero_holds_zero(shift, y)
+        has_equal(self, x, x.plus(y), place)
+      } else {
+        shifted_has(self, shift, result, x, y, place)
+      }
+    }
+  }
+
   if shift.is_zero() { return self }
 
   @plus(Band {
@@ -137,6 +170,7 @@ fn Line.plus(self, other: Line) -> Line {
 
 // A longer path shrinks a positive voltage, and a shorter one grows a negative voltage.
 fn Line.times(self, factor: Span) -> Line {
+  claim result.exact() == @exact().sized(factor)
   claim every gain: Gain, slip: Slip {
     if is_for(factor, gain, slip) { result.exact() == @exact().times(gain, slip) }
   }

@@ -3,17 +3,24 @@ part proofs/chain
 
 import big { Integer }
 import ./band {
-  Band, ExactBand, Place, Swing, level_holds, product_holds, reach_holds, rescaled_holds,
-  between_holds, sloped, straight, sum_holds, swing_holds,
+  Band, ExactBand, Place, Swing, has_equal, has_is_holds, level_holds, product_holds, reach_holds,
+  rescaled_holds, between_holds, sloped, straight, sum_holds, swing_holds,
 }
-import ./circuit { Note, RealBoard, Voltage, polarity, should_turn }
-import ./fixed
+import ./circuit {
+  Note, RealBoard, RealDrive, RealStage, RealTransfer, Socket, Voltage, group_start, is_fixed,
+  is_led, is_parallel, polarity, should_turn,
+}
+import ./fixed { Ohms, fixed_stage_works, is_plain, ohms_of, transfer_holds }
 import ./fraction { Fraction }
-import ./group { Drive, Group, Outflow }
+import ./group {
+  Drive, Group, Outflow, drive_goes_through, group_of, outflow_goes_past, outflow_holds,
+  output_is_before,
+}
 import ./parts { Resistor }
-import ./span { Transfer, unchanged }
+import ./span { Transfer, equal_holds, frac, then_holds, unchanged }
 import ./stage {
-  Build, Gain, Slips, Stage, Surroundings, Trims, part_is_in_range, stage_follows, stage_works,
+  Build, Gain, Slips, Stage, Surroundings, Trims, group_follows, has_input, has_slips, is_driven,
+  is_on_its_own, moves_of, network_is_in_range, part_is_in_range, stage_follows, stage_works,
 }
 import ./tolerance { Range, Rated, exactly }
 import ./trim { Precision, Slip }
@@ -46,12 +53,22 @@ pub fn Chain.surroundings(self, index: Int, next_input: Range?) -> Surroundings 
 
 // How many fixed stages come before the first trimmed one. They're in its group, and are called its
 // lead. A chain with no trimmed stage has none.
-pub fn Chain.lead_size(self) -> Size { @stages.find_where(stage => stage.fixed is none) else 0 }
+pub fn Chain.lead_size(self) -> Size {
+  claim result == 0 or result < @stages.size
+  claim every index in 0..result { @stages[index].fixed is not none }
+  claim every index in 1..@stages.size {
+    (index == result) == (is_led(self, index) and @stages[index].fixed is none)
+  }
+
+  @stages.find_where(stage => stage.fixed is none) else 0
+}
 
 pub fn Chain.has_fixed(self) -> Bool { @stages.any(stage => stage.fixed is not none) }
 
 // Whether there's a stage at `index` that's in the same group as the one before it.
 fn Chain.joins(self, index: Int) -> Bool {
+  claim result == (index > 0 and (is_fixed(self, index) or is_led(self, index)))
+
   stage = @stages.get(index) else return false
   index > 0 and (stage.fixed is not none or index == @lead_size())
 }
@@ -72,7 +89,21 @@ pub fn Chain.is_alone(self, index: Int) -> Bool { not @joins(index) and not @joi
 
 // What the targets give together, from a stage's input to its group's output.
 pub fn Chain.goal_from(self, index: Int) -> Transfer {
-  @stages[index].target().then(if @joins(index + 1) { @goal_from(index + 1) } else { unchanged() })
+  require 0 <= index < @stages.size
+  claim every board: RealBoard {
+    if has_goals(self, board) { result.holds(board.stages[index].goal, board.scale) }
+  }
+
+  target = @stages[index].target()
+  later = if @joins(index + 1) { @goal_from(index + 1) } else { unchanged() }
+  goal = target.then(later)
+  prove every board: RealBoard {
+    if has_goals(self, board) { goal.holds(board.stages[index].goal, board.scale) }
+  } by {
+    if has_goals(self, board) { goal_holds(self, board, index, target, later, goal) }
+  }
+
+  goal
 }
 
 // How a stage ends up on calibrated boards. `input` is its input resistance.
@@ -88,16 +119,65 @@ fn rest_from(next: Passage?) -> Transfer {
   if next is some(:fixed(spread)) { spread.own.then(spread.rest) } else { unchanged() }
 }
 
+pub fn lead_ohms(lead: [Build]) -> List<Ohms> {
+  claim result.size == lead.size and every index, build in lead { result[index] == ohms_of(build) }
+
+  lead.map(build => ohms_of(build))
+}
+
 // What the lead makes of the source.
-fn Chain.drive(self, lead: [Build]) -> Drive {
+fn Chain.drive(self, lead: [Ohms]) -> Drive {
+  claim every board: RealBoard, builds: List<Build> {
+    if has_lead(self, builds, lead, board) {
+      result.holds(board.stages[lead.size].drive, board.scale)
+    }
+  }
+
   var drive = Drive(@source.range())
-  for index, build in lead { drive = drive.through(@stages[index], build) }
+  prove every board: RealBoard, builds: List<Build> {
+    if has_lead(self, builds, lead, board) {
+      @source.range().holds_scaled(board.source, board.scale) and board.has_drive(self, 0)
+    }
+  } by {
+    if has_lead(self, builds, lead, board) { part_is_in_range(board.source, @source, board.scale) }
+  }
+
+  for index, ohms in lead {
+    invariant every board: RealBoard, builds: List<Build> {
+      if has_lead(self, builds, lead, board) { drive.holds(board.stages[index].drive, board.scale) }
+    }
+
+    next = drive.through(@stages[index], ohms)
+    prove every board: RealBoard, builds: List<Build> {
+      if has_lead(self, builds, lead, board) {
+        next.holds(board.stages[index + 1].drive, board.scale)
+      }
+    } by {
+      if has_lead(self, builds, lead, board) {
+        prove is_led(self, index + 1)
+          and board.has_drive(self, index + 1)
+          and board.has_own(self, index)
+        drive_goes_through(
+          drive,
+          @stages[index],
+          builds[index],
+          next,
+          board.stages[index],
+          board.socket(self, index),
+          board.stages[index + 1].drive,
+        )
+      }
+    }
+
+    drive = next
+  }
+
   drive
 }
 
-// A stage's surroundings, with what a trimmed one has to make up for. `lead` has the builds of the
-// chain's lead, which only the first trimmed stage looks at.
-pub fn Chain.setting_of(self, index: Int, lead: [Build], next: Calibration?) -> Surroundings {
+// A stage's surroundings, with what a trimmed one has to make up for. `lead` has the stages before
+// it in its group.
+pub fn Chain.setting_of(self, index: Int, lead: [Ohms], next: Calibration?) -> Surroundings {
   stage = @stages[index]
   around = @surroundings(index, next?.input)
   if stage.fixed is not none or @is_alone(index) { return around }
@@ -123,7 +203,11 @@ pub fn Chain.calibrate_stage(
   stage = @stages[index]
   if stage.fixed is not none {
     input = try fixed.checked_input(stage, build, around)
-    spread = Spread { own: fixed.transfer(stage, build, around), rest: rest_from(next?.passage) }
+    spread = Spread {
+      own: fixed.transfer(stage, ohms_of(build), around),
+      rest: rest_from(next?.passage),
+    }
+
     return Calibration { input, trims: none, passage: :fixed(Frozen.of(spread)) }
   }
 
@@ -137,19 +221,67 @@ pub fn Chain.calibrate_stage(
   Calibration { input: trims.gain.input, trims, passage }
 }
 
+pub fn Chain.calibrate_at(
+  self,
+  index: Int,
+  lead: [Ohms],
+  build: Build,
+  next: Calibration?,
+) -> Calibration? {
+  @calibrate_stage(index, build, @setting_of(index, lead, next), next)
+}
+
 // Whether the lead is within its allowances and impedances, if the trimmed stage has this input.
 pub fn Chain.lead_bears(self, lead: [Build], input: Range) -> Bool {
+  claim every inputs: List<Range> {
+    if @has_lead_inputs(lead, inputs) and inputs[lead.size] == input { result }
+  }
+
   var load = input
   for index, build in reverse lead {
+    invariant every inputs: List<Range> {
+      if @has_lead_inputs(lead, inputs) and inputs[lead.size] == input { load == inputs[index] }
+    }
+
     load = fixed.checked_input(@stages[index], build, @surroundings(index, load)) else return false
   }
 
   true
 }
 
+// Each stage of the lead passes under the input of the next. The last input is the trimmed stage's.
+pub spec fn Chain.has_lead_inputs(self, lead: [Build], inputs: [Range]) -> Bool {
+  lead.size < @stages.size and inputs.size == lead.size + 1 and every index, build in lead {
+    fixed.checked_input(@stages[index], build, @surroundings(index, inputs[index + 1]))
+      == inputs[index]
+  }
+}
+
+// Whether the stage after a lead stage might have this input. `next` is as for `load_bounds`.
+pub spec fn Chain.may_load(self, index: Int, next: Build?, load: Range) -> Bool {
+  stage = @stages.get(index + 1) else return false
+  load.low > 0
+    and if next is some(build) {
+      build.gain.fixed.range().low <= load.low
+        and load.high
+          <= build.gain.fixed.range().high
+            + if stage.kind is :divider { build.anchor.range().high } else { 0 }
+    } else if stage.impedance is some(wanted) {
+      wanted.low <= load.low and load.high <= wanted.high
+    } else {
+      true
+    }
+}
+
 // What the input of the stage after a lead stage is sure to be within, before the trimmed stage is
 // built. `next` is that stage's build, unless it's the trimmed one.
 pub fn Chain.load_bounds(self, index: Int, next: Build?) -> Range? {
+  claim every load: Range {
+    if result is some(bounds) and @may_load(index, next, load) {
+      0 < bounds.low <= load.low and load.high <= bounds.high
+    }
+  }
+
   stage = @stages[index + 1]
   build = next else return stage.impedance.map(wanted => Range {
     low: max(wanted.low, 1),
@@ -177,9 +309,9 @@ pub fn Chain.calibrate(self, builds: [Build]) -> List<Calibration>? {
       if @is_calibrated(builds, known) { identical(calibrations[..], known[index..]) }
     }
 
-    next = calibrations.first()
-    around = @setting_of(index, builds[..@lead_size()], next)
-    calibrations.insert(0, try @calibrate_stage(index, builds[index], around, next))
+    lead = lead_ohms(builds[@first_with(index)..index])
+    calibration = try @calibrate_at(index, lead, builds[index], calibrations.first())
+    calibrations.insert(0, calibration)
   }
 
   calibrations
@@ -202,12 +334,8 @@ pub spec fn Chain.calibrates_to(
   next: Calibration?,
 ) -> Bool {
   0 <= index < @stages.size == builds.size
-    and @calibrate_stage(
-      index,
-      builds[index],
-      @setting_of(index, builds[..@lead_size()], next),
-      next,
-    ) is some(found)
+    and @calibrate_at(index, lead_ohms(builds[@first_with(index)..index]), builds[index], next)
+      is some(found)
     and identical(found, own)
 }
 
@@ -228,22 +356,28 @@ fn output_of(stage: Stage, input: Band, slips: Slips) -> Band {
 // A stage's output, and its group's if it has a trimmed stage and fixed ones.
 data Flow { output: Band, group: Outflow? = none }
 
+fn flow_before(take outflow: Outflow, rest: Transfer) -> Flow {
+  Flow { output: outflow.before(rest), group: outflow }
+}
+
 // `flows` has the chain's input, and then the stages before this one.
 fn Chain.flow_through(self, index: Int, passage: Passage, flows: [Flow]) -> Flow {
+  claim if passage is :alone(slips) {
+    result.output.exact() == exact_output(@stages[index], flows[index].output.exact(), slips)
+  }
+
   stage = @stages[index]
   match passage {
     :alone(slips) => Flow { output: output_of(stage, flows[index].output, slips) }
     :grouped(slips, group) => {
-      outflow = group.outflow(stage, flows[@first_with(index)].output, slips)
-      Flow { output: outflow.before(group.rest), group: outflow }
+      flow_before(group.outflow(stage, flows[@first_with(index)].output, slips), group.rest)
     }
     :fixed(spread) => {
       earlier = flows[index].group else return Flow {
         output: flows[index].output.scaled(spread.own.gain).shifted(spread.own.shift),
       }
 
-      outflow = earlier.past(spread.own, spread.rest)
-      Flow { output: outflow.before(spread.rest), group: outflow }
+      flow_before(earlier.past(spread.own, spread.rest), spread.rest)
     }
   }
 }
@@ -252,9 +386,53 @@ fn Chain.flow_through(self, index: Int, passage: Passage, flows: [Flow]) -> Flow
 fn Chain.voltages(self, passages: [Passage]) -> List<Flow> {
   require passages.size == @stages.size
   claim result.size == @stages.size + 1
+  claim if are_alone(passages) {
+    every count, flow in result {
+      flow.output.exact() == @band_after(slips_of(passages), count)
+    }
+  }
+
+  claim every board: RealBoard, note: Note {
+    if @passes_through(passages, board, note) { @flows_hold(result, board, note) }
+  }
 
   var flows: List<Flow> = [Flow { output: Band(@input.low, @input.high) }]
-  for index, passage in passages { flows.push(@flow_through(index, passage, flows)) }
+  prove every board: RealBoard, note: Note {
+    if @passes_through(passages, board, note) { @flows_hold(flows, board, note) }
+  } by {
+    if @passes_through(passages, board, note) {
+      has_is_holds(
+        flows[0].output,
+        note.real[0].total(),
+        @place_of(note.real[0].total(), board.scale),
+      )
+    }
+  }
+
+  for index, passage in passages {
+    invariant flows.size == index + 1
+    invariant if are_alone(passages) {
+      every count, flow in flows {
+        flow.output.exact() == @band_after(slips_of(passages), count)
+      }
+    }
+
+    invariant every board: RealBoard, note: Note {
+      if @passes_through(passages, board, note) { @flows_hold(flows, board, note) }
+    }
+
+    flow = @flow_through(index, passage, flows)
+    prove every board: RealBoard, note: Note {
+      if @passes_through(passages, board, note) { @flow_holds(flow, index + 1, board, note) }
+    } by {
+      if @passes_through(passages, board, note) {
+        next_flow_holds(self, index, passage, flows, flow, board, note)
+      }
+    }
+
+    flows.push(flow)
+  }
+
   flows
 }
 
@@ -262,14 +440,42 @@ fn passages_of(calibrations: [Calibration]) -> List<Passage> {
   calibrations.map(calibration => calibration.passage)
 }
 
-fn Chain.on_target(self) -> List<Passage> { List.filled(@stages.size, Passage.alone(Slips {})) }
+fn Chain.on_target(self) -> List<Passage> {
+  claim result.size == @stages.size and are_alone(result) and slips_of(result) == @no_slips()
+
+  List.filled(@stages.size, Passage.alone(Slips {}))
+}
 
 fn Chain.swings_with(self, passages: [Passage]) -> List<Swing> {
   require passages.size == @stages.size
+  claim result.size == @stages.size
+  claim if are_alone(passages) { @has_swings(slips_of(passages), result) }
+  claim every board: RealBoard, note: Note {
+    if @passes_through(passages, board, note) { swings_hold(result, board, note) }
+  }
 
   flows = @voltages(passages)
   var swings = List<Swing>()
-  for index in 0..@stages.size { swings.push(flows[index + 1].output.swing()) }
+  for index in 0..@stages.size {
+    invariant swings.size == index
+    invariant every at, swing in swings { flows[at + 1].output.exact().has_swing(swing) }
+
+    swings.push(flows[index + 1].output.swing())
+  }
+
+  prove every board: RealBoard, note: Note, at: Int {
+    if 0 <= at < swings.size and @passes_through(passages, board, note) {
+      swings[at].holds(note.real[at + 1].total(), board.scale)
+    }
+  } by {
+    if 0 <= at < swings.size and @passes_through(passages, board, note) {
+      spec place = @place_of(note.real[0].total(), board.scale)
+      prove @flow_holds(flows[at + 1], at + 1, board, note)
+      has_is_holds(flows[at + 1].output, note.real[at + 1].total(), place)
+      swing_holds(flows[at + 1].output.exact(), swings[at], note.real[at + 1].total(), place)
+    }
+  }
+
   swings
 }
 
@@ -279,7 +485,11 @@ pub fn Chain.swings(self, calibrations: [Calibration]) -> List<Swing> {
 }
 
 // The same, if every gain and offset is exactly on target.
-pub fn Chain.ideal_swings(self) -> List<Swing> { @swings_with(@on_target()) }
+pub fn Chain.ideal_swings(self) -> List<Swing> {
+  claim @has_swings(@no_slips(), result)
+
+  @swings_with(@on_target())
+}
 
 // What the allowances alone say of each stage, with every trimmer exactly on target.
 fn Chain.allowed_passages(self) -> List<Passage> {
@@ -324,8 +534,17 @@ pub fn Chain.first_clipped(self, swings: [Swing]) -> Int? {
 
 // No amplifier's bounds touch a limit, with the trimmers slipped.
 pub spec fn Chain.is_clear(self, calibrations: [Calibration]) -> Bool {
-  @surrounds(@swings(calibrations))
+  @clear_swings(calibrations) is not none
 }
+
+// Returns none if an amplifier may clip.
+pub fn Chain.clear_swings(self, calibrations: [Calibration]) -> List<Swing>? {
+  swings = @swings(calibrations)
+  if @first_clipped(swings) is none { swings } else { none }
+}
+
+// Returns the first amplifier that clips whatever the chain is built from.
+pub fn Chain.bound_to_clip(self) -> Int? { @first_clipped(@least_swings()) }
 
 pub spec fn Chain.surrounds(self, swings: [Swing]) -> Bool {
   swings.size == @stages.size
@@ -335,7 +554,7 @@ pub spec fn Chain.surrounds(self, swings: [Swing]) -> Bool {
 pub fn Chain.clips(self, calibrations: [Calibration]) -> Bool {
   claim result == not @is_clear(calibrations)
 
-  @first_clipped(@swings(calibrations)) is not none
+  @clear_swings(calibrations) is none
 }
 
 pub spec fn Microvolts.surround(self, swing: Swing) -> Bool {
@@ -358,12 +577,39 @@ pub fn Chain.octave_after(self, count: Int) -> Fraction {
 
 // The furthest that the output is from its target, for any input on any calibrated board.
 pub fn Chain.worst_cents(self, calibrations: [Calibration]) -> Fraction {
+  claim every builds: List<Build>, board: RealBoard, note: Note {
+    if @is_calibrated(builds, calibrations) and board.plays(self, builds, note) {
+      note.is_in_tune(result)
+    }
+  }
+
   last = @stages.size
   target = @voltages(@on_target())[last].output
-  error = @voltages(passages_of(calibrations))[last].output.plus(target.negated()).reach()
+  flows = @voltages(passages_of(calibrations))
+  error = flows[last].output.plus(target.negated()).reach()
   octave = @octave_after(last)
-  Fraction {
+  cents = Fraction {
     top: error.top.mul(octave.bottom).mul_int(cents_per_octave),
     bottom: error.bottom.mul(octave.top),
   }
+
+  prove @has_error(flows[last].output.exact(), cents)
+  prove every builds: List<Build>, board: RealBoard, note: Note {
+    if @is_calibrated(builds, calibrations) and board.plays(self, builds, note) {
+      note.is_in_tune(cents)
+    }
+  } by {
+    if @is_calibrated(builds, calibrations) and board.plays(self, builds, note) {
+      board_follows(self, builds, calibrations, board, note)
+      prove @flow_holds(flows[last], last, board, note)
+      has_is_holds(
+        flows[last].output,
+        note.real[last].total(),
+        @place_of(note.real[0].total(), board.scale),
+      )
+      note_is_in_tune(self, builds, flows[last].output.exact(), cents, board, note)
+    }
+  }
+
+  cents
 }

@@ -17,14 +17,41 @@ pub spec data RealNetwork { a: Int, b: Int, ohms: Int }
 // left in the circuit.
 pub spec data RealArm { fixed: RealNetwork, track: Int, aim: Int, wiper: Int }
 
+// What some stages do to a voltage: they multiply it by `gain`, which is also in units of 1/scale,
+// and add `shift`.
+pub spec data RealTransfer { gain: Int, shift: Int }
+
+pub spec fn RealTransfer.is_made_of(
+  self,
+  first: RealTransfer,
+  second: RealTransfer,
+  scale: Int,
+) -> Bool {
+  @gain * scale == first.gain * second.gain
+    and (@shift - second.shift) * scale == first.shift * second.gain
+}
+
+// A stage's driver, by Thevenin's theorem. With the stage unplugged, it gives `gain` times the sum
+// of the group's input and `shift`, and it has `ohms` in series.
+pub spec data RealDrive { gain: Int, shift: Int, ohms: Int }
+
 // `leg` is the resistance from the end of the gain arm to ground. `offset` and `reference` mean
-// nothing in a stage that has no offset.
+// nothing in a stage that has no offset. The fields after those follow from the board's parts.
 pub spec data RealStage {
   anchor: RealNetwork,
   gain: RealArm,
   leg: Int,
   offset: RealArm,
   reference: Int,
+  drive: RealDrive,
+  // What the stage does if it's fixed, and has to do for its group if it's trimmed.
+  own: RealTransfer,
+  // What a trimmed stage makes of the offset that comes in with its signal.
+  passed: Int,
+  // What the fixed stages straight after it do.
+  rest: RealTransfer,
+  // What the targets give together, from its input to its group's output.
+  goal: RealTransfer,
 }
 
 pub spec data RealBoard { scale: Int, source: Int, stages: List<RealStage>, load: Int }
@@ -98,25 +125,48 @@ pub spec fn RealStage.path(self, socket: Socket, wiper: Int) -> Int {
   socket.source + @gain.fixed.ohms + wiper + @leg
 }
 
-// Has the sign of the gain's size less its target, with the trimmer set to `wiper`.
+// The same from the drive, whose voltage doesn't move with the trimmer.
+pub spec fn RealStage.driven_path(self, wiper: Int) -> Int {
+  @drive.ohms + @gain.fixed.ohms + wiper + @leg
+}
+
+// Has the sign of the gain's size less what it has to be, with the trimmer set to `wiper`.
 pub spec fn RealStage.gain_surplus(self, stage: Stage, socket: Socket, wiper: Int) -> Int {
-  @across_output(stage) * stage.gain.bottom - @path(socket, wiper) * stage.gain.top
+  @across_output(stage) * socket.scale - @driven_path(wiper) * (polarity(stage) * @own.gain)
 }
 
 // Likewise for the offset, which is the reference times the anchor over the arm.
-pub spec fn RealStage.offset_surplus(self, offset: Offset, socket: Socket, wiper: Int) -> Int {
-  @anchor.ohms * @reference - (@offset.fixed.ohms + wiper) * offset.shift.abs() * socket.scale
+pub spec fn RealStage.offset_surplus(self, offset: Offset, wiper: Int) -> Int {
+  @anchor.ohms * @reference - (@offset.fixed.ohms + wiper) * (offset.shift.sign() * @own.shift)
 }
 
-// Each trimmer gives at least its target at one end of its track, and at most that at the other.
-pub spec fn RealStage.can_be_set(self, stage: Stage, build: Build, socket: Socket) -> Bool {
+// Each trimmer gives at least its target at one end of its track, and at most that at the other. If
+// an offset comes in with the signal, the gain has to be set first.
+pub spec fn RealStage.can_be_set(
+  self,
+  stage: Stage,
+  build: Build,
+  socket: Socket,
+  precision: Int,
+) -> Bool {
   @gain_surplus(stage, socket, 0) >= 0
     and @gain_surplus(stage, socket, @gain.track) <= 0
     and if stage.kind is :amplifier(some(offset)) {
       build.offset is not none
-        and @offset_surplus(offset, socket, 0) >= 0
-        and @offset_surplus(offset, socket, @offset.track) <= 0
+        and if @drive.shift == 0 or @has_gain_set(stage, build, socket, precision) {
+          @offset_surplus(offset, 0) >= 0 and @offset_surplus(offset, @offset.track) <= 0
+        }
     }
+}
+
+pub spec fn RealStage.has_gain_set(
+  self,
+  stage: Stage,
+  build: Build,
+  socket: Socket,
+  precision: Int,
+) -> Bool {
+  @gain_surplus(stage, socket, @gain.aim) == 0 and @gain.is_near_aim(build.gain, precision)
 }
 
 // Each trimmer was aimed at its target, and left near there.
@@ -127,10 +177,95 @@ pub spec fn RealStage.is_set(
   socket: Socket,
   precision: Int,
 ) -> Bool {
-  @gain_surplus(stage, socket, @gain.aim) == 0
-    and @gain.is_near_aim(build.gain, precision)
+  @has_gain_set(stage, build, socket, precision)
     and if (stage.kind, build.offset) is (:amplifier(some(offset)), some(arm)) {
-      @offset_surplus(offset, socket, @offset.aim) == 0 and @offset.is_near_aim(arm, precision)
+      @offset_surplus(offset, @offset.aim) == 0 and @offset.is_near_aim(arm, precision)
+    }
+}
+
+// A fixed stage does what its resistors make it, under its load.
+pub spec fn RealStage.does_its_own(self, stage: Stage, socket: Socket) -> Bool {
+  @turns(stage, socket, socket.scale, Voltage { signal: @own.gain, shift: @own.shift })
+}
+
+// A trimmed stage has to bring its group to `goal`. For the offset, that's with the gain wherever
+// it was left.
+pub spec fn RealStage.makes_up(self, stage: Stage, goal: RealTransfer, scale: Int) -> Bool {
+  @drive.gain * @own.gain * @rest.gain == goal.gain * scale * scale
+    and (@passed + @own.shift) * @rest.gain == (goal.shift - @rest.shift) * scale
+    and if @drive.shift == 0 {
+      @passed == 0
+    } else {
+      @passed * @driven_path(@gain.wiper) * scale
+        == @drive.gain * @drive.shift * polarity(stage) * @across_output(stage)
+    }
+}
+
+// What a fixed stage hands on of its drive.
+pub spec fn RealStage.drives(self, stage: Stage, next: RealDrive, scale: Int) -> Bool {
+  feed = @drive.ohms + @gain.ohms()
+  next.gain * (next.shift - @drive.shift) == @own.shift * scale
+    and if stage.kind is :divider {
+      next.gain * (feed + @anchor.ohms) == @drive.gain * @anchor.ohms
+        and is_parallel(next.ohms, feed, @anchor.ohms)
+    } else {
+      next.gain * feed == -@drive.gain * @anchor.ohms and next.ohms == 0
+    }
+}
+
+pub spec fn RealTransfer.is_target_then(self, stage: Stage, later: RealTransfer) -> Bool {
+  shift = if stage.kind is :amplifier(some(offset)) { offset.shift } else { 0 }
+  @gain * stage.gain.bottom == polarity(stage) * stage.gain.top * later.gain
+    and @shift == shift * later.gain + later.shift
+}
+
+// Every stage before this one is fixed, so they're all in its group.
+pub spec fn is_led(chain: Chain, index: Int) -> Bool {
+  0 < index < chain.stages.size
+    and every earlier in 0..index { chain.stages[earlier].fixed is not none }
+}
+
+pub spec fn is_fixed(chain: Chain, index: Int) -> Bool {
+  0 <= index < chain.stages.size and chain.stages[index].fixed is not none
+}
+
+// Where a trimmed stage's group begins.
+pub spec fn group_start(chain: Chain, index: Int) -> Int {
+  if is_led(chain, index) { 0 } else { index }
+}
+
+pub spec fn RealBoard.has_drive(self, chain: Chain, index: Int) -> Bool {
+  0 <= index < @stages.size == chain.stages.size
+    and if is_led(chain, index) {
+      @stages[index - 1].drives(chain.stages[index - 1], @stages[index].drive, @scale)
+    } else {
+      @stages[index].drive
+        == RealDrive { gain: @scale, shift: 0, ohms: @socket(chain, index).source }
+    }
+}
+
+pub spec fn RealBoard.has_rest(self, chain: Chain, index: Int) -> Bool {
+  0 <= index < @stages.size == chain.stages.size
+    and if is_fixed(chain, index + 1) {
+      @stages[index].rest.is_made_of(@stages[index + 1].own, @stages[index + 1].rest, @scale)
+    } else {
+      @stages[index].rest == RealTransfer { gain: @scale, shift: 0 }
+    }
+}
+
+pub spec fn RealBoard.has_goal(self, chain: Chain, index: Int) -> Bool {
+  if not (0 <= index < @stages.size == chain.stages.size) { return false }
+  goes_on = is_fixed(chain, index + 1) or is_led(chain, index + 1)
+  later = if goes_on { @stages[index + 1].goal } else { RealTransfer { gain: @scale, shift: 0 } }
+  @stages[index].goal.is_target_then(chain.stages[index], later)
+}
+
+pub spec fn RealBoard.has_own(self, chain: Chain, index: Int) -> Bool {
+  0 <= index < @stages.size == chain.stages.size
+    and if is_fixed(chain, index) {
+      @stages[index].does_its_own(chain.stages[index], @socket(chain, index))
+    } else {
+      @stages[index].makes_up(chain.stages[index], @stages[group_start(chain, index)].goal, @scale)
     }
 }
 
@@ -157,23 +292,27 @@ pub spec fn RealBoard.is_soldered(self, chain: Chain, builds: [Build]) -> Bool {
     and (if chain.load is some(load) { is_in_tolerance(@load, load, @scale) })
     and every index, real in @stages {
       real.is_soldered(chain.stages[index], builds[index], @socket(chain, index))
+        and @has_drive(chain, index)
+        and @has_rest(chain, index)
+        and @has_goal(chain, index)
+        and @has_own(chain, index)
     }
 }
 
 // The builder works backward, and has set the stages from `first` on.
 pub spec fn RealBoard.is_set_from(self, chain: Chain, builds: [Build], first: Int) -> Bool {
   @is_soldered(chain, builds) and every index, real in @stages {
-    if index >= first {
+    if index >= first and not is_fixed(chain, index) {
       real.is_set(chain.stages[index], builds[index], @socket(chain, index), chain.precision)
     }
   }
 }
 
-// Rule 2: once the stages after it have been set, each stage can be.
+// Rule 2: once the stages after it have been set, each trimmed stage can be.
 pub spec fn RealBoard.can_be_calibrated(self, chain: Chain, builds: [Build]) -> Bool {
   every index, real in @stages {
-    if @is_set_from(chain, builds, index + 1) {
-      real.can_be_set(chain.stages[index], builds[index], @socket(chain, index))
+    if @is_set_from(chain, builds, index + 1) and not is_fixed(chain, index) {
+      real.can_be_set(chain.stages[index], builds[index], @socket(chain, index), chain.precision)
     }
   }
 }
@@ -256,5 +395,37 @@ pub spec fn RealBoard.keeps_impedances(self, chain: Chain) -> Bool {
     if stage.impedance is some(wanted) {
       wanted.low * @scale <= @stages[index].input_ohms() <= wanted.high * @scale
     }
+  }
+}
+
+// `top / bottom` is within `allowance` parts per million of `target`.
+pub spec fn is_near(top: Int, bottom: Int, target: Int, allowance: Int) -> Bool {
+  bottom > 0
+    and target * (1_000_000 - allowance) * bottom
+      <= top * 1_000_000
+      <= target * (1_000_000 + allowance) * bottom
+}
+
+// A fixed stage has no trimmer, and its gain and any offset are near their targets.
+pub spec fn RealStage.keeps_allowance(self, stage: Stage, socket: Socket) -> Bool {
+  allowance = stage.fixed else return true
+  gain = stage.gain
+  @gain.wiper == 0
+    and is_near(@across_output(stage) * gain.bottom, @path(socket, 0), gain.top, allowance)
+    and if stage.kind is :amplifier(some(offset)) {
+      @offset.wiper == 0
+        and is_near(
+          @anchor.ohms * @reference,
+          @offset.ohms() * socket.scale,
+          offset.shift.abs(),
+          allowance,
+        )
+    }
+}
+
+// Rule 7: each fixed stage is within its allowance, under its real load.
+pub spec fn RealBoard.keeps_allowances(self, chain: Chain) -> Bool {
+  @stages.size == chain.stages.size and every index, real in @stages {
+    real.keeps_allowance(chain.stages[index], @socket(chain, index))
   }
 }

@@ -1,7 +1,7 @@
 // The verdict on a choice of parts. Only `judge` can make a Design, so whatever the search
 // proposes, one that's printed has passed.
 import ./band { Swing }
-import ./chain { Calibration, Chain, board_calibrates, note_is_in_swings, note_is_in_tune }
+import ./chain { Calibration, Chain, board_calibrates, note_is_in_swings }
 import ./circuit { Note, RealBoard }
 import ./drawer { Boards, Drawer, Line }
 import ./fraction { Fraction }
@@ -19,8 +19,8 @@ pub type Design {
   pub readonly parts_list: List<Line>,
 }
 
-// Returns none unless the drawer covers the run, every trimmer reaches its target and no amplifier
-// clips.
+// Returns none unless the drawer covers the run, every trimmer reaches its target, every fixed
+// stage is within its allowance and no amplifier clips.
 pub fn judge(project: Project, builds: [Build]) -> Design? {
   require builds.size == project.chain.stages.size
   claim if result is some(design) {
@@ -41,11 +41,13 @@ pub fn judge(project: Project, builds: [Build]) -> Design? {
     project.affords(builds) and project.is_listed_by(builds, design.parts_list)
   }
 
-  // Rules 2 and 6.
+  // Rules 2, 6 and 7.
   claim if result is not none {
     every board: RealBoard {
       board.can_be_calibrated(project.chain, builds)
-        and if board.is_set_from(project.chain, builds, 0) { board.keeps_impedances(project.chain) }
+        and if board.is_set_from(project.chain, builds, 0) {
+          board.keeps_impedances(project.chain) and board.keeps_allowances(project.chain)
+        }
     }
   } by {
     if result is some(design) {
@@ -73,17 +75,13 @@ pub fn judge(project: Project, builds: [Build]) -> Design? {
     if result is some(design) and board.plays(project.chain, builds, note) {
       note.is_in_tune(design.worst_cents)
     }
-  } by {
-    if result is some(design) and board.plays(project.chain, builds, note) {
-      note_is_in_tune(project.chain, builds, design.calibrations, design.worst_cents, board, note)
-    }
   }
 
   chain = project.chain
   parts_list = try project.drawer.parts_list(parts_of(builds), project.boards)
   calibrations = try chain.calibrate(builds)
-  swings = chain.swings(calibrations)
-  if chain.first_clipped(swings) is not none { return none }
+  swings = try chain.clear_swings(calibrations)
+  if chain.has_fixed() and chain.bound_to_clip() is not none { return none }
 
   Design { builds, calibrations, swings, worst_cents: chain.worst_cents(calibrations), parts_list }
 }
@@ -98,9 +96,13 @@ fn parts_of(builds: [Build]) -> List<Part> {
 
 pub spec fn board_uses(builds: [Build], part: Part) -> Int { builds.sum(build => build.uses(part)) }
 
-// What it means for a design to pass.
+// What it means for a design to pass. That a chain which is bound to clip isn't clear is proved if
+// every stage is trimmed. With fixed stages it's only tested, so it's a condition here.
 pub spec fn Project.passes(self, builds: [Build], calibrations: [Calibration]) -> Bool {
-  @affords(builds) and @chain.is_calibrated(builds, calibrations) and @chain.is_clear(calibrations)
+  @affords(builds)
+    and @chain.is_calibrated(builds, calibrations)
+    and @chain.is_clear(calibrations)
+    and (not @chain.has_fixed() or @chain.bound_to_clip() is none)
 }
 
 // The drawer has a part for every place on every board.

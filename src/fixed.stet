@@ -1,8 +1,16 @@
 // A stage with no trimmers: which arms keep it within its allowance, and what it then does.
+part proofs/fixed
+
+import ./circuit { RealStage, Socket, is_in_tolerance, is_near }
 import ./parts { Arm }
-import ./span { Span, Transfer, between, exact, quotient, span_of }
-import ./stage { Build, Offset, Stage, Surroundings }
-import ./tolerance { Range, Tolerance, in_series, million }
+import ./span {
+  Exact, Span, Transfer, between, equal_holds, exact, frac, quotient, quotient_holds, span_of,
+}
+import ./stage {
+  Build, Offset, Stage, Surroundings, has_input, leg_is_in_range, network_is_in_range,
+  part_is_in_range, product_grows,
+}
+import ./tolerance { Range, Tolerance, in_parallel, in_series, million }
 
 // The resistances that an arm's whole range has to be between. It may be empty.
 pub data Window { low: Int, high: Int }
@@ -24,6 +32,12 @@ pub fn Windows.admit(self, build: Build) -> Bool {
 
 // The resistances that bring all from `least` to `most`, when divided by them, near `target`.
 fn divisors(least: i128, most: i128, target: Int, allowance: Tolerance) -> Window {
+  require target > 0
+  claim (result.low - 1) * (target * (1_000_000 + allowance)) < most * 1_000_000
+  claim result.high * (target * (1_000_000 - allowance))
+    > least * 1_000_000 - target * (1_000_000 - allowance)
+  claim divides_near(least, most, result.low, result.high, target, allowance)
+
   Window {
     low: -Int((-most * million).floor_div(i128(target) * (million + allowance))),
     high: Int((least * million).floor_div(i128(target) * (million - allowance))),
@@ -45,6 +59,23 @@ pub fn gain_window(
   source: Range,
   leg: Leg,
 ) -> Window {
+  claim every low: Int, high: Int {
+    (result.low <= low and high <= result.high)
+      == gain_is_allowed(stage, allowance, anchor, leg, source.low + low, source.high + high)
+  } by {
+    spec gain = stage.gain
+    products_compare(
+      result.low + leg.most + source.low,
+      source.low + low + leg.most,
+      gain.top * (1_000_000 + allowance),
+    )
+    products_compare(
+      source.high + high + leg.least,
+      result.high + leg.least + source.high,
+      gain.top * (1_000_000 - allowance),
+    )
+  }
+
   (least, most) = if stage.kind is :divider {
     (leg.least, leg.most)
   } else {
@@ -57,6 +88,14 @@ pub fn gain_window(
 }
 
 pub fn offset_window(offset: Offset, allowance: Tolerance, anchor: Range) -> Window {
+  claim every low: Int, high: Int {
+    (result.low <= low and high <= result.high)
+      == offset_is_allowed(offset, allowance, anchor, offset.reference.range(), low, high)
+  } by {
+    products_compare(result.low, low, offset.shift.abs() * (1_000_000 + allowance))
+    products_compare(high, result.high, offset.shift.abs() * (1_000_000 - allowance))
+  }
+
   reference = offset.reference.range()
   (least, most) = (i128(anchor.low) * reference.low, i128(anchor.high) * reference.high)
   divisors(least, most, offset.shift.abs(), allowance)
@@ -64,6 +103,12 @@ pub fn offset_window(offset: Offset, allowance: Tolerance, anchor: Range) -> Win
 
 // The arms that keep a fixed stage within its allowance and its impedance range.
 pub fn windows(stage: Stage, anchor: Range, source: Range, leg: Leg) -> Windows {
+  claim every build: Build {
+    if build.anchor.range() == anchor {
+      result.admit(build) == is_allowed(stage, build, source, leg)
+    }
+  }
+
   allowance = stage.fixed else panic("the stage is fixed")
   var gain = gain_window(stage, allowance, anchor, source, leg)
   if stage.impedance is some(wanted) {
@@ -104,22 +149,33 @@ pub fn allowed_transfer(stage: Stage) -> Transfer {
   Transfer { gain: target.gain.times(share), shift: target.shift.times(share) }
 }
 
-// What a fixed stage really does, under its load.
-pub fn transfer(stage: Stage, build: Build, around: Surroundings) -> Transfer {
-  anchor = build.anchor.range()
-  feed = in_series(around.source, build.gain.fixed.range())
-  if stage.kind is :divider {
-    leg = stage.leg(anchor, around.load)
-    gain = between(leg.low, feed.high + leg.low, leg.high, feed.low + leg.high)
-    return Transfer { gain, shift: exact(0) }
-  }
+// The resistances of a fixed stage's build, which are all that matter to the stages around it.
+pub data Ohms { anchor: Range, gain: Range, offset: Range? }
 
-  Transfer { gain: quotient(anchor, feed).negated(), shift: shift_across(stage, build, anchor) }
+pub fn ohms_of(build: Build) -> Ohms {
+  claim never panics
+
+  offset: Range? = if build.offset is some(arm) { arm.fixed.range() } else { none }
+  Ohms { anchor: build.anchor.range(), gain: build.gain.fixed.range(), offset }
+}
+
+// What a fixed stage really does, under its load.
+pub fn transfer(stage: Stage, ohms: Ohms, around: Surroundings) -> Transfer {
+  anchor = ohms.anchor
+  feed = in_series(around.source, ohms.gain)
+  across = if stage.kind is :divider { stage.leg(anchor, around.load) } else { anchor }
+  Transfer { gain: gain_of(stage, across, feed), shift: shift_across(stage, ohms.offset, anchor) }
+}
+
+// The input's current comes through `feed`, and makes the output across `across`.
+pub fn gain_of(stage: Stage, across: Range, feed: Range) -> Span {
+  if stage.kind is not :divider { return quotient(across, feed).negated() }
+  between(across.low, feed.high + across.low, across.high, feed.low + across.high)
 }
 
 // The voltage that the offset arm's current makes across `ohms`, with the offset's sign.
-pub fn shift_across(stage: Stage, build: Build, ohms: Range) -> Span {
-  (some(offset), some(arm)) = (stage.offset(), build.offset) else return exact(0)
-  size = span_of(offset.reference.range()).times(quotient(ohms, arm.fixed.range()))
+pub fn shift_across(stage: Stage, offset_arm: Range?, ohms: Range) -> Span {
+  (some(offset), some(arm)) = (stage.offset(), offset_arm) else return exact(0)
+  size = span_of(offset.reference.range()).times(quotient(ohms, arm))
   if offset.shift > 0 { size } else { size.negated() }
 }

@@ -60,15 +60,39 @@ fn Target.score(self, arm: Range) -> F64 {
 // have.
 type Loads = given | possible
 
-fn Workshop.has_unsure_load(self, index: Int) -> Bool {
-  index < @chain.lead_size() and @chain.stages[index].kind is :divider
+pub fn Workshop.has_unsure_load(self, index: Int) -> Bool {
+  0 <= index < @chain.lead_size() and @chain.stages[index].kind is :divider
+}
+
+fn Workshop.leg_under(self, request: Request, loads: Loads, anchor: Range) -> Leg {
+  stage = @chain.stages[request.index]
+  match loads {
+    :given => leg_in(stage, anchor, request.around)
+    :possible => lenient_leg(stage, anchor, @chain.load_bounds(request.index, request.lead.first()))
+  }
 }
 
 fn Workshop.windows_under(self, request: Request, loads: Loads, anchor: Range) -> Windows {
+  claim every build: Build {
+    if @is_due(request, loads, build) and build.anchor.range() == anchor {
+      result.admit(build) and is_plain(@chain.stages[request.index], build)
+    }
+  }
+
   stage = @chain.stages[request.index]
-  leg = match loads {
-    :given => leg_in(stage, anchor, request.around)
-    :possible => lenient_leg(stage, anchor, @chain.load_bounds(request.index, request.lead.first()))
+  leg = @leg_under(request, loads, anchor)
+  prove every build: Build, load: Range? {
+    if @is_sure_under(request, loads)
+        and @can_fix(request, build, load)
+        and build.anchor.range() == anchor {
+      is_allowed(stage, build, request.around.source, leg)
+    }
+  } by {
+    if @is_sure_under(request, loads)
+        and @can_fix(request, build, load)
+        and build.anchor.range() == anchor {
+      due_build_is_allowed(self, request, loads, build, load)
+    }
   }
 
   windows(stage, anchor, request.around.source, leg)
@@ -102,6 +126,12 @@ fn Workshop.gain_target(self, request: Request, anchor: Range, fitting: Window) 
 
 // A full list counts as cut, since a build that it left out might be the one that suits the others.
 fn Workshop.list_fixed(self, request: Request, edit steps: Int) -> Shortlist {
+  claim every build: Build, load: Range? {
+    if request.ceiling is none and @can_fix(request, build, load) {
+      result.is_cut or lists(result.candidates, build)
+    }
+  }
+
   var ranking = Ranking { ceiling: none, count: request.count }
   var is_done = @try_anchors(request, :given, edit ranking, edit steps)
   if is_done and ranking.ceiling is none and @has_unsure_load(request.index) {
@@ -120,9 +150,27 @@ fn Workshop.try_anchors(
   edit ranking: Ranking,
   edit steps: Int,
 ) -> Bool {
+  claim every build: Build {
+    if result and @is_due(request, loads, build) { ranking.accounts_for(build) }
+  }
+
   polished = steps + request.count * polish_steps
-  for shelf in @catalog.shelves {
-    for anchor in reverse shelf {
+  for done, shelf in @catalog.shelves {
+    invariant every earlier in @catalog.shelves[..done], build: Build {
+      if @is_due(request, loads, build) and holds(earlier, build.anchor) {
+        ranking.accounts_for(build)
+      }
+    }
+
+    spec before = ranking
+    for at, anchor in reverse shelf {
+      invariant ranking.has_grown_from(before)
+      invariant every build: Build {
+        if @is_due(request, loads, build) and holds(shelf[at..], build.anchor) {
+          ranking.accounts_for(build)
+        }
+      }
+
       if steps > request.last_step or (ranking.ceiling is not none and steps > polished) {
         return false
       }
@@ -145,6 +193,13 @@ fn Workshop.try_arms(
   anchor: Entry,
   edit ranking: Ranking,
 ) -> Int {
+  claim ranking.has_grown_from(old ranking)
+  claim every build: Build {
+    if @is_due(request, loads, build) and build.anchor == anchor.network {
+      ranking.accounts_for(build)
+    }
+  }
+
   stage = @chain.stages[request.index]
   fitting = @windows_under(request, loads, anchor.range)
   var steps = lookup_steps
@@ -154,7 +209,16 @@ fn Workshop.try_arms(
   if gains.is_empty() { return steps }
 
   (some(offset), some(window)) = (stage.offset(), fitting.offset) else {
-    for gain in gains {
+    for at, gain in gains {
+      invariant ranking.has_grown_from(old ranking)
+      invariant every build: Build {
+        if @is_due(request, loads, build)
+            and build.anchor == anchor.network
+            and has_option(gains[..at], build.gain) {
+          ranking.accounts_for(build)
+        }
+      }
+
       build = Build { anchor: anchor.network, gain: gain.arm }
       steps += @offer(request, build, gain.score, edit ranking)
     }
@@ -169,9 +233,30 @@ fn Workshop.try_arms(
 
   offsets = @options(window, target, edit steps)
   least = offsets.min_by(option => option.score) else return steps
-  for gain in gains {
+  for at, gain in gains {
+    invariant ranking.has_grown_from(old ranking)
+    invariant every build: Build {
+      if @is_due(request, loads, build)
+          and build.anchor == anchor.network
+          and has_option(gains[..at], build.gain) {
+        ranking.accounts_for(build)
+      }
+    }
+
     if misses(@charge(anchor.network) + gain.score + least.score, ranking.ceiling) { continue }
-    for option in offsets {
+    spec before = ranking
+    for done, option in offsets {
+      invariant ranking.has_grown_from(before)
+      invariant every build: Build {
+        if @is_due(request, loads, build)
+            and build.anchor == anchor.network
+            and build.gain == gain.arm
+            and build.offset is some(arm)
+            and has_option(offsets[..done], arm) {
+          ranking.accounts_for(build)
+        }
+      }
+
       build = Build { anchor: anchor.network, gain: gain.arm, offset: option.arm }
       steps += @offer(request, build, gain.score + option.score, edit ranking)
     }
@@ -182,12 +267,22 @@ fn Workshop.try_arms(
 
 // Every arm that's in the window.
 fn Workshop.options(self, window: Window, target: Target, edit steps: Int) -> List<Option> {
+  claim every arm: Arm {
+    if @catalog.has(arm.fixed) and window.admits(arm) { has_option(result, arm) }
+  }
+
   var options = List<Option>()
   if window.high < max(window.low, 0) { return options }
 
   // An arm is in the window if a track as wide as that would take it to the top.
   var fits = @catalog.fits(Need { feed: exactly(window.high) }, exactly(window.high - window.low))
   while fits.next() is some(network) {
+    invariant every arm: Arm {
+      if @catalog.has(arm.fixed) and window.admits(arm) {
+        has_option(options, arm) or fits.has(arm.fixed)
+      }
+    }
+
     options.push(Option {
       arm: Arm { fixed: network },
       score: @charge(network) + target.score(network.range()),
@@ -200,6 +295,11 @@ fn Workshop.options(self, window: Window, target: Target, edit steps: Int) -> Li
 
 // `score` is for the arms. Returns the work it took.
 fn Workshop.offer(self, request: Request, build: Build, score: F64, edit ranking: Ranking) -> Int {
+  claim ranking.has_grown_from(old ranking)
+  claim if request.ceiling is none and request.allowance.can_spare(build) {
+    ranking.accounts_for(build)
+  }
+
   candidate = Candidate { build, score: @charge(build.anchor) + score }
   if misses(candidate.score, ranking.ceiling) or misses(@charges(build), request.ceiling) {
     return 1

@@ -1,10 +1,16 @@
 // A trimmed stage and the fixed stages that it makes up for. They're calibrated as one, so the
 // trimmed stage's own gain and offset have to be whatever the fixed ones leave to it.
-import ./band { Band }
-import ./fixed { shift_across, transfer }
-import ./span { Span, Transfer, between, exact, span_of }
-import ./stage { Build, Offset, Slips, Stage, Surroundings }
-import ./tolerance { Range, Ratio, exactly, in_parallel, in_series }
+part proofs/group
+
+import ./band { Band, Place, has_equal }
+import ./circuit { RealDrive, RealStage, RealTransfer, Socket, Voltage, polarity }
+import ./fixed {
+  Ohms, gain_holds, gain_of, has_offset, is_plain, ohms_of, real_gain, real_shift, shift_across,
+  shift_holds,
+}
+import ./span { Exact, Span, Transfer, between, equal_holds, exact, frac, span_of }
+import ./stage { Build, Offset, Slips, Stage, network_is_in_range, part_is_in_range }
+import ./tolerance { Range, Ratio, exactly, in_parallel, in_series, parallel_is_in_range }
 import ./trim { Slip }
 
 // What drives a stage: `gain` times the sum of the group's input and `shift`, behind `ohms`. A
@@ -15,22 +21,40 @@ pub data Drive { gain: Span, shift: Span, ohms: Range }
 // trimmed one really do, and `rest` is what those after it do.
 pub data Group { goal: Transfer, lead: Drive, rest: Transfer }
 
-pub fn Drive.new(source: Range) -> Drive { Drive { gain: exact(1), shift: exact(0), ohms: source } }
+pub fn Drive.new(source: Range) -> Drive {
+  claim result.ohms == source
+  claim every ohms: Int, scale: Int {
+    if scale > 0 and source.holds_scaled(ohms, scale) {
+      result.holds(RealDrive { gain: scale, shift: 0, ohms }, scale)
+    }
+  } by {
+    if scale > 0 {
+      equal_holds(result.gain, frac(1, 1), frac(scale, scale))
+      equal_holds(result.shift, frac(0, 1), frac(0, scale))
+    }
+  }
+
+  Drive { gain: exact(1), shift: exact(0), ohms: source }
+}
 
 // The drive after one more fixed stage. Its offset is taken back to the group's input, which leaves
 // out its anchor, since the gain trimmer cancels that.
-pub fn Drive.through(self, stage: Stage, build: Build) -> Drive {
-  feed = in_series(@ohms, build.gain.fixed.range())
-  unloaded = transfer(stage, build, Surroundings { source: @ohms, load: none })
+pub fn Drive.through(self, stage: Stage, parts: Ohms) -> Drive {
+  anchor = parts.anchor
+  feed = in_series(@ohms, parts.gain)
   Drive {
-    gain: @gain.times(unloaded.gain),
-    shift: @shift.minus(shift_across(stage, build, feed).times(@gain.inverse())),
-    ohms: if stage.kind is :divider { in_parallel(feed, build.anchor.range()) } else { exactly(0) },
+    gain: @gain.times(gain_of(stage, anchor, feed)),
+    shift: @shift.minus(shift_across(stage, parts.offset, feed).times(@gain.inverse())),
+    ohms: if stage.kind is :divider { in_parallel(feed, anchor) } else { exactly(0) },
   }
 }
 
 // What a slip can multiply a gain or an offset by.
 fn factor(slip: Slip) -> Span {
+  claim every moved: Exact {
+    if admits(slip, moved) { result.holds(moved) }
+  }
+
   between(slip.path, slip.longest(), slip.path, slip.shortest())
 }
 
@@ -57,10 +81,14 @@ pub fn Group.offset_ratio(self, offset: Offset, gain_slip: Slip) -> Ratio? {
 
 // Rounds outward. Returns none if it's more than any two resistances are apart.
 fn rounded(span: Span) -> Ratio? {
+  claim if result is some(ratio) { encloses(ratio, span) }
+
   rounded_to(span, 1_000_000_000_000_000) else rounded_to(span, 1_000_000_000)
 }
 
 fn rounded_to(span: Span, over: Int) -> Ratio? {
+  claim if result is some(ratio) { encloses(ratio, span) }
+
   low = try (try span.low.mul_int(over).div_rounded(span.over, :floor)).to_int()
   high = try (try span.high.mul_int(over).div_rounded(span.over, :ceiling)).to_int()
   Ratio { times: Range { low, high }, over }

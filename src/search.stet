@@ -10,13 +10,13 @@ part proofs/search
 
 import ./band { Volts }
 import ./catalog { Allowance, Catalog, covered_parts_are_counted }
-import ./chain { Calibration, slips_only_widen }
+import ./chain { Calibration, Chain, lead_ohms, slips_only_widen }
 import ./design { Design, Project, board_uses, judge }
 import ./ends { Ends, both }
-import ./fixed
+import ./fixed { Ohms, input_is_bounded, ohms_of }
 import ./parts { Arm, Network, Part }
 import ./shortlist { Candidate, Drift, Lean, Request, Shortlist, Workshop, lists, misses }
-import ./stage { Build, Stage, Surroundings, Trims }
+import ./stage { Build, Stage, Surroundings, Trims, input_is_wanted }
 import ./tolerance { Range, exactly }
 import ./trim { Precision }
 
@@ -126,13 +126,13 @@ fn plain_obstacle(project: Project, allowance: Allowance) -> Obstacle? {
     if project.passes(builds, calibrations) { result is none }
   } by {
     if project.passes(builds, calibrations) {
-      slips_only_widen(project.chain, calibrations)
+      if not project.chain.has_fixed() { slips_only_widen(project.chain, builds, calibrations) }
       passing_takes_parts(project, allowance, builds, calibrations)
     }
   }
 
   stages = project.chain.stages
-  if project.chain.first_clipped(project.chain.least_swings()) is some(index) {
+  if project.chain.bound_to_clip() is some(index) {
     return :clips(index, project.chain.ideal_swings()[index].volts())
   }
 
@@ -232,7 +232,9 @@ fn Search.extend(edit self, partial: Partial, detours: Int) {
       @workshop.can_offer(request, plan.builds[index])
     }
   } by {
-    next_build_is_offered(self, partial, request, plan)
+    if @can_follow(plan) and partial.leads_to(plan) {
+      next_build_is_offered(self, partial, request, plan)
+    }
   }
 
   for at, candidate in candidates {
@@ -268,10 +270,12 @@ fn Search.next_stage(self, unchosen: Int) -> Int {
 }
 
 fn Search.setting_of(self, index: Int, partial: Partial) -> Surroundings {
+  claim @is_setting_of(index, partial, result)
+
   chain = @project.chain
   lead_size = chain.lead_size()
   if index >= lead_size {
-    return chain.setting_of(index, partial.lead, partial.calibrations.first())
+    return chain.setting_of(index, lead_ohms(partial.lead), partial.calibrations.first())
   }
 
   var load = @liked_input else exactly(light_load)
@@ -286,6 +290,8 @@ fn Search.setting_of(self, index: Int, partial: Partial) -> Surroundings {
 // If that guess has failed, it's the largest that any choice of trimmers gives, which is easiest to
 // drive. Returns none if the request is for any other stage.
 fn Search.find_liked_input(edit self, request: Request) -> Range? {
+  claim @has_same_task(old self) and @has_ruled_out_all() == (old self).has_ruled_out_all()
+
   chain = @project.chain
   if request.lead.is_empty() or request.index != chain.lead_size() { return none }
   if chain.stages[request.index - 1].kind is not :divider { return none }
@@ -355,6 +361,20 @@ fn Search.after(self, partial: Partial, request: Request, candidate: Candidate) 
     partial.calibrations.first(),
   ) else panic("a shortlisted build calibrates")
   builds = partial.lead + [candidate.build] + partial.builds
+  prove every plan: Plan {
+    if @can_follow(plan)
+        and partial.leads_to(plan)
+        and plan.builds[request.index] == candidate.build {
+      identical(calibration, plan.calibrations[request.index])
+        and builds == plan.builds[request.index - partial.lead.size..]
+        and (partial.lead.is_empty() or chain.is_calibrated(builds, plan.calibrations))
+    }
+  } by {
+    if @can_follow(plan) and partial.leads_to(plan) {
+      request_is_for_plan(self, partial, request, plan)
+    }
+  }
+
   calibrations = if partial.lead.is_empty() {
     [calibration] + partial.calibrations
   } else {

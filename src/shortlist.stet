@@ -9,7 +9,10 @@ part fixed_builds, proofs/shortlist
 import ./catalog { Allowance, Catalog, Entry, holds }
 import ./chain { Calibration, Chain, cents_per_octave }
 import ./ends { Ends, both }
-import ./fixed { Window, Windows, gain_window, leg_in, lenient_leg, offset_window, windows }
+import ./fixed {
+  Leg, Window, Windows, checked_input, gain_window, is_allowed, is_plain, leg_in, leg_is_lenient,
+  lenient_leg, lenient_leg_allows, offset_window, windows,
+}
 import ./parts { Arm, Network, Part, Trimmer }
 import ./stage { Build, Slips, Surroundings }
 import ./tolerance { Range, exactly }
@@ -159,9 +162,7 @@ fn error_of(slipped: Slip, weight: Ends) -> Ends {
   weight.times(F64(slipped.off_by) / F64(slipped.shortest()))
 }
 
-// Lists the best build for each choice of trimmers, then each one's second best, and so on. That
-// puts real alternatives early, for when another stage needs a trimmer more. Adds its work to
-// `steps`.
+// Adds its work to `steps`.
 pub fn Workshop.shortlist(self, request: Request, edit steps: Int) -> Shortlist {
   // With no ceiling, a list that's shorter than `count` leaves nothing out, unless it's cut.
   claim every build: Build {
@@ -171,6 +172,17 @@ pub fn Workshop.shortlist(self, request: Request, edit steps: Int) -> Shortlist 
   }
 
   if @chain.stages[request.index].fixed is not none { return @list_fixed(request, edit steps) }
+  @list_trimmed(request, edit steps)
+}
+
+// Lists the best build for each choice of trimmers, then each one's second best, and so on. That
+// puts real alternatives early, for when another stage needs a trimmer more.
+fn Workshop.list_trimmed(self, request: Request, edit steps: Int) -> Shortlist {
+  claim every build: Build {
+    if request.ceiling is none and @can_trim(request, build) {
+      result.is_cut or result.candidates.size >= request.count or lists(result.candidates, build)
+    }
+  }
 
   adjusters = @adjusters(request.allowance)
   empty = Ranking { ceiling: request.ceiling, count: request.count }
@@ -180,7 +192,7 @@ pub fn Workshop.shortlist(self, request: Request, edit steps: Int) -> Shortlist 
   for done, shelf in @catalog.shelves {
     invariant if request.ceiling is none { are_sound(rankings, request.count) }
     invariant every earlier in @catalog.shelves[..done], build: Build {
-      if request.ceiling is none and @can_offer(request, build) and holds(earlier, build.anchor) {
+      if request.ceiling is none and @can_trim(request, build) and holds(earlier, build.anchor) {
         account_for(rankings, build)
       }
     }
@@ -193,7 +205,7 @@ pub fn Workshop.shortlist(self, request: Request, edit steps: Int) -> Shortlist 
 
       invariant every build: Build {
         if request.ceiling is none
-            and @can_offer(request, build)
+            and @can_trim(request, build)
             and holds(shelf[at..], build.anchor) {
           account_for(rankings, build)
         }
@@ -211,12 +223,39 @@ pub fn Workshop.shortlist(self, request: Request, edit steps: Int) -> Shortlist 
   Shortlist { candidates: ranked(rankings), is_cut: false }
 }
 
-// The catalog has the build's parts, they're in the allowance, and the stage calibrates with them.
+// The catalog has the build's parts, they're in the allowance, and the stage passes with them.
 pub spec fn Workshop.can_offer(self, request: Request, build: Build) -> Bool {
+  @can_trim(request, build) or any load: Range? { @can_fix(request, build, load) }
+}
+
+pub spec fn Workshop.can_trim(self, request: Request, build: Build) -> Bool {
   @catalog.can_make(build)
     and request.allowance.can_spare(build)
-    and 0 <= request.index < @chain.stages.size
-    and @chain.stages[request.index].calibrate(build, request.around, @chain.precision) is not none
+    and @chain.stages.get(request.index) is some(stage)
+    and stage.fixed is none
+    and stage.calibrate(build, request.around, @chain.precision) is some(trims)
+    and (request.lead.is_empty() or @lead_can_drive(request.lead, trims.gain.input))
+}
+
+pub spec fn Workshop.lead_can_drive(self, lead: [Build], input: Range) -> Bool {
+  any inputs: List<Range> {
+    @chain.has_lead_inputs(lead, inputs) and inputs[lead.size] == input
+  }
+}
+
+// A fixed stage passes under `load`, which is the request's unless that's only a guess.
+pub spec fn Workshop.can_fix(self, request: Request, build: Build, load: Range?) -> Bool {
+  @catalog.can_make(build)
+    and request.allowance.can_spare(build)
+    and @chain.stages.get(request.index) is some(stage)
+    and stage.fixed is not none
+    and checked_input(stage, build, Surroundings { source: request.around.source, load })
+      is not none
+    and if @has_unsure_load(request.index) {
+      load is some(ohms) and @chain.may_load(request.index, request.lead.first(), ohms)
+    } else {
+      stage.kind is not :divider or load == request.around.load
+    }
 }
 
 pub spec fn lists(candidates: [Candidate], build: Build) -> Bool {
@@ -252,7 +291,7 @@ fn Workshop.try_anchor(
   proved require @has_adjusters(request.allowance, adjusters)
   claim have_grown(old rankings, rankings)
   claim every build: Build {
-    if request.ceiling is none and @can_offer(request, build) and build.anchor == anchor.network {
+    if request.ceiling is none and @can_trim(request, build) and build.anchor == anchor.network {
       account_for(rankings, build)
     }
   }
@@ -276,8 +315,8 @@ fn Workshop.try_anchor(
 
   site = Site { anchor: anchor.network, gain: gain_need, offset: offset_need }
   prove every build: Build {
-    if request.ceiling is none and @can_offer(request, build) and build.anchor == anchor.network {
-      @completes(site, request.allowance, build) and choices.include(adjusters, build)
+    if request.ceiling is none and @can_trim(request, build) and build.anchor == anchor.network {
+      @can_use(request, site, build) and choices.include(adjusters, build, @chain.precision)
     }
   }
 
@@ -294,7 +333,7 @@ fn Workshop.try_trimmers(
 ) -> Int {
   claim have_grown(old rankings, rankings)
   claim every build: Build {
-    if @completes(site, request.allowance, build) and choices.include(adjusters, build) {
+    if @can_use(request, site, build) and choices.include(adjusters, build, @chain.precision) {
       account_for(rankings, build)
     }
   }
@@ -307,9 +346,9 @@ fn Workshop.try_trimmers(
     for j, offset in choices.offset {
       invariant have_grown(before, rankings)
       invariant every build: Build {
-        if @completes(site, request.allowance, build)
-            and gain.suits(adjusters, build.gain)
-            and offers_offset(choices.offset[..j], adjusters, build) {
+        if @can_use(request, site, build)
+            and gain.suits(adjusters, build.gain, @chain.precision)
+            and offers_offset(choices.offset[..j], adjusters, build, @chain.precision) {
           account_for(rankings, build)
         }
       }
@@ -335,6 +374,13 @@ fn Workshop.try_trimmers(
 // The gain trimmer's slip changes the load on the lead, and what the lead's offsets leave to the
 // offset trimmer. Returns none if that's too much for either.
 fn Workshop.behind_lead(self, request: Request, outline: Outline) -> Outline? {
+  require not request.lead.is_empty()
+  claim every build: Build {
+    if @can_use(request, outline.site, build) and @fills(outline, request.allowance, build) {
+      result is some(settled) and @fills(settled, request.allowance, build)
+    }
+  }
+
   site = outline.site
   if not @chain.lead_bears(request.lead, site.gain.input(outline.gain.slip)) { return none }
   offset = @chain.stages[request.index].offset() else return outline

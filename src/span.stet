@@ -1,23 +1,68 @@
 // A gain or a voltage that differs from board to board, between two exact fractions. A chain of
 // gains can be too large or too small for an Int, and rounding could add to a printed error.
+part proofs/span
+
 import big { Integer }
+import ./circuit { RealTransfer }
 import ./fraction { Fraction }
 import ./tolerance { Range }
 
 // From `low / over` to `high / over`.
 pub data Span { low: Integer, high: Integer, over: Integer } where over.sign() > 0
 
+// A real value, in a proof. Either part may be negative.
+pub spec data Exact { top: Int, bottom: Int }
+
+pub spec fn frac(top: Int, bottom: Int) -> Exact { Exact { top, bottom } }
+
+pub spec fn Span.holds(self, value: Exact) -> Bool {
+  opaque
+
+  claim if result { value.bottom != 0 }
+
+  is_at_most(@low.value(), @over.value(), value.upright())
+    and is_at_most(-@high.value(), @over.value(), value.upright().negated())
+}
+
 pub fn Span.new(low: Int, high: Int, over: Int = 1) -> Span {
+  claim result.low.value() == low and result.high.value() == high and result.over.value() == over
+
   Span { low: Integer.from_int(low), high: Integer.from_int(high), over: Integer.from_int(over) }
 }
 
-pub fn exact(top: Int, over: Int = 1) -> Span { Span(top, top, over) }
+pub fn exact(top: Int, over: Int = 1) -> Span {
+  claim result.holds(frac(top, over))
 
-pub fn span_of(range: Range) -> Span { Span(range.low, range.high) }
+  Span(top, top, over)
+}
+
+pub fn span_of(range: Range) -> Span {
+  claim every value: Int, scale: Int {
+    if scale > 0 and range.holds_scaled(value, scale) { result.holds(frac(value, scale)) }
+  }
+
+  Span(range.low, range.high)
+}
 
 // From `low_top / low_over` to `high_top / high_over`.
 pub fn between(low_top: Int, low_over: Int, high_top: Int, high_over: Int) -> Span {
   require low_over > 0 and high_over > 0
+  claim every value: Exact {
+    if is_at_most(low_top, low_over, value) and is_at_most(-high_top, high_over, value.negated()) {
+      result.holds(value)
+    }
+  } by {
+    mul_monotonic(
+      min(low_top * value.bottom, value.top * low_over),
+      value.top * low_over,
+      high_over,
+    )
+    mul_monotonic(
+      min(value.top * high_over, high_top * value.bottom),
+      high_top * value.bottom,
+      low_over,
+    )
+  }
 
   Span {
     low: Integer.from_int(low_top).mul_int(high_over),
@@ -38,10 +83,32 @@ pub fn Span.reach(self) -> F64 { max(-@lowest().to_float(), @highest().to_float(
 
 pub fn Span.is_zero(self) -> Bool { @low.is_zero() and @high.is_zero() }
 
-pub fn Span.negated(self) -> Span { Span { low: @high.neg(), high: @low.neg(), over: @over } }
+pub fn Span.negated(self) -> Span {
+  claim every x: Exact {
+    if @holds(x) { result.holds(x.negated()) }
+  }
+
+  Span { low: @high.neg(), high: @low.neg(), over: @over }
+}
 
 // Most offsets are zero, and skipping them keeps the numbers short.
 pub fn Span.plus(self, other: Span) -> Span {
+  claim every x: Exact, y: Exact {
+    if @holds(x) and other.holds(y) { result.holds(x.plus(y)) }
+  } by {
+    if @holds(x) and other.holds(y) {
+      if other.is_zero() {
+        zero_holds_zero(other, y)
+        equal_holds(self, x, x.plus(y))
+      } else if @is_zero() {
+        zero_holds_zero(self, x)
+        equal_holds(other, y, x.plus(y))
+      } else {
+        sum_holds(self, other, result, x, y)
+      }
+    }
+  }
+
   if other.is_zero() { return self }
   if @is_zero() { return other }
 
@@ -52,16 +119,40 @@ pub fn Span.plus(self, other: Span) -> Span {
   }
 }
 
-pub fn Span.minus(self, other: Span) -> Span { @plus(other.negated()) }
+pub fn Span.minus(self, other: Span) -> Span {
+  claim every x: Exact, y: Exact {
+    if @holds(x) and other.holds(y) { result.holds(x.minus(y)) }
+  }
+
+  @plus(other.negated())
+}
 
 // A gain is never zero, so it has the same sign on every board.
 pub fn Span.times(self, gain: Span) -> Span {
+  claim every x: Exact, y: Exact {
+    if @holds(x) and gain.holds(y) { result.holds(x.times(y)) }
+  } by {
+    if @holds(x) and gain.holds(y) {
+      if @is_zero() {
+        zero_holds_zero(self, x)
+        equal_holds(self, x, x.times(y))
+      }
+
+      prove x.times(y.negated()).negated() == x.times(y)
+    }
+  }
+
   if @is_zero() { return self }
   if gain.low.negative { @scaled(gain.negated()).negated() } else { @scaled(gain) }
 }
 
 fn Span.scaled(self, size: Span) -> Span {
   require not size.low.negative
+  claim every x: Exact, y: Exact {
+    if @holds(x) and size.holds(y) { result.holds(x.times(y)) }
+  } by {
+    if @holds(x) and size.holds(y) { product_holds(self, size, result, x, y) }
+  }
 
   Span {
     low: @low.mul(if @low.negative { size.high } else { size.low }),
@@ -72,6 +163,11 @@ fn Span.scaled(self, size: Span) -> Span {
 
 pub fn Span.inverse(self) -> Span {
   require @low.sign() > 0 or @high.sign() < 0
+  claim every x: Exact {
+    if @holds(x) { result.holds(x.inverse()) }
+  } by {
+    if @holds(x) { inverse_holds(self, result, x) }
+  }
 
   Span { low: @over.mul(@low), high: @over.mul(@high), over: @low.mul(@high) }
 }
@@ -79,7 +175,17 @@ pub fn Span.inverse(self) -> Span {
 // What some stages do to a voltage: they multiply it by `gain`, and add `shift` microvolts.
 pub data Transfer { gain: Span, shift: Span }
 
-pub fn unchanged() -> Transfer { Transfer { gain: exact(1), shift: exact(0) } }
+pub spec fn Transfer.holds(self, other: RealTransfer, scale: Int) -> Bool {
+  @gain.holds(frac(other.gain, scale)) and @shift.holds(frac(other.shift, scale))
+}
+
+pub fn unchanged() -> Transfer {
+  claim every scale: Int {
+    if scale > 0 { result.holds(RealTransfer { gain: scale, shift: 0 }, scale) }
+  }
+
+  Transfer { gain: exact(1), shift: exact(0) }
+}
 
 pub fn Transfer.then(self, next: Transfer) -> Transfer {
   Transfer { gain: @gain.times(next.gain), shift: @shift.times(next.gain).plus(next.shift) }

@@ -9,10 +9,12 @@
 // The anchor has no trimmer, so an amplifier's gain and offset can be set independently.
 part proofs/stage
 
-import ./circuit { RealArm, RealNetwork, RealStage, Socket, Voltage, is_in_tolerance, polarity }
-import ./group { Group }
+import ./circuit {
+  RealArm, RealNetwork, RealStage, RealTransfer, Socket, Voltage, is_in_tolerance, polarity,
+}
+import ./group { Group, Moves, admits, gain_ratio_holds, group_of, offset_ratio_holds }
 import ./parts { Arm, Network, Part }
-import ./span { Transfer, exact }
+import ./span { Exact, Transfer, exact, frac, zero_holds_zero }
 import ./tolerance { Range, Rated, Ratio, Tolerance, exactly, in_parallel, parallel_is_in_range }
 import ./trim { Need, Precision, Slip, Trim, no_slip, slip }
 
@@ -48,6 +50,8 @@ pub data Surroundings { source: Range, load: Range?, aims: Aims? = none }
 pub data Aims { group: Frozen<Group>, gain: Ratio?, offset: Ratio? }
 
 pub fn Stage.aims_in(self, take group: Group) -> Aims {
+  claim result.are_for(self) and result.group == old group
+
   gain = group.gain_ratio(self)
   offset: Ratio? = if @offset() is some(own) { group.offset_ratio(own, no_slip) } else { none }
   Aims { group: Frozen.of(group), gain, offset }
@@ -112,6 +116,9 @@ pub fn Stage.polarity(self) -> Int {
 
 // What the stage does if it's exactly on target.
 pub fn Stage.target(self) -> Transfer {
+  claim result.gain.holds(frac(polarity(self) * @gain.top, @gain.bottom))
+  claim result.shift.holds(frac(@offset()?.shift else 0, 1))
+
   Transfer {
     gain: exact(@polarity() * @gain.top, @gain.bottom),
     shift: exact(@offset()?.shift else 0),

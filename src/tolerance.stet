@@ -96,6 +96,10 @@ pub fn Range.times(self, factor: Range, over: Int) -> Range {
 // A multiplier from `times.low / over` to `times.high / over`.
 pub data Ratio { times: Range, over: Int } where over > 0
 
+pub spec fn Ratio.holds(self, top: Int, bottom: Int) -> Bool {
+  bottom > 0 and @times.low * bottom <= top * @over <= @times.high * bottom
+}
+
 // Ten gigohms is far more than any arm and its source can add up to.
 const unreachable = 10_000_000_000_000_000
 

@@ -2,7 +2,9 @@
 // this shows that it accepts a real one: a loaded divider, and an amplifier whose offset has
 // slipped.
 import ./chain { Chain, Microvolts }
-import ./circuit { Note, RealArm, RealBoard, RealNetwork, RealStage, Voltage }
+import ./circuit {
+  Note, RealArm, RealBoard, RealDrive, RealNetwork, RealStage, RealTransfer, Voltage,
+}
 import ./parts { Arm, Resistor, Trimmer }
 import ./stage { Build, Gain, Offset, Stage }
 import ./tolerance { Rated }
@@ -36,7 +38,7 @@ const builds: List<Build> = [
 ]
 
 // The offset arm is left at 250,001 ohms, so its 2 V is 250,000/250,001 of that.
-const scale = 250_001
+const scale = 500_002
 const mega = 1_000_000 * scale  // An ohm, or a volt.
 
 spec fn network(a: Int, b: Int, ohms: Int) -> RealNetwork {
@@ -49,12 +51,20 @@ spec fn arm(fixed: RealNetwork, track: Int, aim: Int, wiper: Int) -> RealArm {
 
 spec fn board() -> RealBoard {
   offset = arm(network(220_000, 20_000, 240_000), 20_000, 10_000, 10_001)
+  nothing = RealTransfer { gain: scale, shift: 0 }
+  halving = RealTransfer { gain: scale / 2, shift: 0 }
+  flipping = RealTransfer { gain: -scale, shift: 2 * mega }
   half = RealStage {
     anchor: network(50_000, 50_000, 25_000),
     gain: arm(network(18_100, 0, 18_100), 2000, 900, 900),
     leg: 20_000 * mega,
     offset,
     reference: 0,
+    drive: RealDrive { gain: scale, shift: 0, ohms: 1000 * mega },
+    own: halving,
+    passed: 0,
+    rest: nothing,
+    goal: halving,
   }
 
   flip = RealStage {
@@ -63,6 +73,11 @@ spec fn board() -> RealBoard {
     leg: 0,
     offset,
     reference: 5 * mega,
+    drive: RealDrive { gain: scale, shift: 0, ohms: 0 },
+    own: flipping,
+    passed: 0,
+    rest: nothing,
+    goal: flipping,
   }
 
   RealBoard { scale, source: 1000 * mega, stages: [half, flip], load: 0 }
@@ -72,7 +87,7 @@ spec fn four_volts() -> Note {
   input = Voltage { signal: 4 * mega, shift: 0 }
   halved = Voltage { signal: 2 * mega, shift: 0 }
   Note {
-    real: [input, halved, Voltage { signal: -2 * mega, shift: 2_000_000 * 250_000 }],
+    real: [input, halved, Voltage { signal: -2 * mega, shift: 2_000_000 * 500_000 }],
     target: [input, halved, Voltage { signal: -2 * mega, shift: 2 * mega }],
     octave: [mega, mega / 2, mega / 2],
   }

@@ -201,3 +201,135 @@ pub proof fn between_holds(band: ExactBand, low: Int, high: Int, volts: Int, pla
   mul_monotonic(low * band.floor.over + 1, band.floor.least(), place.scale)
   mul_monotonic(1 - high * band.mirror.over, band.mirror.least(), place.scale)
 }
+
+// The same as `holds`, for any number of microvolts.
+pub spec fn Band.has(self, volts: Exact, place: Place) -> Bool {
+  opaque
+
+  claim if result { volts.bottom != 0 and place.is_inside() }
+
+  place.is_inside()
+    and @floor.exact().is_below(volts.upright(), place)
+    and @mirror.exact().is_below(volts.upright().negated(), place)
+}
+
+spec fn ExactLine.over_at(self, place: Place) -> Int { @over * (place.from_first + place.to_last) }
+
+spec fn ExactLine.is_below(self, volts: Exact, place: Place) -> Bool {
+  @over > 0 and is_at_most(@at(place), @over_at(place), volts)
+}
+
+proof fn below_is_under(line: ExactLine, volts: Int, place: Place) {
+  require place.is_inside()
+  claim line.is_below(frac(volts, place.scale), place) == line.is_under(volts, place)
+
+  prove volts * line.over_at(place) == volts * place.width * line.over * place.scale
+
+  if line.over > 0 { prove line.over_at(place) > 0 }
+}
+
+pub proof fn has_is_holds(band: Band, volts: Int, place: Place) {
+  require place.is_inside()
+  claim band.has(frac(volts, place.scale), place) == band.exact().holds(volts, place)
+
+  below_is_under(band.floor.exact(), volts, place)
+  below_is_under(band.mirror.exact(), -volts, place)
+}
+
+pub proof fn has_equal(band: Band, x: Exact, y: Exact, place: Place) {
+  require band.has(x, place), x.equals(y)
+  claim band.has(y, place)
+
+  spec floor = band.floor.exact()
+  spec mirror = band.mirror.exact()
+  equal_is_above(floor.at(place), floor.over_at(place), x.upright(), y.upright())
+  equal_is_above(
+    mirror.at(place),
+    mirror.over_at(place),
+    x.upright().negated(),
+    y.upright().negated(),
+  )
+}
+
+spec fn level(top: Int, over: Int) -> ExactLine { ExactLine { first: top, last: top, over } }
+
+proof fn raised_is_below(line: ExactLine, top: Int, over: Int, x: Exact, y: Exact, place: Place) {
+  require line.is_below(x, place), is_at_most(top, over, y)
+  claim line.plus(level(top, over)).is_below(x.plus(y), place)
+
+  spec sum = line.plus(level(top, over))
+  sum_is_above(line.at(place), line.over_at(place), top, over, x, y)
+  prove sum.at(place) == line.at(place) * over + top * line.over_at(place)
+  prove sum.over_at(place) == line.over_at(place) * over
+}
+
+proof fn shifted_has(band: Band, shift: Span, sum: Band, x: Exact, y: Exact, place: Place) {
+  require band.has(x, place), shift.holds(y)
+  require sum.floor.exact() == band.floor.exact().plus(level(shift.low.value(), shift.over.value()))
+  require sum.mirror.exact()
+    == band.mirror.exact().plus(level(-shift.high.value(), shift.over.value()))
+  claim sum.has(x.plus(y), place)
+
+  spec p = x.upright()
+  spec q = y.upright()
+  upright_ops(x, y)
+  raised_is_below(band.floor.exact(), shift.low.value(), shift.over.value(), p, q, place)
+  raised_is_below(
+    band.mirror.exact(),
+    -shift.high.value(),
+    shift.over.value(),
+    p.negated(),
+    q.negated(),
+    place,
+  )
+}
+
+spec fn lowest_product(end: Int, factor: Span) -> Int {
+  end * if end < 0 { factor.high.value() } else { factor.low.value() }
+}
+
+spec fn ExactLine.sized(self, factor: Span) -> ExactLine {
+  ExactLine {
+    first: lowest_product(@first, factor),
+    last: lowest_product(@last, factor),
+    over: @over * factor.over.value(),
+  }
+}
+
+proof fn product_is_lowest(end: Int, factor: Span, y: Exact, weight: Int) {
+  require factor.holds(y), y.bottom > 0, weight >= 0
+  claim lowest_product(end, factor) * y.bottom * weight
+    <= end * (y.top * factor.over.value()) * weight
+
+  prove lowest_product(end, factor) * y.bottom <= end * (y.top * factor.over.value())
+
+  mul_monotonic(lowest_product(end, factor) * y.bottom, end * (y.top * factor.over.value()), weight)
+}
+
+proof fn sized_is_below(line: ExactLine, factor: Span, x: Exact, y: Exact, place: Place) {
+  require place.is_inside(), line.is_below(x, place)
+  require factor.holds(y), y.bottom > 0, factor.low.value() >= 0
+  claim line.sized(factor).is_below(x.times(y), place)
+
+  spec product = line.sized(factor)
+  spec size = y.top * factor.over.value()
+  prove size >= 0
+  product_is_lowest(line.first, factor, y, place.to_last)
+  product_is_lowest(line.last, factor, y, place.from_first)
+  prove product.at(place) * y.bottom <= line.at(place) * size
+  mul_monotonic(product.at(place) * y.bottom, line.at(place) * size, x.bottom)
+  mul_monotonic(line.at(place) * x.bottom, x.top * line.over_at(place), size)
+  prove product.over_at(place) == line.over_at(place) * factor.over.value()
+}
+
+proof fn sized_has(band: Band, factor: Span, product: Band, x: Exact, y: Exact, place: Place) {
+  require band.has(x, place), factor.holds(y), factor.low.value() >= 0
+  require product.floor.exact() == band.floor.exact().sized(factor)
+  require product.mirror.exact() == band.mirror.exact().sized(factor)
+  claim product.has(x.times(y), place)
+
+  upright_ops(x, y)
+  prove factor.holds(y.upright())
+  sized_is_below(band.floor.exact(), factor, x.upright(), y.upright(), place)
+  sized_is_below(band.mirror.exact(), factor, x.upright().negated(), y.upright(), place)
+}

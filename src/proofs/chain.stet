@@ -1,9 +1,304 @@
 // Why what's worked out for each stage holds of a whole real board.
 part of chain
 
+spec fn has_goals(chain: Chain, board: RealBoard) -> Bool {
+  board.scale > 0
+    and board.stages.size == chain.stages.size
+    and every index in 0..board.stages.size { board.has_goal(chain, index) }
+}
+
+proof fn goal_holds(
+  chain: Chain,
+  board: RealBoard,
+  index: Int,
+  target: Transfer,
+  later: Transfer,
+  goal: Transfer,
+) {
+  require 0 <= index < chain.stages.size, has_goals(chain, board)
+  require target.gain.holds(
+    frac(
+      polarity(chain.stages[index]) * chain.stages[index].gain.top,
+      chain.stages[index].gain.bottom,
+    )
+  )
+  require target.shift.holds(frac(chain.stages[index].offset()?.shift else 0, 1))
+  require later.holds(later_goal(chain, board, index), board.scale)
+  require target.then(later) returns _, target.then(later) == goal
+  claim goal.holds(board.stages[index].goal, board.scale)
+
+  spec stage = chain.stages[index]
+  spec after = later_goal(chain, board, index)
+  spec real = board.stages[index].goal
+  spec gain = frac(after.gain, board.scale)
+  spec shift =
+    frac(stage.offset()?.shift else 0, 1).times(gain).plus(frac(after.shift, board.scale))
+  prove board.has_goal(chain, index)
+  prove real.is_target_then(stage, after)
+  equal_holds(
+    goal.gain,
+    frac(polarity(stage) * stage.gain.top, stage.gain.bottom).times(gain),
+    frac(real.gain, board.scale),
+  )
+  equal_holds(goal.shift, shift, frac(real.shift, board.scale))
+}
+
+spec fn later_goal(chain: Chain, board: RealBoard, index: Int) -> RealTransfer {
+  if (is_fixed(chain, index + 1) or is_led(chain, index + 1))
+      and board.stages.get(index + 1) is some(next) {
+    next.goal
+  } else {
+    RealTransfer { gain: board.scale, shift: 0 }
+  }
+}
+
+// The board has these builds, and `lead` is those of the fixed stages before the first trimmed one.
+spec fn has_lead(chain: Chain, builds: [Build], lead: [Ohms], board: RealBoard) -> Bool {
+  board.is_soldered(chain, builds) and lead.size < builds.size and every index, ohms in lead {
+    ohms == ohms_of(builds[index])
+      and is_fixed(chain, index)
+      and is_plain(chain.stages[index], builds[index])
+  }
+}
+
+spec fn goal_of(chain: Chain, board: RealBoard, index: Int) -> RealTransfer {
+  real = board.stages.get(group_start(chain, index)) else return RealTransfer { gain: 0, shift: 0 }
+  real.goal
+}
+
+// What the passage says of a stage is so of the real one.
+spec fn Passage.holds(self, chain: Chain, board: RealBoard, index: Int) -> Bool {
+  opaque
+  if not (0 <= index < board.stages.size == chain.stages.size) { return false }
+  stage = chain.stages[index]
+  real = board.stages[index]
+  socket = board.socket(chain, index)
+  match self {
+    :alone(slips) => has_slips(real, stage, slips, socket)
+      and is_on_its_own(real, stage, board.scale)
+      and real.drive.ohms == socket.source
+    :grouped(slips, group) => stage.fixed is none
+      and has_slips(real, stage, slips, socket)
+      and group.holds(group_of(real, goal_of(chain, board, index), board.scale))
+    :fixed(spread) => stage.fixed is not none
+      and spread.own.holds(real.own, board.scale)
+      and spread.rest.holds(real.rest, board.scale)
+  }
+}
+
+spec fn Calibration.holds(self, chain: Chain, board: RealBoard, index: Int) -> Bool {
+  0 <= index < board.stages.size == chain.stages.size
+    and has_input(board.stages[index], chain.stages[index], @input, board.scale)
+    and board.stages[index].keeps_allowance(chain.stages[index], board.socket(chain, index))
+    and (@passage is :fixed(_)) == is_fixed(chain, index)
+    and @passage.holds(chain, board, index)
+}
+
+// `next` is the real next stage's calibration, if there's such a stage.
+spec fn comes_next(next: Calibration?, chain: Chain, board: RealBoard, index: Int) -> Bool {
+  if next is some(calibration) {
+    calibration.holds(chain, board, index + 1)
+  } else {
+    index + 1 == chain.stages.size
+  }
+}
+
 // Once the later stages are set, a stage's real source and load are in the ranges that it was
 // calibrated for.
 proof fn surroundings_hold(
+  chain: Chain,
+  builds: [Build],
+  next: Calibration?,
+  board: RealBoard,
+  index: Int,
+) {
+  require board.is_soldered(chain, builds),
+    0 <= index < builds.size,
+    comes_next(next, chain, board, index)
+  claim chain.surroundings(index, next?.input).holds(board.socket(chain, index))
+
+  // The chain's own load and source are parts, and any other load is the next stage's input.
+  if chain.load is some(load) { part_is_in_range(board.load, load, board.scale) }
+  part_is_in_range(board.source, chain.source, board.scale)
+}
+
+proof fn rest_holds(
+  chain: Chain,
+  builds: [Build],
+  next: Calibration?,
+  board: RealBoard,
+  index: Int,
+) {
+  require board.is_soldered(chain, builds),
+    0 <= index < builds.size,
+    comes_next(next, chain, board, index)
+  require rest_from(next?.passage) returns _
+  claim rest_from(next?.passage).holds(board.stages[index].rest, board.scale)
+
+  prove board.has_rest(chain, index)
+
+  if next?.passage is some(:fixed(spread)) {
+    spec real = board.stages[index + 1]
+    then_holds(spread.own, spread.rest, real.own, real.rest, board.stages[index].rest, board.scale)
+  }
+}
+
+proof fn lone_stage_is_on_its_own(chain: Chain, builds: [Build], board: RealBoard, index: Int) {
+  require board.is_soldered(chain, builds), 0 <= index < builds.size
+  require not is_fixed(chain, index), chain.is_alone(index)
+  claim is_on_its_own(board.stages[index], chain.stages[index], board.scale)
+  claim board.stages[index].drive.ohms == board.socket(chain, index).source
+
+  spec real = board.stages[index]
+  prove board.has_drive(chain, index)
+    and board.has_rest(chain, index)
+    and board.has_goal(chain, index)
+    and board.has_own(chain, index)
+  prove real.drive.gain == board.scale
+    and real.drive.shift == 0
+    and real.rest == RealTransfer { gain: board.scale, shift: 0 }
+  prove real.makes_up(chain.stages[index], real.goal, board.scale)
+  prove real.own.gain == real.goal.gain and real.own.shift == real.goal.shift
+}
+
+proof fn setting_suits(
+  chain: Chain,
+  builds: [Build],
+  lead: [Ohms],
+  next: Calibration?,
+  around: Surroundings,
+  board: RealBoard,
+  index: Int,
+) {
+  require chain.setting_of(index, lead, next) returns _,
+    chain.setting_of(index, lead, next) == around
+  require has_lead(chain, builds, lead, board),
+    lead.size == index - chain.first_with(index),
+    0 <= index < builds.size
+  require not is_fixed(chain, index), comes_next(next, chain, board, index)
+  claim around.suit(
+    chain.stages[index],
+    board.stages[index],
+    goal_of(chain, board, index),
+    board.socket(chain, index),
+  )
+  claim if around.aims is none {
+    board.stages[index].drive.ohms == board.socket(chain, index).source
+  }
+
+  surroundings_hold(chain, builds, next, board, index)
+  prove board.has_own(chain, index) and board.has_drive(chain, index) and has_goals(chain, board)
+  if chain.is_alone(index) {
+    lone_stage_is_on_its_own(chain, builds, board, index)
+  } else {
+    rest_holds(chain, builds, next, board, index)
+    prove chain.first_with(index) == group_start(chain, index)
+    if index == chain.lead_size() {
+      prove chain.drive(lead).holds(board.stages[lead.size].drive, board.scale)
+    } else {
+      spec source = chain.surroundings(index, next?.input).source
+      prove not is_led(chain, index)
+      prove Drive(source).holds(
+        RealDrive { gain: board.scale, shift: 0, ohms: board.socket(chain, index).source },
+        board.scale,
+      )
+    }
+
+    if around.aims is some(aims) {
+      prove aims.group.lead.holds(board.stages[index].drive, board.scale)
+      prove aims.group.goal.holds(goal_of(chain, board, index), board.scale)
+    }
+  }
+}
+
+proof fn trimmed_stage_holds(
+  chain: Chain,
+  builds: [Build],
+  lead: [Ohms],
+  own: Calibration,
+  next: Calibration?,
+  board: RealBoard,
+  index: Int,
+) {
+  require has_lead(chain, builds, lead, board),
+    lead.size == index - chain.first_with(index),
+    0 <= index < builds.size
+  require not is_fixed(chain, index), comes_next(next, chain, board, index)
+  require chain.calibrate_at(index, lead, builds[index], next) is some(found)
+    and identical(found, own)
+  claim board.stages[index].can_be_set(
+    chain.stages[index],
+    builds[index],
+    board.socket(chain, index),
+    chain.precision,
+  )
+  claim if board.stages[index].is_set(
+    chain.stages[index],
+    builds[index],
+    board.socket(chain, index),
+    chain.precision,
+  ) {
+    own.holds(chain, board, index)
+  }
+
+  spec around = chain.setting_of(index, lead, next)
+  setting_suits(chain, builds, lead, next, around, board, index)
+  if own.trims is some(trims) {
+    stage_works(
+      chain.stages[index],
+      builds[index],
+      around,
+      chain.precision,
+      trims,
+      board.stages[index],
+      goal_of(chain, board, index),
+      board.socket(chain, index),
+    )
+  }
+}
+
+proof fn fixed_stage_holds(
+  chain: Chain,
+  builds: [Build],
+  lead: [Ohms],
+  own: Calibration,
+  next: Calibration?,
+  board: RealBoard,
+  index: Int,
+) {
+  require board.is_soldered(chain, builds),
+    is_fixed(chain, index),
+    comes_next(next, chain, board, index)
+  require chain.calibrate_at(index, lead, builds[index], next) is some(found)
+    and identical(found, own)
+  claim own.holds(chain, board, index)
+
+  spec stage = chain.stages[index]
+  spec socket = board.socket(chain, index)
+  spec around = chain.surroundings(index, next?.input)
+  surroundings_hold(chain, builds, next, board, index)
+  rest_holds(chain, builds, next, board, index)
+  prove board.has_own(chain, index)
+  fixed_stage_works(stage, builds[index], around, own.input, board.stages[index], socket)
+  if own.passage is :fixed(spread) {
+    transfer_holds(stage, builds[index], around, spread.own, board.stages[index], socket)
+  }
+}
+
+proof fn fixed_stage_is_plain(
+  chain: Chain,
+  builds: [Build],
+  calibrations: [Calibration],
+  index: Int,
+) {
+  require chain.is_calibrated(builds, calibrations), is_fixed(chain, index)
+  claim is_plain(chain.stages[index], builds[index])
+
+  prove chain.calibrates_to(index, builds, calibrations[index], calibrations.get(index + 1))
+}
+
+// Once the later stages are set, a trimmed stage can be. After that, its calibration holds.
+proof fn stage_holds(
   chain: Chain,
   builds: [Build],
   calibrations: [Calibration],
@@ -12,27 +307,31 @@ proof fn surroundings_hold(
 ) {
   require chain.is_calibrated(builds, calibrations), 0 <= index < builds.size
   require board.is_set_from(chain, builds, index + 1)
-  claim chain.surroundings(index, calibrations.get(index + 1)?.input)
-    .holds(board.socket(chain, index))
+  claim is_fixed(chain, index)
+    or board.stages[index].can_be_set(
+      chain.stages[index],
+      builds[index],
+      board.socket(chain, index),
+      chain.precision,
+    )
+  claim if board.is_set_from(chain, builds, index) {
+    calibrations[index].holds(chain, board, index)
+  }
+
   decreases builds.size - index
 
-  // The chain's own load and source are parts, and any other load is the next stage's input.
-  if chain.load is some(load) { part_is_in_range(board.load, load, board.scale) }
-  part_is_in_range(board.source, chain.source, board.scale)
-  spec next = index + 1
-  if next < builds.size {
-    if calibrations[next].trims is some(trims) {
-      surroundings_hold(chain, builds, calibrations, board, next)
-      stage_works(
-        chain.stages[next],
-        builds[next],
-        chain.surroundings(next, calibrations.get(next + 1)?.input),
-        chain.precision,
-        trims,
-        board.stages[next],
-        board.socket(chain, next),
-      )
+  spec lead = lead_ohms(builds[chain.first_with(index)..index])
+  spec next = calibrations.get(index + 1)
+  if index + 1 < builds.size { stage_holds(chain, builds, calibrations, board, index + 1) }
+  prove chain.calibrates_to(index, builds, calibrations[index], next)
+  if is_fixed(chain, index) {
+    fixed_stage_holds(chain, builds, lead, calibrations[index], next, board, index)
+  } else {
+    prove every at in 0..lead.size { is_plain(chain.stages[at], builds[at]) } by {
+      fixed_stage_is_plain(chain, builds, calibrations, at)
     }
+
+    trimmed_stage_holds(chain, builds, lead, calibrations[index], next, board, index)
   }
 }
 
@@ -44,28 +343,26 @@ pub proof fn board_calibrates(
 ) {
   require chain.is_calibrated(builds, calibrations)
   claim board.can_be_calibrated(chain, builds)
-  claim if board.is_set_from(chain, builds, 0) { board.keeps_impedances(chain) }
+  claim if board.is_set_from(chain, builds, 0) {
+    board.keeps_impedances(chain) and board.keeps_allowances(chain)
+  }
 
   prove every index, real in board.stages {
     if board.is_set_from(chain, builds, index + 1) {
-      real.can_be_set(chain.stages[index], builds[index], board.socket(chain, index))
-        and if board.is_set_from(chain, builds, 0)
-            and chain.stages[index].impedance is some(wanted) {
-              wanted.holds_scaled(real.input_ohms(), board.scale)
-            }
+      (is_fixed(chain, index)
+          or real.can_be_set(
+            chain.stages[index],
+            builds[index],
+            board.socket(chain, index),
+            chain.precision,
+          ))
+        and if board.is_set_from(chain, builds, 0) {
+          calibrations[index].holds(chain, board, index)
+        }
     }
   } by {
-    if calibrations[index].trims is some(trims) {
-      surroundings_hold(chain, builds, calibrations, board, index)
-      stage_works(
-        chain.stages[index],
-        builds[index],
-        chain.surroundings(index, calibrations.get(index + 1)?.input),
-        chain.precision,
-        trims,
-        real,
-        board.socket(chain, index),
-      )
+    if board.is_set_from(chain, builds, index + 1) {
+      stage_holds(chain, builds, calibrations, board, index)
     }
   }
 }
@@ -85,12 +382,12 @@ spec fn Chain.band_after(self, slips: [Slips], count: Int) -> ExactBand {
   exact_output(@stages[count - 1], @band_after(slips, count - 1), slips[count - 1])
 }
 
-spec fn slips_of(calibrations: [Calibration]) -> [Slips] {
-  calibrations.map(calibration => if calibration.passage is :alone(slips) {
-    slips
-  } else {
-    Slips {}
-  })
+spec fn are_alone(passages: [Passage]) -> Bool {
+  every passage in passages { passage is :alone(_) }
+}
+
+spec fn slips_of(passages: [Passage]) -> [Slips] {
+  passages.map(passage => if passage is :alone(slips) { slips } else { Slips {} })
 }
 
 spec fn Chain.no_slips(self) -> [Slips] { @stages.map(_ => Slips {}) }
@@ -172,6 +469,364 @@ proof fn bands_hold(chain: Chain, slips: [Slips], voltages: [Voltage], scale: In
   }
 }
 
+// Whether the stage could do what it does in the note, if it's as the passage says.
+spec fn Passage.allows(self, chain: Chain, board: RealBoard, note: Note, index: Int) -> Bool {
+  opaque
+  if not (0 <= index < board.stages.size < note.real.size
+      and board.stages.size == chain.stages.size) {
+    return false
+  }
+
+  stage = chain.stages[index]
+  real = board.stages[index]
+  (input, output) = (note.real[index].total(), note.real[index + 1])
+  match self {
+    :alone(slips) => stage.allows(slips, input, output, board.scale)
+    :grouped(slips, group) => {
+      whole = group_of(real, goal_of(chain, board, index), board.scale)
+      start = note.real[group_start(chain, index)].total()
+      stage.fixed is none
+        and group.holds(whole)
+        and whole.allows(stage, slips, moves_of(real), start, output)
+    }
+    :fixed(spread) => spread.own.holds(real.own, board.scale)
+      and spread.rest.holds(real.rest, board.scale)
+      and (output.total() - real.own.shift) * board.scale == real.own.gain * input
+      and (index == 0 or board.stages[index - 1].rest.is_made_of(real.own, real.rest, board.scale))
+  }
+}
+
+spec fn Chain.passes_through(self, passages: [Passage], board: RealBoard, note: Note) -> Bool {
+  passages.size == @stages.size
+    and board.stages.size == @stages.size
+    and note.real.size == @stages.size + 1
+    and @place_of(note.real[0].total(), board.scale).is_inside()
+    and every index, passage in passages { passage.allows(self, board, note, index) }
+}
+
+// The flow holds the note's voltage after `count` stages.
+spec fn Chain.flow_holds(self, flow: Flow, count: Int, board: RealBoard, note: Note) -> Bool {
+  opaque
+  if not (0 <= count <= board.stages.size < note.real.size) { return false }
+  place = @place_of(note.real[0].total(), board.scale)
+  volts = note.real[count].total()
+  flow.output.has(frac(volts, board.scale), place)
+    and if flow.group is some(outflow) {
+      count > 0 and outflow.holds(volts, board.stages[count - 1].rest, place)
+    }
+}
+
+spec fn Chain.flows_hold(self, flows: [Flow], board: RealBoard, note: Note) -> Bool {
+  every count, flow in flows { @flow_holds(flow, count, board, note) }
+}
+
+proof fn flow_before_holds(
+  chain: Chain,
+  outflow: Outflow,
+  rest: Transfer,
+  board: RealBoard,
+  note: Note,
+  index: Int,
+) {
+  require flow_before(outflow, rest) returns _, 0 <= index < board.stages.size < note.real.size
+  require board.scale > 0, rest.holds(board.stages[index].rest, board.scale)
+  require outflow.holds(
+    note.real[index + 1].total(),
+    board.stages[index].rest,
+    chain.place_of(note.real[0].total(), board.scale),
+  )
+  claim chain.flow_holds(flow_before(outflow, rest), index + 1, board, note)
+
+  spec place = chain.place_of(note.real[0].total(), board.scale)
+  output_is_before(
+    outflow,
+    rest,
+    outflow.before(rest),
+    board.stages[index].rest,
+    note.real[index + 1].total(),
+    place,
+  )
+}
+
+proof fn next_flow_holds(
+  chain: Chain,
+  index: Int,
+  passage: Passage,
+  flows: [Flow],
+  flow: Flow,
+  board: RealBoard,
+  note: Note,
+) {
+  require chain.flow_through(index, passage, flows) returns _,
+    chain.flow_through(index, passage, flows) == flow
+  require 0 <= index < board.stages.size < note.real.size
+      and board.stages.size == chain.stages.size,
+    flows.size == index + 1
+  require chain.place_of(note.real[0].total(), board.scale).is_inside()
+  require passage.allows(chain, board, note, index), chain.flows_hold(flows, board, note)
+  claim chain.flow_holds(flow, index + 1, board, note)
+
+  spec scale = board.scale
+  spec place = chain.place_of(note.real[0].total(), scale)
+  spec stage = chain.stages[index]
+  spec real = board.stages[index]
+  spec input = note.real[index].total()
+  spec output = note.real[index + 1]
+  prove chain.flow_holds(flows[index], index, board, note)
+  match passage {
+    :alone(slips) => {
+      has_is_holds(flows[index].output, input, place)
+      output_holds(stage, slips, flows[index].output.exact(), input, output, place)
+      has_is_holds(flow.output, output.total(), place)
+    }
+    :grouped(slips, group) => {
+      spec start = group_start(chain, index)
+      spec whole = group_of(real, goal_of(chain, board, index), scale)
+      prove stage.fixed is none
+      prove chain.first_with(index) == start and chain.flow_holds(flows[start], start, board, note)
+      spec outflow = group.outflow(stage, flows[chain.first_with(index)].output, slips)
+      outflow_holds(
+        group,
+        stage,
+        flows[start].output,
+        slips,
+        outflow,
+        whole,
+        moves_of(real),
+        note.real[start].total(),
+        output,
+        place,
+      )
+      flow_before_holds(chain, outflow, group.rest, board, note, index)
+    }
+    :fixed(spread) => if flows[index].group is some(earlier) {
+      spec outflow = earlier.past(spread.own, spread.rest)
+      outflow_goes_past(
+        earlier,
+        spread.own,
+        spread.rest,
+        outflow,
+        board.stages[index - 1].rest,
+        real.own,
+        real.rest,
+        input,
+        output.total(),
+        place,
+      )
+      flow_before_holds(chain, outflow, spread.rest, board, note, index)
+    } else {
+      spec worked =
+        frac(input, scale).times(frac(real.own.gain, scale)).plus(frac(real.own.shift, scale))
+      has_equal(flow.output, worked, frac(output.total(), scale), place)
+    }
+  }
+}
+
+// A fixed stage's output is its own gain times its input, plus its own offset.
+proof fn fixed_stage_follows(
+  stage: Stage,
+  real: RealStage,
+  socket: Socket,
+  input: Int,
+  output: Voltage,
+) {
+  require stage.fixed is not none, real.keeps_allowance(stage, socket)
+  require real.does_its_own(stage, socket), real.turns(stage, socket, input, output)
+  claim output.shift == real.own.shift and output.signal * socket.scale == real.own.gain * input
+
+  prove (output.signal * socket.scale - real.own.gain * input) * real.path(socket, 0) == 0
+
+  if stage.offset() is not none {
+    prove (output.shift - real.own.shift) * real.offset.ohms() == 0
+  }
+}
+
+// Thevenin's theorem for a divider. `volts` is its output under `load`, and the others are its
+// drive's voltage, and that with the divider taken in.
+proof fn divider_drives(
+  volts: Int,
+  open: Int,
+  next_open: Int,
+  feed: Int,
+  anchor: Int,
+  leg: Int,
+  load: Int,
+  ohms: Int,
+) {
+  require feed + anchor > 0, is_parallel(leg, anchor, load), is_parallel(ohms, feed, anchor)
+  require volts * (feed + leg) == open * leg, next_open * (feed + anchor) == open * anchor
+  claim volts * (ohms + load) == next_open * load
+
+  prove volts * (feed + leg) * (anchor + load) == open * anchor * load
+  prove volts * (feed * anchor + feed * load + anchor * load) == open * anchor * load
+  prove (volts * (ohms + load) - next_open * load) * (feed + anchor) == 0
+}
+
+// The stage's input is what its drive makes across its input resistance.
+spec fn is_fed(real: RealStage, socket: Socket, start: Int, input: Int) -> Bool {
+  real.drive.ohms >= 0
+    and input * socket.scale * real.driven_path(real.gain.wiper)
+      == real.drive.gain * (start + real.drive.shift) * real.path(socket, real.gain.wiper)
+}
+
+proof fn fed_stage_is_driven(
+  stage: Stage,
+  real: RealStage,
+  socket: Socket,
+  start: Int,
+  input: Int,
+  output: Voltage,
+) {
+  require is_fed(real, socket, start, input), real.turns(stage, socket, input, output)
+  require real.path(socket, real.gain.wiper) > 0
+  claim is_driven(real, stage, start, output.signal, socket.scale)
+
+  spec made = output.signal * real.driven_path(real.gain.wiper) * socket.scale
+  spec wanted =
+    real.drive.gain * (start + real.drive.shift) * (polarity(stage) * real.across_output(stage))
+  prove (made - wanted) * real.path(socket, real.gain.wiper) == 0
+}
+
+proof fn next_stage_is_fed(
+  stage: Stage,
+  real: RealStage,
+  next: RealStage,
+  socket: Socket,
+  next_socket: Socket,
+  start: Int,
+  output: Voltage,
+) {
+  require socket.scale > 0, next_socket.scale == socket.scale, next_socket.source == 0
+  require socket.load is some(load) and load == next.input_ohms()
+  require real.has_leg(stage, socket),
+    real.anchor.ohms > 0,
+    real.drive.ohms >= 0,
+    real.gain.ohms() > 0
+  require real.drives(stage, next.drive, socket.scale), output.shift == real.own.shift
+  require is_driven(real, stage, start, output.signal, socket.scale),
+    stage.kind is not :divider or output.shift == 0
+  claim is_fed(next, next_socket, start, output.total())
+
+  spec feed = real.drive.ohms + real.gain.ohms()
+  spec sum = start + real.drive.shift
+  if stage.kind is :divider {
+    prove next.drive.gain * (start + next.drive.shift) == next.drive.gain * sum
+    prove next.drive.ohms >= 0
+    divider_drives(
+      output.signal * socket.scale,
+      real.drive.gain * sum,
+      next.drive.gain * sum,
+      feed,
+      real.anchor.ohms,
+      real.leg,
+      next.input_ohms(),
+      next.drive.ohms,
+    )
+  } else {
+    prove (output.signal * socket.scale - next.drive.gain * sum) * feed == 0
+    prove output.signal * socket.scale == next.drive.gain * sum
+    prove output.total() * socket.scale == next.drive.gain * (start + next.drive.shift)
+  }
+}
+
+proof fn stage_is_driven(
+  chain: Chain,
+  builds: [Build],
+  calibrations: [Calibration],
+  board: RealBoard,
+  note: Note,
+  index: Int,
+) {
+  require chain.is_calibrated(builds, calibrations),
+    board.plays(chain, builds, note),
+    0 <= index < builds.size
+  claim board.stages[index].drive.ohms >= 0
+  claim is_driven(
+    board.stages[index],
+    chain.stages[index],
+    note.real[group_start(chain, index)].total(),
+    note.real[index + 1].signal,
+    board.scale,
+  )
+  decreases index
+
+  spec start = note.real[group_start(chain, index)].total()
+  spec socket = board.socket(chain, index)
+  spec real = board.stages[index]
+  stage_holds(chain, builds, calibrations, board, index)
+  part_is_in_range(board.source, chain.source, board.scale)
+  prove board.has_drive(chain, index) and socket.source >= 0 and real.input_ohms() > 0
+  if is_led(chain, index) {
+    spec at = index - 1
+    spec earlier = board.stages[at]
+    stage_is_driven(chain, builds, calibrations, board, note, at)
+    stage_holds(chain, builds, calibrations, board, at)
+    prove board.has_own(chain, at) and group_start(chain, at) == 0 and is_fixed(chain, at)
+    prove earlier.is_soldered(chain.stages[at], builds[at], board.socket(chain, at))
+    network_is_in_range(earlier.anchor, builds[at].anchor, board.scale)
+    network_is_in_range(earlier.gain.fixed, builds[at].gain.fixed, board.scale)
+    fixed_stage_follows(
+      chain.stages[at],
+      earlier,
+      board.socket(chain, at),
+      note.real[at].total(),
+      note.real[index],
+    )
+    next_stage_is_fed(
+      chain.stages[at],
+      earlier,
+      real,
+      board.socket(chain, at),
+      socket,
+      start,
+      note.real[index],
+    )
+  }
+
+  fed_stage_is_driven(
+    chain.stages[index],
+    real,
+    socket,
+    start,
+    note.real[index].total(),
+    note.real[index + 1],
+  )
+}
+
+proof fn passage_allows(
+  chain: Chain,
+  builds: [Build],
+  calibrations: [Calibration],
+  board: RealBoard,
+  note: Note,
+  index: Int,
+) {
+  require chain.is_calibrated(builds, calibrations),
+    board.plays(chain, builds, note),
+    0 <= index < builds.size
+  claim calibrations[index].passage.allows(chain, board, note, index)
+
+  spec stage = chain.stages[index]
+  spec real = board.stages[index]
+  spec socket = board.socket(chain, index)
+  spec input = note.real[index].total()
+  spec output = note.real[index + 1]
+  stage_holds(chain, builds, calibrations, board, index)
+  prove board.has_own(chain, index) and real.turns(stage, socket, input, output)
+  match calibrations[index].passage {
+    :alone(slips) => stage_follows(stage, slips, real, socket, input, output)
+    :grouped(slips, _) => {
+      spec start = note.real[group_start(chain, index)].total()
+      stage_is_driven(chain, builds, calibrations, board, note, index)
+      group_follows(stage, slips, real, goal_of(chain, board, index), socket, start, input, output)
+    }
+    :fixed(_) => {
+      fixed_stage_follows(stage, real, socket, input, output)
+      prove index == 0 or board.has_rest(chain, index - 1)
+    }
+  }
+}
+
 proof fn board_follows(
   chain: Chain,
   builds: [Build],
@@ -180,31 +835,18 @@ proof fn board_follows(
   note: Note,
 ) {
   require chain.is_calibrated(builds, calibrations), board.plays(chain, builds, note)
-  claim chain.allows(slips_of(calibrations), note.real, board.scale)
+  claim chain.passes_through(passages_of(calibrations), board, note)
 
-  prove every index, stage in chain.stages {
-    stage.allows(
-      slips_of(calibrations)[index],
-      note.real[index].total(),
-      note.real[index + 1],
-      board.scale,
-    )
+  prove every index, calibration in calibrations {
+    calibration.passage.allows(chain, board, note, index)
   } by {
-    if calibrations[index].trims is some(trims) {
-      surroundings_hold(chain, builds, calibrations, board, index)
-      stage_follows(
-        stage,
-        builds[index],
-        chain.surroundings(index, calibrations.get(index + 1)?.input),
-        chain.precision,
-        trims,
-        board.stages[index],
-        board.socket(chain, index),
-        note.real[index].total(),
-        note.real[index + 1],
-      )
-    }
+    passage_allows(chain, builds, calibrations, board, note, index)
   }
+}
+
+spec fn swings_hold(swings: [Swing], board: RealBoard, note: Note) -> Bool {
+  swings.size < note.real.size
+    and every index, swing in swings { swing.holds(note.real[index + 1].total(), board.scale) }
 }
 
 proof fn clear_swing_is_unclipped(limits: Microvolts, swing: Swing, volts: Int, scale: Int) {
@@ -226,18 +868,13 @@ pub proof fn note_is_in_swings(
   note: Note,
 ) {
   require chain.is_calibrated(builds, calibrations), board.plays(chain, builds, note)
-  require chain.has_swings(slips_of(calibrations), swings), chain.first_clipped(swings) is none
+  require chain.clear_swings(calibrations) is some(found) and found == swings
+  claim swings.size == builds.size
   claim every index, swing in swings { swing.holds(note.real[index + 1].total(), board.scale) }
   claim note.is_unclipped(chain, board.scale)
 
-  spec slips = slips_of(calibrations)
-  spec place = chain.place_of(note.real[0].total(), board.scale)
   board_follows(chain, builds, calibrations, board, note)
-  prove every index, swing in swings { swing.holds(note.real[index + 1].total(), board.scale) } by {
-    bands_hold(chain, slips, note.real, board.scale, index + 1)
-    swing_holds(chain.band_after(slips, index + 1), swing, note.real[index + 1].total(), place)
-  }
-
+  prove swings_hold(swings, board, note)
   prove every index, swing in swings {
     if chain.limits.surround(swing) {
       chain.limits.low * board.scale
@@ -269,13 +906,13 @@ spec fn Chain.octave_bottom(self, count: Int) -> Int {
   }
 }
 
-spec fn Chain.error_band(self, slips: [Slips]) -> ExactBand {
-  @band_after(slips, @stages.size).plus(@band_after(@no_slips(), @stages.size).negated())
+spec fn Chain.error_band(self, output: ExactBand) -> ExactBand {
+  output.plus(@band_after(@no_slips(), @stages.size).negated())
 }
 
-spec fn Chain.has_error(self, slips: [Slips], cents: Fraction) -> Bool {
-  cents.top.value() == @error_band(slips).reach_top() * @octave_bottom(@stages.size) * 1200
-    and cents.bottom.value() == @error_band(slips).reach_bottom() * @octave_top(@stages.size)
+spec fn Chain.has_error(self, output: ExactBand, cents: Fraction) -> Bool {
+  cents.top.value() == @error_band(output).reach_top() * @octave_bottom(@stages.size) * 1200
+    and cents.bottom.value() == @error_band(output).reach_bottom() * @octave_top(@stages.size)
 }
 
 proof fn octave_follows(chain: Chain, builds: [Build], board: RealBoard, note: Note, count: Int) {
@@ -305,38 +942,32 @@ proof fn error_in_cents(
   claim octave > 0 and error * 1200 * (bottom * octave_top) <= top * octave_bottom * 1200 * octave
 }
 
-pub proof fn note_is_in_tune(
+proof fn note_is_in_tune(
   chain: Chain,
   builds: [Build],
-  calibrations: [Calibration],
+  output: ExactBand,
   cents: Fraction,
   board: RealBoard,
   note: Note,
 ) {
-  require chain.is_calibrated(builds, calibrations), board.plays(chain, builds, note)
-  require chain.has_error(slips_of(calibrations), cents)
+  require board.plays(chain, builds, note), chain.has_error(output, cents)
+  require output.holds(
+    note.real[chain.stages.size].total(),
+    chain.place_of(note.real[0].total(), board.scale),
+  )
   claim note.is_in_tune(cents)
 
   spec last = chain.stages.size
-  spec slips = slips_of(calibrations)
   spec place = chain.place_of(note.real[0].total(), board.scale)
   spec real = note.real[last].total()
   spec target = note.target[last].total()
-  spec band = chain.error_band(slips)
-  board_follows(chain, builds, calibrations, board, note)
-  bands_hold(chain, slips, note.real, board.scale, last)
+  spec band = chain.error_band(output)
   prove every index, stage in chain.stages {
     stage.allows(Slips {}, note.target[index].total(), note.target[index + 1], board.scale)
   }
 
   bands_hold(chain, chain.no_slips(), note.target, board.scale, last)
-  sum_holds(
-    chain.band_after(slips, last),
-    chain.band_after(chain.no_slips(), last).negated(),
-    real,
-    -target,
-    place,
-  )
+  sum_holds(output, chain.band_after(chain.no_slips(), last).negated(), real, -target, place)
   reach_holds(band, real - target, place)
   octave_follows(chain, builds, board, note, last)
   error_in_cents(
@@ -463,11 +1094,21 @@ proof fn target_is_between(chain: Chain, slips: [Slips], start: Int, count: Int)
   )
 }
 
-// A chain that's clear of its limits with some slips is clear of them with none.
-pub proof fn slips_only_widen(chain: Chain, calibrations: [Calibration]) {
-  require calibrations.size == chain.stages.size, chain.is_clear(calibrations)
+// A chain of trimmed stages that's clear of its limits with some slips is clear of them with none.
+pub proof fn slips_only_widen(chain: Chain, builds: [Build], calibrations: [Calibration]) {
+  require not chain.has_fixed(),
+    chain.is_calibrated(builds, calibrations),
+    chain.is_clear(calibrations)
   claim chain.is_clear_with(chain.no_slips())
 
+  spec slips = slips_of(passages_of(calibrations))
+  prove every index, calibration in calibrations { calibration.passage is :alone(_) } by {
+    prove chain.calibrates_to(index, builds, calibration, calibrations.get(index + 1))
+    prove chain.is_alone(index)
+  }
+
+  prove are_alone(passages_of(calibrations))
+  prove chain.is_clear_with(slips)
   prove every index, stage in chain.stages {
     if stage.kind is not :divider {
       chain.band_after(chain.no_slips(), index + 1).is_between(chain.limits.low, chain.limits.high)
@@ -476,7 +1117,7 @@ pub proof fn slips_only_widen(chain: Chain, calibrations: [Calibration]) {
     unslipped_band_is_target(chain, index + 1)
 
     // The slipped band holds the target at both ends of the input.
-    target_is_between(chain, slips_of(calibrations), chain.input.high, index + 1)
-    target_is_between(chain, slips_of(calibrations), chain.input.low, index + 1)
+    target_is_between(chain, slips, chain.input.high, index + 1)
+    target_is_between(chain, slips, chain.input.low, index + 1)
   }
 }

@@ -10,17 +10,52 @@ spec fn all_parts(builds: [Build]) -> [Part] {
   all_parts(builds[..builds.size - 1]) + last.parts()
 }
 
-// Each stage takes a trimmer for each arm, and a resistor for each arm and for its anchor.
-proof fn stages_take_parts(stages: [Stage], builds: [Build]) {
-  require stages.size == builds.size
-  require every index, stage in stages {
-    stage.offset() is none or builds[index].offset is not none
+// The build has an arm for any offset, and a trimmer on each arm if the stage isn't fixed.
+spec fn has_parts_for(build: Build, stage: Stage) -> Bool {
+  build.parts().count(part => part.kind() == :trimmer) >= stage.trimmers()
+    and build.parts().count(part => part.kind() == :resistor) >= stage.arms() + 1
+}
+
+proof fn arm_has_parts(arm: Arm) {
+  claim arm.parts().count(part => part.kind() == :resistor) >= 1
+  claim arm.trimmer is none or arm.parts().count(part => part.kind() == :trimmer) >= 1
+}
+
+proof fn build_has_parts(build: Build, stage: Stage) {
+  require stage.offset() is none or build.offset is not none
+  require if stage.fixed is none {
+    build.gain.trimmer is not none and if build.offset is some(arm) { arm.trimmer is not none }
   }
 
+  claim has_parts_for(build, stage)
+
+  arm_has_parts(build.gain)
+  if build.offset is some(arm) { arm_has_parts(arm) }
+}
+
+proof fn passing_build_has_parts(
+  chain: Chain,
+  builds: [Build],
+  calibrations: [Calibration],
+  index: Int,
+) {
+  require chain.is_calibrated(builds, calibrations), 0 <= index < builds.size
+  claim has_parts_for(builds[index], chain.stages[index])
+
+  spec stage = chain.stages[index]
+  spec build = builds[index]
+  prove chain.calibrates_to(index, builds, calibrations[index], calibrations.get(index + 1))
+  build_has_parts(build, stage)
+}
+
+// Each stage takes a resistor for each arm and for its anchor, and any trimmers that it has.
+proof fn stages_take_parts(stages: [Stage], builds: [Build]) {
+  require stages.size == builds.size
+  require every index, stage in stages { has_parts_for(builds[index], stage) }
   claim all_parts(builds).count(part => part.kind() == :trimmer)
-    >= stages.size + stages.count(stage => stage.offset() is not none)
+    >= stages.sum(stage => stage.trimmers())
   claim all_parts(builds).count(part => part.kind() == :resistor)
-    >= 2 * stages.size + stages.count(stage => stage.offset() is not none)
+    >= stages.sum(stage => stage.arms() + 1)
   decreases stages.size
 
   if stages.size > 0 {
@@ -36,10 +71,12 @@ proof fn passing_takes_parts(
 ) {
   require project.passes(builds, calibrations),
     allowance.is_share_of(project.drawer, project.boards)
-  claim allowance.total_of(:trimmer)
-    >= builds.size + project.chain.stages.count(stage => stage.offset() is not none)
-  claim allowance.total_of(:resistor)
-    >= 2 * builds.size + project.chain.stages.count(stage => stage.offset() is not none)
+  claim allowance.total_of(:trimmer) >= project.chain.stages.sum(stage => stage.trimmers())
+  claim allowance.total_of(:resistor) >= project.chain.stages.sum(stage => stage.arms() + 1)
+
+  prove every index, stage in project.chain.stages { has_parts_for(builds[index], stage) } by {
+    passing_build_has_parts(project.chain, builds, calibrations, index)
+  }
 
   stages_take_parts(project.chain.stages, builds)
 
@@ -49,11 +86,12 @@ proof fn passing_takes_parts(
 }
 
 // A whole design, and how it calibrates.
-spec data Plan { builds: List<Build>, calibrations: List<Calibration> }
+spec data Plan { builds: List<Build>, calibrations: List<Calibration>, lead_size: Int }
 
 // The plan passes, and is spelled as the catalog spells it.
 spec fn Search.can_follow(self, plan: Plan) -> Bool {
   @project.passes(plan.builds, plan.calibrations)
+    and plan.lead_size == @project.chain.lead_size()
     and every build in plan.builds { @workshop.catalog.can_make(build) }
 }
 
@@ -61,12 +99,20 @@ spec fn can_spare_all(allowance: Allowance, builds: [Build]) -> Bool {
   every part: Part { board_uses(builds, part) <= allowance.spare(part) }
 }
 
-// The stages that are built calibrate as the plan's do, and leave enough parts for its others.
+// The stages that are chosen are the plan's, and leave enough parts for its others.
 spec fn Partial.leads_to(self, plan: Plan) -> Bool {
   0 <= @index <= plan.builds.size
     and plan.calibrations.size == plan.builds.size
+    and (@index == 0 or @index > plan.lead_size)
     and identical(@calibrations[..], plan.calibrations[@index..])
-    and can_spare_all(@allowance, plan.builds[..@index])
+    and @builds == plan.builds[@index..]
+    and (@lead.is_empty()
+      or (@index == plan.lead_size + 1
+        and @lead.size <= plan.lead_size
+        and @lead == plan.builds[plan.lead_size - @lead.size..plan.lead_size]))
+    and every part: Part {
+      board_uses(plan.builds[..@index], part) - board_uses(@lead, part) <= @allowance.spare(part)
+    }
 }
 
 spec fn Search.can_finish(self, partial: Partial) -> Bool {
@@ -81,9 +127,20 @@ spec fn Search.has_same_task(self, before: Search) -> Bool {
 }
 
 spec fn Search.asks_next(self, partial: Partial, request: Request) -> Bool {
-  request.index == partial.index - 1
+  partial.index > 0
+    and request.index == @next_stage(partial.unchosen())
     and identical(request.allowance, partial.allowance)
-    and request.around == @project.chain.setting_of(request.index, [], partial.calibrations.first())
+    and request.lead == partial.lead
+    and @is_setting_of(request.index, partial, request.around)
+}
+
+spec fn Search.is_setting_of(self, index: Int, partial: Partial, around: Surroundings) -> Bool {
+  chain = @project.chain
+  if index < chain.lead_size() {
+    return around.source == chain.surroundings(index, none).source
+  }
+
+  around == chain.setting_of(index, lead_ohms(partial.lead), partial.calibrations.first())
 }
 
 proof fn one_build_is_spared(allowance: Allowance, builds: [Build], index: Int) {
@@ -91,22 +148,177 @@ proof fn one_build_is_spared(allowance: Allowance, builds: [Build], index: Int) 
   claim allowance.can_spare(builds[index])
 }
 
+proof fn next_build_is_spared(search: Search, partial: Partial, index: Int, plan: Plan) {
+  require partial.index > 0, index == search.next_stage(partial.unchosen())
+  require plan.lead_size == search.project.chain.lead_size(), partial.leads_to(plan)
+  claim 0 <= index < partial.index and partial.allowance.can_spare(plan.builds[index])
+
+  spec builds = plan.builds
+  if index < plan.lead_size {
+    prove builds[..partial.index]
+      == builds[..index] + [builds[index]] + partial.lead + [builds[plan.lead_size]]
+  } else {
+    prove builds[..partial.index]
+      == builds[..index - partial.lead.size] + partial.lead + [builds[index]]
+  }
+}
+
+// The plan's fixed stage passes under the next one's input.
+proof fn fixed_build_passes(
+  chain: Chain,
+  builds: [Build],
+  calibrations: [Calibration],
+  index: Int,
+) {
+  require chain.is_calibrated(builds, calibrations), 0 <= index < builds.size
+  require chain.stages[index].fixed is not none
+  claim fixed.checked_input(
+    chain.stages[index],
+    builds[index],
+    chain.surroundings(index, calibrations.get(index + 1)?.input),
+  ) == calibrations[index].input
+
+  prove chain.calibrates_to(index, builds, calibrations[index], calibrations.get(index + 1))
+}
+
+proof fn trimmed_input_is_wanted(
+  chain: Chain,
+  builds: [Build],
+  calibrations: [Calibration],
+  index: Int,
+) {
+  require chain.is_calibrated(builds, calibrations), 0 <= index < builds.size
+  require chain.stages[index].fixed is none
+  claim chain.may_load(index - 1, none, calibrations[index].input)
+
+  spec stage = chain.stages[index]
+  spec next = calibrations.get(index + 1)
+  prove chain.calibrates_to(index, builds, calibrations[index], next)
+  spec around = chain.setting_of(index, lead_ohms(builds[chain.first_with(index)..index]), next)
+  prove calibrations[index].trims is some(found) and found.gain.input == calibrations[index].input
+  if calibrations[index].trims is some(trims) {
+    input_is_wanted(stage, builds[index], around, chain.precision, trims)
+  }
+}
+
+proof fn lead_build_is_offered(search: Search, request: Request, plan: Plan) {
+  require search.can_follow(plan), 0 <= request.index < plan.lead_size
+  require request.lead == plan.builds[request.index + 1..plan.lead_size]
+  require request.allowance.can_spare(plan.builds[request.index])
+  require request.around.source == search.project.chain.surroundings(request.index, none).source
+  claim search.workshop.can_fix(
+    request,
+    plan.builds[request.index],
+    plan.calibrations[request.index + 1].input,
+  )
+
+  spec chain = search.project.chain
+  spec next = request.index + 1
+  spec load = plan.calibrations[next].input
+  fixed_build_passes(chain, plan.builds, plan.calibrations, request.index)
+  if next < plan.lead_size {
+    fixed_build_passes(chain, plan.builds, plan.calibrations, next)
+    input_is_bounded(
+      chain.stages[next],
+      plan.builds[next],
+      chain.surroundings(next, plan.calibrations[next + 1].input),
+      load,
+    )
+  } else {
+    trimmed_input_is_wanted(chain, plan.builds, plan.calibrations, next)
+  }
+
+  prove chain.may_load(request.index, request.lead.first(), load)
+}
+
+proof fn lead_drives(search: Search, plan: Plan) {
+  require search.can_follow(plan), plan.lead_size > 0
+  claim search.workshop.lead_can_drive(
+    plan.builds[..plan.lead_size],
+    plan.calibrations[plan.lead_size].input,
+  )
+
+  spec chain = search.project.chain
+  spec lead = plan.builds[..plan.lead_size]
+  spec inputs = plan.calibrations[..=plan.lead_size].map(calibration => calibration.input)
+  prove every index, build in lead {
+    fixed.checked_input(chain.stages[index], build, chain.surroundings(index, inputs[index + 1]))
+      == inputs[index]
+  } by {
+    fixed_build_passes(chain, plan.builds, plan.calibrations, index)
+  }
+
+  prove search.workshop.chain.has_lead_inputs(lead, inputs)
+}
+
+// The request has the surroundings that the plan's stage was calibrated in.
+proof fn request_is_for_plan(search: Search, partial: Partial, request: Request, plan: Plan) {
+  require search.asks_next(partial, request), search.can_follow(plan), partial.leads_to(plan)
+  require request.index >= plan.lead_size
+  claim request.index == partial.index - 1
+  claim search.project.chain.calibrate_stage(
+    request.index,
+    plan.builds[request.index],
+    request.around,
+    partial.calibrations.first(),
+  ) is some(found) and identical(found, plan.calibrations[request.index])
+
+  spec chain = search.project.chain
+  spec index = request.index
+  prove index == partial.index - 1
+  prove partial.lead == plan.builds[chain.first_with(index)..index]
+  prove identical(partial.calibrations.first(), plan.calibrations.get(index + 1))
+  prove chain.calibrates_to(
+    index,
+    plan.builds,
+    plan.calibrations[index],
+    plan.calibrations.get(index + 1),
+  )
+}
+
 proof fn next_build_is_offered(search: Search, partial: Partial, request: Request, plan: Plan) {
-  require search.asks_next(partial, request), partial.index > 0
-  require search.can_follow(plan), partial.leads_to(plan)
+  require search.asks_next(partial, request), search.can_follow(plan), partial.leads_to(plan)
   claim search.workshop.can_offer(request, plan.builds[request.index])
 
-  one_build_is_spared(partial.allowance, plan.builds[..partial.index], request.index)
+  spec build = plan.builds[request.index]
+  next_build_is_spared(search, partial, request.index, plan)
+  if request.index < plan.lead_size {
+    lead_build_is_offered(search, request, plan)
+  } else {
+    request_is_for_plan(search, partial, request, plan)
+    if search.project.chain.stages[request.index].fixed is not none {
+      prove search.workshop.can_fix(request, build, request.around.load)
+    } else {
+      if not request.lead.is_empty() { lead_drives(search, plan) }
+      prove search.workshop.can_trim(request, build)
+    }
+  }
 }
 
 proof fn amplifier_stands_alone(search: Search, request: Request, plan: Plan) {
-  require 0 <= request.index < search.project.chain.stages.size
+  require 0 <= request.index < search.project.chain.stages.size, request.lead.is_empty()
   require search.project.chain.stages[request.index].kind is not :divider
+  require search.project.chain.stages[request.index].fixed is not none
+    or search.project.chain.is_alone(request.index)
   require request.around == search.project.chain.surroundings(request.index, none)
   require search.can_follow(plan), can_spare_all(request.allowance, plan.builds)
   claim search.workshop.can_offer(request, plan.builds[request.index])
 
-  one_build_is_spared(request.allowance, plan.builds, request.index)
+  spec chain = search.project.chain
+  spec index = request.index
+  spec next = plan.calibrations.get(index + 1)
+  one_build_is_spared(request.allowance, plan.builds, index)
+  if chain.stages[index].fixed is not none {
+    fixed_build_passes(chain, plan.builds, plan.calibrations, index)
+    prove search.workshop.can_fix(
+      request,
+      plan.builds[index],
+      chain.surroundings(index, next?.input).load,
+    )
+  } else {
+    prove chain.calibrates_to(index, plan.builds, plan.calibrations[index], next)
+    prove search.workshop.can_trim(request, plan.builds[index])
+  }
 }
 
 // The catalog has each pair only one way round, which makes no difference to a design.
@@ -131,21 +343,64 @@ proof fn listed_network_is_alike(catalog: Catalog, network: Network) {
   claim listed_network(catalog, network).range() == network.range()
 }
 
-proof fn listed_build_calibrates(
+proof fn listed_build_is_alike(catalog: Catalog, build: Build) {
+  claim ohms_of(listed_build(catalog, build)) == ohms_of(build)
+
+  listed_network_is_alike(catalog, build.anchor)
+  listed_network_is_alike(catalog, build.gain.fixed)
+  if build.offset is some(arm) { listed_network_is_alike(catalog, arm.fixed) }
+}
+
+proof fn listed_build_trims(
   catalog: Catalog,
   stage: Stage,
   build: Build,
   around: Surroundings,
   precision: Precision,
-  calibration: Trims,
+  trims: Trims,
 ) {
-  require stage.calibrate(build, around, precision) is some(found) and identical(found, calibration)
+  require stage.calibrate(build, around, precision) is some(found) and identical(found, trims)
   claim stage.calibrate(listed_build(catalog, build), around, precision) is some(same)
-    and identical(same, calibration)
+    and identical(same, trims)
 
-  listed_network_is_alike(catalog, build.anchor)
-  listed_network_is_alike(catalog, build.gain.fixed)
-  if build.offset is some(arm) { listed_network_is_alike(catalog, arm.fixed) }
+  listed_build_is_alike(catalog, build)
+}
+
+proof fn listed_build_passes(
+  catalog: Catalog,
+  stage: Stage,
+  build: Build,
+  around: Surroundings,
+  input: Range,
+) {
+  require fixed.checked_input(stage, build, around) == input
+  claim fixed.checked_input(stage, listed_build(catalog, build), around) == input
+
+  listed_build_is_alike(catalog, build)
+}
+
+proof fn listed_build_calibrates(
+  catalog: Catalog,
+  chain: Chain,
+  index: Int,
+  lead: [Ohms],
+  build: Build,
+  own: Calibration,
+  next: Calibration?,
+) {
+  require 0 <= index < chain.stages.size
+  require chain.calibrate_at(index, lead, build, next) is some(found) and identical(found, own)
+  claim chain.calibrate_at(index, lead, listed_build(catalog, build), next) is some(same)
+    and identical(same, own)
+
+  spec stage = chain.stages[index]
+  spec around = chain.setting_of(index, lead, next)
+  listed_build_is_alike(catalog, build)
+  if own.trims is some(trims) {
+    listed_build_trims(catalog, stage, build, around, chain.precision, trims)
+  } else {
+    listed_build_passes(catalog, stage, build, around, own.input)
+  }
 }
 
 proof fn listed_builds_use_the_same(catalog: Catalog, builds: [Build], part: Part) {
@@ -175,14 +430,22 @@ proof fn passing_design_is_in_catalog(
   calibrations: [Calibration],
 ) {
   require search.project.passes(builds, calibrations)
-  require start.index == builds.size, start.calibrations.is_empty()
+  require start.index == builds.size,
+    start.calibrations.is_empty(),
+    start.builds.is_empty(),
+    start.lead.is_empty()
   require start.allowance.is_share_of(search.project.drawer, search.project.boards)
   require search.workshop.catalog.lists_all(start.allowance)
   claim search.can_finish(start)
 
   spec catalog = search.workshop.catalog
   spec chain = search.project.chain
-  spec plan = Plan { builds: builds.map(build => listed_build(catalog, build)), calibrations }
+  spec plan = Plan {
+    builds: builds.map(build => listed_build(catalog, build)),
+    calibrations,
+    lead_size: chain.lead_size(),
+  }
+
   prove every part: Part { board_uses(plan.builds, part) == board_uses(builds, part) } by {
     listed_builds_use_the_same(catalog, builds, part)
   }
@@ -196,16 +459,23 @@ proof fn passing_design_is_in_catalog(
   prove every index in 0..builds.size {
     chain.calibrates_to(index, plan.builds, calibrations[index], calibrations.get(index + 1))
   } by {
-    if calibrations[index].trims is some(trims) {
-      listed_build_calibrates(
-        catalog,
-        chain.stages[index],
-        builds[index],
-        chain.surroundings(index, calibrations.get(index + 1)?.input),
-        chain.precision,
-        trims,
-      )
+    spec first = chain.first_with(index)
+    spec lead = lead_ohms(builds[first..index])
+    prove every at, build in builds { ohms_of(plan.builds[at]) == ohms_of(build) } by {
+      listed_build_is_alike(catalog, build)
     }
+
+    prove lead_ohms(plan.builds[first..index]) == lead
+    prove chain.calibrates_to(index, builds, calibrations[index], calibrations.get(index + 1))
+    listed_build_calibrates(
+      catalog,
+      chain,
+      index,
+      lead,
+      builds[index],
+      calibrations[index],
+      calibrations.get(index + 1),
+    )
   }
 
   prove search.can_follow(plan) and start.leads_to(plan)

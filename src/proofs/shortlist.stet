@@ -37,15 +37,22 @@ spec fn Workshop.completes(self, site: Site, allowance: Allowance, build: Build)
     }
 }
 
-spec fn Adjuster.is_in(self, arm: Arm) -> Bool {
-  arm.trimmer == @trimmer and @track == @trimmer.track.range()
+// The stage passes with the build, and the site is what its anchor needs.
+spec fn Workshop.can_use(self, request: Request, site: Site, build: Build) -> Bool {
+  @can_trim(request, build)
+    and @completes(site, request.allowance, build)
+    and @chain.stages[request.index].gain_need(site.anchor.range(), request.around) == site.gain
+}
+
+spec fn Adjuster.is_in(self, arm: Arm, precision: Precision) -> Bool {
+  arm.trimmer is some(trimmer) and @is_for(trimmer, precision)
 }
 
 // It also has the outline's trimmers.
 spec fn Workshop.fills(self, outline: Outline, allowance: Allowance, build: Build) -> Bool {
   @completes(outline.site, allowance, build)
-    and outline.gain.is_in(build.gain)
-    and if build.offset is some(arm) { outline.offset.is_in(arm) }
+    and outline.gain.is_in(build.gain, @chain.precision)
+    and if build.offset is some(arm) { outline.offset.is_in(arm, @chain.precision) }
 }
 
 spec fn extends(build: Build, partial: Build) -> Bool {
@@ -57,20 +64,30 @@ spec fn Outline.uses(self, part: Part) -> Int {
   Int(@gain.trimmer == trimmer) + Int(@site.offset is not none and @offset.trimmer == trimmer)
 }
 
-spec fn Choice.suits(self, adjusters: [Adjuster], arm: Arm) -> Bool {
-  0 <= @at < adjusters.size and adjusters[@at].is_in(arm)
+spec fn Choice.suits(self, adjusters: [Adjuster], arm: Arm, precision: Precision) -> Bool {
+  0 <= @at < adjusters.size and adjusters[@at].is_in(arm, precision)
 }
 
-spec fn offers(choices: [Choice], adjusters: [Adjuster], arm: Arm) -> Bool {
-  any choice in choices { choice.suits(adjusters, arm) }
+spec fn offers(choices: [Choice], adjusters: [Adjuster], arm: Arm, precision: Precision) -> Bool {
+  any choice in choices { choice.suits(adjusters, arm, precision) }
 }
 
-spec fn offers_offset(choices: [Choice], adjusters: [Adjuster], build: Build) -> Bool {
-  if build.offset is some(arm) { offers(choices, adjusters, arm) } else { choices.size > 0 }
+spec fn offers_offset(
+  choices: [Choice],
+  adjusters: [Adjuster],
+  build: Build,
+  precision: Precision,
+) -> Bool {
+  if build.offset is some(arm) {
+    offers(choices, adjusters, arm, precision)
+  } else {
+    choices.size > 0
+  }
 }
 
-spec fn Choices.include(self, adjusters: [Adjuster], build: Build) -> Bool {
-  offers(@gain, adjusters, build.gain) and offers_offset(@offset, adjusters, build)
+spec fn Choices.include(self, adjusters: [Adjuster], build: Build, precision: Precision) -> Bool {
+  offers(@gain, adjusters, build.gain, precision)
+    and offers_offset(@offset, adjusters, build, precision)
 }
 
 // A ranking may leave a build out only once it has a ceiling.
@@ -101,4 +118,48 @@ spec fn are_sound(rankings: [Ranking], count: Int) -> Bool {
 spec fn have_grown(before: [Ranking], rankings: [Ranking]) -> Bool {
   rankings.size == before.size
     and every at, ranking in rankings { ranking.has_grown_from(before[at]) }
+}
+
+// Between them, the loads of a pass over the anchors include any that the stage may have.
+spec fn Workshop.is_sure_under(self, request: Request, loads: Loads) -> Bool {
+  (loads is :possible) == @has_unsure_load(request.index)
+}
+
+// The pass has to list the build, unless its ranking fills up.
+spec fn Workshop.is_due(self, request: Request, loads: Loads, build: Build) -> Bool {
+  request.ceiling is none
+    and @is_sure_under(request, loads)
+    and any load: Range? { @can_fix(request, build, load) }
+}
+
+spec fn has_option(options: [Option], arm: Arm) -> Bool {
+  any option in options { option.arm == arm }
+}
+
+proof fn due_build_is_allowed(
+  workshop: Workshop,
+  request: Request,
+  loads: Loads,
+  build: Build,
+  load: Range?,
+) {
+  require workshop.is_sure_under(request, loads), workshop.can_fix(request, build, load)
+  require workshop.leg_under(request, loads, build.anchor.range()) returns _
+  claim is_allowed(
+    workshop.chain.stages[request.index],
+    build,
+    request.around.source,
+    workshop.leg_under(request, loads, build.anchor.range()),
+  )
+
+  spec stage = workshop.chain.stages[request.index]
+  spec anchor = build.anchor.range()
+  spec source = request.around.source
+  spec leg = leg_in(stage, anchor, Surroundings { source, load })
+  prove is_allowed(stage, build, source, leg)
+  if loads is :possible and load is some(ohms) {
+    spec bounds = workshop.chain.load_bounds(request.index, request.lead.first())
+    leg_is_lenient(stage, anchor, bounds, source, ohms)
+    lenient_leg_allows(stage, build, source, leg, lenient_leg(stage, anchor, bounds))
+  }
 }

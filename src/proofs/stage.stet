@@ -6,7 +6,7 @@ pub proof fn part_is_in_range(value: Int, rated: Rated, scale: Int) {
   claim rated.range().holds_scaled(value, scale)
 }
 
-proof fn network_is_in_range(real: RealNetwork, network: Network, scale: Int) {
+pub proof fn network_is_in_range(real: RealNetwork, network: Network, scale: Int) {
   require scale > 0, real.is_soldered(network, scale)
   claim network.range().low > 0 and network.range().holds_scaled(real.ohms, scale)
 
@@ -40,22 +40,88 @@ spec fn RealNeed.path(self, real: RealArm, wiper: Int) -> Int {
   @source + real.fixed.ohms + wiper + @leg
 }
 
-spec fn gain_circuit(stage: Stage, real: RealStage, socket: Socket) -> RealNeed {
+spec fn gain_circuit(stage: Stage, real: RealStage, scale: Int) -> RealNeed {
+  size = polarity(stage) * real.own.gain
   RealNeed {
-    feed: real.across_output(stage) * stage.gain.bottom - real.leg * stage.gain.top,
-    over: stage.gain.top,
-    source: socket.source,
+    feed: real.across_output(stage) * scale - real.leg * size,
+    over: size,
+    source: real.drive.ohms,
     leg: real.leg,
   }
 }
 
-spec fn offset_circuit(offset: Offset, real: RealStage, scale: Int) -> RealNeed {
+spec fn offset_circuit(offset: Offset, real: RealStage) -> RealNeed {
   RealNeed {
     feed: real.anchor.ohms * real.reference,
-    over: offset.shift.abs() * scale,
+    over: offset.shift.sign() * real.own.shift,
     source: 0,
     leg: 0,
   }
+}
+
+// What a trimmed stage has to do is just its own target.
+pub spec fn is_on_its_own(real: RealStage, stage: Stage, scale: Int) -> Bool {
+  real.drive.shift == 0 and real.own.is_target_then(stage, RealTransfer { gain: scale, shift: 0 })
+}
+
+pub spec fn Aims.are_for(self, stage: Stage) -> Bool {
+  @gain == @group.gain_ratio(stage)
+    and if stage.offset() is some(offset) { @offset == @group.offset_ratio(offset, no_slip) }
+}
+
+// They hold a real trimmed stage's drive and load, and what it has to do to reach `goal`.
+pub spec fn Surroundings.suit(
+  self,
+  stage: Stage,
+  real: RealStage,
+  goal: RealTransfer,
+  socket: Socket,
+) -> Bool {
+  @holds(Socket { ..socket, source: real.drive.ohms })
+    and real.makes_up(stage, goal, socket.scale)
+    and if @aims is some(aims) {
+      aims.are_for(stage) and aims.group.holds(group_of(real, goal, socket.scale))
+    } else {
+      is_on_its_own(real, stage, socket.scale)
+    }
+}
+
+pub proof fn leg_is_in_range(
+  stage: Stage,
+  anchor: Range,
+  around: Surroundings,
+  real: RealStage,
+  socket: Socket,
+) {
+  require stage.leg(anchor, around.load) returns _,
+    around.holds(socket),
+    real.has_leg(stage, socket)
+  require anchor.low > 0, anchor.holds_scaled(real.anchor.ohms, socket.scale)
+  claim stage.leg(anchor, around.load).holds_scaled(real.leg, socket.scale)
+
+  if stage.kind is :divider and (around.load, socket.load) is (some(range), some(load)) {
+    parallel_is_in_range(anchor, range, real.anchor.ohms, load, real.leg, socket.scale)
+  }
+}
+
+proof fn ratio_is_in_range(
+  to: Range,
+  from: Range,
+  ratio: Ratio,
+  value: Int,
+  top: Int,
+  bottom: Int,
+  scale: Int,
+) {
+  require scale > 0, from.holds_scaled(value, scale), ratio.holds(top, bottom)
+  require to.low * ratio.over <= from.low * ratio.times.low
+  require to.high * ratio.over >= from.high * ratio.times.high
+  claim to.low * scale * bottom <= value * top <= to.high * scale * bottom
+
+  mul_monotonic(to.low * ratio.over, from.low * ratio.times.low, scale * bottom)
+  mul_monotonic(from.high * ratio.times.high, to.high * ratio.over, scale * bottom)
+  product_grows(from.low * scale, value, ratio.times.low * bottom, top * ratio.over)
+  product_grows(value, from.high * scale, top * ratio.over, ratio.times.high * bottom)
 }
 
 proof fn gain_need_holds(
@@ -64,53 +130,93 @@ proof fn gain_need_holds(
   around: Surroundings,
   need: Need,
   real: RealStage,
+  goal: RealTransfer,
   socket: Socket,
 ) {
-  require stage.gain_need(anchor, around) returns _, stage.gain_need(anchor, around) == need
-  require around.holds(socket), real.has_leg(stage, socket)
+  require stage.gain_need(anchor, around) == need
+  require around.suit(stage, real, goal, socket), real.has_leg(stage, socket)
   require anchor.low > 0, anchor.holds_scaled(real.anchor.ohms, socket.scale)
-  claim gain_circuit(stage, real, socket).is_within(need, socket.scale)
+  claim gain_circuit(stage, real, socket.scale).is_within(need, socket.scale)
 
-  spec gain = stage.gain
-  if stage.kind is :divider {
-    if (around.load, socket.load) is (some(range), some(load)) {
-      parallel_is_in_range(anchor, range, real.anchor.ohms, load, real.leg, socket.scale)
+  spec scale = socket.scale
+  spec size = polarity(stage) * real.own.gain
+  leg_is_in_range(stage, anchor, around, real, Socket { ..socket, source: real.drive.ohms })
+  if stage.gain_ratio(around) is some(ratio) {
+    if around.aims is some(aims) {
+      gain_ratio_holds(aims.group, stage, ratio, group_of(real, goal, scale))
     }
 
-    ratio_is_in_range(need.feed, need.leg, real.leg, gain.bottom - gain.top, gain.top, socket.scale)
-  } else {
-    ratio_is_in_range(need.feed, anchor, real.anchor.ohms, gain.bottom, gain.top, socket.scale)
+    prove ratio.holds(scale, size)
+    if stage.kind is not :divider {
+      ratio_is_in_range(need.feed, anchor, ratio, real.anchor.ohms, scale, size, scale)
+    } else if ratio.less_one() is some(rest) {
+      ratio_is_in_range(need.feed, need.leg, rest, real.leg, scale - size, size, scale)
+    }
   }
 }
 
-proof fn ratio_is_in_range(to: Range, from: Range, value: Int, top: Int, over: Int, scale: Int) {
-  require top > 0, over > 0, scale > 0, from.holds_scaled(value, scale)
-  require to.low * over <= from.low * top, to.high * over >= from.high * top
-  claim to.low * scale * over <= value * top <= to.high * scale * over
-}
-
+// `moved` is what the gain's slip has multiplied it by.
 proof fn offset_need_holds(
+  stage: Stage,
   offset: Offset,
+  gain_slip: Slip,
   anchor: Range,
   around: Surroundings,
   need: Need,
   real: RealStage,
-  scale: Int,
+  goal: RealTransfer,
+  moved: Exact,
+  socket: Socket,
 ) {
-  require offset.need(anchor, around) == need
-  require scale > 0, anchor.holds_scaled(real.anchor.ohms, scale)
-  require is_in_tolerance(real.reference, offset.reference, scale)
-  claim offset_circuit(offset, real, scale).is_within(need, scale)
+  require stage.offset() == offset, offset.need_after(gain_slip, anchor, around) == need
+  require around.suit(stage, real, goal, socket),
+    anchor.holds_scaled(real.anchor.ohms, socket.scale)
+  require is_in_tolerance(real.reference, offset.reference, socket.scale)
+  require admits(gain_slip, moved), group_of(real, goal, socket.scale).is_made_up(moved)
+  claim offset_circuit(offset, real).is_within(need, socket.scale)
 
-  spec feed = need.feed
-  spec reference = offset.reference.range()
-  mul_monotonic(feed.low * offset.shift.abs(), anchor.low * reference.low, scale * scale)
-  mul_monotonic(anchor.high * reference.high, feed.high * offset.shift.abs(), scale * scale)
-  product_grows(anchor.low * scale, real.anchor.ohms, reference.low * scale, real.reference)
-  product_grows(real.anchor.ohms, anchor.high * scale, real.reference, reference.high * scale)
+  spec scale = socket.scale
+  spec size = offset.shift.sign() * real.own.shift
+  part_is_in_range(real.reference, offset.reference, scale)
+  if around.aims is some(aims) and not aims.group.lead.shift.is_zero() {
+    if aims.group.offset_ratio(offset, gain_slip) is some(ratio)
+        and ratio.applied_to(anchor) is some(feed) {
+      offset_ratio_holds(
+        aims.group,
+        offset,
+        gain_slip,
+        ratio,
+        group_of(real, goal, scale),
+        moved,
+        real.reference,
+      )
+      ratio_is_in_range(feed, anchor, ratio, real.anchor.ohms, real.reference, size, scale)
+      mul_monotonic(need.feed.low, feed.low, scale * size)
+      mul_monotonic(feed.high, need.feed.high, scale * size)
+    }
+  } else if offset.ratio(around) is some(ratio) {
+    if around.aims is some(aims) {
+      zero_holds_zero(aims.group.lead.shift, frac(real.drive.shift, scale))
+      offset_ratio_holds(
+        aims.group,
+        offset,
+        no_slip,
+        ratio,
+        group_of(real, goal, scale),
+        frac(1, 1),
+        real.reference,
+      )
+    } else {
+      prove size == offset.shift.abs() * scale
+      mul_monotonic(ratio.times.low * scale, real.reference, offset.shift.abs())
+      mul_monotonic(real.reference, ratio.times.high * scale, offset.shift.abs())
+    }
+
+    ratio_is_in_range(need.feed, anchor, ratio, real.anchor.ohms, real.reference, size, scale)
+  }
 }
 
-proof fn product_grows(a: Int, larger_a: Int, b: Int, larger_b: Int) {
+pub proof fn product_grows(a: Int, larger_a: Int, b: Int, larger_b: Int) {
   require 0 <= a <= larger_a, 0 <= b <= larger_b
   claim a * b <= larger_a * larger_b
 }
@@ -161,6 +267,124 @@ proof fn trim_holds(
   prove need.feed.holds_scaled(circuit.source + real.fixed.ohms + real.aim, scale)
 }
 
+// The stage's input resistance is in `input`, and in any range that it's wanted in.
+pub spec fn has_input(real: RealStage, stage: Stage, input: Range, scale: Int) -> Bool {
+  input.low > 0
+    and input.holds_scaled(real.input_ohms(), scale)
+    and if stage.impedance is some(wanted) { wanted.holds_scaled(real.input_ohms(), scale) }
+}
+
+pub proof fn input_is_wanted(
+  stage: Stage,
+  build: Build,
+  around: Surroundings,
+  precision: Precision,
+  trims: Trims,
+) {
+  require stage.calibrate(build, around, precision) is some(found) and identical(found, trims)
+  claim trims.gain.input.low > 0
+  claim if stage.impedance is some(wanted) {
+    wanted.low <= trims.gain.input.low and trims.gain.input.high <= wanted.high
+  }
+}
+
+// A path's resistance on target, over what it was left at.
+pub spec fn moves_of(real: RealStage) -> Moves {
+  Moves {
+    gain: frac(real.driven_path(real.gain.aim), real.driven_path(real.gain.wiper)),
+    offset: frac(real.offset.fixed.ohms + real.offset.aim, real.offset.ohms()),
+  }
+}
+
+spec fn bounds(limit: Slip, moved: Exact, scale: Int) -> Bool {
+  moved.top >= limit.path * scale and (moved.bottom - moved.top).abs() <= limit.off_by * scale
+}
+
+// Each trimmer is aimed at its target, and has slipped no more than this.
+pub spec fn has_slips(real: RealStage, stage: Stage, slips: Slips, socket: Socket) -> Bool {
+  real.gain_surplus(stage, socket, real.gain.aim) == 0
+    and bounds(slips.gain, moves_of(real).gain, socket.scale)
+    and if stage.kind is :amplifier(some(offset)) {
+      real.offset_surplus(offset, real.offset.aim) == 0
+        and bounds(slips.offset, moves_of(real).offset, socket.scale)
+    }
+}
+
+proof fn slip_admits(limit: Slip, moved: Exact, scale: Int) {
+  require scale > 0, bounds(limit, moved, scale)
+  claim admits(limit, moved)
+
+  mul_monotonic(limit.path * scale, moved.top, limit.off_by)
+  mul_monotonic(moved.bottom, moved.top + limit.off_by * scale, limit.path)
+  mul_monotonic(moved.top - limit.off_by * scale, moved.bottom, limit.path)
+  mul_monotonic(limit.off_by + 1, limit.path, scale)
+}
+
+// On target, the drive, the stage and the rest of the group together have the goal's gain.
+proof fn aim_meets_goal(stage: Stage, real: RealStage, goal: RealTransfer, socket: Socket) {
+  require socket.scale > 0, real.makes_up(stage, goal, socket.scale)
+  require real.gain_surplus(stage, socket, real.gain.aim) == 0
+  claim real.drive.gain * (polarity(stage) * real.across_output(stage)) * real.rest.gain
+    == moves_of(real).gain.top * goal.gain * socket.scale
+
+  spec aimed = moves_of(real).gain.top
+  spec across = polarity(stage) * real.across_output(stage)
+  prove across * socket.scale == aimed * real.own.gain
+  prove (real.drive.gain * across * real.rest.gain - aimed * goal.gain * socket.scale)
+      * socket.scale
+    == 0
+}
+
+proof fn offsets_are_made_up(stage: Stage, real: RealStage, goal: RealTransfer, socket: Socket) {
+  require socket.scale > 0, real.makes_up(stage, goal, socket.scale)
+  require real.gain_surplus(stage, socket, real.gain.aim) == 0
+  claim group_of(real, goal, socket.scale).is_made_up(moves_of(real).gain)
+
+  spec moved = moves_of(real).gain
+  aim_meets_goal(stage, real, goal, socket)
+  prove real.passed * moved.bottom * socket.scale
+    == real.drive.gain * real.drive.shift * (polarity(stage) * real.across_output(stage))
+  prove (real.passed * real.rest.gain * moved.bottom - moved.top * goal.gain * real.drive.shift)
+      * socket.scale
+    == 0
+  prove real.passed * real.rest.gain * moved.bottom == moved.top * goal.gain * real.drive.shift
+}
+
+proof fn gain_works(
+  stage: Stage,
+  build: Build,
+  around: Surroundings,
+  precision: Precision,
+  need: Need,
+  setting: Trim,
+  real: RealStage,
+  goal: RealTransfer,
+  socket: Socket,
+) {
+  require stage.gain_need(build.anchor.range(), around) == need
+  require need.trim(build.gain, precision) is some(found) and identical(found, setting)
+  require around.suit(stage, real, goal, socket), real.is_soldered(stage, build, socket)
+  claim real.gain_surplus(stage, socket, 0) >= 0
+    and real.gain_surplus(stage, socket, real.gain.track) <= 0
+  claim if real.has_gain_set(stage, build, socket, precision) {
+    has_input(real, stage, setting.input, socket.scale)
+      and bounds(setting.slip, moves_of(real).gain, socket.scale)
+  }
+
+  spec scale = socket.scale
+  spec circuit = gain_circuit(stage, real, scale)
+  network_is_in_range(real.anchor, build.anchor, scale)
+  gain_need_holds(stage, build.anchor.range(), around, need, real, goal, socket)
+  arm_reaches(need, build.gain, circuit, real.gain, scale)
+  if real.has_gain_set(stage, build, socket, precision) {
+    trim_holds(need, build.gain, precision, setting, circuit, real.gain, scale)
+    if stage.impedance is some(wanted) {
+      mul_monotonic(wanted.low, setting.input.low, scale)
+      mul_monotonic(setting.input.high, wanted.high, scale)
+    }
+  }
+}
+
 // A stage that calibrates can be set on any real board, and then has an input resistance in the
 // range that's handed to the stage before.
 pub proof fn stage_works(
@@ -168,41 +392,43 @@ pub proof fn stage_works(
   build: Build,
   around: Surroundings,
   precision: Precision,
-  calibration: Trims,
+  trims: Trims,
   real: RealStage,
+  goal: RealTransfer,
   socket: Socket,
 ) {
-  require stage.calibrate(build, around, precision) is some(found) and identical(found, calibration)
-  require around.holds(socket), real.is_soldered(stage, build, socket)
-  claim real.can_be_set(stage, build, socket)
+  require stage.calibrate(build, around, precision) is some(found) and identical(found, trims)
+  require around.suit(stage, real, goal, socket), real.is_soldered(stage, build, socket)
+  claim real.can_be_set(stage, build, socket, precision)
   claim if real.is_set(stage, build, socket, precision) {
-    calibration.gain.input.low > 0
-      and calibration.gain.input.holds_scaled(real.input_ohms(), socket.scale)
-      and if stage.impedance is some(wanted) {
-        wanted.holds_scaled(real.input_ohms(), socket.scale)
-      }
+    has_input(real, stage, trims.gain.input, socket.scale)
+      and has_slips(real, stage, trims.slips(), socket)
   }
 
   spec scale = socket.scale
   spec anchor = build.anchor.range()
+  spec is_gain_set = real.has_gain_set(stage, build, socket, precision)
+  network_is_in_range(real.anchor, build.anchor, scale)
   if stage.gain_need(anchor, around) is some(need) {
-    spec circuit = gain_circuit(stage, real, socket)
-    network_is_in_range(real.anchor, build.anchor, scale)
-    gain_need_holds(stage, anchor, around, need, real, socket)
-    arm_reaches(need, build.gain, circuit, real.gain, scale)
-    if real.is_set(stage, build, socket, precision) {
-      trim_holds(need, build.gain, precision, calibration.gain, circuit, real.gain, scale)
-      if stage.impedance is some(wanted) {
-        mul_monotonic(wanted.low, calibration.gain.input.low, scale)
-        mul_monotonic(calibration.gain.input.high, wanted.high, scale)
-      }
+    gain_works(stage, build, around, precision, need, trims.gain, real, goal, socket)
+  }
+
+  if (stage.kind, build.offset, trims.offset)
+        is (:amplifier(some(offset)), some(arm), some(setting))
+      and offset.need_after(trims.gain.slip, anchor, around) is some(need)
+      and (is_gain_set or real.drive.shift == 0) {
+    spec moved = if is_gain_set { moves_of(real).gain } else { frac(1, 1) }
+    if is_gain_set {
+      slip_admits(trims.gain.slip, moved, scale)
+      offsets_are_made_up(stage, real, goal, socket)
     }
 
-    if (stage.kind, build.offset) is (:amplifier(some(offset)), some(arm)) {
-      if offset.need(anchor, around) is some(offset_need) {
-        offset_need_holds(offset, anchor, around, offset_need, real, scale)
-        arm_reaches(offset_need, arm, offset_circuit(offset, real, scale), real.offset, scale)
-      }
+    offset_need_holds(
+      stage, offset, trims.gain.slip, anchor, around, need, real, goal, moved, socket,
+    )
+    arm_reaches(need, arm, offset_circuit(offset, real), real.offset, scale)
+    if real.is_set(stage, build, socket, precision) {
+      trim_holds(need, arm, precision, setting, offset_circuit(offset, real), real.offset, scale)
     }
   }
 }
@@ -217,81 +443,95 @@ proof fn slip_allows(limit: Slip, aimed: Int, left: Int, actual: Int, target: In
   mul_monotonic(left, aimed + limit.off_by * scale, limit.path)
 }
 
-// A real stage that has been set is no further from its targets than its calibration says.
-pub proof fn stage_follows(
+proof fn offset_follows(
   stage: Stage,
-  build: Build,
-  around: Surroundings,
-  precision: Precision,
-  calibration: Trims,
+  slips: Slips,
   real: RealStage,
   socket: Socket,
   input: Int,
   output: Voltage,
 ) {
-  require stage.calibrate(build, around, precision) is some(found) and identical(found, calibration)
-  require around.holds(socket), real.is_soldered(stage, build, socket)
-  require real.is_set(stage, build, socket, precision), real.turns(stage, socket, input, output)
-  claim stage.allows(calibration.slips(), input, output, socket.scale)
+  require stage.offset() is not none, has_slips(real, stage, slips, socket)
+  require real.turns(stage, socket, input, output)
+  claim output.shift * moves_of(real).offset.bottom == real.own.shift * moves_of(real).offset.top
+}
+
+// A real stage that has been set by itself is no further from its targets than its slips say.
+pub proof fn stage_follows(
+  stage: Stage,
+  slips: Slips,
+  real: RealStage,
+  socket: Socket,
+  input: Int,
+  output: Voltage,
+) {
+  require socket.scale > 0,
+    is_on_its_own(real, stage, socket.scale),
+    real.drive.ohms == socket.source
+  require has_slips(real, stage, slips, socket), real.turns(stage, socket, input, output)
+  claim stage.allows(slips, input, output, socket.scale)
 
   spec scale = socket.scale
-  spec anchor = build.anchor.range()
-  if stage.gain_need(anchor, around) is some(need) {
-    spec circuit = gain_circuit(stage, real, socket)
-    network_is_in_range(real.anchor, build.anchor, scale)
-    gain_need_holds(stage, anchor, around, need, real, socket)
-    trim_holds(need, build.gain, precision, calibration.gain, circuit, real.gain, scale)
-    gain_follows(stage, calibration.gain.slip, real, socket, input, output)
-    if (stage.kind, build.offset, calibration.offset)
-        is (:amplifier(some(offset)), some(arm), some(setting)) {
-      if offset.need(anchor, around) is some(offset_need) {
-        offset_need_holds(offset, anchor, around, offset_need, real, scale)
-        trim_holds(
-          offset_need,
-          arm,
-          precision,
-          setting,
-          offset_circuit(offset, real, scale),
-          real.offset,
-          scale,
-        )
-        offset_follows(offset, setting.slip, real, socket, output.shift)
-      }
-    }
+  spec gain = stage.gain
+  spec moves = moves_of(real)
+  prove polarity(stage) * real.own.gain * gain.bottom == gain.top * scale
+  prove (real.across_output(stage) * gain.bottom - moves.gain.top * gain.top) * scale == 0
+  prove real.across_output(stage) * gain.bottom == moves.gain.top * gain.top
+  slip_allows(
+    slips.gain,
+    moves.gain.top,
+    moves.gain.bottom,
+    polarity(stage) * output.signal * gain.bottom,
+    input * gain.top,
+    scale,
+  )
+  if stage.kind is :amplifier(some(offset)) {
+    offset_follows(stage, slips, real, socket, input, output)
+    slip_allows(
+      slips.offset,
+      moves.offset.top,
+      moves.offset.bottom,
+      output.shift,
+      offset.shift * scale,
+      scale,
+    )
   }
 }
 
-proof fn gain_follows(
+// `signal` is what the stage makes of its drive, when its group's input is `start`.
+pub spec fn is_driven(real: RealStage, stage: Stage, start: Int, signal: Int, scale: Int) -> Bool {
+  signal * real.driven_path(real.gain.wiper) * scale
+    == real.drive.gain * (start + real.drive.shift) * (polarity(stage) * real.across_output(stage))
+}
+
+// The same for one that has been set for its group.
+pub proof fn group_follows(
   stage: Stage,
-  limit: Slip,
+  slips: Slips,
   real: RealStage,
+  goal: RealTransfer,
   socket: Socket,
+  start: Int,
   input: Int,
   output: Voltage,
 ) {
-  require socket.scale > 0, real.gain_surplus(stage, socket, real.gain.aim) == 0
-  require real.turns(stage, socket, input, output)
-  require real.path(socket, real.gain.aim) >= limit.path * socket.scale
-  require (real.gain.wiper - real.gain.aim).abs() <= limit.off_by * socket.scale
-  claim limit.allows(polarity(stage) * output.signal * stage.gain.bottom, input * stage.gain.top)
+  require socket.scale > 0,
+    real.makes_up(stage, goal, socket.scale),
+    has_slips(real, stage, slips, socket)
+  require real.turns(stage, socket, input, output),
+    is_driven(real, stage, start, output.signal, socket.scale)
+  claim group_of(real, goal, socket.scale).allows(stage, slips, moves_of(real), start, output)
 
-  slip_allows(
-    limit,
-    real.path(socket, real.gain.aim),
-    real.path(socket, real.gain.wiper),
-    polarity(stage) * output.signal * stage.gain.bottom,
-    input * stage.gain.top,
-    socket.scale,
-  )
-}
-
-proof fn offset_follows(offset: Offset, limit: Slip, real: RealStage, socket: Socket, shift: Int) {
-  require socket.scale > 0, real.offset_surplus(offset, socket, real.offset.aim) == 0
-  require shift * real.offset.ohms() == offset.shift.sign() * real.reference * real.anchor.ohms
-  require real.offset.fixed.ohms + real.offset.aim >= limit.path * socket.scale
-  require (real.offset.wiper - real.offset.aim).abs() <= limit.off_by * socket.scale
-  claim limit.allows(shift, offset.shift * socket.scale)
-
-  spec aimed = real.offset.fixed.ohms + real.offset.aim
-  slip_allows(limit, aimed, real.offset.ohms(), shift, offset.shift * socket.scale, socket.scale)
+  spec moved = moves_of(real).gain
+  aim_meets_goal(stage, real, goal, socket)
+  offsets_are_made_up(stage, real, goal, socket)
+  slip_admits(slips.gain, moved, socket.scale)
+  prove (
+    real.rest.gain * output.signal * moved.bottom
+      - moved.top * goal.gain * (start + real.drive.shift)
+  ) * socket.scale == 0
+  if stage.offset() is not none {
+    offset_follows(stage, slips, real, socket, input, output)
+    slip_admits(slips.offset, moves_of(real).offset, socket.scale)
+  }
 }
