@@ -1,6 +1,6 @@
-// One board, worked by hand. The rules say nothing of a board that circuit.stet doesn't accept, so
-// this shows that it accepts a real one: a loaded divider, and an amplifier whose offset has
-// slipped.
+// Two boards, worked by hand. The rules say nothing of a board that circuit.stet doesn't accept, so
+// this shows that it accepts real ones. The first has a loaded divider, and an amplifier whose
+// offset has slipped.
 import ./chain { Chain, Microvolts }
 import ./circuit {
   Note, RealArm, RealBoard, RealDrive, RealNetwork, RealStage, RealTransfer, Voltage,
@@ -96,3 +96,140 @@ spec fn four_volts() -> Note {
 pub proof fn a_real_board_plays() { claim board().plays(two_stages, builds, four_volts()) }
 
 expect two_stages.calibrate(builds) is not none
+
+// The second is one group, with fixed stages on both sides of a trimmer that has slipped.
+const one_group = Chain {
+  ..two_stages,
+  stages: [
+    Stage {
+      name: "shift",
+      kind: :amplifier(Offset { ..lift, shift: 1_000_000 }),
+      gain: Gain { top: 1, bottom: 1 },
+      fixed: 50_000,
+    },
+    Stage { name: "pad", kind: :divider, gain: Gain { top: 1, bottom: 2 }, fixed: 100_000 },
+    Stage { name: "scale", kind: :amplifier(lift), gain: Gain { top: 2, bottom: 1 } },
+    Stage { name: "flip", kind: :amplifier(none), gain: Gain { top: 1, bottom: 1 }, fixed: 50_000 },
+  ],
+}
+
+fn plain(ohms: Int) -> Arm { Arm { fixed: :single(marked(ohms)) } }
+
+const group_builds: List<Build> = [
+  Build { anchor: :single(marked(100_000)), gain: plain(99_000), offset: plain(500_000) },
+  Build { anchor: :single(marked(10_000)), gain: plain(10_000) },
+  Build {
+    anchor: :single(marked(200_000)),
+    gain: Arm { ..plain(86_000), trimmer: trimmer(25_000) },
+    offset: Arm { ..plain(450_000), trimmer: trimmer(150_000) },
+  },
+  Build { anchor: :single(marked(102_000)), gain: plain(100_000) },
+]
+
+// The fixed stages give 0.51 of the gain, behind 5k, so the trimmer's path should be 102,000 ohms.
+// It's left at 102,001. These are the denominators that come of that.
+spec fn fine() -> Int { 100 * 102 * 102_001 * 107_001 * 204_001 }
+
+// A gain, and a number of ohms or volts.
+spec fn times(top: Int, bottom: Int) -> Int { top * fine() / bottom }
+spec fn units(whole: Int) -> Int { units_over(whole, 1) }
+spec fn units_over(top: Int, bottom: Int) -> Int { times(top * 1_000_000, bottom) }
+
+spec fn bare(ohms: Int) -> RealArm {
+  RealArm {
+    fixed: RealNetwork { a: units(ohms), b: 0, ohms: units(ohms) },
+    track: 0,
+    aim: 0,
+    wiper: 0,
+  }
+}
+
+// What the trimmed stage has to add to the shift's 1 V, for the group to give -1 V.
+spec fn tuned() -> Int { units_over(100, 102) + units_over(100_000, 102_001) }
+
+spec fn group_board() -> RealBoard {
+  nothing = RealTransfer { gain: fine(), shift: 0 }
+  padding = RealTransfer { gain: times(97_001, 204_002), shift: 0 }
+  flipping = RealTransfer { gain: times(-102, 100), shift: 0 }
+  shift = RealStage {
+    anchor: bare(100_000).fixed,
+    gain: bare(99_000),
+    leg: 0,
+    offset: bare(500_000),
+    reference: units(5),
+    drive: RealDrive { gain: fine(), shift: 0, ohms: units(1000) },
+    own: RealTransfer { gain: -fine(), shift: units(1) },
+    passed: 0,
+    rest: padding,
+    goal: RealTransfer { gain: -fine(), shift: units(-1) },
+  }
+
+  pad = RealStage {
+    ..shift,
+    anchor: bare(10_000).fixed,
+    gain: bare(10_000),
+    leg: units_over(10_000 * 97_001, 107_001),
+    drive: RealDrive { gain: -fine(), shift: units(-1), ohms: 0 },
+    own: padding,
+    rest: nothing,
+    goal: RealTransfer { gain: fine(), shift: units(-2) },
+  }
+
+  setting = units_over(1_020_000 * 102_001, 204_001) - units(450_000)
+  trimmed = RealStage {
+    ..shift,
+    anchor: bare(200_000).fixed,
+    gain: RealArm {
+      ..bare(86_000),
+      track: units(25_000),
+      aim: units(11_000),
+      wiper: units(11_001),
+    },
+    offset: RealArm { ..bare(450_000), track: units(150_000), aim: setting, wiper: setting },
+    drive: RealDrive { gain: times(-1, 2), shift: units(-1), ohms: units(5000) },
+    own: RealTransfer { gain: times(-200, 102), shift: tuned() },
+    passed: units_over(-100_000, 102_001),
+    rest: flipping,
+    goal: RealTransfer { gain: 2 * fine(), shift: units(-2) },
+  }
+
+  flip = RealStage {
+    ..shift,
+    anchor: bare(102_000).fixed,
+    gain: bare(100_000),
+    drive: RealDrive { gain: fine(), shift: 0, ohms: 0 },
+    own: flipping,
+    rest: nothing,
+    goal: RealTransfer { gain: -fine(), shift: 0 },
+  }
+
+  RealBoard { scale: fine(), source: units(1000), stages: [shift, pad, trimmed, flip], load: 0 }
+}
+
+spec fn group_note() -> Note {
+  input = Voltage { signal: units(4), shift: 0 }
+  shifted = Voltage { signal: units(-4), shift: units(1) }
+  Note {
+    real: [
+      input,
+      shifted,
+      Voltage { signal: units_over(-3 * 97_001, 204_002), shift: 0 },
+      Voltage { signal: units_over(300_000, 102_001), shift: tuned() },
+      Voltage { signal: units_over(-4 * 102_000, 102_001) - units(1), shift: 0 },
+    ],
+    target: [
+      input,
+      shifted,
+      Voltage { signal: units_over(-3, 2), shift: 0 },
+      Voltage { signal: units(3), shift: units(2) },
+      Voltage { signal: units(-5), shift: 0 },
+    ],
+    octave: [units(1), units(1), units_over(1, 2), units(1), units(1)],
+  }
+}
+
+pub proof fn a_real_group_plays() {
+  claim group_board().plays(one_group, group_builds, group_note())
+}
+
+expect one_group.calibrate(group_builds) is not none
