@@ -162,7 +162,7 @@ test "output that's lost is reported" with scenarios {
   })
 }
 
-fn extreme_project(edit rng: random.Rng) -> Text {
+fn extreme_project(edit rng: random.Rng, has_fixed: Bool) -> Text {
   ohms = ["1R", "1.000001", "10k", "50M", "100M"]
   percents = ["0%", "0.0001%", "1%", "50%"]
   var lines: List<Text> = [
@@ -189,6 +189,15 @@ fn extreme_project(edit rng: random.Rng) -> Text {
     )
   }
 
+  if has_fixed {
+    for edit line in lines {
+      is_stage = line.starts_with("divider") or line.starts_with("amplifier")
+      if not is_stage or rng.chance(0.3) { continue }
+      line.add(" fixed={one_of(edit rng, ["0%", "1%", "50%", "50%"])}")
+      if rng.chance(0.8) { line.add(" impedance=0..72000M") }
+    }
+  }
+
   for value in ohms {
     part = "{value} {one_of(edit rng, percents)} x{one_of(edit rng, ["2", "72057594037927936"])}"
     lines.push("resistor {part}")
@@ -201,9 +210,14 @@ fn extreme_project(edit rng: random.Rng) -> Text {
 fn one_of(edit rng: random.Rng, words: [Str]) -> Text { words[rng.below(words.size)] }
 
 test "the ends of every range get an answer, and nothing overflows" {
+  has_fixed = each(false, true)
   var rng = random.new(3), designs = 0
   for _ in 0..400 {
-    project = project_file.parse(extreme_project(edit rng))
+    project = project_file.parse(extreme_project(edit rng, has_fixed)) catch mistake {
+      expect has_fixed and mistake.message.contains("a group's gain")
+      continue
+    }
+
     match search.pick(project, Tuning { pair_cost: 0.05, max_steps: 10_000 }) {
       :found(design, _) => {
         designs += 1

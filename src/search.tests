@@ -426,11 +426,16 @@ fn first_design(project: Project) -> Design {
   panic("the default effort finds a design")
 }
 
-fn check_on_bench(sketches: [Sketch], seed: u64) {
+// A stage is fixed if its place in `is_fixed` says so.
+fn check_on_bench(sketches: [Sketch], seed: u64, is_fixed: [Bool] = []) {
   var rng = random.new(seed)
   values = [1000, 2200, 4700, 10_000, 15_000, 22_000, 33_000, 47_000, 68_000, 100_000, 220_000]
   var project = project_of(sketches.map(sketch => sketch.stage()), drawer_of(values, [], 11))
   for value in [1000, 5000, 20_000] { project.drawer.counts[:trimmer(trimmer(value))] = 17 }
+  for index, stays in is_fixed {
+    if stays { project.chain.stages[index].fixed = 100_000 }
+  }
+
   project.boards = 5
   project.chain.source = ohms(1000, 5)
   project.chain.load = ohms(100_000)
@@ -440,7 +445,9 @@ fn check_on_bench(sketches: [Sketch], seed: u64) {
   for _ in 0..100 {
     measured = bench.measure(project.chain, design.builds, rng.below(1 << 62))
       else panic("a trimmer fell short")
-    expect not measured.clips and measured.cents <= design.worst_cents.to_float() + 1e-9
+    expect not measured.clips
+      and not measured.strays
+      and measured.cents <= design.worst_cents.to_float() + 1e-9
   }
 
   used: List<Part> = design.builds.flat_map(build => build.parts())
@@ -453,6 +460,12 @@ test "a design that's found works on the bench, and fits the drawer" (
 ) {
   set_time_limit(120s)
   check_on_bench(sketches, seed)
+}
+
+test "a design with any of its stages fixed works on the bench" {
+  set_time_limit(120s)
+  sketches: List<Sketch> = each([:halve, :raise, :lower], [:raise, :third, :stretch])
+  check_on_bench(sketches, 0, [each(false, true), each(false, true), each(false, true)])
 }
 
 test "a chain that takes most of the drawer" {
