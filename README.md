@@ -34,6 +34,7 @@ Name a file, or `-` for standard input. This is a whole one:
 | `input 0V 5V` | The range of the pitch voltage | required |
 | `divider NAME gain=1/2` | A stage, with a gain between 0 and 1 | |
 | `amplifier NAME gain=-1.2 offset=2V` | A stage whose output is input × gain + offset. It inverts, so the gain is negative | no offset |
+| `divider NAME gain=1/2 fixed=3%` | A stage of either kind with no trimmers, which may be 3% off its targets | it has trimmers |
 | `resistor 4k7 1% x20` | Stock. Values are written as `470`, `470R`, `4.7k`, `4k7` or `1M` | |
 | `trimmer 5k 10% x8 turns=25` | Stock. A 270° trimmer has `turns=0.75` | |
 | `reference -5V 0.1%` | What offsets are made from, one of each sign at most. A positive offset needs a negative one | none |
@@ -46,7 +47,12 @@ Name a file, or `-` for standard input. This is a whole one:
 
 The signal goes through the stages in the order that they're written. A stage may also have
 `impedance=50k..200k`, which keeps its input resistance in that range on every calibrated board.
-Without it the search doesn't care how low or high that is.
+Without it a fixed stage has `10k..1M`, and the search doesn't care how low or high a trimmed
+stage's is.
+
+A fixed stage's percentage is its *allowance*, from 0% to 50%. On every calibrated board, its own gain
+under its real load, and any offset, have to be within that share of their targets. The parts'
+tolerances count against it, so an inverter of two 1% resistors needs a little over 2%.
 
 ## The circuits
 
@@ -58,14 +64,31 @@ Without it the search doesn't care how low or high that is.
                 │                                             │   ├──────┘
              ground                                 ground ───┤+ ╱
 
-Each of these is one resistor, two in series (`+`) or two in parallel (`||`). The top, input and
-offset also have a trimmer in series, wired as a variable resistor.
+Each of these is one resistor, two in series (`+`) or two in parallel (`||`). Unless the stage is
+fixed, the top, input and offset also have a trimmer in series, wired as a variable resistor.
 
-Calibrate with the whole chain connected, and the last stage first. Set a gain by the change in that
-stage's output over the change in its input, where the first stage's input is the source's unloaded
-voltage. Set an offset by that stage's output while its input is at 0V. An amplifier may clip until
-it and the stages before it are set, so keep the signal small. The pitch error is what's left when
-every trimmer is off by `precision` in the worst direction, on the worst board, at the worst input.
+## Calibrating
+A trimmed stage and the fixed stages after it, up to the next trimmed one, are a *group*. Fixed stages
+at the start of the chain join the first group. A group is calibrated as one stage, for the gain and
+offset that its stages' targets give together, so its trimmers make up for its fixed stages. The size
+of that gain has to be from 0.0001 to 10000, like a stage's.
+
+With the whole chain connected, go down the table of trimmers, which has the last group first. A row
+such as `gain 1.2 (pad to restore)` names the group's first and last stages, and a row with no names
+is for its stage alone. examples/module.txt has one group of three stages.
+
+1. Measure from the first stage's input to the last one's output, and not across the trimmed stage,
+   which ends up off its own target. The chain's own input is the source's unloaded voltage.
+2. Set the gain by the change in that output over the change in that input.
+3. If the group has an offset trimmer, leave the gain where it is, and set the offset by that output
+   while that input is at 0V. Set it again whenever you move the gain.
+
+An amplifier may clip until its group and the ones before it are set, so keep the signal small.
+
+The pitch error is what's left when every trimmer is off by `precision` in the worst direction, on the
+worst board, at the worst input. A group has an offset trimmer only if its trimmed stage has an
+offset. Otherwise the error of its fixed offsets stays, and counts too, as does every error in a chain
+with no trimmed stage. That's far more than a slip: 1% of a 2V offset is 24 cents.
 
 ## The search
 It looks for the least pitch error, but uses a second resistor only where that saves 0.05 cents,
@@ -79,17 +102,24 @@ That leaves out what one slip does to another, so with coarse trimmers, a design
 out may be a little worse than the best: under 1% in the projects tried. The printed error leaves
 nothing out.
 
+With fixed stages it compares whole designs by their printed error, and skips one only if those slips,
+its pairs and its fixed offsets already cost too much. A large drawer has too many ways to build a
+fixed stage to try them all, so it tries the most promising, and usually says that it stopped early.
+For the same reason, it often gives up on a large drawer where no design exists.
+
 ## How sure it is
 The proofs are about a real board, which src/circuit.stet describes by Ohm's law. Each part, the
 source, the load and the reference may be anywhere in its tolerance, and not just at the extremes.
-The stages are set last first, and each trimmer may be left up to `precision` off. Nothing models
+The groups are set last first, and each trimmer may be left up to `precision` off. Nothing models
 temperature, drift, a trimmer's end resistance or a real amplifier's offset and bias current.
 
 **Proved** of every design that's found:
 - The parts list counts every resistor and trimmer in every stage, for all the boards, and no total
   is more than the drawer holds.
-- On every board, once the later stages are set, each trimmer has its target between its two ends.
-  That's under the real input resistance of the next stage.
+- On every board, once the later groups are set, each trimmer has its group's target between its two
+  ends. That's under the real input resistance of the next stage, and for an offset, with the gain
+  left anywhere within `precision`.
+- On every calibrated board, each fixed stage's gain and offset are within its allowance.
 - On every calibrated board, each stage's input resistance is in any `impedance` range that it has.
 - On every calibrated board, at any input in the range, each stage's output is inside the design's
   swing for it, and no amplifier touches a limit.
@@ -101,14 +131,19 @@ parallel resistors and trimmers from the drawer passes. A search that gave up is
 way.
 
 **Where the proofs stop:**
-- They start from the project as it was read. Reading the file is only tested.
+- They start from the project as it was read. Reading the file, which gives a fixed stage its default
+  impedance range, is only tested.
 - They end at the design's figures, apart from the pitch error's line. Writing the rest of the report
   is only tested, and it rounds swings and impedances to the nearest place shown.
 - "Passes" means the program's own check, which takes the worst end of each range and rounds
   resistances outward. It also lets a trimmer slip past its end stop. So it may refuse a design that
   would only just work. That it's no stricter than it needs to be, and that the pitch error isn't
   overstated, are only tested. Those tests use a model of a bench, which calibrates and plays one or
-  two stages at every tolerance corner.
+  two stages at every tolerance corner. With fixed stages it does two to four, and there the check can
+  be stricter than any board, when one resistor's tolerance is in two ranges. In the chains tried, it
+  overstates about one pitch error in twenty by more than 2%.
+- With fixed stages, the check also refuses a chain whose targets and allowances alone show that an
+  amplifier must clip. That such a chain really does clip is only tested.
 - They're about runs that end with an answer. That the program doesn't crash is only tested, at the
   ends of every input range.
 

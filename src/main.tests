@@ -3,6 +3,7 @@ import random
 import server/scenarios { CommandResult, run_command, start_command, write_file }
 
 const example: [u8] = embed "../examples/oscillator.txt"
+const module_example: [u8] = embed "../examples/module.txt"
 
 const inverter = """
   supply -12V 12V
@@ -499,6 +500,15 @@ test "a chain with no trimmers has no table of them" with scenarios {
 
     """
   expect_report(project, expected)
+}
+
+test "the example with one group" with scenarios {
+  with_tool(() => {
+    write_file("module", module_example)
+    printed = run_command("module --effort 0").stdout
+    expect printed.contains("gain 1.2 (pad to restore)")
+      and printed.contains("offset -2V (pad to restore)")
+  })
 }
 
 test "an allowance that's too tight, or a trimmed stage that runs into the supply" with scenarios {
