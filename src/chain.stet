@@ -138,8 +138,6 @@ fn Chain.drive(self, lead: [Ohms]) -> Drive {
     if has_lead(self, builds, lead, board) {
       @source.range().holds_scaled(board.source, board.scale) and board.has_drive(self, 0)
     }
-  } by {
-    if has_lead(self, builds, lead, board) { part_is_in_range(board.source, @source, board.scale) }
   }
 
   for index, ohms in lead {
@@ -410,13 +408,6 @@ fn Chain.voltages(self, passages: [Passage]) -> List<Flow> {
   }
 
   for index, passage in passages {
-    invariant flows.size == index + 1
-    invariant if are_alone(passages) {
-      every count, flow in flows {
-        flow.output.exact() == @band_after(slips_of(passages), count)
-      }
-    }
-
     invariant every board: RealBoard, note: Note {
       if @passes_through(passages, board, note) { @flows_hold(flows, board, note) }
     }
@@ -457,7 +448,6 @@ fn Chain.swings_with(self, passages: [Passage]) -> List<Swing> {
   flows = @voltages(passages)
   var swings = List<Swing>()
   for index in 0..@stages.size {
-    invariant swings.size == index
     invariant every at, swing in swings { flows[at + 1].output.exact().has_swing(swing) }
 
     swings.push(flows[index + 1].output.swing())

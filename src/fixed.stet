@@ -65,11 +65,6 @@ pub fn gain_window(
   } by {
     spec gain = stage.gain
     products_compare(
-      result.low + leg.most + source.low,
-      source.low + low + leg.most,
-      gain.top * (1_000_000 + allowance),
-    )
-    products_compare(
       source.high + high + leg.least,
       result.high + leg.least + source.high,
       gain.top * (1_000_000 - allowance),
@@ -93,7 +88,6 @@ pub fn offset_window(offset: Offset, allowance: Tolerance, anchor: Range) -> Win
       == offset_is_allowed(offset, allowance, anchor, offset.reference.range(), low, high)
   } by {
     products_compare(result.low, low, offset.shift.abs() * (1_000_000 + allowance))
-    products_compare(high, result.high, offset.shift.abs() * (1_000_000 - allowance))
   }
 
   reference = offset.reference.range()

@@ -210,7 +210,6 @@ fn Workshop.try_arms(
 
   (some(offset), some(window)) = (stage.offset(), fitting.offset) else {
     for at, gain in gains {
-      invariant ranking.has_grown_from(old ranking)
       invariant every build: Build {
         if @is_due(request, loads, build)
             and build.anchor == anchor.network
@@ -234,7 +233,6 @@ fn Workshop.try_arms(
   offsets = @options(window, target, edit steps)
   least = offsets.min_by(option => option.score) else return steps
   for at, gain in gains {
-    invariant ranking.has_grown_from(old ranking)
     invariant every build: Build {
       if @is_due(request, loads, build)
           and build.anchor == anchor.network

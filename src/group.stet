@@ -28,10 +28,7 @@ pub fn Drive.new(source: Range) -> Drive {
       result.holds(RealDrive { gain: scale, shift: 0, ohms }, scale)
     }
   } by {
-    if scale > 0 {
-      equal_holds(result.gain, frac(1, 1), frac(scale, scale))
-      equal_holds(result.shift, frac(0, 1), frac(0, scale))
-    }
+    if scale > 0 { equal_holds(result.shift, frac(0, 1), frac(0, scale)) }
   }
 
   Drive { gain: exact(1), shift: exact(0), ohms: source }

@@ -340,19 +340,7 @@ fn Workshop.try_trimmers(
 
   var steps = 0
   for gain in choices.gain {
-    invariant have_grown(old rankings, rankings)
-
-    spec before = rankings
-    for j, offset in choices.offset {
-      invariant have_grown(before, rankings)
-      invariant every build: Build {
-        if @can_use(request, site, build)
-            and gain.suits(adjusters, build.gain, @chain.precision)
-            and offers_offset(choices.offset[..j], adjusters, build, @chain.precision) {
-          account_for(rankings, build)
-        }
-      }
-
+    for offset in choices.offset {
       steps += 1
       score = @charge(site.anchor) + gain.cents + offset.cents
       edit ranking = rankings[gain.at * adjusters.size + offset.at]
@@ -469,7 +457,6 @@ fn Workshop.fill_in(self, outline: Outline, allowance: Allowance, edit ranking: 
 
   var steps = build_steps, fits = @catalog.fits(outline.site.gain, outline.gain.track)
   while fits.next() is some(fixed) {
-    invariant ranking.has_grown_from(old ranking)
     invariant every build: Build {
       if @fills(outline, allowance, build) {
         ranking.accounts_for(build) or fits.has(build.gain.fixed)

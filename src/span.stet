@@ -53,11 +53,6 @@ pub fn between(low_top: Int, low_over: Int, high_top: Int, high_over: Int) -> Sp
     }
   } by {
     mul_monotonic(
-      min(low_top * value.bottom, value.top * low_over),
-      value.top * low_over,
-      high_over,
-    )
-    mul_monotonic(
       min(value.top * high_over, high_top * value.bottom),
       high_top * value.bottom,
       low_over,

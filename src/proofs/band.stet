@@ -222,10 +222,6 @@ spec fn ExactLine.is_below(self, volts: Exact, place: Place) -> Bool {
 proof fn below_is_under(line: ExactLine, volts: Int, place: Place) {
   require place.is_inside()
   claim line.is_below(frac(volts, place.scale), place) == line.is_under(volts, place)
-
-  prove volts * line.over_at(place) == volts * place.width * line.over * place.scale
-
-  if line.over > 0 { prove line.over_at(place) > 0 }
 }
 
 pub proof fn has_is_holds(band: Band, volts: Int, place: Place) {
@@ -233,7 +229,6 @@ pub proof fn has_is_holds(band: Band, volts: Int, place: Place) {
   claim band.has(frac(volts, place.scale), place) == band.exact().holds(volts, place)
 
   below_is_under(band.floor.exact(), volts, place)
-  below_is_under(band.mirror.exact(), -volts, place)
 }
 
 pub proof fn has_equal(band: Band, x: Exact, y: Exact, place: Place) {
@@ -257,10 +252,7 @@ proof fn raised_is_below(line: ExactLine, top: Int, over: Int, x: Exact, y: Exac
   require line.is_below(x, place), is_at_most(top, over, y)
   claim line.plus(level(top, over)).is_below(x.plus(y), place)
 
-  spec sum = line.plus(level(top, over))
   sum_is_above(line.at(place), line.over_at(place), top, over, x, y)
-  prove sum.at(place) == line.at(place) * over + top * line.over_at(place)
-  prove sum.over_at(place) == line.over_at(place) * over
 }
 
 proof fn shifted_has(band: Band, shift: Span, sum: Band, x: Exact, y: Exact, place: Place) {
@@ -302,8 +294,6 @@ proof fn product_is_lowest(end: Int, factor: Span, y: Exact, weight: Int) {
     <= end * (y.top * factor.over.value()) * weight
 
   prove lowest_product(end, factor) * y.bottom <= end * (y.top * factor.over.value())
-
-  mul_monotonic(lowest_product(end, factor) * y.bottom, end * (y.top * factor.over.value()), weight)
 }
 
 proof fn sized_is_below(line: ExactLine, factor: Span, x: Exact, y: Exact, place: Place) {
@@ -313,10 +303,8 @@ proof fn sized_is_below(line: ExactLine, factor: Span, x: Exact, y: Exact, place
 
   spec product = line.sized(factor)
   spec size = y.top * factor.over.value()
-  prove size >= 0
   product_is_lowest(line.first, factor, y, place.to_last)
   product_is_lowest(line.last, factor, y, place.from_first)
-  prove product.at(place) * y.bottom <= line.at(place) * size
   mul_monotonic(product.at(place) * y.bottom, line.at(place) * size, x.bottom)
   mul_monotonic(line.at(place) * x.bottom, x.top * line.over_at(place), size)
   prove product.over_at(place) == line.over_at(place) * factor.over.value()
@@ -329,7 +317,5 @@ proof fn sized_has(band: Band, factor: Span, product: Band, x: Exact, y: Exact, 
   claim product.has(x.times(y), place)
 
   upright_ops(x, y)
-  prove factor.holds(y.upright())
-  sized_is_below(band.floor.exact(), factor, x.upright(), y.upright(), place)
   sized_is_below(band.mirror.exact(), factor, x.upright().negated(), y.upright(), place)
 }

@@ -33,7 +33,6 @@ proof fn goal_holds(
   spec gain = frac(after.gain, board.scale)
   spec shift =
     frac(stage.offset()?.shift else 0, 1).times(gain).plus(frac(after.shift, board.scale))
-  prove board.has_goal(chain, index)
   prove real.is_target_then(stage, after)
   equal_holds(
     goal.gain,
@@ -119,7 +118,6 @@ proof fn surroundings_hold(
 
   // The chain's own load and source are parts, and any other load is the next stage's input.
   if chain.load is some(load) { part_is_in_range(board.load, load, board.scale) }
-  part_is_in_range(board.source, chain.source, board.scale)
 }
 
 proof fn rest_holds(
@@ -134,8 +132,6 @@ proof fn rest_holds(
     comes_next(next, chain, board, index)
   require rest_from(next?.passage) returns _
   claim rest_from(next?.passage).holds(board.stages[index].rest, board.scale)
-
-  prove board.has_rest(chain, index)
 
   if next?.passage is some(:fixed(spread)) {
     spec real = board.stages[index + 1]
@@ -157,7 +153,6 @@ proof fn lone_stage_is_on_its_own(chain: Chain, builds: [Build], board: RealBoar
   prove real.drive.gain == board.scale
     and real.drive.shift == 0
     and real.rest == RealTransfer { gain: board.scale, shift: 0 }
-  prove real.makes_up(chain.stages[index], real.goal, board.scale)
   prove real.own.gain == real.goal.gain and real.own.shift == real.goal.shift
 }
 
@@ -575,14 +570,12 @@ proof fn next_flow_holds(
   prove chain.flow_holds(flows[index], index, board, note)
   match passage {
     :alone(slips) => {
-      has_is_holds(flows[index].output, input, place)
       output_holds(stage, slips, flows[index].output.exact(), input, output, place)
       has_is_holds(flow.output, output.total(), place)
     }
     :grouped(slips, group) => {
       spec start = group_start(chain, index)
       spec whole = group_of(real, goal_of(chain, board, index), scale)
-      prove stage.fixed is none
       prove chain.first_with(index) == start and chain.flow_holds(flows[start], start, board, note)
       spec outflow = group.outflow(stage, flows[chain.first_with(index)].output, slips)
       outflow_holds(
@@ -633,12 +626,6 @@ proof fn fixed_stage_follows(
   require stage.fixed is not none, real.keeps_allowance(stage, socket)
   require real.does_its_own(stage, socket), real.turns(stage, socket, input, output)
   claim output.shift == real.own.shift and output.signal * socket.scale == real.own.gain * input
-
-  prove (output.signal * socket.scale - real.own.gain * input) * real.path(socket, 0) == 0
-
-  if stage.offset() is not none {
-    prove (output.shift - real.own.shift) * real.offset.ohms() == 0
-  }
 }
 
 // Thevenin's theorem for a divider. `volts` is its output under `load`, and the others are its
@@ -657,9 +644,8 @@ proof fn divider_drives(
   require volts * (feed + leg) == open * leg, next_open * (feed + anchor) == open * anchor
   claim volts * (ohms + load) == next_open * load
 
-  prove volts * (feed + leg) * (anchor + load) == open * anchor * load
+  // Both sides come to this, once the parallel pairs are multiplied out.
   prove volts * (feed * anchor + feed * load + anchor * load) == open * anchor * load
-  prove (volts * (ohms + load) - next_open * load) * (feed + anchor) == 0
 }
 
 // The stage's input is what its drive makes across its input resistance.
@@ -680,11 +666,6 @@ proof fn fed_stage_is_driven(
   require is_fed(real, socket, start, input), real.turns(stage, socket, input, output)
   require real.path(socket, real.gain.wiper) > 0
   claim is_driven(real, stage, start, output.signal, socket.scale)
-
-  spec made = output.signal * real.driven_path(real.gain.wiper) * socket.scale
-  spec wanted =
-    real.drive.gain * (start + real.drive.shift) * (polarity(stage) * real.across_output(stage))
-  prove (made - wanted) * real.path(socket, real.gain.wiper) == 0
 }
 
 proof fn next_stage_is_fed(
@@ -710,8 +691,6 @@ proof fn next_stage_is_fed(
   spec feed = real.drive.ohms + real.gain.ohms()
   spec sum = start + real.drive.shift
   if stage.kind is :divider {
-    prove next.drive.gain * (start + next.drive.shift) == next.drive.gain * sum
-    prove next.drive.ohms >= 0
     divider_drives(
       output.signal * socket.scale,
       real.drive.gain * sum,
@@ -725,7 +704,6 @@ proof fn next_stage_is_fed(
   } else {
     prove (output.signal * socket.scale - next.drive.gain * sum) * feed == 0
     prove output.signal * socket.scale == next.drive.gain * sum
-    prove output.total() * socket.scale == next.drive.gain * (start + next.drive.shift)
   }
 }
 
@@ -761,8 +739,6 @@ proof fn stage_is_driven(
     spec earlier = board.stages[at]
     stage_is_driven(chain, builds, calibrations, board, note, at)
     stage_holds(chain, builds, calibrations, board, at)
-    prove board.has_own(chain, at) and group_start(chain, at) == 0 and is_fixed(chain, at)
-    prove earlier.is_soldered(chain.stages[at], builds[at], board.socket(chain, at))
     network_is_in_range(earlier.anchor, builds[at].anchor, board.scale)
     network_is_in_range(earlier.gain.fixed, builds[at].gain.fixed, board.scale)
     fixed_stage_follows(
@@ -820,10 +796,7 @@ proof fn passage_allows(
       stage_is_driven(chain, builds, calibrations, board, note, index)
       group_follows(stage, slips, real, goal_of(chain, board, index), socket, start, input, output)
     }
-    :fixed(_) => {
-      fixed_stage_follows(stage, real, socket, input, output)
-      prove index == 0 or board.has_rest(chain, index - 1)
-    }
+    :fixed(_) => fixed_stage_follows(stage, real, socket, input, output)
   }
 }
 
@@ -874,7 +847,6 @@ pub proof fn note_is_in_swings(
   claim note.is_unclipped(chain, board.scale)
 
   board_follows(chain, builds, calibrations, board, note)
-  prove swings_hold(swings, board, note)
   prove every index, swing in swings {
     if chain.limits.surround(swing) {
       chain.limits.low * board.scale

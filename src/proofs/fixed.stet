@@ -36,11 +36,7 @@ proof fn divider_stays_above(
   require top * (most_feed + least) <= least * bottom
   claim top * (feed + leg) <= leg * bottom
 
-  prove top <= bottom
-
   mul_monotonic(least * scale, leg, bottom - top)
-  mul_monotonic(top * most_feed, least * (bottom - top), scale)
-  mul_monotonic(feed, most_feed * scale, top)
 }
 
 proof fn divider_stays_below(
@@ -56,13 +52,7 @@ proof fn divider_stays_below(
   require most * bottom <= top * (least_feed + most)
   claim leg * bottom <= top * (feed + leg)
 
-  mul_monotonic(least_feed * scale, feed, top)
-  if top <= bottom {
-    mul_monotonic(leg, most * scale, bottom - top)
-    mul_monotonic(most * (bottom - top), top * least_feed, scale)
-  } else {
-    mul_monotonic(bottom, top, leg)
-  }
+  if top <= bottom { mul_monotonic(leg, most * scale, bottom - top) }
 }
 
 // Any of `least` to `most`, over any of `low` to `high`, is near `target`.
@@ -101,9 +91,7 @@ proof fn quotient_is_near(
   spec over = target * (1_000_000 + allowance)
   spec under = target * (1_000_000 - allowance)
   mul_monotonic(most * 1_000_000, low * over, scale)
-  mul_monotonic(low * scale, bottom, over)
   mul_monotonic(high * under, least * 1_000_000, scale)
-  mul_monotonic(bottom, high * scale, under)
 }
 
 // The gain is within the allowance at both ends of the ranges, if what feeds the leg is from `low`
@@ -171,7 +159,6 @@ proof fn gain_is_near(
   claim is_near(across * stage.gain.bottom, feed + leg, stage.gain.top, allowance)
 
   spec gain = stage.gain
-  prove feed > 0 and leg >= 0
   if stage.kind is :divider {
     spec bottom = gain.bottom * 1_000_000
     divider_stays_above(
@@ -193,8 +180,6 @@ proof fn gain_is_near(
       scale,
     )
   } else {
-    mul_monotonic(anchor.low * scale, across, gain.bottom)
-    mul_monotonic(across, anchor.high * scale, gain.bottom)
     quotient_is_near(
       anchor.low * gain.bottom,
       anchor.high * gain.bottom,
@@ -229,10 +214,6 @@ proof fn offset_is_near(
     allowance,
   )
 
-  product_grows(anchor.low * scale, real.anchor.ohms, reference.low * scale, real.reference)
-  product_grows(real.anchor.ohms, anchor.high * scale, real.reference, reference.high * scale)
-  mul_monotonic(arm.low * scale, real.offset.ohms(), scale)
-  mul_monotonic(real.offset.ohms(), arm.high * scale, scale)
   quotient_is_near(
     anchor.low * reference.low,
     anchor.high * reference.high,
@@ -278,15 +259,11 @@ pub proof fn fixed_stage_works(
   spec anchor = build.anchor.range()
   spec arm = build.gain.fixed.range()
   spec legs = leg_in(stage, anchor, around)
-  network_is_in_range(real.anchor, build.anchor, scale)
   network_is_in_range(real.gain.fixed, build.gain.fixed, scale)
   leg_is_in_range(stage, anchor, around, real, socket)
   prove is_allowed(stage, build, around.source, legs)
   prove input.low == arm.low + legs.least and input.high == arm.high + legs.most
-  if stage.impedance is some(wanted) {
-    mul_monotonic(wanted.low, input.low, scale)
-    mul_monotonic(input.high, wanted.high, scale)
-  }
+  if stage.impedance is some(wanted) { mul_monotonic(wanted.low, input.low, scale) }
 
   if stage.fixed is some(allowance) {
     gain_is_near(
@@ -302,7 +279,6 @@ pub proof fn fixed_stage_works(
       scale,
     )
     if (stage.offset(), build.offset) is (some(offset), some(other)) {
-      network_is_in_range(real.offset.fixed, other.fixed, scale)
       part_is_in_range(real.reference, offset.reference, scale)
       offset_is_near(
         offset,
@@ -329,7 +305,6 @@ pub proof fn gain_holds(stage: Stage, across: Range, feed: Range, x: Int, y: Int
     divider_stays_below(across.high, feed.low + across.high, across.high, feed.low, x, y, scale)
   } else {
     quotient_holds(across, feed, x, y, scale)
-    prove frac(x, y).negated() == frac(-x, y)
   }
 }
 
@@ -373,7 +348,6 @@ pub proof fn transfer_holds(
 
   spec scale = socket.scale
   spec feed = socket.source + real.gain.fixed.ohms
-  network_is_in_range(real.anchor, build.anchor, scale)
   network_is_in_range(real.gain.fixed, build.gain.fixed, scale)
   leg_is_in_range(stage, build.anchor.range(), around, real, socket)
   spec anchor = build.anchor.range()
@@ -419,16 +393,6 @@ pub proof fn lenient_leg_allows(stage: Stage, build: Build, source: Range, leg: 
     spec gain = stage.gain
     spec bottom = gain.bottom * 1_000_000
     spec low = source.low + arm.low
-    spec high = source.high + arm.high
-    divider_stays_above(
-      gain.top * (1_000_000 - allowance),
-      bottom,
-      leg.least,
-      high,
-      lenient.least,
-      high,
-      1,
-    )
     divider_stays_below(
       gain.top * (1_000_000 + allowance),
       bottom,
@@ -462,20 +426,10 @@ pub proof fn leg_is_lenient(
   claim lenient_leg(stage, anchor, bounds).most
     <= leg_in(stage, anchor, Surroundings { source, load }).most
 
-  // Both ranges hold the pair of the anchor's low end and the load's.
-  spec own = in_parallel(anchor, load)
-  spec sum = anchor.low + load.low
   parallel_is_between(anchor, load, anchor.low, load.low)
-  if bounds is some(range) {
-    spec loose = in_parallel(anchor, range)
-    prove anchor.holds(anchor.low) and range.holds(load.low)
-    parallel_is_between(anchor, range, anchor.low, load.low)
-    prove loose.low * sum <= anchor.low * load.low <= loose.high * sum
-    products_compare(own.low, loose.high, sum)
-    products_compare(loose.low, own.high, sum)
-  } else {
-    products_compare(own.low, anchor.low, sum)
-  }
+
+  // Both legs' ranges hold the pair of the anchor's low end and the load's.
+  if bounds is some(range) { parallel_is_between(anchor, range, anchor.low, load.low) }
 }
 
 // What's known of the input of a stage that passes.
@@ -489,6 +443,5 @@ pub proof fn input_is_bounded(stage: Stage, build: Build, around: Surroundings, 
   if stage.kind is :divider and around.load is some(load) {
     spec anchor = build.anchor.range()
     prove (in_parallel(anchor, load).high - 1) * (anchor.high + load.high) < anchor.high * load.high
-    products_compare(anchor.high, in_parallel(anchor, load).high - 1, anchor.high + load.high)
   }
 }

@@ -64,7 +64,6 @@ proof fn rounded_holds(span: Span, ratio: Ratio, top: Int, bottom: Int) {
   prove bottom > 0
   mul_monotonic(ratio.times.low * over, span.low.value() * ratio.over, bottom)
   mul_monotonic(span.low.value() * bottom, top * over, ratio.over)
-  mul_monotonic(span.high.value() * ratio.over, ratio.times.high * over, bottom)
   mul_monotonic(top * over, span.high.value() * bottom, ratio.over)
 }
 
@@ -79,8 +78,6 @@ pub proof fn gain_ratio_holds(group: Group, stage: Stage, ratio: Ratio, real: Re
   spec others = real.value(real.drive.gain).times(real.value(real.rest.gain))
   spec worked = others.times(real.value(real.goal.gain).inverse()).times(frac(polarity(stage), 1))
   prove span.holds(worked)
-  prove real.goal.gain != 0
-  prove real.own.gain != 0
   equal_holds(span, worked, frac(real.scale, polarity(stage) * real.own.gain))
   rounded_holds(span, ratio, real.scale, polarity(stage) * real.own.gain)
 }
@@ -142,10 +139,6 @@ proof fn shift_is_taken_back(stage: Stage, real: RealStage, socket: Socket, next
   spec feed = real.drive.ohms + real.gain.ohms()
   if stage.kind is :amplifier(some(offset)) {
     spec current = offset.shift.sign() * real.reference
-    prove next.gain * step * real.offset.ohms() == current * real.anchor.ohms * socket.scale
-    prove real.anchor.ohms
-        * (real.drive.gain * step * real.offset.ohms() + current * feed * socket.scale)
-      == 0
     prove real.drive.gain * step * real.offset.ohms() + current * feed * socket.scale == 0
   } else {
     prove next.gain != 0
@@ -174,9 +167,7 @@ pub proof fn drive_goes_through(
   spec feeds = in_series(drive.ohms, build.gain.fixed.range())
   spec feed = real.drive.ohms + real.gain.ohms()
   spec gain = frac(real.drive.gain, scale)
-  network_is_in_range(real.anchor, build.anchor, scale)
   network_is_in_range(real.gain.fixed, build.gain.fixed, scale)
-  prove feeds.low > 0 and feeds.holds_scaled(feed, scale) and has_offset(real, stage, build, scale)
   gain_holds(stage, build.anchor.range(), feeds, real.anchor.ohms, feed, scale)
   shift_holds(stage, build, feeds, real, feed, scale)
   equal_holds(
@@ -311,7 +302,6 @@ pub proof fn outflow_goes_past(
 
   spec scale = place.scale
   prove later.gain * (output - own.shift) * scale == earlier.gain * input * scale
-  prove later.gain * output == earlier.gain * input + own.shift * later.gain
   if after is :so_far(band) {
     spec worked = frac(earlier.gain * input, scale * scale)
       .plus(frac(own.shift, scale).times(frac(later.gain, scale)))

@@ -227,8 +227,6 @@ proof fn lead_build_is_offered(search: Search, request: Request, plan: Plan) {
   } else {
     trimmed_input_is_wanted(chain, plan.builds, plan.calibrations, next)
   }
-
-  prove chain.may_load(request.index, request.lead.first(), load)
 }
 
 proof fn lead_drives(search: Search, plan: Plan) {
@@ -247,8 +245,6 @@ proof fn lead_drives(search: Search, plan: Plan) {
   } by {
     fixed_build_passes(chain, plan.builds, plan.calibrations, index)
   }
-
-  prove search.workshop.chain.has_lead_inputs(lead, inputs)
 }
 
 // The request has the surroundings that the plan's stage was calibrated in.
@@ -290,7 +286,6 @@ proof fn next_build_is_offered(search: Search, partial: Partial, request: Reques
       prove search.workshop.can_fix(request, build, request.around.load)
     } else {
       if not request.lead.is_empty() { lead_drives(search, plan) }
-      prove search.workshop.can_trim(request, build)
     }
   }
 }
@@ -347,8 +342,6 @@ proof fn listed_build_is_alike(catalog: Catalog, build: Build) {
   claim ohms_of(listed_build(catalog, build)) == ohms_of(build)
 
   listed_network_is_alike(catalog, build.anchor)
-  listed_network_is_alike(catalog, build.gain.fixed)
-  if build.offset is some(arm) { listed_network_is_alike(catalog, arm.fixed) }
 }
 
 proof fn listed_build_trims(

@@ -156,7 +156,6 @@ proof fn due_build_is_allowed(
   spec anchor = build.anchor.range()
   spec source = request.around.source
   spec leg = leg_in(stage, anchor, Surroundings { source, load })
-  prove is_allowed(stage, build, source, leg)
   if loads is :possible and load is some(ohms) {
     spec bounds = workshop.chain.load_bounds(request.index, request.lead.first())
     leg_is_lenient(stage, anchor, bounds, source, ohms)

@@ -33,16 +33,11 @@ pub spec fn is_at_most(top: Int, over: Int, value: Exact) -> Bool {
 pub proof fn equal_is_above(top: Int, over: Int, x: Exact, y: Exact) {
   require is_at_most(top, over, x), y.bottom > 0, x.equals(y)
   claim is_at_most(top, over, y)
-
-  mul_monotonic(top * x.bottom, x.top * over, y.bottom)
 }
 
 pub proof fn sum_is_above(a: Int, a_over: Int, b: Int, b_over: Int, x: Exact, y: Exact) {
   require is_at_most(a, a_over, x), is_at_most(b, b_over, y)
   claim is_at_most(a * b_over + b * a_over, a_over * b_over, x.plus(y))
-
-  mul_monotonic(a * x.bottom, x.top * a_over, b_over * y.bottom)
-  mul_monotonic(b * y.bottom, y.top * b_over, a_over * x.bottom)
 }
 
 proof fn product_is_above(a: Int, a_over: Int, factor: Int, over: Int, x: Exact, y: Exact) {
@@ -51,14 +46,12 @@ proof fn product_is_above(a: Int, a_over: Int, factor: Int, over: Int, x: Exact,
   claim is_at_most(a * factor, a_over * over, x.times(y))
 
   mul_monotonic(a * x.bottom, x.top * a_over, y.top * over)
-  mul_monotonic(factor * y.bottom * a, y.top * over * a, x.bottom)
 }
 
 pub proof fn equal_holds(span: Span, x: Exact, y: Exact) {
   require span.holds(x), x.equals(y)
   claim span.holds(y)
 
-  equal_is_above(span.low.value(), span.over.value(), x.upright(), y.upright())
   equal_is_above(
     -span.high.value(),
     span.over.value(),
@@ -143,8 +136,6 @@ proof fn inverse_holds(span: Span, inverse: Span, x: Exact) {
   spec low = span.low.value()
   spec high = span.high.value()
   spec over = span.over.value()
-  prove low <= high
-  prove if low > 0 { p.top > 0 } else { p.top < 0 }
   mul_monotonic(low * p.bottom, p.top * over, high.abs())
   mul_monotonic(p.top * over, high * p.bottom, low.abs())
 }
@@ -153,17 +144,11 @@ proof fn inverse_holds(span: Span, inverse: Span, x: Exact) {
 proof fn quotient_is_above(top: Int, bottom: Int, x: Int, y: Int, scale: Int) {
   require scale > 0, 0 <= top * scale <= x, 0 < y <= bottom * scale
   claim top * y <= x * bottom
-
-  mul_monotonic(y, bottom * scale, top)
-  mul_monotonic(top * scale, x, bottom)
 }
 
 proof fn quotient_is_below(top: Int, bottom: Int, x: Int, y: Int, scale: Int) {
   require scale > 0, 0 <= x <= top * scale, 0 < bottom * scale <= y
   claim x * bottom <= top * y
-
-  mul_monotonic(bottom * scale, y, top)
-  mul_monotonic(x, top * scale, bottom)
 }
 
 pub proof fn quotient_holds(top: Range, bottom: Range, x: Int, y: Int, scale: Int) {

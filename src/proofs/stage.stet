@@ -119,8 +119,6 @@ proof fn ratio_is_in_range(
   claim to.low * scale * bottom <= value * top <= to.high * scale * bottom
 
   mul_monotonic(to.low * ratio.over, from.low * ratio.times.low, scale * bottom)
-  mul_monotonic(from.high * ratio.times.high, to.high * ratio.over, scale * bottom)
-  product_grows(from.low * scale, value, ratio.times.low * bottom, top * ratio.over)
   product_grows(value, from.high * scale, top * ratio.over, ratio.times.high * bottom)
 }
 
@@ -226,12 +224,7 @@ proof fn arm_reaches(need: Need, arm: Arm, circuit: RealNeed, real: RealArm, sca
   require arm.trimmer is some(trimmer) and need.is_reached(arm.fixed.range(), trimmer.track.range())
   claim circuit.surplus(real, 0) >= 0 and circuit.surplus(real, real.track) <= 0
 
-  spec fixed = arm.fixed.range()
   network_is_in_range(real.fixed, arm.fixed, scale)
-  if arm.trimmer is some(trimmer) {
-    part_is_in_range(real.track, trimmer.track, scale)
-    mul_monotonic(need.high(), fixed.low + trimmer.track.range().low, scale)
-  }
 }
 
 proof fn slip_is_bounded(arm: Arm, precision: Precision, real: RealArm, scale: Int) {
@@ -242,7 +235,6 @@ proof fn slip_is_bounded(arm: Arm, precision: Precision, real: RealArm, scale: I
   if arm.trimmer is some(trimmer) {
     spec track = trimmer.track.range()
     part_is_in_range(real.track, trimmer.track, scale)
-    mul_monotonic(real.track, track.high * scale, precision)
     mul_monotonic(track.high * precision, slip(trimmer, precision) * trimmer.travel, scale)
   }
 }
@@ -313,11 +305,6 @@ pub spec fn has_slips(real: RealStage, stage: Stage, slips: Slips, socket: Socke
 proof fn slip_admits(limit: Slip, moved: Exact, scale: Int) {
   require scale > 0, bounds(limit, moved, scale)
   claim admits(limit, moved)
-
-  mul_monotonic(limit.path * scale, moved.top, limit.off_by)
-  mul_monotonic(moved.bottom, moved.top + limit.off_by * scale, limit.path)
-  mul_monotonic(moved.top - limit.off_by * scale, moved.bottom, limit.path)
-  mul_monotonic(limit.off_by + 1, limit.path, scale)
 }
 
 // On target, the drive, the stage and the rest of the group together have the goal's gain.
@@ -326,13 +313,6 @@ proof fn aim_meets_goal(stage: Stage, real: RealStage, goal: RealTransfer, socke
   require real.gain_surplus(stage, socket, real.gain.aim) == 0
   claim real.drive.gain * (polarity(stage) * real.across_output(stage)) * real.rest.gain
     == moves_of(real).gain.top * goal.gain * socket.scale
-
-  spec aimed = moves_of(real).gain.top
-  spec across = polarity(stage) * real.across_output(stage)
-  prove across * socket.scale == aimed * real.own.gain
-  prove (real.drive.gain * across * real.rest.gain - aimed * goal.gain * socket.scale)
-      * socket.scale
-    == 0
 }
 
 proof fn offsets_are_made_up(stage: Stage, real: RealStage, goal: RealTransfer, socket: Socket) {
@@ -341,13 +321,9 @@ proof fn offsets_are_made_up(stage: Stage, real: RealStage, goal: RealTransfer, 
   claim group_of(real, goal, socket.scale).is_made_up(moves_of(real).gain)
 
   spec moved = moves_of(real).gain
-  aim_meets_goal(stage, real, goal, socket)
-  prove real.passed * moved.bottom * socket.scale
-    == real.drive.gain * real.drive.shift * (polarity(stage) * real.across_output(stage))
   prove (real.passed * real.rest.gain * moved.bottom - moved.top * goal.gain * real.drive.shift)
       * socket.scale
     == 0
-  prove real.passed * real.rest.gain * moved.bottom == moved.top * goal.gain * real.drive.shift
 }
 
 proof fn gain_works(
@@ -474,8 +450,6 @@ pub proof fn stage_follows(
   spec scale = socket.scale
   spec gain = stage.gain
   spec moves = moves_of(real)
-  prove polarity(stage) * real.own.gain * gain.bottom == gain.top * scale
-  prove (real.across_output(stage) * gain.bottom - moves.gain.top * gain.top) * scale == 0
   prove real.across_output(stage) * gain.bottom == moves.gain.top * gain.top
   slip_allows(
     slips.gain,
@@ -486,7 +460,6 @@ pub proof fn stage_follows(
     scale,
   )
   if stage.kind is :amplifier(some(offset)) {
-    offset_follows(stage, slips, real, socket, input, output)
     slip_allows(
       slips.offset,
       moves.offset.top,
@@ -530,8 +503,5 @@ pub proof fn group_follows(
     real.rest.gain * output.signal * moved.bottom
       - moved.top * goal.gain * (start + real.drive.shift)
   ) * socket.scale == 0
-  if stage.offset() is not none {
-    offset_follows(stage, slips, real, socket, input, output)
-    slip_admits(slips.offset, moves_of(real).offset, socket.scale)
-  }
+  if stage.offset() is not none { offset_follows(stage, slips, real, socket, input, output) }
 }
