@@ -50,8 +50,8 @@ The signal goes through the stages in the order that they're written. A stage ma
 Without it a fixed stage has `10k..1M`, and the search doesn't care how low or high a trimmed
 stage's is.
 
-A fixed stage's percentage is its *allowance*, from 0% to 50%. On every calibrated board, its own gain
-under its real load, and any offset, have to be within that share of their targets. The parts'
+A fixed stage's percentage is its *allowance*, from 0% to 50%. On every calibrated board, its own
+gain under its real load, and any offset, have to be within that share of their targets. The parts'
 tolerances count against it, so an inverter of two 1% resistors needs a little over 2%.
 
 ## The circuits
@@ -68,10 +68,10 @@ Each of these is one resistor, two in series (`+`) or two in parallel (`||`). Un
 fixed, the top, input and offset also have a trimmer in series, wired as a variable resistor.
 
 ## Calibrating
-A trimmed stage and the fixed stages after it, up to the next trimmed one, are a *group*. Fixed stages
-at the start of the chain join the first group. A group is calibrated as one stage, for the gain and
-offset that its stages' targets give together, so its trimmers make up for its fixed stages. The size
-of that gain has to be from 0.0001 to 10000, like a stage's.
+A trimmed stage and the fixed stages after it, up to the next trimmed one, are a *group*. Fixed
+stages at the start of the chain join the first group. A group is calibrated as one stage, for the
+gain and offset that its stages' targets give together, so its trimmers make up for its fixed
+stages. The size of that gain has to be from 0.0001 to 10000, like a stage's.
 
 With the whole chain connected, go down the table of trimmers, which has the last group first. A row
 such as `gain 1.2 (pad to restore)` names the group's first and last stages, and a row with no names
@@ -85,27 +85,27 @@ is for its stage alone. examples/module.txt has one group of three stages.
 
 An amplifier may clip until its group and the ones before it are set, so keep the signal small.
 
-The pitch error is what's left when every trimmer is off by `precision` in the worst direction, on the
-worst board, at the worst input. A group has an offset trimmer only if its trimmed stage has an
-offset. Otherwise the error of its fixed offsets stays, and counts too, as does every error in a chain
-with no trimmed stage. That's far more than a slip: 1% of a 2V offset is 24 cents.
+The pitch error is what's left when every trimmer is off by `precision` in the worst direction, on
+the worst board, at the worst input. A group has an offset trimmer only if its trimmed stage has an
+offset. Otherwise the error of its fixed offsets stays, and counts too, as does every error in a
+chain with no trimmed stage. That's far more than a slip: 1% of a 2V offset is 24 cents.
 
 ## The search
 It looks for the least pitch error, but uses a second resistor only where that saves 0.05 cents,
 which `--pair-cost CENTS` changes. It stops after about a second, and says so if a better design may
-exist. `--effort 10` searches ten times as long. It always tries once to build the whole chain, which
-can add up to about a second for each stage. The time and memory that it takes to list every pair
-grow with the square of the number of values.
+exist. `--effort 10` searches ten times as long. It always tries once to build the whole chain,
+which can add up to about a second for each stage. The time and memory that it takes to list every
+pair grow with the square of the number of values.
 
 It compares designs by adding up what each trimmer's slip can do alone, at each end of the input.
-That leaves out what one slip does to another, so with coarse trimmers, a design that's tens of cents
-out may be a little worse than the best: under 1% in the projects tried. The printed error leaves
-nothing out.
+That leaves out what one slip does to another, so with coarse trimmers, a design that's tens of
+cents out may be a little worse than the best: under 1% in the projects tried. The printed error
+leaves nothing out.
 
-With fixed stages it compares whole designs by their printed error, and skips one only if those slips,
-its pairs and its fixed offsets already cost too much. A large drawer has too many ways to build a
-fixed stage to try them all, so it tries the most promising, and usually says that it stopped early.
-For the same reason, it often gives up on a large drawer where no design exists.
+With fixed stages it compares whole designs by their printed error, and skips one only if those
+slips, its pairs and its fixed offsets already cost too much. A large drawer has too many ways to
+build a fixed stage to try them all, so it tries the most promising, and usually says that it
+stopped early. For the same reason, it often gives up on a large drawer where no design exists.
 
 ## How sure it is
 The proofs are about a real board, which src/circuit.stet describes by Ohm's law. Each part, the
@@ -131,24 +131,24 @@ parallel resistors and trimmers from the drawer passes. A search that gave up is
 way.
 
 **Where the proofs stop:**
-- They start from the project as it was read. Reading the file, which gives a fixed stage its default
-  impedance range, is only tested.
-- They end at the design's figures, apart from the pitch error's line. Writing the rest of the report
-  is only tested, and it rounds swings and impedances to the nearest place shown.
+- They start from the project as it was read. Reading the file, which gives a fixed stage its
+  default impedance range, is only tested.
+- They end at the design's figures, apart from the pitch error's line. Writing the rest of the
+  report is only tested, and it rounds swings and impedances to the nearest place shown.
 - "Passes" means the program's own check, which takes the worst end of each range and rounds
   resistances outward. It also lets a trimmer slip past its end stop. So it may refuse a design that
   would only just work. That it's no stricter than it needs to be, and that the pitch error isn't
   overstated, are only tested. Those tests use a model of a bench, which calibrates and plays one or
-  two stages at every tolerance corner. With fixed stages it does two to four, and there the check can
-  be stricter than any board, when one resistor's tolerance is in two ranges. In the chains tried, it
-  overstates about one pitch error in twenty by more than 2%.
+  two stages at every tolerance corner. With fixed stages it does two to four, and there the check
+  can be stricter than any board, when one resistor's tolerance is in two ranges. In the chains
+  tried, it overstates about one pitch error in twenty by more than 2%.
 - With fixed stages, the check also refuses a chain whose targets and allowances alone show that an
   amplifier must clip. That such a chain really does clip is only tested.
 - They're about runs that end with an answer. That the program doesn't crash is only tested, at the
   ends of every input range.
 
 **Only tested,** besides those: that the design is the best one (against trying every design, on
-small drawers with multi-turn trimmers), the time that the search takes, the reason that's given when
-none passes, and the trimmer positions.
+small drawers with multi-turn trimmers), the time that the search takes, the reason that's given
+when none passes, and the trimmer positions.
 
 **Checked on every run:** the search's design goes through the full check again before it's printed.

@@ -1,4 +1,4 @@
-# The oscillator's pitch path with one scale trimmer and one tune trimmer. The rest is plain resistors.
+# The same pitch path as oscillator.txt, with one scale trimmer and one tune trimmer.
 boards 5
 supply -12V 12V
 headroom 1.5V
