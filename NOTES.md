@@ -15,6 +15,7 @@ None.
    left `precision` off. A fixed stage that I give none has 10k to 1M.
 7. If a design passes, every fixed stage is within its allowance on every calibrated board, even with
    the trimmers left `precision` off.
+8. If I give an `accuracy`, no design is printed whose worst pitch error, as printed, is over it.
 
 ## Other rules
 - A stage that isn't fixed has its own gain trimmer, and another for any offset. No trimmer is used
@@ -28,7 +29,10 @@ None.
   line. A chain with no trimmed stage has no group, so its whole gain has no limit.
 - A trimmer's share of the pitch error comes from leaving it a few degrees off, since a perfect hand
   would leave none.
-- No pitch error is too large to pass. It's printed for the builder to judge.
+- Without an `accuracy`, no pitch error is too large to pass. It's printed for the builder to judge.
+- The accuracy is given as the reason only if some design passes every other check. Otherwise the
+  reason is the one that the file would get without that line.
+- If the design that's found without the `accuracy` line meets it, that same design is printed.
 - Clipping is judged on calibrated boards only. A board may clip at the printed start positions, and
   then has to be set with a smaller input.
 - Rule 5 is about the program's own check, so a design that would only just work may not count. The
@@ -51,4 +55,4 @@ None.
   to 50%, voltages within 1000V, 0.1 to 1000 turns and 64 stages. The size of a gain, and of an offset
   over its reference, is from 0.0001 to 10000.
 - A number is refused, and not rounded, if it's finer than a micro-ohm, a microvolt, 0.0001%, a
-  thousandth of a turn or nine places of gain.
+  thousandth of a turn, a hundredth of a cent or nine places of gain. Zeros at its end count.
