@@ -8,8 +8,17 @@ import ./fraction { Fraction }
 import ./parts { Part }
 import ./stage { Build }
 
+// The largest pitch error that passes, in hundredths of a cent.
+pub type Accuracy = Int where 0 <= it <= 120_000
+
 // All that the builder describes.
-pub data Project { chain: Chain, drawer: Drawer, boards: Boards = 1 }
+pub data Project { chain: Chain, drawer: Drawer, boards: Boards = 1, accuracy: Accuracy? = none }
+
+// Whether a pitch error, once it's rounded up to be printed, is within any accuracy.
+pub fn Project.accepts(self, cents: Fraction) -> Bool {
+  accuracy = @accuracy else return true
+  Fraction { top: cents.top.mul_int(100), bottom: cents.bottom }.compare(accuracy) <= 0
+}
 
 pub type Design {
   pub readonly builds: List<Build>,
@@ -20,7 +29,7 @@ pub type Design {
 }
 
 // Returns none unless the drawer covers the run, every trimmer reaches its target, every fixed
-// stage is within its allowance and no amplifier clips.
+// stage is within its allowance, no amplifier clips and the pitch error is within any accuracy.
 pub fn judge(project: Project, builds: [Build]) -> Design? {
   require builds.size == project.chain.stages.size
   claim if result is some(design) {
@@ -83,7 +92,10 @@ pub fn judge(project: Project, builds: [Build]) -> Design? {
   swings = try chain.clear_swings(calibrations)
   if chain.has_fixed() and chain.bound_to_clip() is not none { return none }
 
-  Design { builds, calibrations, swings, worst_cents: chain.worst_cents(calibrations), parts_list }
+  worst_cents = chain.worst_cents(calibrations)
+  if not project.accepts(worst_cents) { return none }
+
+  Design { builds, calibrations, swings, worst_cents, parts_list }
 }
 
 fn parts_of(builds: [Build]) -> List<Part> {
@@ -103,6 +115,9 @@ pub spec fn Project.passes(self, builds: [Build], calibrations: [Calibration]) -
     and @chain.is_calibrated(builds, calibrations)
     and @chain.is_clear(calibrations)
     and (not @chain.has_fixed() or @chain.bound_to_clip() is none)
+    and if @accuracy is some(accuracy) {
+      @chain.worst_cents(calibrations).hundredths_up() <= accuracy
+    }
 }
 
 // The drawer has a part for every place on every board.

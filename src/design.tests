@@ -1,3 +1,4 @@
+import big { Integer }
 import ./samples { amplifier, arm, chain_of, ohms, single, trimmer }
 
 const inverter = Build { anchor: single(100_000), gain: arm(97_600, 5000) }
@@ -30,4 +31,18 @@ test "a design fails if a slipped trimmer would make it clip" {
   expect judge(project, [inverter, inverter]) is not none
   project.chain.limits.high = 5_000_200
   expect judge(project, [inverter, inverter]) is none
+}
+
+test "a design fails if its printed pitch error is over the accuracy" {
+  design = judge(two_inverters(), [inverter, inverter]) else panic("it passes")
+  expect design.worst_cents.text_rounded_up() == "0.38"
+  expect judge(Project { ..two_inverters(), accuracy: 38 }, [inverter, inverter]) is not none
+  expect judge(Project { ..two_inverters(), accuracy: 37 }, [inverter, inverter]) is none
+}
+
+test "an error that's exactly the accuracy passes, and the least bit more doesn't" {
+  project = Project { ..two_inverters(), accuracy: 7 }
+  bottom = Integer.from_int(1_000_000_000_000_000_000)
+  expect project.accepts(Fraction { top: Integer.from_int(70_000_000_000_000_000), bottom })
+  expect not project.accepts(Fraction { top: Integer.from_int(70_000_000_000_000_001), bottom })
 }
