@@ -68,9 +68,9 @@ fn run(options: Options) {
       exit: :impossible,
       message: "no design passes: {report.obstacle_text(project, obstacle)}",
     }
-    :gave_up => fail Failure {
+    :gave_up(closest) => fail Failure {
       exit: :gave_up,
-      message: "the search gave up without a design, but a higher --effort may find one",
+      message: report.gave_up_text(project, closest),
     }
   }
 }

@@ -226,7 +226,7 @@ test "the ends of every range get an answer, and nothing overflows" {
         expect report.design_text(project, design).contains("Worst pitch error")
       }
       :impossible(obstacle) => expect not report.obstacle_text(project, obstacle).is_empty()
-      :gave_up => {}
+      :gave_up(_) => {}
     }
   }
 

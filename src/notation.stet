@@ -62,6 +62,11 @@ pub fn ohms_text(micro_ohms: Size) -> Text {
 
 pub fn tolerance_text(tolerance: Tolerance) -> Text { "{scaled_text(tolerance, 4)}%" }
 
+// With two places, like a pitch error.
+pub fn cents_text(hundredths: Size) -> Text {
+  "{hundredths / 100}.{(hundredths % 100).zero_pad(2)}"
+}
+
 // Rounds to at most this many places.
 pub fn number_text(value: F64, places: Int) -> Text {
   text = trimmed(value.to_fixed(places))

@@ -3,9 +3,9 @@ import unicode
 import ./band { Volts }
 import ./chain { Chain }
 import ./design { Design, Project }
-import ./fraction { two_places }
+import ./fraction { Fraction, two_places }
 import ./nominal
-import ./notation { number_text, ohms_text, tolerance_text }
+import ./notation { cents_text, number_text, ohms_text, tolerance_text }
 import ./parts { Arm, Network, Part, Trimmer }
 import ./search { Obstacle }
 import ./stage { Stage }
@@ -57,7 +57,19 @@ pub fn obstacle_text(project: Project, obstacle: Obstacle) -> Text {
         + " could clip"
         + if has_trimmers(chain.stages) { slipped } else { "" }
     }
+    :out_of_tune(closest) => miss_text(project, closest)
   }
+}
+
+pub fn gave_up_text(project: Project, closest: Fraction?) -> Text {
+  "the search gave up without a design, but a higher --effort may find one"
+    + if closest is some(cents) { ": {miss_text(project, cents)}" } else { "" }
+}
+
+fn miss_text(project: Project, closest: Fraction) -> Text {
+  accuracy = project.accuracy else panic("only an accuracy can be missed")
+  "the least pitch error that was found is {closest.text_rounded_up()} cents, "
+    + "which is over the accuracy of {cents_text(accuracy)} cents"
 }
 
 // What the stage at `index` couldn't do. The search doesn't say which condition `stages` couldn't

@@ -1,3 +1,4 @@
+import big { Integer }
 import random
 import ./design { judge }
 import ./samples { amplifier, arm, chain_of, divider, drawer_of, ohm, ohms, single, trimmer }
@@ -69,6 +70,16 @@ test "each obstacle is explained" {
   expect obstacle_text(project, :out_of_reach(0)).contains("for 2 boards let amplifier reach")
   expect obstacle_text(project, :no_combination(0)).contains("that are left let amplifier reach")
   expect obstacle_text(project, :clips_when_slipped).contains("5 degrees off")
+}
+
+test "an accuracy that's missed is given with the error that was found" {
+  chain = chain_of([amplifier(1, 1)])
+  project = Project { chain, drawer: drawer_of([], [], 0), accuracy: 5 }
+  closest = Fraction { top: Integer.from_int(4), bottom: Integer.from_int(3) }
+  miss =
+    "the least pitch error that was found is 1.34 cents, which is over the accuracy of 0.05 cents"
+  expect obstacle_text(project, :out_of_tune(closest)) == miss
+  expect gave_up_text(project, closest) == "{gave_up_text(project, none)}: {miss}"
 }
 
 const thorough = Tuning { pair_cost: 0.05, max_steps: 1_000_000_000 }

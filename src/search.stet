@@ -6,6 +6,9 @@
 // makes passes that allow more and more detours, where taking a stage's second candidate is one
 // detour and its third is two. It ends when a pass has left out nothing that could win, or when it
 // has used up its steps.
+//
+// A design that misses the accuracy still shows what to skip, so the first search leaves that out.
+// Only if its design misses is there another.
 part proofs/search
 
 import ./band { Volts }
@@ -14,6 +17,7 @@ import ./chain { Calibration, Chain, lead_ohms, slips_only_widen }
 import ./design { Design, Project, board_uses, judge }
 import ./ends { Ends, both }
 import ./fixed { Ohms, input_is_bounded, ohms_of }
+import ./fraction { Fraction }
 import ./parts { Arm, Network, Part }
 import ./shortlist { Candidate, Drift, Lean, Request, Shortlist, Workshop, lists, misses }
 import ./stage { Build, Stage, Surroundings, Trims, input_is_wanted }
@@ -35,7 +39,10 @@ const shortlist_steps = 50_000_000
 
 pub data Tuning { pair_cost: F64, max_steps: Int }
 
-pub type Outcome = found(design: Design, is_best: Bool) | impossible(Obstacle) | gave_up
+pub type Outcome =
+  | found(design: Design, is_best: Bool)
+  | impossible(Obstacle)
+  | gave_up(closest: Fraction?)  // The least error of any design that missed only the accuracy.
 
 // Why no design exists. A stage is given by its index.
 pub type Obstacle =
@@ -45,6 +52,7 @@ pub type Obstacle =
   | out_of_reach(stage: Int)
   | no_combination(stage: Int)
   | clips_when_slipped
+  | out_of_tune(closest: Fraction)
 
 // The stages from `index` on are built, and those before it are still to be chosen, apart from the
 // last stages of the lead, which are in `lead`.
@@ -87,35 +95,46 @@ pub fn pick(project: Project, tuning: Tuning) -> Outcome {
   allowance = Allowance(project.drawer, project.boards)
   if plain_obstacle(project, allowance) is some(obstacle) { return :impossible(obstacle) }
 
-  chain = project.chain
-  workshop = Workshop(chain, Catalog(allowance), tuning.pair_cost)
-  start = Partial {
-    index: chain.stages.size,
-    builds: [],
-    calibrations: [],
-    allowance,
-    cost: Ends {},
-  }
+  lenient = Project { ..project, accuracy: none }
+  workshop = Workshop(project.chain, Catalog(allowance), tuning.pair_cost)
+  var search = Search(lenient, workshop, tuning.max_steps)
+  outcome = search.run(allowance)
+  :found(design, _) = outcome else return outcome
+  if project.accepts(design.worst_cents) { return outcome }
 
-  var search = Search { project, workshop, max_steps: tuning.max_steps, furthest: start.index }
+  var strict = Search(project, workshop, tuning.max_steps)
+  match strict.run(allowance) {
+    :found(accurate, is_best) => :found(accurate, is_best)
+    :impossible(_) => :impossible(:out_of_tune(design.worst_cents))
+    :gave_up(_) => :gave_up(design.worst_cents)
+  }
+}
+
+fn Search.new(project: Project, workshop: Workshop, max_steps: Int) -> Search {
+  Search { project, workshop, max_steps, furthest: project.chain.stages.size }
+}
+
+fn Search.run(edit self, allowance: Allowance) -> Outcome {
+  size = @project.chain.stages.size
+  start = Partial { index: size, builds: [], calibrations: [], allowance, cost: Ends {} }
   prove every builds: List<Build>, calibrations: List<Calibration> {
-    if project.passes(builds, calibrations) { search.can_finish(start) }
+    if @project.passes(builds, calibrations) { @can_finish(start) }
   } by {
-    passing_design_is_in_catalog(search, start, builds, calibrations)
+    passing_design_is_in_catalog(self, start, builds, calibrations)
   }
 
-  for index in 0..chain.stages.size {
-    floor = search.floor_of(index, allowance) else return :impossible(:out_of_reach(index))
-    search.floors.push(floor)
+  for index in 0..size {
+    floor = @floor_of(index, allowance) else return :impossible(:out_of_reach(index))
+    @floors.push(floor)
   }
 
   var detours = 0
   loop {
-    search.has_left_out = false
-    search.extend(start, detours)
-    if not search.has_left_out or search.steps >= tuning.max_steps { return search.outcome() }
+    @has_left_out = false
+    @extend(start, detours)
+    if not @has_left_out or @steps >= @max_steps { return @outcome() }
     detours += 1 + detours / 2
-    if search.best is none and search.furthest == 0 and search.lean < 3 { search.lean += 1 }
+    if @best is none and @furthest == 0 and @lean < 3 { @lean += 1 }
   }
 }
 
@@ -405,8 +424,13 @@ fn Search.consider(edit self, whole: Partial) {
   if @project.chain.clips(whole.calibrations) { return }
   cost = @cost_of(whole)
   if has_fixed and misses(cost, @ceiling) { return }
-  @best =
-    judge(@project, whole.builds) else panic("it's in stock, in reach and clear of the supply")
+  if @project.accuracy is not none {
+    @steps += 2 * @fraction_steps()
+    if not @project.accepts(@project.chain.worst_cents(whole.calibrations)) { return }
+  }
+
+  @best = judge(@project, whole.builds)
+    else panic("it's in stock, in reach, clear of the supply and in tune")
   @ceiling = cost - least_improvement
 }
 
@@ -419,7 +443,7 @@ fn Search.cost_of(self, whole: Partial) -> F64 {
 
 fn Search.outcome(self) -> Outcome {
   if @best is some(design) { return :found(design, not @has_left_out) }
-  if @has_left_out { return :gave_up }
+  if @has_left_out { return :gave_up(none) }
   if @furthest == 0 { return :impossible(:clips_when_slipped) }
 
   index = @next_stage(@furthest)

@@ -99,7 +99,32 @@ test "a stage gives up its best trimmer to one that needs it more" {
 }
 
 test "a search that runs out of steps doesn't say that no design exists" {
-  expect pick(contested(), hasty) is :gave_up
+  expect pick(contested(), hasty) is :gave_up(none)
+}
+
+// Single resistors need the coarse trimmer, and are 1.86 cents out. Pairs can use the fine one.
+fn coarse_or_paired(accuracy: Int) -> Project {
+  drawer = drawer_of([6800, 91_000, 100_000], [5000, 50_000], 1)
+  Project { ..project_of([amplifier(1, 1)], drawer), accuracy }
+}
+
+const dear_pairs = Tuning { ..thorough, pair_cost: 100.0 }
+
+test "a design that ranks lower is taken if the best one misses the accuracy" {
+  for (accuracy, cents) in [(186, "1.86"), (185, "0.19"), (19, "0.19")] {
+    :found(design, true) = pick(coarse_or_paired(accuracy), dear_pairs) else panic("one passes")
+    expect design.worst_cents.text_rounded_up() == cents
+  }
+
+  expect pick(coarse_or_paired(18), dear_pairs) is :impossible(:out_of_tune(_))
+}
+
+test "the accuracy isn't blamed where no design passes without it" {
+  var project = coarse_or_paired(0)
+  project.chain.limits.low = -5_000_001
+  expect obstacle(project) == :clips_when_slipped
+  project.chain.stages = [amplifier(1, 900)]
+  expect obstacle(project) == :out_of_reach(0)
 }
 
 // Every way to build one stage from these parts, whether or not it works.
@@ -197,7 +222,7 @@ test "on small drawers, it finds the best design exactly when there is one" {
         impossible += 1
         expect expected is none
       }
-      :gave_up => panic("there were steps enough")
+      :gave_up(_) => panic("there were steps enough")
     }
   }
 
@@ -254,7 +279,7 @@ test "it finds the best design with a source, a load, impedances and a close sup
         if found is :clips_when_slipped { clipped += 1 } else { unreached += 1 }
         expect expected is none
       }
-      :gave_up => panic("there were steps enough")
+      :gave_up(_) => panic("there were steps enough")
     }
   }
 
@@ -289,7 +314,7 @@ test "it finds the best design wherever the signal peaks, and whatever a pair co
           and cost_of(design, pair_cost).is_near(cents, 0.002)
       }
       :impossible(_) => expect expected is none
-      :gave_up => panic("there were steps enough")
+      :gave_up(_) => panic("there were steps enough")
     }
   }
 
@@ -363,7 +388,7 @@ fn check_fixed_shapes(shapes: [List<Stage>], seed: u64) -> Int {
           and cost_of(design, pair_cost).is_near(cents, 0.002)
       }
       :impossible(_) => expect expected is none
-      :gave_up => panic("there were steps enough")
+      :gave_up(_) => panic("there were steps enough")
     }
   }
 
@@ -419,7 +444,7 @@ fn first_design(project: Project) -> Design {
     match pick(project, Tuning { ..thorough, max_steps }) {
       :found(design, _) => return design
       :impossible(_) => panic("the drawer has enough")
-      :gave_up => {}
+      :gave_up(_) => {}
     }
   }
 
