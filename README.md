@@ -44,6 +44,7 @@ Name a file, or `-` for standard input. This is a whole one:
 | `source 1k 5%` | The output resistance of whatever drives the chain | none |
 | `load 100k 1%` | The resistance that the chain drives | none |
 | `precision 5` | How many degrees off you may leave a trimmer's screw | 5 |
+| `accuracy 0.5` | The largest pitch error that passes, in cents, from 0 to 1200 and with at most two places | any error passes |
 
 The signal goes through the stages in the order that they're written. A stage may also have
 `impedance=50k..200k`, which keeps its input resistance in that range on every calibrated board.

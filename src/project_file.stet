@@ -1,6 +1,6 @@
 // Reads a project file. README.md describes the format.
 import ./chain { Chain, Microvolts }
-import ./design { Project }
+import ./design { Accuracy, Project }
 import ./drawer { Boards, Drawer }
 import ./notation
 import ./parts { Part, Resistor, Trimmer }
@@ -26,6 +26,7 @@ type Keyword =
   | source
   | load
   | precision
+  | accuracy
   | reference
   | divider
   | amplifier
@@ -42,6 +43,7 @@ data Draft {
   source: Rated? = none,
   load: Resistor? = none,
   precision: Degrees? = none,
+  accuracy: Accuracy? = none,
   positive_reference: Rated? = none,
   negative_reference: Rated? = none,
   drawer: Drawer = Drawer {},
@@ -76,7 +78,7 @@ pub fn parse(text: Str) -> Project {
     if chain.stages[index].fixed is none { check_group(chain, index, line) }
   }
 
-  Project { chain, drawer: draft.drawer, boards: draft.boards else 1 }
+  Project { chain, drawer: draft.drawer, boards: draft.boards else 1, accuracy: draft.accuracy }
 }
 
 fn check_group(chain: Chain, index: Int, line: Statement) {
@@ -115,6 +117,14 @@ fn Draft.add(edit self, take line: Statement) {
     :precision => set(
       edit @precision,
       line.value("whole degrees from 1 to 360", word => Degrees.of(try word.to_int())),
+      line,
+    )
+    :accuracy => set(
+      edit @accuracy,
+      line.value(
+        "an accuracy from 0 to 1200 cents, with no unit and at most two places",
+        word => Accuracy.of(try notation.parse_scaled(word, 2)),
+      ),
       line,
     )
     :reference => @add_reference(edit line)

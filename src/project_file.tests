@@ -12,6 +12,7 @@ const everything = """
   source 1k 5%
   load 100k 1%
   precision 10
+  accuracy 0.5
   divider half gain=1/2 impedance=50k..200k
   amplifier shift gain=-1.5 offset=2V  # before its reference
   reference 10V 1%
@@ -30,7 +31,7 @@ fn mistake_in(text: Str) -> Text {
 test "every kind of line" {
   project = parse(everything)
   impedance = Range { low: 50_000 * ohm, high: 200_000 * ohm }
-  expect project.boards == 4
+  expect project.boards == 4 and project.accuracy == 50
   expect project.chain == Chain {
     stages: [
       Stage { ..divider(1_000_000_000, 2_000_000_000), name: "half", impedance },
@@ -56,6 +57,7 @@ test "the defaults" {
   expect project.chain.limits == Microvolts { low: -12_000_000, high: 12_000_000 }
   expect project.chain.octave == 1_000_000 and project.chain.precision == 5
   expect project.chain.source.nominal == 0 and project.chain.load is none
+  expect project.accuracy is none
 }
 
 test "a fixed stage has an allowance, and an impedance range by default" {
@@ -65,6 +67,23 @@ test "a fixed stage has an allowance, and an impedance range by default" {
   expect stages[0].impedance == Range { low: 10_000 * ohm, high: 1_000_000 * ohm }
   expect stages[1].impedance == Range { low: 1000 * ohm, high: 2000 * ohm }
   expect stages[2].impedance is none
+}
+
+test "an accuracy is from 0 to 1200 cents, in hundredths" {
+  stage = start + "amplifier a gain=-1\n"
+  for (word, hundredths) in [("0", 0), ("0.01", 1), (".5", 50), ("7", 700), ("1200.00", 120_000)] {
+    expect parse(stage + "accuracy {word}").accuracy == hundredths
+  }
+
+  wanted = "4: expected an accuracy from 0 to 1200 cents, with no unit and at most two places"
+  for word in ["-1", "1200.01", "0.001", "0.5c", "1%", "1/2", "1e2", ".", "99999999999999999999"] {
+    expect mistake_in(stage + "accuracy {word}") == "{wanted}, but found '{word}'"
+  }
+
+  expect mistake_in(stage + "accuracy") == wanted
+  expect mistake_in(stage + "accuracy 1 cents")
+    == "4: expected the end of the line, but found 'cents'"
+  expect mistake_in(stage + "accuracy 0\naccuracy 0") == "5: this accuracy repeats an earlier one"
 }
 
 test "a group's gain has the limits of a stage's" {
