@@ -7,8 +7,9 @@
 // detour and its third is two. It ends when a pass has left out nothing that could win, or when it
 // has used up its steps.
 //
-// A design that misses the accuracy still shows what to skip, so the first search leaves that out.
-// Only if its design misses is there another.
+// A design that misses the accuracy still shows what to skip, so the first search ignores the
+// accuracy. If its design misses, a second one looks for the least error, with pairs free. That
+// gives a third a design to start from, and it looks for the lowest cost within the accuracy.
 part proofs/search
 
 import ./band { Volts }
@@ -102,16 +103,35 @@ pub fn pick(project: Project, tuning: Tuning) -> Outcome {
   :found(design, _) = outcome else return outcome
   if project.accepts(design.worst_cents) { return outcome }
 
+  free_pairs = Workshop(project.chain, workshop.catalog, 0.0)
+  var finest = Search(lenient, free_pairs, tuning.max_steps)
+  closest = match finest.run(allowance) {
+    :found(finer, _) if finer.worst_cents.to_float() < design.worst_cents.to_float() => finer
+    else => design
+  }
+
   var strict = Search(project, workshop, tuning.max_steps)
+  strict.start_from(finest, closest.builds)
   match strict.run(allowance) {
     :found(accurate, is_best) => :found(accurate, is_best)
-    :impossible(_) => :impossible(:out_of_tune(design.worst_cents))
-    :gave_up(_) => :gave_up(design.worst_cents)
+    :impossible(_) => :impossible(:out_of_tune(closest.worst_cents))
+    :gave_up(_) => :gave_up(closest.worst_cents)
   }
 }
 
 fn Search.new(project: Project, workshop: Workshop, max_steps: Int) -> Search {
   Search { project, workshop, max_steps, furthest: project.chain.stages.size }
+}
+
+// Takes over from a search with free pairs, whose floors are errors alone. The builds are the
+// design to beat, if they pass.
+fn Search.start_from(edit self, finest: Search, builds: [Build]) {
+  @floors = finest.floors
+  @liked_input = finest.liked_input
+  @lean = finest.lean
+  design = judge(@project, builds) else return
+  @ceiling = @printed_cost(builds, design.calibrations) - least_improvement
+  @best = design
 }
 
 fn Search.run(edit self, allowance: Allowance) -> Outcome {
@@ -123,7 +143,7 @@ fn Search.run(edit self, allowance: Allowance) -> Outcome {
     passing_design_is_in_catalog(self, start, builds, calibrations)
   }
 
-  for index in 0..size {
+  for index in @floors.size..size {
     floor = @floor_of(index, allowance) else return :impossible(:out_of_reach(index))
     @floors.push(floor)
   }
@@ -134,7 +154,8 @@ fn Search.run(edit self, allowance: Allowance) -> Outcome {
     @extend(start, detours)
     if not @has_left_out or @steps >= @max_steps { return @outcome() }
     detours += 1 + detours / 2
-    if @best is none and @furthest == 0 and @lean < 3 { @lean += 1 }
+    have_all_clipped = @best is none and @furthest == 0 and @project.accuracy is none
+    if have_all_clipped and @lean < 3 { @lean += 1 }
   }
 }
 
@@ -437,8 +458,12 @@ fn Search.consider(edit self, whole: Partial) {
 // The running cost leaves out the fixed stages' errors, so a design with those is measured in full.
 fn Search.cost_of(self, whole: Partial) -> F64 {
   if not @project.chain.has_fixed() { return whole.cost.worst() }
-  @project.chain.worst_cents(whole.calibrations).to_float()
-    + whole.builds.sum(build => @workshop.charges(build))
+  @printed_cost(whole.builds, whole.calibrations)
+}
+
+fn Search.printed_cost(self, builds: [Build], calibrations: [Calibration]) -> F64 {
+  @project.chain.worst_cents(calibrations).to_float()
+    + builds.sum(build => @workshop.charges(build))
 }
 
 fn Search.outcome(self) -> Outcome {

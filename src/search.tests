@@ -2,6 +2,7 @@ import random
 import ./bench
 import ./chain { Chain }
 import ./drawer { Drawer }
+import ./notation
 import ./parts { Arm, Network, Part, Resistor, Trimmer }
 import ./samples { amplifier, chain_of, divider, drawer_of, fixed, millivolts, ohm, ohms, trimmer }
 import ./stage { Stage }
@@ -125,6 +126,40 @@ test "the accuracy isn't blamed where no design passes without it" {
   expect obstacle(project) == :clips_when_slipped
   project.chain.stages = [amplifier(1, 900)]
   expect obstacle(project) == :out_of_reach(0)
+}
+
+fn printed_hundredths(design: Design) -> Int {
+  notation.parse_scaled(design.worst_cents.text_rounded_up(), 2) else panic("it has two places")
+}
+
+const brief = Tuning { pair_cost: 0.05, max_steps: 1_000_000 }
+
+// It has too many designs to try them all. `percent` is any allowance of its last stage.
+fn roomy(percent: Int?) -> Project {
+  last = amplifier(1, 1, -2000)
+  stages = [amplifier(6, 5), if percent is some(allowance) { fixed(last, allowance) } else { last }]
+  project_of(stages, drawer_of(e12([1000]), [1000, 2000, 5000, 20_000], 9))
+}
+
+test "in a large drawer, an accuracy that the usual design meets changes nothing" {
+  project = roomy(each(none, 9))
+  :found(usual, is_best) = pick(project, brief) else panic("a design exists")
+  expect pick(Project { ..project, accuracy: printed_hundredths(usual) }, brief)
+      is :found(design, is_still_best)
+    and design.builds == usual.builds
+    and is_still_best == is_best
+}
+
+test "in a large drawer, dear pairs don't hide a design that meets the accuracy" {
+  var project = roomy(each(none, 9))
+  dear = Tuning { ..brief, pair_cost: 100.0 }
+  :found(usual, _) = pick(project, dear) else panic("a design exists")
+  :found(finest, _) = pick(project, Tuning { ..brief, pair_cost: 0.0 }) else panic("one exists")
+  accuracy = printed_hundredths(finest)
+  expect accuracy < printed_hundredths(usual)
+
+  project.accuracy = accuracy
+  expect pick(project, dear) is :found(design, _) and printed_hundredths(design) <= accuracy
 }
 
 // Every way to build one stage from these parts, whether or not it works.
