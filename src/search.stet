@@ -14,7 +14,7 @@ part proofs/search
 
 import ./band { Volts }
 import ./catalog { Allowance, Catalog, covered_parts_are_counted }
-import ./chain { Calibration, Chain, lead_ohms, slips_only_widen }
+import ./chain { Calibration, Chain, cents_per_octave, lead_ohms, slips_only_widen }
 import ./design { Design, Project, board_uses, judge }
 import ./ends { Ends, both }
 import ./fixed { Ohms, input_is_bounded, ohms_of }
@@ -258,6 +258,7 @@ fn Search.extend(edit self, partial: Partial, detours: Int) {
     others,
     ceiling: @room(others),
     count: detours + 2,
+    error_ceiling: @error_room(partial, others),
     last_step: @last_step(@max_steps),
   }
 
@@ -376,6 +377,17 @@ fn Search.fraction_steps(self) -> Int {
 
 // What the next stage has to score below, for the whole design to beat the best so far.
 fn Search.room(self, others: Ends) -> F64? { (try @ceiling) - others.worst() }
+
+// The error that the next stage has to add less than, for the whole design to meet the accuracy.
+fn Search.error_room(self, partial: Partial, others: Ends) -> F64? {
+  cents = F64(try @project.accuracy) / 100.0
+  charges = (partial.lead + partial.builds).sum(build => @workshop.charges(build))
+
+  // The estimate adds up the larger side of each slip, though they may pull opposite ways. On a
+  // signal of an octave or more, this covers the difference.
+  margin = least_improvement + cents * cents / F64(cents_per_octave)
+  cents + margin - (others.worst() - charges)
+}
 
 fn Search.after(self, partial: Partial, request: Request, candidate: Candidate) -> Partial {
   proved require @asks_next(partial, request)

@@ -1,6 +1,7 @@
 import random
 import ./bench
 import ./chain { Chain }
+import ./design { Accuracy }
 import ./drawer { Drawer }
 import ./notation
 import ./parts { Arm, Network, Part, Resistor, Trimmer }
@@ -160,6 +161,15 @@ test "in a large drawer, dear pairs don't hide a design that meets the accuracy"
 
   project.accuracy = accuracy
   expect pick(project, dear) is :found(design, _) and printed_hundredths(design) <= accuracy
+}
+
+test "in a large drawer, it uses no more pairs than the accuracy takes" {
+  var project = roomy(none)
+  dear = Tuning { ..brief, pair_cost: 100.0 }
+  :found(modest, _) = pick(project, brief) else panic("a design exists")
+  project.accuracy = printed_hundredths(modest)
+  expect pick(project, dear) is :found(design, true)
+    and cost_of(design, 100.0) <= cost_of(modest, 100.0) + 0.002
 }
 
 // Every way to build one stage from these parts, whether or not it works.
@@ -457,6 +467,72 @@ test "it finds the best design with fixed stages before the first trimmed one" {
     [fixed(amplifier(1, 1), 30), amplifier(1, 1), fixed(divider(1, 2), 30)],
   ]
   expect 16 <= check_fixed_shapes(shapes, 9) <= 48
+}
+
+// Tries accuracies at and just under the errors of the designs that no other beats for both error
+// and cost. Returns how many of them ruled out the cheapest design, but not all.
+fn check_accuracies(project: Project, designs: [Design], pair_cost: F64) -> Int {
+  var passing = designs.sorted_by(design => cost_of(design, pair_cost)), detours = 0
+  passing.retain(design => Accuracy.of(printed_hundredths(design)) is not none)
+  while passing.first() is some(cheapest) {
+    accuracy = printed_hundredths(cheapest)
+    expect pick(Project { ..project, accuracy }, Tuning { ..thorough, pair_cost })
+        is :found(design, true)
+      and printed_hundredths(design) <= accuracy
+      and cost_of(design, pair_cost).is_near(cost_of(cheapest, pair_cost), 0.002)
+
+    if accuracy == 0 { break }
+    passing.retain(other => printed_hundredths(other) < accuracy)
+    outcome = pick(Project { ..project, accuracy: accuracy - 1 }, Tuning { ..thorough, pair_cost })
+    if passing.is_empty() {
+      expect outcome is :impossible(:out_of_tune(_))
+    } else {
+      detours += 1
+      expect outcome is :found(finer, true) and printed_hundredths(finer) < accuracy
+    }
+  }
+
+  detours
+}
+
+test "on small drawers, it finds the best design within the accuracy exactly when there is one" {
+  set_time_limit(120s)
+  stages: List<Stage> = each(
+    [amplifier(1, 1, 4000)],
+    [divider(1, 2), amplifier(1, 1)],
+    [amplifier(1, 1), divider(1, 2)],
+    [amplifier(1, 1), fixed(amplifier(1, 1, 4000), 25)],
+    [fixed(divider(1, 2), 30), amplifier(1, 1)],
+    [fixed(amplifier(1, 1), 20), fixed(amplifier(2, 3), 20)],
+  )
+  var rng = random.new(10), detours = 0
+  for _ in 0..8 {
+    resistors = rng.sample([22, 33, 39, 47, 68], 3).map(value => ohms(value * 1000, rng.below(2)))
+    trimmers = [trimmer(10_000), trimmer(30_000, turns: rng.between(1, 25))]
+    var project = project_of(stages, Drawer {})
+    project.chain.input = millivolts(0, rng.between(1, 5) * 1000)
+    for resistor in resistors { project.drawer.counts[:resistor(resistor)] = 2 }
+    for each_trimmer in trimmers {
+      project.drawer.counts[:trimmer(each_trimmer)] = rng.between(1, 2)
+    }
+
+    designs =
+      stocked_chains(project, resistors, trimmers).filter_map(builds => judge(project, builds))
+    detours += check_accuracies(project, designs, 1000.0)
+  }
+
+  expect detours >= 1
+}
+
+// A slip that raises the gain lowers the output, and one that raises the offset raises it. So the
+// search's estimate, which adds up the larger side of each, is over the printed error.
+test "a design with coarse trimmers isn't skipped for an error that's only estimated" {
+  var project = project_of([amplifier(1, 1, 4000)], drawer_of([22_000, 33_000, 39_000], [], 2))
+  trimmers = [trimmer(10_000, turns: 1), trimmer(30_000, turns: 1)]
+  for each_trimmer in trimmers { project.drawer.counts[:trimmer(each_trimmer)] = 2 }
+  designs = stocked_chains(project, [ohms(22_000), ohms(33_000), ohms(39_000)], trimmers)
+    .filter_map(builds => judge(project, builds))
+  expect check_accuracies(project, designs, 1000.0) >= 1
 }
 
 type Sketch = halve | third | invert | stretch | raise | lower

@@ -66,8 +66,14 @@ pub data Request {
   // Only builds that score below this are wanted, and only `count` for each choice of trimmers.
   ceiling: F64?,
   count: Int,
+  // If there's a ceiling, the part of a score that's error also has to be below this.
+  error_ceiling: F64? = none,
   // No anchor is tried once the count of steps has passed this.
   last_step: Int,
+}
+
+fn Request.is_missed_by(self, error: F64) -> Bool {
+  misses(error, @ceiling) or (@ceiling is not none and misses(error, @error_ceiling))
 }
 
 data Adjuster { trimmer: Trimmer, track: Range, slip: Int }
@@ -333,7 +339,9 @@ fn Workshop.try_trimmers(
 ) -> Int {
   claim have_grown(old rankings, rankings)
   claim every build: Build {
-    if @can_use(request, site, build) and choices.include(adjusters, build, @chain.precision) {
+    if request.ceiling is none
+        and @can_use(request, site, build)
+        and choices.include(adjusters, build, @chain.precision) {
       account_for(rankings, build)
     }
   }
@@ -344,7 +352,10 @@ fn Workshop.try_trimmers(
       steps += 1
       score = @charge(site.anchor) + gain.cents + offset.cents
       edit ranking = rankings[gain.at * adjusters.size + offset.at]
-      if misses(score, ranking.ceiling) { continue }
+      if misses(score, ranking.ceiling) or request.is_missed_by(gain.cents + offset.cents) {
+        continue
+      }
+
       var outline = Outline { site, gain: adjusters[gain.at], offset: adjusters[offset.at], score }
       if not request.lead.is_empty() {
         steps += request.lead.size * lookup_steps
@@ -429,7 +440,7 @@ fn Workshop.choose(
 
     if adjuster.track.low < least_track or not need.can_bear(adjuster.slip) { continue }
     cents = request.others.rise(error_of(Slip { path: need.path(), off_by: adjuster.slip }, weight))
-    if not misses(cents, request.ceiling) { choices.push(Choice { at, cents }) }
+    if not request.is_missed_by(cents) { choices.push(Choice { at, cents }) }
   }
 }
 
