@@ -573,17 +573,9 @@ pub fn Chain.worst_cents(self, calibrations: [Calibration]) -> Fraction {
     }
   }
 
-  last = @stages.size
-  target = @voltages(@on_target())[last].output
   flows = @voltages(passages_of(calibrations))
-  error = flows[last].output.plus(target.negated()).reach()
-  octave = @octave_after(last)
-  cents = Fraction {
-    top: error.top.mul(octave.bottom).mul_int(cents_per_octave),
-    bottom: error.bottom.mul(octave.top),
-  }
-
-  prove @has_error(flows[last].output.exact(), cents)
+  last = @stages.size
+  cents = @cents_off(flows[last].output)
   prove every builds: List<Build>, board: RealBoard, note: Note {
     if @is_calibrated(builds, calibrations) and board.plays(self, builds, note) {
       note.is_in_tune(cents)
@@ -602,4 +594,22 @@ pub fn Chain.worst_cents(self, calibrations: [Calibration]) -> Fraction {
   }
 
   cents
+}
+
+// The same for a chain with no fixed stage, if its trimmers had these slips.
+pub fn Chain.cents_with(self, slips: [Slips]) -> Fraction {
+  @cents_off(@voltages(slips.map(own => Passage.alone(own)))[@stages.size].output)
+}
+
+fn Chain.cents_off(self, output: Band) -> Fraction {
+  claim @has_error(output.exact(), result)
+
+  last = @stages.size
+  target = @voltages(@on_target())[last].output
+  error = output.plus(target.negated()).reach()
+  octave = @octave_after(last)
+  Fraction {
+    top: error.top.mul(octave.bottom).mul_int(cents_per_octave),
+    bottom: error.bottom.mul(octave.top),
+  }
 }

@@ -212,9 +212,10 @@ fn one_of(edit rng: random.Rng, words: [Str]) -> Text { words[rng.below(words.si
 
 test "the ends of every range get an answer, and nothing overflows" {
   has_fixed = each(false, true)
+  accuracy = each("", "\naccuracy 0", "\naccuracy 1200")
   var rng = random.new(3), designs = 0
   for _ in 0..400 {
-    project = project_file.parse(extreme_project(edit rng, has_fixed)) catch mistake {
+    project = project_file.parse(extreme_project(edit rng, has_fixed) + accuracy) catch mistake {
       expect has_fixed and mistake.message.contains("a group's gain")
       continue
     }
@@ -226,11 +227,11 @@ test "the ends of every range get an answer, and nothing overflows" {
         expect report.design_text(project, design).contains("Worst pitch error")
       }
       :impossible(obstacle) => expect not report.obstacle_text(project, obstacle).is_empty()
-      :gave_up(_) => {}
+      :gave_up(closest) => expect not report.gave_up_text(project, closest).is_empty()
     }
   }
 
-  expect designs >= 40
+  expect designs >= 40 or not accuracy.is_empty()
 }
 
 fn expect_report(project: Str, stdout: Str) {
@@ -672,6 +673,19 @@ test "a chain that has to clip is told that, whatever its accuracy" with scenari
       "no design passes: scale has to swing from -13.2V to 0V, but it clips at -12V and 12V",
     )
   )
+}
+
+test "the example, with accuracies that take more pairs, or that it can't meet" with scenarios {
+  with_tool(() => {
+    write_file("near", concat([example, "accuracy 0.79"]))
+    expect run_command("near").stdout.ends_with("after calibration: 0.78 cents\n")
+    write_file("far", concat([example, "accuracy 0.4"]))
+    expect run_command("far").exit_code == 1
+    write_file("module", concat([module_example, "accuracy 0.4"]))
+    unsure = run_command("module --effort 0")
+    expect unsure.exit_code == 4 and unsure.stdout.is_empty()
+    expect unsure.stderr.ends_with("which is over the accuracy of 0.40 cents\n")
+  })
 }
 
 test "an accuracy that's too fine, or given twice, is a mistake" with scenarios {

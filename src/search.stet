@@ -112,6 +112,7 @@ pub fn pick(project: Project, tuning: Tuning) -> Outcome {
 
   var strict = Search(project, workshop, tuning.max_steps)
   strict.start_from(finest, closest.builds)
+  if strict.is_bound_to_miss(allowance) { return :impossible(:out_of_tune(closest.worst_cents)) }
   match strict.run(allowance) {
     :found(accurate, is_best) => :found(accurate, is_best)
     :impossible(_) => :impossible(:out_of_tune(closest.worst_cents))
@@ -132,6 +133,13 @@ fn Search.start_from(edit self, finest: Search, builds: [Build]) {
   design = judge(@project, builds) else return
   @ceiling = @printed_cost(builds, design.calibrations) - least_improvement
   @best = design
+}
+
+// Whether the drawer's finest slips are already too much for the accuracy.
+fn Search.is_bound_to_miss(self, allowance: Allowance) -> Bool {
+  @best is none
+    and not @project.chain.has_fixed()
+    and not @project.accepts(@workshop.least_cents(allowance))
 }
 
 fn Search.run(edit self, allowance: Allowance) -> Outcome {

@@ -172,6 +172,16 @@ test "in a large drawer, it uses no more pairs than the accuracy takes" {
     and cost_of(design, 100.0) <= cost_of(modest, 100.0) + 0.002
 }
 
+test "in a large drawer, it shows that the finest slips miss the accuracy, or else gives up" {
+  var project = roomy(none)
+  project.chain.stages.push(divider(1, 2))
+  :found(finest, true) =
+    pick(project, Tuning { ..thorough, pair_cost: 0.0 }) else panic("one exists")
+  project.accuracy = printed_hundredths(finest) / 2
+  expect pick(project, brief) is :impossible(:out_of_tune(_))
+  expect pick(Project { ..roomy(9), accuracy: 100 }, brief) is :gave_up(some(_))
+}
+
 // Every way to build one stage from these parts, whether or not it works.
 fn all_builds(stage: Stage, resistors: [Resistor], trimmers: [Trimmer]) -> List<Build> {
   var networks = List<Network>(), builds = List<Build>()

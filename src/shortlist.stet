@@ -4,7 +4,7 @@
 // a charge for each pair of resistors, so that pairs are used only where they help. The error
 // depends on the anchor and the trimmers, and not on the arms' fixed networks. A build's score is
 // how much it adds to the chain's cost at the worse end of the input, and lower is better.
-part fixed_builds, proofs/shortlist
+part fixed_builds, least_error, proofs/shortlist
 
 import ./catalog { Allowance, Catalog, Entry, holds }
 import ./chain { Calibration, Chain, cents_per_octave }
@@ -13,8 +13,9 @@ import ./fixed {
   Leg, Window, Windows, checked_input, gain_window, is_allowed, is_plain, leg_in, leg_is_lenient,
   lenient_leg, lenient_leg_allows, offset_window, windows,
 }
+import ./fraction { Fraction }
 import ./parts { Arm, Network, Part, Trimmer }
-import ./stage { Build, Slips, Surroundings }
+import ./stage { Build, Slips, Stage, Surroundings }
 import ./tolerance { Range, exactly }
 import ./trim { Need, Precision, Slip, no_slip, slip }
 

@@ -75,3 +75,24 @@ test "a list that runs out of steps keeps what it has, and says that it's cut" {
   expect 0 < short.candidates.size < whole.candidates.size
   expect short.candidates.all(candidate => whole.candidates.has(candidate))
 }
+
+fn least_share(slips: [Slip]) -> Slip {
+  slips.min_by(own => F64(own.off_by) / F64(own.path)) else panic("the stage has builds")
+}
+
+test "the least error has each arm's finest slip, from whichever build that is" {
+  stage = each(divider(1, 3), amplifier(1, 2), amplifier(1, 1, -2000))
+  chain = chain_of([stage])
+  drawer = drawer_of(values, [5000, 20_000], 6)
+  allowance = Allowance(drawer, 1)
+  slips = shortlist_of(stage, drawer, 100_000).filter_map(
+    candidate => stage.calibrate(candidate.build, chain.surroundings(0, none), 5)?.slips()
+  )
+  finest = Slips {
+    gain: least_share(slips.map(own => own.gain)),
+    offset: least_share(slips.map(own => own.offset)),
+  }
+
+  least = Workshop(chain, Catalog(allowance), 0.05).least_cents(allowance).to_float()
+  expect least > 0.0 and least.is_near(chain.cents_with([finest]).to_float(), 1e-12)
+}

@@ -24,6 +24,11 @@ pub const no_slip = Slip { path: 1, off_by: 0 }
 pub fn Slip.shortest(self) -> Int { @path - @off_by }
 pub fn Slip.longest(self) -> Int { @path + @off_by }
 
+// Whether this slip is no larger a share of its path than the other.
+pub fn Slip.is_within(self, other: Slip) -> Bool {
+  i128(@off_by) * other.path <= i128(other.off_by) * @path
+}
+
 // Whether this slip could make `actual` of what should have been `target`.
 pub spec fn Slip.allows(self, actual: Int, target: Int) -> Bool {
   @keeps_above(actual, target) and @keeps_above(-actual, -target)
