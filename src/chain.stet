@@ -4,7 +4,8 @@ part proofs/chain
 import big { Integer }
 import ./band {
   Band, ExactBand, Place, Swing, has_equal, has_is_holds, level_holds, product_holds, reach_holds,
-  rescaled_holds, between_holds, sloped, straight, sum_holds, swing_holds,
+  rescaled_holds, between_holds, sloped, straight, sum_holds, swing_holds, outer_reaches_further,
+  product_encloses, sum_encloses,
 }
 import ./circuit {
   Note, RealBoard, RealDrive, RealStage, RealTransfer, Socket, Voltage, group_start, is_fixed,
@@ -573,6 +574,10 @@ pub fn Chain.worst_cents(self, calibrations: [Calibration]) -> Fraction {
     }
   }
 
+  claim if are_alone(passages_of(calibrations)) {
+    @errs_by(slips_of(passages_of(calibrations)), result)
+  }
+
   flows = @voltages(passages_of(calibrations))
   last = @stages.size
   cents = @cents_off(flows[last].output)
@@ -598,7 +603,11 @@ pub fn Chain.worst_cents(self, calibrations: [Calibration]) -> Fraction {
 
 // The same for a chain with no fixed stage, if its trimmers had these slips.
 pub fn Chain.cents_with(self, slips: [Slips]) -> Fraction {
-  @cents_off(@voltages(slips.map(own => Passage.alone(own)))[@stages.size].output)
+  claim @errs_by(slips, result)
+
+  passages = slips.map(own => Passage.alone(own))
+  prove are_alone(passages) and slips_of(passages) == slips
+  @cents_off(@voltages(passages)[@stages.size].output)
 }
 
 fn Chain.cents_off(self, output: Band) -> Fraction {

@@ -389,6 +389,13 @@ pub spec fn Note.is_in_tune(self, cents: Fraction) -> Bool {
       <= cents.top.value() * octave
 }
 
+// The same, for an accuracy in hundredths of a cent.
+pub spec fn Note.is_within(self, hundredths: Int) -> Bool {
+  (some(real), some(target), some(octave)) =
+    (@real.last(), @target.last(), @octave.last()) else return false
+  octave > 0 and (real.total() - target.total()).abs() * 120_000 <= hundredths * octave
+}
+
 // Rule 6: each stage's input resistance is in the range that was asked for.
 pub spec fn RealBoard.keeps_impedances(self, chain: Chain) -> Bool {
   @stages.size == chain.stages.size and every index, stage in chain.stages {

@@ -16,6 +16,8 @@ pub data Project { chain: Chain, drawer: Drawer, boards: Boards = 1, accuracy: A
 
 // Whether a pitch error, once it's rounded up to be printed, is within any accuracy.
 pub fn Project.accepts(self, cents: Fraction) -> Bool {
+  claim result == if @accuracy is some(most) { cents.hundredths_up() <= most }
+
   accuracy = @accuracy else return true
   Fraction { top: cents.top.mul_int(100), bottom: cents.bottom }.compare(accuracy) <= 0
 }
@@ -86,6 +88,22 @@ pub fn judge(project: Project, builds: [Build]) -> Design? {
     }
   }
 
+  // Rule 8, and no real note is further out of tune than the accuracy.
+  claim if result is some(design) { project.accepts(design.worst_cents) }
+  claim every board: RealBoard, note: Note {
+    if result is not none
+        and board.plays(project.chain, builds, note)
+        and project.accuracy is some(accuracy) {
+      note.is_within(accuracy)
+    }
+  } by {
+    if result is some(design)
+        and board.plays(project.chain, builds, note)
+        and project.accuracy is some(accuracy) {
+      tuned_note_is_within(note, design.worst_cents, accuracy)
+    }
+  }
+
   chain = project.chain
   parts_list = try project.drawer.parts_list(parts_of(builds), project.boards)
   calibrations = try chain.calibrate(builds)
@@ -96,6 +114,18 @@ pub fn judge(project: Project, builds: [Build]) -> Design? {
   if not project.accepts(worst_cents) { return none }
 
   Design { builds, calibrations, swings, worst_cents, parts_list }
+}
+
+proof fn tuned_note_is_within(note: Note, cents: Fraction, accuracy: Int) {
+  require note.is_in_tune(cents), cents.hundredths_up() <= accuracy
+  claim note.is_within(accuracy)
+
+  mul_monotonic(cents.hundredths_up(), accuracy, cents.bottom.value())
+  mul_monotonic(
+    cents.top.value() * 100,
+    accuracy * cents.bottom.value(),
+    note.octave[note.octave.size - 1],
+  )
 }
 
 fn parts_of(builds: [Build]) -> List<Part> {
@@ -116,7 +146,8 @@ pub spec fn Project.passes(self, builds: [Build], calibrations: [Calibration]) -
     and @chain.is_clear(calibrations)
     and (not @chain.has_fixed() or @chain.bound_to_clip() is none)
     and if @accuracy is some(accuracy) {
-      @chain.worst_cents(calibrations).hundredths_up() <= accuracy
+      @chain.worst_cents(calibrations) returns _
+        and @chain.worst_cents(calibrations).hundredths_up() <= accuracy
     }
 }
 

@@ -10,6 +10,10 @@ pub fn Fraction.compare(self, whole: Int) -> Int {
   @top.compare(@bottom.mul_int(whole))
 }
 
+pub spec fn Fraction.is_at_most(self, other: Fraction) -> Bool {
+  @top.value() * other.bottom.value() <= other.top.value() * @bottom.value()
+}
+
 pub fn Fraction.to_float(self) -> F64 {
   @top.divide_to_float(@bottom) else panic("the limits on input keep a result in a float")
 }
@@ -31,6 +35,18 @@ pub spec fn Fraction.hundredths_up(self) -> Int {
   claim (result - 1) * @bottom.value() < @top.value() * 100 <= result * @bottom.value()
 
   (@top.value() * 100 + @bottom.value() - 1).floor_div(@bottom.value())
+}
+
+pub proof fn rounding_keeps_order(less: Fraction, more: Fraction) {
+  require less.is_at_most(more)
+  claim less.hundredths_up() <= more.hundredths_up()
+
+  mul_monotonic(
+    more.top.value() * 100,
+    more.hundredths_up() * more.bottom.value(),
+    less.bottom.value(),
+  )
+  prove less.top.value() * 100 <= more.hundredths_up() * less.bottom.value()
 }
 
 pub spec fn two_places(hundredths: Int) -> [u8] {

@@ -5,22 +5,83 @@ part of shortlist
 // Gives every arm at once the finest slip that it could have with the whole drawer to itself.
 pub fn Workshop.least_cents(self, allowance: Allowance) -> Fraction {
   require not @chain.has_fixed()
+  claim every builds: List<Build>, calibrations: List<Calibration> {
+    if @can_build(allowance, builds, calibrations)
+        and @chain.worst_cents(calibrations) returns worst {
+      result.is_at_most(worst)
+    }
+  }
 
   adjusters = @adjusters(allowance)
   var slips = List<Slips>()
-  for index in 0..@chain.stages.size { slips.push(@finest_slips(index, adjusters)) }
-  @chain.cents_with(slips)
+  for index in 0..@chain.stages.size {
+    invariant slips.size == index
+    invariant every builds: List<Build>, calibrations: List<Calibration> {
+      if @can_build(allowance, builds, calibrations) { are_floors(slips, calibrations[..index]) }
+    }
+
+    finest = @finest_slips(index, adjusters)
+    prove every builds: List<Build>, calibrations: List<Calibration> {
+      if @can_build(allowance, builds, calibrations) {
+        calibrations[index].passage is :alone(own) and finest.are_within(own)
+      }
+    } by {
+      if @can_build(allowance, builds, calibrations) {
+        stage_is_trimmed_alone(@chain, builds, calibrations, index)
+        prove @has_arms(adjusters, builds[index])
+      }
+    }
+
+    slips.push(finest)
+  }
+
+  cents = @chain.cents_with(slips)
+  prove every builds: List<Build>, calibrations: List<Calibration> {
+    if @can_build(allowance, builds, calibrations)
+        and @chain.worst_cents(calibrations) returns worst {
+      cents.is_at_most(worst)
+    }
+  } by {
+    if @can_build(allowance, builds, calibrations) and @chain.worst_cents(calibrations) returns _ {
+      floors_err_less(@chain, slips, calibrations, cents)
+    }
+  }
+
+  cents
 }
 
 // A divider's slip depends on the stage that loads it, so only a last one's counts.
 fn Workshop.finest_slips(self, index: Int, adjusters: [Adjuster]) -> Slips {
+  claim every build: Build, next: Range? {
+    if @has_arms(adjusters, build)
+        and (next is none or index + 1 < @chain.stages.size)
+        and @chain.stages[index].calibrate(
+          build,
+          @chain.surroundings(index, next),
+          @chain.precision,
+        ) is some(trims) {
+      result.are_within(trims.slips())
+    }
+  }
+
   stage = @chain.stages[index]
   if stage.kind is :divider and index + 1 < @chain.stages.size { return Slips {} }
 
   around = @chain.surroundings(index, none)
   var finest: Slips? = none
-  for shelf in @catalog.shelves {
-    for anchor in shelf {
+  for done, shelf in @catalog.shelves {
+    invariant every earlier in @catalog.shelves[..done], build: Build {
+      if holds(earlier, build.anchor) { @is_floor(finest, stage, around, adjusters, build) }
+    }
+
+    spec before = finest
+    for at, anchor in shelf {
+      invariant every build: Build {
+        if @is_floor(before, stage, around, adjusters, build) or holds(shelf[..at], build.anchor) {
+          @is_floor(finest, stage, around, adjusters, build)
+        }
+      }
+
       slips = @finest_with(stage, anchor.range, around, adjusters) else continue
       finest = Slips {
         gain: finer(slips.gain, finest?.gain),
@@ -40,6 +101,11 @@ fn Workshop.finest_with(
   around: Surroundings,
   adjusters: [Adjuster],
 ) -> Slips? {
+  require around.aims is none
+  claim every build: Build {
+    if build.anchor.range() == anchor { @is_floor(result, stage, around, adjusters, build) }
+  }
+
   gain = try @finest_for(try stage.gain_need(anchor, around), adjusters)
   offset = stage.offset() else return Slips { gain }
   Slips { gain, offset: try @finest_for(try offset.need(anchor, around), adjusters) }
@@ -47,9 +113,21 @@ fn Workshop.finest_with(
 
 // Returns none if no arm meets the need.
 fn Workshop.finest_for(self, need: Need, adjusters: [Adjuster]) -> Slip? {
+  claim every arm: Arm {
+    if @has_arm(adjusters, arm) and need.trim(arm, @chain.precision) is some(set) {
+      result is some(finest) and finest.is_within(set.slip)
+    }
+  }
+
   least_track = try @catalog.least_track(need)
   var finest: Slip? = none
-  for adjuster in adjusters {
+  for at, adjuster in adjusters {
+    invariant every earlier in 0..at, fixed: Network {
+      if @suits(need, adjusters[earlier], fixed) {
+        is_under(finest, need.path(), adjusters[earlier].slip)
+      }
+    }
+
     if adjuster.track.low < least_track or not need.can_bear(adjuster.slip) { continue }
     finest = finer(Slip { path: need.path(), off_by: adjuster.slip }, finest)
   }
@@ -58,5 +136,12 @@ fn Workshop.finest_for(self, need: Need, adjusters: [Adjuster]) -> Slip? {
 }
 
 fn finer(slipped: Slip, other: Slip?) -> Slip {
+  claim result.is_within(slipped)
+  claim every path: Int, off_by: Int {
+    if is_under(slipped, path, off_by) or is_under(other, path, off_by) {
+      is_under(result, path, off_by)
+    }
+  }
+
   if other is some(known) and known.is_within(slipped) { known } else { slipped }
 }

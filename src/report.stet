@@ -13,6 +13,11 @@ import ./tolerance { Rated }
 import ./trim { Trim }
 
 pub fn design_text(project: Project, design: Design) -> Text {
+  // Rule 8.
+  proved require if project.accuracy is some(accuracy) {
+    design.worst_cents.hundredths_up() <= accuracy
+  }
+
   claim result.bytes.ends_with(
     "Worst pitch error after calibration: ".bytes
       + two_places(design.worst_cents.hundredths_up())

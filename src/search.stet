@@ -18,7 +18,7 @@ import ./chain { Calibration, Chain, cents_per_octave, lead_ohms, slips_only_wid
 import ./design { Design, Project, board_uses, judge }
 import ./ends { Ends, both }
 import ./fixed { Ohms, input_is_bounded, ohms_of }
-import ./fraction { Fraction }
+import ./fraction { Fraction, rounding_keeps_order }
 import ./parts { Arm, Network, Part }
 import ./shortlist { Candidate, Drift, Lean, Request, Shortlist, Workshop, lists, misses }
 import ./stage { Build, Stage, Surroundings, Trims, input_is_wanted }
@@ -86,6 +86,7 @@ type Search {
 }
   claim identical(@workshop.chain, @project.chain)
   claim (@ceiling is none) == (@best is none)
+  claim if @best is some(design) { @project.accepts(design.worst_cents) }
 
 pub fn pick(project: Project, tuning: Tuning) -> Outcome {
   // Rule 5.
@@ -93,12 +94,19 @@ pub fn pick(project: Project, tuning: Tuning) -> Outcome {
     if project.passes(builds, calibrations) { result is not :impossible(_) }
   }
 
+  // Rule 8.
+  claim if result is :found(design, _) { project.accepts(design.worst_cents) }
+
   allowance = Allowance(project.drawer, project.boards)
   if plain_obstacle(project, allowance) is some(obstacle) { return :impossible(obstacle) }
 
   lenient = Project { ..project, accuracy: none }
   workshop = Workshop(project.chain, Catalog(allowance), tuning.pair_cost)
   var search = Search(lenient, workshop, tuning.max_steps)
+  prove every builds: List<Build>, calibrations: List<Calibration> {
+    if project.passes(builds, calibrations) { lenient.passes(builds, calibrations) }
+  }
+
   outcome = search.run(allowance)
   :found(design, _) = outcome else return outcome
   if project.accepts(design.worst_cents) { return outcome }
@@ -121,12 +129,16 @@ pub fn pick(project: Project, tuning: Tuning) -> Outcome {
 }
 
 fn Search.new(project: Project, workshop: Workshop, max_steps: Int) -> Search {
+  proved require identical(workshop.chain, project.chain)
+
   Search { project, workshop, max_steps, furthest: project.chain.stages.size }
 }
 
 // Takes over from a search with free pairs, whose floors are errors alone. The builds are the
 // design to beat, if they pass.
 fn Search.start_from(edit self, finest: Search, builds: [Build]) {
+  claim @has_same_task(old self)
+
   @floors = finest.floors
   @liked_input = finest.liked_input
   @lean = finest.lean
@@ -137,12 +149,31 @@ fn Search.start_from(edit self, finest: Search, builds: [Build]) {
 
 // Whether the drawer's finest slips are already too much for the accuracy.
 fn Search.is_bound_to_miss(self, allowance: Allowance) -> Bool {
+  proved require @starts_with(allowance)
+  claim every builds: List<Build>, calibrations: List<Calibration> {
+    if @project.passes(builds, calibrations) { not result }
+  } by {
+    if @project.passes(builds, calibrations)
+        and @best is none
+        and not @project.chain.has_fixed()
+        and @project.accuracy is not none {
+      least_error_is_accepted(self, allowance, builds, calibrations)
+    }
+  }
+
   @best is none
     and not @project.chain.has_fixed()
     and not @project.accepts(@workshop.least_cents(allowance))
 }
 
 fn Search.run(edit self, allowance: Allowance) -> Outcome {
+  proved require @starts_with(allowance)
+  claim @has_same_task(old self)
+  claim if result is :found(design, _) { @project.accepts(design.worst_cents) }
+  claim every builds: List<Build>, calibrations: List<Calibration> {
+    if @project.passes(builds, calibrations) { result is not :impossible(_) }
+  }
+
   size = @project.chain.stages.size
   start = Partial { index: size, builds: [], calibrations: [], allowance, cost: Ends {} }
   prove every builds: List<Build>, calibrations: List<Calibration> {

@@ -7,7 +7,9 @@
 part fixed_builds, least_error, proofs/shortlist
 
 import ./catalog { Allowance, Catalog, Entry, holds }
-import ./chain { Calibration, Chain, cents_per_octave }
+import ./chain {
+  Calibration, Chain, are_floors, cents_per_octave, floors_err_less, stage_is_trimmed_alone,
+}
 import ./ends { Ends, both }
 import ./fixed {
   Leg, Window, Windows, checked_input, gain_window, is_allowed, is_plain, leg_in, leg_is_lenient,

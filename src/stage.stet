@@ -68,6 +68,10 @@ pub fn Trims.slips(self) -> Slips {
   Slips { gain: @gain.slip, offset: @offset?.slip else no_slip }
 }
 
+pub spec fn Slips.are_within(self, other: Slips) -> Bool {
+  @gain.is_within(other.gain) and @offset.is_within(other.offset)
+}
+
 // How many places in the stage hold this part.
 pub spec fn Build.uses(self, part: Part) -> Int {
   @anchor.uses(part) + @gain.uses(part) + if @offset is some(arm) { arm.uses(part) } else { 0 }

@@ -202,6 +202,203 @@ pub proof fn between_holds(band: ExactBand, low: Int, high: Int, volts: Int, pla
   mul_monotonic(1 - high * band.mirror.over, band.mirror.least(), place.scale)
 }
 
+spec fn ExactLine.is_at_most(self, other: ExactLine) -> Bool {
+  @over > 0
+    and other.over > 0
+    and @first * other.over <= other.first * @over
+    and @last * other.over <= other.last * @over
+}
+
+pub spec fn ExactBand.encloses(self, inner: ExactBand) -> Bool {
+  @floor.is_at_most(inner.floor) and @mirror.is_at_most(inner.mirror)
+}
+
+// `top / over` is the least that a slipped gain makes of `end / end_over`.
+spec fn is_product(top: Int, over: Int, end: Int, end_over: Int, gain: Gain, slip: Slip) -> Bool {
+  over > 0
+    and top * (end_over * gain.bottom * lowering_path(end, slip))
+      == end * gain.top * slip.path * over
+}
+
+spec fn lowering_path(end: Int, slip: Slip) -> Int {
+  if end < 0 { slip.path - slip.off_by } else { slip.path + slip.off_by }
+}
+
+proof fn lowered_is_product(end: Int, over: Int, gain: Gain, slip: Slip) {
+  require over > 0
+  claim is_product(
+    lowered(end, gain, slip),
+    over * (gain.bottom * (slip.path - slip.off_by) * (slip.path + slip.off_by)),
+    end,
+    over,
+    gain,
+    slip,
+  )
+
+  prove gain.bottom * (slip.path - slip.off_by) * (slip.path + slip.off_by) > 0
+}
+
+proof fn equals_keep_order(a: Int, b: Int, c: Int, d: Int, w: Int, x: Int, y: Int, z: Int) {
+  require b > 0, d > 0, x > 0, z > 0, a * x == w * b, c * z == y * d, w * z <= y * x
+  claim a * d <= c * b
+
+  mul_monotonic(w * z, y * x, b * d)
+  prove a * d * (x * z) <= c * b * (x * z)
+}
+
+// A lower end, or a coarser slip, gives a lower end.
+proof fn end_is_lowered(
+  low: Int,
+  low_over: Int,
+  high: Int,
+  high_over: Int,
+  gain: Gain,
+  coarse: Slip,
+  fine: Slip,
+) {
+  require low_over > 0, high_over > 0, low * high_over <= high * low_over, fine.is_within(coarse)
+  claim (low * gain.top * coarse.path) * (high_over * gain.bottom * lowering_path(high, fine))
+    <= (high * gain.top * fine.path) * (low_over * gain.bottom * lowering_path(low, coarse))
+
+  spec (x, y) = (low * high_over, high * low_over)
+  spec (by_coarse, by_fine) =
+    (coarse.path * lowering_path(high, fine), fine.path * lowering_path(low, coarse))
+  prove x * by_coarse <= y * by_fine by {
+    if low >= 0 {
+      prove high >= 0 and by_coarse <= by_fine
+      mul_monotonic(by_coarse, by_fine, x)
+      mul_monotonic(x, y, by_fine)
+    } else if high < 0 {
+      prove by_fine <= by_coarse
+      mul_monotonic(by_fine, by_coarse, -x)
+      mul_monotonic(x, y, by_fine)
+    } else {
+      prove x * by_coarse <= 0 <= y * by_fine
+    }
+  }
+
+  mul_monotonic(x * by_coarse, y * by_fine, gain.top * gain.bottom)
+}
+
+proof fn products_keep_order(
+  a: ExactLine,
+  b: ExactLine,
+  low: ExactLine,
+  high: ExactLine,
+  gain: Gain,
+  coarse: Slip,
+  fine: Slip,
+) {
+  require low.is_at_most(high), fine.is_within(coarse)
+  require is_product(a.first, a.over, low.first, low.over, gain, coarse),
+    is_product(a.last, a.over, low.last, low.over, gain, coarse)
+  require is_product(b.first, b.over, high.first, high.over, gain, fine),
+    is_product(b.last, b.over, high.last, high.over, gain, fine)
+  claim a.is_at_most(b)
+
+  end_is_lowered(low.first, low.over, high.first, high.over, gain, coarse, fine)
+  equals_keep_order(
+    a.first,
+    a.over,
+    b.first,
+    b.over,
+    low.first * gain.top * coarse.path,
+    low.over * gain.bottom * lowering_path(low.first, coarse),
+    high.first * gain.top * fine.path,
+    high.over * gain.bottom * lowering_path(high.first, fine),
+  )
+  end_is_lowered(low.last, low.over, high.last, high.over, gain, coarse, fine)
+  equals_keep_order(
+    a.last,
+    a.over,
+    b.last,
+    b.over,
+    low.last * gain.top * coarse.path,
+    low.over * gain.bottom * lowering_path(low.last, coarse),
+    high.last * gain.top * fine.path,
+    high.over * gain.bottom * lowering_path(high.last, fine),
+  )
+}
+
+proof fn line_is_lowered(low: ExactLine, high: ExactLine, gain: Gain, coarse: Slip, fine: Slip) {
+  require low.is_at_most(high), fine.is_within(coarse)
+  claim low.times(gain, coarse).is_at_most(high.times(gain, fine))
+
+  lowered_is_product(low.first, low.over, gain, coarse)
+  lowered_is_product(low.last, low.over, gain, coarse)
+  lowered_is_product(high.first, high.over, gain, fine)
+  lowered_is_product(high.last, high.over, gain, fine)
+  products_keep_order(
+    low.times(gain, coarse),
+    high.times(gain, fine),
+    low,
+    high,
+    gain,
+    coarse,
+    fine,
+  )
+}
+
+pub proof fn product_encloses(
+  outer: ExactBand,
+  inner: ExactBand,
+  gain: Gain,
+  coarse: Slip,
+  fine: Slip,
+) {
+  require outer.encloses(inner), fine.is_within(coarse)
+  claim outer.times(gain, coarse).encloses(inner.times(gain, fine))
+
+  line_is_lowered(outer.floor, inner.floor, gain, coarse, fine)
+  line_is_lowered(outer.mirror, inner.mirror, gain, coarse, fine)
+}
+
+proof fn sum_is_at_most(a: ExactLine, b: ExactLine, c: ExactLine, d: ExactLine) {
+  require a.is_at_most(b), c.is_at_most(d)
+  claim a.plus(c).is_at_most(b.plus(d))
+
+  mul_monotonic(a.first * b.over, b.first * a.over, c.over * d.over)
+  mul_monotonic(a.last * b.over, b.last * a.over, c.over * d.over)
+  mul_monotonic(c.first * d.over, d.first * c.over, a.over * b.over)
+  mul_monotonic(c.last * d.over, d.last * c.over, a.over * b.over)
+}
+
+pub proof fn sum_encloses(a: ExactBand, b: ExactBand, c: ExactBand, d: ExactBand) {
+  require a.encloses(b), c.encloses(d)
+  claim a.plus(c).encloses(b.plus(d))
+
+  sum_is_at_most(a.floor, b.floor, c.floor, d.floor)
+  sum_is_at_most(a.mirror, b.mirror, c.mirror, d.mirror)
+}
+
+proof fn least_is_at_most(low: ExactLine, high: ExactLine) {
+  require low.is_at_most(high)
+  claim low.least() * high.over <= high.least() * low.over
+}
+
+// Of two bands around zero, the outer gets further from it.
+pub proof fn outer_reaches_further(outer: ExactBand, inner: ExactBand, over: Int) {
+  require outer.encloses(inner), inner.encloses(sloped(0, 0, over))
+  claim inner.reach_top() * outer.reach_bottom() <= outer.reach_top() * inner.reach_bottom()
+
+  least_is_at_most(outer.floor, inner.floor)
+  least_is_at_most(outer.mirror, inner.mirror)
+  prove inner.floor.least() <= 0 and inner.mirror.least() <= 0
+  prove outer.floor.least() <= 0 and outer.mirror.least() <= 0
+  mul_monotonic(
+    outer.floor.least() * inner.floor.over,
+    inner.floor.least() * outer.floor.over,
+    outer.mirror.over * inner.mirror.over,
+  )
+  mul_monotonic(
+    outer.mirror.least() * inner.mirror.over,
+    inner.mirror.least() * outer.mirror.over,
+    outer.floor.over * inner.floor.over,
+  )
+  mul_monotonic(-outer.floor.least() * outer.mirror.over, outer.reach_top(), inner.reach_bottom())
+  mul_monotonic(-outer.mirror.least() * outer.floor.over, outer.reach_top(), inner.reach_bottom())
+}
+
 // The same as `holds`, for any number of microvolts.
 pub spec fn Band.has(self, volts: Exact, place: Place) -> Bool {
   opaque

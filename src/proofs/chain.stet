@@ -1093,3 +1093,128 @@ pub proof fn slips_only_widen(chain: Chain, builds: [Build], calibrations: [Cali
     target_is_between(chain, slips, chain.input.low, index + 1)
   }
 }
+
+proof fn output_encloses(
+  stage: Stage,
+  outer: ExactBand,
+  inner: ExactBand,
+  coarse: Slips,
+  fine: Slips,
+) {
+  require outer.encloses(inner), fine.are_within(coarse)
+  claim exact_output(stage, outer, coarse).encloses(exact_output(stage, inner, fine))
+
+  product_encloses(outer, inner, stage.gain, coarse.gain, fine.gain)
+  if stage.kind is :amplifier(some(offset)) {
+    spec level = straight(offset.shift, offset.shift)
+    product_encloses(level, level, unity, coarse.offset, fine.offset)
+    sum_encloses(
+      outer.times(stage.gain, coarse.gain).negated(),
+      inner.times(stage.gain, fine.gain).negated(),
+      level.times(unity, coarse.offset),
+      level.times(unity, fine.offset),
+    )
+  }
+}
+
+spec fn are_finer(fine: [Slips], coarse: [Slips]) -> Bool {
+  fine.size == coarse.size and every index, slips in fine { slips.are_within(coarse[index]) }
+}
+
+proof fn bands_enclose(chain: Chain, coarse: [Slips], fine: [Slips], count: Int) {
+  require are_finer(fine, coarse), 0 <= count <= chain.stages.size == fine.size
+  claim chain.band_after(coarse, count).encloses(chain.band_after(fine, count))
+  decreases count
+
+  if count > 0 {
+    spec index = count - 1
+    bands_enclose(chain, coarse, fine, index)
+    output_encloses(
+      chain.stages[index],
+      chain.band_after(coarse, index),
+      chain.band_after(fine, index),
+      coarse[index],
+      fine[index],
+    )
+  }
+}
+
+// With these slips, a chain of trimmed stages has this pitch error.
+pub spec fn Chain.errs_by(self, slips: [Slips], cents: Fraction) -> Bool {
+  slips.size == @stages.size and @has_error(@band_after(slips, @stages.size), cents)
+}
+
+proof fn finer_slips_err_less(
+  chain: Chain,
+  coarse: [Slips],
+  fine: [Slips],
+  more: Fraction,
+  less: Fraction,
+) {
+  require are_finer(fine, coarse), chain.errs_by(coarse, more), chain.errs_by(fine, less)
+  claim less.is_at_most(more)
+
+  spec last = chain.stages.size
+  spec outer = chain.band_after(coarse, last)
+  spec inner = chain.band_after(fine, last)
+  spec target = chain.band_after(chain.no_slips(), last)
+  spec over = chain.octave_bottom(last) * chain.octave_bottom(last)
+  bands_enclose(chain, coarse, fine, last)
+  bands_enclose(chain, fine, chain.no_slips(), last)
+  unslipped_band_is_target(chain, last)
+  prove target.plus(target.negated()) == sloped(0, 0, over)
+  sum_encloses(outer, inner, target.negated(), target.negated())
+  sum_encloses(inner, target, target.negated(), target.negated())
+  outer_reaches_further(chain.error_band(outer), chain.error_band(inner), over)
+  mul_monotonic(
+    chain.error_band(inner).reach_top() * chain.error_band(outer).reach_bottom(),
+    chain.error_band(outer).reach_top() * chain.error_band(inner).reach_bottom(),
+    chain.octave_bottom(last) * 1200 * chain.octave_top(last),
+  )
+}
+
+// The stage has no fixed ones to make up for, and calibrates under the input of the next.
+pub proof fn stage_is_trimmed_alone(
+  chain: Chain,
+  builds: [Build],
+  calibrations: [Calibration],
+  index: Int,
+) {
+  require not chain.has_fixed(), chain.is_calibrated(builds, calibrations), 0 <= index < builds.size
+  claim chain.stages[index].calibrate(
+    builds[index],
+    chain.surroundings(index, calibrations.get(index + 1)?.input),
+    chain.precision,
+  ) is some(trims) and calibrations[index].passage == :alone(trims.slips())
+
+  prove chain.calibrates_to(index, builds, calibrations[index], calibrations.get(index + 1))
+  prove chain.is_alone(index)
+}
+
+// No stage of the design has a finer slip than these.
+pub spec fn are_floors(slips: [Slips], calibrations: [Calibration]) -> Bool {
+  slips.size == calibrations.size and every index, floor in slips {
+    calibrations[index].passage is :alone(own) and floor.are_within(own)
+  }
+}
+
+pub proof fn floors_err_less(
+  chain: Chain,
+  floors: [Slips],
+  calibrations: [Calibration],
+  least: Fraction,
+) {
+  require are_floors(floors, calibrations), chain.errs_by(floors, least)
+  require chain.worst_cents(calibrations) returns _
+  claim least.is_at_most(chain.worst_cents(calibrations))
+
+  prove are_alone(passages_of(calibrations))
+
+  finer_slips_err_less(
+    chain,
+    slips_of(passages_of(calibrations)),
+    floors,
+    chain.worst_cents(calibrations),
+    least,
+  )
+}

@@ -416,37 +416,45 @@ proof fn spared_build_is_listed(catalog: Catalog, allowance: Allowance, build: B
   if build.offset is some(arm) { spared_network_is_listed(catalog, allowance, arm.fixed) }
 }
 
-proof fn passing_design_is_in_catalog(
+// The allowance is one board's, and the catalog was made from it.
+spec fn Search.starts_with(self, allowance: Allowance) -> Bool {
+  allowance.is_share_of(@project.drawer, @project.boards) and @workshop.catalog.lists_all(allowance)
+}
+
+spec fn Search.listed_plan(self, builds: [Build], calibrations: [Calibration]) -> Plan {
+  Plan {
+    builds: builds.map(build => listed_build(@workshop.catalog, build)),
+    calibrations,
+    lead_size: @project.chain.lead_size(),
+  }
+}
+
+proof fn listed_design_passes(
   search: Search,
-  start: Partial,
+  allowance: Allowance,
   builds: [Build],
   calibrations: [Calibration],
 ) {
-  require search.project.passes(builds, calibrations)
-  require start.index == builds.size,
-    start.calibrations.is_empty(),
-    start.builds.is_empty(),
-    start.lead.is_empty()
-  require start.allowance.is_share_of(search.project.drawer, search.project.boards)
-  require search.workshop.catalog.lists_all(start.allowance)
-  claim search.can_finish(start)
+  require search.project.passes(builds, calibrations), search.starts_with(allowance)
+  claim search.can_follow(search.listed_plan(builds, calibrations))
+  claim can_spare_all(allowance, search.listed_plan(builds, calibrations).builds)
+  claim search.workshop.can_build(
+    allowance,
+    search.listed_plan(builds, calibrations).builds,
+    calibrations,
+  )
 
   spec catalog = search.workshop.catalog
   spec chain = search.project.chain
-  spec plan = Plan {
-    builds: builds.map(build => listed_build(catalog, build)),
-    calibrations,
-    lead_size: chain.lead_size(),
-  }
-
+  spec plan = search.listed_plan(builds, calibrations)
   prove every part: Part { board_uses(plan.builds, part) == board_uses(builds, part) } by {
     listed_builds_use_the_same(catalog, builds, part)
   }
 
-  prove can_spare_all(start.allowance, builds)
+  prove can_spare_all(allowance, builds)
   prove every index, build in plan.builds { catalog.can_make(build) } by {
-    one_build_is_spared(start.allowance, builds, index)
-    spared_build_is_listed(catalog, start.allowance, builds[index])
+    one_build_is_spared(allowance, builds, index)
+    spared_build_is_listed(catalog, allowance, builds[index])
   }
 
   prove every index in 0..builds.size {
@@ -471,5 +479,45 @@ proof fn passing_design_is_in_catalog(
     )
   }
 
-  prove search.can_follow(plan) and start.leads_to(plan)
+  prove every index, build in plan.builds { allowance.can_spare(build) } by {
+    one_build_is_spared(allowance, plan.builds, index)
+  }
+}
+
+proof fn passing_design_is_in_catalog(
+  search: Search,
+  start: Partial,
+  builds: [Build],
+  calibrations: [Calibration],
+) {
+  require search.project.passes(builds, calibrations)
+  require start.index == builds.size,
+    start.calibrations.is_empty(),
+    start.builds.is_empty(),
+    start.lead.is_empty()
+  require search.starts_with(start.allowance)
+  claim search.can_finish(start)
+
+  listed_design_passes(search, start.allowance, builds, calibrations)
+  prove start.leads_to(search.listed_plan(builds, calibrations))
+}
+
+proof fn least_error_is_accepted(
+  search: Search,
+  allowance: Allowance,
+  builds: [Build],
+  calibrations: [Calibration],
+) {
+  require search.project.passes(builds, calibrations), search.starts_with(allowance)
+  require not search.project.chain.has_fixed(), search.workshop.least_cents(allowance) returns _
+  require search.project.accuracy is not none,
+    search.project.chain.worst_cents(calibrations) returns _
+  claim search.project.accuracy is some(accuracy)
+    and search.workshop.least_cents(allowance).hundredths_up() <= accuracy
+
+  listed_design_passes(search, allowance, builds, calibrations)
+  rounding_keeps_order(
+    search.workshop.least_cents(allowance),
+    search.project.chain.worst_cents(calibrations),
+  )
 }

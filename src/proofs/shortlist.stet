@@ -162,3 +162,44 @@ proof fn due_build_is_allowed(
     lenient_leg_allows(stage, build, source, leg, lenient_leg(stage, anchor, bounds))
   }
 }
+
+// The builds are from the catalog and the allowance, and calibrate.
+pub spec fn Workshop.can_build(
+  self,
+  allowance: Allowance,
+  builds: [Build],
+  calibrations: [Calibration],
+) -> Bool {
+  @chain.is_calibrated(builds, calibrations)
+    and every build in builds { @catalog.can_make(build) and allowance.can_spare(build) }
+}
+
+spec fn Workshop.has_arm(self, adjusters: [Adjuster], arm: Arm) -> Bool {
+  @catalog.has(arm.fixed)
+    and (arm.trimmer is none or any adjuster in adjusters { adjuster.is_in(arm, @chain.precision) })
+}
+
+spec fn Workshop.has_arms(self, adjusters: [Adjuster], build: Build) -> Bool {
+  @catalog.has(build.anchor)
+    and @has_arm(adjusters, build.gain)
+    and if build.offset is some(arm) { @has_arm(adjusters, arm) }
+}
+
+spec fn is_under(floor: Slip?, path: Int, off_by: Int) -> Bool {
+  path > 0 and floor is some(known) and known.off_by * path <= off_by * known.path
+}
+
+// If the stage passes with the build, its slips are no finer than the floor.
+spec fn Workshop.is_floor(
+  self,
+  floor: Slips?,
+  stage: Stage,
+  around: Surroundings,
+  adjusters: [Adjuster],
+  build: Build,
+) -> Bool {
+  if @has_arms(adjusters, build)
+      and stage.calibrate(build, around, @chain.precision) is some(trims) {
+    floor is some(known) and known.are_within(trims.slips())
+  }
+}
