@@ -44,7 +44,7 @@ Name a file, or `-` for standard input. This is a whole one:
 | `source 1k 5%` | The output resistance of whatever drives the chain | none |
 | `load 100k 1%` | The resistance that the chain drives | none |
 | `precision 5` | How many degrees off you may leave a trimmer's screw | 5 |
-| `accuracy 0.5` | The largest pitch error that passes, in cents, from 0 to 1200 and with at most two places | any error passes |
+| `accuracy 0.5` | The largest pitch error that passes, in cents: 0 to 1200, with no unit and at most two places | any error passes |
 
 The signal goes through the stages in the order that they're written. A stage may also have
 `impedance=50k..200k`, which keeps its input resistance in that range on every calibrated board.
@@ -91,6 +91,9 @@ the worst board, at the worst input. A group has an offset trimmer only if its t
 offset. Otherwise the error of its fixed offsets stays, and counts too, as does every error in a
 chain with no trimmed stage. That's far more than a slip: 1% of a 2V offset is 24 cents.
 
+With an `accuracy`, a design passes only if that error, rounded up as it's printed, is no more than
+your figure.
+
 ## The search
 It looks for the least pitch error, but uses a second resistor only where that saves 0.05 cents,
 which `--pair-cost CENTS` changes. It stops after about a second, and says so if a better design may
@@ -107,6 +110,14 @@ With fixed stages it compares whole designs by their printed error, and skips on
 slips, its pairs and its fixed offsets already cost too much. A large drawer has too many ways to
 build a fixed stage to try them all, so it tries the most promising, and usually says that it
 stopped early. For the same reason, it often gives up on a large drawer where no design exists.
+
+An `accuracy` changes nothing if the usual design meets it. Otherwise there are up to two more
+searches, each with the same effort. One looks for the least error, with pairs free, and the other
+for the best design that's within the accuracy. If they find none, the message gives your accuracy
+and the least error that was found. The exit code is then 1 if every design was tried, or if the
+chain has no fixed stage and even the drawer's finest slips are too much. That leaves out the slip
+of a divider that drives another stage. So on all but a small drawer, expect 4 if the chain has a
+fixed stage, and often if it has such a divider or the accuracy is only a little too tight.
 
 ## How sure it is
 The proofs are about a real board, which src/circuit.stet describes by Ohm's law. Each part, the
@@ -126,10 +137,12 @@ temperature, drift, a trimmer's end resistance or a real amplifier's offset and 
   swing for it, and no amplifier touches a limit.
 - No calibrated board, at any such input, is further out of tune than the error on the report's
   "Worst pitch error" line.
+- If you give an `accuracy`, the error on that line is no more than it, and so no calibrated board
+  is further out of tune than that.
 
 **Proved** of the search: it says that no design passes only if no choice of single, series and
-parallel resistors and trimmers from the drawer passes. A search that gave up is never reported that
-way.
+parallel resistors and trimmers from the drawer passes, with any `accuracy` counted as one of the
+checks. A search that gave up is never reported that way.
 
 **Where the proofs stop:**
 - They start from the project as it was read. Reading the file, which gives a fixed stage its
@@ -149,7 +162,7 @@ way.
   ends of every input range.
 
 **Only tested,** besides those: that the design is the best one (against trying every design, on
-small drawers with multi-turn trimmers), the time that the search takes, the reason that's given
-when none passes, and the trimmer positions.
+small drawers with multi-turn trimmers, with and without an accuracy), the time that the search
+takes, the reason that's given when none passes, and the trimmer positions.
 
 **Checked on every run:** the search's design goes through the full check again before it's printed.
