@@ -409,6 +409,7 @@ fn Chain.voltages(self, passages: [Passage]) -> List<Flow> {
   }
 
   for index, passage in passages {
+    // Each flow so far holds the real voltage.
     invariant every board: RealBoard, note: Note {
       if @passes_through(passages, board, note) { @flows_hold(flows, board, note) }
     }

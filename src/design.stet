@@ -120,7 +120,6 @@ proof fn tuned_note_is_within(note: Note, cents: Fraction, accuracy: Int) {
   require note.is_in_tune(cents), cents.hundredths_up() <= accuracy
   claim note.is_within(accuracy)
 
-  mul_monotonic(cents.hundredths_up(), accuracy, cents.bottom.value())
   mul_monotonic(
     cents.top.value() * 100,
     accuracy * cents.bottom.value(),

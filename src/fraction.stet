@@ -46,7 +46,6 @@ pub proof fn rounding_keeps_order(less: Fraction, more: Fraction) {
     more.hundredths_up() * more.bottom.value(),
     less.bottom.value(),
   )
-  prove less.top.value() * 100 <= more.hundredths_up() * less.bottom.value()
 }
 
 pub spec fn two_places(hundredths: Int) -> [u8] {

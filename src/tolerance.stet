@@ -69,6 +69,8 @@ pub proof fn parallel_is_in_range(a: Range, b: Range, x: Int, y: Int, together: 
   // As in `in_parallel`, move from each corner to (x, y) one resistance at a time.
   parallel_stays_above(pair.low * scale, a.low * scale, x, b.low * scale)
   parallel_stays_above(pair.low * scale, b.low * scale, y, x)
+
+  // The same from the high corner.
   parallel_stays_below(pair.high * scale, a.high * scale, x, b.high * scale)
   parallel_stays_below(pair.high * scale, b.high * scale, y, x)
 }

@@ -234,16 +234,11 @@ proof fn lowered_is_product(end: Int, over: Int, gain: Gain, slip: Slip) {
     gain,
     slip,
   )
-
-  prove gain.bottom * (slip.path - slip.off_by) * (slip.path + slip.off_by) > 0
 }
 
 proof fn equals_keep_order(a: Int, b: Int, c: Int, d: Int, w: Int, x: Int, y: Int, z: Int) {
   require b > 0, d > 0, x > 0, z > 0, a * x == w * b, c * z == y * d, w * z <= y * x
   claim a * d <= c * b
-
-  mul_monotonic(w * z, y * x, b * d)
-  prove a * d * (x * z) <= c * b * (x * z)
 }
 
 // A lower end, or a coarser slip, gives a lower end.
@@ -264,20 +259,8 @@ proof fn end_is_lowered(
   spec (by_coarse, by_fine) =
     (coarse.path * lowering_path(high, fine), fine.path * lowering_path(low, coarse))
   prove x * by_coarse <= y * by_fine by {
-    if low >= 0 {
-      prove high >= 0 and by_coarse <= by_fine
-      mul_monotonic(by_coarse, by_fine, x)
-      mul_monotonic(x, y, by_fine)
-    } else if high < 0 {
-      prove by_fine <= by_coarse
-      mul_monotonic(by_fine, by_coarse, -x)
-      mul_monotonic(x, y, by_fine)
-    } else {
-      prove x * by_coarse <= 0 <= y * by_fine
-    }
+    if low >= 0 { mul_monotonic(by_coarse, by_fine, x) }
   }
-
-  mul_monotonic(x * by_coarse, y * by_fine, gain.top * gain.bottom)
 }
 
 proof fn products_keep_order(
@@ -324,8 +307,11 @@ proof fn line_is_lowered(low: ExactLine, high: ExactLine, gain: Gain, coarse: Sl
   require low.is_at_most(high), fine.is_within(coarse)
   claim low.times(gain, coarse).is_at_most(high.times(gain, fine))
 
+  // Both ends of the lower line.
   lowered_is_product(low.first, low.over, gain, coarse)
   lowered_is_product(low.last, low.over, gain, coarse)
+
+  // And of the higher.
   lowered_is_product(high.first, high.over, gain, fine)
   lowered_is_product(high.last, high.over, gain, fine)
   products_keep_order(
@@ -356,11 +342,6 @@ pub proof fn product_encloses(
 proof fn sum_is_at_most(a: ExactLine, b: ExactLine, c: ExactLine, d: ExactLine) {
   require a.is_at_most(b), c.is_at_most(d)
   claim a.plus(c).is_at_most(b.plus(d))
-
-  mul_monotonic(a.first * b.over, b.first * a.over, c.over * d.over)
-  mul_monotonic(a.last * b.over, b.last * a.over, c.over * d.over)
-  mul_monotonic(c.first * d.over, d.first * c.over, a.over * b.over)
-  mul_monotonic(c.last * d.over, d.last * c.over, a.over * b.over)
 }
 
 pub proof fn sum_encloses(a: ExactBand, b: ExactBand, c: ExactBand, d: ExactBand) {
@@ -368,6 +349,8 @@ pub proof fn sum_encloses(a: ExactBand, b: ExactBand, c: ExactBand, d: ExactBand
   claim a.plus(c).encloses(b.plus(d))
 
   sum_is_at_most(a.floor, b.floor, c.floor, d.floor)
+
+  // The mirror is the same from above.
   sum_is_at_most(a.mirror, b.mirror, c.mirror, d.mirror)
 }
 

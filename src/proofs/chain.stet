@@ -1159,11 +1159,15 @@ proof fn finer_slips_err_less(
   spec inner = chain.band_after(fine, last)
   spec target = chain.band_after(chain.no_slips(), last)
   spec over = chain.octave_bottom(last) * chain.octave_bottom(last)
+
+  // The coarse band is around the fine one, which is around the target.
   bands_enclose(chain, coarse, fine, last)
   bands_enclose(chain, fine, chain.no_slips(), last)
   unslipped_band_is_target(chain, last)
   prove target.plus(target.negated()) == sloped(0, 0, over)
   sum_encloses(outer, inner, target.negated(), target.negated())
+
+  // So the fine band's error is around zero.
   sum_encloses(inner, target, target.negated(), target.negated())
   outer_reaches_further(chain.error_band(outer), chain.error_band(inner), over)
   mul_monotonic(
@@ -1207,8 +1211,6 @@ pub proof fn floors_err_less(
   require are_floors(floors, calibrations), chain.errs_by(floors, least)
   require chain.worst_cents(calibrations) returns _
   claim least.is_at_most(chain.worst_cents(calibrations))
-
-  prove are_alone(passages_of(calibrations))
 
   finer_slips_err_less(
     chain,

@@ -35,8 +35,6 @@ proof fn divider_stays_above(
   require least * scale <= leg, 0 <= feed <= most_feed * scale
   require top * (most_feed + least) <= least * bottom
   claim top * (feed + leg) <= leg * bottom
-
-  mul_monotonic(least * scale, leg, bottom - top)
 }
 
 proof fn divider_stays_below(

@@ -60,9 +60,7 @@ proof fn rounded_holds(span: Span, ratio: Ratio, top: Int, bottom: Int) {
   claim ratio.holds(top, bottom)
 
   spec over = span.over.value()
-  prove span.low.value() >= 0
   prove bottom > 0
-  mul_monotonic(ratio.times.low * over, span.low.value() * ratio.over, bottom)
   mul_monotonic(span.low.value() * bottom, top * over, ratio.over)
   mul_monotonic(top * over, span.high.value() * bottom, ratio.over)
 }

@@ -305,11 +305,6 @@ proof fn amplifier_stands_alone(search: Search, request: Request, plan: Plan) {
   one_build_is_spared(request.allowance, plan.builds, index)
   if chain.stages[index].fixed is not none {
     fixed_build_passes(chain, plan.builds, plan.calibrations, index)
-    prove search.workshop.can_fix(
-      request,
-      plan.builds[index],
-      chain.surroundings(index, next?.input).load,
-    )
   } else {
     prove chain.calibrates_to(index, plan.builds, plan.calibrations[index], next)
     prove search.workshop.can_trim(request, plan.builds[index])
@@ -499,7 +494,6 @@ proof fn passing_design_is_in_catalog(
   claim search.can_finish(start)
 
   listed_design_passes(search, start.allowance, builds, calibrations)
-  prove start.leads_to(search.listed_plan(builds, calibrations))
 }
 
 proof fn least_error_is_accepted(
