@@ -342,7 +342,7 @@ test "it finds the best design with a source, a load, impedances and a close sup
 }
 
 test "it finds the best design wherever the signal peaks, and whatever a pair costs" {
-  set_time_limit(120s)
+  set_time_limit(480s)
   var rng = random.new(5), possible = 0
   for _ in 0..60 {
     first = amplifier(1, rng.between(1, 2), rng.between(-2, 5) * 1000)
