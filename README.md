@@ -125,44 +125,46 @@ source, the load and the reference may be anywhere in its tolerance, and not jus
 The groups are set last first, and each trimmer may be left up to `precision` off. Nothing models
 temperature, drift, a trimmer's end resistance or a real amplifier's offset and bias current.
 
-**Proved** of every design that's found:
+**Proved** of every design that the program's check passes:
 - The parts list counts every resistor and trimmer in every stage, for all the boards, and no total
   is more than the drawer holds.
 - On every board, once the later groups are set, each trimmer has its group's target between its two
-  ends. That's under the real input resistance of the next stage, and for an offset, with the gain
-  left anywhere within `precision`.
+  ends. That allows for the load of the next stage, and an offset trimmer reaches with the gain left
+  anywhere within `precision`.
 - On every calibrated board, each fixed stage's gain and offset are within its allowance.
 - On every calibrated board, each stage's input resistance is in any `impedance` range that it has.
-- On every calibrated board, at any input in the range, each stage's output is inside the design's
-  swing for it, and no amplifier touches a limit.
+- On every calibrated board, at any input in your range, each stage's output is within the swing on
+  its `output` row, and no amplifier clips.
 - No calibrated board, at any such input, is further out of tune than the error on the report's
   "Worst pitch error" line.
 - If you give an `accuracy`, the error on that line is no more than it, and so no calibrated board
   is further out of tune than that.
 
-**Proved** of the search: it says that no design passes only if no choice of single, series and
-parallel resistors and trimmers from the drawer passes, with any `accuracy` counted as one of the
-checks. A search that gave up is never reported that way.
+**Proved** of the search: it says that no design passes only if the check, with any `accuracy`, would
+refuse every choice of single, series and parallel resistors and trimmers from the drawer. A search
+that gave up is never reported that way.
 
 **Where the proofs stop:**
-- They start from the project as it was read. Reading the file, which gives a fixed stage its
-  default impedance range, is only tested.
-- They end at the design's figures, apart from the pitch error's line. Writing the rest of the
-  report is only tested, and it rounds swings and impedances to the nearest place shown.
-- "Passes" means the program's own check, which takes the worst end of each range and rounds
-  resistances outward. It also lets a trimmer slip past its end stop. So it may refuse a design that
-  would only just work. That it's no stricter than it needs to be, and that the pitch error isn't
-  overstated, are only tested. Those tests use a model of a bench, which calibrates and plays one or
-  two stages at every tolerance corner. With fixed stages it does two to four, and there the check
-  can be stricter than any board, when one resistor's tolerance is in two ranges. In the chains
-  tried, it overstates about one pitch error in twenty by more than 2%.
+- Clipping is ruled out only within your input range, and nothing checks it while you calibrate. An
+  offset is set with its group's input at 0V. If the group never gets 0V in use, a design can pass
+  even though an amplifier clips there, and then you can't set the offset that way.
+- The printed pitch error is an upper limit, and real boards may do much better. So "no design
+  passes" doesn't prove that none would work, above all with fixed stages and an `accuracy`. The
+  check rounds resistances outward, lets a trimmer slip past its end stop, and may put one part at
+  both ends of its tolerance at once. That can double the error of a fixed amplifier with an offset.
+  Where two fixed offsets share a reference and cancel, it has printed 50 times the real error.
 - With fixed stages, the check also refuses a chain whose targets and allowances alone show that an
   amplifier must clip. That such a chain really does clip is only tested.
-- They're about runs that end with an answer. That the program doesn't crash is only tested, at the
-  ends of every input range.
+- Reading the file, which gives a fixed stage its default impedance range, is only tested. So is
+  handing the check the same chain, drawer and number of boards that were read.
+- Writing the report is only tested, apart from the pitch error's line. It rounds swings and
+  impedances to the nearest place shown.
+- That the program doesn't crash is only tested, at the ends of every input range.
 
 **Only tested,** besides those: that the design is the best one (against trying every design, on
 small drawers with multi-turn trimmers, with and without an accuracy), the time that the search
-takes, the reason that's given when none passes, and the trimmer positions.
+takes, the reason that's given when none passes, and the trimmer positions. The tests also compare
+the check with a model of a bench, which calibrates and plays up to four stages at every tolerance
+corner. That model gives each stage a reference of its own.
 
 **Checked on every run:** the search's design goes through the full check again before it's printed.
