@@ -89,3 +89,81 @@ README.md or NOTES.md names each of these gaps, but they can cost a builder a de
    `reference 5V 0%` and `amplifier a gain=-2 offset=-2V`, with twenty of each 1% E96 value from 100R
    to 9M76. It prints 48.04 cents with `fixed=10%`, 60.41 with 20% and 474.65 with 50%. It does say
    that it stopped early, but says the same of the good one.
+
+## 2027-01-07, at 39570f0
+
+A second review of the same code. The first one's bugs are still there, and aren't repeated.
+
+### What was tried
+- Following "Calibrating" on a model whose amplifiers clip, which gave the bug below.
+- 900 chains of up to ten stages on everyday drawers, with 735 designs. Those were run again with
+  `--pair-cost 0` and with a tighter `accuracy`, and 200 of them at efforts 0 and 3. More effort never
+  gave a worse design, and no report that left out "stopped early" was beaten.
+- 300 of those files on the program as it was before `accuracy`: the same output, in the same time.
+- 3,200 designs from tiny drawers, often with coarse trimmers, against other options and parts of the
+  drawer. 17 were beaten. Five of them lost by more than README.md's 1%, and the worst by 7%, but all
+  five were over 180 cents out anyway.
+- 100 chains of 12 to 64 stages, and 600 drawers with mixed tolerances and up to 112 kinds of trimmer:
+  none took over 7 seconds. 1,000 long chains at the ends of the ranges: no crash.
+- 410 short, fully trimmed chains with an `impedance` on the first stage. Seven gave up though a design
+  exists. The four that were run again at `--effort 10` found it, as the message says.
+- Odd options, and closed input and output: nothing wrong. 5,376 values take 11 seconds and 4 GB.
+
+### Bug 4: a board that's calibrated as README.md says is 381 cents out, where 1.60 is printed
+
+    supply -12V 12V
+    headroom 1.5V
+    input 2V 7V
+    reference -5V 0.1%
+    amplifier a gain=-1 offset=7V
+    divider b gain=1/2 fixed=5%
+    amplifier c gain=-4
+    resistor 22k 1% x9
+    resistor 47k 1% x9
+    resistor 100k 1% x9
+    trimmer 10k 10% x9 turns=25
+    accuracy 2
+
+**Right:** a design and targets that leave the board within 2 cents, or no design. NOTES.md's rule 4
+says that no calibrated board is further out than the printed error.
+
+**Seen:** exit 0, "1.60 cents", the row `a  offset 3.5V (a to b)` and no warning. Build it with every
+part at its marked value, and set that offset with the whole chain connected and the input at 0V.
+Then `c`, which is in the next group, is asked for -14V and clips at -10.5V. Its inverting input
+leaves ground, so it loads `b` less. `b` reads exactly 3.5V with the trimmer at 81.4%, and not the
+right 46.4%. Every note from 2V to 7V is then 381 cents out: 7V gives 0.635V, and should give 0V. The
+only hint is that the trimmer ends a little past the printed "22.1% to 76.2%".
+
+This is near bug 1, but nothing in the group that's being set clips, and its target can be measured
+and met. README.md warns only that "you can't set the offset that way". Here it seems to work.
+
+### For the owner to decide
+4. **Should a design leave some travel spare at each end of a trimmer?** NOTES.md takes a trimmer down
+   to zero ohms, and the search makes the most of that. In 456 of the 685 designs with trimmers, some
+   board needs one within 1% of an end. Take `input 0V 5V`, `amplifier a gain=-1`, the 1% E96 values
+   and `trimmer 10k 10% x1 turns=25`. It prints 0.19 cents, with 196k and 200k, and the worst board
+   needs the trimmer at 40R. One that stops at 100R doesn't reach, and leaves about 1.8 cents.
+5. **Should an accuracy hide that a target is past the supply?** Take `supply -12V 12V`, `input 0V 5V`,
+   `amplifier a gain=-2.5 fixed=10%` and `accuracy 10`, with twenty of each 1% E96 value from 100R to
+   976k. The target is -12.5V, so no parts can come within 240 cents. It exits 4 with "a higher
+   --effort may find one" and the accuracy, and never mentions clipping. That follows NOTES.md, since
+   a design passes without the line, by using its allowance. But the ticket says "A chain whose
+   targets make it clip is still told that".
+6. **Should `--pair-cost 0` lose a design?** It's meant to change only the ranking. With twenty of each
+   1% E12 value from 100R to 820k, this file gets a design in a second. With `--pair-cost 0` it gives
+   up, and still does after two minutes at `--effort 100`. Two of the 735 designs were lost this way.
+
+       supply -15V 15V
+       input 0V 8V
+       reference 5V 0.1%
+       reference -5V 1%
+       amplifier a gain=-1 offset=5V
+       divider b gain=0.018 fixed=4%
+       amplifier c gain=-1 offset=-5V fixed=3%
+       divider d gain=0.9 fixed=4%
+       trimmer 200 10% x2 turns=25
+       trimmer 50k 10% x2 turns=25
+
+7. **Should a trimmed stage have a least impedance by default?** NOTES.md says that it has none, and
+   README.md that the search doesn't care. 22 of the 735 designs have a stage under 1k, and the lowest
+   is 150R. That draws 33mA at 5V, which is more than many real amplifiers can give.
