@@ -9,12 +9,14 @@ import ./tolerance { Rated }
 // Each bit puts one value at its low or its high end.
 data Corner { bits: Int, used: Int = 0 }
 
-// `strays` is whether a fixed stage left its allowance, or any stage its impedance range. `stages`
-// is empty until a board has been measured.
+// `strays` is whether a fixed stage left its allowance, or any stage its impedance range. `misreads`
+// is whether a trimmer was set by a reading that clipping spoils. `stages` is empty until a board
+// has been measured.
 pub data Measured {
   cents: F64 = 0.0,
   clips: Bool = false,
   strays: Bool = false,
+  misreads: Bool = false,
   stages: List<Readings> = [],
 }
 
@@ -29,6 +31,7 @@ fn Measured.add(edit self, other: Measured) {
   @cents = max(@cents, other.cents)
   @clips = @clips or other.clips
   @strays = @strays or other.strays
+  @misreads = @misreads or other.misreads
   if @stages.is_empty() { @stages = other.stages }
   for index, edit stage in @stages {
     stage.volts = stage.volts.and_also(other.stages[index].volts)
@@ -151,8 +154,39 @@ fn RealBoard.probe_across(self, first: Int, last: Int, input: F64) -> F64 {
   volts
 }
 
-// Sets the trimmers of the stage at `index`, by measuring from `first` to `last`.
-fn RealBoard.set_group(edit self, chain: Chain, first: Int, index: Int, last: Int) -> Bool {
+// How the builder reads a group. He takes its gain from two inputs, and its offset from the line
+// through those readings, unless he reads that at 0V.
+pub data Method { inputs: Extent = Extent { low: 0.0, high: 1.0 }, reads_at_zero: Bool = true }
+
+// A trimmed stage, and the first and last stages that it's measured across.
+pub data Group { index: Int, first: Int, last: Int }
+
+// In the order that they're set.
+pub fn groups(chain: Chain) -> List<Group> {
+  var found = List<Group>(), last = chain.stages.size - 1
+  for index, stage in reverse chain.stages {
+    if stage.fixed is not none { continue }
+    first = if chain.stages[..index].all(earlier => earlier.fixed is not none) { 0 } else { index }
+    found.push(Group { index, first, last })
+    last = index - 1
+  }
+
+  found
+}
+
+fn RealBoard.read_gain(self, group: Group, method: Method) -> F64 {
+  Extent { low, high } = method.inputs
+  (@probe_across(group.first, group.last, high) - @probe_across(group.first, group.last, low))
+    / (high - low)
+}
+
+fn RealBoard.read_offset(self, group: Group, method: Method) -> F64 {
+  input = if method.reads_at_zero { 0.0 } else { method.inputs.low }
+  @probe_across(group.first, group.last, input) - @read_gain(group, method) * input
+}
+
+fn RealBoard.set_group(edit self, chain: Chain, group: Group, method: Method) -> Bool {
+  Group { index, first, last } = group
   var gain = 1.0, shift = 0.0
   for member in first..=last {
     (own_gain, own_shift) = targets(chain, member)
@@ -162,7 +196,7 @@ fn RealBoard.set_group(edit self, chain: Chain, first: Int, index: Int, last: In
 
   is_gain_set = @adjust(
     gain,
-    board => board.probe_across(first, last, 1.0) - board.probe_across(first, last, 0.0),
+    board => board.read_gain(group, method),
     (board, position) => board.stages[index].gain.position = position,
   )
   @stages[index].gain.let_slip()
@@ -170,11 +204,11 @@ fn RealBoard.set_group(edit self, chain: Chain, first: Int, index: Int, last: In
 
   // With the reference unplugged, what's left at the output is the other stages' offsets.
   reference = replace(edit @stages[index].reference, 0.0)
-  others = @probe_across(first, last, 0.0)
+  others = @read_offset(group, method)
   @stages[index].reference = reference
   is_offset_set = @adjust(
     shift - others,
-    board => board.probe_across(first, last, 0.0) - others,
+    board => board.read_offset(group, method) - others,
     (board, position) => if edit board.stages[index].offset is some(arm) {
       arm.position = position
     },
@@ -183,16 +217,22 @@ fn RealBoard.set_group(edit self, chain: Chain, first: Int, index: Int, last: In
   is_gain_set and is_offset_set
 }
 
-fn RealBoard.calibrate(edit self, chain: Chain) -> Bool {
-  var last = @stages.size - 1
-  for index, stage in reverse chain.stages {
-    if stage.fixed is not none { continue }
-    first = if chain.stages[..index].all(earlier => earlier.fixed is not none) { 0 } else { index }
-    if not @set_group(chain, first, index, last) { return false }
-    last = index - 1
+fn is_clipped(chain: Chain, index: Int, volts: F64) -> Bool {
+  chain.stages[index].kind is not :divider
+    and not (F64(chain.limits.low) < volts * 1e6 < F64(chain.limits.high))
+}
+
+// Whether an amplifier in the group, or in a later one, clips at an input that's read.
+fn RealBoard.misreads(self, chain: Chain, group: Group, method: Method) -> Bool {
+  var inputs: List<F64> = [method.inputs.low, method.inputs.high]
+  if method.reads_at_zero and @stages[group.index].offset is not none { inputs.push(0.0) }
+  for index in group.first..@stages.size {
+    if inputs.any(input => is_clipped(chain, index, @probe_across(group.first, index, input))) {
+      return true
+    }
   }
 
-  true
+  false
 }
 
 fn RealBoard.strays(self, chain: Chain, index: Int) -> Bool {
@@ -216,9 +256,7 @@ fn RealBoard.play(self, chain: Chain, input: F64) -> Measured {
     volts = @probe(index, volts)
     ideal = ideal * gain + shift
     octave *= gain
-    if not stage.is_divider and not (F64(chain.limits.low) < volts * 1e6 < F64(chain.limits.high)) {
-      measured.clips = true
-    }
+    if is_clipped(chain, index, volts) { measured.clips = true }
 
     ohms = @resistance_into(index)
     measured.stages.push(Readings {
@@ -233,10 +271,17 @@ fn RealBoard.play(self, chain: Chain, input: F64) -> Measured {
 
 // Returns none if a trimmer hits its end stop before its target.
 pub fn measure(chain: Chain, builds: [Build], bits: Int) -> Measured? {
-  var corner = Corner { bits }, board = corner.solder(chain, builds)
-  if not board.calibrate(chain) { return none }
+  measure_by(chain, builds, bits, _ => Method {})
+}
 
-  var measured = Measured {}
+pub fn measure_by(chain: Chain, builds: [Build], bits: Int, method_for: fn(Group) -> Method) -> Measured? {
+  var corner = Corner { bits }, board = corner.solder(chain, builds), measured = Measured {}
+  for group in groups(chain) {
+    method = method_for(group)
+    if not board.set_group(chain, group, method) { return none }
+    if board.misreads(chain, group, method) { measured.misreads = true }
+  }
+
   for index in 0..builds.size {
     measured.strays = measured.strays or board.strays(chain, index)
   }

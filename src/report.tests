@@ -1,7 +1,10 @@
 import big { Integer }
 import random
+import ./bench { Extent, Method }
 import ./design { judge }
-import ./samples { amplifier, arm, chain_of, divider, drawer_of, ohm, ohms, single, trimmer }
+import ./samples {
+  amplifier, arm, chain_of, divider, drawer_of, fixed, millivolts, ohm, ohms, single, trimmer,
+}
 import ./search { Tuning, pick }
 import ./stage { Build }
 import ./tolerance { Range }
@@ -124,4 +127,72 @@ test "if dropping a condition would let a design pass, the reason names it" {
   }
 
   expect by_impedance >= 10 and by_slip >= 10
+}
+
+// What README.md tells a builder who has only his project file and this report.
+fn method_from(printed: Str, chain: Chain, group: bench.Group) -> Method {
+  var range: List<F64> = [F64(chain.input.low) / 1e6, F64(chain.input.high) / 1e6]
+  if group.first > 0 {
+    rows = printed.lines().filter(line => line.starts_with("  output"))
+    range = rows[group.first - 1].words().filter_map(word => word.trim_suffix("V").to_float())
+  }
+
+  start = "{chain.stages[group.index].name}: don't set the offset at 0V"
+  advice = printed.lines().filter(line => line.starts_with(start))
+  expect advice.all(line => line.ends_with("between {range[0]}V and {range[1]}V."))
+
+  margin = (range[1] - range[0]) / 10.0
+  Method {
+    inputs: Extent { low: range[0] + margin, high: range[1] - margin },
+    reads_at_zero: advice.is_empty(),
+  }
+}
+
+// The supply only just covers the targets, so most inputs outside a group's range clip.
+fn tight_chain(edit rng: random.Rng) -> Chain {
+  var chain = chain_of(List.filled_by(rng.between(1, 3), index => {
+    shape = if rng.chance(0.25) {
+      divider(1, 2)
+    } else {
+      amplifier(rng.between(1, 2), 1, rng.between(-2, 2) * 3500)
+    }
+
+    Stage { ..if rng.chance(0.3) { fixed(shape, 5) } else { shape }, name: "s{index}" }
+  }))
+
+  low = rng.between(-4, 4) * 2000
+  chain.input = millivolts(low, low + 4000)
+  ends = chain.ideal_swings()
+    .flat_map(
+      swing => [swing.low, swing.high].map(
+        end => end.to_float().to_int() else panic("it's a modest voltage")
+      )
+    )
+    .sorted()
+  chain.limits = millivolts(ends[0] / 1000 - 1000, ends[ends.size - 1] / 1000 + 1000)
+  chain
+}
+
+test "a board that's set as the report says is in tune, and takes no reading that clips" {
+  set_time_limit(120s)
+  var rng = random.new(11), designs = 0, clipping_at_zero = 0
+  drawer = drawer_of([22_000, 47_000, 68_000, 100_000], [10_000, 50_000], 20)
+  for _ in 0..150 {
+    project = Project { chain: tight_chain(edit rng), drawer }
+    :found(design, _) = pick(project, Tuning { ..thorough, max_steps: 0 }) else continue
+    designs += 1
+    if bench.measure(project.chain, design.builds, 0)?.misreads == true { clipping_at_zero += 1 }
+
+    printed = design_text(project, design)
+    for _ in 0..20 {
+      measured = bench.measure_by(project.chain, design.builds, rng.below(1 << 62), group => {
+        method_from(printed, project.chain, group)
+      }) else panic("a trimmer fell short")
+
+      expect not measured.misreads
+      expect measured.cents <= design.worst_cents.to_float() + 1e-6
+    }
+  }
+
+  expect designs >= 100 and clipping_at_zero >= 20
 }
