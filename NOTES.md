@@ -9,7 +9,9 @@ None.
    parts fall in their tolerances, and with each stage loaded by the next.
 3. If a design passes, no amplifier on a calibrated board touches its supply limit, anywhere in my
    input range.
-4. No calibrated board is further out of tune than the worst pitch error that's printed.
+4. No board that's calibrated as the report and README.md say is further out of tune than the worst
+   pitch error that's printed. It needs no reading while an amplifier in that group or a later one
+   clips.
 5. I'm told that no design exists only if none does. A search that gave up says so.
 6. If I give a stage an impedance range, every calibrated board is in it, even with its trimmers
    left `precision` off. A fixed stage that I give none has 10k to 1M.
@@ -33,8 +35,9 @@ None.
 - The accuracy is given as the reason only if some design passes every other check. Otherwise the
   reason is the one that the file would get without that line.
 - If the design that's found without the `accuracy` line meets it, that same design is printed.
-- Clipping is judged on calibrated boards only. A board may clip at the printed start positions, and
-  then has to be set with a smaller input.
+- Clipping is judged on calibrated boards only. A board may clip at the printed start positions.
+- Whether a group's range has 0V in it goes by the `input` line as it's written, or by the `output`
+  row as it's printed. So a row that's rounded to 0V has, and `input 0.1mV 5V` hasn't.
 - Rule 5 is about the program's own check, so a design that would only just work may not count. The
   check takes each range's worst end, even where no one board has them all, and lets a trimmer slip
   past its end stop. But a tolerance that a trimmer cancels doesn't count in the pitch error, or in

@@ -80,11 +80,27 @@ is for its stage alone. examples/module.txt has one group of three stages.
 
 1. Measure from the first stage's input to the last one's output, and not across the trimmed stage,
    which ends up off its own target. The chain's own input is the source's unloaded voltage.
-2. Set the gain by the change in that output over the change in that input.
-3. If the group has an offset trimmer, leave the gain where it is, and set the offset by that output
-   while that input is at 0V. Set it again whenever you move the gain.
+2. Take every reading with that input in the group's *range*, and with no amplifier clipping in this
+   group or a later one. The range is the `input` line for the first group, and otherwise the
+   `output` row of the stage before it.
+3. Set the gain by the change in that output over the change in that input, between two readings.
+4. If the group has an offset trimmer, leave the gain where it is, and set the offset. That's where
+   the straight line through two readings meets 0V in. If the range has 0V in it, and nothing clips
+   there, it's just the output at 0V. Set it again whenever you move the gain.
 
-An amplifier may clip until its group and the ones before it are set, so keep the signal small.
+Where the range leaves out 0V, the report says so after the table:
+
+    a: don't set the offset at 0V, but work it out from two inputs between 2V and 7V.
+
+Say that the row is `offset 3.5V`, and you read 2.1V out at 3V in, and 0.6V out at 6V in. The slope
+is (0.6 − 2.1) / (6 − 3) = −0.5, so the offset is 2.1V − (−0.5 × 3V) = 3.6V. That's 0.1V too high, so
+turn the offset trimmer until 3V in gives 2V out. Use the slope that you read, and not the table's.
+
+An amplifier that clips loads the stage before it less, so one in a later group can spoil a reading
+that looks right. Check each amplifier's output. One may clip within the range until this group is
+set, or at the very ends of an `output` row, which covers every board. If so, move the input to
+another part of the range, or turn this group's trimmers toward their targets until it stops. A
+smaller input may only make it worse. Earlier groups may clip, since you measure after them.
 
 The pitch error is what's left when every trimmer is off by `precision` in the worst direction, on
 the worst board, at the worst input. A group has an offset trimmer only if its trimmed stage has an
@@ -145,9 +161,9 @@ refuse every choice of single, series and parallel resistors and trimmers from t
 that gave up is never reported that way.
 
 **Where the proofs stop:**
-- Clipping is ruled out only within your input range, and nothing checks it while you calibrate. An
-  offset is set with its group's input at 0V. If the group never gets 0V in use, a design can pass
-  even though an amplifier clips there, and then you can't set the offset that way.
+- Clipping is ruled out only on a calibrated board, at the voltages that your input range gives it.
+  The proofs take each trimmer to be aimed at its true target. That the readings in "Calibrating"
+  find it, with nothing clipping once the group is set, is only tested.
 - The printed pitch error is an upper limit, and real boards may do much better. So "no design
   passes" doesn't prove that none would work, above all with fixed stages and an `accuracy`. The
   check rounds resistances outward, lets a trimmer slip past its end stop, and may put one part at

@@ -9,9 +9,9 @@ import ./tolerance { Rated }
 // Each bit puts one value at its low or its high end.
 data Corner { bits: Int, used: Int = 0 }
 
-// `strays` is whether a fixed stage left its allowance, or any stage its impedance range. `misreads`
-// is whether a trimmer was set by a reading that clipping spoils. `stages` is empty until a board
-// has been measured.
+// `strays` is whether a fixed stage left its allowance, or any stage its impedance range.
+// `misreads` is whether a trimmer was set by a reading that clipping spoils. `stages` is empty
+// until a board has been measured.
 pub data Measured {
   cents: F64 = 0.0,
   clips: Bool = false,
@@ -274,7 +274,12 @@ pub fn measure(chain: Chain, builds: [Build], bits: Int) -> Measured? {
   measure_by(chain, builds, bits, _ => Method {})
 }
 
-pub fn measure_by(chain: Chain, builds: [Build], bits: Int, method_for: fn(Group) -> Method) -> Measured? {
+pub fn measure_by(
+  chain: Chain,
+  builds: [Build],
+  bits: Int,
+  method_for: fn(Group) -> Method,
+) -> Measured? {
   var corner = Corner { bits }, board = corner.solder(chain, builds), measured = Measured {}
   for group in groups(chain) {
     method = method_for(group)

@@ -890,3 +890,28 @@ test "the offsets that can't be set at 0V are listed in the trimmers' order" wit
     """
   expect_report(project, expected)
 }
+
+test "a range that ends at 0V, as it's written or printed, has 0V in it" with scenarios {
+  project = """
+    supply -12V 12V
+    reference 5V 0.1%
+    amplifier down gain=-1 offset=-5V
+    amplifier back gain=-1 offset=-5V
+    amplifier flip gain=-1
+    resistor 91k 1% x5
+    resistor 100k 1% x3
+    trimmer 20k 10% x5 turns=1000
+    """
+  (input, names) = each(
+    ("-2V 0V", "back"),
+    ("-2V -0.1mV", "back down"),
+    ("-4.9997V 0V", ""),
+    ("-4.999V 0V", "back"),
+    ("-6V -5.0003V", "down"),
+  )
+  with_tool(() => {
+    answer = run_command("-", input: "{project}\ninput {input}")
+    advice = answer.stdout.lines().filter(line => line.contains("don't set"))
+    expect answer.exit_code == 0 and advice.map(line => line.cut(':').0).join(" ") == names
+  })
+}

@@ -28,6 +28,8 @@ pub fn design_text(project: Project, design: Design) -> Text {
   for index in 0..design.builds.size { sections.push(stage_section(project.chain, design, index)) }
   sections.push(parts_section(project, design))
   if has_trimmers(project.chain.stages) { sections.push(trimmers_section(project.chain, design)) }
+  advice = offsets_section(project.chain, design)
+  if not advice.is_empty() { sections.push(advice) }
   sections.push(
     "Worst pitch error after calibration: {design.worst_cents.text_rounded_up()} cents\n"
   )
@@ -165,6 +167,32 @@ fn trimmers_section(chain: Chain, design: Design) -> Text {
   }
 
   section("Trimmers, in the order to set them, measured from the end with no resistance", rows, [])
+}
+
+// Nothing rules out clipping at an input that a group never gets, so no reading is taken there.
+fn offsets_section(chain: Chain, design: Design) -> Text {
+  var text = ""
+  for index, stage in reverse chain.stages {
+    if stage.fixed is not none or stage.offset() is none { continue }
+    inputs = inputs_without_zero(chain, design, chain.first_with(index)) else continue
+    text.add("{stage.name}: don't set the offset at 0V, but work it out from two inputs between ")
+    text.add("{volts_text(inputs.low)} and {volts_text(inputs.high)}.\n")
+  }
+
+  text
+}
+
+// A stage's input range, or none if that has 0V in it. The builder reads it from his `input` line
+// or from an `output` row, and a row is rounded.
+fn inputs_without_zero(chain: Chain, design: Design, index: Int) -> Volts? {
+  if index == 0 {
+    if chain.input.low <= 0 <= chain.input.high { return none }
+    return Volts { low: F64(chain.input.low) / 1e6, high: F64(chain.input.high) / 1e6 }
+  }
+
+  row = design.swings[index - 1].volts()
+  nearest_zero = F64(0).clamp(row.low, row.high)
+  if volts_text(nearest_zero) == "0V" { none } else { row }
 }
 
 // What a trimmed stage's gain and offset are set for.
