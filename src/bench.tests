@@ -75,6 +75,7 @@ fn Corner.arm(edit self, arm: Arm, precision: Int) -> RealArm {
 fn Corner.solder(edit self, chain: Chain, builds: [Build]) -> RealBoard {
   var board = RealBoard { stages: [], source: @value(chain.source), load: F64.infinity() }
   if chain.load is some(load) { board.load = @value(load) }
+  var references = Map<Int, F64>()
   for index, build in builds {
     var real = RealStage {
       is_divider: chain.stages[index].kind is :divider,
@@ -86,7 +87,9 @@ fn Corner.solder(edit self, chain: Chain, builds: [Build]) -> RealBoard {
 
     if chain.stages[index].kind is :amplifier(some(offset)) {
       real.offset = @arm(build.offset else panic("an offset has an arm"), chain.precision)
-      real.reference = @value(offset.reference) / if offset.shift > 0 { -1e6 } else { 1e6 }
+      sign = -offset.shift.sign()
+      if not references.has(sign) { references[sign] = @value(offset.reference) }
+      real.reference = F64(sign) * references[sign] / 1e6
     }
 
     board.stages.push(real)

@@ -5,7 +5,7 @@ import ./parts { Arm, Network }
 import ./samples {
   amplifier, arm, chain_of, divider, fixed, ohm, plain, millivolts, ohms, single, trimmer, volt,
 }
-import ./stage { Stage }
+import ./stage { Offset, Stage }
 
 const inverter = Build { anchor: single(100_000), gain: arm(97_600, 5000) }
 
@@ -177,14 +177,7 @@ test "the feedback of a fixed stage doesn't count in an offset that the gain tri
 }
 
 // Any of the stages may be fixed. Few parts have a tolerance, which keeps the corners few.
-fn mixed_chain(edit rng: random.Rng) -> (Chain, List<Build>) {
-  shapes = [
-    divider(1, 2),
-    divider(2, 3),
-    amplifier(1, 1),
-    amplifier(3, 2, 1500),
-    amplifier(1, 2, -1000),
-  ]
+fn mixed_chain(edit rng: random.Rng, shapes: [Stage]) -> (Chain, List<Build>) {
   var chain = chain_of(List.filled_by(rng.between(2, 4), _ => shapes[rng.below(shapes.size)]))
   chain.input.low = -2 * volt
   chain.limits = millivolts(-7000, 7000)
@@ -222,8 +215,15 @@ fn rough_arm(edit rng: random.Rng, stage: Stage, value: F64) -> Arm {
 test "with fixed stages, every figure holds on the bench, and the pitch error isn't far over" {
   set_time_limit(120s)
   var rng = random.new(7), passed = 0, refused = 0, too_strict = 0, overstated = 0
+  shapes = [
+    divider(1, 2),
+    divider(2, 3),
+    amplifier(1, 1),
+    amplifier(3, 2, 1500),
+    amplifier(1, 2, -1000),
+  ]
   for _ in 0..400 {
-    (chain, builds) = mixed_chain(edit rng)
+    (chain, builds) = mixed_chain(edit rng, shapes)
     if bench.corner_count(chain, builds) > 256 { continue }
     measured = bench.measure_all(chain, builds)
     calibrations = chain.calibrate(builds) else {
@@ -255,4 +255,64 @@ test "with fixed stages, every figure holds on the bench, and the pitch error is
   // Taking each range's worst end costs something where one resistor is in two ranges.
   expect passed >= 100 and refused >= 40
   expect too_strict * 10 <= refused and overstated * 10 <= passed
+}
+
+fn with_references(take chain: Chain, negative: Rated, positive: Rated) -> Chain {
+  for edit stage in chain.stages {
+    offset = stage.offset() else continue
+    reference = if offset.shift > 0 { negative } else { positive }
+    stage.kind = :amplifier(Offset { ..offset, reference })
+  }
+
+  chain
+}
+
+// The pitch error, the swings and the offset trimmers' positions, each signed so that more is
+// worse.
+fn figures(chain: Chain, builds: [Build]) -> List<F64>? {
+  calibrations = try chain.calibrate(builds)
+  var found: List<F64> = [chain.worst_cents(calibrations).to_float()]
+  for swing in chain.swings(calibrations) { found += [-swing.volts().low, swing.volts().high] }
+  for calibration in calibrations {
+    if calibration.trims?.offset is some(trim) { found += [-trim.lowest, trim.highest] }
+  }
+
+  found
+}
+
+test "every figure is the worst of those with each reference held at one end of its tolerance" {
+  set_time_limit(120s)
+  var rng = random.new(12), passed = 0, refused = 0
+  shapes = [
+    divider(1, 2),
+    amplifier(1, 1),
+    amplifier(1, 1, 2000),
+    amplifier(3, 2, 1500),
+    amplifier(1, 1, -2000),
+    amplifier(1, 2, -1000),
+  ]
+  loose = Rated { nominal: 5_000_000, tolerance: 20_000 }
+  ends = [Rated { nominal: 4_900_000 }, Rated { nominal: 5_100_000 }]
+  for _ in 0..1000 {
+    (chain, builds) = mixed_chain(edit rng, shapes)
+    held = ends.flat_map(
+      negative => ends.filter_map(
+        positive => figures(with_references(chain, negative, positive), builds)
+      )
+    )
+    worst = figures(with_references(chain, loose, loose), builds) else {
+      refused += 1
+      expect held.size < 4
+      continue
+    }
+
+    passed += 1
+    expect held.size == 4
+    for at, figure in worst {
+      expect held.all(board => board[at] <= figure + 1e-7)
+      expect held.any(board => board[at] >= figure - 1e-7)
+    }
+  }
+
+  expect passed >= 300 and refused >= 100
 }
