@@ -18,6 +18,8 @@ None.
 7. If a design passes, every fixed stage is within its allowance on every calibrated board, even with
    the trimmers left `precision` off.
 8. If I give an `accuracy`, no design is printed whose worst pitch error, as printed, is over it.
+9. A reference has one value on a board, whichever stages or groups use it, so its error is never
+   counted at both ends of its tolerance there. The two references are independent.
 
 ## Other rules
 - A stage that isn't fixed has its own gain trimmer, and another for any offset. No trimmer is used
@@ -39,7 +41,7 @@ None.
 - Whether a group's range has 0V in it goes by the `input` line as it's written, or by the `output`
   row as it's printed. So a row that's rounded to 0V has, and `input 0.1mV 5V` hasn't.
 - Rule 5 is about the program's own check, so a design that would only just work may not count. The
-  check takes each range's worst end, even where no one board has them all, and lets a trimmer slip
+  check takes each resistance's worst end, even where no one board has them all, and lets a trimmer slip
   past its end stop. But a tolerance that a trimmer cancels doesn't count in the pitch error, or in
   its group's output.
 - A trimmed stage has no impedance range by default, so a large drawer may give it a 90R input.

@@ -107,6 +107,10 @@ the worst board, at the worst input. A group has an offset trimmer only if its t
 offset. Otherwise the error of its fixed offsets stays, and counts too, as does every error in a
 chain with no trimmed stage. That's far more than a slip: 1% of a 2V offset is 24 cents.
 
+A reference has one value on a board, whichever stages or groups use it. So where one fixed offset
+takes away what another added, their reference's error cancels, in the pitch error, the swings and
+the trimmers' reach. The positive and negative references are independent.
+
 With an `accuracy`, a design passes only if that error, rounded up as it's printed, is no more than
 your figure.
 
@@ -137,8 +141,8 @@ fixed stage, and often if it has such a divider or the accuracy is only a little
 
 ## How sure it is
 The proofs are about a real board, which src/circuit.stet describes by Ohm's law. Each part, the
-source, the load and the reference may be anywhere in its tolerance, and not just at the extremes.
-The groups are set last first, and each trimmer may be left up to `precision` off. Nothing models
+source, the load and each reference may be anywhere in its tolerance, and not just at the extremes.
+The stages that use a reference all get the same value of it. The groups are set last first, and each trimmer may be left up to `precision` off. Nothing models
 temperature, drift, a trimmer's end resistance or a real amplifier's offset and bias current.
 
 **Proved** of every design that the program's check passes:
@@ -166,13 +170,13 @@ that gave up is never reported that way.
   find it, with nothing clipping once the group is set, is only tested.
 - The printed pitch error is an upper limit, and real boards may do much better. So "no design
   passes" doesn't prove that none would work, above all with fixed stages and an `accuracy`. The
-  check rounds resistances outward, lets a trimmer slip past its end stop, and may put one part at
-  both ends of its tolerance at once. That can double the error of a fixed amplifier with an offset.
-  Where two fixed offsets share a reference and cancel, it has printed 50 times the real error.
+  check rounds resistances outward, lets a trimmer slip past its end stop, and may put one resistor
+  at both ends of its tolerance at once. That can double the error of a fixed amplifier with an offset.
+  That it never does so with a reference is only tested.
 - With fixed stages, the check also refuses a chain whose targets and allowances alone show that an
   amplifier must clip. That such a chain really does clip is only tested.
-- Reading the file, which gives a fixed stage its default impedance range, is only tested. So is
-  handing the check the same chain, drawer and number of boards that were read.
+- Reading the file, which gives a fixed stage its default impedance range and each offset its
+  reference, is only tested. So is handing the check the same chain, drawer and number of boards that were read.
 - Writing the report is only tested, apart from the pitch error's line. It rounds swings and
   impedances to the nearest place shown.
 - That the program doesn't crash is only tested, at the ends of every input range.
@@ -181,6 +185,6 @@ that gave up is never reported that way.
 small drawers with multi-turn trimmers, with and without an accuracy), the time that the search
 takes, the reason that's given when none passes, and the trimmer positions. The tests also compare
 the check with a model of a bench, which calibrates and plays up to four stages at every tolerance
-corner. That model gives each stage a reference of its own.
+corner.
 
 **Checked on every run:** the search's design goes through the full check again before it's printed.

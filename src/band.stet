@@ -3,9 +3,12 @@
 part proofs/band
 
 import big { Integer }
-import ./fraction { Fraction }
+import ./corners { Corner, Four, Spots, four, mean_is_above }
+import ./fraction { Fraction, greater, lesser }
+import ./group { admits }
 import ./span {
-  Exact, Span, equal_is_above, frac, is_at_most, sum_is_above, upright_ops, zero_holds_zero,
+  Exact, Span, equal_is_above, frac, is_at_most, lower_is_at_most, sum_is_above, upright_ops,
+  zero_holds_zero,
 }
 import ./stage { Gain }
 import ./trim { Slip }
@@ -53,6 +56,11 @@ pub fn Band.negated(take self) -> Band {
 
 pub fn Band.plus(self, other: Band) -> Band {
   claim result.exact() == @exact().plus(other.exact())
+  claim every x: Exact, y: Exact, place: Place {
+    if @has(x, place) and other.has(y, place) { result.has(x.plus(y), place) }
+  } by {
+    sum_has(self, other, result, x, y, place)
+  }
 
   Band { floor: @floor.plus(other.floor), mirror: @mirror.plus(other.mirror) }
 }
@@ -60,6 +68,11 @@ pub fn Band.plus(self, other: Band) -> Band {
 // Multiplies by a gain that's set by a trimmer, which may have slipped either way.
 pub fn Band.times(self, gain: Gain, slip: Slip) -> Band {
   claim result.exact() == @exact().times(gain, slip)
+  claim every x: Exact, moved: Exact, place: Place {
+    if @has(x, place) and admits(slip, moved) {
+      result.has(x.times(frac(gain.top, gain.bottom).times(moved)), place)
+    }
+  }
 
   aim = i128(gain.top) * slip.path
   factor = Span {
@@ -69,6 +82,12 @@ pub fn Band.times(self, gain: Gain, slip: Slip) -> Band {
   }
 
   prove is_for(factor, gain, slip)
+  prove every moved: Exact {
+    if admits(slip, moved) { factor.holds(frac(gain.top, gain.bottom).times(moved)) }
+  } by {
+    factor_holds(factor, gain, slip, moved)
+  }
+
   @sized(factor)
 }
 
@@ -121,6 +140,15 @@ pub fn Band.shifted(self, shift: Span) -> Band {
   })
 }
 
+// The least band that has both in it.
+pub fn Band.hull(self, other: Band) -> Band {
+  claim every x: Exact, place: Place {
+    if @has(x, place) or other.has(x, place) { result.has(x, place) }
+  }
+
+  Band { floor: @floor.under(other.floor), mirror: @mirror.under(other.mirror) }
+}
+
 // The lines are straight, so their ends are the worst cases.
 pub fn Band.swing(self) -> Swing {
   claim @exact().has_swing(result)
@@ -152,12 +180,28 @@ pub fn Band.reach(self) -> Fraction {
   }
 }
 
-fn Line.least(self) -> Integer {
-  if @first.compare(@last) <= 0 { @first } else { @last }
-}
+fn Line.least(self) -> Integer { lesser(@first, @last) }
+fn Line.most(self) -> Integer { greater(@first, @last) }
 
-fn Line.most(self) -> Integer {
-  if @first.compare(@last) >= 0 { @first } else { @last }
+// The highest line that's above neither.
+fn Line.under(self, other: Line) -> Line {
+  claim every x: Exact, place: Place {
+    if place.is_inside() and (@exact().is_below(x, place) or other.exact().is_below(x, place)) {
+      result.exact().is_below(x, place)
+    }
+  } by {
+    if @exact().is_below(x, place) {
+      lower_is_below(@exact(), result.exact(), other.over.value(), x, place)
+    } else {
+      lower_is_below(other.exact(), result.exact(), @over.value(), x, place)
+    }
+  }
+
+  Line {
+    first: lesser(@first.mul(other.over), other.first.mul(@over)),
+    last: lesser(@last.mul(other.over), other.last.mul(@over)),
+    over: @over.mul(other.over),
+  }
 }
 
 fn Line.plus(self, other: Line) -> Line {

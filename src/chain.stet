@@ -3,25 +3,29 @@ part proofs/chain
 
 import big { Integer }
 import ./band {
-  Band, ExactBand, Place, Swing, has_equal, has_is_holds, level_holds, product_holds, reach_holds,
+  Band, ExactBand, Place, Swing, has_equal, has_is_holds, product_holds, reach_holds,
   rescaled_holds, between_holds, sloped, straight, sum_holds, swing_holds, outer_reaches_further,
   product_encloses, sum_encloses,
 }
 import ./circuit {
   Note, RealBoard, RealDrive, RealStage, RealTransfer, Socket, Voltage, group_start, is_fixed,
-  is_led, is_parallel, polarity, should_turn,
+  is_led, is_parallel, polarity,
 }
+import ./corners { Corner, Four, mix_on }
 import ./fixed { Ohms, fixed_stage_works, is_plain, ohms_of, transfer_holds }
 import ./fraction { Fraction }
 import ./group {
-  Drive, Group, Outflow, drive_goes_through, group_of, outflow_goes_past, outflow_holds,
+  Drive, Group, Outflow, admits, drive_goes_through, group_of, outflow_goes_past, outflow_holds,
   output_is_before,
 }
 import ./parts { Resistor }
-import ./span { Transfer, equal_holds, frac, then_holds, unchanged }
+import ./shift { Shift, Transfer, equal_shift_holds, no_shift, then_holds, unchanged }
+import ./signal { Signal, signal_follows, signal_has_equal }
+import ./span { Exact, equal_holds, frac }
 import ./stage {
   Build, Gain, Slips, Stage, Surroundings, Trims, group_follows, has_input, has_slips, is_driven,
-  is_on_its_own, moves_of, network_is_in_range, part_is_in_range, stage_follows, stage_works,
+  is_on_its_own, moves_of, network_is_in_range, offset_slip_holds, part_is_in_range, stage_follows,
+  stage_works,
 }
 import ./tolerance { Range, Rated, exactly }
 import ./trim { Precision, Slip }
@@ -66,6 +70,12 @@ pub fn Chain.lead_size(self) -> Size {
 
 pub fn Chain.has_fixed(self) -> Bool { @stages.any(stage => stage.fixed is not none) }
 
+// Whether a fixed stage uses the same reference as this one.
+fn Chain.shares_reference(self, index: Int) -> Bool {
+  own = @stages[index].offset() else return false
+  @stages.any(stage => stage.fixed is not none and stage.offset()?.shift.sign() == own.shift.sign())
+}
+
 // Whether there's a stage at `index` that's in the same group as the one before it.
 fn Chain.joins(self, index: Int) -> Bool {
   claim result == (index > 0 and (is_fixed(self, index) or is_led(self, index)))
@@ -92,14 +102,18 @@ pub fn Chain.is_alone(self, index: Int) -> Bool { not @joins(index) and not @joi
 pub fn Chain.goal_from(self, index: Int) -> Transfer {
   require 0 <= index < @stages.size
   claim every board: RealBoard {
-    if has_goals(self, board) { result.holds(board.stages[index].goal, board.scale) }
+    if has_goals(self, board) {
+      result.holds(board.stages[index].goal, board.scale, mix_on(board))
+    }
   }
 
   target = @stages[index].target()
   later = if @joins(index + 1) { @goal_from(index + 1) } else { unchanged() }
   goal = target.then(later)
   prove every board: RealBoard {
-    if has_goals(self, board) { goal.holds(board.stages[index].goal, board.scale) }
+    if has_goals(self, board) {
+      goal.holds(board.stages[index].goal, board.scale, mix_on(board))
+    }
   } by {
     if has_goals(self, board) { goal_holds(self, board, index, target, later, goal) }
   }
@@ -110,8 +124,12 @@ pub fn Chain.goal_from(self, index: Int) -> Transfer {
 // How a stage ends up on calibrated boards. `input` is its input resistance.
 pub data Calibration { input: Range, trims: Trims?, passage: Passage }
 
-// What's known of how the signal gets through a stage.
-pub type Passage = alone(Slips) | grouped(Slips, Frozen<Group>) | fixed(Frozen<Spread>)
+// What's known of how the signal gets through a stage. `error` is what an offset trimmer's slip
+// adds to its group's output.
+pub type Passage =
+  | alone(Slips)
+  | grouped(Slips, Frozen<Group>, error: Frozen<Shift>)
+  | fixed(Frozen<Spread>)
 
 // What a fixed stage does, and what the fixed stages straight after it do.
 pub data Spread { own: Transfer, rest: Transfer }
@@ -130,7 +148,7 @@ pub fn lead_ohms(lead: [Build]) -> List<Ohms> {
 fn Chain.drive(self, lead: [Ohms]) -> Drive {
   claim every board: RealBoard, builds: List<Build> {
     if has_lead(self, builds, lead, board) {
-      result.holds(board.stages[lead.size].drive, board.scale)
+      result.holds(board.stages[lead.size].drive, board.scale, mix_on(board))
     }
   }
 
@@ -143,13 +161,15 @@ fn Chain.drive(self, lead: [Ohms]) -> Drive {
 
   for index, ohms in lead {
     invariant every board: RealBoard, builds: List<Build> {
-      if has_lead(self, builds, lead, board) { drive.holds(board.stages[index].drive, board.scale) }
+      if has_lead(self, builds, lead, board) {
+        drive.holds(board.stages[index].drive, board.scale, mix_on(board))
+      }
     }
 
     next = drive.through(@stages[index], ohms)
     prove every board: RealBoard, builds: List<Build> {
       if has_lead(self, builds, lead, board) {
-        next.holds(board.stages[index + 1].drive, board.scale)
+        next.holds(board.stages[index + 1].drive, board.scale, mix_on(board))
       }
     } by {
       if has_lead(self, builds, lead, board) {
@@ -181,14 +201,17 @@ pub fn Chain.setting_of(self, index: Int, lead: [Ohms], next: Calibration?) -> S
   around = @surroundings(index, next?.input)
   if stage.fixed is not none or @is_alone(index) { return around }
 
-  drive = if index == @lead_size() { @drive(lead) } else { Drive(around.source) }
-  group = Group {
-    goal: @goal_from(@first_with(index)),
-    lead: drive,
-    rest: rest_from(next?.passage),
-  }
+  group = @group_at(index, lead, around.source, next)
+  Surroundings { source: group.lead.ohms, load: around.load, aims: stage.aims_in(group) }
+}
 
-  Surroundings { source: drive.ohms, load: around.load, aims: stage.aims_in(group) }
+fn Chain.group_at(self, index: Int, lead: [Ohms], source: Range, next: Calibration?) -> Group {
+  Group {
+    goal: @goal_from(@first_with(index)),
+    lead: if index == @lead_size() { @drive(lead) } else { Drive(source) },
+    rest: rest_from(next?.passage),
+    shares_reference: @shares_reference(index),
+  }
 }
 
 // Returns none unless a trimmed stage reaches its aims, or a fixed one is within its allowance.
@@ -211,13 +234,38 @@ pub fn Chain.calibrate_stage(
   }
 
   trims = try stage.calibrate(build, around, @precision)
-  passage: Passage = if around.aims is some(aims) {
-    :grouped(trims.slips(), aims.group)
-  } else {
-    :alone(trims.slips())
+  passage = @trimmed_passage(index, build.anchor.range(), trims.slips(), around, next)
+  Calibration { input: trims.gain.input, trims, passage }
+}
+
+// A lone stage that shares a reference counts as a group, whose slip is known at each corner.
+fn Chain.trimmed_passage(
+  self,
+  index: Int,
+  anchor: Range,
+  slips: Slips,
+  around: Surroundings,
+  next: Calibration?,
+) -> Passage {
+  claim if around.aims is none and not @has_fixed() { result == :alone(slips) }
+  claim match result {
+    :alone(own) => own == slips and around.aims is none
+    :grouped(own, group, error) => own == slips
+      and group.offset_error(@stages[index], anchor, slips) returns _
+      and error.value == group.offset_error(@stages[index], anchor, slips)
+      and if around.aims is some(aims) {
+        group == aims.group
+      } else {
+        @group_at(index, [], around.source, next) returns _
+          and group.value == @group_at(index, [], around.source, next)
+      }
+    :fixed(_) => false
   }
 
-  Calibration { input: trims.gain.input, trims, passage }
+  if around.aims is none and not @shares_reference(index) { return :alone(slips) }
+
+  group = around.aims?.group else Frozen.of(@group_at(index, [], around.source, next))
+  :grouped(slips, group, Frozen.of(group.offset_error(@stages[index], anchor, slips)))
 }
 
 pub fn Chain.calibrate_at(
@@ -342,6 +390,27 @@ const unity = Gain { top: 1, bottom: 1 }
 
 fn output_of(stage: Stage, input: Band, slips: Slips) -> Band {
   claim result.exact() == exact_output(stage, input.exact(), slips)
+  claim is_output_of(result, stage, input, slips) by {
+    prove every x: Exact, gain: Exact, offset: Exact, place: Place {
+      if input.has(x, place) and admits(slips.gain, gain) and admits(slips.offset, offset) {
+        result.has(x.times(slipped_gain(stage, gain)).plus(slipped_shift(stage, offset)), place)
+      }
+    } by {
+      spec size = x.times(frac(stage.gain.top, stage.gain.bottom).times(gain))
+      spec made = x.times(slipped_gain(stage, gain))
+      prove input.times(stage.gain, slips.gain).has(size, place)
+      prove made == if stage.kind is :divider { size } else { size.negated() }
+      if stage.offset() is some(own) {
+        band.level_has(Band(own.shift, own.shift), own.shift, place)
+        prove slipped_shift(stage, offset) == frac(own.shift, 1).times(frac(1, 1).times(offset))
+        prove Band(own.shift, own.shift)
+          .times(unity, slips.offset)
+          .has(slipped_shift(stage, offset), place)
+      } else {
+        has_equal(result, made, made.plus(frac(0, 1)), place)
+      }
+    }
+  }
 
   signal = input.times(stage.gain, slips.gain)
   match stage.kind {
@@ -352,8 +421,20 @@ fn output_of(stage: Stage, input: Band, slips: Slips) -> Band {
   }
 }
 
+fn outputs_of(stage: Stage, input: Signal, slips: Slips) -> Signal {
+  claim if input.bands.values is [band] {
+    result.bands.values is [output] and output.exact() == exact_output(stage, band.exact(), slips)
+  }
+
+  claim every corner: Corner {
+    is_output_of(result.bands.at(corner), stage, input.bands.at(corner), slips)
+  }
+
+  Signal { bands: input.bands.map(band => output_of(stage, band, slips)) }
+}
+
 // A stage's output, and its group's if it has a trimmed stage and fixed ones.
-data Flow { output: Band, group: Outflow? = none }
+data Flow { output: Signal, group: Outflow? = none }
 
 fn flow_before(take outflow: Outflow, rest: Transfer) -> Flow {
   Flow { output: outflow.before(rest), group: outflow }
@@ -361,15 +442,19 @@ fn flow_before(take outflow: Outflow, rest: Transfer) -> Flow {
 
 // `flows` has the chain's input, and then the stages before this one.
 fn Chain.flow_through(self, index: Int, passage: Passage, flows: [Flow]) -> Flow {
-  claim if passage is :alone(slips) {
-    result.output.exact() == exact_output(@stages[index], flows[index].output.exact(), slips)
+  claim if passage is :alone(slips) and flows[index].output.bands.values is [input] {
+    result.output.bands.values is [band]
+      and band.exact() == exact_output(@stages[index], input.exact(), slips)
   }
 
   stage = @stages[index]
   match passage {
-    :alone(slips) => Flow { output: output_of(stage, flows[index].output, slips) }
-    :grouped(slips, group) => {
-      flow_before(group.outflow(stage, flows[@first_with(index)].output, slips), group.rest)
+    :alone(slips) => Flow { output: outputs_of(stage, flows[index].output, slips) }
+    :grouped(slips, group, error) => {
+      flow_before(
+        group.outflow(stage, flows[@first_with(index)].output, slips.gain, error),
+        group.rest,
+      )
     }
     :fixed(spread) => {
       earlier = flows[index].group else return Flow {
@@ -387,7 +472,7 @@ fn Chain.voltages(self, passages: [Passage]) -> List<Flow> {
   claim result.size == @stages.size + 1
   claim if are_alone(passages) {
     every count, flow in result {
-      flow.output.exact() == @band_after(slips_of(passages), count)
+      flow.output.bands.values is [band] and band.exact() == @band_after(slips_of(passages), count)
     }
   }
 
@@ -395,13 +480,13 @@ fn Chain.voltages(self, passages: [Passage]) -> List<Flow> {
     if @passes_through(passages, board, note) { @flows_hold(result, board, note) }
   }
 
-  var flows: List<Flow> = [Flow { output: Band(@input.low, @input.high) }]
+  var flows: List<Flow> = [Flow { output: Signal(Band(@input.low, @input.high)) }]
   prove every board: RealBoard, note: Note {
     if @passes_through(passages, board, note) { @flows_hold(flows, board, note) }
   } by {
     if @passes_through(passages, board, note) {
       has_is_holds(
-        flows[0].output,
+        Band(@input.low, @input.high),
         note.real[0].total(),
         @place_of(note.real[0].total(), board.scale),
       )
@@ -450,22 +535,29 @@ fn Chain.swings_with(self, passages: [Passage]) -> List<Swing> {
   flows = @voltages(passages)
   var swings = List<Swing>()
   for index in 0..@stages.size {
-    invariant every at, swing in swings { flows[at + 1].output.exact().has_swing(swing) }
-
-    swings.push(flows[index + 1].output.swing())
-  }
-
-  prove every board: RealBoard, note: Note, at: Int {
-    if 0 <= at < swings.size and @passes_through(passages, board, note) {
-      swings[at].holds(note.real[at + 1].total(), board.scale)
+    invariant swings.size == index
+    invariant if are_alone(passages) {
+      every at, swing in swings { @band_after(slips_of(passages), at + 1).has_swing(swing) }
     }
-  } by {
-    if 0 <= at < swings.size and @passes_through(passages, board, note) {
+
+    invariant every board: RealBoard, note: Note {
+      if @passes_through(passages, board, note) { swings_hold(swings, board, note) }
+    }
+
+    band = flows[index + 1].output.hull()
+    swing = band.swing()
+    prove every board: RealBoard, note: Note {
+      if @passes_through(passages, board, note) {
+        swing.holds(note.real[index + 1].total(), board.scale)
+      }
+    } by {
       spec place = @place_of(note.real[0].total(), board.scale)
-      prove @flow_holds(flows[at + 1], at + 1, board, note)
-      has_is_holds(flows[at + 1].output, note.real[at + 1].total(), place)
-      swing_holds(flows[at + 1].output.exact(), swings[at], note.real[at + 1].total(), place)
+      prove @flow_holds(flows[index + 1], index + 1, board, note)
+      has_is_holds(band, note.real[index + 1].total(), place)
+      swing_holds(band.exact(), swing, note.real[index + 1].total(), place)
     }
+
+    swings.push(swing)
   }
 
   swings
@@ -496,8 +588,14 @@ fn Chain.allowed_passages(self) -> List<Passage> {
 
     var drive = Drive(exactly(0))
     if index == @lead_size() { drive.shift = lead.shift.times(lead.gain.inverse()) }
-    group = Group { goal: @goal_from(@first_with(index)), lead: drive, rest }
-    passages.insert(0, :grouped(Slips {}, Frozen.of(group)))
+    group = Group {
+      goal: @goal_from(@first_with(index)),
+      lead: drive,
+      rest,
+      shares_reference: @shares_reference(index),
+    }
+
+    passages.insert(0, :grouped(Slips {}, Frozen.of(group), Frozen.of(no_shift())))
   }
 
   passages
@@ -507,7 +605,7 @@ fn Chain.allowed_passages(self) -> List<Passage> {
 // allowances to keep an output short of its target.
 pub fn Chain.least_swings(self) -> List<Swing> {
   if not @has_fixed() { return @ideal_swings() }
-  @voltages(@allowed_passages())[1..].map(flow => flow.output.least_swing())
+  @voltages(@allowed_passages())[1..].map(flow => flow.output.hull().least_swing())
 }
 
 // Returns the first amplifier that reaches a supply limit.
@@ -581,7 +679,8 @@ pub fn Chain.worst_cents(self, calibrations: [Calibration]) -> Fraction {
 
   flows = @voltages(passages_of(calibrations))
   last = @stages.size
-  cents = @cents_off(flows[last].output)
+  output = flows[last].output.hull()
+  cents = @cents_off(output)
   prove every builds: List<Build>, board: RealBoard, note: Note {
     if @is_calibrated(builds, calibrations) and board.plays(self, builds, note) {
       note.is_in_tune(cents)
@@ -590,12 +689,8 @@ pub fn Chain.worst_cents(self, calibrations: [Calibration]) -> Fraction {
     if @is_calibrated(builds, calibrations) and board.plays(self, builds, note) {
       board_follows(self, builds, calibrations, board, note)
       prove @flow_holds(flows[last], last, board, note)
-      has_is_holds(
-        flows[last].output,
-        note.real[last].total(),
-        @place_of(note.real[0].total(), board.scale),
-      )
-      note_is_in_tune(self, builds, flows[last].output.exact(), cents, board, note)
+      has_is_holds(output, note.real[last].total(), @place_of(note.real[0].total(), board.scale))
+      note_is_in_tune(self, builds, output.exact(), cents, board, note)
     }
   }
 
@@ -608,14 +703,14 @@ pub fn Chain.cents_with(self, slips: [Slips]) -> Fraction {
 
   passages = slips.map(own => Passage.alone(own))
   prove are_alone(passages) and slips_of(passages) == slips
-  @cents_off(@voltages(passages)[@stages.size].output)
+  @cents_off(@voltages(passages)[@stages.size].output.hull())
 }
 
 fn Chain.cents_off(self, output: Band) -> Fraction {
   claim @has_error(output.exact(), result)
 
   last = @stages.size
-  target = @voltages(@on_target())[last].output
+  target = @voltages(@on_target())[last].output.hull()
   error = output.plus(target.negated()).reach()
   octave = @octave_after(last)
   Fraction {

@@ -54,10 +54,28 @@ pub spec data RealStage {
   goal: RealTransfer,
 }
 
-pub spec data RealBoard { scale: Int, source: Int, stages: List<RealStage>, load: Int }
+// The size of a reference, as it's marked and as it is.
+pub spec data RealReference { rated: Rated, volts: Int }
+
+// A board has one reference of each sign, which all of its stages share.
+pub spec data RealReferences { negative: RealReference, positive: RealReference }
+
+// Whether the offset is made from one of these, whose size is `volts`.
+pub spec fn RealReferences.feed(self, offset: Offset, volts: Int, scale: Int) -> Bool {
+  own = if offset.shift > 0 { @negative } else { @positive }
+  own.rated == offset.reference and own.volts == volts and is_in_tolerance(volts, own.rated, scale)
+}
+
+pub spec data RealBoard {
+  scale: Int,
+  source: Int,
+  references: RealReferences,
+  stages: List<RealStage>,
+  load: Int,
+}
 
 // What the rest of the board is to one stage.
-pub spec data Socket { scale: Int, source: Int, load: Int? }
+pub spec data Socket { scale: Int, source: Int, load: Int?, references: RealReferences }
 
 pub spec fn is_in_tolerance(value: Int, rated: Rated, scale: Int) -> Bool {
   rated.nominal * (1_000_000 - rated.tolerance) * scale
@@ -109,7 +127,7 @@ pub spec fn RealStage.is_soldered(self, stage: Stage, build: Build, socket: Sock
     and @has_leg(stage, socket)
     and if (stage.kind, build.offset) is (:amplifier(some(offset)), some(arm)) {
       @offset.is_soldered(arm, socket.scale)
-        and is_in_tolerance(@reference, offset.reference, socket.scale)
+        and socket.references.feed(offset, @reference, socket.scale)
     }
 }
 
@@ -280,7 +298,12 @@ pub spec fn RealBoard.socket(self, chain: Chain, index: Int) -> Socket {
     none
   }
 
-  Socket { scale: @scale, source: if index == 0 { @source } else { 0 }, load }
+  Socket {
+    scale: @scale,
+    source: if index == 0 { @source } else { 0 },
+    load,
+    references: @references,
+  }
 }
 
 // The board has these builds, with each part anywhere in its tolerance.

@@ -1,14 +1,14 @@
 // A stage with no trimmers: which arms keep it within its allowance, and what it then does.
 part proofs/fixed
 
-import ./circuit { RealStage, Socket, is_in_tolerance, is_near }
+import ./circuit { RealStage, Socket, is_near }
+import ./corners { mix_at }
 import ./parts { Arm }
-import ./span {
-  Exact, Span, Transfer, between, equal_holds, exact, frac, quotient, quotient_holds, span_of,
-}
+import ./shift { Shift, Transfer, equal_shift_holds, no_shift, reference_of }
+import ./span { Exact, Span, between, equal_holds, frac, quotient, quotient_holds }
 import ./stage {
   Build, Offset, Stage, Surroundings, has_input, leg_is_in_range, network_is_in_range,
-  part_is_in_range, product_grows,
+  part_is_in_range,
 }
 import ./tolerance { Range, Tolerance, in_parallel, in_series, million }
 
@@ -168,8 +168,8 @@ pub fn gain_of(stage: Stage, across: Range, feed: Range) -> Span {
 }
 
 // The voltage that the offset arm's current makes across `ohms`, with the offset's sign.
-pub fn shift_across(stage: Stage, offset_arm: Range?, ohms: Range) -> Span {
-  (some(offset), some(arm)) = (stage.offset(), offset_arm) else return exact(0)
-  size = span_of(offset.reference.range()).times(quotient(ohms, arm))
+pub fn shift_across(stage: Stage, offset_arm: Range?, ohms: Range) -> Shift {
+  (some(offset), some(arm)) = (stage.offset(), offset_arm) else return no_shift()
+  size = reference_of(offset).times(quotient(ohms, arm))
   if offset.shift > 0 { size } else { size.negated() }
 }

@@ -47,7 +47,7 @@ test "an offset has the same allowance, which its reference takes some of" {
   expect not passes(fixed(amplifier(1, 1, -2000), 2), Build { ..build, offset: none })
   expect not passes(fixed(amplifier(1, 1), 2), build)
 
-  shift = transfer(fixed(amplifier(1, 1, -2000), 2), ohms_of(build), ideal).shift
+  shift = transfer(fixed(amplifier(1, 1, -2000), 2), ohms_of(build), ideal).shift.hull()
   expect shift.lowest().to_float().is_near(-2e6 * 1.005 / 0.99, 1e-6)
   expect shift.highest().to_float().is_near(-2e6 * 0.995 / 1.01, 1e-6)
 }

@@ -18,6 +18,18 @@ pub fn Fraction.to_float(self) -> F64 {
   @top.divide_to_float(@bottom) else panic("the limits on input keep a result in a float")
 }
 
+pub fn lesser(a: Integer, b: Integer) -> Integer {
+  claim result.value() == min(a.value(), b.value())
+
+  if a.compare(b) <= 0 { a } else { b }
+}
+
+pub fn greater(a: Integer, b: Integer) -> Integer {
+  claim result.value() == max(a.value(), b.value())
+
+  if a.compare(b) >= 0 { a } else { b }
+}
+
 // Writes two places, and rounds up, so that a bound is still a bound.
 pub fn Fraction.text_rounded_up(self) -> Text {
   require not @top.negative

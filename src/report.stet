@@ -210,7 +210,7 @@ fn targets_text(chain: Chain, index: Int) -> (Text, Text) {
   names = "({chain.stages[first].name} to {chain.stages[last].name})"
   (
     "gain {number_text(goal.gain.lowest().to_float(), 9)} {names}",
-    "offset {number_text(goal.shift.lowest().to_float() / 1e6, 6)}V {names}",
+    "offset {number_text(goal.shift.hull().lowest().to_float() / 1e6, 6)}V {names}",
   )
 }
 

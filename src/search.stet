@@ -402,8 +402,7 @@ fn Search.least_drift(self, partial: Partial, index: Int, around: Surroundings) 
   earlier = chain.stages[..chain.first_with(index)]
   if earlier.any(stage => stage.fixed is not none and stage.offset() is not none) { return 0.0 }
 
-  drift = partial.drift.plus(@workshop.drift_in(index, around))
-  max(drift.flat, drift.sharp)
+  partial.drift.plus(@workshop.drift_in(index, around)).worst()
 }
 
 // The work of going through the chain once in exact fractions. With fixed stages, those grow with

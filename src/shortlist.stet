@@ -10,6 +10,7 @@ import ./catalog { Allowance, Catalog, Entry, holds }
 import ./chain {
   Calibration, Chain, are_floors, cents_per_octave, floors_err_less, stage_is_trimmed_alone,
 }
+import ./corners { Corners, same }
 import ./ends { Ends, both }
 import ./fixed {
   Leg, Window, Windows, checked_input, gain_window, is_allowed, is_plain, leg_in, leg_is_lenient,
@@ -47,11 +48,18 @@ pub type Workshop {
 // The cents of pitch error if a stage's gain, or its offset, were off by its own size.
 pub data Weights { gain: Ends, offset: Ends }
 
-// How many cents flat and sharp a board may be. One group's drift may cancel another's.
-pub data Drift { flat: F64 = 0.0, sharp: F64 = 0.0 }
+// How many cents flat and sharp a board may be, at each corner of the references. One group's drift
+// may cancel another's.
+pub data Drift { cents: Corners<(F64, F64)> = same((0.0, 0.0)) }
 
 pub fn Drift.plus(self, other: Drift) -> Drift {
-  Drift { flat: @flat + other.flat, sharp: @sharp + other.sharp }
+  Drift { cents: @cents.zip(other.cents, (a, b) => (a.0 + b.0, a.1 + b.1)) }
+}
+
+pub fn Drift.worst(self) -> F64 {
+  var worst = 0.0
+  for (flat, sharp) in @cents.values { worst = max(worst, max(flat, sharp)) }
+  worst
 }
 
 pub data Request {
@@ -132,7 +140,7 @@ pub fn Workshop.weights_in(self, index: Int, around: Surroundings) -> Weights {
   octave = @chain.octave_after(@chain.last_with(index) + 1).to_float()
   Weights {
     gain: @weights[@chain.first_with(index)].gain,
-    offset: both(aims.group.share(no_slip).reach() * F64(cents_per_octave) / octave),
+    offset: both(aims.group.share(no_slip).hull().reach() * F64(cents_per_octave) / octave),
   }
 }
 
@@ -146,7 +154,11 @@ pub fn Workshop.drift_in(self, index: Int, around: Surroundings) -> Drift {
   share = aims.group.share(no_slip)
   error = if is_inverted { share } else { share.negated() }
   cents = F64(cents_per_octave) / @chain.octave_after(count).to_float()
-  Drift { flat: -error.lowest().to_float() * cents, sharp: error.highest().to_float() * cents }
+  Drift {
+    cents: error.spans.map(
+      span => (-span.lowest().to_float() * cents, span.highest().to_float() * cents)
+    ),
+  }
 }
 
 // What a build's pairs of resistors cost.
@@ -323,6 +335,12 @@ fn Workshop.try_anchor(
   }
 
   site = Site { anchor: anchor.network, gain: gain_need, offset: offset_need }
+  prove every build: Build {
+    if request.ceiling is none and @can_trim(request, build) and build.anchor == anchor.network {
+      offers(choices.gain, adjusters, build.gain, @chain.precision)
+    }
+  }
+
   prove every build: Build {
     if request.ceiling is none and @can_trim(request, build) and build.anchor == anchor.network {
       @can_use(request, site, build) and choices.include(adjusters, build, @chain.precision)

@@ -3,8 +3,7 @@
 part proofs/span
 
 import big { Integer }
-import ./circuit { RealTransfer }
-import ./fraction { Fraction }
+import ./fraction { Fraction, greater, lesser }
 import ./tolerance { Range }
 
 // From `low / over` to `high / over`.
@@ -167,23 +166,20 @@ pub fn Span.inverse(self) -> Span {
   Span { low: @over.mul(@low), high: @over.mul(@high), over: @low.mul(@high) }
 }
 
-// What some stages do to a voltage: they multiply it by `gain`, and add `shift` microvolts.
-pub data Transfer { gain: Span, shift: Span }
-
-pub spec fn Transfer.holds(self, other: RealTransfer, scale: Int) -> Bool {
-  @gain.holds(frac(other.gain, scale)) and @shift.holds(frac(other.shift, scale))
-}
-
-pub fn unchanged() -> Transfer {
-  claim every scale: Int {
-    if scale > 0 { result.holds(RealTransfer { gain: scale, shift: 0 }, scale) }
+// The least span that has both in it.
+pub fn Span.hull(self, other: Span) -> Span {
+  claim every x: Exact {
+    if @holds(x) or other.holds(x) { result.holds(x) }
+  } by {
+    if @holds(x) { wider_holds(self, result, other.over.value(), x) }
+    if other.holds(x) { wider_holds(other, result, @over.value(), x) }
   }
 
-  Transfer { gain: exact(1), shift: exact(0) }
-}
-
-pub fn Transfer.then(self, next: Transfer) -> Transfer {
-  Transfer { gain: @gain.times(next.gain), shift: @shift.times(next.gain).plus(next.shift) }
+  Span {
+    low: lesser(@low.mul(other.over), other.low.mul(@over)),
+    high: greater(@high.mul(other.over), other.high.mul(@over)),
+    over: @over.mul(other.over),
+  }
 }
 
 fn ends(span: Span) -> (F64, F64) { (span.lowest().to_float(), span.highest().to_float()) }
@@ -196,14 +192,4 @@ test "a result has the worst ends of both spans, whatever their signs" {
   expect ends(span.times(factor)) == (F64(corners[0]) / 4.0, F64(corners[3]) / 4.0)
   expect ends(span.minus(Span(1, 3, 2))) == (F64(low - 6) / 4.0, F64(high - 2) / 4.0)
   expect ends(factor.inverse()) == if gain > 0 { (0.125, 0.5) } else { (-0.5, -0.125) }
-}
-
-test "a later gain also multiplies an earlier offset" {
-  first = Transfer { gain: Span(-3, -2), shift: Span(10, 11) }
-  both = first.then(Transfer {
-    gain: quotient(Range { low: 2, high: 4 }, Range { low: 2, high: 4 }),
-    shift: exact(-1),
-  })
-
-  expect ends(both.gain) == (-6.0, -1.0) and ends(both.shift) == (4.0, 21.0)
 }

@@ -12,9 +12,13 @@ part proofs/stage
 import ./circuit {
   RealArm, RealNetwork, RealStage, RealTransfer, Socket, Voltage, is_in_tolerance, polarity,
 }
-import ./group { Group, Moves, admits, gain_ratio_holds, group_of, offset_ratio_holds }
+import ./corners { Four, mix_at }
+import ./group {
+  Group, Moves, admits, gain_ratio_holds, group_of, offset_error_holds, offset_ratio_holds,
+}
 import ./parts { Arm, Network, Part }
-import ./span { Exact, Transfer, exact, frac, zero_holds_zero }
+import ./shift { Shift, Transfer, zero_shift_holds_zero }
+import ./span { Exact, exact, frac }
 import ./tolerance { Range, Rated, Ratio, Tolerance, exactly, in_parallel, parallel_is_in_range }
 import ./trim { Need, Precision, Slip, Trim, no_slip, slip }
 
@@ -121,11 +125,13 @@ pub fn Stage.polarity(self) -> Int {
 // What the stage does if it's exactly on target.
 pub fn Stage.target(self) -> Transfer {
   claim result.gain.holds(frac(polarity(self) * @gain.top, @gain.bottom))
-  claim result.shift.holds(frac(@offset()?.shift else 0, 1))
+  claim every mix: Four {
+    if mix.is_mix() { result.shift.holds(frac(@offset()?.shift else 0, 1), mix) }
+  }
 
   Transfer {
     gain: exact(@polarity() * @gain.top, @gain.bottom),
-    shift: exact(@offset()?.shift else 0),
+    shift: Shift(exact(@offset()?.shift else 0)),
   }
 }
 

@@ -3,7 +3,8 @@
 // offset has slipped.
 import ./chain { Chain, Microvolts }
 import ./circuit {
-  Note, RealArm, RealBoard, RealDrive, RealNetwork, RealStage, RealTransfer, Voltage,
+  Note, RealArm, RealBoard, RealDrive, RealNetwork, RealReference, RealReferences, RealStage,
+  RealTransfer, Voltage,
 }
 import ./parts { Arm, Resistor, Trimmer }
 import ./stage { Build, Gain, Offset, Stage }
@@ -49,6 +50,11 @@ spec fn arm(fixed: RealNetwork, track: Int, aim: Int, wiper: Int) -> RealArm {
   RealArm { fixed, track: track * mega, aim: aim * mega, wiper: wiper * mega }
 }
 
+spec fn references(volts: Int) -> RealReferences {
+  reference = RealReference { rated: lift.reference, volts }
+  RealReferences { negative: reference, positive: reference }
+}
+
 spec fn board() -> RealBoard {
   offset = arm(network(220_000, 20_000, 240_000), 20_000, 10_000, 10_001)
   nothing = RealTransfer { gain: scale, shift: 0 }
@@ -80,7 +86,13 @@ spec fn board() -> RealBoard {
     goal: flipping,
   }
 
-  RealBoard { scale, source: 1000 * mega, stages: [half, flip], load: 0 }
+  RealBoard {
+    scale,
+    source: 1000 * mega,
+    references: references(5 * mega),
+    stages: [half, flip],
+    load: 0,
+  }
 }
 
 spec fn four_volts() -> Note {
@@ -203,7 +215,13 @@ spec fn group_board() -> RealBoard {
     goal: RealTransfer { gain: -fine(), shift: 0 },
   }
 
-  RealBoard { scale: fine(), source: units(1000), stages: [shift, pad, trimmed, flip], load: 0 }
+  RealBoard {
+    scale: fine(),
+    source: units(1000),
+    references: references(units(5)),
+    stages: [shift, pad, trimmed, flip],
+    load: 0,
+  }
 }
 
 spec fn group_note() -> Note {
@@ -230,6 +248,22 @@ spec fn group_note() -> Note {
 
 pub proof fn a_real_group_plays() {
   claim group_board().plays(one_group, group_builds, group_note())
+
+  spec (real, note) = (group_board(), group_note())
+  prove every index in 0..4 { stage_plays(real, note, index) } by { cases index }
+}
+
+spec fn stage_plays(real: RealBoard, note: Note, index: Int) -> Bool {
+  if not (0 <= index < real.stages.size == 4 and note.real.size == 5) { return false }
+  (own, stage, socket) =
+    (real.stages[index], one_group.stages[index], real.socket(one_group, index))
+  own.is_soldered(stage, group_builds[index], socket)
+    and real.has_drive(one_group, index)
+    and real.has_rest(one_group, index)
+    and real.has_goal(one_group, index)
+    and real.has_own(one_group, index)
+    and (index != 2 or own.is_set(stage, group_builds[index], socket, one_group.precision))
+    and own.turns(stage, socket, note.real[index].total(), note.real[index + 1])
 }
 
 expect one_group.calibrate(group_builds) is not none

@@ -499,3 +499,57 @@ proof fn sized_has(band: Band, factor: Span, product: Band, x: Exact, y: Exact, 
   upright_ops(x, y)
   sized_is_below(band.mirror.exact(), factor, x.upright().negated(), y.upright(), place)
 }
+
+proof fn factor_holds(factor: Span, gain: Gain, slip: Slip, moved: Exact) {
+  require is_for(factor, gain, slip), admits(slip, moved)
+  claim factor.holds(frac(gain.top, gain.bottom).times(moved))
+
+  spec (shortest, longest) = (slip.path - slip.off_by, slip.path + slip.off_by)
+  mul_monotonic(slip.path * moved.bottom, moved.top * longest, gain.top * gain.bottom * shortest)
+  mul_monotonic(moved.top * shortest, slip.path * moved.bottom, gain.top * gain.bottom * longest)
+}
+
+proof fn sum_is_below(a: ExactLine, b: ExactLine, x: Exact, y: Exact, place: Place) {
+  require place.is_inside(), a.is_below(x, place), b.is_below(y, place)
+  claim a.plus(b).is_below(x.plus(y), place)
+
+  mul_monotonic(a.at(place) * x.bottom, x.top * a.over_at(place), b.over * y.bottom)
+  mul_monotonic(b.at(place) * y.bottom, y.top * b.over_at(place), a.over * x.bottom)
+}
+
+proof fn sum_has(a: Band, b: Band, sum: Band, x: Exact, y: Exact, place: Place) {
+  require a.has(x, place), b.has(y, place), sum.exact() == a.exact().plus(b.exact())
+  claim sum.has(x.plus(y), place)
+
+  spec (p, q) = (x.upright(), y.upright())
+  upright_ops(x, y)
+  sum_is_below(a.floor.exact(), b.floor.exact(), p, q, place)
+  sum_is_below(a.mirror.exact(), b.mirror.exact(), p.negated(), q.negated(), place)
+}
+
+proof fn lower_is_below(line: ExactLine, lower: ExactLine, factor: Int, x: Exact, place: Place) {
+  require place.is_inside(), line.is_below(x, place), factor > 0, lower.over == line.over * factor
+  require lower.first <= line.first * factor, lower.last <= line.last * factor
+  claim lower.is_below(x, place)
+
+  mul_monotonic(lower.first, line.first * factor, place.to_last)
+  mul_monotonic(lower.last, line.last * factor, place.from_first)
+  lower_is_at_most(line.at(place), line.over_at(place), lower.at(place), factor, x)
+}
+
+pub proof fn has_mean(band: Band, spots: Spots, x: Exact, place: Place, mix: Four) {
+  require spots.mix_to(x, mix), every corner: Corner { band.has(spots.at(corner), place) }
+  claim band.has(x, place)
+
+  spec (floor, mirror) = (band.floor.exact(), band.mirror.exact())
+  spec bottoms = four(spots.bottom)
+  prove band.has(spots.at(:neither), place)
+  mean_is_above(floor.at(place), floor.over_at(place), spots.tops, bottoms, mix)
+  mean_is_above(mirror.at(place), mirror.over_at(place), spots.tops.times(four(-1)), bottoms, mix)
+  has_equal(band, frac(mix.weigh(spots.tops), mix.weigh(bottoms)), x, place)
+}
+
+pub proof fn level_has(band: Band, microvolts: Int, place: Place) {
+  require place.is_inside(), band.exact() == straight(microvolts, microvolts)
+  claim band.has(frac(microvolts, 1), place)
+}

@@ -22,10 +22,10 @@ proof fn goal_holds(
       chain.stages[index].gain.bottom,
     )
   )
-  require target.shift.holds(frac(chain.stages[index].offset()?.shift else 0, 1))
-  require later.holds(later_goal(chain, board, index), board.scale)
+  require target.shift.holds(frac(chain.stages[index].offset()?.shift else 0, 1), mix_on(board))
+  require later.holds(later_goal(chain, board, index), board.scale, mix_on(board))
   require target.then(later) returns _, target.then(later) == goal
-  claim goal.holds(board.stages[index].goal, board.scale)
+  claim goal.holds(board.stages[index].goal, board.scale, mix_on(board))
 
   spec stage = chain.stages[index]
   spec after = later_goal(chain, board, index)
@@ -39,7 +39,7 @@ proof fn goal_holds(
     frac(polarity(stage) * stage.gain.top, stage.gain.bottom).times(gain),
     frac(real.gain, board.scale),
   )
-  equal_holds(goal.shift, shift, frac(real.shift, board.scale))
+  equal_shift_holds(goal.shift, shift, frac(real.shift, board.scale), mix_on(board))
 }
 
 spec fn later_goal(chain: Chain, board: RealBoard, index: Int) -> RealTransfer {
@@ -65,6 +65,12 @@ spec fn goal_of(chain: Chain, board: RealBoard, index: Int) -> RealTransfer {
   real.goal
 }
 
+spec fn has_offset_error(chain: Chain, board: RealBoard, index: Int, error: Shift) -> Bool {
+  (some(stage), some(real)) = (chain.stages.get(index), board.stages.get(index)) else return false
+  whole = group_of(real, goal_of(chain, board, index), board.socket(chain, index))
+  stage.offset() is none or error.holds(whole.error(moves_of(real).offset), mix_on(board))
+}
+
 // What the passage says of a stage is so of the real one.
 spec fn Passage.holds(self, chain: Chain, board: RealBoard, index: Int) -> Bool {
   opaque
@@ -76,12 +82,13 @@ spec fn Passage.holds(self, chain: Chain, board: RealBoard, index: Int) -> Bool 
     :alone(slips) => has_slips(real, stage, slips, socket)
       and is_on_its_own(real, stage, board.scale)
       and real.drive.ohms == socket.source
-    :grouped(slips, group) => stage.fixed is none
+    :grouped(slips, group, error) => stage.fixed is none
       and has_slips(real, stage, slips, socket)
-      and group.holds(group_of(real, goal_of(chain, board, index), board.scale))
+      and group.holds(group_of(real, goal_of(chain, board, index), board.socket(chain, index)))
+      and has_offset_error(chain, board, index, error)
     :fixed(spread) => stage.fixed is not none
-      and spread.own.holds(real.own, board.scale)
-      and spread.rest.holds(real.rest, board.scale)
+      and spread.own.holds(real.own, board.scale, mix_on(board))
+      and spread.rest.holds(real.rest, board.scale, mix_on(board))
   }
 }
 
@@ -131,11 +138,19 @@ proof fn rest_holds(
     0 <= index < builds.size,
     comes_next(next, chain, board, index)
   require rest_from(next?.passage) returns _
-  claim rest_from(next?.passage).holds(board.stages[index].rest, board.scale)
+  claim rest_from(next?.passage).holds(board.stages[index].rest, board.scale, mix_on(board))
 
   if next?.passage is some(:fixed(spread)) {
     spec real = board.stages[index + 1]
-    then_holds(spread.own, spread.rest, real.own, real.rest, board.stages[index].rest, board.scale)
+    then_holds(
+      spread.own,
+      spread.rest,
+      real.own,
+      real.rest,
+      board.stages[index].rest,
+      board.scale,
+      mix_on(board),
+    )
   }
 }
 
@@ -154,6 +169,43 @@ proof fn lone_stage_is_on_its_own(chain: Chain, builds: [Build], board: RealBoar
     and real.drive.shift == 0
     and real.rest == RealTransfer { gain: board.scale, shift: 0 }
   prove real.own.gain == real.goal.gain and real.own.shift == real.goal.shift
+}
+
+proof fn group_holds(
+  chain: Chain,
+  builds: [Build],
+  lead: [Ohms],
+  next: Calibration?,
+  board: RealBoard,
+  index: Int,
+) {
+  require has_lead(chain, builds, lead, board),
+    lead.size == index - chain.first_with(index),
+    0 <= index < builds.size
+  require not is_fixed(chain, index), comes_next(next, chain, board, index)
+  require chain.group_at(index, lead, chain.surroundings(index, next?.input).source, next) returns _
+  claim chain.group_at(index, lead, chain.surroundings(index, next?.input).source, next)
+    .holds(group_of(board.stages[index], goal_of(chain, board, index), board.socket(chain, index)))
+
+  spec source = chain.surroundings(index, next?.input).source
+  spec group = chain.group_at(index, lead, source, next)
+  surroundings_hold(chain, builds, next, board, index)
+  rest_holds(chain, builds, next, board, index)
+  prove board.has_drive(chain, index) and has_goals(chain, board)
+  prove chain.first_with(index) == group_start(chain, index)
+  if index == chain.lead_size() {
+    prove chain.drive(lead).holds(board.stages[lead.size].drive, board.scale, mix_on(board))
+  } else {
+    prove not is_led(chain, index)
+    prove Drive(source).holds(
+      RealDrive { gain: board.scale, shift: 0, ohms: board.socket(chain, index).source },
+      board.scale,
+      mix_on(board),
+    )
+  }
+
+  prove group.lead.holds(board.stages[index].drive, board.scale, mix_on(board))
+  prove group.goal.holds(goal_of(chain, board, index), board.scale, mix_on(board))
 }
 
 proof fn setting_suits(
@@ -186,23 +238,7 @@ proof fn setting_suits(
   if chain.is_alone(index) {
     lone_stage_is_on_its_own(chain, builds, board, index)
   } else {
-    rest_holds(chain, builds, next, board, index)
-    prove chain.first_with(index) == group_start(chain, index)
-    if index == chain.lead_size() {
-      prove chain.drive(lead).holds(board.stages[lead.size].drive, board.scale)
-    } else {
-      spec source = chain.surroundings(index, next?.input).source
-      prove not is_led(chain, index)
-      prove Drive(source).holds(
-        RealDrive { gain: board.scale, shift: 0, ohms: board.socket(chain, index).source },
-        board.scale,
-      )
-    }
-
-    if around.aims is some(aims) {
-      prove aims.group.lead.holds(board.stages[index].drive, board.scale)
-      prove aims.group.goal.holds(goal_of(chain, board, index), board.scale)
-    }
+    group_holds(chain, builds, lead, next, board, index)
   }
 }
 
@@ -248,6 +284,23 @@ proof fn trimmed_stage_holds(
       board.stages[index],
       goal_of(chain, board, index),
       board.socket(chain, index),
+    )
+  }
+
+  spec (stage, real, socket) =
+    (chain.stages[index], board.stages[index], board.socket(chain, index))
+  if own.passage is :grouped(slips, group, error)
+      and real.is_set(stage, builds[index], socket, chain.precision) {
+    if around.aims is none { group_holds(chain, builds, [], next, board, index) }
+    offset_slip_holds(
+      stage,
+      builds[index],
+      group,
+      slips,
+      error,
+      real,
+      goal_of(chain, board, index),
+      socket,
     )
   }
 }
@@ -477,15 +530,16 @@ spec fn Passage.allows(self, chain: Chain, board: RealBoard, note: Note, index: 
   (input, output) = (note.real[index].total(), note.real[index + 1])
   match self {
     :alone(slips) => stage.allows(slips, input, output, board.scale)
-    :grouped(slips, group) => {
-      whole = group_of(real, goal_of(chain, board, index), board.scale)
+    :grouped(slips, group, error) => {
+      whole = group_of(real, goal_of(chain, board, index), board.socket(chain, index))
       start = note.real[group_start(chain, index)].total()
       stage.fixed is none
         and group.holds(whole)
+        and has_offset_error(chain, board, index, error)
         and whole.allows(stage, slips, moves_of(real), start, output)
     }
-    :fixed(spread) => spread.own.holds(real.own, board.scale)
-      and spread.rest.holds(real.rest, board.scale)
+    :fixed(spread) => spread.own.holds(real.own, board.scale, mix_on(board))
+      and spread.rest.holds(real.rest, board.scale, mix_on(board))
       and (output.total() - real.own.shift) * board.scale == real.own.gain * input
       and (index == 0 or board.stages[index - 1].rest.is_made_of(real.own, real.rest, board.scale))
   }
@@ -505,14 +559,100 @@ spec fn Chain.flow_holds(self, flow: Flow, count: Int, board: RealBoard, note: N
   if not (0 <= count <= board.stages.size < note.real.size) { return false }
   place = @place_of(note.real[0].total(), board.scale)
   volts = note.real[count].total()
-  flow.output.has(frac(volts, board.scale), place)
+  flow.output.has(frac(volts, board.scale), place, mix_on(board))
     and if flow.group is some(outflow) {
-      count > 0 and outflow.holds(volts, board.stages[count - 1].rest, place)
+      count > 0 and outflow.holds(volts, board.stages[count - 1].rest, place, mix_on(board))
     }
 }
 
 spec fn Chain.flows_hold(self, flows: [Flow], board: RealBoard, note: Note) -> Bool {
   every count, flow in flows { @flow_holds(flow, count, board, note) }
+}
+
+// A lone stage's gain, when a slip has multiplied it by `moved`.
+spec fn slipped_gain(stage: Stage, moved: Exact) -> Exact {
+  frac(polarity(stage) * stage.gain.top, stage.gain.bottom).times(moved)
+}
+
+spec fn slipped_shift(stage: Stage, moved: Exact) -> Exact {
+  if stage.kind is :amplifier(some(offset)) {
+    frac(offset.shift, 1).times(moved)
+  } else {
+    frac(0, 1)
+  }
+}
+
+// The output has what any slips that are within these make of any voltage in the input.
+spec fn is_output_of(output: Band, stage: Stage, input: Band, slips: Slips) -> Bool {
+  opaque
+
+  every x: Exact, gain: Exact, offset: Exact, place: Place {
+    if input.has(x, place) and admits(slips.gain, gain) and admits(slips.offset, offset) {
+      output.has(x.times(slipped_gain(stage, gain)).plus(slipped_shift(stage, offset)), place)
+    }
+  }
+}
+
+spec fn moved_by(actual: Int, target: Int) -> Exact {
+  if target == 0 { frac(1, 1) } else { frac(actual, target).upright() }
+}
+
+proof fn move_is_admitted(slip: Slip, actual: Int, target: Int) {
+  require slip.allows(actual, target)
+  claim admits(slip, moved_by(actual, target))
+  claim actual * moved_by(actual, target).bottom == target * moved_by(actual, target).top
+}
+
+proof fn moves_make_output(
+  stage: Stage,
+  gain: Exact,
+  offset: Exact,
+  input: Int,
+  output: Voltage,
+  scale: Int,
+) {
+  require scale > 0, gain.bottom > 0, offset.bottom > 0
+  require polarity(stage) * output.signal * stage.gain.bottom * gain.bottom
+    == input * stage.gain.top * gain.top
+  require output.shift * offset.bottom == (stage.offset()?.shift else 0) * scale * offset.top
+  claim frac(input, scale)
+    .times(slipped_gain(stage, gain))
+    .plus(slipped_shift(stage, offset))
+    .equals(frac(output.total(), scale))
+
+  spec (factor, shift) = (slipped_gain(stage, gain), slipped_shift(stage, offset))
+  prove factor.bottom > 0 and output.signal * factor.bottom == input * factor.top
+  prove shift.bottom > 0 and output.shift * shift.bottom == shift.top * scale
+}
+
+proof fn outputs_hold(
+  stage: Stage,
+  slips: Slips,
+  fed: Signal,
+  made: Signal,
+  input: Int,
+  output: Voltage,
+  place: Place,
+  mix: Four,
+) {
+  require every corner: Corner {
+    is_output_of(made.bands.at(corner), stage, fed.bands.at(corner), slips)
+  }
+
+  require place.scale > 0, fed.has(frac(input, place.scale), place, mix)
+  require stage.allows(slips, input, output, place.scale)
+  claim made.has(frac(output.total(), place.scale), place, mix)
+
+  spec (signal, aim) = (polarity(stage) * output.signal * stage.gain.bottom, input * stage.gain.top)
+  spec shift = (stage.offset()?.shift else 0) * place.scale
+  spec (gain, offset) = (moved_by(signal, aim), moved_by(output.shift, shift))
+  spec (x, factor, level) =
+    (frac(input, place.scale), slipped_gain(stage, gain), slipped_shift(stage, offset))
+  move_is_admitted(slips.gain, signal, aim)
+  move_is_admitted(slips.offset, output.shift, shift)
+  moves_make_output(stage, gain, offset, input, output, place.scale)
+  signal_follows(fed, made, x, factor, level, place, mix)
+  signal_has_equal(made, x.times(factor).plus(level), frac(output.total(), place.scale), place, mix)
 }
 
 proof fn flow_before_holds(
@@ -524,11 +664,12 @@ proof fn flow_before_holds(
   index: Int,
 ) {
   require flow_before(outflow, rest) returns _, 0 <= index < board.stages.size < note.real.size
-  require board.scale > 0, rest.holds(board.stages[index].rest, board.scale)
+  require board.scale > 0, rest.holds(board.stages[index].rest, board.scale, mix_on(board))
   require outflow.holds(
     note.real[index + 1].total(),
     board.stages[index].rest,
     chain.place_of(note.real[0].total(), board.scale),
+    mix_on(board),
   )
   claim chain.flow_holds(flow_before(outflow, rest), index + 1, board, note)
 
@@ -540,6 +681,7 @@ proof fn flow_before_holds(
     board.stages[index].rest,
     note.real[index + 1].total(),
     place,
+    mix_on(board),
   )
 }
 
@@ -569,20 +711,27 @@ proof fn next_flow_holds(
   spec output = note.real[index + 1]
   prove chain.flow_holds(flows[index], index, board, note)
   match passage {
-    :alone(slips) => {
-      output_holds(stage, slips, flows[index].output.exact(), input, output, place)
-      has_is_holds(flow.output, output.total(), place)
-    }
-    :grouped(slips, group) => {
+    :alone(slips) => outputs_hold(
+      stage,
+      slips,
+      flows[index].output,
+      flow.output,
+      input,
+      output,
+      place,
+      mix_on(board),
+    )
+    :grouped(slips, group, error) => {
       spec start = group_start(chain, index)
-      spec whole = group_of(real, goal_of(chain, board, index), scale)
+      spec whole = group_of(real, goal_of(chain, board, index), board.socket(chain, index))
       prove chain.first_with(index) == start and chain.flow_holds(flows[start], start, board, note)
-      spec outflow = group.outflow(stage, flows[chain.first_with(index)].output, slips)
+      spec outflow = group.outflow(stage, flows[chain.first_with(index)].output, slips.gain, error)
       outflow_holds(
         group,
         stage,
         flows[start].output,
         slips,
+        error,
         outflow,
         whole,
         moves_of(real),
@@ -605,12 +754,13 @@ proof fn next_flow_holds(
         input,
         output.total(),
         place,
+        mix_on(board),
       )
       flow_before_holds(chain, outflow, spread.rest, board, note, index)
     } else {
       spec worked =
         frac(input, scale).times(frac(real.own.gain, scale)).plus(frac(real.own.shift, scale))
-      has_equal(flow.output, worked, frac(output.total(), scale), place)
+      signal_has_equal(flow.output, worked, frac(output.total(), scale), place, mix_on(board))
     }
   }
 }
@@ -791,7 +941,7 @@ proof fn passage_allows(
   prove board.has_own(chain, index) and real.turns(stage, socket, input, output)
   match calibrations[index].passage {
     :alone(slips) => stage_follows(stage, slips, real, socket, input, output)
-    :grouped(slips, _) => {
+    :grouped(slips, _, _) => {
       spec start = note.real[group_start(chain, index)].total()
       stage_is_driven(chain, builds, calibrations, board, note, index)
       group_follows(stage, slips, real, goal_of(chain, board, index), socket, start, input, output)

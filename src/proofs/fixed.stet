@@ -312,19 +312,19 @@ pub proof fn shift_holds(
   ohms: Range,
   real: RealStage,
   across: Int,
-  scale: Int,
+  socket: Socket,
 ) {
   require shift_across(stage, ohms_of(build).offset, ohms) returns _
-  require has_offset(real, stage, build, scale), ohms.holds_scaled(across, scale)
+  require has_offset(real, stage, build, socket), ohms.holds_scaled(across, socket.scale)
   claim shift_across(stage, ohms_of(build).offset, ohms)
-    .holds(real_shift(stage, real, across, scale))
+    .holds(real_shift(stage, real, across, socket.scale), mix_at(socket))
 
+  spec scale = socket.scale
   if (stage.offset(), build.offset) is (some(offset), some(arm)) {
     spec size = frac(real.reference, scale).times(frac(across, real.offset.ohms()))
     network_is_in_range(real.offset.fixed, arm.fixed, scale)
-    part_is_in_range(real.reference, offset.reference, scale)
     quotient_holds(ohms, arm.fixed.range(), across, real.offset.ohms(), scale)
-    prove span_of(offset.reference.range()).holds(frac(real.reference, scale))
+    prove reference_of(offset).holds(frac(real.reference, scale), mix_at(socket))
     prove real_shift(stage, real, across, scale)
       == if offset.shift > 0 { size } else { size.negated() }
   }
@@ -342,7 +342,7 @@ pub proof fn transfer_holds(
     transfer(stage, ohms_of(build), around) == own
   require is_plain(stage, build), around.holds(socket)
   require real.is_soldered(stage, build, socket), real.does_its_own(stage, socket)
-  claim own.holds(real.own, socket.scale)
+  claim own.holds(real.own, socket.scale, mix_at(socket))
 
   spec scale = socket.scale
   spec feed = socket.source + real.gain.fixed.ohms
@@ -363,20 +363,21 @@ pub proof fn transfer_holds(
     real_gain(stage, real.across_output(stage), feed),
     frac(real.own.gain, scale),
   )
-  shift_holds(stage, build, anchor, real, real.anchor.ohms, scale)
-  equal_holds(
+  shift_holds(stage, build, anchor, real, real.anchor.ohms, socket)
+  equal_shift_holds(
     own.shift,
     real_shift(stage, real, real.anchor.ohms, scale),
     frac(real.own.shift, scale),
+    mix_at(socket),
   )
 }
 
-pub spec fn has_offset(real: RealStage, stage: Stage, build: Build, scale: Int) -> Bool {
-  scale > 0
+pub spec fn has_offset(real: RealStage, stage: Stage, build: Build, socket: Socket) -> Bool {
+  socket.scale > 0
     and is_plain(stage, build)
     and if (stage.kind, build.offset) is (:amplifier(some(offset)), some(arm)) {
-      real.offset.is_soldered(arm, scale)
-        and is_in_tolerance(real.reference, offset.reference, scale)
+      real.offset.is_soldered(arm, socket.scale)
+        and socket.references.feed(offset, real.reference, socket.scale)
     }
 }
 

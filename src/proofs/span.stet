@@ -163,22 +163,21 @@ pub proof fn quotient_holds(top: Range, bottom: Range, x: Int, y: Int, scale: In
   quotient_is_below(top.high, bottom.low, x, y, scale)
 }
 
-pub proof fn then_holds(
-  a: Transfer,
-  b: Transfer,
-  first: RealTransfer,
-  second: RealTransfer,
-  both: RealTransfer,
-  scale: Int,
-) {
-  require a.then(b) returns _,
-    a.holds(first, scale),
-    b.holds(second, scale),
-    both.is_made_of(first, second, scale)
-  claim a.then(b).holds(both, scale)
+pub proof fn lower_is_at_most(top: Int, over: Int, lower: Int, factor: Int, x: Exact) {
+  require is_at_most(top, over, x), factor > 0, lower <= top * factor
+  claim is_at_most(lower, over * factor, x)
 
-  spec gain = frac(second.gain, scale)
-  spec shift = frac(first.shift, scale).times(gain).plus(frac(second.shift, scale))
-  equal_holds(a.then(b).gain, frac(first.gain, scale).times(gain), frac(both.gain, scale))
-  equal_holds(a.then(b).shift, shift, frac(both.shift, scale))
+  mul_monotonic(lower, top * factor, x.bottom)
+  mul_monotonic(top * x.bottom, x.top * over, factor)
+}
+
+proof fn wider_holds(span: Span, wider: Span, factor: Int, x: Exact) {
+  require span.holds(x), factor > 0, wider.over.value() == span.over.value() * factor
+  require wider.low.value() <= span.low.value() * factor,
+    wider.high.value() >= span.high.value() * factor
+  claim wider.holds(x)
+
+  spec over = span.over.value()
+  lower_is_at_most(span.low.value(), over, wider.low.value(), factor, x.upright())
+  lower_is_at_most(-span.high.value(), over, -wider.high.value(), factor, x.upright().negated())
 }

@@ -80,7 +80,7 @@ pub spec fn Surroundings.suit(
   @holds(Socket { ..socket, source: real.drive.ohms })
     and real.makes_up(stage, goal, socket.scale)
     and if @aims is some(aims) {
-      aims.are_for(stage) and aims.group.holds(group_of(real, goal, socket.scale))
+      aims.are_for(stage) and aims.group.holds(group_of(real, goal, socket))
     } else {
       is_on_its_own(real, stage, socket.scale)
     }
@@ -141,7 +141,7 @@ proof fn gain_need_holds(
   leg_is_in_range(stage, anchor, around, real, Socket { ..socket, source: real.drive.ohms })
   if stage.gain_ratio(around) is some(ratio) {
     if around.aims is some(aims) {
-      gain_ratio_holds(aims.group, stage, ratio, group_of(real, goal, scale))
+      gain_ratio_holds(aims.group, stage, ratio, group_of(real, goal, socket))
     }
 
     prove ratio.holds(scale, size)
@@ -169,8 +169,8 @@ proof fn offset_need_holds(
   require stage.offset() == offset, offset.need_after(gain_slip, anchor, around) == need
   require around.suit(stage, real, goal, socket),
     anchor.holds_scaled(real.anchor.ohms, socket.scale)
-  require is_in_tolerance(real.reference, offset.reference, socket.scale)
-  require admits(gain_slip, moved), group_of(real, goal, socket.scale).is_made_up(moved)
+  require socket.references.feed(offset, real.reference, socket.scale)
+  require admits(gain_slip, moved), group_of(real, goal, socket).is_made_up(moved)
   claim offset_circuit(offset, real).is_within(need, socket.scale)
 
   spec scale = socket.scale
@@ -184,7 +184,7 @@ proof fn offset_need_holds(
         offset,
         gain_slip,
         ratio,
-        group_of(real, goal, scale),
+        group_of(real, goal, socket),
         moved,
         real.reference,
       )
@@ -193,14 +193,15 @@ proof fn offset_need_holds(
       mul_monotonic(feed.high, need.feed.high, scale * size)
     }
   } else if offset.ratio(around) is some(ratio) {
+    prove ratio.applied_to(anchor) == need.feed
     if around.aims is some(aims) {
-      zero_holds_zero(aims.group.lead.shift, frac(real.drive.shift, scale))
+      zero_shift_holds_zero(aims.group.lead.shift, frac(real.drive.shift, scale), mix_at(socket))
       offset_ratio_holds(
         aims.group,
         offset,
         no_slip,
         ratio,
-        group_of(real, goal, scale),
+        group_of(real, goal, socket),
         frac(1, 1),
         real.reference,
       )
@@ -318,7 +319,7 @@ proof fn aim_meets_goal(stage: Stage, real: RealStage, goal: RealTransfer, socke
 proof fn offsets_are_made_up(stage: Stage, real: RealStage, goal: RealTransfer, socket: Socket) {
   require socket.scale > 0, real.makes_up(stage, goal, socket.scale)
   require real.gain_surplus(stage, socket, real.gain.aim) == 0
-  claim group_of(real, goal, socket.scale).is_made_up(moves_of(real).gain)
+  claim group_of(real, goal, socket).is_made_up(moves_of(real).gain)
 
   spec moved = moves_of(real).gain
   prove (real.passed * real.rest.gain * moved.bottom - moved.top * goal.gain * real.drive.shift)
@@ -493,7 +494,7 @@ pub proof fn group_follows(
     has_slips(real, stage, slips, socket)
   require real.turns(stage, socket, input, output),
     is_driven(real, stage, start, output.signal, socket.scale)
-  claim group_of(real, goal, socket.scale).allows(stage, slips, moves_of(real), start, output)
+  claim group_of(real, goal, socket).allows(stage, slips, moves_of(real), start, output)
 
   spec moved = moves_of(real).gain
   aim_meets_goal(stage, real, goal, socket)
@@ -504,4 +505,45 @@ pub proof fn group_follows(
       - moved.top * goal.gain * (start + real.drive.shift)
   ) * socket.scale == 0
   if stage.offset() is not none { offset_follows(stage, slips, real, socket, input, output) }
+}
+
+// The group's offset error holds what the real offset trimmer's slip adds.
+pub proof fn offset_slip_holds(
+  stage: Stage,
+  build: Build,
+  group: Group,
+  slips: Slips,
+  error: Shift,
+  real: RealStage,
+  goal: RealTransfer,
+  socket: Socket,
+) {
+  require group.offset_error(stage, build.anchor.range(), slips) returns _,
+    group.offset_error(stage, build.anchor.range(), slips) == error
+  require group.holds(group_of(real, goal, socket)), real.makes_up(stage, goal, socket.scale)
+  require real.is_soldered(stage, build, socket), has_slips(real, stage, slips, socket)
+  require stage.offset() is none or build.offset is not none
+  claim stage.offset() is none
+    or error.holds(group_of(real, goal, socket).error(moves_of(real).offset), mix_at(socket))
+
+  if stage.offset() is some(offset) {
+    spec (anchor, moves) = (build.anchor.range(), moves_of(real))
+    network_is_in_range(real.anchor, build.anchor, socket.scale)
+    part_is_in_range(real.reference, offset.reference, socket.scale)
+    mul_monotonic(anchor.low * socket.scale, real.anchor.ohms, real.reference)
+    slip_admits(slips.gain, moves.gain, socket.scale)
+    slip_admits(slips.offset, moves.offset, socket.scale)
+    offsets_are_made_up(stage, real, goal, socket)
+    offset_error_holds(
+      group,
+      stage,
+      offset,
+      anchor,
+      slips,
+      error,
+      group_of(real, goal, socket),
+      moves,
+      real.reference,
+    )
+  }
 }
