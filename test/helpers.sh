@@ -23,6 +23,14 @@ trimmers() {
   for ohms in 100 200 500 1k 2k 5k 10k 20k 50k 100k; do echo "trimmer $ohms 10% x$1 turns=$2"; done
 }
 
+# draw CHOICE..., which sets $drawn. Every run draws the same choices.
+seed=1
+draw() {
+  seed=$((seed * 48271 % 2147483647))
+  shift $((seed / 16 % $#))
+  drawn=$1
+}
+
 # ends_with CODES NAME, with the project on standard input
 ends_with() {
   code=0
