@@ -12,7 +12,9 @@ import ./circuit {
   is_led, is_parallel, polarity,
 }
 import ./corners { Corner, Four, mix_on }
-import ./fixed { Ohms, fixed_stage_works, is_plain, ohms_of, transfer_holds }
+import ./fixed {
+  Ohms, fixed_stage_works, is_load_in, is_plain, narrower_load_passes, ohms_of, transfer_holds,
+}
 import ./fraction { Fraction }
 import ./group {
   Drive, Group, Outflow, admits, drive_goes_through, group_of, outflow_goes_past, outflow_holds,
@@ -281,16 +283,35 @@ pub fn Chain.calibrate_at(
 // Whether the lead is within its allowances and impedances, if the trimmed stage has this input.
 pub fn Chain.lead_bears(self, lead: [Build], input: Range) -> Bool {
   claim every inputs: List<Range> {
-    if @has_lead_inputs(lead, inputs) and inputs[lead.size] == input { result }
+    if @has_lead_inputs(lead, inputs) and is_load_in(input, inputs[lead.size]) { result }
   }
 
   var load = input
   for index, build in reverse lead {
     invariant every inputs: List<Range> {
-      if @has_lead_inputs(lead, inputs) and inputs[lead.size] == input { load == inputs[index] }
+      if @has_lead_inputs(lead, inputs) and is_load_in(input, inputs[lead.size]) {
+        is_load_in(load, inputs[index])
+      }
     }
 
-    load = fixed.checked_input(@stages[index], build, @surroundings(index, load)) else return false
+    around = @surroundings(index, load)
+    checked = fixed.checked_input(@stages[index], build, around)
+    prove every inputs: List<Range> {
+      if @has_lead_inputs(lead, inputs) and is_load_in(load, inputs[index + 1]) {
+        checked is some(own) and is_load_in(own, inputs[index])
+      }
+    } by {
+      narrower_load_passes(
+        @stages[index],
+        build,
+        around.source,
+        inputs[index + 1],
+        load,
+        inputs[index],
+      )
+    }
+
+    load = checked else return false
   }
 
   true

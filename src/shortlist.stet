@@ -379,8 +379,10 @@ fn Workshop.try_trimmers(
 
       var outline = Outline { site, gain: adjusters[gain.at], offset: adjusters[offset.at], score }
       if not request.lead.is_empty() {
+        // Most anchors are the wrong load for a divider, whichever trimmers go with them.
         steps += request.lead.size * lookup_steps
-          + if site.offset is none { 0 } else { fraction_steps }
+        if not @lead_may_bear(request, site) { return steps }
+        steps += offset_steps(request, site)
         outline = @behind_lead(request, outline) else continue
       }
 
@@ -389,6 +391,22 @@ fn Workshop.try_trimmers(
   }
 
   steps
+}
+
+// Whether the lead bears the site with its gain trimmer exactly on target.
+fn Workshop.lead_may_bear(self, request: Request, site: Site) -> Bool {
+  require not request.lead.is_empty()
+  claim every build: Build {
+    if @can_use(request, site, build) { result }
+  }
+
+  @chain.lead_bears(request.lead, site.gain.input(0))
+}
+
+// The work of finding what the lead's offsets, if it has any, leave to the offset trimmer.
+fn offset_steps(request: Request, site: Site) -> Int {
+  aims = request.around.aims else return 0
+  if site.offset is none or aims.group.lead.shift.is_zero() { 0 } else { fraction_steps }
 }
 
 // The gain trimmer's slip changes the load on the lead, and what the lead's offsets leave to the

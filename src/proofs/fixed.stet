@@ -444,3 +444,44 @@ pub proof fn input_is_bounded(stage: Stage, build: Build, around: Surroundings, 
     prove (in_parallel(anchor, load).high - 1) * (anchor.high + load.high) < anchor.high * load.high
   }
 }
+
+pub spec fn is_load_in(load: Range, wider: Range) -> Bool {
+  0 < wider.low <= load.low and load.high <= wider.high
+}
+
+proof fn narrower_load_narrows_leg(anchor: Range, wider: Range, load: Range) {
+  require anchor.low > 0, is_load_in(load, wider), in_parallel(anchor, wider) returns _
+  claim in_parallel(anchor, wider).low <= in_parallel(anchor, load).low
+  claim in_parallel(anchor, load).high <= in_parallel(anchor, wider).high
+
+  parallel_is_between(anchor, wider, anchor.low, load.low)
+  parallel_is_between(anchor, wider, anchor.high, load.high)
+}
+
+// A stage that passes under a range of loads does so under any part of it.
+pub proof fn narrower_load_passes(
+  stage: Stage,
+  build: Build,
+  source: Range,
+  wider: Range,
+  load: Range,
+  input: Range,
+) {
+  require checked_input(stage, build, Surroundings { source, load: wider }) == input,
+    is_load_in(load, wider)
+  claim if checked_input(stage, build, Surroundings { source, load }) returns found {
+    found is some(own) and is_load_in(own, input)
+  }
+
+  spec anchor = build.anchor.range()
+  if stage.kind is :divider {
+    narrower_load_narrows_leg(anchor, wider, load)
+    lenient_leg_allows(
+      stage,
+      build,
+      source,
+      leg_in(stage, anchor, Surroundings { source, load: wider }),
+      leg_in(stage, anchor, Surroundings { source, load }),
+    )
+  }
+}
