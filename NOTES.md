@@ -46,7 +46,8 @@ None.
   its group's output.
 - A trimmed stage has no impedance range by default, so a large drawer may give it a 90R input.
 - A supply may leave out ground, as `supply 2V 12V` does. Only outputs are checked against it.
-- The search stops at its effort even if it has no design yet, and says that it gave up.
+- The search stops at its effort even if it has no design yet. If its samples of the drawer give none
+  either, it says that it gave up.
 - A trimmer is taken to go right down to zero ohms, and a design may use all of its travel.
 - A trimmer isn't used where a slip would be as large as its stage's whole input resistance, or its
   offset arm's.

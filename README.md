@@ -131,6 +131,10 @@ slips, its pairs and its fixed offsets already cost too much. A large drawer has
 build a fixed stage to try them all, so it tries the most promising, and usually says that it
 stopped early. For the same reason, it often gives up on a large drawer where no design exists.
 
+If it has no design when it stops, it spends up to half as long again on samples of the drawer, with
+at most 12, 24 and then 48 values of each tolerance. It then tries once to beat a sample's design
+with the whole drawer. A chain that only a few of a large drawer's values suit can still be missed.
+
 An `accuracy` changes nothing if the usual design meets it. Otherwise there are up to two more
 searches, each with the same effort. One looks for the least error, with pairs free, and the other
 for the best design that's within the accuracy. If they find none, the message gives your accuracy

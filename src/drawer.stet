@@ -11,6 +11,30 @@ pub data Line { part: Part, per_board: Int, for_run: Int, held: Int }
 
 pub fn Drawer.held(self, part: Part) -> Size { @counts.get(part) else 0 }
 
+// The same drawer, with no more than `most` resistor values of each tolerance. They're evenly
+// spread among those that it has for every board.
+pub fn Drawer.sample(self, most: Int, boards: Boards) -> Drawer {
+  require most > 0
+
+  var counts = @counts
+  counts.retain((part, _) => part is :trimmer(_))
+  resistors = @counts.filter_map((part, held) => if held >= boards and part is :resistor(resistor) {
+    resistor
+  } else {
+    none
+  })
+
+  for _, alike in resistors
+      .sorted_by(resistor => resistor.nominal)
+      .group_by(resistor => resistor.tolerance) {
+    for at in 0..alike.size by alike.size.ceil_div(most) {
+      counts[:resistor(alike[at])] = @held(:resistor(alike[at]))
+    }
+  }
+
+  Drawer { counts }
+}
+
 // Totals the parts of one board for the whole run. Returns none if the drawer is short of any.
 pub fn Drawer.parts_list(self, board: [Part], boards: Boards) -> List<Line>? {
   claim (result is not none)

@@ -38,6 +38,9 @@ const light_load = 1_000_000_000_000
 // always tried once.
 const shortlist_steps = 50_000_000
 
+// How many values are in each sample of the drawer. Between them, the samples get half the effort.
+const sample_sizes = [12, 24, 48]
+
 pub data Tuning { pair_cost: F64, max_steps: Int }
 
 pub type Outcome =
@@ -107,13 +110,13 @@ pub fn pick(project: Project, tuning: Tuning) -> Outcome {
     if project.passes(builds, calibrations) { lenient.passes(builds, calibrations) }
   }
 
-  outcome = search.run(allowance)
+  outcome = search.run_or_sample(allowance)
   :found(design, _) = outcome else return outcome
   if project.accepts(design.worst_cents) { return outcome }
 
   free_pairs = Workshop(project.chain, workshop.catalog, 0.0)
   var finest = Search(lenient, free_pairs, tuning.max_steps)
-  closest = match finest.run(allowance) {
+  closest = match finest.run_or_sample(allowance) {
     :found(finer, _) if finer.worst_cents.to_float() < design.worst_cents.to_float() => finer
     else => design
   }
@@ -142,6 +145,12 @@ fn Search.start_from(edit self, finest: Search, builds: [Build]) {
   @floors = finest.floors
   @liked_input = finest.liked_input
   @lean = finest.lean
+  @aim_to_beat(builds)
+}
+
+fn Search.aim_to_beat(edit self, builds: [Build]) {
+  claim @has_same_task(old self)
+
   design = judge(@project, builds) else return
   @ceiling = @printed_cost(builds, design.calibrations) - least_improvement
   @best = design
@@ -164,6 +173,41 @@ fn Search.is_bound_to_miss(self, allowance: Allowance) -> Bool {
   @best is none
     and not @project.chain.has_fixed()
     and not @project.accepts(@workshop.least_cents(allowance))
+}
+
+// A large drawer's best builds are much alike, and each list of them takes many steps, so a search
+// can give up having tried only one kind. A sample gets through many kinds. Its design is then the
+// one to beat, and shows what load to choose the lead for.
+fn Search.run_or_sample(edit self, allowance: Allowance) -> Outcome {
+  proved require @starts_with(allowance)
+  claim @has_same_task(old self)
+  claim every builds: List<Build>, calibrations: List<Calibration> {
+    if @project.passes(builds, calibrations) { result is not :impossible(_) }
+  }
+
+  outcome = @run(allowance)
+  if outcome is not :gave_up(_) { return outcome }
+
+  design = @sampled_design() else return outcome
+  @liked_input = design.calibrations[@project.chain.lead_size()].input
+  @aim_to_beat(design.builds)
+  @run(allowance)
+}
+
+fn Search.sampled_design(self) -> Design? {
+  whole = @project.drawer.sample(Int.max_value(), @project.boards)
+  for size in sample_sizes {
+    drawer = @project.drawer.sample(size, @project.boards)
+    if drawer == whole { break }
+
+    project = Project { ..@project, drawer }
+    allowance = Allowance(drawer, project.boards)
+    workshop = Workshop(project.chain, Catalog(allowance), @workshop.pair_cost)
+    var search = Search(project, workshop, @max_steps / (2 * sample_sizes.size))
+    if search.run(allowance) is :found(design, _) { return design }
+  }
+
+  none
 }
 
 fn Search.run(edit self, allowance: Allowance) -> Outcome {

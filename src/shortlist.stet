@@ -40,7 +40,7 @@ pub data Shortlist { candidates: List<Candidate>, is_cut: Bool }
 pub type Workshop {
   pub readonly chain: Chain,
   pub readonly catalog: Catalog,
-  pair_cost: F64,
+  pub readonly pair_cost: F64,
   weights: List<Weights>,
   stakes: List<Stakes>,
 }
