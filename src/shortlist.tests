@@ -1,4 +1,5 @@
-import ./samples { amplifier, chain_of, divider, drawer_of, ohm }
+import random
+import ./samples { amplifier, chain_of, divider, drawer_of, ohm, ohms }
 import ./drawer { Drawer }
 import ./stage { Stage }
 
@@ -95,4 +96,35 @@ test "the least error has each arm's finest slip, from whichever build that is" 
 
   least = Workshop(chain, Catalog(allowance), 0.05).least_cents(allowance).to_float()
   expect least > 0.0 and least.is_near(chain.cents_with([finest]).to_float(), 1e-12)
+}
+
+test "whatever the allowance and stock, a list stops within a few passes over the catalog" {
+  set_time_limit(120s)
+  var rng = random.new(13)
+  for _ in 0..100 {
+    var stage = [divider(1, 2), amplifier(1, 1), amplifier(2, 1, -5000)][min(rng.below(4), 2)]
+    if rng.chance(0.6) { stage.fixed = rng.between(3, 50) * 10_000 }
+    chain = chain_of([stage])
+    resistors = List.filled_by(40, at => 10_000 + at * 1000)
+    trimmers = List.filled_by(rng.between(1, 60), at => 5000 + at * 1000)
+    stocked = Allowance(drawer_of(resistors, trimmers, rng.between(1, 2)), 1)
+    workshop = Workshop(chain, Catalog(stocked), 0.05)
+    taken = rng.sample(resistors, rng.below(40)).map(value => Part.resistor(ohms(value)))
+    around = chain.surroundings(0, none)
+    request = Request {
+      index: 0,
+      around,
+      allowance: stocked.without(taken),
+      weights: workshop.weights_in(0, around),
+      others: Ends {},
+      ceiling: none,
+      count: rng.between(1, 20),
+      last_step: rng.below(50_000),
+    }
+
+    var steps = 0
+    _ = workshop.shortlist(request, edit steps)
+    pass = workshop.catalog.shelves.sum(shelf => shelf.size) * build_steps
+    expect steps <= request.last_step + 2 * pass
+  }
 }

@@ -10,3 +10,21 @@ ulimit -t 20
   printf 'amplifier a gain=-2 offset=-5V fixed=50%%\namplifier b gain=-1 fixed=3%%\n'
   standard 192 100 4 10
 } | ends_with 0 "a loose stage whose first anchor is taken"
+
+# README.md gives about a second, and up to another for each stage. This allows up to three times
+# that.
+for round in $(seq 16); do
+  draw 2 2 3 4 8 12 && stages=$drawn
+  draw 0 1 "$stages" "$stages" && trimmed=$drawn
+  {
+    printf 'supply -15V 15V\ninput 0V 1V\nreference -5V 0.1%%\nreference 5V 0.1%%\n'
+    for stage in $(seq "$stages"); do
+      draw 1 -1 && printf 'amplifier s%s gain=-1 offset=%s' "$stage" "$drawn"
+      draw 5 10 20 50
+      if [ "$stage" = "$trimmed" ]; then echo; else echo " fixed=$drawn%"; fi
+    done
+    trimmers 9 25
+    draw '96 100 4 1' '192 100 4 1' '96 100 4 50' && standard $drawn
+  } > project
+  (ulimit -t $((stages < 5 ? 3 * (stages + 1) : 20)) && ends_with 0 "chain $round" < project)
+done
