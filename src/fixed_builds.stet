@@ -171,31 +171,32 @@ fn Workshop.try_anchors(
         }
       }
 
-      if steps > request.last_step or (ranking.ceiling is not none and steps > polished) {
-        return false
-      }
+      if ranking.ceiling is not none and steps > polished { return false }
 
       steps += 1
       charge = @charge(anchor.network)
       if misses(charge, request.ceiling) or misses(charge, ranking.ceiling) { break }
-      steps += @try_arms(request, loads, anchor, edit ranking)
+      steps += @try_arms(request, loads, anchor, request.last_step - steps, edit ranking)
+      if steps > request.last_step { return false }
     }
   }
 
   true
 }
 
-// Adds the builds with this anchor that are good enough for the ranking. Returns the work it took.
+// Adds the builds with this anchor that are good enough for the ranking. Returns the work it took,
+// and may stop early once that's over `budget`.
 fn Workshop.try_arms(
   self,
   request: Request,
   loads: Loads,
   anchor: Entry,
+  budget: Int,
   edit ranking: Ranking,
 ) -> Int {
   claim ranking.has_grown_from(old ranking)
   claim every build: Build {
-    if @is_due(request, loads, build) and build.anchor == anchor.network {
+    if result <= budget and @is_due(request, loads, build) and build.anchor == anchor.network {
       ranking.accounts_for(build)
     }
   }
@@ -204,6 +205,7 @@ fn Workshop.try_arms(
   fitting = @windows_under(request, loads, anchor.range)
   var steps = lookup_steps
   if fitting.gain.low > fitting.gain.high { return steps }
+  if not request.allowance.covers(anchor.network.parts()) { return steps }
 
   gains = @options(fitting.gain, @gain_target(request, anchor.range, fitting.gain), edit steps)
   if gains.is_empty() { return steps }
@@ -242,6 +244,12 @@ fn Workshop.try_arms(
     }
 
     if misses(@charge(anchor.network) + gain.score + least.score, ranking.ceiling) { continue }
+    if steps > budget { return steps }
+    if not request.allowance.covers(anchor.network.parts() + gain.arm.parts()) {
+      steps += build_steps
+      continue
+    }
+
     spec before = ranking
     for done, option in offsets {
       invariant ranking.has_grown_from(before)

@@ -80,7 +80,7 @@ pub fn Group.gain_ratio(self, stage: Stage) -> Ratio? {
 pub fn Group.offset_ratio(self, offset: Offset, gain_slip: Slip) -> Ratio? {
   size = @share(gain_slip).times(@back(offset))
   if not size.is_positive() { return none }
-  rounded(@reference(offset).over(size).hull())
+  rounded(@reference(offset).over(size).coarse_hull(finest_over))
 }
 
 // What turns the trimmed stage's share into the size of its own offset.
@@ -139,11 +139,13 @@ fn excess(slip: Slip) -> Span {
   factor(slip).minus(exact(1))
 }
 
+const finest_over = 1_000_000_000_000_000
+
 // Rounds outward. Returns none if it's more than any two resistances are apart.
 fn rounded(span: Span) -> Ratio? {
   claim if result is some(ratio) { encloses(ratio, span) }
 
-  rounded_to(span, 1_000_000_000_000_000) else rounded_to(span, 1_000_000_000)
+  rounded_to(span, finest_over) else rounded_to(span, 1_000_000_000)
 }
 
 fn rounded_to(span: Span, over: Int) -> Ratio? {

@@ -67,6 +67,13 @@ pub fn Shift.hull(self) -> Span {
   hull
 }
 
+// The same, with each corner first rounded outward, which is much quicker for long fractions.
+pub fn Shift.coarse_hull(self, over: Int) -> Span {
+  claim @is_inside(result)
+
+  Shift { spans: @spans.map(span => span.coarsened(over)) }.hull()
+}
+
 pub fn Shift.negated(self) -> Shift {
   claim every x: Exact, mix: Four {
     if @holds(x, mix) { result.holds(x.negated(), mix) }

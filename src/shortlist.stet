@@ -79,7 +79,7 @@ pub data Request {
   count: Int,
   // If there's a ceiling, the part of a score that's error also has to be below this.
   error_ceiling: F64? = none,
-  // No anchor is tried once the count of steps has passed this.
+  // The list is cut once the count of steps has passed this, even in the middle of an anchor.
   last_step: Int,
 }
 
@@ -232,12 +232,12 @@ fn Workshop.list_trimmed(self, request: Request, edit steps: Int) -> Shortlist {
         }
       }
 
+      budget = request.last_step - steps
+      steps += 1 + adjusters.size
+      steps += @try_anchor(request, anchor, adjusters, budget, edit choices, edit rankings)
       if steps > request.last_step {
         return Shortlist { candidates: ranked(rankings), is_cut: true }
       }
-
-      steps += 1 + adjusters.size
-      steps += @try_anchor(request, anchor, adjusters, edit choices, edit rankings)
     }
   }
 
@@ -300,19 +300,23 @@ fn Workshop.adjusters(self, allowance: Allowance) -> List<Adjuster> {
 }
 
 // Adds the builds with this anchor that are good enough for their rankings. Returns the work it
-// took.
+// took, and may stop early once that's over `budget`.
 fn Workshop.try_anchor(
   self,
   request: Request,
   anchor: Entry,
   adjusters: [Adjuster],
+  budget: Int,
   edit choices: Choices,
   edit rankings: [Ranking],
 ) -> Int {
   proved require @has_adjusters(request.allowance, adjusters)
   claim have_grown(old rankings, rankings)
   claim every build: Build {
-    if request.ceiling is none and @can_trim(request, build) and build.anchor == anchor.network {
+    if result <= budget
+        and request.ceiling is none
+        and @can_trim(request, build)
+        and build.anchor == anchor.network {
       account_for(rankings, build)
     }
   }
@@ -347,7 +351,7 @@ fn Workshop.try_anchor(
     }
   }
 
-  @try_trimmers(request, site, adjusters, choices, edit rankings)
+  @try_trimmers(request, site, adjusters, choices, budget, edit rankings)
 }
 
 fn Workshop.try_trimmers(
@@ -356,11 +360,13 @@ fn Workshop.try_trimmers(
   site: Site,
   adjusters: [Adjuster],
   choices: Choices,
+  budget: Int,
   edit rankings: [Ranking],
 ) -> Int {
   claim have_grown(old rankings, rankings)
   claim every build: Build {
-    if request.ceiling is none
+    if result <= budget
+        and request.ceiling is none
         and @can_use(request, site, build)
         and choices.include(adjusters, build, @chain.precision) {
       account_for(rankings, build)
@@ -370,6 +376,7 @@ fn Workshop.try_trimmers(
   var steps = 0
   for gain in choices.gain {
     for offset in choices.offset {
+      if steps > budget { return steps }
       steps += 1
       score = @charge(site.anchor) + gain.cents + offset.cents
       edit ranking = rankings[gain.at * adjusters.size + offset.at]
@@ -406,7 +413,13 @@ fn Workshop.lead_may_bear(self, request: Request, site: Site) -> Bool {
 // The work of finding what the lead's offsets, if it has any, leave to the offset trimmer.
 fn offset_steps(request: Request, site: Site) -> Int {
   aims = request.around.aims else return 0
-  if site.offset is none or aims.group.lead.shift.is_zero() { 0 } else { fraction_steps }
+  if site.offset is none or aims.group.lead.shift.is_zero() { return 0 }
+
+  // Each corner has its own fractions, which grow with each fixed offset.
+  lead = aims.group.lead.shift.spans.values
+  rest = aims.group.rest.shift.spans.values
+  words = lead[0].words() + rest[0].words()
+  max(lead.size, rest.size) * (fraction_steps + words * words)
 }
 
 // The gain trimmer's slip changes the load on the lead, and what the lead's offsets leave to the

@@ -75,6 +75,9 @@ pub fn Span.highest(self) -> Fraction { Fraction { top: @high, bottom: @over } }
 // How far it gets from zero, for estimates.
 pub fn Span.reach(self) -> F64 { max(-@lowest().to_float(), @highest().to_float()) }
 
+// How long its numbers are, for estimates of work.
+pub fn Span.words(self) -> Int { @over.magnitude.limbs.size }
+
 pub fn Span.is_zero(self) -> Bool { @low.is_zero() and @high.is_zero() }
 
 pub fn Span.negated(self) -> Span {
@@ -164,6 +167,29 @@ pub fn Span.inverse(self) -> Span {
   }
 
   Span { low: @over.mul(@low), high: @over.mul(@high), over: @low.mul(@high) }
+}
+
+// Rounds outward, to fractions over `over`.
+pub fn Span.coarsened(self, over: Int) -> Span {
+  require over > 0
+  claim every x: Exact {
+    if @holds(x) { result.holds(x) }
+  } by {
+    coarser_is_at_most(@low.value(), @over.value(), result.low.value(), over, x.upright())
+    coarser_is_at_most(
+      -@high.value(),
+      @over.value(),
+      -result.high.value(),
+      over,
+      x.upright().negated(),
+    )
+  }
+
+  Span {
+    low: @low.mul_int(over).div_rounded(@over, :floor) else panic("the bottom isn't 0"),
+    high: @high.mul_int(over).div_rounded(@over, :ceiling) else panic("the bottom isn't 0"),
+    over: Integer.from_int(over),
+  }
 }
 
 // The least span that has both in it.

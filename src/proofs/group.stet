@@ -160,7 +160,7 @@ pub proof fn offset_ratio_holds(
 
   spec volts = group.reference(offset)
   spec ratios = volts.over(size)
-  spec span = ratios.hull()
+  spec span = ratios.coarse_hull(finest_over)
   quotient_is_in_hull(volts, size, ratios, span, real.value(reference), real.value(own), real.mix())
   prove real.value(reference).times(real.value(own).inverse()).equals(frac(reference, own))
   equal_holds(span, real.value(reference).times(real.value(own).inverse()), frac(reference, own))

@@ -181,3 +181,11 @@ proof fn wider_holds(span: Span, wider: Span, factor: Int, x: Exact) {
   lower_is_at_most(span.low.value(), over, wider.low.value(), factor, x.upright())
   lower_is_at_most(-span.high.value(), over, -wider.high.value(), factor, x.upright().negated())
 }
+
+proof fn coarser_is_at_most(top: Int, over: Int, coarse: Int, coarse_over: Int, x: Exact) {
+  require is_at_most(top, over, x), coarse_over > 0, coarse * over <= top * coarse_over
+  claim is_at_most(coarse, coarse_over, x)
+
+  mul_monotonic(coarse * over, top * coarse_over, x.bottom)
+  mul_monotonic(top * x.bottom, x.top * over, coarse_over)
+}
