@@ -127,9 +127,11 @@ cents out may be a little worse than the best: under 1% in the projects tried. T
 leaves nothing out.
 
 With fixed stages it compares whole designs by their printed error, and skips one only if those
-slips, its pairs and its fixed offsets already cost too much. A large drawer has too many ways to
-build a fixed stage to try them all, so it tries the most promising, and usually says that it
-stopped early. For the same reason, it often gives up on a large drawer where no design exists.
+slips, its pairs and its fixed offsets already cost too much. That estimate takes each slip on its
+own worst board, so with a loose reference it may skip a design that's slightly better. A large
+drawer has too many ways to build a fixed stage to try them all, so it tries the most promising, and
+usually says that it stopped early. For the same reason, it often gives up on a large drawer where
+no design exists.
 
 If it has no design when it stops, it spends up to half as long again on samples of the drawer, with
 at most 12, 24 and then 48 values of each tolerance. It then tries once to beat a sample's design
@@ -142,6 +144,19 @@ and the least error that was found. The exit code is then 1 if every design was 
 chain has no fixed stage and even the drawer's finest slips are too much. That leaves out the slip
 of a divider that drives another stage. So on all but a small drawer, expect 4 if the chain has a
 fixed stage, and often if it has such a divider or the accuracy is only a little too tight.
+
+## Limits
+- A search that stops early depends on what it tried first. So a larger drawer or a looser allowance
+  can give a worse design, even ten times worse at `fixed=50%`, and another `--pair-cost` can lose a
+  design altogether. Try a part of the drawer, or a tighter allowance.
+- A design may use all of a trimmer's travel, and often needs one within 1% of an end on the worst
+  board. If yours doesn't go down to zero ohms, look at "any board ends at".
+- A trimmed stage can get an input of a few hundred ohms or less, which a real amplifier may not
+  drive. Give it an `impedance` to rule that out.
+- A fixed stage whose target is past the supply may pass by using its allowance, and be far out of
+  tune. With an `accuracy`, you're then told of that, and not of clipping.
+- The printed error of a fixed amplifier with an offset can be twice the worst board's, so an
+  `accuracy` may refuse a design that would meet it.
 
 ## How sure it is
 The proofs are about a real board, which src/circuit.stet describes by Ohm's law. Each part, the
@@ -175,12 +190,12 @@ that gave up is never reported that way.
 - The printed pitch error is an upper limit, and real boards may do much better. So "no design
   passes" doesn't prove that none would work, above all with fixed stages and an `accuracy`. The
   check rounds resistances outward, lets a trimmer slip past its end stop, and may put one resistor
-  at both ends of its tolerance at once. That can double the error of a fixed amplifier with an offset.
-  That it never does so with a reference is only tested.
+  at both ends of its tolerance at once. That it never does so with a reference is only tested.
 - With fixed stages, the check also refuses a chain whose targets and allowances alone show that an
   amplifier must clip. That such a chain really does clip is only tested.
 - Reading the file, which gives a fixed stage its default impedance range and each offset its
-  reference, is only tested. So is handing the check the same chain, drawer and number of boards that were read.
+  reference, is only tested. So is handing the check the same chain, drawer and number of boards
+  that were read.
 - Writing the report is only tested, apart from the pitch error's line. It rounds swings and
   impedances to the nearest place shown.
 - That the program doesn't crash is only tested, at the ends of every input range.
