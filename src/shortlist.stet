@@ -326,6 +326,12 @@ fn Workshop.try_anchor(
   gain_need = stage.gain_need(anchor.range, request.around) else return 0
   if not gain_need.can_bear(0) { return 0 }
   @choose(adjusters, gain_need, weights.gain, request, edit choices.gain)
+  prove every build: Build {
+    if request.ceiling is none and @can_trim(request, build) and build.anchor == anchor.network {
+      offers(choices.gain, adjusters, build.gain, @chain.precision)
+    }
+  }
+
   if choices.gain.is_empty() { return 0 }
 
   var offset_need: Need? = none
@@ -339,12 +345,6 @@ fn Workshop.try_anchor(
   }
 
   site = Site { anchor: anchor.network, gain: gain_need, offset: offset_need }
-  prove every build: Build {
-    if request.ceiling is none and @can_trim(request, build) and build.anchor == anchor.network {
-      offers(choices.gain, adjusters, build.gain, @chain.precision)
-    }
-  }
-
   prove every build: Build {
     if request.ceiling is none and @can_trim(request, build) and build.anchor == anchor.network {
       @can_use(request, site, build) and choices.include(adjusters, build, @chain.precision)
