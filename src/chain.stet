@@ -419,16 +419,9 @@ fn output_of(stage: Stage, input: Band, slips: Slips) -> Band {
     } by {
       spec size = x.times(frac(stage.gain.top, stage.gain.bottom).times(gain))
       spec made = x.times(slipped_gain(stage, gain))
-      prove input.times(stage.gain, slips.gain).has(size, place)
       prove made == if stage.kind is :divider { size } else { size.negated() }
       if stage.offset() is some(own) {
         band.level_has(Band(own.shift, own.shift), own.shift, place)
-        prove slipped_shift(stage, offset) == frac(own.shift, 1).times(frac(1, 1).times(offset))
-        prove Band(own.shift, own.shift)
-          .times(unity, slips.offset)
-          .has(slipped_shift(stage, offset), place)
-      } else {
-        has_equal(result, made, made.plus(frac(0, 1)), place)
       }
     }
   }
@@ -559,10 +552,6 @@ fn Chain.swings_with(self, passages: [Passage]) -> List<Swing> {
     invariant swings.size == index
     invariant if are_alone(passages) {
       every at, swing in swings { @band_after(slips_of(passages), at + 1).has_swing(swing) }
-    }
-
-    invariant every board: RealBoard, note: Note {
-      if @passes_through(passages, board, note) { swings_hold(swings, board, note) }
     }
 
     band = flows[index + 1].output.hull()

@@ -17,7 +17,7 @@ import ./shift {
 }
 import ./signal { Signal, signal_has_equal }
 import ./span { Exact, Span, between, equal_holds, exact, frac, span_of }
-import ./stage { Build, Offset, Slips, Stage, network_is_in_range, part_is_in_range }
+import ./stage { Build, Offset, Slips, Stage, network_is_in_range }
 import ./tolerance { Range, Ratio, exactly, in_parallel, in_series, parallel_is_in_range }
 import ./trim { Slip }
 
@@ -95,7 +95,6 @@ fn Group.reference(self, offset: Offset) -> Shift {
       result.holds(volts, mix_of(references, volts.bottom))
     }
   } by {
-    part_is_in_range(volts.top, offset.reference, volts.bottom)
     prove span_of(offset.reference.range()).holds(volts)
   }
 

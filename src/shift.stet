@@ -3,11 +3,11 @@ part proofs/shift
 
 import ./circuit { RealReferences, RealTransfer }
 import ./corners {
-  Corner, Corners, Four, Spots, equal_mixes, four, level_mixes, level_spots, mean_is_above, same,
-  mix_of, product_mixes, pulls, sum_mixes,
+  Corner, Corners, Four, Spots, four, level_mixes, level_spots, mean_is_above, same, mix_of,
+  product_mixes, pulls, sum_mixes,
 }
 import ./span { Exact, Span, equal_holds, exact, frac, quotient, zero_holds_zero }
-import ./stage { Offset, part_is_in_range }
+import ./stage { Offset }
 import ./tolerance { Range }
 
 pub data Shift { spans: Corners<Span> }
@@ -56,13 +56,7 @@ pub fn Shift.hull(self) -> Span {
   claim @is_inside(result)
 
   var hull = @spans.values[0]
-  for at in 1..@spans.values.size {
-    invariant every earlier in 0..at, x: Exact {
-      if @spans.values[earlier].holds(x) { hull.holds(x) }
-    }
-
-    hull = hull.hull(@spans.values[at])
-  }
+  for at in 1..@spans.values.size { hull = hull.hull(@spans.values[at]) }
 
   hull
 }
@@ -134,8 +128,6 @@ pub spec fn Transfer.holds(self, other: RealTransfer, scale: Int, mix: Four) -> 
 pub fn no_shift() -> Shift {
   claim every zero: Exact, mix: Four {
     if zero.top == 0 and zero.bottom > 0 and mix.is_mix() { result.holds(zero, mix) }
-  } by {
-    equal_holds(exact(0), frac(0, 1), zero)
   }
 
   Shift(exact(0))

@@ -1,11 +1,8 @@
 // Bounds on a voltage over all boards and inputs, at each corner of the references.
 part proofs/signal
 
-import ./band { Band, Place, has_equal, has_mean }
-import ./corners {
-  Corner, Corners, Four, Spots, equal_mixes, level_mixes, level_spots, same, product_mixes,
-  sum_mixes,
-}
+import ./band { Band, Place, has_mean }
+import ./corners { Corner, Corners, Four, Spots, level_spots, same, product_mixes, sum_mixes }
 import ./shift { Shift }
 import ./span { Exact, Span, equal_holds }
 
@@ -26,8 +23,6 @@ pub fn Signal.new(band: Band) -> Signal {
   claim every x: Exact, place: Place, mix: Four {
     if band.has(x, place) and mix.is_mix() { result.has(x, place, mix) }
   } by {
-    has_equal(band, x, x.upright(), place)
-    level_mixes(x, mix)
     spots_are_had(result, level_spots(x), x, place, mix)
   }
 
@@ -65,7 +60,6 @@ pub fn Signal.hull(self) -> Band {
 
   var hull = @bands.values[0]
   for at in 1..@bands.values.size {
-    invariant at > 1 or hull == @bands.values[0]
     invariant every earlier in 0..at, x: Exact, place: Place {
       if @bands.values[earlier].has(x, place) { hull.has(x, place) }
     }

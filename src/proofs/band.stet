@@ -532,8 +532,6 @@ proof fn lower_is_below(line: ExactLine, lower: ExactLine, factor: Int, x: Exact
   require lower.first <= line.first * factor, lower.last <= line.last * factor
   claim lower.is_below(x, place)
 
-  mul_monotonic(lower.first, line.first * factor, place.to_last)
-  mul_monotonic(lower.last, line.last * factor, place.from_first)
   lower_is_at_most(line.at(place), line.over_at(place), lower.at(place), factor, x)
 }
 

@@ -188,24 +188,16 @@ proof fn group_holds(
     .holds(group_of(board.stages[index], goal_of(chain, board, index), board.socket(chain, index)))
 
   spec source = chain.surroundings(index, next?.input).source
-  spec group = chain.group_at(index, lead, source, next)
   surroundings_hold(chain, builds, next, board, index)
   rest_holds(chain, builds, next, board, index)
   prove board.has_drive(chain, index) and has_goals(chain, board)
-  prove chain.first_with(index) == group_start(chain, index)
-  if index == chain.lead_size() {
-    prove chain.drive(lead).holds(board.stages[lead.size].drive, board.scale, mix_on(board))
-  } else {
-    prove not is_led(chain, index)
+  if index != chain.lead_size() {
     prove Drive(source).holds(
       RealDrive { gain: board.scale, shift: 0, ohms: board.socket(chain, index).source },
       board.scale,
       mix_on(board),
     )
   }
-
-  prove group.lead.holds(board.stages[index].drive, board.scale, mix_on(board))
-  prove group.goal.holds(goal_of(chain, board, index), board.scale, mix_on(board))
 }
 
 proof fn setting_suits(
@@ -341,8 +333,6 @@ proof fn fixed_stage_is_plain(
 ) {
   require chain.is_calibrated(builds, calibrations), is_fixed(chain, index)
   claim is_plain(chain.stages[index], builds[index])
-
-  prove chain.calibrates_to(index, builds, calibrations[index], calibrations.get(index + 1))
 }
 
 // Once the later stages are set, a trimmed stage can be. After that, its calibration holds.
@@ -652,7 +642,6 @@ proof fn outputs_hold(
   move_is_admitted(slips.offset, output.shift, shift)
   moves_make_output(stage, gain, offset, input, output, place.scale)
   signal_follows(fed, made, x, factor, level, place, mix)
-  signal_has_equal(made, x.times(factor).plus(level), frac(output.total(), place.scale), place, mix)
 }
 
 proof fn flow_before_holds(
@@ -882,7 +871,6 @@ proof fn stage_is_driven(
   spec socket = board.socket(chain, index)
   spec real = board.stages[index]
   stage_holds(chain, builds, calibrations, board, index)
-  part_is_in_range(board.source, chain.source, board.scale)
   prove board.has_drive(chain, index) and socket.source >= 0 and real.input_ohms() > 0
   if is_led(chain, index) {
     spec at = index - 1
@@ -1042,11 +1030,7 @@ proof fn octave_follows(chain: Chain, builds: [Build], board: RealBoard, note: N
   claim note.octave[count] * chain.octave_bottom(count) == chain.octave_top(count) * board.scale
   decreases count
 
-  if count > 0 {
-    octave_follows(chain, builds, board, note, count - 1)
-    spec gain = chain.stages[count - 1].gain
-    prove note.octave[count] * gain.bottom == note.octave[count - 1] * gain.top
-  }
+  if count > 0 { octave_follows(chain, builds, board, note, count - 1) }
 }
 
 // Turns an error of at most `top / bottom` microvolts into cents.
@@ -1314,7 +1298,6 @@ proof fn finer_slips_err_less(
   bands_enclose(chain, coarse, fine, last)
   bands_enclose(chain, fine, chain.no_slips(), last)
   unslipped_band_is_target(chain, last)
-  prove target.plus(target.negated()) == sloped(0, 0, over)
   sum_encloses(outer, inner, target.negated(), target.negated())
 
   // So the fine band's error is around zero.

@@ -50,22 +50,9 @@ pub spec fn Four.is_at_most(self, other: Four) -> Bool {
 // Whether these can be the weights of a mean, which is called a mix.
 pub spec fn Four.is_mix(self) -> Bool { four(0).is_at_most(self) and @total() > 0 }
 
-pub proof fn each_keeps_order(less: Four, more: Four) {
-  require every corner: Corner { less.at(corner) <= more.at(corner) }
-  claim less.is_at_most(more)
-
-  prove less.at(:neither) <= more.at(:neither) and less.at(:negative) <= more.at(:negative)
-  prove less.at(:positive) <= more.at(:positive) and less.at(:both) <= more.at(:both)
-}
-
 pub proof fn weighing_keeps_order(mix: Four, less: Four, more: Four) {
   require mix.is_mix(), less.is_at_most(more)
   claim mix.weigh(less) <= mix.weigh(more)
-
-  mul_monotonic(less.neither, more.neither, mix.neither)
-  mul_monotonic(less.negative, more.negative, mix.negative)
-  mul_monotonic(less.positive, more.positive, mix.positive)
-  mul_monotonic(less.both, more.both, mix.both)
 }
 
 // What a real value would be at each corner.
@@ -100,37 +87,12 @@ pub proof fn level_mixes(x: Exact, mix: Four) {
 pub proof fn equal_mixes(a: Spots, x: Exact, y: Exact, mix: Four) {
   require a.mix_to(x, mix), x.equals(y)
   claim a.mix_to(y, mix)
-
-  equals_chain(frac(mix.weigh(a.tops), mix.total() * a.bottom), x, y)
-}
-
-pub proof fn equals_chain(x: Exact, y: Exact, z: Exact) {
-  require x.equals(y), y.equals(z)
-  claim x.equals(z)
-}
-
-proof fn sums_are_equal(a: Exact, b: Exact, total: Int, x: Exact, y: Exact) {
-  require frac(a.top, total * a.bottom).equals(x), frac(b.top, total * b.bottom).equals(y)
-  claim frac(a.plus(b).top, total * a.plus(b).bottom).equals(x.plus(y))
 }
 
 pub proof fn sum_mixes(a: Spots, b: Spots, x: Exact, y: Exact, mix: Four) {
   require a.mix_to(x, mix), b.mix_to(y, mix)
   claim a.plus(b).mix_to(x.plus(y), mix)
   claim every corner: Corner { a.plus(b).at(corner) == a.at(corner).plus(b.at(corner)) }
-
-  sums_are_equal(
-    frac(mix.weigh(a.tops), a.bottom),
-    frac(mix.weigh(b.tops), b.bottom),
-    mix.total(),
-    x,
-    y,
-  )
-}
-
-proof fn products_are_equal(a: Exact, x: Exact, y: Exact) {
-  require a.equals(x), y.bottom != 0
-  claim a.times(y.upright()).equals(x.times(y))
 }
 
 pub proof fn product_mixes(a: Spots, x: Exact, y: Exact, mix: Four) {
@@ -139,8 +101,6 @@ pub proof fn product_mixes(a: Spots, x: Exact, y: Exact, mix: Four) {
   claim every corner: Corner {
     a.times(y.upright()).at(corner) == a.at(corner).times(y.upright())
   }
-
-  products_are_equal(frac(mix.weigh(a.tops), mix.total() * a.bottom), x, y)
 }
 
 // A bound on each corner's fraction is one on the mean of the tops over the mean of the bottoms.
@@ -152,9 +112,7 @@ pub proof fn mean_is_above(top: Int, over: Int, tops: Four, bottoms: Four, mix: 
 
   claim is_at_most(top, over, frac(mix.weigh(tops), mix.weigh(bottoms)))
 
-  prove is_at_most(top, over, frac(tops.at(:neither), bottoms.at(:neither)))
   prove is_at_most(top, over, frac(tops.at(:negative), bottoms.at(:negative)))
-  prove is_at_most(top, over, frac(tops.at(:positive), bottoms.at(:positive)))
   prove is_at_most(top, over, frac(tops.at(:both), bottoms.at(:both)))
 
   weighing_keeps_order(mix, four(1), bottoms)

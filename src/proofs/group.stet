@@ -71,11 +71,6 @@ proof fn rounded_holds(span: Span, ratio: Ratio, top: Int, bottom: Int) {
   require top > 0 or bottom > 0, span.holds(frac(top, bottom))
   require encloses(ratio, span)
   claim ratio.holds(top, bottom)
-
-  spec over = span.over.value()
-  prove bottom > 0
-  mul_monotonic(span.low.value() * bottom, top * over, ratio.over)
-  mul_monotonic(top * over, span.high.value() * bottom, ratio.over)
 }
 
 proof fn gains_cancel(drive: Int, own: Int, rest: Int, goal: Int, sign: Int, scale: Int) {
@@ -85,8 +80,6 @@ proof fn gains_cancel(drive: Int, own: Int, rest: Int, goal: Int, sign: Int, sca
     .times(frac(goal, scale).inverse())
     .times(frac(sign, 1))
     .equals(frac(scale, sign * own))
-
-  prove own != 0
 }
 
 pub proof fn gain_ratio_holds(group: Group, stage: Stage, ratio: Ratio, real: RealGroup) {
@@ -99,7 +92,6 @@ pub proof fn gain_ratio_holds(group: Group, stage: Stage, ratio: Ratio, real: Re
     .times(exact(stage.polarity()))
   spec others = real.value(real.drive.gain).times(real.value(real.rest.gain))
   spec worked = others.times(real.value(real.goal.gain).inverse()).times(frac(polarity(stage), 1))
-  prove span.holds(worked)
   gains_cancel(
     real.drive.gain,
     real.own.gain,
@@ -155,14 +147,12 @@ pub proof fn offset_ratio_holds(
   spec own = offset.shift.sign() * real.own.shift
   spec size = group.share(slip).times(group.back(offset))
   share_holds(group, slip, real, moved)
-  back_holds(group, offset, real)
   equal_shift_holds(size, real.share().times(real.back(offset)), real.value(own), real.mix())
 
   spec volts = group.reference(offset)
   spec ratios = volts.over(size)
   spec span = ratios.coarse_hull(finest_over)
   quotient_is_in_hull(volts, size, ratios, span, real.value(reference), real.value(own), real.mix())
-  prove real.value(reference).times(real.value(own).inverse()).equals(frac(reference, own))
   equal_holds(span, real.value(reference).times(real.value(own).inverse()), frac(reference, own))
   rounded_holds(span, ratio, reference, own)
 }
@@ -184,7 +174,6 @@ proof fn shift_is_taken_back(stage: Stage, real: RealStage, socket: Socket, next
     spec current = offset.shift.sign() * real.reference
     prove real.drive.gain * step * real.offset.ohms() + current * feed * socket.scale == 0
   } else {
-    prove next.gain != 0
     prove step == 0
   }
 }
@@ -305,7 +294,6 @@ pub proof fn outflow_holds(
         place,
         mix,
       )
-      prove slipped * moves.offset.bottom == share * (moves.offset.top - moves.offset.bottom)
       mul_monotonic(
         slipped * moves.offset.bottom,
         share * (moves.offset.top - moves.offset.bottom),

@@ -65,8 +65,6 @@ proof fn part_is_admitted(slip: Slip, off: Int, part: Int, whole: Int, scale: In
   claim admits(slip, frac(whole - off * part, whole))
 
   mul_monotonic(part * (slip.path * scale + off), whole, slip.off_by)
-  mul_monotonic(off, slip.off_by * scale, part * slip.path)
-  mul_monotonic(-off, slip.off_by * scale, part * slip.path)
 }
 
 proof fn tangent_is_admitted(slip: Slip, off: Int, left: Int, total: Int, sum: Int, scale: Int) {
@@ -77,8 +75,6 @@ proof fn tangent_is_admitted(slip: Slip, off: Int, left: Int, total: Int, sum: I
   )
 
   spec path = slip.path * scale + off
-  mul_monotonic(tangent(left, path) * path, left * left, total)
-  mul_monotonic(left * total, sum, left)
   part_is_admitted(slip, off, tangent(left, path) * total, left * sum, scale)
 }
 
@@ -100,9 +96,6 @@ proof fn shares_add_up(tops: Four, back: Int, weights: Four, heights: Four, off:
   require weights == mix.times(tops.times(four(back)))
   claim mix.weigh(tops.times(heights).times(four(off * weights.total())))
     == weights.weigh(heights) * off * mix.weigh(tops)
-
-  prove weights.total() == back * mix.weigh(tops)
-  prove weights.weigh(heights) == back * mix.weigh(tops.times(heights))
 }
 
 proof fn shares_mix(
@@ -164,7 +157,7 @@ proof fn shares_are_held(
     )
     prove admits(slips.at(corner), own)
     prove error.spans.at(corner).holds(own.minus(frac(1, 1)).times(spots.at(corner)))
-    prove shares.at(corner) == own.minus(frac(1, 1)).times(spots.at(corner)) by { cases corner }
+    prove shares.at(corner) == own.minus(frac(1, 1)).times(spots.at(corner))
   }
 }
 
@@ -196,9 +189,10 @@ proof fn slipped_holds(
   spec paths = paths_of(slips).times(four(scale)).plus(four(moved.bottom - moved.top))
   spec heights = tangents(moved.bottom, paths)
   tangents_reach(weights, paths, moved.bottom)
-  mul_monotonic(1, weights.total(), moved.bottom)
   shares_are_held(error, share, slips, spots, weights, heights, moved, scale)
   shares_mix(spots, back, weights, heights, moved, x, mix)
+
+  // Each corner can bear its share of the error, and the shares have the real error as their mean.
   spots_hold(
     error,
     shared_out(spots, weights, heights, moved),
@@ -211,9 +205,6 @@ proof fn path_is_short(path: Int, anchor: Int, ratio: Span, real: Exact) {
   require anchor >= 0, path * ratio.over.value() <= anchor * ratio.low.value()
   require ratio.holds(real), real.bottom > 0
   claim path * real.bottom <= anchor * real.top
-
-  mul_monotonic(path * ratio.over.value(), anchor * ratio.low.value(), real.bottom)
-  mul_monotonic(ratio.low.value() * real.bottom, real.top * ratio.over.value(), anchor)
 }
 
 proof fn sums_factor(mix: Four, paths: Four, sizes: Four, volts: Four, a: Int, b: Int, c: Int) {
@@ -250,14 +241,11 @@ proof fn paths_are_short(
       ratios.spans.at(corner),
       volts.at(corner).times(sizes.at(corner).inverse()),
     )
-    prove less.at(corner) == slips.at(corner).path * (volts.bottom * sizes.tops.at(corner)) by {
-      cases corner
-    }
+    prove less.at(corner) == slips.at(corner).path * (volts.bottom * sizes.tops.at(corner))
 
-    prove more.at(corner) == anchor.low * (volts.tops.at(corner) * sizes.bottom) by { cases corner }
+    prove more.at(corner) == anchor.low * (volts.tops.at(corner) * sizes.bottom)
   }
 
-  corners.each_keeps_order(less, more)
   weighing_keeps_order(mix, less, more)
   sums_factor(mix, paths_of(slips), sizes.tops, volts.tops, volts.bottom, anchor.low, sizes.bottom)
   weighing_keeps_order(mix, four(1), sizes.tops)
@@ -282,13 +270,6 @@ proof fn aim_is_long(
     size.top * scale == own * (total * size.bottom)
   require least * scale * reference <= aim * own
   claim paths * scale <= aim * size.top
-
-  mul_monotonic(paths * volts.bottom, least * volts.top * size.bottom, scale)
-  prove paths * scale * volts.bottom <= least * reference * total * size.bottom * volts.bottom
-  prove paths * scale <= least * reference * total * size.bottom
-  mul_monotonic(paths * scale, least * reference * total * size.bottom, scale)
-  mul_monotonic(least * scale * reference, aim * own, total * size.bottom)
-  prove paths * scale * scale <= aim * size.top * scale
 }
 
 proof fn error_is_held(
@@ -391,8 +372,6 @@ pub proof fn offset_error_holds(
   prove size.has_products(share, group.back(offset))
   prove ratios.has_quotients(group.reference(offset), size) and size.is_positive()
   prove are_slips_at(cornered, ratios, anchor, slips.offset.off_by)
-  prove is_slipped(error, share, cornered)
-  prove group.reference(offset).holds(real.value(reference), real.mix())
   error_is_held(
     error,
     share,

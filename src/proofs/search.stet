@@ -448,7 +448,6 @@ proof fn listed_design_passes(
 
   prove can_spare_all(allowance, builds)
   prove every index, build in plan.builds { catalog.can_make(build) } by {
-    one_build_is_spared(allowance, builds, index)
     spared_build_is_listed(catalog, allowance, builds[index])
   }
 

@@ -42,19 +42,11 @@ proof fn level_holds(span: Span, shift: Shift, x: Exact, mix: Four) {
 
   equal_holds(span, x, x.upright())
   level_mixes(x, mix)
-  spots_hold(shift, level_spots(x), x, mix)
 }
 
 pub proof fn equal_shift_holds(shift: Shift, x: Exact, y: Exact, mix: Four) {
   require shift.holds(x, mix), x.equals(y)
   claim shift.holds(y, mix)
-
-  prove every spots: Spots {
-    if shift.has_spots(spots) and spots.mix_to(x, mix) { shift.holds(y, mix) }
-  } by {
-    equal_mixes(spots, x, y, mix)
-    spots_hold(shift, spots, y, mix)
-  }
 }
 
 pub proof fn zero_shift_holds_zero(shift: Shift, x: Exact, mix: Four) {
@@ -87,12 +79,9 @@ proof fn reference_holds(
   spec other =
     pulls(if offset.shift > 0 { references.positive } else { references.negative }, scale)
   spec top = own.0 * spots.tops.neither + own.1 * spots.tops.both
-  part_is_in_range(volts, offset.reference, scale)
   prove top * scale == volts * (own.0 + own.1)
   prove mix.weigh(spots.tops) == top * (other.0 + other.1)
-      and mix.total() == (own.0 + own.1) * (other.0 + other.1) by {
-    unfold mix_of(references, scale)
-  }
+    and mix.total() == (own.0 + own.1) * (other.0 + other.1)
 
   spots_hold(shift, spots, frac(volts, scale), mix)
 }
@@ -114,7 +103,6 @@ proof fn negative_holds(shift: Shift, negative: Shift, x: Exact, mix: Four) {
   prove every spots: Spots {
     if shift.has_spots(spots) and spots.mix_to(x, mix) { negative.holds(x.negated(), mix) }
   } by {
-    product_mixes(spots, x, frac(-1, 1), mix)
     spots_hold(negative, spots.times(frac(-1, 1)), x.negated(), mix)
   }
 }
@@ -158,7 +146,6 @@ proof fn product_holds(shift: Shift, gain: Span, product: Shift, x: Exact, y: Ex
   } by {
     product_mixes(spots, x, y, mix)
     product_has_spots(shift, gain, product, spots, y)
-    spots_hold(product, spots.times(y.upright()), x.times(y), mix)
   }
 }
 
@@ -178,10 +165,6 @@ pub proof fn spots_are_positive(shift: Shift, spots: Spots) {
   require shift.is_positive(), shift.has_spots(spots), spots.bottom > 0
   claim every corner: Corner { spots.tops.at(corner) > 0 }
   claim four(1).is_at_most(spots.tops)
-
-  prove every corner: Corner { spots.tops.at(corner) > 0 } by {
-    prove shift.spans.at(corner).holds(spots.at(corner)) and shift.spans.at(corner).low.value() > 0
-  }
 }
 
 proof fn quotients_are_equal(a: Exact, b: Exact, total: Int, x: Exact, y: Exact) {
@@ -214,7 +197,6 @@ pub proof fn quotient_is_in_hull(
     prove every corner: Corner {
       bottoms.at(corner) > 0 and hull.holds(frac(tops.at(corner), bottoms.at(corner)))
     } by {
-      prove frac(tops.at(corner), bottoms.at(corner)) == p.at(corner).times(q.at(corner).inverse())
       prove quotients.spans.at(corner).holds(p.at(corner).times(q.at(corner).inverse()))
     }
 

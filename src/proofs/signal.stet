@@ -13,13 +13,6 @@ proof fn spots_are_had(signal: Signal, spots: Spots, x: Exact, place: Place, mix
 pub proof fn signal_has_equal(signal: Signal, x: Exact, y: Exact, place: Place, mix: Four) {
   require signal.has(x, place, mix), x.equals(y)
   claim signal.has(y, place, mix)
-
-  prove every spots: Spots {
-    if signal.has_spots(spots, place) and spots.mix_to(x, mix) { signal.has(y, place, mix) }
-  } by {
-    equal_mixes(spots, x, y, mix)
-    spots_are_had(signal, spots, y, place, mix)
-  }
 }
 
 proof fn scaled_has(
@@ -98,7 +91,6 @@ pub proof fn signal_follows(
 
   claim output.has(x.times(gain).plus(offset), place, mix)
 
-  level_mixes(offset, mix)
   prove every spots: Spots {
     if input.has_spots(spots, place) and spots.mix_to(x, mix) {
       output.has(x.times(gain).plus(offset), place, mix)

@@ -166,9 +166,6 @@ pub proof fn quotient_holds(top: Range, bottom: Range, x: Int, y: Int, scale: In
 pub proof fn lower_is_at_most(top: Int, over: Int, lower: Int, factor: Int, x: Exact) {
   require is_at_most(top, over, x), factor > 0, lower <= top * factor
   claim is_at_most(lower, over * factor, x)
-
-  mul_monotonic(lower, top * factor, x.bottom)
-  mul_monotonic(top * x.bottom, x.top * over, factor)
 }
 
 proof fn wider_holds(span: Span, wider: Span, factor: Int, x: Exact) {
@@ -185,7 +182,4 @@ proof fn wider_holds(span: Span, wider: Span, factor: Int, x: Exact) {
 proof fn coarser_is_at_most(top: Int, over: Int, coarse: Int, coarse_over: Int, x: Exact) {
   require is_at_most(top, over, x), coarse_over > 0, coarse * over <= top * coarse_over
   claim is_at_most(coarse, coarse_over, x)
-
-  mul_monotonic(coarse * over, top * coarse_over, x.bottom)
-  mul_monotonic(top * x.bottom, x.top * over, coarse_over)
 }

@@ -207,8 +207,6 @@ proof fn offset_need_holds(
       )
     } else {
       prove size == offset.shift.abs() * scale
-      mul_monotonic(ratio.times.low * scale, real.reference, offset.shift.abs())
-      mul_monotonic(real.reference, ratio.times.high * scale, offset.shift.abs())
     }
 
     ratio_is_in_range(need.feed, anchor, ratio, real.anchor.ohms, real.reference, size, scale)
@@ -529,7 +527,6 @@ pub proof fn offset_slip_holds(
   if stage.offset() is some(offset) {
     spec (anchor, moves) = (build.anchor.range(), moves_of(real))
     network_is_in_range(real.anchor, build.anchor, socket.scale)
-    part_is_in_range(real.reference, offset.reference, socket.scale)
     mul_monotonic(anchor.low * socket.scale, real.anchor.ohms, real.reference)
     slip_admits(slips.gain, moves.gain, socket.scale)
     slip_admits(slips.offset, moves.offset, socket.scale)
