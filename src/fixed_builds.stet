@@ -234,6 +234,10 @@ fn Workshop.try_arms(
 
   offsets = @options(window, target, edit steps)
   least = offsets.min_by(option => option.score) else return steps
+  if not offsets.any(option => request.has_parts(anchor.network, option.arm)) {
+    return steps + offsets.size * build_steps
+  }
+
   for at, gain in gains {
     invariant every build: Build {
       if @is_due(request, loads, build)
@@ -245,7 +249,7 @@ fn Workshop.try_arms(
 
     if misses(@charge(anchor.network) + gain.score + least.score, ranking.ceiling) { continue }
     if steps > budget { return steps }
-    if not request.allowance.covers(anchor.network.parts() + gain.arm.parts()) {
+    if not request.has_parts(anchor.network, gain.arm) {
       steps += build_steps
       continue
     }
@@ -269,6 +273,18 @@ fn Workshop.try_arms(
   }
 
   steps
+}
+
+fn Request.has_parts(self, anchor: Network, arm: Arm) -> Bool {
+  claim every build: Build {
+    if @allowance.can_spare(build)
+        and build.anchor == anchor
+        and (build.gain == arm or build.offset == arm) {
+      result
+    }
+  }
+
+  @allowance.covers(anchor.parts() + arm.parts())
 }
 
 // Every arm that's in the window.

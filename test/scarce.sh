@@ -11,6 +11,12 @@ ulimit -t 20
   standard 192 100 4 10
 } | ends_with 0 "a loose stage whose first anchor is taken"
 
+{
+  printf 'supply -15V 15V\ninput 0V 1V\nreference -5V 0.1%%\n'
+  for stage in $(seq 8); do echo "amplifier s$stage gain=-1 offset=1V fixed=20%"; done
+  standard 96 100 4 1
+} | ends_with 0 "loose stages whose offset arms all want the largest values"
+
 # README.md gives about a second, and up to another for each stage. This allows up to three times
 # that.
 for round in $(seq 16); do
@@ -26,5 +32,8 @@ for round in $(seq 16); do
     trimmers 9 25
     draw '96 100 4 1' '192 100 4 1' '96 100 4 50' && standard $drawn
   } > project
-  (ulimit -t $((stages < 5 ? 3 * (stages + 1) : 20)) && ends_with 0 "chain $round" < project)
+
+  # Eleven stages of 1% parts can be more than 1V out, and a trimmer can't reverse its 1V offset.
+  if [ "$trimmed" = 12 ]; then code=4; else code=0; fi
+  (ulimit -t $((stages < 5 ? 3 * (stages + 1) : 20)) && ends_with "$code" "chain $round" < project)
 done
