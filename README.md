@@ -161,8 +161,9 @@ fixed stage, and often if it has such a divider or the accuracy is only a little
 ## How sure it is
 The proofs are about a real board, which src/circuit.stet describes by Ohm's law. Each part, the
 source, the load and each reference may be anywhere in its tolerance, and not just at the extremes.
-The stages that use a reference all get the same value of it. The groups are set last first, and each trimmer may be left up to `precision` off. Nothing models
-temperature, drift, a trimmer's end resistance or a real amplifier's offset and bias current.
+The stages that use a reference all get the same value of it. The groups are set last first, and
+each trimmer may be left up to `precision` off. Nothing models temperature, drift, a trimmer's end
+resistance or a real amplifier's offset and bias current.
 
 **Proved** of every design that the program's check passes:
 - The parts list counts every resistor and trimmer in every stage, for all the boards, and no total
