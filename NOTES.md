@@ -1,20 +1,19 @@
 # Notes
 
-## Open questions
-None.
-
 ## Rules that must always hold
 1. The parts list never uses more of a value than my drawer holds, for the whole production run.
-2. If a design passes, every trimmer can reach its target on every board that I build, wherever the
-   parts fall in their tolerances, and with each stage loaded by the next.
+2. If a design passes, every trimmer can reach its group's target on every board that I build,
+   wherever the parts fall in their tolerances, and with each stage loaded by the next. It needn't
+   cover allowance that the fixed parts don't use.
 3. If a design passes, no amplifier on a calibrated board touches its supply limit, anywhere in my
-   input range.
+   input range. Until it's calibrated a board may clip, even at the printed start positions.
 4. No board that's calibrated as the report and README.md say is further out of tune than the worst
    pitch error that's printed. It needs no reading while an amplifier in that group or a later one
    clips.
-5. I'm told that no design exists only if none does. A search that gave up says so.
-6. If I give a stage an impedance range, every calibrated board is in it, even with its trimmers
-   left `precision` off. A fixed stage that I give none has 10k to 1M.
+5. I'm told that no design passes only if none passes the program's own check, which may refuse one
+   that would only just work. A search that gave up says so.
+6. If a stage has an impedance range, whether mine or a fixed stage's default, every calibrated
+   board is in it, even with its trimmers left `precision` off.
 7. If a design passes, every fixed stage is within its allowance on every calibrated board, even with
    the trimmers left `precision` off.
 8. If I give an `accuracy`, no design is printed whose worst pitch error, as printed, is over it.
@@ -22,43 +21,25 @@ None.
    counted at both ends of its tolerance there. The two references are independent.
 
 ## Other rules
-- A stage that isn't fixed has its own gain trimmer, and another for any offset. No trimmer is used
-  without a fixed resistor.
-- A trimmer is set for its whole group: its stage, the fixed stages up to the next trimmed one, and
-  for the first group, those at the start of the chain. It has to reach wherever the fixed parts
-  really fall, and needn't cover unused allowance.
 - An offset trimmer can't change its offset's sign. If the fixed stages' errors could call for that,
   it doesn't reach.
-- A group's gain has the same limits as a stage's, and the mistake is reported on its trimmed stage's
-  line. A chain with no trimmed stage has no group, so its whole gain has no limit.
-- A trimmer's share of the pitch error comes from leaving it a few degrees off, since a perfect hand
-  would leave none.
-- Without an `accuracy`, no pitch error is too large to pass. It's printed for the builder to judge.
-- The accuracy is given as the reason only if some design passes every other check. Otherwise the
-  reason is the one that the file would get without that line.
-- If the design that's found without the `accuracy` line meets it, that same design is printed.
-- Clipping is judged on calibrated boards only. A board may clip at the printed start positions.
-- Whether a group's range has 0V in it goes by the `input` line as it's written, or by the `output`
-  row as it's printed. So a row that's rounded to 0V has, and `input 0.1mV 5V` hasn't.
-- Rule 5 is about the program's own check, so a design that would only just work may not count. The
-  check takes each resistance's worst end, even where no one board has them all, and lets a trimmer slip
-  past its end stop. But a tolerance that a trimmer cancels doesn't count in the pitch error, or in
-  its group's output.
-- A trimmed stage has no impedance range by default, so a large drawer may give it a 90R input.
-- A supply may leave out ground, as `supply 2V 12V` does. Only outputs are checked against it.
-- The search stops at its effort even if it has no design yet. If its samples of the drawer give none
-  either, it says that it gave up.
-- A trimmer is taken to go right down to zero ohms, and a design may use all of its travel.
 - A trimmer isn't used where a slip would be as large as its stage's whole input resistance, or its
   offset arm's.
+- A tolerance that a trimmer cancels doesn't count in the pitch error, or in its group's output.
+- A supply may leave out ground, as `supply 2V 12V` does. Only outputs are checked against it.
+- The accuracy is given as the reason only if some design passes every other check. Otherwise the
+  reason is the one that the file would get without that line.
+- Whether a group's range has 0V in it goes by the `input` line as it's written, or by the `output`
+  row as it's printed. So a row that's rounded to 0V has, and `input 0.1mV 5V` hasn't.
+- Designs within 0.001 cents of each other, by the search's estimate, count as equal. The same file
+  and options always give the same design.
 - Two lines for the same part add up. A value with another tolerance, or a trimmer with other turns,
   is another part. Turns are first rounded down to a whole degree.
 - Any other setting that's given twice is a mistake, as is an unknown option.
-- The printed pitch error is rounded up to a hundredth of a cent.
-- Designs within 0.001 cents of each other, by the search's estimate, count as equal. The same file
-  and options always give the same design.
+- A group's gain that's out of range is reported on its trimmed stage's line. A chain with no trimmed
+  stage has no group, so its whole gain has no limit.
 - To keep the arithmetic in range, the file is limited to resistances from 1R to 100M, tolerances up
-  to 50%, voltages within 1000V, 0.1 to 1000 turns and 64 stages. The size of a gain, and of an offset
-  over its reference, is from 0.0001 to 10000.
+  to 50%, voltages within 1000V, 0.1 to 1000 turns and 64 stages. The size of a stage's gain, and of
+  an offset over its reference, is from 0.0001 to 10000.
 - A number is refused, and not rounded, if it's finer than a micro-ohm, a microvolt, 0.0001%, a
   thousandth of a turn, a hundredth of a cent or nine places of gain. Zeros at its end count.
