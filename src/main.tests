@@ -52,6 +52,31 @@ fn with_tool(scene: fn()) {
   scenarios.run(main, autostart: false, files: [("flip", inverter + "boards 4")], scene)
 }
 
+// Runs the command with the project on standard input.
+fn run_on(project: [u8], options: Str = "") -> CommandResult {
+  var answer = CommandResult {}
+  with_tool(() => answer = run_command("- {options}", input: project))
+  answer
+}
+
+fn expect_report(project: Str, stdout: Str, options: Str = "") {
+  expect run_on(project, options) == CommandResult { stdout }
+}
+
+fn expect_no_design(project: Str, reason: Str) {
+  expect run_on(project) == refusal(1, "no design passes: {reason}")
+}
+
+fn expect_out_of_tune(project: Str, least: Str, accuracy: Str) {
+  expect_no_design(
+    project,
+    "the least pitch error that was found is {least} cents, "
+      + "which is over the accuracy of {accuracy} cents",
+  )
+}
+
+fn expect_mistake(project: Str, message: Str) { expect run_on(project) == refusal(2, message) }
+
 fn refusal(exit_code: u8, message: Str) -> CommandResult {
   CommandResult { exit_code, stderr: "respick: {message}\n" }
 }
@@ -61,35 +86,28 @@ test "a design that takes the whole drawer" with scenarios {
 }
 
 test "one board more, or a lower supply, and no design passes" with scenarios {
-  with_tool(() => {
-    expect run_command("-", input: inverter + "boards 5") == refusal(
-      1,
-      "no design passes: a board needs 1 trimmer, and the drawer can't supply that for 5 boards",
-    )
-    expect run_command("-", input: inverter + "headroom 7V") == refusal(
-      1,
-      "no design passes: flip has to swing from -5V to 0V, but it clips at -5V and 5V",
-    )
-  })
+  expect_no_design(
+    inverter + "boards 5",
+    "a board needs 1 trimmer, and the drawer can't supply that for 5 boards",
+  )
+  expect_no_design(
+    inverter + "headroom 7V",
+    "flip has to swing from -5V to 0V, but it clips at -5V and 5V",
+  )
 }
 
 test "an impedance that can't be met is given as the reason" with scenarios {
-  project = inverter.replace("gain=-1", "gain=-1 impedance=1k..2k")
-  with_tool(
-    () => expect run_command("-", input: project) == refusal(
-      1,
-      "no design passes: no parts that are stocked for 1 board let flip reach its targets at every "
-        + "tolerance extreme, with trimmers fine enough to set and each impedance in its range",
-    )
+  expect_no_design(
+    inverter.replace("gain=-1", "gain=-1 impedance=1k..2k"),
+    "no parts that are stocked for 1 board let flip reach its targets at every tolerance extreme, "
+      + "with trimmers fine enough to set and each impedance in its range",
   )
 }
 
 test "giving up isn't reported as impossible" with scenarios {
-  with_tool(() => {
-    expect run_command("- --effort 0", input: contested)
-      == refusal(4, "the search gave up without a design, but a higher --effort may find one")
-    expect run_command("-", input: contested).exit_code == 0
-  })
+  expect run_on(contested, "--effort 0")
+    == refusal(4, "the search gave up without a design, but a higher --effort may find one")
+  expect run_on(contested).exit_code == 0
 }
 
 test "the example, with pairs cheap, dear, and in a hurry" with scenarios {
@@ -121,7 +139,7 @@ test "a small slip in a large offset isn't lost to rounding" with scenarios {
     resistor 99800199.3 0% x1
     trimmer 1.08 0% x4 turns=1000
     """
-  with_tool(() => expect run_command("-", input: project).stdout.ends_with(": 71.93 cents\n"))
+  expect run_on(project).stdout.ends_with(": 71.93 cents\n")
 }
 
 // The amplifier's gain matters most at 5V, where the divider has no signal, and the divider's at
@@ -139,16 +157,16 @@ test "errors at opposite ends of the input aren't added up" with scenarios {
     trimmer 20k 10% x1 turns=25
     trimmer 10k 10% x2 turns=0.75
     """
-  with_tool(() => {
-    expect run_command("- --pair-cost 0", input: project).stdout.ends_with(": 16.69 cents\n")
-  })
+  expect run_on(project, "--pair-cost 0").stdout.ends_with(": 16.69 cents\n")
 }
 
 test "input that can't be used" with scenarios {
+  expect_mistake(
+    inverter + "boards many",
+    "line 7: expected a number of boards from 1, but found 'many'",
+  )
   with_tool(() => {
     expect run_command("x") == refusal(2, "\"x\": no such file or folder")
-    expect run_command("-", input: inverter + "boards many")
-      == refusal(2, "line 7: expected a number of boards from 1, but found 'many'")
     write_file("binary", [u8(0xff)][..])
     expect run_command("binary") == refusal(2, "the file isn't UTF-8")
     expect run_command("flip --pair-cost -1").exit_code == 2
@@ -232,10 +250,6 @@ test "the ends of every range get an answer, and nothing overflows" {
   }
 
   expect designs >= 40 or not accuracy.is_empty()
-}
-
-fn expect_report(project: Str, stdout: Str) {
-  with_tool(() => expect run_command("-", input: project) == CommandResult { stdout })
 }
 
 const buffered = """
@@ -513,24 +527,22 @@ test "the example with one group" with scenarios {
 }
 
 test "an allowance that's too tight, or a trimmed stage that runs into the supply" with scenarios {
-  with_tool(() => {
-    expect run_command("-", input: buffered.replace("3%", "2%")) == refusal(
-      1,
-      "no design passes: no parts that are stocked for 4 boards let flip stay within its allowance of 2% "
-        + "at every tolerance extreme, with each impedance in its range",
-    )
-    expect run_command("-", input: buffered.replace("0V 5V", "0V 10V\nheadroom 1.9V")) == refusal(
-      1,
-      "no design passes: every design that reaches its targets within its allowances and keeps each "
-        + "impedance in its range could clip, with its trimmers left 5 degrees off",
-    )
-    expect run_command("-", input: buffered.replace("20k", "2k")) == refusal(
-      1,
-      "no design passes: however the later stages are built, no parts that are left let scale reach its "
-        + "targets at every tolerance extreme, with trimmers fine enough to set and each fixed stage "
-        + "(flip) within its allowance and each impedance in its range",
-    )
-  })
+  expect_no_design(
+    buffered.replace("3%", "2%"),
+    "no parts that are stocked for 4 boards let flip stay within its allowance of 2% at every "
+      + "tolerance extreme, with each impedance in its range",
+  )
+  expect_no_design(
+    buffered.replace("0V 5V", "0V 10V\nheadroom 1.9V"),
+    "every design that reaches its targets within its allowances and keeps each impedance in its "
+      + "range could clip, with its trimmers left 5 degrees off",
+  )
+  expect_no_design(
+    buffered.replace("20k", "2k"),
+    "however the later stages are built, no parts that are left let scale reach its targets at "
+      + "every tolerance extreme, with trimmers fine enough to set and each fixed stage (flip) "
+      + "within its allowance and each impedance in its range",
+  )
 }
 
 const scaler = """
@@ -568,13 +580,7 @@ test "an error that equals the accuracy passes" with scenarios {
 }
 
 test "an error that's a hundredth over the accuracy doesn't" with scenarios {
-  with_tool(
-    () => expect run_command("-", input: scaler.replace("0.75", "0.74")) == refusal(
-      1,
-      "no design passes: the least pitch error that was found is 0.75 cents, "
-        + "which is over the accuracy of 0.74 cents",
-    )
-  )
+  expect_out_of_tune(scaler.replace("0.75", "0.74"), least: "0.75", accuracy: "0.74")
 }
 
 test "a group that's within the accuracy" with scenarios {
@@ -631,13 +637,7 @@ test "an offset that has no trimmer misses the accuracy" with scenarios {
     resistor 249k 1% x1
     trimmer 20k 10% x1 turns=25
     """
-  with_tool(
-    () => expect run_command("-", input: project) == refusal(
-      1,
-      "no design passes: the least pitch error that was found is 61.54 cents, "
-        + "which is over the accuracy of 5.00 cents",
-    )
-  )
+  expect_out_of_tune(project, least: "61.54", accuracy: "5.00")
 }
 
 test "perfect parts meet an accuracy of 0" with scenarios {
@@ -667,12 +667,7 @@ test "perfect parts meet an accuracy of 0" with scenarios {
 
 test "a chain that has to clip is told that, whatever its accuracy" with scenarios {
   project = scaler.replace("0V 5V", "0V 11V").replace("0.75", each("10", "0"))
-  with_tool(
-    () => expect run_command("-", input: project) == refusal(
-      1,
-      "no design passes: scale has to swing from -13.2V to 0V, but it clips at -12V and 12V",
-    )
-  )
+  expect_no_design(project, "scale has to swing from -13.2V to 0V, but it clips at -12V and 12V")
 }
 
 test "the example, with accuracies that take more pairs, or that it can't meet" with scenarios {
@@ -689,15 +684,15 @@ test "the example, with accuracies that take more pairs, or that it can't meet" 
 }
 
 test "an accuracy that's too fine, or given twice, is a mistake" with scenarios {
-  with_tool(() => {
-    expect run_command("-", input: scaler.replace("0.75", "0.745")) == refusal(
-      2,
-      "line 3: expected an accuracy from 0 to 1200 cents, with no unit and at most two places, "
-        + "but found '0.745'",
-    )
-    expect run_command("-", input: scaler.replace("0.75", "1\naccuracy 1"))
-      == refusal(2, "line 4: this accuracy repeats an earlier one")
-  })
+  expect_mistake(
+    scaler.replace("0.75", "0.745"),
+    "line 3: expected an accuracy from 0 to 1200 cents, with no unit and at most two places, "
+      + "but found '0.745'",
+  )
+  expect_mistake(
+    scaler.replace("0.75", "1\naccuracy 1"),
+    "line 4: this accuracy repeats an earlier one",
+  )
 }
 
 test "an offset isn't set at 0V, where the next group clips" with scenarios {
@@ -909,11 +904,9 @@ test "a range that ends at 0V, as it's written or printed, has 0V in it" with sc
     ("-4.999V 0V", "back"),
     ("-6V -5.0003V", "down"),
   )
-  with_tool(() => {
-    answer = run_command("-", input: "{project}\ninput {input}")
-    advice = answer.stdout.lines().filter(line => line.contains("don't set"))
-    expect answer.exit_code == 0 and advice.map(line => line.cut(':').0).join(" ") == names
-  })
+  answer = run_on("{project}\ninput {input}")
+  advice = answer.stdout.lines().filter(line => line.contains("don't set"))
+  expect answer.exit_code == 0 and advice.map(line => line.cut(':').0).join(" ") == names
 }
 
 const cancelling = """
@@ -957,12 +950,10 @@ test "two fixed offsets from one reference cancel" with scenarios {
 
 test "they still cancel with resistors that have a tolerance" with scenarios {
   project = cancelling.replace("100k 0%", "100k 0.01%")
-  with_tool(() => {
-    expect run_command("-", input: project).exit_code == 0
+  expect run_on(project).exit_code == 0
 
-    // The worst board has 2.43 cents.
-    expect run_command("-", input: project.replace("accuracy 20", "accuracy 2.42")).exit_code == 1
-  })
+  // The worst board has 2.43 cents.
+  expect run_on(project.replace("accuracy 20", "accuracy 2.42")).exit_code == 1
 }
 
 test "they cancel from one group to another" with scenarios {
@@ -1026,11 +1017,5 @@ test "they cancel from one group to another" with scenarios {
 
 test "offsets from the two references don't cancel" with scenarios {
   project = cancelling.replace("b gain=-1 offset=5V", "b gain=-1 offset=-5V") + "\nreference 5V 1%"
-  with_tool(
-    () => expect run_command("-", input: project) == refusal(
-      1,
-      "no design passes: the least pitch error that was found is 120.00 cents, "
-        + "which is over the accuracy of 20.00 cents",
-    )
-  )
+  expect_out_of_tune(project, least: "120.00", accuracy: "20.00")
 }
