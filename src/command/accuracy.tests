@@ -138,3 +138,59 @@ test "an accuracy that's too fine, or given twice, is a mistake" with scenarios 
     "line 4: this accuracy repeats an earlier one",
   )
 }
+
+test "a pair that's too dear is used once the accuracy takes it" with scenarios {
+  project = """
+    supply -12V 12V
+    input 0V 5V
+    amplifier flip gain=-1
+    resistor 6k8 1% x1
+    resistor 91k 1% x1
+    resistor 100k 1% x1
+    trimmer 5k 10% x1 turns=25
+    trimmer 50k 10% x1 turns=25
+    """
+  single = """
+    Stage 1, flip (amplifier)
+      input      91k 1% + 50k 10% 25-turn trimmer
+      feedback   100k 1%
+      impedance  98.97k to 101.03k
+      output     -5.002V to 0V
+
+    Parts for 1 board
+      part                     per board  for the run  in the drawer
+      91k 1% resistor                  1            1              1
+      100k 1% resistor                 1            1              1
+      50k 10% 25-turn trimmer          1            1              1
+
+    Trimmers, in the order to set them, measured from the end with no resistance
+      stage  set for  start at            any board ends at
+      flip   gain -1  18.0% (4.50 turns)  12.9% to 24.2%
+
+    Worst pitch error after calibration: 1.86 cents
+
+    """
+  paired = """
+    Stage 1, flip (amplifier)
+      input      91k 1% + 6.8k 1% + 5k 10% 25-turn trimmer
+      feedback   100k 1%
+      impedance  99k to 101k
+      output     -5V to 0V
+
+    Parts for 1 board
+      part                    per board  for the run  in the drawer
+      6.8k 1% resistor                1            1              1
+      91k 1% resistor                 1            1              1
+      100k 1% resistor                1            1              1
+      5k 10% 25-turn trimmer          1            1              1
+
+    Trimmers, in the order to set them, measured from the end with no resistance
+      stage  set for  start at             any board ends at
+      flip   gain -1  44.0% (11.00 turns)  4.0% to 92.8%
+
+    Worst pitch error after calibration: 0.19 cents
+
+    """
+  expect_report(project, single, "--pair-cost 100")
+  expect_report(project + "\naccuracy 1", paired, "--pair-cost 100")
+}

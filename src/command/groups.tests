@@ -1,6 +1,6 @@
 // Chains with fixed stages, and the trimmers that make up for them.
 import server/scenarios
-import ../main { expect_no_design, expect_report }
+import ../main { expect_mistake, expect_no_design, expect_report }
 
 const buffered = """
   boards 4
@@ -283,5 +283,19 @@ test "an allowance that's too tight, or a trimmed stage that runs into the suppl
     "however the later stages are built, no parts that are left let scale reach its targets at "
       + "every tolerance extreme, with trimmers fine enough to set and each fixed stage (flip) "
       + "within its allowance and each impedance in its range",
+  )
+}
+
+test "a group's gain that's out of range is a mistake on its trimmed stage's line" with scenarios {
+  project = """
+    supply -12V 12V
+    input 0V 5V
+    amplifier a gain=-100 fixed=1%
+    amplifier b gain=-10
+    amplifier c gain=-11 fixed=1%
+    """
+  expect_mistake(
+    project,
+    "line 4: the size of a group's gain (a to c) has to be from 0.0001 to 10000",
   )
 }

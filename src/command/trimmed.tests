@@ -59,3 +59,56 @@ test "errors at opposite ends of the input aren't added up" with scenarios {
     """
   expect run_on(project, "--pair-cost 0").stdout.ends_with(": 16.69 cents\n")
 }
+
+test "a loaded divider, with a 270-degree trimmer and two bags of one value" with scenarios {
+  project = """
+    boards 3
+    supply -12V 12V
+    input -1.2V 6V
+    octave 1200mV
+    load 100k 1%
+    divider pad gain=5/6
+    resistor 4k7 1% x2
+    resistor 4.7k 1% x1
+    resistor 39k 1% x3
+    trimmer 2k 20% x3 turns=0.75
+    """
+  expected = """
+    Stage 1, pad (divider)
+      top        4.7k 1% + 2k 20% 0.75-turn trimmer
+      bottom     39k 1%
+      impedance  33.29k to 34.05k
+      output     -1.001V to 5.007V
+
+    Parts for 3 boards
+      part                      per board  for the run  in the drawer
+      4.7k 1% resistor                  1            3              3
+      39k 1% resistor                   1            3              3
+      2k 20% 0.75-turn trimmer          1            3              3
+
+    Trimmers, in the order to set them, measured from the end with no resistance
+      stage  set for           start at            any board ends at
+      pad    gain 0.833333333  45.6% (0.34 turns)  33.7% to 63.4%
+
+    Worst pitch error after calibration: 8.02 cents
+
+    """
+  expect_report(project, expected)
+}
+
+test "an offset takes a trimmer of its own" with scenarios {
+  project = """
+    supply -12V 12V
+    input 0.5V 5V
+    reference 5V 0.1%
+    amplifier flip gain=-1 offset=-5V
+    resistor 91k 1% x4
+    resistor 100k 1% x2
+    trimmer 20k 10% x3 turns=25
+    boards 2
+    """
+  expect_no_design(
+    project,
+    "a board needs 2 trimmers, and the drawer can't supply that for 2 boards",
+  )
+}
