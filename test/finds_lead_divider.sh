@@ -9,12 +9,12 @@ ulimit -t 20
   printf 'supply -15V 15V\ninput 0V 1V\nreference -5V 0%%\n'
   printf 'divider a gain=1/2 fixed=3%%\namplifier b gain=-1 offset=5V\n'
   echo 'trimmer 5k 10% x9 turns=25'
-  standard 96 10 5 20
+  resistors E96 10 5 1% 20
 } | ends_with 0 "a divider and an amplifier, on E96"
 
 {
   printf 'supply -15V 15V\ninput 0V 4V\nreference -5V 0.1%%\namplifier a gain=-1.2 fixed=2.5%%\n'
   printf 'divider b gain=1/2 fixed=3%%\namplifier c gain=-1.5 offset=1V\n'
   trimmers 5 25
-  standard 24 10 5 10
+  resistors E24 10 5 1% 10
 } | ends_with 0 "a divider between two amplifiers, on E24"

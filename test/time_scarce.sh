@@ -8,13 +8,13 @@ ulimit -t 20
 {
   printf 'boards 10\nsupply -15V 15V\ninput 0V 1V\nreference 5V 0.1%%\n'
   printf 'amplifier a gain=-2 offset=-5V fixed=50%%\namplifier b gain=-1 fixed=3%%\n'
-  standard 192 100 4 10
+  resistors E192 100 4 1% 10
 } | ends_with 0 "a loose stage whose first anchor is taken"
 
 {
   printf 'supply -15V 15V\ninput 0V 1V\nreference -5V 0.1%%\n'
   for stage in $(seq 8); do echo "amplifier s$stage gain=-1 offset=1V fixed=20%"; done
-  standard 96 100 4 1
+  resistors E96 100 4 1% 1
 } | ends_with 0 "loose stages whose offset arms all want the largest values"
 
 # README.md gives about a second, and up to another for each stage. This allows up to three times
@@ -30,7 +30,7 @@ for round in $(seq 16); do
       if [ "$stage" = "$trimmed" ]; then echo; else echo " fixed=$drawn%"; fi
     done
     trimmers 9 25
-    draw '96 100 4 1' '192 100 4 1' '96 100 4 50' && standard $drawn
+    draw 'E96 100 4 1% 1' 'E192 100 4 1% 1' 'E96 100 4 1% 50' && resistors $drawn
   } > project
 
   # Eleven stages of 1% parts can be more than 1V out, and a trimmer can't reverse its 1V offset.

@@ -1,6 +1,6 @@
 #!/bin/sh
-# The default effort is about a second. Runs the built program, $PROGRAM, on projects that are hard
-# to search, and stops any that takes 20 seconds of the processor.
+# The default effort is about a second. Runs the built program, $PROGRAM, on chains of trimmed
+# stages that are hard to search, and stops any that takes 20 seconds of the processor.
 set -eu
 ulimit -t 20
 . "$(dirname "$0")/helpers.sh"
@@ -15,9 +15,9 @@ for stages in 1 2 16; do
         echo "input $offset $((offset + 5))"
         echo "amplifier first gain=-1 offset=$offset"
         for stage in $(seq 2 "$stages"); do echo "amplifier flip$stage gain=-1"; done
-        resistors "$values" 4 1% 200
+        resistors "$values" 100 4 1% 200
         trimmers 99 25
-      } | ends_with "1 4" "$stages clipping stages, offset $offset, E$values"
+      } | ends_with "1 4" "$stages clipping stages, offset $offset, $values a decade"
     done
   done
 done
@@ -32,7 +32,7 @@ for tolerance in 1% 5%; do
         for copy in $(seq "$copies"); do
           printf 'amplifier shift%s gain=-1 offset=-5V\ndivider pad%s gain=0.9\n' "$copy" "$copy"
         done
-        resistors 96 5 "$tolerance" 1
+        resistors 96 100 5 "$tolerance" 1
         for ohms in $precise; do echo "resistor $ohms 0.01% x2"; done
         trimmers 20 25
         trimmers 3 0.75
@@ -44,6 +44,6 @@ done
 # Many kinds of trimmer, any two of which might go with each anchor.
 {
   printf 'supply -15V 15V\ninput -2V 3V\nreference 5V 1%%\namplifier shift gain=-1 offset=-5V\n'
-  resistors 96 5 1% 9
+  resistors 96 100 5 1% 9
   for turns in $(seq 25); do trimmers 9 "$turns"; done
 } | ends_with 0 "250 kinds of trimmer"

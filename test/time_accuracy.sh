@@ -5,12 +5,12 @@ set -eu
 ulimit -t 40
 . "$(dirname "$0")/helpers.sh"
 
-# project ACCURACY STAGE..., on a full E96 drawer
+# project ACCURACY STAGE..., on a drawer of 96 values a decade
 project() {
   printf 'supply -15V 15V\ninput 0V 5V\nreference 5V 0.1%%\naccuracy %s\n' "$1"
   shift
   printf '%s\n' "$@"
-  resistors 96 5 1% 200
+  resistors 96 100 5 1% 200
   trimmers 99 25
 }
 
@@ -29,7 +29,7 @@ grep -q 'accuracy of 5.00 cents' out
 {
   printf 'supply -15V 15V\ninput 0V 5V\naccuracy 1\n'
   for stage in $(seq 64); do echo "amplifier s$stage gain=-1"; done
-  resistors 24 4 1% 200
+  resistors 24 100 4 1% 200
   trimmers 99 25
 } | ends_with 1 "the longest chain"
 grep -q 'accuracy of 1.00 cents' out

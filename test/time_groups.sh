@@ -5,14 +5,14 @@ set -eu
 ulimit -t 20
 . "$(dirname "$0")/helpers.sh"
 
-# Five stages with one trimmed, wherever that is, on a full E24 drawer.
+# Five stages with one trimmed, wherever that is, on a drawer of 24 values a decade.
 for trimmed in 1 2 3 4 5; do
   {
     printf 'supply -12V 12V\ninput 0V 5V\nsource 1k 5%%\nload 100k 1%%\nreference 5V 0.1%%\n'
     printf '%s fixed=3%%\n' 'divider pad gain=1/2' 'amplifier stretch gain=-2.4' \
       'divider trim gain=2/3' 'amplifier shift gain=-1.5 offset=-2V' 'amplifier out gain=-1' |
       sed "${trimmed}s/ fixed=3%//"
-    resistors 24 5 1% 20
+    resistors 24 100 5 1% 20
     trimmers 2 25
   } | ends_with 0 "five stages, with stage $trimmed trimmed"
 done

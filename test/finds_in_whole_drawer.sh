@@ -18,7 +18,7 @@ for round in $(seq 30); do
     draw '' '' 'amplifier d gain=-1' 'amplifier d gain=-1 fixed=3%' && echo "$drawn"
     draw . . ' 5k' ' 20k' && trimmers 5 25 | grep "$drawn"
   } > chain
-  draw 24 48 96 96 && standard "$drawn" 10 5 10 > drawer
+  draw E24 E48 E96 E96 && resistors "$drawn" 10 5 1% 10 > drawer
 
   awk 'NR % 11 == 0' drawer | cat chain - | "$PROGRAM" - > out 2>&1 || continue
   tried=$((tried + 1))
