@@ -1,10 +1,10 @@
 import random
 import ./bench
-import ./chain { Chain }
+import ./brute_force { all_designs, cost_of }
 import ./design { Accuracy }
 import ./drawer { Drawer }
 import ./notation
-import ./parts { Arm, Network, Part, Resistor, Trimmer }
+import ./parts { Part, Resistor, Trimmer }
 import ./samples { amplifier, chain_of, divider, drawer_of, fixed, millivolts, ohm, ohms, trimmer }
 import ./stage { Stage }
 import ./tolerance { Range, Rated }
@@ -182,65 +182,46 @@ test "in a large drawer, it shows that the finest slips miss the accuracy, or el
   expect pick(Project { ..roomy(9), accuracy: 100 }, brief) is :gave_up(some(_))
 }
 
-// Every way to build one stage from these parts, whether or not it works.
-fn all_builds(stage: Stage, resistors: [Resistor], trimmers: [Trimmer]) -> List<Build> {
-  var networks = List<Network>(), builds = List<Build>()
-  for index, a in resistors {
-    networks.push(:single(a))
-    for b in resistors[index..] { networks += [:series(a, b), :parallel(a, b)] }
-  }
-
-  arms = networks.flat_map(network => if stage.fixed is none {
-    trimmers.map(trimmer => Arm { fixed: network, trimmer })
-  } else {
-    [Arm { fixed: network }]
-  })
-
-  for anchor in networks {
-    for gain in arms {
-      if stage.offset() is none {
-        builds.push(Build { anchor, gain })
-      } else {
-        for offset in arms { builds.push(Build { anchor, gain, offset }) }
-      }
-    }
-  }
-
-  builds
-}
-
-// What the search is to make least: the printed error, and a charge for each second resistor.
-fn cost_of(design: Design, pair_cost: F64) -> F64 {
-  parts = design.builds.flat_map(build => build.parts())
-  networks = design.builds.sum(build => if build.offset is none { 2 } else { 3 })
-  pairs = parts.count(part => part is :resistor(_)) - networks
-  design.worst_cents.to_float() + pair_cost * F64(pairs)
-}
-
-// The lowest cost of any design that passes, by trying them all.
-fn best_by_brute_force(
-  project: Project,
+// Holds from the least to the most of each part.
+fn drawn_drawer(
+  edit rng: random.Rng,
   resistors: [Resistor],
+  resistor_counts: (Int, Int),
   trimmers: [Trimmer],
-  pair_cost: F64 = 0.0,
-) -> F64? {
-  stages = project.chain.stages
-  var chains: List<List<Build>> = [[]]
-  for index in reverse 0..stages.size {
-    // Drop the endings that can't be calibrated, or there would be too many.
-    var ending = Chain { ..project.chain, stages: stages[index..] }
-    if index > 0 { ending.source = Rated { nominal: 0 } }
-    builds = all_builds(stages[index], resistors, trimmers)
-    chains = chains.flat_map(
-      later => builds
-        .map(build => [build] + later)
-        .filter(each_build => ending.calibrate(each_build) is not none)
-    )
+  trimmer_counts: (Int, Int),
+) -> Drawer {
+  var drawer = Drawer {}
+  for resistor in resistors {
+    drawer.counts[:resistor(resistor)] = drawn_count(edit rng, resistor_counts)
   }
 
-  chains
-    .filter_map(builds => judge(project, builds).map(design => cost_of(design, pair_cost)))
-    .min_by(cents => cents)
+  for each_trimmer in trimmers {
+    drawer.counts[:trimmer(each_trimmer)] = drawn_count(edit rng, trimmer_counts)
+  }
+
+  drawer
+}
+
+fn drawn_count(edit rng: random.Rng, counts: (Int, Int)) -> Int {
+  (least, most) = counts
+  if least == most { least } else { rng.between(least, most) }
+}
+
+// Expects the search to find the lowest cost of all designs, or to say that there's none. Returns
+// its reason, if there's none.
+fn check_against_brute_force(project: Project, pair_cost: F64) -> Obstacle? {
+  lowest = all_designs(project).map(design => cost_of(design, pair_cost)).min_by(cents => cents)
+  match pick(project, Tuning { ..thorough, pair_cost }) {
+    :found(design, is_best) => {
+      expect is_best and lowest is some(cents) and cost_of(design, pair_cost).is_near(cents, 0.002)
+      none
+    }
+    :impossible(reason) => {
+      expect lowest is none
+      reason
+    }
+    :gave_up(_) => panic("there were steps enough")
+  }
 }
 
 test "on small drawers, it finds the best design exactly when there is one" {
@@ -256,29 +237,9 @@ test "on small drawers, it finds the best design exactly when there is one" {
   for round in 0..48 {
     resistors = rng.sample([10, 15, 22, 33, 47, 68, 100], 3).map(value => ohms(value * 1000))
     trimmers = rng.sample([2000, 5000, 10_000, 20_000], 2).map(value => trimmer(value))
-    var project = Project { ..project_of(shapes[round % 4], Drawer {}), boards: 3 }
-    for resistor in resistors {
-      project.drawer.counts[:resistor(resistor)] = rng.between(3, 9)
-    }
-
-    for each_trimmer in trimmers {
-      project.drawer.counts[:trimmer(each_trimmer)] = rng.between(2, 7)
-    }
-
-    expected = best_by_brute_force(project, resistors, trimmers)
-    match pick(project, Tuning { ..thorough, pair_cost: 0.0 }) {
-      :found(design, is_best) => {
-        possible += 1
-        expect is_best
-          and expected is some(cents)
-          and design.worst_cents.to_float().is_near(cents, 0.002)
-      }
-      :impossible(_) => {
-        impossible += 1
-        expect expected is none
-      }
-      :gave_up(_) => panic("there were steps enough")
-    }
+    drawer = drawn_drawer(edit rng, resistors, (3, 9), trimmers, (2, 7))
+    project = Project { ..project_of(shapes[round % 4], drawer), boards: 3 }
+    if check_against_brute_force(project, 0.0) is none { possible += 1 } else { impossible += 1 }
   }
 
   expect possible >= 12 and impossible >= 12
@@ -302,15 +263,8 @@ test "it finds the best design with a source, a load, impedances and a close sup
       trimmer(rng.between(3, 8) * 1000, turns: 1),
       trimmer(20_000, turns: rng.between(1, 25)),
     ]
-    var project = project_of(shapes[round % 4], Drawer {})
-    for resistor in resistors {
-      project.drawer.counts[:resistor(resistor)] = rng.between(1, 3)
-    }
-
-    for each_trimmer in trimmers {
-      project.drawer.counts[:trimmer(each_trimmer)] = rng.between(1, 2)
-    }
-
+    drawer = drawn_drawer(edit rng, resistors, (1, 3), trimmers, (1, 2))
+    var project = project_of(shapes[round % 4], drawer)
     project.chain.source = ohms(1000, 5)
     project.chain.load = ohms(220_000, 5)
     project.chain.limits.low =
@@ -322,19 +276,10 @@ test "it finds the best design with a source, a load, impedances and a close sup
       }
     }
 
-    expected = best_by_brute_force(project, resistors, trimmers)
-    match pick(project, Tuning { ..thorough, pair_cost: 0.0 }) {
-      :found(design, is_best) => {
-        possible += 1
-        expect is_best
-          and expected is some(cents)
-          and design.worst_cents.to_float().is_near(cents, 0.002)
-      }
-      :impossible(found) => {
-        if found is :clips_when_slipped { clipped += 1 } else { unreached += 1 }
-        expect expected is none
-      }
-      :gave_up(_) => panic("there were steps enough")
+    match check_against_brute_force(project, 0.0) {
+      none => possible += 1
+      some(:clips_when_slipped) => clipped += 1
+      some(_) => unreached += 1
     }
   }
 
@@ -342,7 +287,7 @@ test "it finds the best design with a source, a load, impedances and a close sup
 }
 
 test "it finds the best design wherever the signal peaks, and whatever a pair costs" {
-  set_time_limit(480s)
+  set_time_limit(120s)
   var rng = random.new(5), possible = 0
   for _ in 0..60 {
     first = amplifier(1, rng.between(1, 2), rng.between(-2, 5) * 1000)
@@ -351,62 +296,11 @@ test "it finds the best design wherever the signal peaks, and whatever a pair co
     trimmers = rng.sample([5000, 10_000, 20_000], 2).map(value => trimmer(value))
     var project = project_of([first, second], Drawer {})
     project.chain.input = millivolts(rng.between(-3, 0) * 1000, rng.between(2, 5) * 1000)
-    for resistor in resistors {
-      project.drawer.counts[:resistor(resistor)] = rng.between(2, 3)
-    }
-
-    for each_trimmer in trimmers {
-      project.drawer.counts[:trimmer(each_trimmer)] = rng.between(1, 2)
-    }
-
-    pair_cost = F64(rng.below(3)) * 0.05
-    expected = best_by_brute_force(project, resistors, trimmers, pair_cost)
-    match pick(project, Tuning { ..thorough, pair_cost }) {
-      :found(design, is_best) => {
-        possible += 1
-        expect is_best
-          and expected is some(cents)
-          and cost_of(design, pair_cost).is_near(cents, 0.002)
-      }
-      :impossible(_) => expect expected is none
-      :gave_up(_) => panic("there were steps enough")
-    }
+    project.drawer = drawn_drawer(edit rng, resistors, (2, 3), trimmers, (1, 2))
+    if check_against_brute_force(project, F64(rng.below(3)) * 0.05) is none { possible += 1 }
   }
 
   expect possible >= 20
-}
-
-// Every choice of builds that the drawer can supply. Each fixed amplifier is within its allowance,
-// which its load has no part in.
-fn stocked_chains(
-  project: Project,
-  resistors: [Resistor],
-  trimmers: [Trimmer],
-) -> List<List<Build>> {
-  var chains: List<List<Build>> = [[]]
-  for index, stage in project.chain.stages {
-    var builds = all_builds(stage, resistors, trimmers)
-    if stage.fixed is not none and stage.kind is not :divider {
-      var alone = Chain { ..project.chain, stages: [stage] }
-      if index > 0 { alone.source = Rated { nominal: 0 } }
-      builds.retain(build => alone.calibrate([build]) is not none)
-    }
-
-    // Each later stage takes at least two resistors.
-    room = resistors.sum(resistor => project.drawer.held(:resistor(resistor)))
-      - 2 * (project.chain.stages.size - index - 1)
-    chains = chains.flat_map(earlier => {
-      used = earlier.flat_map(build => build.parts())
-      builds.filter_map(build => {
-        parts = used + build.parts()
-        fits = parts.count(part => part is :resistor(_)) <= room
-          and parts.all(part => parts.count(other => other == part) <= project.drawer.held(part))
-        if fits { earlier + [build] } else { none }
-      })
-    })
-  }
-
-  chains
 }
 
 // Compares the search with trying every design, on small drawers. Returns how many had a design.
@@ -420,9 +314,8 @@ fn check_fixed_shapes(shapes: [List<Stage>], seed: u64) -> Int {
 
     resistors = rng.sample([22, 33, 39, 47, 68], 3).map(value => ohms(value * 1000, rng.below(2)))
     trimmers = [trimmer(10_000), trimmer(30_000, turns: rng.between(5, 25))]
-    for resistor in resistors { project.drawer.counts[:resistor(resistor)] = 2 }
+    project.drawer = drawn_drawer(edit rng, resistors, (2, 2), trimmers, (1, 1))
     project.drawer.counts[:resistor(resistors[0])] += project.chain.stages.size - 2 + rng.below(2)
-    for each_trimmer in trimmers { project.drawer.counts[:trimmer(each_trimmer)] = 1 }
     if rng.chance(0.5) { project.chain.source = ohms(1000, 5) }
     if rng.chance(0.3) { project.chain.load = ohms(470_000, 5) }
     if rng.chance(0.3) {
@@ -430,21 +323,7 @@ fn check_fixed_shapes(shapes: [List<Stage>], seed: u64) -> Int {
     }
 
     if rng.chance(0.3) { project.chain.limits.low = -rng.between(5000, 6000) * 1000 }
-
-    pair_cost = F64(rng.below(2)) * 0.05
-    expected = stocked_chains(project, resistors, trimmers)
-      .filter_map(builds => judge(project, builds).map(design => cost_of(design, pair_cost)))
-      .min_by(cents => cents)
-    match pick(project, Tuning { ..thorough, pair_cost }) {
-      :found(design, is_best) => {
-        possible += 1
-        expect is_best
-          and expected is some(cents)
-          and cost_of(design, pair_cost).is_near(cents, 0.002)
-      }
-      :impossible(_) => expect expected is none
-      :gave_up(_) => panic("there were steps enough")
-    }
+    if check_against_brute_force(project, F64(rng.below(2)) * 0.05) is none { possible += 1 }
   }
 
   possible
@@ -481,8 +360,8 @@ test "it finds the best design with fixed stages before the first trimmed one" {
 
 // Tries accuracies at and just under the errors of the designs that no other beats for both error
 // and cost. Returns how many of them ruled out the cheapest design, but not all.
-fn check_accuracies(project: Project, designs: [Design], pair_cost: F64) -> Int {
-  var passing = designs.sorted_by(design => cost_of(design, pair_cost)), detours = 0
+fn check_accuracies(project: Project, pair_cost: F64) -> Int {
+  var passing = all_designs(project).sorted_by(design => cost_of(design, pair_cost)), detours = 0
   passing.retain(design => Accuracy.of(printed_hundredths(design)) is not none)
   while passing.first() is some(cheapest) {
     accuracy = printed_hundredths(cheapest)
@@ -521,14 +400,8 @@ test "on small drawers, it finds the best design within the accuracy exactly whe
     trimmers = [trimmer(10_000), trimmer(30_000, turns: rng.between(1, 25))]
     var project = project_of(stages, Drawer {})
     project.chain.input = millivolts(0, rng.between(1, 5) * 1000)
-    for resistor in resistors { project.drawer.counts[:resistor(resistor)] = 2 }
-    for each_trimmer in trimmers {
-      project.drawer.counts[:trimmer(each_trimmer)] = rng.between(1, 2)
-    }
-
-    designs =
-      stocked_chains(project, resistors, trimmers).filter_map(builds => judge(project, builds))
-    detours += check_accuracies(project, designs, 1000.0)
+    project.drawer = drawn_drawer(edit rng, resistors, (2, 2), trimmers, (1, 2))
+    detours += check_accuracies(project, 1000.0)
   }
 
   expect detours >= 1
@@ -538,11 +411,11 @@ test "on small drawers, it finds the best design within the accuracy exactly whe
 // search's estimate, which adds up the larger side of each, is over the printed error.
 test "a design with coarse trimmers isn't skipped for an error that's only estimated" {
   var project = project_of([amplifier(1, 1, 4000)], drawer_of([22_000, 33_000, 39_000], [], 2))
-  trimmers = [trimmer(10_000, turns: 1), trimmer(30_000, turns: 1)]
-  for each_trimmer in trimmers { project.drawer.counts[:trimmer(each_trimmer)] = 2 }
-  designs = stocked_chains(project, [ohms(22_000), ohms(33_000), ohms(39_000)], trimmers)
-    .filter_map(builds => judge(project, builds))
-  expect check_accuracies(project, designs, 1000.0) >= 1
+  for track in [10_000, 30_000] {
+    project.drawer.counts[:trimmer(trimmer(track, turns: 1))] = 2
+  }
+
+  expect check_accuracies(project, 1000.0) >= 1
 }
 
 type Sketch = halve | third | invert | stretch | raise | lower
