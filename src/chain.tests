@@ -58,7 +58,18 @@ test "an amplifier clips if it touches a limit, and a divider never does" {
   expect passive.first_clipped(passive.ideal_swings()) is none
 }
 
-fn network_near(edit rng: random.Rng, value: Int) -> Network {
+// What a drawn build is made of. `varied` has pairs, and trimmers that only just reach, or don't.
+// `tight` has few parts with a tolerance, which keeps the corners of a long chain few.
+type Style = varied | tight
+
+fn whole(value: F64) -> Int { value.to_int() else panic("it's a modest resistance") }
+
+fn network_near(edit rng: random.Rng, style: Style, ideal: F64) -> Network {
+  if style is :tight {
+    return single(whole(ideal * (0.99 + 0.02 * rng.float())), rng.below(4) / 3)
+  }
+
+  value = whole(ideal)
   match rng.below(4) {
     0 => :series(ohms(value / 4, 2), ohms(value * 3 / 4))
     1 => :parallel(ohms(value * 3, 2), ohms(value * 3 / 2, 0))
@@ -66,26 +77,41 @@ fn network_near(edit rng: random.Rng, value: Int) -> Network {
   }
 }
 
-// An arm that's a little below `value`, and may or may not reach it on every board.
-fn arm_near(edit rng: random.Rng, value: F64) -> Arm {
-  whole = value.to_int() else panic("it's a modest resistance")
-  Arm {
-    fixed: network_near(edit rng, whole * rng.between(92, 98) / 100),
-    trimmer: trimmer(whole * rng.between(8, 22) / 100),
+// It may or may not reach `ideal`, or keep its allowance, on every board.
+fn arm_near(edit rng: random.Rng, style: Style, stage: Stage, ideal: F64) -> Arm {
+  if stage.fixed is not none { return Arm { fixed: network_near(edit rng, style, ideal) } }
+
+  match style {
+    :varied => Arm {
+      fixed: network_near(edit rng, style, F64(whole(ideal) * rng.between(92, 98) / 100)),
+      trimmer: trimmer(whole(ideal) * rng.between(8, 22) / 100),
+    }
+    :tight => {
+      track = whole(ideal * (0.1 + 0.3 * rng.float()))
+      Arm {
+        fixed: network_near(edit rng, style, ideal - F64(track) / 2.0),
+        trimmer: trimmer(track, 0, turns: 3),
+      }
+    }
   }
 }
 
-fn builds_near(edit rng: random.Rng, chain: Chain) -> List<Build> {
+// Draws each anchor, and then arms that are near what it needs under the next stage's load.
+fn builds_near(edit rng: random.Rng, style: Style, chain: Chain) -> List<Build> {
   var builds = List<Build>(), load = F64(chain.load?.nominal else (1 << 55)) / 1e6
   for index, stage in reverse chain.stages {
-    anchor = rng.between(20_000, 90_000)
-    leg = if stage.kind is :divider { 1.0 / (1.0 / F64(anchor) + 1.0 / load) } else { F64(anchor) }
+    anchor = F64(rng.between(20_000, 90_000))
+    leg = if stage.kind is :divider { 1.0 / (1.0 / anchor + 1.0 / load) } else { anchor }
     load = leg / stage.signed_gain().abs()
     var upper = load - if stage.kind is :divider { leg } else { 0.0 }
     if index == 0 { upper -= F64(chain.source.nominal) / 1e6 }
-    var build = Build { anchor: network_near(edit rng, anchor), gain: arm_near(edit rng, upper) }
+    var build = Build {
+      anchor: network_near(edit rng, style, anchor),
+      gain: arm_near(edit rng, style, stage, upper),
+    }
+
     if stage.offset() is not none {
-      build.offset = arm_near(edit rng, F64(anchor) * 5.0 / stage.shift_volts().abs())
+      build.offset = arm_near(edit rng, style, stage, anchor * 5.0 / stage.shift_volts().abs())
     }
 
     builds.insert(0, build)
@@ -113,7 +139,7 @@ test "reach, clipping and pitch error agree with a bench that tries every corner
       chain.input.low = -2 * volt
       if round % 2 == 0 { chain.source = ohms(1000, 5) }
       if round % 3 == 0 { chain.load = ohms(100_000, 5) }
-      builds = builds_near(edit rng, chain)
+      builds = builds_near(edit rng, :varied, chain)
       measured = bench.measure_all(chain, builds)
       calibrations = chain.calibrate(builds)
       expect (calibrations is none) == (measured is none)
@@ -176,40 +202,18 @@ test "the feedback of a fixed stage doesn't count in an offset that the gain tri
   expect errors == ["12.00", "12.00"]
 }
 
-// Any of the stages may be fixed. Few parts have a tolerance, which keeps the corners few.
+// Any of the stages may be fixed. The builds leave no room for the source, so that more fall short.
 fn mixed_chain(edit rng: random.Rng, shapes: [Stage]) -> (Chain, List<Build>) {
   var chain = chain_of(List.filled_by(rng.between(2, 4), _ => shapes[rng.below(shapes.size)]))
   chain.input.low = -2 * volt
   chain.limits = millivolts(-7000, 7000)
   if rng.chance(0.5) { chain.source = ohms(1000, 5 * rng.below(2)) }
   if rng.chance(0.5) { chain.load = ohms(100_000, 0) }
-
-  var builds = List<Build>(), load = F64(chain.load?.nominal else (1 << 55)) / 1e6
-  for index, edit stage in reverse chain.stages {
+  for edit stage in chain.stages {
     if rng.chance(0.65) { stage.fixed = rng.between(2, 8) * 10_000 }
-    anchor = F64(rng.between(20_000, 90_000))
-    leg = if stage.kind is :divider { 1.0 / (1.0 / anchor + 1.0 / load) } else { anchor }
-    load = leg / stage.signed_gain().abs()
-    upper = load - if stage.kind is :divider { leg } else { 0.0 }
-    var build = Build { anchor: roughly(edit rng, anchor), gain: rough_arm(edit rng, stage, upper) }
-    if stage.offset() is not none {
-      build.offset = rough_arm(edit rng, stage, anchor * 5.0 / stage.shift_volts().abs())
-    }
-
-    builds.insert(0, build)
   }
 
-  (chain, builds)
-}
-
-fn roughly(edit rng: random.Rng, value: F64) -> Network {
-  single((value * (0.99 + 0.02 * rng.float())).to_int() else panic("it's modest"), rng.below(4) / 3)
-}
-
-fn rough_arm(edit rng: random.Rng, stage: Stage, value: F64) -> Arm {
-  if stage.fixed is not none { return Arm { fixed: roughly(edit rng, value) } }
-  track = (value * (0.1 + 0.3 * rng.float())).to_int() else panic("it's modest")
-  Arm { fixed: roughly(edit rng, value - F64(track) / 2.0), trimmer: trimmer(track, 0, turns: 3) }
+  (chain, builds_near(edit rng, :tight, Chain { ..chain, source: Rated { nominal: 0 } }))
 }
 
 test "with fixed stages, every figure holds on the bench, and the pitch error isn't far over" {
