@@ -3,11 +3,10 @@ import ./band { Volts }
 import ./bench
 import ./parts { Arm, Network }
 import ./samples {
-  amplifier, arm, chain_of, divider, fixed, ohm, plain, millivolts, ohms, single, trimmer, volt,
+  amplifier, arm, chain_of, divider, fixed, fixed_inverter, inverter, millivolts, ohm, ohms, plain,
+  single, trimmer, volt,
 }
 import ./stage { Offset, Stage }
-
-const inverter = Build { anchor: single(100_000), gain: arm(97_600, 5000) }
 
 test "a divider is loaded by the next stage, and the last stage by the chain's load" {
   unloaded = Build { anchor: single(10_000), gain: arm(9530, 1000) }
@@ -159,15 +158,13 @@ test "reach, clipping and pitch error agree with a bench that tries every corner
   expect passed >= 15 and refused >= 15 and clipped >= 3
 }
 
-const buffer = Build { anchor: single(100_000), gain: plain(100_000) }
-
 test "a trimmer has to reach where the fixed parts fall, and needn't cover their allowance" {
   chain = chain_of([amplifier(1, 1), fixed(amplifier(1, 1), 50)])
-  expect chain.calibrate([inverter, buffer]) is none
+  expect chain.calibrate([inverter, fixed_inverter]) is none
 
-  // The buffer's gain is from 99/101 to 101/99, so the arm has to cover 97,040 to 103,040 ohms.
+  // The fixed gain is from 99/101 to 101/99, so the arm has to cover 97,040 to 103,040 ohms.
   wider = Build { ..inverter, gain: arm(95_300, 10_000) }
-  calibrations = chain.calibrate([wider, buffer]) else panic("it's in reach")
+  calibrations = chain.calibrate([wider, fixed_inverter]) else panic("it's in reach")
   expect calibrations[0].input.low / ohm == 97_033 and calibrations[0].input.high / ohm == 103_046
 }
 

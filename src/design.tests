@@ -1,7 +1,5 @@
 import big { Integer }
-import ./samples { amplifier, arm, chain_of, ohms, single, trimmer }
-
-const inverter = Build { anchor: single(100_000), gain: arm(97_600, 5000) }
+import ./samples { amplifier, arm, chain_of, inverter, ohms, single, trimmer }
 
 // Two inverters, with just enough parts for three boards.
 fn two_inverters() -> Project {

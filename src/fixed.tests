@@ -1,18 +1,15 @@
-import ./samples { amplifier, arm, divider, fixed, ohm, plain, single }
+import ./samples { amplifier, arm, divider, fixed, fixed_inverter, ideal, ohm, plain, single }
 import ./tolerance { exactly }
-
-const ideal = Surroundings { source: exactly(0), load: none }
-const inverter = Build { anchor: single(100_000), gain: plain(100_000) }
 
 fn passes(stage: Stage, build: Build, around: Surroundings = ideal) -> Bool {
   checked_input(stage, build, around) is not none
 }
 
 test "two 1% resistors need a little over 2%" {
-  expect checked_input(fixed(amplifier(1, 1), 3), inverter, ideal)
+  expect checked_input(fixed(amplifier(1, 1), 3), fixed_inverter, ideal)
     == Range { low: 99_000 * ohm, high: 101_000 * ohm }
-  expect passes(Stage { ..amplifier(1, 1), fixed: 20_203 }, inverter)
-  expect not passes(Stage { ..amplifier(1, 1), fixed: 20_202 }, inverter)
+  expect passes(Stage { ..amplifier(1, 1), fixed: 20_203 }, fixed_inverter)
+  expect not passes(Stage { ..amplifier(1, 1), fixed: 20_202 }, fixed_inverter)
 }
 
 test "a gain may be at either end of its allowance, and no further" {
@@ -54,13 +51,13 @@ test "an offset has the same allowance, which its reference takes some of" {
 
 test "a fixed stage has no trimmer, and keeps to its impedance range" {
   stage = fixed(amplifier(1, 1), 3)
-  expect not passes(stage, Build { ..inverter, gain: arm(100_000, 10) })
+  expect not passes(stage, Build { ..fixed_inverter, gain: arm(100_000, 10) })
   for (low, high, fits) in [
     (99_000, 101_000, true),
     (99_001, 101_000, false),
     (0, 100_999, false),
   ] {
     impedance = Range { low: low * ohm, high: high * ohm }
-    expect passes(Stage { ..stage, impedance }, inverter) == fits
+    expect passes(Stage { ..stage, impedance }, fixed_inverter) == fits
   }
 }

@@ -3,7 +3,7 @@
 import server/scenarios { CommandResult, run_command, start_command, write_file }
 
 pub fn with_tool(scene: fn()) {
-  scenarios.run(main, autostart: false, files: [("flip", inverter + "boards 4")], scene)
+  scenarios.run(main, autostart: false, files: [("flip", flip_project + "boards 4")], scene)
 }
 
 // Runs the command with the project on standard input.
@@ -35,7 +35,7 @@ pub fn expect_out_of_tune(project: Str, least: Str, accuracy: Str) {
 
 pub fn expect_mistake(project: Str, message: Str) { expect run_on(project) == refusal(2, message) }
 
-pub const inverter = """
+pub const flip_project = """
   supply -12V 12V
   input 0V 5V
   amplifier flip gain=-1
@@ -45,7 +45,7 @@ pub const inverter = """
 
   """
 
-const inverter_report = """
+const flip_report = """
   Stage 1, flip (amplifier)
     input      97.6k 1% + 5k 10% 25-turn trimmer
     feedback   100k 1%
@@ -67,12 +67,12 @@ const inverter_report = """
   """
 
 test "a design that takes the whole drawer" with scenarios {
-  with_tool(() => expect run_command("flip") == CommandResult { stdout: inverter_report })
+  with_tool(() => expect run_command("flip") == CommandResult { stdout: flip_report })
 }
 
 test "input that can't be used" with scenarios {
   expect_mistake(
-    inverter + "boards many",
+    flip_project + "boards many",
     "line 7: expected a number of boards from 1, but found 'many'",
   )
   with_tool(() => {

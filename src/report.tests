@@ -3,7 +3,8 @@ import random
 import ./bench { Extent, Method }
 import ./design { judge }
 import ./samples {
-  amplifier, arm, chain_of, divider, drawer_of, fixed, millivolts, ohm, ohms, single, trimmer,
+  amplifier, arm, chain_of, divider, drawer_of, fixed, millivolts, ohm, ohms, single, thorough,
+  trimmer,
 }
 import ./search { Tuning, pick }
 import ./stage { Build }
@@ -84,8 +85,6 @@ test "an accuracy that's missed is given with the error that was found" {
   expect obstacle_text(project, :out_of_tune(closest)) == miss
   expect gave_up_text(project, closest) == "{gave_up_text(project, none)}: {miss}"
 }
-
-const thorough = Tuning { pair_cost: 0.05, max_steps: 1_000_000_000 }
 
 fn has_design(project: Project) -> Bool { pick(project, thorough) is :found(_, _) }
 

@@ -1,9 +1,10 @@
-// Short ways for tests to write parts and stages.
+// Short ways for tests to write parts and stages, and the values that several files use.
 import ./chain { Chain, Microvolts }
 import ./drawer { Drawer }
 import ./parts { Arm, Network, Resistor, Trimmer }
-import ./stage { Gain, Offset, Stage }
-import ./tolerance { Rated }
+import ./search { Tuning }
+import ./stage { Build, Gain, Offset, Stage, Surroundings }
+import ./tolerance { Rated, exactly }
 
 pub const ohm = 1_000_000
 pub const volt = 1_000_000
@@ -54,3 +55,12 @@ pub fn drawer_of(resistors: [Int], trimmers: [Int], count: Size) -> Drawer {
   for value in trimmers { drawer.counts[:trimmer(trimmer(value))] = count }
   drawer
 }
+
+// Builds for a gain of -1, with a trimmer and without.
+pub const inverter = Build { anchor: single(100_000), gain: arm(97_600, 5000) }
+pub const fixed_inverter = Build { anchor: single(100_000), gain: plain(100_000) }
+
+pub const ideal = Surroundings { source: exactly(0), load: none }
+
+// Enough steps to try every design in a small drawer.
+pub const thorough = Tuning { pair_cost: 0.05, max_steps: 1_000_000_000 }

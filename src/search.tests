@@ -5,11 +5,12 @@ import ./design { Accuracy }
 import ./drawer { Drawer }
 import ./notation
 import ./parts { Part, Resistor, Trimmer }
-import ./samples { amplifier, chain_of, divider, drawer_of, fixed, millivolts, ohm, ohms, trimmer }
+import ./samples {
+  amplifier, chain_of, divider, drawer_of, fixed, millivolts, ohm, ohms, thorough, trimmer,
+}
 import ./stage { Stage }
 import ./tolerance { Range, Rated }
 
-const thorough = Tuning { pair_cost: 0.05, max_steps: 1_000_000_000 }
 const hasty = Tuning { pair_cost: 0.05, max_steps: 0 }
 
 fn project_of(stages: [Stage], drawer: Drawer) -> Project {

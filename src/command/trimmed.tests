@@ -1,21 +1,21 @@
 // Chains in which every stage has its own trimmers.
 import server/scenarios
-import ../main { expect_no_design, expect_report, inverter, run_on }
+import ../main { expect_no_design, expect_report, flip_project, run_on }
 
 test "one board more, or a lower supply, and no design passes" with scenarios {
   expect_no_design(
-    inverter + "boards 5",
+    flip_project + "boards 5",
     "a board needs 1 trimmer, and the drawer can't supply that for 5 boards",
   )
   expect_no_design(
-    inverter + "headroom 7V",
+    flip_project + "headroom 7V",
     "flip has to swing from -5V to 0V, but it clips at -5V and 5V",
   )
 }
 
 test "an impedance that can't be met is given as the reason" with scenarios {
   expect_no_design(
-    inverter.replace("gain=-1", "gain=-1 impedance=1k..2k"),
+    flip_project.replace("gain=-1", "gain=-1 impedance=1k..2k"),
     "no parts that are stocked for 1 board let flip reach its targets at every tolerance extreme, "
       + "with trimmers fine enough to set and each impedance in its range",
   )
