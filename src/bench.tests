@@ -40,7 +40,7 @@ fn Measured.add(edit self, other: Measured) {
 }
 
 // Resistances are in micro-ohms, and a position is a fraction of the travel.
-data RealArm { fixed: F64, track: F64, slip: F64, position: F64 = 0.0 }
+data RealArm { network: F64, track: F64, slip: F64, position: F64 = 0.0 }
 data RealStage { is_divider: Bool, anchor: F64, gain: RealArm, offset: RealArm?, reference: F64 }
 data RealBoard { stages: List<RealStage>, source: F64, load: F64 }
 
@@ -63,10 +63,10 @@ fn Corner.network(edit self, network: Network) -> F64 {
 }
 
 fn Corner.arm(edit self, arm: Arm, precision: Int) -> RealArm {
-  fixed = @network(arm.fixed)
-  trimmer = arm.trimmer else return RealArm { fixed, track: 0.0, slip: 0.0 }
+  network = @network(arm.network)
+  trimmer = arm.trimmer else return RealArm { network, track: 0.0, slip: 0.0 }
   RealArm {
-    fixed,
+    network,
     track: @value(trimmer.track),
     slip: @sign() * F64(precision) / F64(trimmer.travel),
   }
@@ -98,7 +98,7 @@ fn Corner.solder(edit self, chain: Chain, builds: [Build]) -> RealBoard {
   board
 }
 
-fn RealArm.ohms(self) -> F64 { @fixed + @track * @position }
+fn RealArm.ohms(self) -> F64 { @network + @track * @position }
 
 // What an ohmmeter reads at a stage's input. An amplifier's summing point is at ground.
 fn RealBoard.resistance_into(self, index: Int) -> F64 {

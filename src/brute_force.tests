@@ -19,9 +19,9 @@ fn all_builds(stage: Stage, drawer: Drawer) -> List<Build> {
   }
 
   arms = networks.flat_map(network => if stage.fixed is none {
-    trimmers.map(trimmer => Arm { fixed: network, trimmer })
+    trimmers.map(trimmer => Arm { network, trimmer })
   } else {
-    [Arm { fixed: network }]
+    [Arm { network }]
   })
 
   for anchor in networks {

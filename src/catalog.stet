@@ -7,50 +7,50 @@ import ./stage { Build }
 import ./tolerance { Range, Tolerance, million }
 import ./trim { Need }
 
-// How many of each part are left for one board.
-pub type Allowance { left: Map<Part, Size> }
+// One board's share of the drawer: how many of each part it may still take.
+pub type Quota { left: Map<Part, Size> }
 
-pub spec fn Allowance.spare(self, part: Part) -> Int { @left.get(part) else 0 }
+pub spec fn Quota.spare(self, part: Part) -> Int { @left.get(part) else 0 }
 
-pub spec fn Allowance.has_all(self, parts: [Part]) -> Bool {
+pub spec fn Quota.has_all(self, parts: [Part]) -> Bool {
   every part: Part { parts.count(used => used == part) <= @spare(part) }
 }
 
-pub spec fn Allowance.can_spare(self, build: Build) -> Bool {
+pub spec fn Quota.can_spare(self, build: Build) -> Bool {
   every part: Part { build.uses(part) <= @spare(part) }
 }
 
-pub spec fn Allowance.is_share_of(self, drawer: Drawer, boards: Boards) -> Bool {
+pub spec fn Quota.is_share_of(self, drawer: Drawer, boards: Boards) -> Bool {
   every part: Part { @spare(part) == drawer.held(part) / boards }
 }
 
-pub spec fn Allowance.total_of(self, kind: Kind) -> Int { stock_of_kind(@left.entry_list(), kind) }
+pub spec fn Quota.total_of(self, kind: Kind) -> Int { stock_of_kind(@left.entry_list(), kind) }
 
-pub fn Allowance.new(drawer: Drawer, boards: Boards) -> Allowance {
+pub fn Quota.new(drawer: Drawer, boards: Boards) -> Quota {
   claim result.is_share_of(drawer, boards)
 
   var left = Map<Part, Size>()
   for part, held in drawer.counts { left[part] = held / boards }
-  Allowance { left }
+  Quota { left }
 }
 
-pub fn Allowance.covers(self, parts: [Part]) -> Bool {
+pub fn Quota.covers(self, parts: [Part]) -> Bool {
   claim result == @has_all(parts)
 
   parts.all(part => parts.count(other => other == part) <= (@left.get(part) else 0))
 }
 
-pub fn Allowance.without(self, parts: [Part]) -> Allowance {
+pub fn Quota.without(self, parts: [Part]) -> Quota {
   claim every part: Part {
     result.spare(part) == @spare(part) - parts.count(used => used == part)
   }
 
   var left = @left
   for part in parts { left[part] -= 1 }
-  Allowance { left }
+  Quota { left }
 }
 
-pub fn Allowance.total(self, kind: Kind) -> i128 {
+pub fn Quota.total(self, kind: Kind) -> i128 {
   claim result == @total_of(kind)
 
   var total: i128 = 0
@@ -62,7 +62,7 @@ pub fn Allowance.total(self, kind: Kind) -> i128 {
 }
 
 // The resistors, largest first, and the trimmers.
-fn Allowance.in_stock(self) -> (List<Resistor>, List<Trimmer>) {
+fn Quota.in_stock(self) -> (List<Resistor>, List<Trimmer>) {
   claim every resistor: Resistor {
     if @spare(:resistor(resistor)) > 0 { result.0.has(resistor) }
   }
@@ -122,18 +122,18 @@ pub spec fn Catalog.can_make(self, build: Build) -> Bool {
 }
 
 pub spec fn Catalog.has_arm(self, arm: Arm) -> Bool {
-  @has(arm.fixed) and if arm.trimmer is some(trimmer) { @trimmers.has(trimmer) }
+  @has(arm.network) and if arm.trimmer is some(trimmer) { @trimmers.has(trimmer) }
 }
 
-pub fn Catalog.new(allowance: Allowance) -> Catalog {
-  claim result.lists_all(allowance)
+pub fn Catalog.new(quota: Quota) -> Catalog {
+  claim result.lists_all(quota)
 
-  (resistors, trimmers) = allowance.in_stock()
+  (resistors, trimmers) = quota.in_stock()
   singles = shelved(singles_of(resistors))
-  pairs = shelved(pairs_of(resistors, allowance))
+  pairs = shelved(pairs_of(resistors, quota))
   tightest = min(tightest_of(singles), tightest_of(pairs))
   prove every network: Network {
-    if allowance.stocks(network) {
+    if quota.stocks(network) {
       holds(singles, network) or holds(pairs, network) or holds(pairs, network.swapped())
     }
   }
@@ -143,16 +143,16 @@ pub fn Catalog.new(allowance: Allowance) -> Catalog {
 }
 
 // It has each trimmer and each network that's in stock, though a pair may be the other way round.
-pub spec fn Catalog.lists_all(self, allowance: Allowance) -> Bool {
+pub spec fn Catalog.lists_all(self, quota: Quota) -> Bool {
   (every trimmer: Trimmer {
-    if allowance.spare(:trimmer(trimmer)) > 0 { @trimmers.has(trimmer) }
+    if quota.spare(:trimmer(trimmer)) > 0 { @trimmers.has(trimmer) }
   })
     and every network: Network {
-      if allowance.stocks(network) { @has(network) or @has(network.swapped()) }
+      if quota.stocks(network) { @has(network) or @has(network.swapped()) }
     }
 }
 
-pub spec fn Allowance.stocks(self, network: Network) -> Bool {
+pub spec fn Quota.stocks(self, network: Network) -> Bool {
   match network {
     :single(a) => @spare(:resistor(a)) > 0
     :series(a, b) | :parallel(a, b) =>
@@ -166,22 +166,22 @@ fn singles_of(resistors: [Resistor]) -> List<Entry> {
   resistors.map(resistor => Entry(:single(resistor)))
 }
 
-fn pairs_of(resistors: [Resistor], allowance: Allowance) -> List<Entry> {
+fn pairs_of(resistors: [Resistor], quota: Quota) -> List<Entry> {
   claim every a in resistors, b in resistors {
-    is_paired(result, allowance, a, b) or is_paired(result, allowance, b, a)
+    is_paired(result, quota, a, b) or is_paired(result, quota, b, a)
   }
 
   var pairs = List<Entry>()
   for first, a in resistors {
     for second in first..resistors.size {
       invariant every i in 0..first, j in i..resistors.size {
-        is_paired(pairs, allowance, resistors[i], resistors[j])
+        is_paired(pairs, quota, resistors[i], resistors[j])
       }
 
-      invariant every j in first..second { is_paired(pairs, allowance, a, resistors[j]) }
+      invariant every j in first..second { is_paired(pairs, quota, a, resistors[j]) }
 
       b = resistors[second]
-      if a == b and not allowance.covers([:resistor(a), :resistor(b)]) { continue }
+      if a == b and not quota.covers([:resistor(a), :resistor(b)]) { continue }
       pairs.push(Entry(:series(a, b)))
       pairs.push(Entry(:parallel(a, b)))
     }

@@ -330,9 +330,9 @@ pub spec fn Chain.may_load(self, index: Int, next: Build?, load: Range) -> Bool 
   stage = @stages.get(index + 1) else return false
   load.low > 0
     and if next is some(build) {
-      build.gain.fixed.range().low <= load.low
+      build.gain.network.range().low <= load.low
         and load.high
-          <= build.gain.fixed.range().high
+          <= build.gain.network.range().high
             + if stage.kind is :divider { build.anchor.range().high } else { 0 }
     } else if stage.impedance is some(wanted) {
       wanted.low <= load.low and load.high <= wanted.high
@@ -356,7 +356,7 @@ pub fn Chain.load_bounds(self, index: Int, next: Build?) -> Range? {
     high: max(wanted.high, 1),
   })
 
-  Range { low: build.gain.fixed.range().low, high: fixed.input_of(stage, build, none).high }
+  Range { low: build.gain.network.range().low, high: fixed.input_of(stage, build, none).high }
 }
 
 // Calibrates the last stage first, since its setting changes the load on the one before.

@@ -78,17 +78,17 @@ fn network_near(edit rng: random.Rng, style: Style, ideal: F64) -> Network {
 
 // It may or may not reach `ideal`, or keep its allowance, on every board.
 fn arm_near(edit rng: random.Rng, style: Style, stage: Stage, ideal: F64) -> Arm {
-  if stage.fixed is not none { return Arm { fixed: network_near(edit rng, style, ideal) } }
+  if stage.fixed is not none { return Arm { network: network_near(edit rng, style, ideal) } }
 
   match style {
     :varied => Arm {
-      fixed: network_near(edit rng, style, F64(whole(ideal) * rng.between(92, 98) / 100)),
+      network: network_near(edit rng, style, F64(whole(ideal) * rng.between(92, 98) / 100)),
       trimmer: trimmer(whole(ideal) * rng.between(8, 22) / 100),
     }
     :tight => {
       track = whole(ideal * (0.1 + 0.3 * rng.float()))
       Arm {
-        fixed: network_near(edit rng, style, ideal - F64(track) / 2.0),
+        network: network_near(edit rng, style, ideal - F64(track) / 2.0),
         trimmer: trimmer(track, 0, turns: 3),
       }
     }

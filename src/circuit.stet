@@ -15,7 +15,7 @@ pub spec data RealNetwork { a: Int, b: Int, ohms: Int }
 
 // `aim` is how much of the track would be exactly on target, and `wiper` is how much the builder
 // left in the circuit.
-pub spec data RealArm { fixed: RealNetwork, track: Int, aim: Int, wiper: Int }
+pub spec data RealArm { network: RealNetwork, track: Int, aim: Int, wiper: Int }
 
 // What some stages do to a voltage: they multiply it by `gain`, which is also in units of 1/scale,
 // and add `shift`.
@@ -96,7 +96,7 @@ pub spec fn RealNetwork.is_soldered(self, network: Network, scale: Int) -> Bool 
 }
 
 pub spec fn RealArm.is_soldered(self, arm: Arm, scale: Int) -> Bool {
-  @fixed.is_soldered(arm.fixed, scale)
+  @network.is_soldered(arm.network, scale)
     and if arm.trimmer is some(trimmer) {
       is_in_tolerance(@track, trimmer.track, scale)
     } else {
@@ -104,7 +104,7 @@ pub spec fn RealArm.is_soldered(self, arm: Arm, scale: Int) -> Bool {
     }
 }
 
-pub spec fn RealArm.ohms(self) -> Int { @fixed.ohms + @wiper }
+pub spec fn RealArm.ohms(self) -> Int { @network.ohms + @wiper }
 
 // The screw is no more than `precision` degrees from its aim.
 pub spec fn RealArm.is_near_aim(self, arm: Arm, precision: Int) -> Bool {
@@ -140,12 +140,12 @@ pub spec fn RealStage.across_output(self, stage: Stage) -> Int {
 }
 
 pub spec fn RealStage.path(self, socket: Socket, wiper: Int) -> Int {
-  socket.source + @gain.fixed.ohms + wiper + @leg
+  socket.source + @gain.network.ohms + wiper + @leg
 }
 
 // The same from the drive, whose voltage doesn't move with the trimmer.
 pub spec fn RealStage.driven_path(self, wiper: Int) -> Int {
-  @drive.ohms + @gain.fixed.ohms + wiper + @leg
+  @drive.ohms + @gain.network.ohms + wiper + @leg
 }
 
 // Has the sign of the gain's size less what it has to be, with the trimmer set to `wiper`.
@@ -155,7 +155,7 @@ pub spec fn RealStage.gain_surplus(self, stage: Stage, socket: Socket, wiper: In
 
 // Likewise for the offset, which is the reference times the anchor over the arm.
 pub spec fn RealStage.offset_surplus(self, offset: Offset, wiper: Int) -> Int {
-  @anchor.ohms * @reference - (@offset.fixed.ohms + wiper) * (offset.shift.sign() * @own.shift)
+  @anchor.ohms * @reference - (@offset.network.ohms + wiper) * (offset.shift.sign() * @own.shift)
 }
 
 // Each trimmer gives at least its target at one end of its track, and at most that at the other. If

@@ -18,7 +18,7 @@ pub data Window { low: Int, high: Int }
 pub data Windows { gain: Window, offset: Window? }
 
 pub fn Window.admits(self, arm: Arm) -> Bool {
-  ohms = arm.fixed.range()
+  ohms = arm.network.range()
   arm.trimmer is none and @low <= ohms.low and ohms.high <= @high
 }
 
@@ -125,7 +125,7 @@ pub fn checked_input(stage: Stage, build: Build, around: Surroundings) -> Range?
 }
 
 pub fn input_of(stage: Stage, build: Build, load: Range?) -> Range {
-  in_series(build.gain.fixed.range(), stage.leg(build.anchor.range(), load))
+  in_series(build.gain.network.range(), stage.leg(build.anchor.range(), load))
 }
 
 // A leg that's as lenient as any load within `bounds`, or any load at all, could make it. So its
@@ -149,8 +149,8 @@ pub data Ohms { anchor: Range, gain: Range, offset: Range? }
 pub fn ohms_of(build: Build) -> Ohms {
   claim never panics
 
-  offset: Range? = if build.offset is some(arm) { arm.fixed.range() } else { none }
-  Ohms { anchor: build.anchor.range(), gain: build.gain.fixed.range(), offset }
+  offset: Range? = if build.offset is some(arm) { arm.network.range() } else { none }
+  Ohms { anchor: build.anchor.range(), gain: build.gain.network.range(), offset }
 }
 
 // What a fixed stage really does, under its load.

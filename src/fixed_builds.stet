@@ -205,7 +205,7 @@ fn Workshop.try_arms(
   fitting = @windows_under(request, loads, anchor.range)
   var steps = lookup_steps
   if fitting.gain.low > fitting.gain.high { return steps }
-  if not request.allowance.covers(anchor.network.parts()) { return steps }
+  if not request.quota.covers(anchor.network.parts()) { return steps }
 
   gains = @options(fitting.gain, @gain_target(request, anchor.range, fitting.gain), edit steps)
   if gains.is_empty() { return steps }
@@ -277,20 +277,20 @@ fn Workshop.try_arms(
 
 fn Request.has_parts(self, anchor: Network, arm: Arm) -> Bool {
   claim every build: Build {
-    if @allowance.can_spare(build)
+    if @quota.can_spare(build)
         and build.anchor == anchor
         and (build.gain == arm or build.offset == arm) {
       result
     }
   }
 
-  @allowance.covers(anchor.parts() + arm.parts())
+  @quota.covers(anchor.parts() + arm.parts())
 }
 
 // Every arm that's in the window.
 fn Workshop.options(self, window: Window, target: Target, edit steps: Int) -> List<Option> {
   claim every arm: Arm {
-    if @catalog.has(arm.fixed) and window.admits(arm) { has_option(result, arm) }
+    if @catalog.has(arm.network) and window.admits(arm) { has_option(result, arm) }
   }
 
   var options = List<Option>()
@@ -300,13 +300,13 @@ fn Workshop.options(self, window: Window, target: Target, edit steps: Int) -> Li
   var fits = @catalog.fits(Need { feed: exactly(window.high) }, exactly(window.high - window.low))
   while fits.next() is some(network) {
     invariant every arm: Arm {
-      if @catalog.has(arm.fixed) and window.admits(arm) {
-        has_option(options, arm) or fits.has(arm.fixed)
+      if @catalog.has(arm.network) and window.admits(arm) {
+        has_option(options, arm) or fits.has(arm.network)
       }
     }
 
     options.push(Option {
-      arm: Arm { fixed: network },
+      arm: Arm { network },
       score: @charge(network) + target.score(network.range()),
     })
   }
@@ -318,7 +318,7 @@ fn Workshop.options(self, window: Window, target: Target, edit steps: Int) -> Li
 // `score` is for the arms. Returns the work it took.
 fn Workshop.offer(self, request: Request, build: Build, score: F64, edit ranking: Ranking) -> Int {
   claim ranking.has_grown_from(old ranking)
-  claim if request.ceiling is none and request.allowance.can_spare(build) {
+  claim if request.ceiling is none and request.quota.can_spare(build) {
     ranking.accounts_for(build)
   }
 
@@ -327,7 +327,7 @@ fn Workshop.offer(self, request: Request, build: Build, score: F64, edit ranking
     return 1
   }
 
-  if not request.allowance.covers(build.parts()) { return build_steps }
+  if not request.quota.covers(build.parts()) { return build_steps }
 
   // It may have been listed under the given load.
   if @has_unsure_load(request.index) and ranking.best.any(other => other.build == build) {

@@ -3,30 +3,29 @@
 part of shortlist
 
 // Gives every arm at once the finest slip that it could have with the whole drawer to itself.
-pub fn Workshop.least_cents(self, allowance: Allowance) -> Fraction {
+pub fn Workshop.least_cents(self, quota: Quota) -> Fraction {
   require not @chain.has_fixed()
   claim every builds: List<Build>, calibrations: List<Calibration> {
-    if @can_build(allowance, builds, calibrations)
-        and @chain.worst_cents(calibrations) returns worst {
+    if @can_build(quota, builds, calibrations) and @chain.worst_cents(calibrations) returns worst {
       result.is_at_most(worst)
     }
   }
 
-  adjusters = @adjusters(allowance)
+  adjusters = @adjusters(quota)
   var slips = List<Slips>()
   for index in 0..@chain.stages.size {
     invariant slips.size == index
     invariant every builds: List<Build>, calibrations: List<Calibration> {
-      if @can_build(allowance, builds, calibrations) { are_floors(slips, calibrations[..index]) }
+      if @can_build(quota, builds, calibrations) { are_floors(slips, calibrations[..index]) }
     }
 
     finest = @finest_slips(index, adjusters)
     prove every builds: List<Build>, calibrations: List<Calibration> {
-      if @can_build(allowance, builds, calibrations) {
+      if @can_build(quota, builds, calibrations) {
         calibrations[index].passage is :alone(own) and finest.are_within(own)
       }
     } by {
-      if @can_build(allowance, builds, calibrations) {
+      if @can_build(quota, builds, calibrations) {
         stage_is_trimmed_alone(@chain, builds, calibrations, index)
         prove @has_arms(adjusters, builds[index])
       }
@@ -37,12 +36,11 @@ pub fn Workshop.least_cents(self, allowance: Allowance) -> Fraction {
 
   cents = @chain.cents_with(slips)
   prove every builds: List<Build>, calibrations: List<Calibration> {
-    if @can_build(allowance, builds, calibrations)
-        and @chain.worst_cents(calibrations) returns worst {
+    if @can_build(quota, builds, calibrations) and @chain.worst_cents(calibrations) returns worst {
       cents.is_at_most(worst)
     }
   } by {
-    if @can_build(allowance, builds, calibrations) and @chain.worst_cents(calibrations) returns _ {
+    if @can_build(quota, builds, calibrations) and @chain.worst_cents(calibrations) returns _ {
       floors_err_less(@chain, slips, calibrations, cents)
     }
   }
@@ -122,8 +120,8 @@ fn Workshop.finest_for(self, need: Need, adjusters: [Adjuster]) -> Slip? {
   least_track = try @catalog.least_track(need)
   var finest: Slip? = none
   for at, adjuster in adjusters {
-    invariant every earlier in 0..at, fixed: Network {
-      if @suits(need, adjusters[earlier], fixed) {
+    invariant every earlier in 0..at, network: Network {
+      if @suits(need, adjusters[earlier], network) {
         is_under(finest, need.path(), adjusters[earlier].slip)
       }
     }

@@ -36,7 +36,7 @@ fn exact_network(network: Network) -> Network {
 
 fn exact_arm(arm: Arm) -> Arm {
   Arm {
-    fixed: exact_network(arm.fixed),
+    network: exact_network(arm.network),
     trimmer: arm.trimmer.map(trimmer => Trimmer { ..trimmer, track: exact(trimmer.track) }),
   }
 }

@@ -1,6 +1,6 @@
 // Reads and writes values as a builder spells them, such as 4k7, -1.5V, 0.1% and 1/12. Reading is
 // exact: a number with more places than can be kept is refused, and not rounded.
-import ./parts { Degrees }
+import ./parts { Travel }
 import ./tolerance { Tolerance }
 
 // Reads a decimal with no sign, in units of its last allowed place.
@@ -38,8 +38,8 @@ pub fn parse_tolerance(text: Str) -> Tolerance? {
 }
 
 // Rounds down to a whole degree, which can only overstate a slip.
-pub fn parse_turns(text: Str) -> Degrees? {
-  Degrees.of(try (try parse_scaled(text, 3)).mul_div(360, 1000, :floor))
+pub fn parse_turns(text: Str) -> Travel? {
+  Travel.of(try (try parse_scaled(text, 3)).mul_div(360, 1000, :floor))
 }
 
 // Reads a decimal, or one over another, as a signed top and a bottom.

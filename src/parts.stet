@@ -6,9 +6,9 @@ import ./tolerance { Range, Rated, in_parallel, in_series }
 pub type Resistor = Rated where 1_000_000 <= it.nominal <= 100_000_000_000_000
 
 // How far a trimmer's screw goes from one end to the other, from a tenth of a turn to 1,000 turns.
-pub type Degrees = Int where 36 <= it <= 360_000
+pub type Travel = Int where 36 <= it <= 360_000
 
-pub data Trimmer { track: Resistor, travel: Degrees }
+pub data Trimmer { track: Resistor, travel: Travel }
 
 pub type Part = resistor(Resistor) | trimmer(Trimmer)
 
@@ -23,7 +23,7 @@ pub type Network = single(Resistor) | series(Resistor, Resistor) | parallel(Resi
 
 // A network in series with a trimmer that's wired as a variable resistor. A fixed stage's arms have
 // no trimmer.
-pub data Arm { fixed: Network, trimmer: Trimmer? = none }
+pub data Arm { network: Network, trimmer: Trimmer? = none }
 
 // The same circuit, with its two resistors the other way round.
 pub spec fn Network.swapped(self) -> Network {
@@ -68,7 +68,7 @@ pub fn Network.parts(self) -> List<Part> {
 pub fn Arm.parts(self) -> List<Part> {
   claim every part: Part { result.count(used => used == part) == @uses(part) }
 
-  if @trimmer is some(trimmer) { @fixed.parts() + [:trimmer(trimmer)] } else { @fixed.parts() }
+  if @trimmer is some(trimmer) { @network.parts() + [:trimmer(trimmer)] } else { @network.parts() }
 }
 
 // How many places in the circuit hold this part.
@@ -81,7 +81,7 @@ pub spec fn Network.uses(self, part: Part) -> Int {
 }
 
 pub spec fn Arm.uses(self, part: Part) -> Int {
-  if part is :trimmer(wanted) { Int(@trimmer == wanted) } else { @fixed.uses(part) }
+  if part is :trimmer(wanted) { Int(@trimmer == wanted) } else { @network.uses(part) }
 }
 
 test "a network's range and parts" {
@@ -92,6 +92,6 @@ test "a network's range and parts" {
   expect Network.parallel(a, b).range() == Range { low: 74_250_000, high: 75_750_000 }
 
   trimmer = Trimmer { track: b, travel: 360 }
-  expect Arm { fixed: :parallel(a, a), trimmer }.parts()
+  expect Arm { network: :parallel(a, a), trimmer }.parts()
     == [:resistor(a), :resistor(a), :trimmer(trimmer)]
 }

@@ -7,6 +7,7 @@ import ./parts { Part, Resistor, Trimmer }
 import ./stage { Gain, Kind, Offset, Stage, is_within_ratio, max_ratio }
 import ./statement { Mistake, Statement, a_voltage, parse_voltage, split }
 import ./tolerance { Range, Rated }
+import ./trim { Precision }
 
 // With the limit on each gain, this keeps the product of all the gains within a float.
 const max_stages = 64
@@ -15,7 +16,7 @@ const max_stages = 64
 const fixed_impedance = Range { low: 10_000_000_000, high: 1_000_000_000_000 }
 
 // A perfect hand would make every design's pitch error zero.
-type Degrees = Int where 1 <= it <= 360
+type HandPrecision = Precision where it >= 1
 
 type Keyword =
   | boards
@@ -42,7 +43,7 @@ data Draft {
   octave: Size? = none,
   source: Rated? = none,
   load: Resistor? = none,
-  precision: Degrees? = none,
+  precision: HandPrecision? = none,
   accuracy: Accuracy? = none,
   positive_reference: Rated? = none,
   negative_reference: Rated? = none,
@@ -106,17 +107,17 @@ fn Draft.add(edit self, take line: Statement) {
       line.value("a number of boards from 1", word => Boards.of(try word.to_int())),
       line,
     )
-    :supply => set(edit @supply, read_span(edit line), line)
+    :supply => set(edit @supply, read_volts_range(edit line), line)
     :headroom =>
       set(edit @headroom, read_voltage_from(edit line, 0, "a voltage from 0V to 1000V"), line)
-    :input => set(edit @input, read_span(edit line), line)
+    :input => set(edit @input, read_volts_range(edit line), line)
     :octave =>
       set(edit @octave, read_voltage_from(edit line, 1, "a voltage above 0V, up to 1000V"), line)
     :source => set(edit @source, line.resistor(), line)
     :load => set(edit @load, line.resistor(), line)
     :precision => set(
       edit @precision,
-      line.value("whole degrees from 1 to 360", word => Degrees.of(try word.to_int())),
+      line.value("whole degrees from 1 to 360", word => HandPrecision.of(try word.to_int())),
       line,
     )
     :accuracy => set(
@@ -152,7 +153,7 @@ fn set<T>(edit setting: T?, take value: T, line: Statement) {
   setting = value
 }
 
-fn read_span(edit line: Statement) -> (Int, Int) {
+fn read_volts_range(edit line: Statement) -> (Int, Int) {
   low = line.microvolts()
   high = line.microvolts()
   if low >= high {

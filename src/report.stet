@@ -40,7 +40,9 @@ pub fn obstacle_text(project: Project, obstacle: Obstacle) -> Text {
   chain = project.chain
   run = project.boards.with_noun("board", "boards")
   match obstacle {
-    :clips(index, swing) => "{chain.stages[index].name} has to swing from {span_text(swing)}, "
+    :clips(
+      index, swing,
+    ) => "{chain.stages[index].name} has to swing from {volts_range_text(swing)}, "
       + "but it clips at {limit_text(chain.limits.low)} and {limit_text(chain.limits.high)}"
       + if chain.has_fixed() { ", and the allowances can't make up the difference" } else { "" }
     :too_few_trimmers(needed) => "a board needs {needed.with_noun("trimmer", "trimmers")}, "
@@ -126,7 +128,7 @@ fn stage_section(chain: Chain, design: Design, index: Int) -> Text {
 
   input = design.calibrations[index].input
   rows.push(["impedance", "{rough_ohms_text(input.low)} to {rough_ohms_text(input.high)}"])
-  rows.push(["output", span_text(design.swings[index].volts())])
+  rows.push(["output", volts_range_text(design.swings[index].volts())])
   note = if stage.fixed is none { "" } else { ", fixed" }
   section("Stage {index + 1}, {stage.name} ({kind}{note})", rows, [])
 }
@@ -237,8 +239,8 @@ fn part_text(part: Part) -> Text {
 }
 
 fn arm_text(arm: Arm) -> Text {
-  trimmer = arm.trimmer else return network_text(arm.fixed)
-  "{network_text(arm.fixed)} + {trimmer_text(trimmer)}"
+  trimmer = arm.trimmer else return network_text(arm.network)
+  "{network_text(arm.network)} + {trimmer_text(trimmer)}"
 }
 
 fn network_text(network: Network) -> Text {
@@ -269,4 +271,4 @@ fn volts_text(volts: F64) -> Text { "{number_text(volts, 3)}V" }
 
 fn limit_text(microvolts: Int) -> Text { volts_text(F64(microvolts) / 1e6) }
 
-fn span_text(span: Volts) -> Text { "{volts_text(span.low)} to {volts_text(span.high)}" }
+fn volts_range_text(range: Volts) -> Text { "{volts_text(range.low)} to {volts_text(range.high)}" }

@@ -18,7 +18,7 @@ test "a whole report" {
     Build {
       anchor: single(100_000),
       gain: arm(97_600, 5000),
-      offset: Arm { fixed: :series(ohms(220_000), ohms(20_000)), trimmer: trimmer(20_000) },
+      offset: Arm { network: :series(ohms(220_000), ohms(20_000)), trimmer: trimmer(20_000) },
     },
   ]
   project = Project {

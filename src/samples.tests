@@ -24,10 +24,12 @@ pub fn trimmer(value: Int, percent: Int = 10, turns: Int = 25) -> Trimmer {
 pub fn single(value: Int, percent: Int = 1) -> Network { :single(ohms(value, percent)) }
 
 // A 1% resistor and a 10% trimmer of 25 turns.
-pub fn arm(fixed: Int, track: Int) -> Arm { Arm { fixed: single(fixed), trimmer: trimmer(track) } }
+pub fn arm(value: Int, track: Int) -> Arm {
+  Arm { network: single(value), trimmer: trimmer(track) }
+}
 
 // An arm of a fixed stage.
-pub fn plain(value: Int, percent: Int = 1) -> Arm { Arm { fixed: single(value, percent) } }
+pub fn plain(value: Int, percent: Int = 1) -> Arm { Arm { network: single(value, percent) } }
 
 pub fn fixed(stage: Stage, percent: Int) -> Stage { Stage { ..stage, fixed: percent * 10_000 } }
 

@@ -13,7 +13,7 @@
 part proofs/search
 
 import ./band { Volts }
-import ./catalog { Allowance, Catalog, covered_parts_are_counted }
+import ./catalog { Quota, Catalog, covered_parts_are_counted }
 import ./chain { Calibration, Chain, cents_per_octave, lead_ohms, slips_only_widen }
 import ./design { Design, Project, board_uses, judge }
 import ./ends { Ends, both }
@@ -65,7 +65,7 @@ data Partial {
   lead: List<Build> = [],
   builds: List<Build>,
   calibrations: List<Calibration>,
-  allowance: Allowance,
+  quota: Quota,
   cost: Ends,
   drift: Drift = Drift {},
 }
@@ -100,31 +100,31 @@ pub fn pick(project: Project, tuning: Tuning) -> Outcome {
   // Rule 8.
   claim if result is :found(design, _) { project.accepts(design.worst_cents) }
 
-  allowance = Allowance(project.drawer, project.boards)
-  if plain_obstacle(project, allowance) is some(obstacle) { return :impossible(obstacle) }
+  quota = Quota(project.drawer, project.boards)
+  if plain_obstacle(project, quota) is some(obstacle) { return :impossible(obstacle) }
 
   lenient = Project { ..project, accuracy: none }
-  workshop = Workshop(project.chain, Catalog(allowance), tuning.pair_cost)
+  workshop = Workshop(project.chain, Catalog(quota), tuning.pair_cost)
   var search = Search(lenient, workshop, tuning.max_steps)
   prove every builds: List<Build>, calibrations: List<Calibration> {
     if project.passes(builds, calibrations) { lenient.passes(builds, calibrations) }
   }
 
-  outcome = search.run_or_sample(allowance)
+  outcome = search.run_or_sample(quota)
   :found(design, _) = outcome else return outcome
   if project.accepts(design.worst_cents) { return outcome }
 
   free_pairs = Workshop(project.chain, workshop.catalog, 0.0)
   var finest = Search(lenient, free_pairs, tuning.max_steps)
-  closest = match finest.run_or_sample(allowance) {
+  closest = match finest.run_or_sample(quota) {
     :found(finer, _) if finer.worst_cents.to_float() < design.worst_cents.to_float() => finer
     else => design
   }
 
   var strict = Search(project, workshop, tuning.max_steps)
   strict.start_from(finest, closest.builds)
-  if strict.is_bound_to_miss(allowance) { return :impossible(:out_of_tune(closest.worst_cents)) }
-  match strict.run(allowance) {
+  if strict.is_bound_to_miss(quota) { return :impossible(:out_of_tune(closest.worst_cents)) }
+  match strict.run(quota) {
     :found(accurate, is_best) => :found(accurate, is_best)
     :impossible(_) => :impossible(:out_of_tune(closest.worst_cents))
     :gave_up(_) => :gave_up(closest.worst_cents)
@@ -157,8 +157,8 @@ fn Search.aim_to_beat(edit self, builds: [Build]) {
 }
 
 // Whether the drawer's finest slips are already too much for the accuracy.
-fn Search.is_bound_to_miss(self, allowance: Allowance) -> Bool {
-  proved require @starts_with(allowance)
+fn Search.is_bound_to_miss(self, quota: Quota) -> Bool {
+  proved require @starts_with(quota)
   claim every builds: List<Build>, calibrations: List<Calibration> {
     if @project.passes(builds, calibrations) { not result }
   } by {
@@ -166,32 +166,32 @@ fn Search.is_bound_to_miss(self, allowance: Allowance) -> Bool {
         and @best is none
         and not @project.chain.has_fixed()
         and @project.accuracy is not none {
-      least_error_is_accepted(self, allowance, builds, calibrations)
+      least_error_is_accepted(self, quota, builds, calibrations)
     }
   }
 
   @best is none
     and not @project.chain.has_fixed()
-    and not @project.accepts(@workshop.least_cents(allowance))
+    and not @project.accepts(@workshop.least_cents(quota))
 }
 
 // A large drawer's best builds are much alike, and each list of them takes many steps, so a search
 // can give up having tried only one kind. A sample gets through many kinds. Its design is then the
 // one to beat, and shows what load to choose the lead for.
-fn Search.run_or_sample(edit self, allowance: Allowance) -> Outcome {
-  proved require @starts_with(allowance)
+fn Search.run_or_sample(edit self, quota: Quota) -> Outcome {
+  proved require @starts_with(quota)
   claim @has_same_task(old self)
   claim every builds: List<Build>, calibrations: List<Calibration> {
     if @project.passes(builds, calibrations) { result is not :impossible(_) }
   }
 
-  outcome = @run(allowance)
+  outcome = @run(quota)
   if outcome is not :gave_up(_) { return outcome }
 
   design = @sampled_design() else return outcome
   @liked_input = design.calibrations[@project.chain.lead_size()].input
   @aim_to_beat(design.builds)
-  @run(allowance)
+  @run(quota)
 }
 
 fn Search.sampled_design(self) -> Design? {
@@ -201,17 +201,17 @@ fn Search.sampled_design(self) -> Design? {
     if drawer == whole { break }
 
     project = Project { ..@project, drawer }
-    allowance = Allowance(drawer, project.boards)
-    workshop = Workshop(project.chain, Catalog(allowance), @workshop.pair_cost)
+    quota = Quota(drawer, project.boards)
+    workshop = Workshop(project.chain, Catalog(quota), @workshop.pair_cost)
     var search = Search(project, workshop, @max_steps / (2 * sample_sizes.size))
-    if search.run(allowance) is :found(design, _) { return design }
+    if search.run(quota) is :found(design, _) { return design }
   }
 
   none
 }
 
-fn Search.run(edit self, allowance: Allowance) -> Outcome {
-  proved require @starts_with(allowance)
+fn Search.run(edit self, quota: Quota) -> Outcome {
+  proved require @starts_with(quota)
   claim @has_same_task(old self)
   claim if result is :found(design, _) { @project.accepts(design.worst_cents) }
   claim every builds: List<Build>, calibrations: List<Calibration> {
@@ -219,7 +219,7 @@ fn Search.run(edit self, allowance: Allowance) -> Outcome {
   }
 
   size = @project.chain.stages.size
-  start = Partial { index: size, builds: [], calibrations: [], allowance, cost: Ends {} }
+  start = Partial { index: size, builds: [], calibrations: [], quota, cost: Ends {} }
   prove every builds: List<Build>, calibrations: List<Calibration> {
     if @project.passes(builds, calibrations) { @can_finish(start) }
   } by {
@@ -227,7 +227,7 @@ fn Search.run(edit self, allowance: Allowance) -> Outcome {
   }
 
   for index in @floors.size..size {
-    floor = @floor_of(index, allowance) else return :impossible(:out_of_reach(index))
+    floor = @floor_of(index, quota) else return :impossible(:out_of_reach(index))
     @floors.push(floor)
   }
 
@@ -243,14 +243,14 @@ fn Search.run(edit self, allowance: Allowance) -> Outcome {
 }
 
 // Looks for a reason that needs no search.
-fn plain_obstacle(project: Project, allowance: Allowance) -> Obstacle? {
-  proved require allowance.is_share_of(project.drawer, project.boards)
+fn plain_obstacle(project: Project, quota: Quota) -> Obstacle? {
+  proved require quota.is_share_of(project.drawer, project.boards)
   claim every builds: List<Build>, calibrations: List<Calibration> {
     if project.passes(builds, calibrations) { result is none }
   } by {
     if project.passes(builds, calibrations) {
       if not project.chain.has_fixed() { slips_only_widen(project.chain, builds, calibrations) }
-      passing_takes_parts(project, allowance, builds, calibrations)
+      passing_takes_parts(project, quota, builds, calibrations)
     }
   }
 
@@ -260,27 +260,27 @@ fn plain_obstacle(project: Project, allowance: Allowance) -> Obstacle? {
   }
 
   trimmers = stages.sum(stage => stage.trimmers())
-  if allowance.total(:trimmer) < trimmers { return :too_few_trimmers(trimmers) }
+  if quota.total(:trimmer) < trimmers { return :too_few_trimmers(trimmers) }
   networks = stages.sum(stage => stage.arms() + 1)
-  if allowance.total(:resistor) < networks { return :too_few_resistors(networks) }
+  if quota.total(:resistor) < networks { return :too_few_resistors(networks) }
 
   none
 }
 
 // An amplifier doesn't feel its load, so it can be tried alone, with the whole drawer, unless it
 // has fixed stages to make up for. Returns none if even that fails.
-fn Search.floor_of(edit self, index: Int, allowance: Allowance) -> Ends? {
+fn Search.floor_of(edit self, index: Int, quota: Quota) -> Ends? {
   Ends {
-    low: try @least_score(index, allowance, Ends { high: -F64.infinity() }),
-    high: try @least_score(index, allowance, Ends { low: -F64.infinity() }),
+    low: try @least_score(index, quota, Ends { high: -F64.infinity() }),
+    high: try @least_score(index, quota, Ends { low: -F64.infinity() }),
   }
 }
 
 // With one of the ends of `others` infinitely good, a score is just the cost at the other.
-fn Search.least_score(edit self, index: Int, allowance: Allowance, others: Ends) -> F64? {
+fn Search.least_score(edit self, index: Int, quota: Quota, others: Ends) -> F64? {
   claim @has_same_task(old self)
   claim every plan: Plan {
-    if (old self).can_follow(plan) and can_spare_all(allowance, plan.builds) { result is not none }
+    if (old self).can_follow(plan) and can_spare_all(quota, plan.builds) { result is not none }
   }
 
   stage = @project.chain.stages[index]
@@ -291,19 +291,10 @@ fn Search.least_score(edit self, index: Int, allowance: Allowance, others: Ends)
   around = @project.chain.surroundings(index, none)
   weights = @workshop.weights_in(index, around)
   last_step = @last_step(@max_steps / 2)  // The rest is kept for building the chain.
-  request = Request {
-    index,
-    around,
-    allowance,
-    weights,
-    others,
-    ceiling: none,
-    count: 1,
-    last_step,
-  }
+  request = Request { index, around, quota, weights, others, ceiling: none, count: 1, last_step }
 
   prove every plan: Plan {
-    if @can_follow(plan) and can_spare_all(allowance, plan.builds) {
+    if @can_follow(plan) and can_spare_all(quota, plan.builds) {
       @workshop.can_offer(request, plan.builds[index])
     }
   } by {
@@ -335,7 +326,7 @@ fn Search.extend(edit self, partial: Partial, detours: Int) {
     index,
     around,
     lead: partial.lead,
-    allowance: partial.allowance,
+    quota: partial.quota,
     weights: @workshop.weights_in(index, around),
     lean: @lean,
     others,
@@ -482,10 +473,10 @@ fn Search.after(self, partial: Partial, request: Request, candidate: Candidate) 
   }
 
   chain = @project.chain
-  allowance = partial.allowance.without(candidate.build.parts())
+  quota = partial.quota.without(candidate.build.parts())
   if request.index < chain.lead_size() {
     cost = partial.cost.plus(both(@workshop.charges(candidate.build)))
-    return Partial { ..partial, lead: [candidate.build] + partial.lead, allowance, cost }
+    return Partial { ..partial, lead: [candidate.build] + partial.lead, quota, cost }
   }
 
   calibration = chain.calibrate_stage(
@@ -519,7 +510,7 @@ fn Search.after(self, partial: Partial, request: Request, candidate: Candidate) 
     index: request.index - partial.lead.size,
     builds,
     calibrations,
-    allowance,
+    quota,
     cost: partial.cost.plus(@workshop.cost(request.weights, candidate.build, calibration)),
     drift: partial.drift.plus(@workshop.drift_in(request.index, request.around)),
   }
@@ -566,6 +557,6 @@ fn Search.outcome(self) -> Outcome {
   if @furthest == 0 { return :impossible(:clips_when_slipped) }
 
   index = @next_stage(@furthest)
-  is_alone = @furthest == @project.chain.stages.size
-  :impossible(if is_alone { :out_of_reach(index) } else { :no_combination(index) })
+  had_whole_quota = @furthest == @project.chain.stages.size
+  :impossible(if had_whole_quota { :out_of_reach(index) } else { :no_combination(index) })
 }

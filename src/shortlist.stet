@@ -2,11 +2,11 @@
 //
 // A build's cost is in cents. It's the pitch error that each of its trimmers can cause alone, plus
 // a charge for each pair of resistors, so that pairs are used only where they help. The error
-// depends on the anchor and the trimmers, and not on the arms' fixed networks. A build's score is
+// depends on the anchor and the trimmers, and not on the arms' networks. A build's score is
 // how much it adds to the chain's cost at the worse end of the input, and lower is better.
 part fixed_builds, least_error, proofs/shortlist
 
-import ./catalog { Allowance, Catalog, Entry, holds }
+import ./catalog { Quota, Catalog, Entry, holds }
 import ./chain {
   Calibration, Chain, are_floors, cents_per_octave, floors_err_less, stage_is_trimmed_alone,
 }
@@ -33,7 +33,7 @@ pub type Lean = Int where 0 <= it <= 3
 
 pub data Candidate { build: Build, score: F64 }
 
-// It's cut if the steps ran out before every anchor was tried.
+// It's cut if the steps ran out, or if it's a fixed stage's list and it's full.
 pub data Shortlist { candidates: List<Candidate>, is_cut: Bool }
 
 // What stays the same throughout a search.
@@ -68,7 +68,7 @@ pub data Request {
   around: Surroundings,
   // The builds of the lead's last stages, as far as they're chosen.
   lead: List<Build> = [],
-  allowance: Allowance,
+  quota: Quota,
   weights: Weights,
   // How much of its allowance a fixed stage should use to keep the signal small.
   lean: Lean = 0,
@@ -163,8 +163,8 @@ pub fn Workshop.drift_in(self, index: Int, around: Surroundings) -> Drift {
 
 // What a build's pairs of resistors cost.
 pub fn Workshop.charges(self, build: Build) -> F64 {
-  offset_charge = if build.offset is some(arm) { @charge(arm.fixed) } else { 0.0 }
-  @charge(build.anchor) + @charge(build.gain.fixed) + offset_charge
+  offset_charge = if build.offset is some(arm) { @charge(arm.network) } else { 0.0 }
+  @charge(build.anchor) + @charge(build.gain.network) + offset_charge
 }
 
 pub fn Workshop.cost(self, weights: Weights, build: Build, calibration: Calibration) -> Ends {
@@ -205,7 +205,7 @@ fn Workshop.list_trimmed(self, request: Request, edit steps: Int) -> Shortlist {
     }
   }
 
-  adjusters = @adjusters(request.allowance)
+  adjusters = @adjusters(request.quota)
   empty = Ranking { ceiling: request.ceiling, count: request.count }
   var rankings = List.filled(adjusters.size * adjusters.size, empty), choices = Choices {}
 
@@ -244,14 +244,14 @@ fn Workshop.list_trimmed(self, request: Request, edit steps: Int) -> Shortlist {
   Shortlist { candidates: ranked(rankings), is_cut: false }
 }
 
-// The catalog has the build's parts, they're in the allowance, and the stage passes with them.
+// The catalog has the build's parts, they're in the quota, and the stage passes with them.
 pub spec fn Workshop.can_offer(self, request: Request, build: Build) -> Bool {
   @can_trim(request, build) or any load: Range? { @can_fix(request, build, load) }
 }
 
 pub spec fn Workshop.can_trim(self, request: Request, build: Build) -> Bool {
   @catalog.can_make(build)
-    and request.allowance.can_spare(build)
+    and request.quota.can_spare(build)
     and @chain.stages.get(request.index) is some(stage)
     and stage.fixed is none
     and stage.calibrate(build, request.around, @chain.precision) is some(trims)
@@ -267,7 +267,7 @@ pub spec fn Workshop.lead_can_drive(self, lead: [Build], input: Range) -> Bool {
 // A fixed stage passes under `load`, which is the request's unless that's only a guess.
 pub spec fn Workshop.can_fix(self, request: Request, build: Build, load: Range?) -> Bool {
   @catalog.can_make(build)
-    and request.allowance.can_spare(build)
+    and request.quota.can_spare(build)
     and @chain.stages.get(request.index) is some(stage)
     and stage.fixed is not none
     and checked_input(stage, build, Surroundings { source: request.around.source, load })
@@ -283,12 +283,12 @@ pub spec fn lists(candidates: [Candidate], build: Build) -> Bool {
   any candidate in candidates { candidate.build == build }
 }
 
-fn Workshop.adjusters(self, allowance: Allowance) -> List<Adjuster> {
-  claim @has_adjusters(allowance, result)
+fn Workshop.adjusters(self, quota: Quota) -> List<Adjuster> {
+  claim @has_adjusters(quota, result)
 
   var adjusters = List<Adjuster>()
   for trimmer in @catalog.trimmers {
-    if not allowance.covers([:trimmer(trimmer)]) { continue }
+    if not quota.covers([:trimmer(trimmer)]) { continue }
     adjusters.push(Adjuster {
       trimmer,
       track: trimmer.track.range(),
@@ -310,7 +310,7 @@ fn Workshop.try_anchor(
   edit choices: Choices,
   edit rankings: [Ranking],
 ) -> Int {
-  proved require @has_adjusters(request.allowance, adjusters)
+  proved require @has_adjusters(request.quota, adjusters)
   claim have_grown(old rankings, rankings)
   claim every build: Build {
     if result <= budget
@@ -393,7 +393,7 @@ fn Workshop.try_trimmers(
         outline = @behind_lead(request, outline) else continue
       }
 
-      steps += @fill_in(outline, request.allowance, edit ranking)
+      steps += @fill_in(outline, request.quota, edit ranking)
     }
   }
 
@@ -427,8 +427,8 @@ fn offset_steps(request: Request, site: Site) -> Int {
 fn Workshop.behind_lead(self, request: Request, outline: Outline) -> Outline? {
   require not request.lead.is_empty()
   claim every build: Build {
-    if @can_use(request, outline.site, build) and @fills(outline, request.allowance, build) {
-      result is some(settled) and @fills(settled, request.allowance, build)
+    if @can_use(request, outline.site, build) and @fills(outline, request.quota, build) {
+      result is some(settled) and @fills(settled, request.quota, build)
     }
   }
 
@@ -475,8 +475,8 @@ fn Workshop.choose(
   request: Request,
   edit choices: List<Choice>,
 ) {
-  claim every at in 0..adjusters.size, fixed: Network {
-    if request.ceiling is none and @suits(need, adjusters[at], fixed) {
+  claim every at in 0..adjusters.size, network: Network {
+    if request.ceiling is none and @suits(need, adjusters[at], network) {
       any choice in choices { choice.at == at }
     }
   }
@@ -484,8 +484,8 @@ fn Workshop.choose(
   choices.clear()
   least_track = @catalog.least_track(need) else return
   for at, adjuster in adjusters {
-    invariant every earlier in 0..at, fixed: Network {
-      if request.ceiling is none and @suits(need, adjusters[earlier], fixed) {
+    invariant every earlier in 0..at, network: Network {
+      if request.ceiling is none and @suits(need, adjusters[earlier], network) {
         any choice in choices { choice.at == earlier }
       }
     }
@@ -510,35 +510,35 @@ fn Outline.parts(self) -> List<Part> {
 
 // Adds the builds with this outline that are good enough for the ranking. Returns the work it took.
 // Networks are offered cheapest first, so each loop can end at the first that costs too much.
-fn Workshop.fill_in(self, outline: Outline, allowance: Allowance, edit ranking: Ranking) -> Int {
+fn Workshop.fill_in(self, outline: Outline, quota: Quota, edit ranking: Ranking) -> Int {
   claim ranking.has_grown_from(old ranking)
   claim every build: Build {
-    if @fills(outline, allowance, build) { ranking.accounts_for(build) }
+    if @fills(outline, quota, build) { ranking.accounts_for(build) }
   }
 
-  if not allowance.covers(outline.parts()) { return build_steps }
+  if not quota.covers(outline.parts()) { return build_steps }
 
   var steps = build_steps, fits = @catalog.fits(outline.site.gain, outline.gain.track)
-  while fits.next() is some(fixed) {
+  while fits.next() is some(network) {
     invariant every build: Build {
-      if @fills(outline, allowance, build) {
-        ranking.accounts_for(build) or fits.has(build.gain.fixed)
+      if @fills(outline, quota, build) {
+        ranking.accounts_for(build) or fits.has(build.gain.network)
       }
     }
 
-    score = outline.score + @charge(fixed)
+    score = outline.score + @charge(network)
     if misses(score, ranking.ceiling) { break }
     build = Build {
       anchor: outline.site.anchor,
-      gain: Arm { fixed, trimmer: outline.gain.trimmer },
+      gain: Arm { network, trimmer: outline.gain.trimmer },
     }
 
     steps += build_steps
-    if not allowance.covers(build.parts()) { continue }
+    if not quota.covers(build.parts()) { continue }
     candidate = Candidate { build, score }
     if outline.site.offset is none {
       steps += ranking.add(candidate)
-    } else if not @add_offsets(candidate, outline, allowance, edit ranking, edit steps) {
+    } else if not @add_offsets(candidate, outline, quota, edit ranking, edit steps) {
       break
     }
   }
@@ -553,33 +553,34 @@ fn Workshop.add_offsets(
   self,
   partial: Candidate,
   outline: Outline,
-  allowance: Allowance,
+  quota: Quota,
   edit ranking: Ranking,
   edit steps: Int,
 ) -> Bool {
   claim ranking.has_grown_from(old ranking)
   claim every build: Build {
-    if @fills(outline, allowance, build) and (extends(build, partial.build) or not result) {
+    if @fills(outline, quota, build) and (extends(build, partial.build) or not result) {
       ranking.accounts_for(build)
     }
   }
 
   need = outline.site.offset else panic("the stage has an offset")
   var is_promising = false, fits = @catalog.fits(need, outline.offset.track)
-  while fits.next() is some(fixed) {
+  while fits.next() is some(network) {
     invariant every build: Build {
-      if @fills(outline, allowance, build) and (extends(build, partial.build) or not is_promising) {
-        ranking.accounts_for(build) or (build.offset is some(arm) and fits.has(arm.fixed))
+      if @fills(outline, quota, build) and (extends(build, partial.build) or not is_promising) {
+        ranking.accounts_for(build) or (build.offset is some(arm) and fits.has(arm.network))
       }
     }
 
-    score = partial.score + @charge(fixed)
+    score = partial.score + @charge(network)
     if misses(score, ranking.ceiling) { break }
     steps += build_steps
-    if not allowance.covers(outline.parts() + fixed.parts()) { continue }
+    if not quota.covers(outline.parts() + network.parts()) { continue }
     is_promising = true
-    build = Build { ..partial.build, offset: Arm { fixed, trimmer: outline.offset.trimmer } }
-    if allowance.covers(build.parts()) { steps += ranking.add(Candidate { build, score }) }
+    build = Build { ..partial.build, offset: Arm { network, trimmer: outline.offset.trimmer } }
+
+    if quota.covers(build.parts()) { steps += ranking.add(Candidate { build, score }) }
   }
 
   steps += fits.looked_at + lookup_steps

@@ -7,20 +7,11 @@ const values = [1000, 10_000, 22_000, 47_000, 91_000, 100_000]
 
 fn listed(stage: Stage, drawer: Drawer, count: Int, ceiling: F64, last_step: Int) -> Shortlist {
   chain = chain_of([stage])
-  allowance = Allowance(drawer, 1)
+  quota = Quota(drawer, 1)
   around = chain.surroundings(0, none)
-  workshop = Workshop(chain, Catalog(allowance), 0.05)
+  workshop = Workshop(chain, Catalog(quota), 0.05)
   weights = workshop.weights_in(0, around)
-  request = Request {
-    index: 0,
-    around,
-    allowance,
-    weights,
-    others: Ends {},
-    ceiling,
-    count,
-    last_step,
-  }
+  request = Request { index: 0, around, quota, weights, others: Ends {}, ceiling, count, last_step }
 
   var steps = 0
   workshop.shortlist(request, edit steps)
@@ -85,7 +76,7 @@ test "the least error has each arm's finest slip, from whichever build that is" 
   stage = each(divider(1, 3), amplifier(1, 2), amplifier(1, 1, -2000))
   chain = chain_of([stage])
   drawer = drawer_of(values, [5000, 20_000], 6)
-  allowance = Allowance(drawer, 1)
+  quota = Quota(drawer, 1)
   slips = shortlist_of(stage, drawer, 100_000).filter_map(
     candidate => stage.calibrate(candidate.build, chain.surroundings(0, none), 5)?.slips()
   )
@@ -94,7 +85,7 @@ test "the least error has each arm's finest slip, from whichever build that is" 
     offset: least_share(slips.map(own => own.offset)),
   }
 
-  least = Workshop(chain, Catalog(allowance), 0.05).least_cents(allowance).to_float()
+  least = Workshop(chain, Catalog(quota), 0.05).least_cents(quota).to_float()
   expect least > 0.0 and least.is_near(chain.cents_with([finest]).to_float(), 1e-12)
 }
 
@@ -107,14 +98,14 @@ test "whatever the allowance and stock, a list stops within a few passes over th
     chain = chain_of([stage])
     resistors = List.filled_by(40, at => 10_000 + at * 1000)
     trimmers = List.filled_by(rng.between(1, 60), at => 5000 + at * 1000)
-    stocked = Allowance(drawer_of(resistors, trimmers, rng.between(1, 2)), 1)
+    stocked = Quota(drawer_of(resistors, trimmers, rng.between(1, 2)), 1)
     workshop = Workshop(chain, Catalog(stocked), 0.05)
     taken = rng.sample(resistors, rng.below(40)).map(value => Part.resistor(ohms(value)))
     around = chain.surroundings(0, none)
     request = Request {
       index: 0,
       around,
-      allowance: stocked.without(taken),
+      quota: stocked.without(taken),
       weights: workshop.weights_in(0, around),
       others: Ends {},
       ceiling: none,

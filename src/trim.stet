@@ -64,8 +64,8 @@ pub fn Need.input(self, slip: Int) -> Range {
   Range { low: @least_input() - slip, high: @most_input() + slip }
 }
 
-pub fn Need.is_reached(self, fixed: Range, track: Range) -> Bool {
-  fixed.high <= @low() and i128(fixed.low) + track.low >= @high()
+pub fn Need.is_reached(self, network: Range, track: Range) -> Bool {
+  network.high <= @low() and i128(network.low) + track.low >= @high()
 }
 
 // The most resistance by which a trimmer may be left off its setting.
@@ -84,18 +84,18 @@ pub fn Need.can_bear(self, slip: Int) -> Bool {
 // Returns none if the arm can't be set to what's needed on every board.
 pub fn Need.trim(self, arm: Arm, precision: Precision) -> Trim? {
   claim if result is not none {
-    arm.trimmer is some(trimmer) and @is_reached(arm.fixed.range(), trimmer.track.range())
+    arm.trimmer is some(trimmer) and @is_reached(arm.network.range(), trimmer.track.range())
   }
 
   trimmer = try arm.trimmer
-  fixed = arm.fixed.range()
+  network = arm.network.range()
   track = trimmer.track.range()
   off_by = slip(trimmer, precision)
-  if not @is_reached(fixed, track) or not @can_bear(off_by) { return none }
+  if not @is_reached(network, track) or not @can_bear(off_by) { return none }
 
   Trim {
-    lowest: F64(@low() - fixed.high) / F64(track.high),
-    highest: F64(@high() - fixed.low) / F64(track.low),
+    lowest: F64(@low() - network.high) / F64(track.high),
+    highest: F64(@high() - network.low) / F64(track.low),
     slip: Slip { path: @path(), off_by },
     input: @input(off_by),
   }

@@ -25,7 +25,7 @@ test "the source takes its share of the feed" {
 }
 
 test "a trimmer that's far too coarse can't be set" {
-  coarse = Arm { fixed: single(100), trimmer: trimmer(1_000_000, turns: 1) }
+  coarse = Arm { network: single(100), trimmer: trimmer(1_000_000, turns: 1) }
   expect need(200, 210).trim(coarse, 0) is not none
   expect need(200, 210).trim(coarse, 5) is none
 }

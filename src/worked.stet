@@ -29,12 +29,12 @@ const two_stages = Chain {
 const builds: List<Build> = [
   Build {
     anchor: :parallel(marked(50_000), marked(50_000)),
-    gain: Arm { fixed: :single(marked(18_000)), trimmer: trimmer(2000) },
+    gain: Arm { network: :single(marked(18_000)), trimmer: trimmer(2000) },
   },
   Build {
     anchor: :single(marked(100_000)),
-    gain: Arm { fixed: :single(marked(97_600)), trimmer: trimmer(5000) },
-    offset: Arm { fixed: :series(marked(220_000), marked(20_000)), trimmer: trimmer(20_000) },
+    gain: Arm { network: :single(marked(97_600)), trimmer: trimmer(5000) },
+    offset: Arm { network: :series(marked(220_000), marked(20_000)), trimmer: trimmer(20_000) },
   },
 ]
 
@@ -46,8 +46,8 @@ spec fn network(a: Int, b: Int, ohms: Int) -> RealNetwork {
   RealNetwork { a: a * mega, b: b * mega, ohms: ohms * mega }
 }
 
-spec fn arm(fixed: RealNetwork, track: Int, aim: Int, wiper: Int) -> RealArm {
-  RealArm { fixed, track: track * mega, aim: aim * mega, wiper: wiper * mega }
+spec fn arm(soldered: RealNetwork, track: Int, aim: Int, wiper: Int) -> RealArm {
+  RealArm { network: soldered, track: track * mega, aim: aim * mega, wiper: wiper * mega }
 }
 
 spec fn references(volts: Int) -> RealReferences {
@@ -125,7 +125,7 @@ const one_group = Chain {
   ],
 }
 
-fn plain(ohms: Int) -> Arm { Arm { fixed: :single(marked(ohms)) } }
+fn plain(ohms: Int) -> Arm { Arm { network: :single(marked(ohms)) } }
 
 const group_builds: List<Build> = [
   Build { anchor: :single(marked(100_000)), gain: plain(99_000), offset: plain(500_000) },
@@ -149,7 +149,7 @@ spec fn units_over(top: Int, bottom: Int) -> Int { times(top * 1_000_000, bottom
 
 spec fn bare(ohms: Int) -> RealArm {
   RealArm {
-    fixed: RealNetwork { a: units(ohms), b: 0, ohms: units(ohms) },
+    network: RealNetwork { a: units(ohms), b: 0, ohms: units(ohms) },
     track: 0,
     aim: 0,
     wiper: 0,
@@ -164,7 +164,7 @@ spec fn group_board() -> RealBoard {
   padding = RealTransfer { gain: times(97_001, 204_002), shift: 0 }
   flipping = RealTransfer { gain: times(-102, 100), shift: 0 }
   shift = RealStage {
-    anchor: bare(100_000).fixed,
+    anchor: bare(100_000).network,
     gain: bare(99_000),
     leg: 0,
     offset: bare(500_000),
@@ -178,7 +178,7 @@ spec fn group_board() -> RealBoard {
 
   pad = RealStage {
     ..shift,
-    anchor: bare(10_000).fixed,
+    anchor: bare(10_000).network,
     gain: bare(10_000),
     leg: units_over(10_000 * 97_001, 107_001),
     drive: RealDrive { gain: -fine(), shift: units(-1), ohms: 0 },
@@ -190,7 +190,7 @@ spec fn group_board() -> RealBoard {
   setting = units_over(1_020_000 * 102_001, 204_001) - units(450_000)
   trimmed = RealStage {
     ..shift,
-    anchor: bare(200_000).fixed,
+    anchor: bare(200_000).network,
     gain: RealArm {
       ..bare(86_000),
       track: units(25_000),
@@ -207,7 +207,7 @@ spec fn group_board() -> RealBoard {
 
   flip = RealStage {
     ..shift,
-    anchor: bare(102_000).fixed,
+    anchor: bare(102_000).network,
     gain: bare(100_000),
     drive: RealDrive { gain: fine(), shift: 0, ohms: 0 },
     own: flipping,

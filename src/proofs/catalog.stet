@@ -43,15 +43,15 @@ proof fn stock_is_listed(stock: [MapEntry<Part, Size>], part: Part, count: Int) 
   claim stock_of_part(stock, part) == count
 }
 
-pub proof fn covered_parts_are_counted(allowance: Allowance, parts: [Part], kind: Kind) {
-  require allowance.has_all(parts)
-  claim parts.count(part => part.kind() == kind) <= allowance.total_of(kind)
+pub proof fn covered_parts_are_counted(quota: Quota, parts: [Part], kind: Kind) {
+  require quota.has_all(parts)
+  claim parts.count(part => part.kind() == kind) <= quota.total_of(kind)
 
-  spec stock = allowance.left.entry_list()
+  spec stock = quota.left.entry_list()
   prove every part in parts {
     parts.count(used => used == part) <= stock_of_part(stock, part)
   } by {
-    stock_is_listed(stock, part, allowance.spare(part))
+    stock_is_listed(stock, part, quota.spare(part))
   }
 
   stock_bounds_count(parts, stock, kind)
@@ -61,8 +61,8 @@ pub spec fn holds(entries: [Entry], network: Network) -> Bool {
   any entry in entries { entry.network == network }
 }
 
-spec fn is_paired(pairs: [Entry], allowance: Allowance, a: Resistor, b: Resistor) -> Bool {
-  if a != b or allowance.spare(:resistor(a)) > 1 {
+spec fn is_paired(pairs: [Entry], quota: Quota, a: Resistor, b: Resistor) -> Bool {
+  if a != b or quota.spare(:resistor(a)) > 1 {
     holds(pairs, :series(a, b)) and holds(pairs, :parallel(a, b))
   }
 }

@@ -878,7 +878,7 @@ proof fn stage_is_driven(
     stage_is_driven(chain, builds, calibrations, board, note, at)
     stage_holds(chain, builds, calibrations, board, at)
     network_is_in_range(earlier.anchor, builds[at].anchor, board.scale)
-    network_is_in_range(earlier.gain.fixed, builds[at].gain.fixed, board.scale)
+    network_is_in_range(earlier.gain.network, builds[at].gain.network, board.scale)
     fixed_stage_follows(
       chain.stages[at],
       earlier,

@@ -229,14 +229,14 @@ proof fn offset_is_near(
 pub spec fn is_allowed(stage: Stage, build: Build, source: Range, leg: Leg) -> Bool {
   allowance = stage.fixed else return false
   anchor = build.anchor.range()
-  arm = build.gain.fixed.range()
+  arm = build.gain.network.range()
   is_plain(stage, build)
     and gain_is_allowed(stage, allowance, anchor, leg, source.low + arm.low, source.high + arm.high)
     and (if stage.impedance is some(wanted) {
       wanted.low <= arm.low + leg.least and arm.high + leg.most <= wanted.high
     })
     and if (stage.offset(), build.offset) is (some(offset), some(other)) {
-      ohms = other.fixed.range()
+      ohms = other.network.range()
       offset_is_allowed(offset, allowance, anchor, offset.reference.range(), ohms.low, ohms.high)
     }
 }
@@ -255,9 +255,9 @@ pub proof fn fixed_stage_works(
 
   spec scale = socket.scale
   spec anchor = build.anchor.range()
-  spec arm = build.gain.fixed.range()
+  spec arm = build.gain.network.range()
   spec legs = leg_in(stage, anchor, around)
-  network_is_in_range(real.gain.fixed, build.gain.fixed, scale)
+  network_is_in_range(real.gain.network, build.gain.network, scale)
   leg_is_in_range(stage, anchor, around, real, socket)
   prove is_allowed(stage, build, around.source, legs)
   prove input.low == arm.low + legs.least and input.high == arm.high + legs.most
@@ -273,7 +273,7 @@ pub proof fn fixed_stage_works(
       around.source.high + arm.high,
       real.across_output(stage),
       real.leg,
-      socket.source + real.gain.fixed.ohms,
+      socket.source + real.gain.network.ohms,
       scale,
     )
     if (stage.offset(), build.offset) is (some(offset), some(other)) {
@@ -283,7 +283,7 @@ pub proof fn fixed_stage_works(
         allowance,
         anchor,
         offset.reference.range(),
-        other.fixed.range(),
+        other.network.range(),
         real,
         scale,
       )
@@ -322,8 +322,8 @@ pub proof fn shift_holds(
   spec scale = socket.scale
   if (stage.offset(), build.offset) is (some(offset), some(arm)) {
     spec size = frac(real.reference, scale).times(frac(across, real.offset.ohms()))
-    network_is_in_range(real.offset.fixed, arm.fixed, scale)
-    quotient_holds(ohms, arm.fixed.range(), across, real.offset.ohms(), scale)
+    network_is_in_range(real.offset.network, arm.network, scale)
+    quotient_holds(ohms, arm.network.range(), across, real.offset.ohms(), scale)
     prove reference_of(offset).holds(frac(real.reference, scale), mix_at(socket))
     prove real_shift(stage, real, across, scale)
       == if offset.shift > 0 { size } else { size.negated() }
@@ -345,15 +345,15 @@ pub proof fn transfer_holds(
   claim own.holds(real.own, socket.scale, mix_at(socket))
 
   spec scale = socket.scale
-  spec feed = socket.source + real.gain.fixed.ohms
-  network_is_in_range(real.gain.fixed, build.gain.fixed, scale)
+  spec feed = socket.source + real.gain.network.ohms
+  network_is_in_range(real.gain.network, build.gain.network, scale)
   leg_is_in_range(stage, build.anchor.range(), around, real, socket)
   spec anchor = build.anchor.range()
   spec across = if stage.kind is :divider { stage.leg(anchor, around.load) } else { anchor }
   gain_holds(
     stage,
     across,
-    in_series(around.source, build.gain.fixed.range()),
+    in_series(around.source, build.gain.network.range()),
     real.across_output(stage),
     feed,
     scale,
@@ -388,7 +388,7 @@ pub proof fn lenient_leg_allows(stage: Stage, build: Build, source: Range, leg: 
   claim is_allowed(stage, build, source, lenient)
 
   if stage.fixed is some(allowance) {
-    spec arm = build.gain.fixed.range()
+    spec arm = build.gain.network.range()
     spec gain = stage.gain
     spec bottom = gain.bottom * 1_000_000
     spec low = source.low + arm.low
@@ -434,9 +434,9 @@ pub proof fn leg_is_lenient(
 // What's known of the input of a stage that passes.
 pub proof fn input_is_bounded(stage: Stage, build: Build, around: Surroundings, input: Range) {
   require checked_input(stage, build, around) == input
-  claim build.gain.fixed.range().low <= input.low
+  claim build.gain.network.range().low <= input.low
   claim input.high
-    <= build.gain.fixed.range().high
+    <= build.gain.network.range().high
       + if stage.kind is :divider { build.anchor.range().high } else { 0 }
 
   if stage.kind is :divider and around.load is some(load) {

@@ -196,10 +196,10 @@ pub proof fn drive_goes_through(
   claim after.holds(next, socket.scale, mix_at(socket))
 
   spec scale = socket.scale
-  spec feeds = in_series(drive.ohms, build.gain.fixed.range())
+  spec feeds = in_series(drive.ohms, build.gain.network.range())
   spec feed = real.drive.ohms + real.gain.ohms()
   spec gain = frac(real.drive.gain, scale)
-  network_is_in_range(real.gain.fixed, build.gain.fixed, scale)
+  network_is_in_range(real.gain.network, build.gain.network, scale)
   gain_holds(stage, build.anchor.range(), feeds, real.anchor.ohms, feed, scale)
   shift_holds(stage, build, feeds, real, feed, socket)
   equal_holds(

@@ -65,14 +65,13 @@ proof fn stages_take_parts(stages: [Stage], builds: [Build]) {
 
 proof fn passing_takes_parts(
   project: Project,
-  allowance: Allowance,
+  quota: Quota,
   builds: [Build],
   calibrations: [Calibration],
 ) {
-  require project.passes(builds, calibrations),
-    allowance.is_share_of(project.drawer, project.boards)
-  claim allowance.total_of(:trimmer) >= project.chain.stages.sum(stage => stage.trimmers())
-  claim allowance.total_of(:resistor) >= project.chain.stages.sum(stage => stage.arms() + 1)
+  require project.passes(builds, calibrations), quota.is_share_of(project.drawer, project.boards)
+  claim quota.total_of(:trimmer) >= project.chain.stages.sum(stage => stage.trimmers())
+  claim quota.total_of(:resistor) >= project.chain.stages.sum(stage => stage.arms() + 1)
 
   prove every index, stage in project.chain.stages { has_parts_for(builds[index], stage) } by {
     passing_build_has_parts(project.chain, builds, calibrations, index)
@@ -81,8 +80,8 @@ proof fn passing_takes_parts(
   stages_take_parts(project.chain.stages, builds)
 
   // The parts of each kind are in stock, so the stock has at least that many.
-  covered_parts_are_counted(allowance, all_parts(builds), :resistor)
-  covered_parts_are_counted(allowance, all_parts(builds), :trimmer)
+  covered_parts_are_counted(quota, all_parts(builds), :resistor)
+  covered_parts_are_counted(quota, all_parts(builds), :trimmer)
 }
 
 // A whole design, and how it calibrates.
@@ -95,8 +94,8 @@ spec fn Search.can_follow(self, plan: Plan) -> Bool {
     and every build in plan.builds { @workshop.catalog.can_make(build) }
 }
 
-spec fn can_spare_all(allowance: Allowance, builds: [Build]) -> Bool {
-  every part: Part { board_uses(builds, part) <= allowance.spare(part) }
+spec fn can_spare_all(quota: Quota, builds: [Build]) -> Bool {
+  every part: Part { board_uses(builds, part) <= quota.spare(part) }
 }
 
 // The stages that are chosen are the plan's, and leave enough parts for its others.
@@ -111,7 +110,7 @@ spec fn Partial.leads_to(self, plan: Plan) -> Bool {
         and @lead.size <= plan.lead_size
         and @lead == plan.builds[plan.lead_size - @lead.size..plan.lead_size]))
     and every part: Part {
-      board_uses(plan.builds[..@index], part) - board_uses(@lead, part) <= @allowance.spare(part)
+      board_uses(plan.builds[..@index], part) - board_uses(@lead, part) <= @quota.spare(part)
     }
 }
 
@@ -129,7 +128,7 @@ spec fn Search.has_same_task(self, before: Search) -> Bool {
 spec fn Search.asks_next(self, partial: Partial, request: Request) -> Bool {
   partial.index > 0
     and request.index == @next_stage(partial.unchosen())
-    and identical(request.allowance, partial.allowance)
+    and identical(request.quota, partial.quota)
     and request.lead == partial.lead
     and @is_setting_of(request.index, partial, request.around)
 }
@@ -143,15 +142,15 @@ spec fn Search.is_setting_of(self, index: Int, partial: Partial, around: Surroun
   around == chain.setting_of(index, lead_ohms(partial.lead), partial.calibrations.first())
 }
 
-proof fn one_build_is_spared(allowance: Allowance, builds: [Build], index: Int) {
-  require 0 <= index < builds.size, can_spare_all(allowance, builds)
-  claim allowance.can_spare(builds[index])
+proof fn one_build_is_spared(quota: Quota, builds: [Build], index: Int) {
+  require 0 <= index < builds.size, can_spare_all(quota, builds)
+  claim quota.can_spare(builds[index])
 }
 
 proof fn next_build_is_spared(search: Search, partial: Partial, index: Int, plan: Plan) {
   require partial.index > 0, index == search.next_stage(partial.unchosen())
   require plan.lead_size == search.project.chain.lead_size(), partial.leads_to(plan)
-  claim 0 <= index < partial.index and partial.allowance.can_spare(plan.builds[index])
+  claim 0 <= index < partial.index and partial.quota.can_spare(plan.builds[index])
 
   spec builds = plan.builds
   if index < plan.lead_size {
@@ -204,7 +203,7 @@ proof fn trimmed_input_is_wanted(
 proof fn lead_build_is_offered(search: Search, request: Request, plan: Plan) {
   require search.can_follow(plan), 0 <= request.index < plan.lead_size
   require request.lead == plan.builds[request.index + 1..plan.lead_size]
-  require request.allowance.can_spare(plan.builds[request.index])
+  require request.quota.can_spare(plan.builds[request.index])
   require request.around.source == search.project.chain.surroundings(request.index, none).source
   claim search.workshop.can_fix(
     request,
@@ -296,13 +295,13 @@ proof fn amplifier_stands_alone(search: Search, request: Request, plan: Plan) {
   require search.project.chain.stages[request.index].fixed is not none
     or search.project.chain.is_alone(request.index)
   require request.around == search.project.chain.surroundings(request.index, none)
-  require search.can_follow(plan), can_spare_all(request.allowance, plan.builds)
+  require search.can_follow(plan), can_spare_all(request.quota, plan.builds)
   claim search.workshop.can_offer(request, plan.builds[request.index])
 
   spec chain = search.project.chain
   spec index = request.index
   spec next = plan.calibrations.get(index + 1)
-  one_build_is_spared(request.allowance, plan.builds, index)
+  one_build_is_spared(request.quota, plan.builds, index)
   if chain.stages[index].fixed is not none {
     fixed_build_passes(chain, plan.builds, plan.calibrations, index)
   } else {
@@ -317,7 +316,7 @@ spec fn listed_network(catalog: Catalog, network: Network) -> Network {
 }
 
 spec fn listed_arm(catalog: Catalog, arm: Arm) -> Arm {
-  Arm { ..arm, fixed: listed_network(catalog, arm.fixed) }
+  Arm { ..arm, network: listed_network(catalog, arm.network) }
 }
 
 spec fn listed_build(catalog: Catalog, build: Build) -> Build {
@@ -396,24 +395,23 @@ proof fn listed_builds_use_the_same(catalog: Catalog, builds: [Build], part: Par
     == board_uses(builds, part)
 }
 
-proof fn spared_network_is_listed(catalog: Catalog, allowance: Allowance, network: Network) {
-  require catalog.lists_all(allowance),
-    every part: Part { network.uses(part) <= allowance.spare(part) }
+proof fn spared_network_is_listed(catalog: Catalog, quota: Quota, network: Network) {
+  require catalog.lists_all(quota), every part: Part { network.uses(part) <= quota.spare(part) }
   claim catalog.has(listed_network(catalog, network))
 }
 
-proof fn spared_build_is_listed(catalog: Catalog, allowance: Allowance, build: Build) {
-  require catalog.lists_all(allowance), allowance.can_spare(build)
+proof fn spared_build_is_listed(catalog: Catalog, quota: Quota, build: Build) {
+  require catalog.lists_all(quota), quota.can_spare(build)
   claim catalog.can_make(listed_build(catalog, build))
 
-  spared_network_is_listed(catalog, allowance, build.anchor)
-  spared_network_is_listed(catalog, allowance, build.gain.fixed)
-  if build.offset is some(arm) { spared_network_is_listed(catalog, allowance, arm.fixed) }
+  spared_network_is_listed(catalog, quota, build.anchor)
+  spared_network_is_listed(catalog, quota, build.gain.network)
+  if build.offset is some(arm) { spared_network_is_listed(catalog, quota, arm.network) }
 }
 
-// The allowance is one board's, and the catalog was made from it.
-spec fn Search.starts_with(self, allowance: Allowance) -> Bool {
-  allowance.is_share_of(@project.drawer, @project.boards) and @workshop.catalog.lists_all(allowance)
+// The quota is one board's, and the catalog was made from it.
+spec fn Search.starts_with(self, quota: Quota) -> Bool {
+  quota.is_share_of(@project.drawer, @project.boards) and @workshop.catalog.lists_all(quota)
 }
 
 spec fn Search.listed_plan(self, builds: [Build], calibrations: [Calibration]) -> Plan {
@@ -426,15 +424,15 @@ spec fn Search.listed_plan(self, builds: [Build], calibrations: [Calibration]) -
 
 proof fn listed_design_passes(
   search: Search,
-  allowance: Allowance,
+  quota: Quota,
   builds: [Build],
   calibrations: [Calibration],
 ) {
-  require search.project.passes(builds, calibrations), search.starts_with(allowance)
+  require search.project.passes(builds, calibrations), search.starts_with(quota)
   claim search.can_follow(search.listed_plan(builds, calibrations))
-  claim can_spare_all(allowance, search.listed_plan(builds, calibrations).builds)
+  claim can_spare_all(quota, search.listed_plan(builds, calibrations).builds)
   claim search.workshop.can_build(
-    allowance,
+    quota,
     search.listed_plan(builds, calibrations).builds,
     calibrations,
   )
@@ -446,9 +444,9 @@ proof fn listed_design_passes(
     listed_builds_use_the_same(catalog, builds, part)
   }
 
-  prove can_spare_all(allowance, builds)
+  prove can_spare_all(quota, builds)
   prove every index, build in plan.builds { catalog.can_make(build) } by {
-    spared_build_is_listed(catalog, allowance, builds[index])
+    spared_build_is_listed(catalog, quota, builds[index])
   }
 
   prove every index in 0..builds.size {
@@ -473,8 +471,8 @@ proof fn listed_design_passes(
     )
   }
 
-  prove every index, build in plan.builds { allowance.can_spare(build) } by {
-    one_build_is_spared(allowance, plan.builds, index)
+  prove every index, build in plan.builds { quota.can_spare(build) } by {
+    one_build_is_spared(quota, plan.builds, index)
   }
 }
 
@@ -489,28 +487,28 @@ proof fn passing_design_is_in_catalog(
     start.calibrations.is_empty(),
     start.builds.is_empty(),
     start.lead.is_empty()
-  require search.starts_with(start.allowance)
+  require search.starts_with(start.quota)
   claim search.can_finish(start)
 
-  listed_design_passes(search, start.allowance, builds, calibrations)
+  listed_design_passes(search, start.quota, builds, calibrations)
 }
 
 proof fn least_error_is_accepted(
   search: Search,
-  allowance: Allowance,
+  quota: Quota,
   builds: [Build],
   calibrations: [Calibration],
 ) {
-  require search.project.passes(builds, calibrations), search.starts_with(allowance)
-  require not search.project.chain.has_fixed(), search.workshop.least_cents(allowance) returns _
+  require search.project.passes(builds, calibrations), search.starts_with(quota)
+  require not search.project.chain.has_fixed(), search.workshop.least_cents(quota) returns _
   require search.project.accuracy is not none,
     search.project.chain.worst_cents(calibrations) returns _
   claim search.project.accuracy is some(accuracy)
-    and search.workshop.least_cents(allowance).hundredths_up() <= accuracy
+    and search.workshop.least_cents(quota).hundredths_up() <= accuracy
 
-  listed_design_passes(search, allowance, builds, calibrations)
+  listed_design_passes(search, quota, builds, calibrations)
   rounding_keeps_order(
-    search.workshop.least_cents(allowance),
+    search.workshop.least_cents(quota),
     search.project.chain.worst_cents(calibrations),
   )
 }

@@ -5,30 +5,30 @@ spec fn Adjuster.is_for(self, trimmer: Trimmer, precision: Precision) -> Bool {
   @trimmer == trimmer and @track == trimmer.track.range() and @slip == slip(trimmer, precision)
 }
 
-spec fn Workshop.has_adjusters(self, allowance: Allowance, adjusters: [Adjuster]) -> Bool {
+spec fn Workshop.has_adjusters(self, quota: Quota, adjusters: [Adjuster]) -> Bool {
   every trimmer in @catalog.trimmers {
-    if allowance.spare(:trimmer(trimmer)) > 0 {
+    if quota.spare(:trimmer(trimmer)) > 0 {
       any adjuster in adjusters { adjuster.is_for(trimmer, @chain.precision) }
     }
   }
 }
 
-spec fn Workshop.suits(self, need: Need, adjuster: Adjuster, fixed: Network) -> Bool {
-  @catalog.has(fixed)
-    and need.is_reached(fixed.range(), adjuster.track)
+spec fn Workshop.suits(self, need: Need, adjuster: Adjuster, network: Network) -> Bool {
+  @catalog.has(network)
+    and need.is_reached(network.range(), adjuster.track)
     and need.can_bear(adjuster.slip)
 }
 
 spec fn Workshop.reaches(self, need: Need, arm: Arm) -> Bool {
-  @catalog.has(arm.fixed)
+  @catalog.has(arm.network)
     and arm.trimmer is some(trimmer)
-    and need.is_reached(arm.fixed.range(), trimmer.track.range())
+    and need.is_reached(arm.network.range(), trimmer.track.range())
 }
 
 // The build has the site's anchor, and arms that are in stock and reach its needs.
-spec fn Workshop.completes(self, site: Site, allowance: Allowance, build: Build) -> Bool {
+spec fn Workshop.completes(self, site: Site, quota: Quota, build: Build) -> Bool {
   build.anchor == site.anchor
-    and allowance.can_spare(build)
+    and quota.can_spare(build)
     and @reaches(site.gain, build.gain)
     and match (site.offset, build.offset) {
       (none, none) => true
@@ -40,7 +40,7 @@ spec fn Workshop.completes(self, site: Site, allowance: Allowance, build: Build)
 // The stage passes with the build, and the site is what its anchor needs.
 spec fn Workshop.can_use(self, request: Request, site: Site, build: Build) -> Bool {
   @can_trim(request, build)
-    and @completes(site, request.allowance, build)
+    and @completes(site, request.quota, build)
     and @chain.stages[request.index].gain_need(site.anchor.range(), request.around) == site.gain
 }
 
@@ -49,8 +49,8 @@ spec fn Adjuster.is_in(self, arm: Arm, precision: Precision) -> Bool {
 }
 
 // It also has the outline's trimmers.
-spec fn Workshop.fills(self, outline: Outline, allowance: Allowance, build: Build) -> Bool {
-  @completes(outline.site, allowance, build)
+spec fn Workshop.fills(self, outline: Outline, quota: Quota, build: Build) -> Bool {
+  @completes(outline.site, quota, build)
     and outline.gain.is_in(build.gain, @chain.precision)
     and if build.offset is some(arm) { outline.offset.is_in(arm, @chain.precision) }
 }
@@ -163,19 +163,19 @@ proof fn due_build_is_allowed(
   }
 }
 
-// The builds are from the catalog and the allowance, and calibrate.
+// The builds are from the catalog and the quota, and calibrate.
 pub spec fn Workshop.can_build(
   self,
-  allowance: Allowance,
+  quota: Quota,
   builds: [Build],
   calibrations: [Calibration],
 ) -> Bool {
   @chain.is_calibrated(builds, calibrations)
-    and every build in builds { @catalog.can_make(build) and allowance.can_spare(build) }
+    and every build in builds { @catalog.can_make(build) and quota.can_spare(build) }
 }
 
 spec fn Workshop.has_arm(self, adjusters: [Adjuster], arm: Arm) -> Bool {
-  @catalog.has(arm.fixed)
+  @catalog.has(arm.network)
     and (arm.trimmer is none or any adjuster in adjusters { adjuster.is_in(arm, @chain.precision) })
 }
 

@@ -33,11 +33,11 @@ spec fn RealNeed.is_within(self, need: Need, scale: Int) -> Bool {
 }
 
 spec fn RealNeed.surplus(self, real: RealArm, wiper: Int) -> Int {
-  @feed - (@source + real.fixed.ohms + wiper) * @over
+  @feed - (@source + real.network.ohms + wiper) * @over
 }
 
 spec fn RealNeed.path(self, real: RealArm, wiper: Int) -> Int {
-  @source + real.fixed.ohms + wiper + @leg
+  @source + real.network.ohms + wiper + @leg
 }
 
 spec fn gain_circuit(stage: Stage, real: RealStage, scale: Int) -> RealNeed {
@@ -220,10 +220,11 @@ pub proof fn product_grows(a: Int, larger_a: Int, b: Int, larger_b: Int) {
 
 proof fn arm_reaches(need: Need, arm: Arm, circuit: RealNeed, real: RealArm, scale: Int) {
   require scale > 0, circuit.is_within(need, scale), real.is_soldered(arm, scale)
-  require arm.trimmer is some(trimmer) and need.is_reached(arm.fixed.range(), trimmer.track.range())
+  require arm.trimmer is some(trimmer)
+    and need.is_reached(arm.network.range(), trimmer.track.range())
   claim circuit.surplus(real, 0) >= 0 and circuit.surplus(real, real.track) <= 0
 
-  network_is_in_range(real.fixed, arm.fixed, scale)
+  network_is_in_range(real.network, arm.network, scale)
 }
 
 proof fn slip_is_bounded(arm: Arm, precision: Precision, real: RealArm, scale: Int) {
@@ -255,7 +256,7 @@ proof fn trim_holds(
   claim (real.wiper - real.aim).abs() <= setting.slip.off_by * scale
 
   slip_is_bounded(arm, precision, real, scale)
-  prove need.feed.holds_scaled(circuit.source + real.fixed.ohms + real.aim, scale)
+  prove need.feed.holds_scaled(circuit.source + real.network.ohms + real.aim, scale)
 }
 
 // The stage's input resistance is in `input`, and in any range that it's wanted in.
@@ -283,7 +284,7 @@ pub proof fn input_is_wanted(
 pub spec fn moves_of(real: RealStage) -> Moves {
   Moves {
     gain: frac(real.driven_path(real.gain.aim), real.driven_path(real.gain.wiper)),
-    offset: frac(real.offset.fixed.ohms + real.offset.aim, real.offset.ohms()),
+    offset: frac(real.offset.network.ohms + real.offset.aim, real.offset.ohms()),
   }
 }
 
