@@ -168,8 +168,13 @@ pub data Group { index: Int, first: Int, last: Int }
 pub fn groups(chain: Chain) -> List<Group> {
   var found = List<Group>(), last = chain.stages.size - 1
   for index, stage in reverse chain.stages {
-    if stage.fixed is not none { continue }
-    first = if chain.stages[..index].all(earlier => earlier.fixed is not none) { 0 } else { index }
+    if stage.allowance is not none { continue }
+    first = if chain.stages[..index].all(earlier => earlier.allowance is not none) {
+      0
+    } else {
+      index
+    }
+
     found.push(Group { index, first, last })
     last = index - 1
   }
@@ -245,7 +250,7 @@ fn RealBoard.strays(self, chain: Chain, index: Int) -> Bool {
     return true
   }
 
-  share = F64(stage.fixed else return false) / 1e6 + 1e-12
+  share = F64(stage.allowance else return false) / 1e6 + 1e-12
   (gain, shift) = targets(chain, index)
   at_zero = @probe(index, 0.0)
   (@probe(index, 1.0) - at_zero - gain).abs() > gain.abs() * share

@@ -18,7 +18,7 @@ fn all_builds(stage: Stage, drawer: Drawer) -> List<Build> {
     for b in resistors[index..] { networks += [:series(a, b), :parallel(a, b)] }
   }
 
-  arms = networks.flat_map(network => if stage.fixed is none {
+  arms = networks.flat_map(network => if stage.allowance is none {
     trimmers.map(trimmer => Arm { network, trimmer })
   } else {
     [Arm { network }]
@@ -63,7 +63,7 @@ pub fn all_designs(project: Project) -> List<Design> {
     var builds = all_builds(stage, project.drawer)
 
     // A fixed amplifier's load has no part in its allowance.
-    if stage.fixed is not none and stage.kind is not :divider {
+    if stage.allowance is not none and stage.kind is not :divider {
       builds.retain(build => calibrates(chain, index, [build]))
     }
 
@@ -76,7 +76,7 @@ pub fn all_designs(project: Project) -> List<Design> {
     })
 
     // A trimmed stage doesn't depend on those before it, unless they're all fixed.
-    if stage.fixed is none and chain.stages[..index].any(earlier => earlier.fixed is none) {
+    if stage.allowance is none and chain.stages[..index].any(earlier => earlier.allowance is none) {
       endings.retain(ending => calibrates(chain, index, ending))
     }
   }

@@ -62,20 +62,20 @@ pub fn Chain.surroundings(self, index: Int, next_input: Range?) -> Surroundings 
 // lead. A chain with no trimmed stage has none.
 pub fn Chain.lead_size(self) -> Size {
   claim result == 0 or result < @stages.size
-  claim every index in 0..result { @stages[index].fixed is not none }
+  claim every index in 0..result { @stages[index].allowance is not none }
   claim every index in 1..@stages.size {
-    (index == result) == (is_led(self, index) and @stages[index].fixed is none)
+    (index == result) == (is_led(self, index) and @stages[index].allowance is none)
   }
 
-  @stages.find_where(stage => stage.fixed is none) else 0
+  @stages.find_where(stage => stage.is_trimmed()) else 0
 }
 
-pub fn Chain.has_fixed(self) -> Bool { @stages.any(stage => stage.fixed is not none) }
+pub fn Chain.has_fixed(self) -> Bool { @stages.any(stage => stage.is_fixed()) }
 
 // Whether a fixed stage uses the same reference as this one.
 fn Chain.shares_reference(self, index: Int) -> Bool {
   own = @stages[index].offset() else return false
-  @stages.any(stage => stage.fixed is not none and stage.offset()?.shift.sign() == own.shift.sign())
+  @stages.any(stage => stage.is_fixed() and stage.offset()?.shift.sign() == own.shift.sign())
 }
 
 // Whether there's a stage at `index` that's in the same group as the one before it.
@@ -83,7 +83,7 @@ fn Chain.joins(self, index: Int) -> Bool {
   claim result == (index > 0 and (is_fixed(self, index) or is_led(self, index)))
 
   stage = @stages.get(index) else return false
-  index > 0 and (stage.fixed is not none or index == @lead_size())
+  index > 0 and (stage.is_fixed() or index == @lead_size())
 }
 
 // The first and the last stage of a trimmed stage's group.
@@ -201,7 +201,7 @@ fn Chain.drive(self, lead: [Ohms]) -> Drive {
 pub fn Chain.setting_of(self, index: Int, lead: [Ohms], next: Calibration?) -> Surroundings {
   stage = @stages[index]
   around = @surroundings(index, next?.input)
-  if stage.fixed is not none or @is_alone(index) { return around }
+  if stage.is_fixed() or @is_alone(index) { return around }
 
   group = @group_at(index, lead, around.source, next)
   Surroundings { source: group.lead.ohms, load: around.load, aims: stage.aims_in(group) }
@@ -225,7 +225,7 @@ pub fn Chain.calibrate_stage(
   next: Calibration?,
 ) -> Calibration? {
   stage = @stages[index]
-  if stage.fixed is not none {
+  if stage.is_fixed() {
     input = try fixed.checked_input(stage, build, around)
     spread = Spread {
       own: fixed.transfer(stage, ohms_of(build), around),
@@ -591,7 +591,7 @@ fn Chain.allowed_passages(self) -> List<Passage> {
   for stage in @stages[..@lead_size()] { lead = lead.then(fixed.allowed_transfer(stage)) }
   for index, stage in reverse @stages {
     rest = rest_from(passages.first())
-    if stage.fixed is not none {
+    if stage.is_fixed() {
       passages.insert(0, :fixed(Frozen.of(Spread { own: fixed.allowed_transfer(stage), rest })))
       continue
     }

@@ -78,7 +78,7 @@ fn network_near(edit rng: random.Rng, style: Style, ideal: F64) -> Network {
 
 // It may or may not reach `ideal`, or keep its allowance, on every board.
 fn arm_near(edit rng: random.Rng, style: Style, stage: Stage, ideal: F64) -> Arm {
-  if stage.fixed is not none { return Arm { network: network_near(edit rng, style, ideal) } }
+  if stage.allowance is not none { return Arm { network: network_near(edit rng, style, ideal) } }
 
   match style {
     :varied => Arm {
@@ -174,7 +174,7 @@ test "a fixed divider before a trimmer has to keep its allowance when that slips
 
   // On target the load is 95k, which takes exactly 5% off the pad's gain.
   var chain = Chain { ..chain_of([fixed(divider(1, 2), 5), amplifier(1, 1)]), precision: 0 }
-  chain.stages[0].fixed = 50_001
+  chain.stages[0].allowance = 50_001
   expect chain.calibrate([pad, scale]) is not none
   chain.precision = 5
   expect chain.calibrate([pad, scale]) is none
@@ -207,7 +207,7 @@ fn mixed_chain(edit rng: random.Rng, shapes: [Stage]) -> (Chain, List<Build>) {
   if rng.chance(0.5) { chain.source = ohms(1000, 5 * rng.below(2)) }
   if rng.chance(0.5) { chain.load = ohms(100_000, 0) }
   for edit stage in chain.stages {
-    if rng.chance(0.65) { stage.fixed = rng.between(2, 8) * 10_000 }
+    if rng.chance(0.65) { stage.allowance = rng.between(2, 8) * 10_000 }
   }
 
   (chain, builds_near(edit rng, :tight, Chain { ..chain, source: Rated { nominal: 0 } }))

@@ -240,11 +240,11 @@ pub spec fn RealTransfer.is_target_then(self, stage: Stage, later: RealTransfer)
 // Every stage before this one is fixed, so they're all in its group.
 pub spec fn is_led(chain: Chain, index: Int) -> Bool {
   0 < index < chain.stages.size
-    and every earlier in 0..index { chain.stages[earlier].fixed is not none }
+    and every earlier in 0..index { chain.stages[earlier].allowance is not none }
 }
 
 pub spec fn is_fixed(chain: Chain, index: Int) -> Bool {
-  0 <= index < chain.stages.size and chain.stages[index].fixed is not none
+  0 <= index < chain.stages.size and chain.stages[index].allowance is not none
 }
 
 // Where a trimmed stage's group begins.
@@ -438,7 +438,7 @@ pub spec fn is_near(top: Int, bottom: Int, target: Int, allowance: Int) -> Bool 
 
 // A fixed stage has no trimmer, and its gain and any offset are near their targets.
 pub spec fn RealStage.keeps_allowance(self, stage: Stage, socket: Socket) -> Bool {
-  allowance = stage.fixed else return true
+  allowance = stage.allowance else return true
   gain = stage.gain
   @gain.wiper == 0
     and is_near(@across_output(stage) * gain.bottom, @path(socket, 0), gain.top, allowance)

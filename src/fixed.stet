@@ -103,7 +103,7 @@ pub fn windows(stage: Stage, anchor: Range, source: Range, leg: Leg) -> Windows 
     }
   }
 
-  allowance = stage.fixed else panic("the stage is fixed")
+  allowance = stage.allowance else panic("the stage is fixed")
   var gain = gain_window(stage, allowance, anchor, source, leg)
   if stage.impedance is some(wanted) {
     gain.low = max(gain.low, wanted.low - leg.least)
@@ -137,7 +137,7 @@ pub fn lenient_leg(stage: Stage, anchor: Range, bounds: Range?) -> Leg {
 
 // All that a fixed stage's allowance lets it do.
 pub fn allowed_transfer(stage: Stage) -> Transfer {
-  allowance = stage.fixed else panic("the stage is fixed")
+  allowance = stage.allowance else panic("the stage is fixed")
   share = Span(million - allowance, million + allowance, million)
   target = stage.target()
   Transfer { gain: target.gain.times(share), shift: target.shift.times(share) }

@@ -8,8 +8,8 @@ fn passes(stage: Stage, build: Build, around: Surroundings = ideal) -> Bool {
 test "two 1% resistors need a little over 2%" {
   expect checked_input(fixed(amplifier(1, 1), 3), fixed_inverter, ideal)
     == Range { low: 99_000 * ohm, high: 101_000 * ohm }
-  expect passes(Stage { ..amplifier(1, 1), fixed: 20_203 }, fixed_inverter)
-  expect not passes(Stage { ..amplifier(1, 1), fixed: 20_202 }, fixed_inverter)
+  expect passes(Stage { ..amplifier(1, 1), allowance: 20_203 }, fixed_inverter)
+  expect not passes(Stage { ..amplifier(1, 1), allowance: 20_202 }, fixed_inverter)
 }
 
 test "a gain may be at either end of its allowance, and no further" {
@@ -40,7 +40,7 @@ test "the source and the load count against the allowance" {
 test "an offset has the same allowance, which its reference takes some of" {
   build = Build { anchor: single(100_000, 0), gain: plain(100_000, 0), offset: plain(250_000) }
   expect passes(fixed(amplifier(1, 1, -2000), 2), build)
-  expect not passes(Stage { ..amplifier(1, 1, -2000), fixed: 15_000 }, build)
+  expect not passes(Stage { ..amplifier(1, 1, -2000), allowance: 15_000 }, build)
   expect not passes(fixed(amplifier(1, 1, -2000), 2), Build { ..build, offset: none })
   expect not passes(fixed(amplifier(1, 1), 2), build)
 

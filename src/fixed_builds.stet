@@ -30,7 +30,7 @@ fn stakes_of(chain: Chain, weights: [Weights], trimmers: [Trimmer]) -> List<Stak
   travel = trimmers.map(trimmer => trimmer.travel).max() else return stakes
   slip_share = 2.0 * F64(chain.precision) / F64(travel)
   for index, stage in chain.stages {
-    if stage.fixed is not none { continue }
+    if stage.is_fixed() { continue }
     for member in chain.first_with(index)..=chain.last_with(index) {
       // A gain scales the offsets that are between it and the trimmer.
       between = if member < index { weights[member..index] } else { weights[index..member] }
@@ -116,7 +116,7 @@ fn Workshop.gain_target(self, request: Request, anchor: Range, fitting: Window) 
   if request.lean == 0 { return target }
 
   // More gain after a trimmer means less signal before it. Anywhere else, it takes less gain.
-  is_after = @chain.stages[..request.index].any(earlier => earlier.fixed is none)
+  is_after = @chain.stages[..request.index].any(earlier => earlier.is_trimmed())
   room = if is_after { fitting.low - target.ideal.low } else { fitting.high - target.ideal.high }
   shift = room / 3 * request.lean
   target.ideal = Window { low: target.ideal.low + shift, high: target.ideal.high + shift }

@@ -76,7 +76,7 @@ pub fn parse(text: Str) -> Project {
   }
 
   for index, line in draft.stages {
-    if chain.stages[index].fixed is none { check_group(chain, index, line) }
+    if chain.stages[index].is_trimmed() { check_group(chain, index, line) }
   }
 
   Project { chain, drawer: draft.drawer, boards: draft.boards else 1, accuracy: draft.accuracy }
@@ -222,11 +222,11 @@ fn Draft.read_stage(self, take line: Statement) -> Stage {
   kind: Kind = if is_divider { :divider } else { :amplifier(@read_offset(edit line)) }
   var impedance =
     line.option("impedance", "a range such as 50k..200k", word => parse_impedance(word))
-  fixed =
+  allowance =
     line.option("fixed", "an allowance from 0% to 50%", word => notation.parse_tolerance(word))
   line.finish()
-  if fixed is not none and impedance is none { impedance = fixed_impedance }
-  Stage { name, kind, gain: Gain { top: top.abs(), bottom }, impedance, fixed }
+  if allowance is not none and impedance is none { impedance = fixed_impedance }
+  Stage { name, kind, gain: Gain { top: top.abs(), bottom }, impedance, allowance }
 }
 
 fn Draft.read_offset(self, edit line: Statement) -> Offset? {

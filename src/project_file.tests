@@ -63,7 +63,7 @@ test "the defaults" {
 test "a fixed stage has an allowance, and an impedance range by default" {
   lines = "divider a gain=0.5 fixed=2.5%\namplifier b gain=-1 fixed=0% impedance=1k..2k\namplifier c gain=-1"
   stages = parse(start + lines).chain.stages
-  expect stages.map(stage => stage.fixed else -1) == [25_000, 0, -1]
+  expect stages.map(stage => stage.allowance else -1) == [25_000, 0, -1]
   expect stages[0].impedance == Range { low: 10_000 * ohm, high: 1_000_000 * ohm }
   expect stages[1].impedance == Range { low: 1000 * ohm, high: 2000 * ohm }
   expect stages[2].impedance is none

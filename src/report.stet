@@ -53,7 +53,7 @@ pub fn obstacle_text(project: Project, obstacle: Obstacle) -> Text {
       + duty_text(chain, index, chain.stages[index..=index])
     :no_combination(index) => {
       // A lead is chosen between the stages that follow its trimmed stage and that stage itself.
-      first = if chain.stages[index].fixed is none { chain.first_with(index) } else { index }
+      first = if chain.stages[index].is_trimmed() { chain.first_with(index) } else { index }
       others = if first < index { "other" } else { "later" }
       "however the {others} stages are built, no parts that are left let "
         + "{chain.stages[index].name} {duty_text(chain, index, chain.stages[first..])}"
@@ -85,7 +85,7 @@ fn miss_text(project: Project, closest: Fraction) -> Text {
 // meet, so this names them all.
 fn duty_text(chain: Chain, index: Int, stages: [Stage]) -> Text {
   stage = chain.stages[index]
-  duty = if stage.fixed is some(allowance) {
+  duty = if stage.allowance is some(allowance) {
     "stay within its allowance of {tolerance_text(allowance)}"
   } else {
     "reach its targets"
@@ -93,7 +93,7 @@ fn duty_text(chain: Chain, index: Int, stages: [Stage]) -> Text {
 
   var conditions = List<Text>()
   if has_trimmers(stages) { conditions.push("trimmers fine enough to set") }
-  others = stages.filter(other => other.fixed is not none and other.name != stage.name)
+  others = stages.filter(other => other.is_fixed() and other.name != stage.name)
   if not others.is_empty() {
     names = others.map(other => other.name).join(", ")
     conditions.push("each fixed stage ({names}) within its allowance")
@@ -104,7 +104,7 @@ fn duty_text(chain: Chain, index: Int, stages: [Stage]) -> Text {
     + if conditions.is_empty() { "" } else { ", with {conditions.join(" and ")}" }
 }
 
-fn has_trimmers(stages: [Stage]) -> Bool { stages.any(stage => stage.fixed is none) }
+fn has_trimmers(stages: [Stage]) -> Bool { stages.any(stage => stage.is_trimmed()) }
 
 fn has_impedance(stages: [Stage]) -> Bool { stages.any(stage => stage.impedance is not none) }
 
@@ -129,7 +129,7 @@ fn stage_section(chain: Chain, design: Design, index: Int) -> Text {
   input = design.calibrations[index].input
   rows.push(["impedance", "{rough_ohms_text(input.low)} to {rough_ohms_text(input.high)}"])
   rows.push(["output", volts_range_text(design.swings[index].volts())])
-  note = if stage.fixed is none { "" } else { ", fixed" }
+  note = if stage.is_trimmed() { "" } else { ", fixed" }
   section("Stage {index + 1}, {stage.name} ({kind}{note})", rows, [])
 }
 
@@ -175,7 +175,7 @@ fn trimmers_section(chain: Chain, design: Design) -> Text {
 fn offsets_section(chain: Chain, design: Design) -> Text {
   var text = ""
   for index, stage in reverse chain.stages {
-    if stage.fixed is not none or stage.offset() is none { continue }
+    if stage.is_fixed() or stage.offset() is none { continue }
     inputs = inputs_without_zero(chain, design, chain.first_with(index)) else continue
     text.add("{stage.name}: don't set the offset at 0V, but work it out from two inputs between ")
     text.add("{volts_text(inputs.low)} and {volts_text(inputs.high)}.\n")

@@ -31,7 +31,7 @@ pub fn arm(value: Int, track: Int) -> Arm {
 // An arm of a fixed stage.
 pub fn plain(value: Int, percent: Int = 1) -> Arm { Arm { network: single(value, percent) } }
 
-pub fn fixed(stage: Stage, percent: Int) -> Stage { Stage { ..stage, fixed: percent * 10_000 } }
+pub fn fixed(stage: Stage, percent: Int) -> Stage { Stage { ..stage, allowance: percent * 10_000 } }
 
 pub fn divider(top: Int, bottom: Int) -> Stage {
   Stage { name: "divider", kind: :divider, gain: Gain { top, bottom } }

@@ -284,7 +284,7 @@ fn Search.least_score(edit self, index: Int, quota: Quota, others: Ends) -> F64?
   }
 
   stage = @project.chain.stages[index]
-  if stage.kind is :divider or (stage.fixed is none and not @project.chain.is_alone(index)) {
+  if stage.kind is :divider or (stage.is_trimmed() and not @project.chain.is_alone(index)) {
     return 0.0
   }
 
@@ -433,9 +433,9 @@ fn Search.others(self, partial: Partial) -> Ends {
 // The drift counts once there's no fixed offset left that could cancel it.
 fn Search.least_drift(self, partial: Partial, index: Int, around: Surroundings) -> F64 {
   chain = @project.chain
-  if chain.stages[index].fixed is not none { return 0.0 }
+  if chain.stages[index].is_fixed() { return 0.0 }
   earlier = chain.stages[..chain.first_with(index)]
-  if earlier.any(stage => stage.fixed is not none and stage.offset() is not none) { return 0.0 }
+  if earlier.any(stage => stage.is_fixed() and stage.offset() is not none) { return 0.0 }
 
   partial.drift.plus(@workshop.drift_in(index, around)).worst()
 }
@@ -444,7 +444,7 @@ fn Search.least_drift(self, partial: Partial, index: Int, around: Surroundings) 
 // each stage and faster with each offset.
 fn Search.fraction_steps(self) -> Int {
   stages = @project.chain.stages
-  offsets = stages.count(stage => stage.fixed is not none and stage.offset() is not none)
+  offsets = stages.count(stage => stage.is_fixed() and stage.offset() is not none)
   stages.size * (swing_steps + (stages.size * offsets).pow(2) / 10)
 }
 

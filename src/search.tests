@@ -310,7 +310,7 @@ fn check_fixed_shapes(shapes: [List<Stage>], seed: u64) -> Int {
   for round in 0..shapes.size * 6 {
     var project = project_of(shapes[round % shapes.size], Drawer {})
     for edit stage in project.chain.stages {
-      stage.fixed = stage.fixed.map(widest => widest / rng.between(1, 8))
+      stage.allowance = stage.allowance.map(widest => widest / rng.between(1, 8))
     }
 
     resistors = rng.sample([22, 33, 39, 47, 68], 3).map(value => ohms(value * 1000, rng.below(2)))
@@ -453,7 +453,7 @@ fn check_on_bench(sketches: [Sketch], seed: u64, is_fixed: [Bool] = []) {
   var project = project_of(sketches.map(sketch => sketch.stage()), drawer_of(values, [], 11))
   for value in [1000, 5000, 20_000] { project.drawer.counts[:trimmer(trimmer(value))] = 17 }
   for index, stays in is_fixed {
-    if stays { project.chain.stages[index].fixed = 100_000 }
+    if stays { project.chain.stages[index].allowance = 100_000 }
   }
 
   project.boards = 5

@@ -192,7 +192,7 @@ pub fn Workshop.shortlist(self, request: Request, edit steps: Int) -> Shortlist 
     }
   }
 
-  if @chain.stages[request.index].fixed is not none { return @list_fixed(request, edit steps) }
+  if @chain.stages[request.index].is_fixed() { return @list_fixed(request, edit steps) }
   @list_trimmed(request, edit steps)
 }
 
@@ -253,7 +253,7 @@ pub spec fn Workshop.can_trim(self, request: Request, build: Build) -> Bool {
   @catalog.can_make(build)
     and request.quota.can_spare(build)
     and @chain.stages.get(request.index) is some(stage)
-    and stage.fixed is none
+    and stage.allowance is none
     and stage.calibrate(build, request.around, @chain.precision) is some(trims)
     and (request.lead.is_empty() or @lead_can_drive(request.lead, trims.gain.input))
 }
@@ -269,7 +269,7 @@ pub spec fn Workshop.can_fix(self, request: Request, build: Build, load: Range?)
   @catalog.can_make(build)
     and request.quota.can_spare(build)
     and @chain.stages.get(request.index) is some(stage)
-    and stage.fixed is not none
+    and stage.allowance is not none
     and checked_input(stage, build, Surroundings { source: request.around.source, load })
       is not none
     and if @has_unsure_load(request.index) {

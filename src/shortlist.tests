@@ -94,7 +94,7 @@ test "whatever the allowance and stock, a list stops within a few passes over th
   var rng = random.new(13)
   for _ in 0..100 {
     var stage = [divider(1, 2), amplifier(1, 1), amplifier(2, 1, -5000)][min(rng.below(4), 2)]
-    if rng.chance(0.6) { stage.fixed = rng.between(3, 50) * 10_000 }
+    if rng.chance(0.6) { stage.allowance = rng.between(3, 50) * 10_000 }
     chain = chain_of([stage])
     resistors = List.filled_by(40, at => 10_000 + at * 1000)
     trimmers = List.filled_by(rng.between(1, 60), at => 5000 + at * 1000)

@@ -42,8 +42,8 @@ pub data Stage {
   name: Text,
   kind: Kind,
   gain: Gain,
-  impedance: Range? = none,  // What its input resistance has to stay within.
-  fixed: Tolerance? = none,  // A stage with no trimmers may be this far from its targets.
+  impedance: Range? = none,      // What its input resistance has to stay within.
+  allowance: Tolerance? = none,  // A fixed stage may be this far from its targets.
 } where kind is not :divider or gain.top < gain.bottom
 
 // The resistance that's in series with a stage's input, and the one from its output to ground.
@@ -89,6 +89,9 @@ pub fn Build.parts(self) -> List<Part> {
   parts
 }
 
+pub fn Stage.is_fixed(self) -> Bool { @allowance is not none }
+pub fn Stage.is_trimmed(self) -> Bool { @allowance is none }
+
 pub fn Stage.offset(self) -> Offset? {
   match @kind {
     :divider => none
@@ -102,7 +105,7 @@ pub fn Stage.arms(self) -> Int {
 }
 
 pub fn Stage.trimmers(self) -> Int {
-  if @fixed is none { @arms() } else { 0 }
+  if @is_trimmed() { @arms() } else { 0 }
 }
 
 pub fn Stage.signed_gain(self) -> F64 {

@@ -117,11 +117,16 @@ const one_group = Chain {
       name: "shift",
       kind: :amplifier(Offset { ..lift, shift: 1_000_000 }),
       gain: Gain { top: 1, bottom: 1 },
-      fixed: 50_000,
+      allowance: 50_000,
     },
-    Stage { name: "pad", kind: :divider, gain: Gain { top: 1, bottom: 2 }, fixed: 100_000 },
+    Stage { name: "pad", kind: :divider, gain: Gain { top: 1, bottom: 2 }, allowance: 100_000 },
     Stage { name: "scale", kind: :amplifier(lift), gain: Gain { top: 2, bottom: 1 } },
-    Stage { name: "flip", kind: :amplifier(none), gain: Gain { top: 1, bottom: 1 }, fixed: 50_000 },
+    Stage {
+      name: "flip",
+      kind: :amplifier(none),
+      gain: Gain { top: 1, bottom: 1 },
+      allowance: 50_000,
+    },
   ],
 }
 

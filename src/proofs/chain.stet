@@ -82,11 +82,11 @@ spec fn Passage.holds(self, chain: Chain, board: RealBoard, index: Int) -> Bool 
     :alone(slips) => has_slips(real, stage, slips, socket)
       and is_on_its_own(real, stage, board.scale)
       and real.drive.ohms == socket.source
-    :grouped(slips, group, error) => stage.fixed is none
+    :grouped(slips, group, error) => stage.allowance is none
       and has_slips(real, stage, slips, socket)
       and group.holds(group_of(real, goal_of(chain, board, index), board.socket(chain, index)))
       and has_offset_error(chain, board, index, error)
-    :fixed(spread) => stage.fixed is not none
+    :fixed(spread) => stage.allowance is not none
       and spread.own.holds(real.own, board.scale, mix_on(board))
       and spread.rest.holds(real.rest, board.scale, mix_on(board))
   }
@@ -523,7 +523,7 @@ spec fn Passage.allows(self, chain: Chain, board: RealBoard, note: Note, index: 
     :grouped(slips, group, error) => {
       whole = group_of(real, goal_of(chain, board, index), board.socket(chain, index))
       start = note.real[group_start(chain, index)].total()
-      stage.fixed is none
+      stage.allowance is none
         and group.holds(whole)
         and has_offset_error(chain, board, index, error)
         and whole.allows(stage, slips, moves_of(real), start, output)
@@ -762,7 +762,7 @@ proof fn fixed_stage_follows(
   input: Int,
   output: Voltage,
 ) {
-  require stage.fixed is not none, real.keeps_allowance(stage, socket)
+  require stage.allowance is not none, real.keeps_allowance(stage, socket)
   require real.does_its_own(stage, socket), real.turns(stage, socket, input, output)
   claim output.shift == real.own.shift and output.signal * socket.scale == real.own.gain * input
 }

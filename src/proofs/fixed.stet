@@ -227,7 +227,7 @@ proof fn offset_is_near(
 
 // What it means for a build to be in its windows, with the divisions multiplied out.
 pub spec fn is_allowed(stage: Stage, build: Build, source: Range, leg: Leg) -> Bool {
-  allowance = stage.fixed else return false
+  allowance = stage.allowance else return false
   anchor = build.anchor.range()
   arm = build.gain.network.range()
   is_plain(stage, build)
@@ -263,7 +263,7 @@ pub proof fn fixed_stage_works(
   prove input.low == arm.low + legs.least and input.high == arm.high + legs.most
   if stage.impedance is some(wanted) { mul_monotonic(wanted.low, input.low, scale) }
 
-  if stage.fixed is some(allowance) {
+  if stage.allowance is some(allowance) {
     gain_is_near(
       stage,
       allowance,
@@ -387,7 +387,7 @@ pub proof fn lenient_leg_allows(stage: Stage, build: Build, source: Range, leg: 
   require leg.least <= lenient.least, lenient.most <= leg.most
   claim is_allowed(stage, build, source, lenient)
 
-  if stage.fixed is some(allowance) {
+  if stage.allowance is some(allowance) {
     spec arm = build.gain.network.range()
     spec gain = stage.gain
     spec bottom = gain.bottom * 1_000_000

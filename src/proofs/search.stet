@@ -23,7 +23,7 @@ proof fn arm_has_parts(arm: Arm) {
 
 proof fn build_has_parts(build: Build, stage: Stage) {
   require stage.offset() is none or build.offset is not none
-  require if stage.fixed is none {
+  require if stage.allowance is none {
     build.gain.trimmer is not none and if build.offset is some(arm) { arm.trimmer is not none }
   }
 
@@ -170,7 +170,7 @@ proof fn fixed_build_passes(
   index: Int,
 ) {
   require chain.is_calibrated(builds, calibrations), 0 <= index < builds.size
-  require chain.stages[index].fixed is not none
+  require chain.stages[index].allowance is not none
   claim fixed.checked_input(
     chain.stages[index],
     builds[index],
@@ -187,7 +187,7 @@ proof fn trimmed_input_is_wanted(
   index: Int,
 ) {
   require chain.is_calibrated(builds, calibrations), 0 <= index < builds.size
-  require chain.stages[index].fixed is none
+  require chain.stages[index].allowance is none
   claim chain.may_load(index - 1, none, calibrations[index].input)
 
   spec stage = chain.stages[index]
@@ -281,7 +281,7 @@ proof fn next_build_is_offered(search: Search, partial: Partial, request: Reques
     lead_build_is_offered(search, request, plan)
   } else {
     request_is_for_plan(search, partial, request, plan)
-    if search.project.chain.stages[request.index].fixed is not none {
+    if search.project.chain.stages[request.index].allowance is not none {
       prove search.workshop.can_fix(request, build, request.around.load)
     } else {
       if not request.lead.is_empty() { lead_drives(search, plan) }
@@ -292,7 +292,7 @@ proof fn next_build_is_offered(search: Search, partial: Partial, request: Reques
 proof fn amplifier_stands_alone(search: Search, request: Request, plan: Plan) {
   require 0 <= request.index < search.project.chain.stages.size, request.lead.is_empty()
   require search.project.chain.stages[request.index].kind is not :divider
-  require search.project.chain.stages[request.index].fixed is not none
+  require search.project.chain.stages[request.index].allowance is not none
     or search.project.chain.is_alone(request.index)
   require request.around == search.project.chain.surroundings(request.index, none)
   require search.can_follow(plan), can_spare_all(request.quota, plan.builds)
@@ -302,7 +302,7 @@ proof fn amplifier_stands_alone(search: Search, request: Request, plan: Plan) {
   spec index = request.index
   spec next = plan.calibrations.get(index + 1)
   one_build_is_spared(request.quota, plan.builds, index)
-  if chain.stages[index].fixed is not none {
+  if chain.stages[index].allowance is not none {
     fixed_build_passes(chain, plan.builds, plan.calibrations, index)
   } else {
     prove chain.calibrates_to(index, plan.builds, plan.calibrations[index], next)
