@@ -1,7 +1,8 @@
 // The stages in order, each loaded by the next. Each job has a part of its own. The first three go
 // from the builds to how each stage ends up once it's calibrated, and the others go on from there.
 part grouping, lead, calibration, voltages, clipping, pitch_error
-part proofs/chain
+part proofs/grouping, proofs/calibration, proofs/passages, proofs/voltages, proofs/clipping
+part proofs/pitch_error, proofs/slips
 
 import big { Integer }
 import ./band {
