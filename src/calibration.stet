@@ -40,7 +40,7 @@ pub fn Chain.calibrate(self, builds: [Build]) -> List<Calibration>? {
       if @is_calibrated(builds, known) { identical(calibrations[..], known[index..]) }
     }
 
-    lead = lead_ohms(builds[@first_with(index)..index])
+    lead = lead_ohms(builds[@first_in_group(index)..index])
     calibration = try @calibrate_at(index, lead, builds[index], calibrations.first())
     calibrations.insert(0, calibration)
   }
@@ -65,7 +65,7 @@ pub spec fn Chain.calibrates_to(
   next: Calibration?,
 ) -> Bool {
   0 <= index < @stages.size == builds.size
-    and @calibrate_at(index, lead_ohms(builds[@first_with(index)..index]), builds[index], next)
+    and @calibrate_at(index, lead_ohms(builds[@first_in_group(index)..index]), builds[index], next)
       is some(found)
     and identical(found, own)
 }
@@ -87,17 +87,13 @@ pub fn Chain.setting_of(self, index: Int, lead: [Ohms], next: Calibration?) -> S
   around = @surroundings(index, next?.input)
   if stage.is_fixed() or @is_alone(index) { return around }
 
-  group = @group_at(index, lead, around.source, next)
+  group = @built_group(index, lead, around.source, next)
   Surroundings { source: group.lead.ohms, load: around.load, aims: stage.aims_in(group) }
 }
 
-fn Chain.group_at(self, index: Int, lead: [Ohms], source: Range, next: Calibration?) -> Group {
-  Group {
-    goal: @goal_from(@first_with(index)),
-    lead: if index == @lead_size() { @drive(lead) } else { Drive(source) },
-    rest: rest_from(next?.passage),
-    shares_reference: @shares_reference(index),
-  }
+fn Chain.built_group(self, index: Int, lead: [Ohms], source: Range, next: Calibration?) -> Group {
+  drive = if index == @lead_size() { @drive(lead) } else { Drive(source) }
+  @group_with(index, drive, rest_from(next?.passage))
 }
 
 // Returns none unless a trimmed stage reaches its aims, or a fixed one is within its allowance.
@@ -142,14 +138,14 @@ fn Chain.trimmed_passage(
       and if around.aims is some(aims) {
         group == aims.group
       } else {
-        @group_at(index, [], around.source, next) returns _
-          and group.value == @group_at(index, [], around.source, next)
+        @built_group(index, [], around.source, next) returns _
+          and group.value == @built_group(index, [], around.source, next)
       }
     :fixed(_) => false
   }
 
   if around.aims is none and not @shares_reference(index) { return :alone(slips) }
 
-  group = around.aims?.group else Frozen.of(@group_at(index, [], around.source, next))
+  group = around.aims?.group else Frozen.of(@built_group(index, [], around.source, next))
   :grouped(slips, group, Frozen.of(group.offset_error(@stages[index], anchor, slips)))
 }

@@ -31,7 +31,7 @@ fn stakes_of(chain: Chain, weights: [Weights], trimmers: [Trimmer]) -> List<Stak
   slip_share = 2.0 * F64(chain.precision) / F64(travel)
   for index, stage in chain.stages {
     if stage.is_fixed() { continue }
-    for member in chain.first_with(index)..=chain.last_with(index) {
+    for member in chain.first_in_group(index)..=chain.last_in_group(index) {
       // A gain scales the offsets that are between it and the trimmer.
       between = if member < index { weights[member..index] } else { weights[index..member] }
       offsets = between.sum(weight => weight.offset.worst())

@@ -1,5 +1,6 @@
 // A trimmed stage and the fixed stages that it makes up for. They're calibrated as one, so the
 // trimmed stage's own gain and offset have to be whatever the fixed ones leave to it.
+// grouping.stet says which stages those are.
 part proofs/group, proofs/offset_error
 
 import ./band { Place }

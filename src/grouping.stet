@@ -1,8 +1,12 @@
-// Which stages form a group.
+// Which stages form a group, and what it's set for.
+//
+// A group is a trimmed stage and the fixed stages after it, up to the next trimmed one. Fixed
+// stages at the start of the chain join the first group, and are its lead. So every trimmed stage
+// has a group, even if it's alone in it, and the group is known by that stage's index. group.stet
+// has the arithmetic.
 part of chain
 
-// How many fixed stages come before the first trimmed one. They're in its group, and are called its
-// lead. A chain with no trimmed stage has none.
+// A chain with no trimmed stage has no group, and so no lead.
 pub fn Chain.lead_size(self) -> Size {
   claim result == 0 or result < @stages.size
   claim every index in 0..result { @stages[index].allowance is not none }
@@ -21,28 +25,41 @@ fn Chain.joins(self, index: Int) -> Bool {
   index > 0 and (stage.is_fixed() or index == @lead_size())
 }
 
-// The first and the last stage of a trimmed stage's group.
-pub fn Chain.first_with(self, index: Int) -> Int {
+pub fn Chain.first_in_group(self, index: Int) -> Int {
   if index == @lead_size() { 0 } else { index }
 }
 
-pub fn Chain.last_with(self, index: Int) -> Int {
+pub fn Chain.last_in_group(self, index: Int) -> Int {
   var last = index
   while @joins(last + 1) { last += 1 }
   last
 }
 
-// Whether a trimmed stage is a group by itself.
+// Whether a trimmed stage is the only one in its group.
 pub fn Chain.is_alone(self, index: Int) -> Bool { not @joins(index) and not @joins(index + 1) }
 
-// Whether a fixed stage uses the same reference as this one.
+// Such as "pad to restore".
+pub fn Chain.group_name(self, index: Int) -> Text {
+  "{@stages[@first_in_group(index)].name} to {@stages[@last_in_group(index)].name}"
+}
+
+// Every Group is made here. The caller says what's known of the fixed stages, which may be from
+// their builds or only from their allowances.
+fn Chain.group_with(self, index: Int, take lead: Drive, take rest: Transfer) -> Group {
+  Group { goal: @group_goal(index), lead, rest, shares_reference: @shares_reference(index) }
+}
+
+// Whether any fixed stage in the chain uses the same reference as this one.
 fn Chain.shares_reference(self, index: Int) -> Bool {
   own = @stages[index].offset() else return false
   @stages.any(stage => stage.is_fixed() and stage.offset()?.shift.sign() == own.shift.sign())
 }
 
-// What the targets give together, from a stage's input to its group's output.
-pub fn Chain.goal_from(self, index: Int) -> Transfer {
+// What a group is set for, which is what its stages' targets give together.
+pub fn Chain.group_goal(self, index: Int) -> Transfer { @goal_from(@first_in_group(index)) }
+
+// The same, from any stage's input to its group's output.
+fn Chain.goal_from(self, index: Int) -> Transfer {
   require 0 <= index < @stages.size
   claim every board: RealBoard {
     if has_goals(self, board) {

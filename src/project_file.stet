@@ -83,12 +83,11 @@ pub fn parse(text: Str) -> Project {
 }
 
 fn check_group(chain: Chain, index: Int, line: Statement) {
-  (first, last) = (chain.first_with(index), chain.last_with(index))
-  gain = chain.goal_from(first).gain
+  gain = chain.group_goal(index).gain
   (top, bottom) = (gain.low.abs(), gain.over)
   if top.compare(bottom.mul_int(max_ratio)) > 0 or bottom.compare(top.mul_int(max_ratio)) > 0 {
-    names = "{chain.stages[first].name} to {chain.stages[last].name}"
-    fail line.mistake("the size of a group's gain ({names}) has to be from 0.0001 to 10000")
+    name = chain.group_name(index)
+    fail line.mistake("the size of a group's gain ({name}) has to be from 0.0001 to 10000")
   }
 }
 

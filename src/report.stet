@@ -53,7 +53,7 @@ pub fn obstacle_text(project: Project, obstacle: Obstacle) -> Text {
       + duty_text(chain, index, chain.stages[index..=index])
     :no_combination(index) => {
       // A lead is chosen between the stages that follow its trimmed stage and that stage itself.
-      first = if chain.stages[index].is_trimmed() { chain.first_with(index) } else { index }
+      first = if chain.stages[index].is_trimmed() { chain.first_in_group(index) } else { index }
       others = if first < index { "other" } else { "later" }
       "however the {others} stages are built, no parts that are left let "
         + "{chain.stages[index].name} {duty_text(chain, index, chain.stages[first..])}"
@@ -176,7 +176,7 @@ fn offsets_section(chain: Chain, design: Design) -> Text {
   var text = ""
   for index, stage in reverse chain.stages {
     if stage.is_fixed() or stage.offset() is none { continue }
-    inputs = inputs_without_zero(chain, design, chain.first_with(index)) else continue
+    inputs = inputs_without_zero(chain, design, chain.first_in_group(index)) else continue
     text.add("{stage.name}: don't set the offset at 0V, but work it out from two inputs between ")
     text.add("{volts_text(inputs.low)} and {volts_text(inputs.high)}.\n")
   }
@@ -200,20 +200,18 @@ fn inputs_without_zero(chain: Chain, design: Design, index: Int) -> Volts? {
 // What a trimmed stage's gain and offset are set for.
 fn targets_text(chain: Chain, index: Int) -> (Text, Text) {
   stage = chain.stages[index]
-  if chain.is_alone(index) {
-    return (
-      "gain {number_text(stage.signed_gain(), 9)}",
-      "offset {number_text(stage.shift_volts(), 6)}V",
+  goal = chain.group_goal(index)
+  (gain, volts, name) = if chain.is_alone(index) {
+    (stage.signed_gain(), stage.shift_volts(), "")
+  } else {
+    (
+      goal.gain.lowest().to_float(),
+      goal.shift.hull().lowest().to_float() / 1e6,
+      " ({chain.group_name(index)})",
     )
   }
 
-  (first, last) = (chain.first_with(index), chain.last_with(index))
-  goal = chain.goal_from(first)
-  names = "({chain.stages[first].name} to {chain.stages[last].name})"
-  (
-    "gain {number_text(goal.gain.lowest().to_float(), 9)} {names}",
-    "offset {number_text(goal.shift.hull().lowest().to_float() / 1e6, 6)}V {names}",
-  )
+  ("gain {number_text(gain, 9)}{name}", "offset {number_text(volts, 6)}V{name}")
 }
 
 fn trimmer_row(stage: Stage, target: Str, arm: Arm, start: Trim, real: Trim) -> List<Text> {

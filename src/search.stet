@@ -434,7 +434,7 @@ fn Search.others(self, partial: Partial) -> Ends {
 fn Search.least_drift(self, partial: Partial, index: Int, around: Surroundings) -> F64 {
   chain = @project.chain
   if chain.stages[index].is_fixed() { return 0.0 }
-  earlier = chain.stages[..chain.first_with(index)]
+  earlier = chain.stages[..chain.first_in_group(index)]
   if earlier.any(stage => stage.is_fixed() and stage.offset() is not none) { return 0.0 }
 
   partial.drift.plus(@workshop.drift_in(index, around)).worst()

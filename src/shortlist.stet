@@ -137,9 +137,9 @@ pub fn Workshop.weights_in(self, index: Int, around: Surroundings) -> Weights {
   aims = around.aims else return @weights[index]
   if @chain.stages[index].offset() is none { return @weights[index] }
 
-  octave = @chain.octave_after(@chain.last_with(index) + 1).to_float()
+  octave = @chain.octave_after(@chain.last_in_group(index) + 1).to_float()
   Weights {
-    gain: @weights[@chain.first_with(index)].gain,
+    gain: @weights[@chain.first_in_group(index)].gain,
     offset: both(aims.group.share(no_slip).hull().reach() * F64(cents_per_octave) / octave),
   }
 }
@@ -149,7 +149,7 @@ pub fn Workshop.drift_in(self, index: Int, around: Surroundings) -> Drift {
   aims = around.aims else return Drift {}
   if @chain.stages[index].offset() is not none { return Drift {} }
 
-  count = @chain.last_with(index) + 1
+  count = @chain.last_in_group(index) + 1
   is_inverted = @chain.stages[..count].count(stage => stage.kind is not :divider) % 2 == 1
   share = aims.group.share(no_slip)
   error = if is_inverted { share } else { share.negated() }

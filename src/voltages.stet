@@ -64,7 +64,7 @@ fn Chain.flow_through(self, index: Int, passage: Passage, flows: [Flow]) -> Flow
     :alone(slips) => Flow { output: outputs_of(stage, flows[index].output, slips) }
     :grouped(slips, group, error) => {
       flow_before(
-        group.outflow(stage, flows[@first_with(index)].output, slips.gain, error),
+        group.outflow(stage, flows[@first_in_group(index)].output, slips.gain, error),
         group.rest,
       )
     }
@@ -141,13 +141,7 @@ fn Chain.allowed_passages(self) -> List<Passage> {
 
     var drive = Drive(exactly(0))
     if index == @lead_size() { drive.shift = lead.shift.times(lead.gain.inverse()) }
-    group = Group {
-      goal: @goal_from(@first_with(index)),
-      lead: drive,
-      rest,
-      shares_reference: @shares_reference(index),
-    }
-
+    group = @group_with(index, drive, rest)
     passages.insert(0, :grouped(Slips {}, Frozen.of(group), Frozen.of(no_shift())))
   }
 

@@ -108,11 +108,16 @@ proof fn group_holds(
   index: Int,
 ) {
   require has_lead(chain, builds, lead, board),
-    lead.size == index - chain.first_with(index),
+    lead.size == index - chain.first_in_group(index),
     0 <= index < builds.size
   require not is_fixed(chain, index), comes_next(next, chain, board, index)
-  require chain.group_at(index, lead, chain.surroundings(index, next?.input).source, next) returns _
-  claim chain.group_at(index, lead, chain.surroundings(index, next?.input).source, next)
+  require chain.built_group(
+    index,
+    lead,
+    chain.surroundings(index, next?.input).source,
+    next,
+  ) returns _
+  claim chain.built_group(index, lead, chain.surroundings(index, next?.input).source, next)
     .holds(group_of(board.stages[index], goal_of(chain, board, index), board.socket(chain, index)))
 
   spec source = chain.surroundings(index, next?.input).source
@@ -140,7 +145,7 @@ proof fn setting_suits(
   require chain.setting_of(index, lead, next) returns _,
     chain.setting_of(index, lead, next) == around
   require has_lead(chain, builds, lead, board),
-    lead.size == index - chain.first_with(index),
+    lead.size == index - chain.first_in_group(index),
     0 <= index < builds.size
   require not is_fixed(chain, index), comes_next(next, chain, board, index)
   claim around.suit(
@@ -172,7 +177,7 @@ proof fn trimmed_stage_holds(
   index: Int,
 ) {
   require has_lead(chain, builds, lead, board),
-    lead.size == index - chain.first_with(index),
+    lead.size == index - chain.first_in_group(index),
     0 <= index < builds.size
   require not is_fixed(chain, index), comes_next(next, chain, board, index)
   require chain.calibrate_at(index, lead, builds[index], next) is some(found)
@@ -286,7 +291,7 @@ proof fn stage_holds(
 
   decreases builds.size - index
 
-  spec lead = lead_ohms(builds[chain.first_with(index)..index])
+  spec lead = lead_ohms(builds[chain.first_in_group(index)..index])
   spec next = calibrations.get(index + 1)
   if index + 1 < builds.size { stage_holds(chain, builds, calibrations, board, index + 1) }
   prove chain.calibrates_to(index, builds, calibrations[index], next)

@@ -193,7 +193,7 @@ proof fn trimmed_input_is_wanted(
   spec stage = chain.stages[index]
   spec next = calibrations.get(index + 1)
   prove chain.calibrates_to(index, builds, calibrations[index], next)
-  spec around = chain.setting_of(index, lead_ohms(builds[chain.first_with(index)..index]), next)
+  spec around = chain.setting_of(index, lead_ohms(builds[chain.first_in_group(index)..index]), next)
   prove calibrations[index].trims is some(found) and found.gain.input == calibrations[index].input
   if calibrations[index].trims is some(trims) {
     input_is_wanted(stage, builds[index], around, chain.precision, trims)
@@ -261,7 +261,7 @@ proof fn request_is_for_plan(search: Search, partial: Partial, request: Request,
   spec chain = search.project.chain
   spec index = request.index
   prove index == partial.index - 1
-  prove partial.lead == plan.builds[chain.first_with(index)..index]
+  prove partial.lead == plan.builds[chain.first_in_group(index)..index]
   prove identical(partial.calibrations.first(), plan.calibrations.get(index + 1))
   prove chain.calibrates_to(
     index,
@@ -452,7 +452,7 @@ proof fn listed_design_passes(
   prove every index in 0..builds.size {
     chain.calibrates_to(index, plan.builds, calibrations[index], calibrations.get(index + 1))
   } by {
-    spec first = chain.first_with(index)
+    spec first = chain.first_in_group(index)
     spec lead = lead_ohms(builds[first..index])
     prove every at, build in builds { ohms_of(plan.builds[at]) == ohms_of(build) } by {
       listed_build_is_alike(catalog, build)

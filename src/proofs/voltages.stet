@@ -216,8 +216,10 @@ proof fn next_flow_holds(
     :grouped(slips, group, error) => {
       spec start = group_start(chain, index)
       spec whole = group_of(real, goal_of(chain, board, index), board.socket(chain, index))
-      prove chain.first_with(index) == start and chain.flow_holds(flows[start], start, board, note)
-      spec outflow = group.outflow(stage, flows[chain.first_with(index)].output, slips.gain, error)
+      prove chain.first_in_group(index) == start
+        and chain.flow_holds(flows[start], start, board, note)
+      spec outflow =
+        group.outflow(stage, flows[chain.first_in_group(index)].output, slips.gain, error)
       outflow_holds(
         group,
         stage,
