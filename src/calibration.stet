@@ -4,10 +4,14 @@ part of chain
 // How a stage ends up on calibrated boards. `input` is its input resistance.
 pub data Calibration { input: Range, trims: Trims?, passage: Passage }
 
-// What's known of how the signal gets through a stage. `error` is what an offset trimmer's slip
-// adds to its group's output.
+// What's known of how the signal gets through a stage.
+//
+// `grouped` would do for any trimmed stage, and its `error` is what the offset trimmer's slip adds
+// to the group's output. `direct` is a stage that gives its own targets, but for its slips. It
+// stays because it's quicker, and because the proofs in proofs/slips.stet, which rule 5 needs, are
+// about its simpler bounds.
 pub type Passage =
-  | alone(Slips)
+  | direct(Slips)
   | grouped(Slips, Frozen<Group>, error: Frozen<Shift>)
   | fixed(Frozen<Spread>)
 
@@ -81,7 +85,7 @@ pub fn Chain.calibrate_at(
 }
 
 // A stage's surroundings, with what a trimmed one has to make up for. `lead` has the stages before
-// it in its group.
+// it in its group. A stage that's alone needs no aims, which would round its exact targets.
 pub fn Chain.setting_of(self, index: Int, lead: [Ohms], next: Calibration?) -> Surroundings {
   stage = @stages[index]
   around = @surroundings(index, next?.input)
@@ -120,7 +124,6 @@ pub fn Chain.calibrate_stage(
   Calibration { input: trims.gain.input, trims, passage }
 }
 
-// A lone stage that shares a reference counts as a group, whose slip is known at each corner.
 fn Chain.trimmed_passage(
   self,
   index: Int,
@@ -129,9 +132,10 @@ fn Chain.trimmed_passage(
   around: Surroundings,
   next: Calibration?,
 ) -> Passage {
-  claim if around.aims is none and not @has_fixed() { result == :alone(slips) }
+  claim if not @has_fixed() { result == :direct(slips) }
+  claim (result is :direct(_)) == @is_direct(index)
   claim match result {
-    :alone(own) => own == slips and around.aims is none
+    :direct(own) => own == slips
     :grouped(own, group, error) => own == slips
       and group.offset_error(@stages[index], anchor, slips) returns _
       and error.value == group.offset_error(@stages[index], anchor, slips)
@@ -144,8 +148,9 @@ fn Chain.trimmed_passage(
     :fixed(_) => false
   }
 
-  if around.aims is none and not @shares_reference(index) { return :alone(slips) }
+  if @is_direct(index) { return :direct(slips) }
 
+  // A stage with aims already has its group.
   group = around.aims?.group else Frozen.of(@built_group(index, [], around.source, next))
   :grouped(slips, group, Frozen.of(group.offset_error(@stages[index], anchor, slips)))
 }

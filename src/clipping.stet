@@ -23,7 +23,7 @@ pub fn Chain.least_swings(self) -> List<Swing> {
 fn Chain.swings_with(self, passages: [Passage]) -> List<Swing> {
   require passages.size == @stages.size
   claim result.size == @stages.size
-  claim if are_alone(passages) { @has_swings(slips_of(passages), result) }
+  claim if are_direct(passages) { @has_swings(slips_of(passages), result) }
   claim every board: RealBoard, note: Note {
     if @passes_through(passages, board, note) { swings_hold(result, board, note) }
   }
@@ -32,7 +32,7 @@ fn Chain.swings_with(self, passages: [Passage]) -> List<Swing> {
   var swings = List<Swing>()
   for index in 0..@stages.size {
     invariant swings.size == index
-    invariant if are_alone(passages) {
+    invariant if are_direct(passages) {
       every at, swing in swings { @band_after(slips_of(passages), at + 1).has_swing(swing) }
     }
 

@@ -89,7 +89,8 @@ fn Group.back(self, offset: Offset) -> Span {
   @rest.gain.inverse().times(exact(offset.shift.sign()))
 }
 
-// A reference that only trimmers use needs no corners, since every slip is worst at its low end.
+// Corners would do for any reference, but they double the work for each anchor. One that only
+// trimmers use can do without, since every slip is worst at its low end.
 fn Group.reference(self, offset: Offset) -> Shift {
   claim every references: RealReferences, volts: Exact {
     if volts.bottom > 0 and references.feed(offset, volts.top, volts.bottom) {

@@ -55,6 +55,10 @@ fn Chain.shares_reference(self, index: Int) -> Bool {
   @stages.any(stage => stage.is_fixed() and stage.offset()?.shift.sign() == own.shift.sign())
 }
 
+// Whether a trimmed stage can take the direct passage. Being alone isn't enough if a fixed stage
+// uses its reference, since rule 9 then needs its slip at each end of that reference's tolerance.
+fn Chain.is_direct(self, index: Int) -> Bool { @is_alone(index) and not @shares_reference(index) }
+
 // What a group is set for, which is what its stages' targets give together.
 pub fn Chain.group_goal(self, index: Int) -> Transfer { @goal_from(@first_in_group(index)) }
 

@@ -22,7 +22,7 @@ pub fn Workshop.least_cents(self, quota: Quota) -> Fraction {
     finest = @finest_slips(index, adjusters)
     prove every builds: List<Build>, calibrations: List<Calibration> {
       if @can_build(quota, builds, calibrations) {
-        calibrations[index].passage is :alone(own) and finest.are_within(own)
+        calibrations[index].passage is :direct(own) and finest.are_within(own)
       }
     } by {
       if @can_build(quota, builds, calibrations) {

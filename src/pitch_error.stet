@@ -11,7 +11,7 @@ pub fn Chain.worst_cents(self, calibrations: [Calibration]) -> Fraction {
     }
   }
 
-  claim if are_alone(passages_of(calibrations)) {
+  claim if are_direct(passages_of(calibrations)) {
     @errs_by(slips_of(passages_of(calibrations)), result)
   }
 
@@ -39,8 +39,8 @@ pub fn Chain.worst_cents(self, calibrations: [Calibration]) -> Fraction {
 pub fn Chain.cents_with(self, slips: [Slips]) -> Fraction {
   claim @errs_by(slips, result)
 
-  passages = slips.map(own => Passage.alone(own))
-  prove are_alone(passages) and slips_of(passages) == slips
+  passages = slips.map(own => Passage.direct(own))
+  prove are_direct(passages) and slips_of(passages) == slips
   @cents_off(@voltages(passages)[@stages.size].output.hull())
 }
 

@@ -200,10 +200,10 @@ fn inputs_without_zero(chain: Chain, design: Design, index: Int) -> Volts? {
 // What a trimmed stage's gain and offset are set for.
 fn targets_text(chain: Chain, index: Int) -> (Text, Text) {
   stage = chain.stages[index]
-  goal = chain.group_goal(index)
   (gain, volts, name) = if chain.is_alone(index) {
     (stage.signed_gain(), stage.shift_volts(), "")
   } else {
+    goal = chain.group_goal(index)
     (
       goal.gain.lowest().to_float(),
       goal.shift.hull().lowest().to_float() / 1e6,

@@ -1,14 +1,14 @@
 // Bounds on the voltage after each stage, over all boards and inputs.
 part of chain
 
-// A stage's output, and its group's if it has a trimmed stage and fixed ones.
+// A stage's output. From a grouped passage to the end of its group, it also has the group's output.
 data Flow { output: Signal, group: Outflow? = none }
 
 // The chain's input, and then each stage's output.
 fn Chain.voltages(self, passages: [Passage]) -> List<Flow> {
   require passages.size == @stages.size
   claim result.size == @stages.size + 1
-  claim if are_alone(passages) {
+  claim if are_direct(passages) {
     every count, flow in result {
       flow.output.bands.values is [band] and band.exact() == @band_after(slips_of(passages), count)
     }
@@ -54,14 +54,14 @@ fn Chain.voltages(self, passages: [Passage]) -> List<Flow> {
 
 // `flows` has the chain's input, and then the stages before this one.
 fn Chain.flow_through(self, index: Int, passage: Passage, flows: [Flow]) -> Flow {
-  claim if passage is :alone(slips) and flows[index].output.bands.values is [input] {
+  claim if passage is :direct(slips) and flows[index].output.bands.values is [input] {
     result.output.bands.values is [band]
       and band.exact() == exact_output(@stages[index], input.exact(), slips)
   }
 
   stage = @stages[index]
   match passage {
-    :alone(slips) => Flow { output: outputs_of(stage, flows[index].output, slips) }
+    :direct(slips) => Flow { output: outputs_of(stage, flows[index].output, slips) }
     :grouped(slips, group, error) => {
       flow_before(
         group.outflow(stage, flows[@first_in_group(index)].output, slips.gain, error),
@@ -122,10 +122,11 @@ fn output_of(stage: Stage, input: Band, slips: Slips) -> Band {
   }
 }
 
+// Every stage, fixed or not, gives exactly its own targets.
 fn Chain.on_target(self) -> List<Passage> {
-  claim result.size == @stages.size and are_alone(result) and slips_of(result) == @no_slips()
+  claim result.size == @stages.size and are_direct(result) and slips_of(result) == @no_slips()
 
-  List.filled(@stages.size, Passage.alone(Slips {}))
+  List.filled(@stages.size, Passage.direct(Slips {}))
 }
 
 // What the allowances alone say of each stage, with every trimmer exactly on target.

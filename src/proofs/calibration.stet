@@ -24,7 +24,7 @@ spec fn Passage.holds(self, chain: Chain, board: RealBoard, index: Int) -> Bool 
   real = board.stages[index]
   socket = board.socket(chain, index)
   match self {
-    :alone(slips) => has_slips(real, stage, slips, socket)
+    :direct(slips) => has_slips(real, stage, slips, socket)
       and is_on_its_own(real, stage, board.scale)
       and real.drive.ohms == socket.source
     :grouped(slips, group, error) => stage.allowance is none

@@ -175,7 +175,7 @@ proof fn passage_allows(
   stage_holds(chain, builds, calibrations, board, index)
   prove board.has_own(chain, index) and real.turns(stage, socket, input, output)
   match calibrations[index].passage {
-    :alone(slips) => stage_follows(stage, slips, real, socket, input, output)
+    :direct(slips) => stage_follows(stage, slips, real, socket, input, output)
     :grouped(slips, _, _) => {
       spec start = note.real[group_start(chain, index)].total()
       stage_is_driven(chain, builds, calibrations, board, note, index)

@@ -17,12 +17,12 @@ spec fn Chain.band_after(self, slips: [Slips], count: Int) -> ExactBand {
   exact_output(@stages[count - 1], @band_after(slips, count - 1), slips[count - 1])
 }
 
-spec fn are_alone(passages: [Passage]) -> Bool {
-  every passage in passages { passage is :alone(_) }
+spec fn are_direct(passages: [Passage]) -> Bool {
+  every passage in passages { passage is :direct(_) }
 }
 
 spec fn slips_of(passages: [Passage]) -> [Slips] {
-  passages.map(passage => if passage is :alone(slips) { slips } else { Slips {} })
+  passages.map(passage => if passage is :direct(slips) { slips } else { Slips {} })
 }
 
 spec fn Chain.no_slips(self) -> [Slips] { @stages.map(_ => Slips {}) }
@@ -216,12 +216,12 @@ pub proof fn slips_only_widen(chain: Chain, builds: [Build], calibrations: [Cali
   claim chain.is_clear_with(chain.no_slips())
 
   spec slips = slips_of(passages_of(calibrations))
-  prove every index, calibration in calibrations { calibration.passage is :alone(_) } by {
+  prove every index, calibration in calibrations { calibration.passage is :direct(_) } by {
     prove chain.calibrates_to(index, builds, calibration, calibrations.get(index + 1))
     prove chain.is_alone(index)
   }
 
-  prove are_alone(passages_of(calibrations))
+  prove are_direct(passages_of(calibrations))
   prove chain.is_clear_with(slips)
   prove every index, stage in chain.stages {
     if stage.kind is not :divider {
@@ -330,7 +330,7 @@ pub proof fn stage_is_trimmed_alone(
     builds[index],
     chain.surroundings(index, calibrations.get(index + 1)?.input),
     chain.precision,
-  ) is some(trims) and calibrations[index].passage == :alone(trims.slips())
+  ) is some(trims) and calibrations[index].passage == :direct(trims.slips())
 
   prove chain.calibrates_to(index, builds, calibrations[index], calibrations.get(index + 1))
   prove chain.is_alone(index)
@@ -339,7 +339,7 @@ pub proof fn stage_is_trimmed_alone(
 // No stage of the design has a finer slip than these.
 pub spec fn are_floors(slips: [Slips], calibrations: [Calibration]) -> Bool {
   slips.size == calibrations.size and every index, floor in slips {
-    calibrations[index].passage is :alone(own) and floor.are_within(own)
+    calibrations[index].passage is :direct(own) and floor.are_within(own)
   }
 }
 

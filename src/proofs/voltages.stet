@@ -22,7 +22,7 @@ spec fn Passage.allows(self, chain: Chain, board: RealBoard, note: Note, index: 
   real = board.stages[index]
   (input, output) = (note.real[index].total(), note.real[index + 1])
   match self {
-    :alone(slips) => stage.allows(slips, input, output, board.scale)
+    :direct(slips) => stage.allows(slips, input, output, board.scale)
     :grouped(slips, group, error) => {
       whole = group_of(real, goal_of(chain, board, index), board.socket(chain, index))
       start = note.real[group_start(chain, index)].total()
@@ -62,7 +62,7 @@ spec fn Chain.flows_hold(self, flows: [Flow], board: RealBoard, note: Note) -> B
   every count, flow in flows { @flow_holds(flow, count, board, note) }
 }
 
-// A lone stage's gain, when a slip has multiplied it by `moved`.
+// The gain of a direct passage, when a slip has multiplied it by `moved`.
 spec fn slipped_gain(stage: Stage, moved: Exact) -> Exact {
   frac(polarity(stage) * stage.gain.top, stage.gain.bottom).times(moved)
 }
@@ -203,7 +203,7 @@ proof fn next_flow_holds(
   spec output = note.real[index + 1]
   prove chain.flow_holds(flows[index], index, board, note)
   match passage {
-    :alone(slips) => outputs_hold(
+    :direct(slips) => outputs_hold(
       stage,
       slips,
       flows[index].output,
