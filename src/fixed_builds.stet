@@ -10,6 +10,10 @@ const polish_steps = 100_000
 // The cents at stake in a gain that leans, which makes a pair worth using to get within 0.1%.
 const lean_stake = 50.0
 
+// A trimmer cancels an arm that's off center for nothing, where a spread takes a longer trimmer. So
+// being off center counts this many times less, which leaves it to break ties.
+const off_center_discount = 20.0
+
 // What a fixed stage's gain or offset costs in cents, if it's off by its own size. `kept` stays in
 // the pitch. `covered` is the slip of the longer trimmer that it takes to cancel a spread.
 data Stake { kept: F64 = 0.0, covered: F64 = 0.0 }
@@ -28,6 +32,8 @@ fn stakes_of(chain: Chain, weights: [Weights], trimmers: [Trimmer]) -> List<Stak
   })
 
   travel = trimmers.map(trimmer => trimmer.travel).max() else return stakes
+
+  // A trimmer has to cover a spread on both sides of the target.
   slip_share = 2.0 * F64(chain.precision) / F64(travel)
   for index, stage in chain.stages {
     if stage.is_fixed() { continue }
@@ -48,12 +54,11 @@ fn stakes_of(chain: Chain, weights: [Weights], trimmers: [Trimmer]) -> List<Stak
   stakes
 }
 
-// A trimmer cancels an arm that's off center for nothing, so that only breaks ties.
 fn Target.score(self, arm: Range) -> F64 {
   above = F64(@ideal.low - arm.low) / (F64(arm.low) + @others)
   below = F64(arm.high - @ideal.high) / (F64(arm.high) + @others)
   (worst, spread) = (max(above, below), (above + below) / 2.0)
-  @stake.kept * worst + @stake.covered * (spread + (worst - spread) / 20.0)
+  @stake.kept * worst + @stake.covered * (spread + (worst - spread) / off_center_discount)
 }
 
 // The loads that a build is tried under: the request's, or any that the stage might turn out to
@@ -98,7 +103,7 @@ fn Workshop.windows_under(self, request: Request, loads: Loads, anchor: Range) -
   windows(stage, anchor, request.around.source, leg)
 }
 
-// A divider is scored under loads to either side of a guess, which favors one that feels it less.
+// A divider is scored under loads from 4/5 to 5/4 of a guess, which favors one that feels it less.
 fn Workshop.gain_target(self, request: Request, anchor: Range, fitting: Window) -> Target {
   stage = @chain.stages[request.index]
   var around = Surroundings { source: request.around.source, load: request.around.load }
@@ -118,7 +123,7 @@ fn Workshop.gain_target(self, request: Request, anchor: Range, fitting: Window) 
   // More gain after a trimmer means less signal before it. Anywhere else, it takes less gain.
   is_after = @chain.stages[..request.index].any(earlier => earlier.is_trimmed())
   room = if is_after { fitting.low - target.ideal.low } else { fitting.high - target.ideal.high }
-  shift = room / 3 * request.lean
+  shift = room / full_lean * request.lean
   target.ideal = Window { low: target.ideal.low + shift, high: target.ideal.high + shift }
   target.stake.kept += lean_stake
   target
@@ -311,7 +316,7 @@ fn Workshop.options(self, window: Window, target: Target, edit steps: Int) -> Li
     })
   }
 
-  steps += 3 * fits.looked_at + lookup_steps
+  steps += option_steps * fits.looked_at + lookup_steps
   options
 }
 

@@ -16,11 +16,14 @@ import ./band { Volts }
 import ./catalog { Quota, Catalog, covered_parts_are_counted }
 import ./chain { Calibration, Chain, cents_per_octave, lead_ohms, slips_only_widen }
 import ./design { Design, Project, board_uses, judge }
+import ./effort { chain_steps, pitch_error_steps }
 import ./ends { Ends, both }
 import ./fixed { Ohms, input_is_bounded, ohms_of }
 import ./fraction { Fraction, rounding_keeps_order }
 import ./parts { Arm, Network, Part }
-import ./shortlist { Candidate, Drift, Lean, Request, Shortlist, Workshop, lists, misses }
+import ./shortlist {
+  Candidate, Drift, Lean, Request, Shortlist, Workshop, full_lean, lists, misses,
+}
 import ./stage { Build, Stage, Surroundings, Trims, input_is_wanted }
 import ./tolerance { Range, exactly }
 import ./trim { Precision }
@@ -28,10 +31,7 @@ import ./trim { Precision }
 // A design only replaces another if it's better by this many cents.
 const least_improvement = 0.001
 
-// The work of finding whether one stage of a design clips, which takes exact fractions.
-const swing_steps = 500
-
-// Until there's a better guess, a lead is chosen for this load.
+// Until there's a better guess, a lead is chosen for this load, which is 1M.
 const light_load = 1_000_000_000_000
 
 // A shortlist may take this many steps even if the search has none left, so that the whole chain is
@@ -238,7 +238,7 @@ fn Search.run(edit self, quota: Quota) -> Outcome {
     if not @has_left_out or @steps >= @max_steps { return @outcome() }
     detours += 1 + detours / 2
     have_all_clipped = @best is none and @furthest == 0 and @project.accuracy is none
-    if have_all_clipped and @lean < 3 { @lean += 1 }
+    if have_all_clipped and @lean < full_lean { @lean += 1 }
   }
 }
 
@@ -317,11 +317,10 @@ fn Search.extend(edit self, partial: Partial, detours: Int) {
   @furthest = min(@furthest, partial.unchosen())
   if partial.index == 0 { return @consider(partial) }
 
-  // Asking for one more than can be tried shows whether any were left out.
   index = @next_stage(partial.unchosen())
   around = @setting_of(index, partial)
   others = @others(partial).plus(both(@least_drift(partial, index, around)))
-  if around.aims is not none { @steps += @fraction_steps() }
+  if around.aims is not none { @steps += chain_steps(@project.chain) }
   request = Request {
     index,
     around,
@@ -331,6 +330,7 @@ fn Search.extend(edit self, partial: Partial, detours: Int) {
     lean: @lean,
     others,
     ceiling: @room(others),
+    // It tries the first and one for each detour. One more shows whether any were left out.
     count: detours + 2,
     error_ceiling: @error_room(partial, others),
     last_step: @last_step(@max_steps),
@@ -440,14 +440,6 @@ fn Search.least_drift(self, partial: Partial, index: Int, around: Surroundings) 
   partial.drift.plus(@workshop.drift_in(index, around)).worst()
 }
 
-// The work of going through the chain once in exact fractions. With fixed stages, those grow with
-// each stage and faster with each offset.
-fn Search.fraction_steps(self) -> Int {
-  stages = @project.chain.stages
-  offsets = stages.count(stage => stage.is_fixed() and stage.offset() is not none)
-  stages.size * (swing_steps + (stages.size * offsets).pow(2) / 10)
-}
-
 // What the next stage has to score below, for the whole design to beat the best so far.
 fn Search.room(self, others: Ends) -> F64? { (try @ceiling) - others.worst() }
 
@@ -525,13 +517,15 @@ fn Search.consider(edit self, whole: Partial) {
     (old self).has_ruled_out_all() and not (old self).can_finish(whole)
   }
 
+  // This is for the clipping and the cost, even if the first rules the design out.
   has_fixed = @project.chain.has_fixed()
-  @steps += if has_fixed { 3 * @fraction_steps() } else { whole.builds.size * swing_steps }
+  @steps += chain_steps(@project.chain)
+  if has_fixed { @steps += pitch_error_steps(@project.chain) }
   if @project.chain.clips(whole.calibrations) { return }
   cost = @cost_of(whole)
   if has_fixed and misses(cost, @ceiling) { return }
   if @project.accuracy is not none {
-    @steps += 2 * @fraction_steps()
+    @steps += pitch_error_steps(@project.chain)
     if not @project.accepts(@project.chain.worst_cents(whole.calibrations)) { return }
   }
 

@@ -11,6 +11,7 @@ import ./chain {
   Calibration, Chain, are_floors, cents_per_octave, floors_err_less, stage_is_trimmed_alone,
 }
 import ./corners { Corners, same }
+import ./effort { build_steps, lookup_steps, offset_steps, option_steps }
 import ./ends { Ends, both }
 import ./fixed {
   Leg, Window, Windows, checked_input, gain_window, is_allowed, is_plain, leg_in, leg_is_lenient,
@@ -22,14 +23,9 @@ import ./stage { Build, Slips, Stage, Surroundings }
 import ./tolerance { Range, exactly }
 import ./trim { Need, Precision, Slip, no_slip, slip }
 
-// Work is counted in steps, and not timed, so that the same file always gives the same design.
-// These are rough costs, where weighing a trimmer for an anchor, or moving a build, is a step.
-const lookup_steps = 20
-const build_steps = 40
-const fraction_steps = 200
-
 // In thirds of an allowance.
-pub type Lean = Int where 0 <= it <= 3
+pub const full_lean = 3
+pub type Lean = Int where 0 <= it <= full_lean
 
 pub data Candidate { build: Build, score: F64 }
 
@@ -389,7 +385,10 @@ fn Workshop.try_trimmers(
         // Most anchors are the wrong load for a divider, whichever trimmers go with them.
         steps += request.lead.size * lookup_steps
         if not @lead_may_bear(request, site) { return steps }
-        steps += offset_steps(request, site)
+        if site.offset is not none and request.around.aims is some(aims) {
+          steps += offset_steps(aims.group)
+        }
+
         outline = @behind_lead(request, outline) else continue
       }
 
@@ -408,18 +407,6 @@ fn Workshop.lead_may_bear(self, request: Request, site: Site) -> Bool {
   }
 
   @chain.lead_bears(request.lead, site.gain.input(0))
-}
-
-// The work of finding what the lead's offsets, if it has any, leave to the offset trimmer.
-fn offset_steps(request: Request, site: Site) -> Int {
-  aims = request.around.aims else return 0
-  if site.offset is none or aims.group.lead.shift.is_zero() { return 0 }
-
-  // Each corner has its own fractions, which grow with each fixed offset.
-  lead = aims.group.lead.shift.spans.values
-  rest = aims.group.rest.shift.spans.values
-  words = lead[0].words() + rest[0].words()
-  max(lead.size, rest.size) * (fraction_steps + words * words)
 }
 
 // The gain trimmer's slip changes the load on the lead, and what the lead's offsets leave to the
