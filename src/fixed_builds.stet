@@ -181,7 +181,7 @@ fn Workshop.try_anchors(
       steps += 1
       charge = @charge(anchor.network)
       if misses(charge, request.ceiling) or misses(charge, ranking.ceiling) { break }
-      steps += @try_arms(request, loads, anchor, request.last_step - steps, edit ranking)
+      @try_arms(request, loads, anchor, edit ranking, edit steps)
       if steps > request.last_step { return false }
     }
   }
@@ -189,72 +189,106 @@ fn Workshop.try_anchors(
   true
 }
 
-// Adds the builds with this anchor that are good enough for the ranking. Returns the work it took,
-// and may stop early once that's over `budget`.
+// Adds the builds with this anchor that are good enough for the ranking. It may stop early once
+// it's past the request's last step.
 fn Workshop.try_arms(
   self,
   request: Request,
   loads: Loads,
   anchor: Entry,
-  budget: Int,
   edit ranking: Ranking,
-) -> Int {
+  edit steps: Int,
+) {
   claim ranking.has_grown_from(old ranking)
   claim every build: Build {
-    if result <= budget and @is_due(request, loads, build) and build.anchor == anchor.network {
+    if steps <= request.last_step
+        and @is_due(request, loads, build)
+        and build.anchor == anchor.network {
       ranking.accounts_for(build)
     }
   }
 
   stage = @chain.stages[request.index]
   fitting = @windows_under(request, loads, anchor.range)
-  var steps = lookup_steps
-  if fitting.gain.low > fitting.gain.high { return steps }
-  if not request.quota.covers(anchor.network.parts()) { return steps }
+  steps += lookup_steps
+  if fitting.gain.low > fitting.gain.high { return }
+  if not request.quota.covers(anchor.network.parts()) { return }
 
   gains = @options(fitting.gain, @gain_target(request, anchor.range, fitting.gain), edit steps)
-  if gains.is_empty() { return steps }
+  if gains.is_empty() { return }
 
-  (some(offset), some(window)) = (stage.offset(), fitting.offset) else {
-    for at, gain in gains {
-      invariant every build: Build {
-        if @is_due(request, loads, build)
-            and build.anchor == anchor.network
-            and has_option(gains[..at], build.gain) {
-          ranking.accounts_for(build)
-        }
-      }
-
-      build = Build { anchor: anchor.network, gain: gain.arm }
-      steps += @offer(request, build, gain.score, edit ranking)
+  if (stage.offset(), fitting.offset) is (some(offset), some(window)) {
+    target = Target {
+      ideal: offset_window(offset, 0, anchor.range),
+      stake: @stakes[request.index].offset,
     }
 
-    return steps
+    offsets = @options(window, target, edit steps)
+    @offer_with_offsets(request, anchor.network, gains, offsets, edit ranking, edit steps)
+  } else {
+    @offer_gains(request, anchor.network, gains, edit ranking, edit steps)
   }
+}
 
-  target = Target {
-    ideal: offset_window(offset, 0, anchor.range),
-    stake: @stakes[request.index].offset,
-  }
-
-  offsets = @options(window, target, edit steps)
-  least = offsets.min_by(option => option.score) else return steps
-  if not offsets.any(option => request.has_parts(anchor.network, option.arm)) {
-    return steps + offsets.size * build_steps
+fn Workshop.offer_gains(
+  self,
+  request: Request,
+  anchor: Network,
+  gains: [Option],
+  edit ranking: Ranking,
+  edit steps: Int,
+) {
+  claim ranking.has_grown_from(old ranking)
+  claim every build: Build {
+    if request.wants(anchor, gains, build) and build.offset is none { ranking.accounts_for(build) }
   }
 
   for at, gain in gains {
     invariant every build: Build {
-      if @is_due(request, loads, build)
-          and build.anchor == anchor.network
-          and has_option(gains[..at], build.gain) {
+      if request.wants(anchor, gains[..at], build) and build.offset is none {
         ranking.accounts_for(build)
       }
     }
 
-    if misses(@charge(anchor.network) + gain.score + least.score, ranking.ceiling) { continue }
-    if steps > budget { return steps }
-    if not request.has_parts(anchor.network, gain.arm) {
+    @offer(request, Build { anchor, gain: gain.arm }, gain.score, edit ranking, edit steps)
+  }
+}
+
+// There may be millions of ways to pair the arms, so it skips any gain arm that can't be of use.
+fn Workshop.offer_with_offsets(
+  self,
+  request: Request,
+  anchor: Network,
+  gains: [Option],
+  offsets: [Option],
+  edit ranking: Ranking,
+  edit steps: Int,
+) {
+  claim ranking.has_grown_from(old ranking)
+  claim every build: Build {
+    if steps <= request.last_step
+        and request.wants(anchor, gains, build)
+        and has_offset(offsets, build) {
+      ranking.accounts_for(build)
+    }
+  }
+
+  least = offsets.min_by(option => option.score) else return
+  if not offsets.any(option => request.has_parts(anchor, option.arm)) {
+    steps += offsets.size * build_steps
+    return
+  }
+
+  for at, gain in gains {
+    invariant every build: Build {
+      if request.wants(anchor, gains[..at], build) and has_offset(offsets, build) {
+        ranking.accounts_for(build)
+      }
+    }
+
+    if misses(@charge(anchor) + gain.score + least.score, ranking.ceiling) { continue }
+    if steps > request.last_step { return }
+    if not request.has_parts(anchor, gain.arm) {
       steps += build_steps
       continue
     }
@@ -263,21 +297,17 @@ fn Workshop.try_arms(
     for done, option in offsets {
       invariant ranking.has_grown_from(before)
       invariant every build: Build {
-        if @is_due(request, loads, build)
-            and build.anchor == anchor.network
+        if request.wants(anchor, gains, build)
             and build.gain == gain.arm
-            and build.offset is some(arm)
-            and has_option(offsets[..done], arm) {
+            and has_offset(offsets[..done], build) {
           ranking.accounts_for(build)
         }
       }
 
-      build = Build { anchor: anchor.network, gain: gain.arm, offset: option.arm }
-      steps += @offer(request, build, gain.score + option.score, edit ranking)
+      build = Build { anchor, gain: gain.arm, offset: option.arm }
+      @offer(request, build, gain.score + option.score, edit ranking, edit steps)
     }
   }
-
-  steps
 }
 
 fn Request.has_parts(self, anchor: Network, arm: Arm) -> Bool {
@@ -320,8 +350,15 @@ fn Workshop.options(self, window: Window, target: Target, edit steps: Int) -> Li
   options
 }
 
-// `score` is for the arms. Returns the work it took.
-fn Workshop.offer(self, request: Request, build: Build, score: F64, edit ranking: Ranking) -> Int {
+// `score` is for the arms.
+fn Workshop.offer(
+  self,
+  request: Request,
+  build: Build,
+  score: F64,
+  edit ranking: Ranking,
+  edit steps: Int,
+) {
   claim ranking.has_grown_from(old ranking)
   claim if request.ceiling is none and request.quota.can_spare(build) {
     ranking.accounts_for(build)
@@ -329,15 +366,18 @@ fn Workshop.offer(self, request: Request, build: Build, score: F64, edit ranking
 
   candidate = Candidate { build, score: @charge(build.anchor) + score }
   if misses(candidate.score, ranking.ceiling) or misses(@charges(build), request.ceiling) {
-    return 1
+    steps += 1
+    return
   }
 
-  if not request.quota.covers(build.parts()) { return build_steps }
+  steps += build_steps
+  if not request.quota.covers(build.parts()) { return }
 
   // It may have been listed under the given load.
   if @has_unsure_load(request.index) and ranking.best.any(other => other.build == build) {
-    return build_steps + ranking.best.size
+    steps += ranking.best.size
+    return
   }
 
-  build_steps + ranking.add(candidate)
+  ranking.add(candidate, edit steps)
 }

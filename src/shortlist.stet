@@ -4,6 +4,8 @@
 // a charge for each pair of resistors, so that pairs are used only where they help. The error
 // depends on the anchor and the trimmers, and not on the arms' networks. A build's score is
 // how much it adds to the chain's cost at the worse end of the input, and lower is better.
+//
+// Each function that takes `steps` adds its work to them, by the figures in effort.stet.
 part fixed_builds, least_error, proofs/shortlist
 
 import ./catalog { Quota, Catalog, Entry, holds }
@@ -179,7 +181,6 @@ fn error_of(slipped: Slip, weight: Ends) -> Ends {
   weight.times(F64(slipped.off_by) / F64(slipped.shortest()))
 }
 
-// Adds its work to `steps`.
 pub fn Workshop.shortlist(self, request: Request, edit steps: Int) -> Shortlist {
   // With no ceiling, a list that's shorter than `count` leaves nothing out, unless it's cut.
   claim every build: Build {
@@ -228,9 +229,8 @@ fn Workshop.list_trimmed(self, request: Request, edit steps: Int) -> Shortlist {
         }
       }
 
-      budget = request.last_step - steps
+      @try_anchor(request, anchor, adjusters, edit choices, edit rankings, edit steps)
       steps += 1 + adjusters.size
-      steps += @try_anchor(request, anchor, adjusters, budget, edit choices, edit rankings)
       if steps > request.last_step {
         return Shortlist { candidates: ranked(rankings), is_cut: true }
       }
@@ -295,21 +295,21 @@ fn Workshop.adjusters(self, quota: Quota) -> List<Adjuster> {
   adjusters
 }
 
-// Adds the builds with this anchor that are good enough for their rankings. Returns the work it
-// took, and may stop early once that's over `budget`.
+// Adds the builds with this anchor that are good enough for their rankings. It may stop early once
+// it's past the request's last step.
 fn Workshop.try_anchor(
   self,
   request: Request,
   anchor: Entry,
   adjusters: [Adjuster],
-  budget: Int,
   edit choices: Choices,
   edit rankings: [Ranking],
-) -> Int {
+  edit steps: Int,
+) {
   proved require @has_adjusters(request.quota, adjusters)
   claim have_grown(old rankings, rankings)
   claim every build: Build {
-    if result <= budget
+    if steps <= request.last_step
         and request.ceiling is none
         and @can_trim(request, build)
         and build.anchor == anchor.network {
@@ -319,8 +319,8 @@ fn Workshop.try_anchor(
 
   stage = @chain.stages[request.index]
   weights = request.weights
-  gain_need = stage.gain_need(anchor.range, request.around) else return 0
-  if not gain_need.can_bear(0) { return 0 }
+  gain_need = stage.gain_need(anchor.range, request.around) else return
+  if not gain_need.can_bear(0) { return }
   @choose(adjusters, gain_need, weights.gain, request, edit choices.gain)
   prove every build: Build {
     if request.ceiling is none and @can_trim(request, build) and build.anchor == anchor.network {
@@ -328,11 +328,11 @@ fn Workshop.try_anchor(
     }
   }
 
-  if choices.gain.is_empty() { return 0 }
+  if choices.gain.is_empty() { return }
 
   var offset_need: Need? = none
   if stage.offset() is some(offset) {
-    need = offset.need(anchor.range, request.around) else return 0
+    need = offset.need(anchor.range, request.around) else return
     offset_need = need
     @choose(adjusters, need, weights.offset, request, edit choices.offset)
   } else {
@@ -347,7 +347,7 @@ fn Workshop.try_anchor(
     }
   }
 
-  @try_trimmers(request, site, adjusters, choices, budget, edit rankings)
+  @try_trimmers(request, site, adjusters, choices, edit rankings, edit steps)
 }
 
 fn Workshop.try_trimmers(
@@ -356,12 +356,12 @@ fn Workshop.try_trimmers(
   site: Site,
   adjusters: [Adjuster],
   choices: Choices,
-  budget: Int,
   edit rankings: [Ranking],
-) -> Int {
+  edit steps: Int,
+) {
   claim have_grown(old rankings, rankings)
   claim every build: Build {
-    if result <= budget
+    if steps <= request.last_step
         and request.ceiling is none
         and @can_use(request, site, build)
         and choices.include(adjusters, build, @chain.precision) {
@@ -369,10 +369,9 @@ fn Workshop.try_trimmers(
     }
   }
 
-  var steps = 0
   for gain in choices.gain {
     for offset in choices.offset {
-      if steps > budget { return steps }
+      if steps > request.last_step { return }
       steps += 1
       score = @charge(site.anchor) + gain.cents + offset.cents
       edit ranking = rankings[gain.at * adjusters.size + offset.at]
@@ -384,7 +383,7 @@ fn Workshop.try_trimmers(
       if not request.lead.is_empty() {
         // Most anchors are the wrong load for a divider, whichever trimmers go with them.
         steps += request.lead.size * lookup_steps
-        if not @lead_may_bear(request, site) { return steps }
+        if not @lead_may_bear(request, site) { return }
         if site.offset is not none and request.around.aims is some(aims) {
           steps += offset_steps(aims.group)
         }
@@ -392,11 +391,9 @@ fn Workshop.try_trimmers(
         outline = @behind_lead(request, outline) else continue
       }
 
-      steps += @fill_in(outline, request.quota, edit ranking)
+      @fill_in(outline, request.quota, edit ranking, edit steps)
     }
   }
-
-  steps
 }
 
 // Whether the lead bears the site with its gain trimmer exactly on target.
@@ -495,17 +492,18 @@ fn Outline.parts(self) -> List<Part> {
   parts
 }
 
-// Adds the builds with this outline that are good enough for the ranking. Returns the work it took.
-// Networks are offered cheapest first, so each loop can end at the first that costs too much.
-fn Workshop.fill_in(self, outline: Outline, quota: Quota, edit ranking: Ranking) -> Int {
+// Adds the builds with this outline that are good enough for the ranking. Networks
+// are offered cheapest first, so each loop can end at the first that costs too much.
+fn Workshop.fill_in(self, outline: Outline, quota: Quota, edit ranking: Ranking, edit steps: Int) {
   claim ranking.has_grown_from(old ranking)
   claim every build: Build {
     if @fills(outline, quota, build) { ranking.accounts_for(build) }
   }
 
-  if not quota.covers(outline.parts()) { return build_steps }
+  steps += build_steps
+  if not quota.covers(outline.parts()) { return }
 
-  var steps = build_steps, fits = @catalog.fits(outline.site.gain, outline.gain.track)
+  var fits = @catalog.fits(outline.site.gain, outline.gain.track)
   while fits.next() is some(network) {
     invariant every build: Build {
       if @fills(outline, quota, build) {
@@ -524,13 +522,13 @@ fn Workshop.fill_in(self, outline: Outline, quota: Quota, edit ranking: Ranking)
     if not quota.covers(build.parts()) { continue }
     candidate = Candidate { build, score }
     if outline.site.offset is none {
-      steps += ranking.add(candidate)
+      ranking.add(candidate, edit steps)
     } else if not @add_offsets(candidate, outline, quota, edit ranking, edit steps) {
       break
     }
   }
 
-  steps + fits.looked_at + lookup_steps
+  steps += fits.looked_at + lookup_steps
 }
 
 // Completes a build with each offset arm that's good enough. Returns false if no later gain arm can
@@ -567,24 +565,22 @@ fn Workshop.add_offsets(
     is_promising = true
     build = Build { ..partial.build, offset: Arm { network, trimmer: outline.offset.trimmer } }
 
-    if quota.covers(build.parts()) { steps += ranking.add(Candidate { build, score }) }
+    if quota.covers(build.parts()) { ranking.add(Candidate { build, score }, edit steps) }
   }
 
   steps += fits.looked_at + lookup_steps
   is_promising
 }
 
-// Returns the work it took, which in a long ranking is mostly moving the worse builds along.
-fn Ranking.add(edit self, take candidate: Candidate) -> Int {
+// In a long ranking, the work is mostly moving the worse builds along.
+fn Ranking.add(edit self, take candidate: Candidate, edit steps: Int) {
   claim @has_grown_from(old self) and @accounts_for((old candidate).build)
 
   at = @best.partition_point(other => other.score <= candidate.score)
-  steps = @best.size - at
+  steps += @best.size - at
   @best.insert(at, candidate)
   if @best.size >= @count {
     @best.truncate(@count)
     @ceiling = @best[@count - 1].score
   }
-
-  steps
 }

@@ -136,6 +136,18 @@ spec fn has_option(options: [Option], arm: Arm) -> Bool {
   any option in options { option.arm == arm }
 }
 
+// The build is in stock, and has the anchor and one of the gain arms. No ceiling rules it out.
+spec fn Request.wants(self, anchor: Network, gains: [Option], build: Build) -> Bool {
+  @ceiling is none
+    and @quota.can_spare(build)
+    and build.anchor == anchor
+    and has_option(gains, build.gain)
+}
+
+spec fn has_offset(offsets: [Option], build: Build) -> Bool {
+  build.offset is some(arm) and has_option(offsets, arm)
+}
+
 proof fn due_build_is_allowed(
   workshop: Workshop,
   request: Request,
