@@ -90,14 +90,17 @@ data Adjuster { trimmer: Trimmer, track: Range, slip: Int }
 // A trimmer that may suit an arm, by its position in the catalog, and what it adds to the score.
 data Choice { at: Int, cents: F64 }
 
+// `offset` is empty if the stage has none.
 data Choices { gain: List<Choice> = [], offset: List<Choice> = [] }
 
 // An anchor, and what it needs of the arms.
 data Site { anchor: Network, gain: Need, offset: Need? }
 
-// An anchor and the trimmers to go with it, which still need their arms' networks. `offset` means
-// nothing if the site has none.
-data Outline { site: Site, gain: Adjuster, offset: Adjuster, score: F64 }
+// An arm that has its trimmer, and still needs a network.
+data OpenArm { need: Need, adjuster: Adjuster }
+
+// A build that lacks only its arms' networks.
+data Outline { anchor: Network, gain: OpenArm, offset: OpenArm?, score: F64 }
 
 // The best builds so far that use the same trimmers, best first.
 data Ranking { best: List<Candidate> = [], ceiling: F64?, count: Int }
@@ -204,6 +207,9 @@ fn Workshop.list_trimmed(self, request: Request, edit steps: Int) -> Shortlist {
 
   adjusters = @adjusters(request.quota)
   empty = Ranking { ceiling: request.ceiling, count: request.count }
+
+  // There's a row for each gain trimmer, and a column for each offset trimmer. A stage with no
+  // offset uses just the first column.
   var rankings = List.filled(adjusters.size * adjusters.size, empty), choices = Choices {}
 
   // Larger anchors are more accurate, so they fill the rankings soonest.
@@ -335,9 +341,6 @@ fn Workshop.try_anchor(
     need = offset.need(anchor.range, request.around) else return
     offset_need = need
     @choose(adjusters, need, weights.offset, request, edit choices.offset)
-  } else {
-    choices.offset.clear()
-    choices.offset.push(Choice { at: 0, cents: 0.0 })
   }
 
   site = Site { anchor: anchor.network, gain: gain_need, offset: offset_need }
@@ -370,29 +373,78 @@ fn Workshop.try_trimmers(
   }
 
   for gain in choices.gain {
-    for offset in choices.offset {
-      if steps > request.last_step { return }
-      steps += 1
-      score = @charge(site.anchor) + gain.cents + offset.cents
-      edit ranking = rankings[gain.at * adjusters.size + offset.at]
-      if misses(score, ranking.ceiling) or request.is_missed_by(gain.cents + offset.cents) {
-        continue
-      }
-
-      var outline = Outline { site, gain: adjusters[gain.at], offset: adjusters[offset.at], score }
-      if not request.lead.is_empty() {
-        // Most anchors are the wrong load for a divider, whichever trimmers go with them.
-        steps += request.lead.size * lookup_steps
-        if not @lead_may_bear(request, site) { return }
-        if site.offset is not none and request.around.aims is some(aims) {
-          steps += offset_steps(aims.group)
-        }
-
-        outline = @behind_lead(request, outline) else continue
-      }
-
-      @fill_in(outline, request.quota, edit ranking, edit steps)
+    if site.offset is none {
+      if not @try_choice(request, site, adjusters, gain, none, edit rankings, edit steps) { return }
+      continue
     }
+
+    for offset in choices.offset {
+      if not @try_choice(request, site, adjusters, gain, offset, edit rankings, edit steps) {
+        return
+      }
+    }
+  }
+}
+
+// Adds the builds with these trimmers. Returns false if no others are worth trying at this site.
+inline fn Workshop.try_choice(
+  self,
+  request: Request,
+  site: Site,
+  adjusters: [Adjuster],
+  gain: Choice,
+  offset: Choice?,
+  edit rankings: [Ranking],
+  edit steps: Int,
+) -> Bool {
+  claim have_grown(old rankings, rankings)
+  claim every build: Build {
+    if request.ceiling is none and @can_use(request, site, build) {
+      if not result {
+        steps > request.last_step
+      } else if @are_chosen(adjusters, gain, offset, build) {
+        account_for(rankings, build)
+      }
+    }
+  }
+
+  if steps > request.last_step { return false }
+  steps += 1
+  offset_cents = offset?.cents else 0.0
+  score = @charge(site.anchor) + gain.cents + offset_cents
+  edit ranking = rankings[gain.at * adjusters.size + (offset?.at else 0)]
+  if misses(score, ranking.ceiling) or request.is_missed_by(gain.cents + offset_cents) {
+    return true
+  }
+
+  var outline = site.outline(adjusters, gain, offset, score)
+  if not request.lead.is_empty() {
+    // Most anchors are the wrong load for a divider, whichever trimmers go with them.
+    steps += request.lead.size * lookup_steps
+    if not @lead_may_bear(request, site) { return false }
+    if offset is not none and request.around.aims is some(aims) {
+      steps += offset_steps(aims.group)
+    }
+
+    outline = @behind_lead(request, outline) else return true
+  }
+
+  @fill_in(outline, request.quota, edit ranking, edit steps)
+  true
+}
+
+fn Site.outline(self, adjusters: [Adjuster], gain: Choice, offset: Choice?, score: F64) -> Outline {
+  offset_arm: OpenArm? = if (@offset, offset) is (some(need), some(choice)) {
+    OpenArm { need, adjuster: adjusters[choice.at] }
+  } else {
+    none
+  }
+
+  Outline {
+    anchor: @anchor,
+    gain: OpenArm { need: @gain, adjuster: adjusters[gain.at] },
+    offset: offset_arm,
+    score,
   }
 }
 
@@ -411,18 +463,21 @@ fn Workshop.lead_may_bear(self, request: Request, site: Site) -> Bool {
 fn Workshop.behind_lead(self, request: Request, outline: Outline) -> Outline? {
   require not request.lead.is_empty()
   claim every build: Build {
-    if @can_use(request, outline.site, build) and @fills(outline, request.quota, build) {
+    if @can_trim(request, build)
+        and @has_gain_need(request, outline.anchor, outline.gain.need)
+        and @fills(outline, request.quota, build) {
       result is some(settled) and @fills(settled, request.quota, build)
     }
   }
 
-  site = outline.site
-  if not @chain.lead_bears(request.lead, site.gain.input(outline.gain.slip)) { return none }
-  offset = @chain.stages[request.index].offset() else return outline
-  gain_slip = Slip { path: site.gain.path(), off_by: outline.gain.slip }
-  need = try offset.need_after(gain_slip, site.anchor.range(), request.around)
-  if not need.can_bear(outline.offset.slip) { return none }
-  Outline { ..outline, site: Site { ..site, offset: need } }
+  gain = outline.gain
+  if not @chain.lead_bears(request.lead, gain.need.input(gain.adjuster.slip)) { return none }
+  (some(offset), some(arm)) =
+    (@chain.stages[request.index].offset(), outline.offset) else return outline
+  gain_slip = Slip { path: gain.need.path(), off_by: gain.adjuster.slip }
+  need = try offset.need_after(gain_slip, outline.anchor.range(), request.around)
+  if not need.can_bear(arm.adjuster.slip) { return none }
+  Outline { ..outline, offset: OpenArm { ..arm, need } }
 }
 
 fn ranked(rankings: [Ranking]) -> List<Candidate> {
@@ -487,8 +542,8 @@ fn Workshop.charge(self, network: Network) -> F64 {
 fn Outline.parts(self) -> List<Part> {
   claim every part: Part { result.count(used => used == part) == @uses(part) }
 
-  var parts = @site.anchor.parts() + [:trimmer(@gain.trimmer)]
-  if @site.offset is not none { parts.push(:trimmer(@offset.trimmer)) }
+  var parts = @anchor.parts() + [:trimmer(@gain.adjuster.trimmer)]
+  if @offset is some(arm) { parts.push(:trimmer(arm.adjuster.trimmer)) }
   parts
 }
 
@@ -503,7 +558,7 @@ fn Workshop.fill_in(self, outline: Outline, quota: Quota, edit ranking: Ranking,
   steps += build_steps
   if not quota.covers(outline.parts()) { return }
 
-  var fits = @catalog.fits(outline.site.gain, outline.gain.track)
+  var fits = @catalog.fits(outline.gain.need, outline.gain.adjuster.track)
   while fits.next() is some(network) {
     invariant every build: Build {
       if @fills(outline, quota, build) {
@@ -514,14 +569,14 @@ fn Workshop.fill_in(self, outline: Outline, quota: Quota, edit ranking: Ranking,
     score = outline.score + @charge(network)
     if misses(score, ranking.ceiling) { break }
     build = Build {
-      anchor: outline.site.anchor,
-      gain: Arm { network, trimmer: outline.gain.trimmer },
+      anchor: outline.anchor,
+      gain: Arm { network, trimmer: outline.gain.adjuster.trimmer },
     }
 
     steps += build_steps
     if not quota.covers(build.parts()) { continue }
     candidate = Candidate { build, score }
-    if outline.site.offset is none {
+    if outline.offset is none {
       ranking.add(candidate, edit steps)
     } else if not @add_offsets(candidate, outline, quota, edit ranking, edit steps) {
       break
@@ -549,8 +604,8 @@ fn Workshop.add_offsets(
     }
   }
 
-  need = outline.site.offset else panic("the stage has an offset")
-  var is_promising = false, fits = @catalog.fits(need, outline.offset.track)
+  offset = outline.offset else panic("the stage has an offset")
+  var is_promising = false, fits = @catalog.fits(offset.need, offset.adjuster.track)
   while fits.next() is some(network) {
     invariant every build: Build {
       if @fills(outline, quota, build) and (extends(build, partial.build) or not is_promising) {
@@ -563,7 +618,7 @@ fn Workshop.add_offsets(
     steps += build_steps
     if not quota.covers(outline.parts() + network.parts()) { continue }
     is_promising = true
-    build = Build { ..partial.build, offset: Arm { network, trimmer: outline.offset.trimmer } }
+    build = Build { ..partial.build, offset: Arm { network, trimmer: offset.adjuster.trimmer } }
 
     if quota.covers(build.parts()) { ranking.add(Candidate { build, score }, edit steps) }
   }

@@ -37,22 +37,37 @@ spec fn Workshop.completes(self, site: Site, quota: Quota, build: Build) -> Bool
     }
 }
 
+spec fn Workshop.has_gain_need(self, request: Request, anchor: Network, need: Need) -> Bool {
+  @chain.stages.get(request.index) is some(stage)
+    and stage.gain_need(anchor.range(), request.around) == need
+}
+
 // The stage passes with the build, and the site is what its anchor needs.
 spec fn Workshop.can_use(self, request: Request, site: Site, build: Build) -> Bool {
   @can_trim(request, build)
     and @completes(site, request.quota, build)
-    and @chain.stages[request.index].gain_need(site.anchor.range(), request.around) == site.gain
+    and @has_gain_need(request, site.anchor, site.gain)
 }
 
 spec fn Adjuster.is_in(self, arm: Arm, precision: Precision) -> Bool {
   arm.trimmer is some(trimmer) and @is_for(trimmer, precision)
 }
 
-// It also has the outline's trimmers.
+spec fn Workshop.closes(self, open: OpenArm, arm: Arm) -> Bool {
+  @reaches(open.need, arm) and open.adjuster.is_in(arm, @chain.precision)
+}
+
+// The build is in stock, and has the outline's anchor and trimmers, and networks that reach with
+// them.
 spec fn Workshop.fills(self, outline: Outline, quota: Quota, build: Build) -> Bool {
-  @completes(outline.site, quota, build)
-    and outline.gain.is_in(build.gain, @chain.precision)
-    and if build.offset is some(arm) { outline.offset.is_in(arm, @chain.precision) }
+  build.anchor == outline.anchor
+    and quota.can_spare(build)
+    and @closes(outline.gain, build.gain)
+    and match (outline.offset, build.offset) {
+      (none, none) => true
+      (some(open), some(arm)) => @closes(open, arm)
+      _ => false
+    }
 }
 
 spec fn extends(build: Build, partial: Build) -> Bool {
@@ -60,8 +75,9 @@ spec fn extends(build: Build, partial: Build) -> Bool {
 }
 
 spec fn Outline.uses(self, part: Part) -> Int {
-  :trimmer(trimmer) = part else return @site.anchor.uses(part)
-  Int(@gain.trimmer == trimmer) + Int(@site.offset is not none and @offset.trimmer == trimmer)
+  :trimmer(trimmer) = part else return @anchor.uses(part)
+  Int(@gain.adjuster.trimmer == trimmer)
+    + Int(@offset is some(arm) and arm.adjuster.trimmer == trimmer)
 }
 
 spec fn Choice.suits(self, adjusters: [Adjuster], arm: Arm, precision: Precision) -> Bool {
@@ -72,22 +88,23 @@ spec fn offers(choices: [Choice], adjusters: [Adjuster], arm: Arm, precision: Pr
   any choice in choices { choice.suits(adjusters, arm, precision) }
 }
 
-spec fn offers_offset(
-  choices: [Choice],
-  adjusters: [Adjuster],
-  build: Build,
-  precision: Precision,
-) -> Bool {
-  if build.offset is some(arm) {
-    offers(choices, adjusters, arm, precision)
-  } else {
-    choices.size > 0
-  }
-}
-
 spec fn Choices.include(self, adjusters: [Adjuster], build: Build, precision: Precision) -> Bool {
   offers(@gain, adjusters, build.gain, precision)
-    and offers_offset(@offset, adjusters, build, precision)
+    and if build.offset is some(arm) { offers(@offset, adjusters, arm, precision) }
+}
+
+// The build has just these trimmers.
+spec fn Workshop.are_chosen(
+  self,
+  adjusters: [Adjuster],
+  gain: Choice,
+  offset: Choice?,
+  build: Build,
+) -> Bool {
+  gain.suits(adjusters, build.gain, @chain.precision)
+    and if build.offset is some(arm) {
+      offset is some(choice) and choice.suits(adjusters, arm, @chain.precision)
+    }
 }
 
 // A ranking may leave a build out only once it has a ceiling.
