@@ -1,16 +1,14 @@
-// Finds the design with the lowest cost at the worse end of the input, choosing the last stage
-// first since it loads the one before. The first trimmed stage waits until its lead is chosen,
-// since it has to make up for that.
+// One search, which finds the design with the lowest cost at the worse end of the input. The
+// program starts from `pick` in strategy.stet, which may run several.
+//
+// It chooses the last stage first, since that loads the one before. The first trimmed stage waits
+// until its lead is chosen, since it has to make up for that.
 //
 // Stages compete for parts, so each one's best build may not be best for the chain. The search
 // makes passes that allow more and more detours, where taking a stage's second candidate is one
 // detour and its third is two. It ends when a pass has left out nothing that could win, or when it
 // has used up its steps.
-//
-// A design that misses the accuracy still shows what to skip, so the first search ignores the
-// accuracy. If its design misses, a second one looks for the least error, with pairs free. That
-// gives a third a design to start from, and it looks for the lowest cost within the accuracy.
-part proofs/search
+part strategy, proofs/search
 
 import ./band { Volts }
 import ./catalog { Quota, Catalog, covered_parts_are_counted }
@@ -37,11 +35,6 @@ const light_load = 1_000_000_000_000
 // A shortlist may take this many steps even if the search has none left, so that the whole chain is
 // always tried once.
 const shortlist_steps = 50_000_000
-
-// How many values are in each sample of the drawer. Between them, the samples get half the effort.
-const sample_sizes = [12, 24, 48]
-
-pub data Tuning { pair_cost: F64, max_steps: Int }
 
 pub type Outcome =
   | found(design: Design, is_best: Bool)
@@ -91,123 +84,10 @@ type Search {
   claim (@ceiling is none) == (@best is none)
   claim if @best is some(design) { @project.accepts(design.worst_cents) }
 
-pub fn pick(project: Project, tuning: Tuning) -> Outcome {
-  // Rule 5.
-  claim every builds: List<Build>, calibrations: List<Calibration> {
-    if project.passes(builds, calibrations) { result is not :impossible(_) }
-  }
-
-  // Rule 8.
-  claim if result is :found(design, _) { project.accepts(design.worst_cents) }
-
-  quota = Quota(project.drawer, project.boards)
-  if plain_obstacle(project, quota) is some(obstacle) { return :impossible(obstacle) }
-
-  lenient = Project { ..project, accuracy: none }
-  workshop = Workshop(project.chain, Catalog(quota), tuning.pair_cost)
-  var search = Search(lenient, workshop, tuning.max_steps)
-  prove every builds: List<Build>, calibrations: List<Calibration> {
-    if project.passes(builds, calibrations) { lenient.passes(builds, calibrations) }
-  }
-
-  outcome = search.run_or_sample(quota)
-  :found(design, _) = outcome else return outcome
-  if project.accepts(design.worst_cents) { return outcome }
-
-  free_pairs = Workshop(project.chain, workshop.catalog, 0.0)
-  var finest = Search(lenient, free_pairs, tuning.max_steps)
-  closest = match finest.run_or_sample(quota) {
-    :found(finer, _) if finer.worst_cents.to_float() < design.worst_cents.to_float() => finer
-    else => design
-  }
-
-  var strict = Search(project, workshop, tuning.max_steps)
-  strict.start_from(finest, closest.builds)
-  if strict.is_bound_to_miss(quota) { return :impossible(:out_of_tune(closest.worst_cents)) }
-  match strict.run(quota) {
-    :found(accurate, is_best) => :found(accurate, is_best)
-    :impossible(_) => :impossible(:out_of_tune(closest.worst_cents))
-    :gave_up(_) => :gave_up(closest.worst_cents)
-  }
-}
-
 fn Search.new(project: Project, workshop: Workshop, max_steps: Int) -> Search {
   proved require identical(workshop.chain, project.chain)
 
   Search { project, workshop, max_steps, furthest: project.chain.stages.size }
-}
-
-// Takes over from a search with free pairs, whose floors are errors alone. The builds are the
-// design to beat, if they pass.
-fn Search.start_from(edit self, finest: Search, builds: [Build]) {
-  claim @has_same_task(old self)
-
-  @floors = finest.floors
-  @liked_input = finest.liked_input
-  @lean = finest.lean
-  @aim_to_beat(builds)
-}
-
-fn Search.aim_to_beat(edit self, builds: [Build]) {
-  claim @has_same_task(old self)
-
-  design = judge(@project, builds) else return
-  @ceiling = @printed_cost(builds, design.calibrations) - least_improvement
-  @best = design
-}
-
-// Whether the drawer's finest slips are already too much for the accuracy.
-fn Search.is_bound_to_miss(self, quota: Quota) -> Bool {
-  proved require @starts_with(quota)
-  claim every builds: List<Build>, calibrations: List<Calibration> {
-    if @project.passes(builds, calibrations) { not result }
-  } by {
-    if @project.passes(builds, calibrations)
-        and @best is none
-        and not @project.chain.has_fixed()
-        and @project.accuracy is not none {
-      least_error_is_accepted(self, quota, builds, calibrations)
-    }
-  }
-
-  @best is none
-    and not @project.chain.has_fixed()
-    and not @project.accepts(@workshop.least_cents(quota))
-}
-
-// A large drawer's best builds are much alike, and each list of them takes many steps, so a search
-// can give up having tried only one kind. A sample gets through many kinds. Its design is then the
-// one to beat, and shows what load to choose the lead for.
-fn Search.run_or_sample(edit self, quota: Quota) -> Outcome {
-  proved require @starts_with(quota)
-  claim @has_same_task(old self)
-  claim every builds: List<Build>, calibrations: List<Calibration> {
-    if @project.passes(builds, calibrations) { result is not :impossible(_) }
-  }
-
-  outcome = @run(quota)
-  if outcome is not :gave_up(_) { return outcome }
-
-  design = @sampled_design() else return outcome
-  @liked_input = design.calibrations[@project.chain.lead_size()].input
-  @aim_to_beat(design.builds)
-  @run(quota)
-}
-
-fn Search.sampled_design(self) -> Design? {
-  whole = @project.drawer.sample(Int.max_value(), @project.boards)
-  for size in sample_sizes {
-    drawer = @project.drawer.sample(size, @project.boards)
-    if drawer == whole { break }
-
-    project = Project { ..@project, drawer }
-    quota = Quota(drawer, project.boards)
-    workshop = Workshop(project.chain, Catalog(quota), @workshop.pair_cost)
-    var search = Search(project, workshop, @max_steps / (2 * sample_sizes.size))
-    if search.run(quota) is :found(design, _) { return design }
-  }
-
-  none
 }
 
 fn Search.run(edit self, quota: Quota) -> Outcome {
@@ -240,31 +120,6 @@ fn Search.run(edit self, quota: Quota) -> Outcome {
     have_all_clipped = @best is none and @furthest == 0 and @project.accuracy is none
     if have_all_clipped and @lean < full_lean { @lean += 1 }
   }
-}
-
-// Looks for a reason that needs no search.
-fn plain_obstacle(project: Project, quota: Quota) -> Obstacle? {
-  proved require quota.is_share_of(project.drawer, project.boards)
-  claim every builds: List<Build>, calibrations: List<Calibration> {
-    if project.passes(builds, calibrations) { result is none }
-  } by {
-    if project.passes(builds, calibrations) {
-      if not project.chain.has_fixed() { slips_only_widen(project.chain, builds, calibrations) }
-      passing_takes_parts(project, quota, builds, calibrations)
-    }
-  }
-
-  stages = project.chain.stages
-  if project.chain.bound_to_clip() is some(index) {
-    return :clips(index, project.chain.ideal_swings()[index].volts())
-  }
-
-  trimmers = stages.sum(stage => stage.trimmers())
-  if quota.total(:trimmer) < trimmers { return :too_few_trimmers(trimmers) }
-  networks = stages.sum(stage => stage.arms() + 1)
-  if quota.total(:resistor) < networks { return :too_few_resistors(networks) }
-
-  none
 }
 
 // An amplifier doesn't feel its load, so it can be tried alone, with the whole drawer, unless it
