@@ -350,12 +350,12 @@ fn Workshop.options(self, window: Window, target: Target, edit steps: Int) -> Li
   options
 }
 
-// `score` is for the arms.
-fn Workshop.offer(
+// Most builds miss at once. It's inline so that those aren't copied, which would double the time.
+inline fn Workshop.offer(
   self,
   request: Request,
   build: Build,
-  score: F64,
+  arms_score: F64,
   edit ranking: Ranking,
   edit steps: Int,
 ) {
@@ -364,8 +364,8 @@ fn Workshop.offer(
     ranking.accounts_for(build)
   }
 
-  candidate = Candidate { build, score: @charge(build.anchor) + score }
-  if misses(candidate.score, ranking.ceiling) or misses(@charges(build), request.ceiling) {
+  score = @charge(build.anchor) + arms_score
+  if misses(score, ranking.ceiling) or misses(@charges(build), request.ceiling) {
     steps += 1
     return
   }
@@ -379,5 +379,5 @@ fn Workshop.offer(
     return
   }
 
-  ranking.add(candidate, edit steps)
+  ranking.add(Candidate { build, score }, edit steps)
 }

@@ -387,6 +387,7 @@ fn Workshop.try_trimmers(
 }
 
 // Adds the builds with these trimmers. Returns false if no others are worth trying at this site.
+// It's inline since most choices miss at once.
 inline fn Workshop.try_choice(
   self,
   request: Request,
