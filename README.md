@@ -1,12 +1,71 @@
 # Synthesizer Resistor Picker
 
-`respick` chooses stocked resistors and trimmers for a chain of dividers and ideal summing
-amplifiers, so that every board in a production run can be calibrated despite part tolerances. It
-prints the values for each stage, a parts list, trimmer positions and the worst pitch error in cents
-(hundredths of a semitone).
+A synthesizer's control voltages have to be scaled accurately, or its octaves go out of tune.
+`respick` chooses the resistors and trimmers for that job from the parts that you have in stock. You
+describe a chain of dividers and ideal summing amplifiers, the gain and offset that each should
+give, and your parts drawer. It prints a design that you can calibrate on every board of a
+production run, wherever the parts fall in their tolerances, and says how far out of tune a board
+can then be.
+
+That every printed design keeps to your stock, can be calibrated, doesn't clip and is as well in
+tune as it says is proved, for ideal amplifiers. That it's the best design is only tested. "How sure
+it is", at the end, has the details.
+
+## A first project
+This is examples/inverter.txt. It has one stage, named `flip`, and three kinds of part in its
+drawer.
+
+    # Four boards, each of which turns a pitch voltage of 0V to 5V upside down.
+    boards 4
+    supply -12V 12V
+    input 0V 5V
+    amplifier flip gain=-1
+
+    resistor 100k 1% x4
+    resistor 97k6 1% x4
+    trimmer 5k 10% x4 turns=25
+
+Build the program, and run it on that file:
 
     stet build -o tmp/respick
-    tmp/respick examples/oscillator.txt
+    tmp/respick examples/inverter.txt
+
+It prints this report:
+
+    Stage 1, flip (amplifier)
+      input      97.6k 1% + 5k 10% 25-turn trimmer
+      feedback   100k 1%
+      impedance  99k to 101k
+      output     -5V to 0V
+
+    Parts for 4 boards
+      part                    per board  for the run  in the drawer
+      97.6k 1% resistor               1            4              4
+      100k 1% resistor                1            4              4
+      5k 10% 25-turn trimmer          1            4              4
+
+    Trimmers, in the order to set them, measured from the end with no resistance
+      stage  set for  start at             any board ends at
+      flip   gain -1  48.0% (12.00 turns)  7.7% to 97.2%
+
+    Worst pitch error after calibration: 0.19 cents
+
+- **Each stage** lists what to solder in each place of its circuit, which "The circuits" draws. Here
+  the input is a 97.6k resistor in series with a 5k trimmer. The `impedance` row is the stage's
+  input resistance and the `output` row is its *swing*, or how far its output goes. Both cover every
+  calibrated board.
+- **The parts list** gives what one board takes, what the whole run takes and what you have.
+- **The table of trimmers** says what to set each one for. Start this one 12 turns from the end
+  where it has no resistance, which is right if every part has its marked value. Then adjust it as
+  "Calibrating" says. On any board, the right place is between 7.7% and 97.2% of its travel.
+- **The worst pitch error** is in cents, which are hundredths of a semitone, and is rounded up to
+  two places. Nobody sets a trimmer perfectly, so the program takes it that you may leave each screw
+  5 degrees off. That's called a *slip*, and it's where these 0.19 cents come from.
+
+examples/oscillator.txt is a longer chain. examples/module.txt is the same chain with fewer
+trimmers.
+
+If there's no report, a message says why, and the exit code says what kind of reason it is.
 
 | Exit code | Meaning |
 |-|-|
@@ -14,19 +73,11 @@ prints the values for each stage, a parts list, trimmer positions and the worst 
 | 1 | No design passes. The message says why. |
 | 2 | The file or the command line has a mistake. |
 | 3 | The output couldn't be written. |
-| 4 | The search gave up, so a design may or may not exist. |
+| 4 | The search gave up, so a design may or may not exist. "The search" says what to try. |
 
 ## The project file
-Name a file, or `-` for standard input. This is a whole one:
-
-    boards 4
-    supply -12V 12V
-    input 0V 5V
-    amplifier flip gain=-1    # a comment
-
-    resistor 100k 1% x4
-    resistor 97k6 1% x4
-    trimmer 5k 10% x4 turns=25
+Name a file, or `-` for standard input. Each line gives one setting, stage or part, and a `#` begins
+a comment.
 
 | Line | Meaning | If it's left out |
 |-|-|-|
@@ -34,7 +85,7 @@ Name a file, or `-` for standard input. This is a whole one:
 | `input 0V 5V` | The range of the pitch voltage | required |
 | `divider NAME gain=1/2` | A stage, with a gain between 0 and 1 | |
 | `amplifier NAME gain=-1.2 offset=2V` | A stage whose output is input × gain + offset. It inverts, so the gain is negative | no offset |
-| `divider NAME gain=1/2 fixed=3%` | A stage of either kind with no trimmers, which may be 3% off its targets | it has trimmers |
+| `divider NAME gain=1/2 fixed=3%` | A *fixed* stage, of either kind. It has no trimmers, and may be 3% off its targets | it's *trimmed* |
 | `resistor 4k7 1% x20` | Stock. Values are written as `470`, `470R`, `4.7k`, `4k7` or `1M` | |
 | `trimmer 5k 10% x8 turns=25` | Stock. A 270° trimmer has `turns=0.75` | |
 | `reference -5V 0.1%` | What offsets are made from, one of each sign at most. A positive offset needs a negative one | none |
@@ -43,7 +94,7 @@ Name a file, or `-` for standard input. This is a whole one:
 | `octave 1.2V` | The size of an octave at the input | 1V |
 | `source 1k 5%` | The output resistance of whatever drives the chain | none |
 | `load 100k 1%` | The resistance that the chain drives | none |
-| `precision 5` | How many degrees off you may leave a trimmer's screw | 5 |
+| `precision 5` | The largest slip: how many degrees off you may leave a trimmer's screw | 5 |
 | `accuracy 0.5` | The largest pitch error that passes, in cents: 0 to 1200, with no unit and at most two places | any error passes |
 
 The signal goes through the stages in the order that they're written. A stage may also have
@@ -65,8 +116,9 @@ tolerances count against it, so an inverter of two 1% resistors needs a little o
                 │                                             │   ├──────┘
              ground                                 ground ───┤+ ╱
 
-Each of these is one resistor, two in series (`+`) or two in parallel (`||`). Unless the stage is
-fixed, the top, input and offset also have a trimmer in series, wired as a variable resistor.
+Each of these is one resistor or a *pair*, which is two in series (`+`) or in parallel (`||`).
+Unless the stage is fixed, the top, input and offset also have a trimmer in series, wired as a
+variable resistor.
 
 ## Calibrating
 A trimmed stage and the fixed stages after it, up to the next trimmed one, are a *group*. Fixed
@@ -93,8 +145,9 @@ Where the range leaves out 0V, the report says so after the table:
     a: don't set the offset at 0V, but work it out from two inputs between 2V and 7V.
 
 Say that the row is `offset 3.5V`, and you read 2.1V out at 3V in, and 0.6V out at 6V in. The slope
-is (0.6 − 2.1) / (6 − 3) = −0.5, so the offset is 2.1V − (−0.5 × 3V) = 3.6V. That's 0.1V too high, so
-turn the offset trimmer until 3V in gives 2V out. Use the slope that you read, and not the table's.
+is (0.6 − 2.1) / (6 − 3) = −0.5, so the offset is 2.1V − (−0.5 × 3V) = 3.6V. That's 0.1V too high,
+so turn the offset trimmer until 3V in gives 2V out. Use the slope that you read, and not the
+table's.
 
 An amplifier that clips loads the stage before it less, so one in a later group can spoil a reading
 that looks right. Check each amplifier's output. One may clip within the range until this group is
@@ -102,6 +155,7 @@ set, or at the very ends of an `output` row, which covers every board. If so, mo
 another part of the range, or turn this group's trimmers toward their targets until it stops. A
 smaller input may only make it worse. Earlier groups may clip, since you measure after them.
 
+## The pitch error
 The pitch error is what's left when every trimmer is off by `precision` in the worst direction, on
 the worst board, at the worst input. A group has an offset trimmer only if its trimmed stage has an
 offset. Otherwise the error of its fixed offsets stays, and counts too, as does every error in a
@@ -115,23 +169,38 @@ With an `accuracy`, a design passes only if that error, rounded up as it's print
 your figure.
 
 ## The search
-It looks for the least pitch error, but uses a second resistor only where that saves 0.05 cents,
-which `--pair-cost CENTS` changes. It stops after about a second, and says so if a better design may
-exist. `--effort 10` searches ten times as long. It always tries once to build the whole chain,
-which can add up to about a second for each stage. The time and memory that it takes to list every
-pair grow with the square of the number of values.
+The program stops searching after about a second, and a large drawer has more designs than it can
+try in that time. If the report ends with "The search stopped early", a better design may exist. If
+the exit code is 4, it found none, but didn't rule one out. In either case, try these:
 
-It compares designs by adding up what each trimmer's slip can do alone, at each end of the input.
-That leaves out what one slip does to another, so with coarse trimmers, a design that's tens of
-cents out may be a little worse than the best: under 1% in the projects tried. The printed error
-leaves nothing out.
+- **Search for longer.** `--effort 10` searches ten times as long.
+- **List only a part of the drawer,** such as the values near those that you'd expect to use. The
+  search gets through more kinds of design in a small drawer, and can then show that none exists.
+- **Tighten a loose allowance,** so that there are fewer poor ways to build that stage.
+- **Change what a pair costs.** A second resistor is used only where it saves 0.05 cents.
+  `--pair-cost 0` looks for the least error however many pairs that takes, and a larger number gives
+  a design with fewer parts.
+- **Take out the `accuracy` line,** to see the design that's found without it and its error.
 
-With fixed stages it compares whole designs by their printed error, and skips one only if those
+If the search finishes and the error is still too large, change the project. A trimmer with a
+smaller value or more turns slips less, though it may need tighter resistors to reach its target. An
+offset that has no trimmer usually costs far more than any slip, so give that stage its trimmers.
+
+### How it searches
+It looks for the least pitch error, with each pair's cost added. Whatever the effort, it tries once
+to build the whole chain, which can add up to about a second for each stage. The time and memory
+that it takes to list every pair grow with the square of the number of values.
+
+To compare designs, it adds up what each trimmer's slip can do alone, at each end of the input. That
+leaves out what one slip does to another. So with coarse trimmers, a design that's tens of cents out
+may be a little worse than the best. The printed error leaves nothing out.
+
+With fixed stages, it compares whole designs by their printed error. It skips a design only if its
 slips, its pairs and its fixed offsets already cost too much. That estimate takes each slip on its
 own worst board, so with a loose reference it may skip a design that's slightly better. A large
-drawer has too many ways to build a fixed stage to try them all, so it tries the most promising, and
-usually says that it stopped early. For the same reason, it often gives up on a large drawer where
-no design exists.
+drawer has too many ways to build a fixed stage, so it tries the most promising, and usually says
+that it stopped early. For the same reason, it often gives up on a large drawer where no design
+exists.
 
 If it has no design when it stops, it spends up to half as long again on samples of the drawer, with
 at most 12, 24 and then 48 values of each tolerance. It then tries once to beat a sample's design
@@ -141,14 +210,16 @@ An `accuracy` changes nothing if the usual design meets it. Otherwise there are 
 searches, each with the same effort. One looks for the least error, with pairs free, and the other
 for the best design that's within the accuracy. If they find none, the message gives your accuracy
 and the least error that was found. The exit code is then 1 if every design was tried, or if the
-chain has no fixed stage and even the drawer's finest slips are too much. That leaves out the slip
-of a divider that drives another stage. So on all but a small drawer, expect 4 if the chain has a
-fixed stage, and often if it has such a divider or the accuracy is only a little too tight.
+chain has no fixed stage and even the drawer's finest slips are too much. That last test leaves out
+the slip of a divider that drives another stage. So on all but a small drawer, expect 4 if the chain
+has a fixed stage, and often if it has such a divider or the accuracy is only a little too tight.
 
 ## Limits
 - A search that stops early depends on what it tried first. So a larger drawer or a looser allowance
   can give a worse design, even ten times worse at `fixed=50%`, and another `--pair-cost` can lose a
-  design altogether. Try a part of the drawer, or a tighter allowance.
+  design altogether.
+- With coarse trimmers, a search that finishes may still miss the best design. In the projects
+  tried, the error was under 1% more than the best one's, or up to 7% where that was over 180 cents.
 - A design may use all of a trimmer's travel, and often needs one within 1% of an end on the worst
   board. If yours doesn't go down to zero ohms, look at "any board ends at".
 - A trimmed stage can get an input of a few hundred ohms or less, which a real amplifier may not
@@ -159,13 +230,16 @@ fixed stage, and often if it has such a divider or the accuracy is only a little
   `accuracy` may refuse a design that would meet it.
 
 ## How sure it is
+Whatever the search proposes goes through one *check*, and a design passes if the check accepts it.
+The compiler proves some things about that check for every project, and the rest is only tested.
+
 The proofs are about a real board, which src/circuit.stet describes by Ohm's law. Each part, the
 source, the load and each reference may be anywhere in its tolerance, and not just at the extremes.
 The stages that use a reference all get the same value of it. The groups are set last first, and
 each trimmer may be left up to `precision` off. Nothing models temperature, drift, a trimmer's end
 resistance or a real amplifier's offset and bias current.
 
-**Proved** of every design that the program's check passes:
+**These are proved** of every design that passes:
 - The parts list counts every resistor and trimmer in every stage, for all the boards, and no total
   is more than the drawer holds.
 - On every board, once the later groups are set, each trimmer has its group's target between its two
@@ -180,9 +254,9 @@ resistance or a real amplifier's offset and bias current.
 - If you give an `accuracy`, the error on that line is no more than it, and so no calibrated board
   is further out of tune than that.
 
-**Proved** of the search: it says that no design passes only if the check, with any `accuracy`, would
-refuse every choice of single, series and parallel resistors and trimmers from the drawer. A search
-that gave up is never reported that way.
+**This is proved** of the search: it says that no design passes only if the check, with any
+`accuracy`, would refuse every choice of single, series and parallel resistors and trimmers from the
+drawer. A search that gave up is never reported that way.
 
 **Where the proofs stop:**
 - Clipping is ruled out only on a calibrated board, at the voltages that your input range gives it.
@@ -201,10 +275,10 @@ that gave up is never reported that way.
   impedances to the nearest place shown.
 - That the program doesn't crash is only tested, at the ends of every input range.
 
-**Only tested,** besides those: that the design is the best one (against trying every design, on
-small drawers with multi-turn trimmers, with and without an accuracy), the time that the search
-takes, the reason that's given when none passes, and the trimmer positions. The tests also compare
-the check with a model of a bench, which calibrates and plays up to four stages at every tolerance
-corner.
+**These are only tested** as well: the time that the search takes, the reason that's given when no
+design passes, the trimmer positions, and that the design is the best one. That last test tries
+every design on small drawers with multi-turn trimmers, with and without an accuracy. The tests also
+compare the check with a model of a bench, which calibrates and plays up to four stages at every
+tolerance corner.
 
 **Checked on every run:** the search's design goes through the full check again before it's printed.

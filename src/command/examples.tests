@@ -1,9 +1,24 @@
 // The projects in examples/.
 import server/scenarios { run_command, write_file }
-import ../main { with_tool }
+import ../main { run_on, with_tool }
 
+const readme: [u8] = embed "../../README.md"
+const first_project: [u8] = embed "../../examples/inverter.txt"
 const example: [u8] = embed "../../examples/oscillator.txt"
 const module_example: [u8] = embed "../../examples/module.txt"
+
+// A whole block of README.md, which is indented and has a blank line on each side.
+fn as_block(text: Str) -> Text {
+  lines = text.lines().map(line => if line.is_empty() { "\n" } else { "    {line}\n" })
+  "\n\n{lines.join("")}\n"
+}
+
+test "README.md shows its first project and the whole report" with scenarios {
+  answer = run_on(first_project)
+  expect answer.exit_code == 0 and answer.stdout.starts_with("Stage 1")
+  expect readme.contains(as_block(first_project.utf8_lossy()))
+  expect readme.contains(as_block(answer.stdout))
+}
 
 test "the example, with pairs cheap, dear, and in a hurry" with scenarios {
   with_tool(() => {
