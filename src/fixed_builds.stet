@@ -370,6 +370,21 @@ inline fn Workshop.offer(
     return
   }
 
+  @enlist(request, Candidate { build, score }, edit ranking, edit steps)
+}
+
+// It's apart from `offer`, since looking through a long ranking is slower where this is inline.
+fn Workshop.enlist(
+  self,
+  request: Request,
+  candidate: Candidate,
+  edit ranking: Ranking,
+  edit steps: Int,
+) {
+  claim ranking.has_grown_from(old ranking)
+  claim if request.quota.can_spare(candidate.build) { ranking.accounts_for(candidate.build) }
+
+  build = candidate.build
   steps += build_steps
   if not request.quota.covers(build.parts()) { return }
 
@@ -379,5 +394,5 @@ inline fn Workshop.offer(
     return
   }
 
-  ranking.add(Candidate { build, score }, edit steps)
+  ranking.add(candidate, edit steps)
 }
