@@ -243,13 +243,7 @@ fn Workshop.offer_gains(
     if request.wants(anchor, gains, build) and build.offset is none { ranking.accounts_for(build) }
   }
 
-  for at, gain in gains {
-    invariant every build: Build {
-      if request.wants(anchor, gains[..at], build) and build.offset is none {
-        ranking.accounts_for(build)
-      }
-    }
-
+  for gain in gains {
     @offer(request, Build { anchor, gain: gain.arm }, gain.score, edit ranking, edit steps)
   }
 }
@@ -279,13 +273,7 @@ fn Workshop.offer_with_offsets(
     return
   }
 
-  for at, gain in gains {
-    invariant every build: Build {
-      if request.wants(anchor, gains[..at], build) and has_offset(offsets, build) {
-        ranking.accounts_for(build)
-      }
-    }
-
+  for gain in gains {
     if misses(@charge(anchor) + gain.score + least.score, ranking.ceiling) { continue }
     if steps > request.last_step { return }
     if not request.has_parts(anchor, gain.arm) {

@@ -40,7 +40,6 @@ proof fn level_holds(span: Span, shift: Shift, x: Exact, mix: Four) {
   require span.holds(x), mix.is_mix(), shift.spans.values == [span]
   claim shift.holds(x, mix)
 
-  equal_holds(span, x, x.upright())
   level_mixes(x, mix)
 }
 

@@ -216,10 +216,6 @@ pub proof fn slips_only_widen(chain: Chain, builds: [Build], calibrations: [Cali
   claim chain.is_clear_with(chain.no_slips())
 
   spec slips = slips_of(passages_of(calibrations))
-  prove every index, calibration in calibrations { calibration.passage is :direct(_) } by {
-    prove chain.calibrates_to(index, builds, calibration, calibrations.get(index + 1))
-    prove chain.is_alone(index)
-  }
 
   prove are_direct(passages_of(calibrations))
   prove chain.is_clear_with(slips)
